@@ -1,0 +1,106 @@
+// The bottles of one wine, and how they're shared among the guests.
+import ./bottle { Bottle, Fault, Glass, Ml, PourMl, smallest_pour }
+
+// A pour is only cut to a multiple of this, so that it can be measured by hand.
+const measure_ml = 5
+
+pub type Stock {
+  pub readonly bottles: List<Bottle>,
+  // For each guest, whether they have yet to get a good glass.
+  pub readonly is_waiting: List<Bool>,
+  pub readonly full_pour: PourMl,
+  // The size of each remaining pour. It's none if the wine is withdrawn.
+  pub readonly pour_ml: PourMl?,
+}
+  // Nobody has had two good glasses, and a guest is waiting just if they've had none.
+  claim every guest, waits in @is_waiting {
+    good_glasses(@bottles, guest) == if waits { 0 } else { 1 }
+  }
+  // A wine that's on offer never runs out before the last guest has had it.
+  claim if @pour_ml is some(ml) { servings(@bottles, ml) >= @is_waiting.count(waits => waits) }
+
+pub spec fn good_glasses(bottles: [Bottle], guest: Int) -> Int {
+  bottles.sum(bottle => bottle.good_glasses(guest))
+}
+
+fn servings(bottles: [Bottle], ml: PourMl) -> Int { bottles.sum(bottle => bottle.servings(ml)) }
+
+// Returns the most that each of `guests` can be given, up to a full pour.
+fn fair_pour(bottles: [Bottle], guests: Int, full_pour: PourMl) -> PourMl? {
+  claim if result is some(ml) { ml <= full_pour and servings(bottles, ml) >= guests }
+  claim if servings(bottles, full_pour) >= guests { result == full_pour }
+  claim if result is none { servings(bottles, smallest_pour) < guests }
+
+  var ml = full_pour
+  while servings(bottles, ml) < guests {
+    if ml == smallest_pour { return none }
+    ml = (ml - 1) / measure_ml * measure_ml
+  }
+
+  ml
+}
+
+pub fn Stock.new(bottle_count: Size, size_ml: Ml, guests: Size, full_pour: PourMl) -> Stock {
+  claim result.is_waiting == List.filled(guests, true)
+
+  bottles = List.filled(bottle_count, Bottle(size_ml))
+  pour_ml = fair_pour(bottles, guests, full_pour)
+  Stock { bottles, is_waiting: List.filled(guests, true), full_pour, pour_ml }
+}
+
+pub fn Stock.is_available(self) -> Bool { @pour_ml is not none }
+
+pub fn Stock.owes(self, guest: Int) -> Bool { @is_available() and @is_waiting.get(guest) == true }
+
+// Pours a guest's glass from the first bottle that has enough. Returns that bottle and the amount.
+pub fn Stock.pour(edit self, guest: Size) -> (Size, PourMl) {
+  proved require @owes(guest)
+  claim @is_waiting == (old @is_waiting).with_item_at(guest, false)
+  claim @pour_ml == old @pour_ml
+  claim @bottles[result.0].glasses
+    == (old @bottles)[result.0].glasses + [Glass { guest, ml: result.1 }]
+
+  ml = @pour_ml else panic("a withdrawn wine is owed to nobody")
+  source = @bottles.find_where(bottle => bottle.servings(ml) > 0) else panic("the wine ran out")
+  @bottles[source].pour(Glass { guest, ml })
+  @is_waiting[guest] = false
+  (source, ml)
+}
+
+// Takes a bottle out of service, and shares what's in the others among those who are now waiting.
+pub fn Stock.spoil(edit self, bottle: Size, fault: Fault) {
+  require bottle < @bottles.size
+  claim @is_waiting.size == old @is_waiting.size
+  claim @bottles[bottle].fault is not none
+
+  // A wine is withdrawn only if even the smallest pours wouldn't go round.
+  claim @is_available() or servings(@bottles, 20) < @is_waiting.count(waits => waits)
+
+  @bottles[bottle].spoil(fault)
+  @is_waiting =
+    List.filled_by(@is_waiting.size, guest => not @bottles.any(it => it.gave_good_glass(guest)))
+  @pour_ml = fair_pour(@bottles, @is_waiting.count(waits => waits), @full_pour)
+}
+
+// The bottles that the remaining pours will come from. Any others are spares, and stay sealed.
+pub fn Stock.needed_bottles(self) -> List<Size> {
+  ml = @pour_ml else return []
+  var needed = List<Size>(), glasses: Int = @is_waiting.count(waits => waits)
+  for index, bottle in @bottles {
+    if glasses > 0 and bottle.servings(ml) > 0 { needed.push(index) }
+    glasses -= bottle.servings(ml)
+  }
+
+  needed
+}
+
+pub fn Stock.bottles_to_open(self) -> List<Size> {
+  @needed_bottles().filter(index => @bottles[index].opened_at is none)
+}
+
+pub fn Stock.open(edit self, bottle: Size, now: Moment) {
+  require bottle < @bottles.size
+  claim @is_waiting == old @is_waiting and @pour_ml == old @pour_ml
+
+  @bottles[bottle].open(now)
+}
