@@ -1,0 +1,140 @@
+// A flight goes out in rounds. A round gives each guest one glass, on as many trays as that takes.
+import ./orders
+import ./seat { Pour, Seat }
+import ./stock { Stock }
+import ./wine { Wine }
+
+// The code is all that the guests know a wine by, until it's revealed.
+pub data Entry { key code: Int, wine: Wine, stock: Stock }
+
+pub type Flight {
+  pub readonly is_sweet: Bool,
+  pub readonly entries: List<Entry>,
+  pub readonly seats: List<Seat>,
+}
+  claim every entry in @entries {
+    entry.wine.style.is_sweet == @is_sweet and entry.stock.is_waiting.size == @seats.size
+  }
+  claim every guest, seat in @seats { is_whats_owed(seat.to_come, @entries, guest) }
+
+// The list has each wine that the guest is owed exactly once, and nothing else.
+spec fn is_whats_owed(wines: [Size], entries: [Entry], guest: Int) -> Bool {
+  every wine: Size {
+    wines.count_of(wine) == Int(wine < entries.size and entries[wine].stock.owes(guest))
+  }
+}
+
+// The wines that a guest is owed, in the preferred order. Any that it leaves out go last.
+fn owed_wines(entries: [Entry], guest: Size, preferred: [Size]) -> List<Size> {
+  claim is_whats_owed(result, entries, guest)
+
+  var owed = List<Size>()
+  for wine, entry in entries {
+    invariant is_whats_owed(owed, entries[..wine], guest)
+
+    if entry.stock.owes(guest) { owed.push(wine) }
+  }
+
+  owed.sorted_by(wine => preferred.find(wine) else preferred.size)
+}
+
+fn available_in(entries: [Entry]) -> List<Size> {
+  all: List<Size> = List.filled_by(entries.size, wine => wine)
+  all.filter(wine => entries[wine].stock.is_available())
+}
+
+fn balanced_seats(entries: [Entry], guests: Size) -> List<Seat> {
+  claim result.size == guests
+  claim every guest, seat in result { is_whats_owed(seat.to_come, entries, guest) }
+
+  available = available_in(entries)
+  List.filled_by(guests, guest => {
+    Seat { to_come: owed_wines(entries, guest, orders.order_for(guest, available)) }
+  })
+}
+
+pub fn Flight.new(take entries: List<Entry>, guests: Size, is_sweet: Bool) -> Flight {
+  require every entry in entries {
+    entry.wine.style.is_sweet == is_sweet and entry.stock.is_waiting.size == guests
+  }
+
+  claim result.is_sweet == is_sweet
+
+  seats = balanced_seats(entries, guests)
+  Flight { is_sweet, entries, seats }
+}
+
+pub fn Flight.available(self) -> List<Size> { available_in(@entries) }
+
+pub fn Flight.has_begun(self) -> Bool { @seats.any(seat => not seat.had.is_empty()) }
+
+pub fn Flight.is_poured(self) -> Bool { @seats.all(seat => seat.to_come.is_empty()) }
+
+// Once a flight is poured, each guest has had exactly one good glass of each available wine.
+pub proof fn each_guest_gets_each_wine_once(flight: Flight, guest: Size, wine: Size) {
+  require flight.is_poured(), guest < flight.seats.size, wine < flight.entries.size
+  require flight.entries[wine].stock.is_available()
+  claim stock.good_glasses(flight.entries[wine].stock.bottles, guest) == 1
+
+  prove flight.seats[guest].to_come.count_of(wine) == 0
+  prove not flight.entries[wine].stock.owes(guest)
+}
+
+pub fn Flight.rounds(self) -> Int {
+  @seats.map(seat => seat.had.size + seat.to_come.size).max() else 0
+}
+
+// The round that the next tray is part of, counting from 0.
+pub fn Flight.round(self) -> Int {
+  unfinished = @seats.filter(seat => not seat.to_come.is_empty())
+  unfinished.map(seat => seat.had.size).min() else @rounds()
+}
+
+pub fn Flight.glasses_to_come(self) -> Int { @seats.sum(seat => seat.to_come.size) }
+
+// The guests who have yet to get their glass in this round.
+pub fn Flight.waiting_in_round(self) -> List<Size> {
+  round = @round()
+  var guests = List<Size>()
+  for guest, seat in @seats {
+    if seat.had.size == round and not seat.to_come.is_empty() { guests.push(guest) }
+  }
+
+  guests
+}
+
+fn Flight.serve(edit self, guest: Size) -> Pour {
+  require guest < @seats.size, not @seats[guest].to_come.is_empty()
+  claim @is_sweet == old @is_sweet
+
+  wine = @seats[guest].to_come.remove(0)
+  (bottle, ml) = @entries[wine].stock.pour(guest)
+  pour = Pour { guest, wine, bottle, ml }
+  @seats[guest].had.push(pour)
+  pour
+}
+
+// Pours the next tray. A round is split evenly, so nine glasses go as five and four, and not as
+// eight and one.
+pub fn Flight.serve_tray(edit self, tray_size: Size) -> List<Pour> {
+  require tray_size > 0
+  claim @is_sweet == old @is_sweet
+
+  waiting = @waiting_in_round()
+  trays = max(1, waiting.size.ceil_div(tray_size))
+  var tray = List<Pour>()
+  for guest in waiting[..waiting.size.ceil_div(trays)] { tray.push(@serve(guest)) }
+  tray
+}
+
+// This pours from a copy, so the tray that's shown can't differ from the one that's recorded.
+pub fn Flight.next_tray(self, tray_size: Size) -> List<Pour> {
+  var rehearsal = copy self
+  rehearsal.serve_tray(tray_size)
+}
+
+pub fn Flight.open(edit self, wine: Size, bottle: Size, now: Moment) {
+  claim @is_sweet == old @is_sweet and @seats == old @seats
+
+  @entries[wine].stock.open(bottle, now)
+}

@@ -1,0 +1,38 @@
+// A dry flight with a wine for each count of bottles.
+fn flight_of(bottles: [Size], guests: Size) -> Flight {
+  entries = List.filled_by(bottles.size, id => Entry {
+    code: 100 + id,
+    wine: Wine { id, name: "Wine {id}", style: :red },
+    stock: Stock(bottles[id], 750, guests, 50),
+  })
+
+  Flight(entries, guests, false)
+}
+
+fn next(edit flight: Flight, tray_size: Size = 99) -> List<(Size, Size)> {
+  flight.serve_tray(tray_size).map(pour => (pour.guest, pour.wine))
+}
+
+test "each round gives every guest a different wine from the last" {
+  var flight = flight_of([1, 1, 1], 3)
+  expect next(edit flight) == [(0, 0), (1, 1), (2, 2)]
+  expect next(edit flight) == [(0, 1), (1, 2), (2, 0)]
+  expect flight.round() == 2 and not flight.is_poured()
+  expect next(edit flight) == [(0, 2), (1, 0), (2, 1)]
+  expect flight.is_poured() and next(edit flight).is_empty()
+}
+
+test "a round that doesn't fit one tray is split evenly, and ends before the next begins" {
+  var flight = flight_of([1, 1], 9)
+  expect flight.serve_tray(8).map(pour => pour.guest) == [0, 1, 2, 3, 4]
+  expect flight.serve_tray(8).map(pour => pour.guest) == [5, 6, 7, 8]
+  expect flight.round() == 1 and flight.glasses_to_come() == 9
+}
+
+test "a flight starts with the orders that are proved to be balanced" {
+  flight = flight_of(List.filled(each(1..9), Size(2)), 17)
+  expect flight.available().size == flight.entries.size
+  for guest, seat in flight.seats {
+    expect seat.to_come == orders.order_for(guest, flight.available())
+  }
+}
