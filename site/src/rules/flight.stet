@@ -1,5 +1,7 @@
 // A flight goes out in rounds. A round gives each guest one glass, on as many trays as that takes.
+import ./bottle { Fault }
 import ./orders
+import ./rebalance { Tally }
 import ./seat { Pour, Seat }
 import ./stock { Stock }
 import ./wine { Wine }
@@ -137,4 +139,46 @@ pub fn Flight.open(edit self, wine: Size, bottle: Size, now: Moment) {
   claim @is_sweet == old @is_sweet and @seats == old @seats
 
   @entries[wine].stock.open(bottle, now)
+}
+
+pub fn Entry.is_corked(self, bottle: Size) -> Bool { @stock.bottles[bottle].fault == :corked }
+
+// Counts the good glasses, whether they've been served or are still to come.
+pub fn Flight.tally(self) -> Tally {
+  var tally: Tally = List.filled(@entries.size, List.filled(@rounds(), 0))
+  for seat in @seats {
+    for round, pour in seat.had {
+      if not @entries[pour.wine].is_corked(pour.bottle) { tally[pour.wine][round] += 1 }
+    }
+
+    for place, wine in seat.to_come { tally[wine][seat.had.size + place] += 1 }
+  }
+
+  tally
+}
+
+// Takes a bottle out of service, and reworks the remaining pours.
+pub fn Flight.spoil(edit self, wine: Size, bottle: Size, fault: Fault) {
+  claim @is_sweet == old @is_sweet
+  claim if not old @has_begun() { not @has_begun() }
+
+  has_begun = @has_begun()
+  @entries[wine].stock.spoil(bottle, fault)
+  if has_begun {
+    @seats = amended_seats(@entries, @seats)
+    tally = @tally()
+    rebalance.even_out(edit @seats, tally)
+  } else {
+    @seats = balanced_seats(@entries, @seats.size)
+  }
+}
+
+// Keeps each guest's order, but drops a withdrawn wine and adds a glass that has to be replaced.
+fn amended_seats(entries: [Entry], seats: [Seat]) -> List<Seat> {
+  claim result.size == seats.size
+  claim every guest, seat in result { is_whats_owed(seat.to_come, entries, guest) }
+
+  List.filled_by(seats.size, guest => {
+    Seat { ..seats[guest], to_come: owed_wines(entries, guest, seats[guest].to_come) }
+  })
 }

@@ -36,3 +36,41 @@ test "a flight starts with the orders that are proved to be balanced" {
     expect seat.to_come == orders.order_for(guest, flight.available())
   }
 }
+
+test "a wine that's lost before the flight begins leaves a balanced flight of the others" {
+  var flight = flight_of([1, 1, 1, 1], 6)
+  flight.spoil(1, 0, :corked)
+  expect flight.tally() == [[2, 2, 2], [0, 0, 0], [2, 2, 2], [2, 2, 2]]
+}
+
+test "a corked glass is replaced from the spare, at the end of that guest's flight" {
+  var flight = flight_of([2, 1, 1], 3)
+  _ = next(edit flight)
+  flight.spoil(0, 0, :corked)
+  expect flight.seats.map(seat => seat.to_come) == [[1, 2, 0], [2, 0], [0, 1]]
+  expect flight.next_tray(9)[2] == Pour { guest: 2, wine: 0, bottle: 1, ml: 50 }
+}
+
+test "a spilled bottle that has a spare changes nobody's order" {
+  var flight = flight_of([2, 1, 1], 7)
+  _ = next(edit flight)
+  before = copy flight.seats
+  flight.spoil(0, 0, :spilled)
+  expect flight.seats == before
+}
+
+test "a wine that's lost during the first round still leaves the first glasses shared evenly" {
+  var flight = flight_of(List.filled(each(3..7), Size(1)), each(4..16))
+  _ = next(edit flight, tray_size: each(2, 5))
+  flight.spoil(each(0..3), 0, :corked)
+  tally = flight.tally()
+  firsts = flight.available().map(wine => tally[wine][0]).sorted()
+  expect firsts[firsts.size - 1] - firsts[0] <= 1
+}
+
+test "the rounds after a withdrawal are evened out" {
+  var flight = flight_of([1, 1, 1, 1], 12)
+  _ = next(edit flight)
+  flight.spoil(3, 0, :corked)
+  expect flight.tally() == [[3, 4, 4, 1], [3, 4, 4, 1], [3, 4, 4, 1], [0, 0, 0, 0]]
+}
