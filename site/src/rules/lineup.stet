@@ -1,0 +1,75 @@
+// The wines, in their flights, as the merchant arranges them.
+import ./wine { Wine }
+
+pub type Lineup { pub readonly flights: List<List<Wine>> }
+  // No flight is empty or mixes dry wines with sweet, and the dry flights come first.
+  claim every flight in @flights { is_all(flight, is_sweet(flight)) }
+  claim every later in 0..@flights.size {
+    every earlier in 0..later { is_sweet(@flights[later]) or not is_sweet(@flights[earlier]) }
+  }
+
+pub spec fn is_all(flight: [Wine], sweet: Bool) -> Bool {
+  flight.size > 0 and every wine in flight { wine.style.is_sweet == sweet }
+}
+
+pub fn is_sweet(flight: [Wine]) -> Bool { flight.size > 0 and flight[0].style.is_sweet }
+
+// The dry part of each flight that has one, or else the sweet part.
+fn parts(flights: [List<Wine>], sweet: Bool) -> List<List<Wine>> {
+  claim every part in result { is_all(part, sweet) }
+
+  flights
+    .map(flight => flight.filter(wine => wine.style.is_sweet == sweet))
+    .filter(part => part.size > 0)
+}
+
+pub fn Lineup.new(flights: [List<Wine>]) -> Lineup {
+  Lineup { flights: parts(flights, false) + parts(flights, true) }
+}
+
+pub Lineup is StandIn {
+  fn stand_in(self) -> List<List<Wine>> { @flights }
+  fn from_stand_in(take flights: List<List<Wine>>) -> Lineup? { Lineup(flights) }
+}
+
+pub fn Lineup.wines(self) -> List<Wine> { @flights.flat_map(flight => flight) }
+
+pub fn Lineup.unused_id(self) -> Int { (@wines().map(wine => wine.id).max() else 0) + 1 }
+
+// The flights that a dry wine may join, or else those that a sweet one may.
+pub fn Lineup.flights_for(self, sweet: Bool) -> List<Size> {
+  all: List<Size> = List.filled_by(@flights.size, index => index)
+  all.filter(index => is_sweet(@flights[index]) == sweet)
+}
+
+fn Lineup.flights_without(self, id: Int) -> List<List<Wine>> {
+  @flights.map(flight => flight.filter(wine => wine.id != id))
+}
+
+pub fn Lineup.remove(edit self, id: Int) { self = Lineup(@flights_without(id)) }
+
+// Adds a wine, or replaces the one that has its id. A `flight` of none is a new one. Without a
+// `place`, the wine stays where it was in that flight, or else goes last.
+pub fn Lineup.put(edit self, wine: Wine, flight: Size?, place: Size? = none) {
+  var flights = @flights_without(wine.id)
+  if flight is some(index) and index < flights.size {
+    last = flights[index].size
+    wanted = place else @flights[index].find_where(other => other.id == wine.id) else last
+    flights[index].insert(min(wanted, last), wine)
+  } else {
+    flights.push([wine])
+  }
+
+  self = Lineup(flights)
+}
+
+pub fn Lineup.can_serve_earlier(self, flight: Size) -> Bool {
+  0 < flight < @flights.size and is_sweet(@flights[flight]) == is_sweet(@flights[flight - 1])
+}
+
+pub fn Lineup.serve_earlier(edit self, flight: Size) {
+  if not @can_serve_earlier(flight) { return }
+  var flights = copy @flights
+  flights.swap(flight - 1, flight)
+  self = Lineup(flights)
+}
