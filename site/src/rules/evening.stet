@@ -1,0 +1,129 @@
+// The tasting as it runs: which flight is being poured, and what the backroom has to do next.
+import ./bottle { Fault }
+import ./codes
+import ./flight { Entry, Flight }
+import ./lineup
+import ./seat { Pour }
+import ./setup { Setup }
+import ./wine { Wine }
+
+pub type Evening {
+  pub readonly setup: Setup,
+  pub readonly flights: List<Flight>,
+  // This many flights are over, so it's also the position of the one that's being poured.
+  pub readonly closed: Size = 0,
+  pub readonly is_bagged: Bool = false,
+  pub readonly clean_glasses: Int,
+  pub readonly trays_served: Int = 0,
+  pub readonly last_tray_at: Moment? = none,
+}
+  claim @closed <= @flights.size
+  // Dry flights stay ahead of sweet ones.
+  claim every later in 0..@flights.size {
+    every earlier in 0..later { @flights[later].is_sweet or not @flights[earlier].is_sweet }
+  }
+  // A flight doesn't begin until those before it have been poured in full.
+  claim every index in 0..@closed { @flights[index].is_poured() }
+  claim every index in @closed + 1..@flights.size { not @flights[index].has_begun() }
+
+// Once anyone has had a sweet wine, no dry one is still to come for anyone, even as a replacement.
+pub proof fn no_dry_after_sweet(evening: Evening, a: Size, b: Size) {
+  require a < evening.flights.size, b < evening.flights.size
+  require any entry in evening.flights[a].entries { entry.wine.style.is_sweet }
+  require any entry in evening.flights[b].entries { not entry.wine.style.is_sweet }
+  claim if evening.flights[a].has_begun() { evening.flights[b].is_poured() }
+}
+
+// The wines are listed by code, so nothing that follows gives away the order they were entered in.
+fn coded_flight(setup: Setup, wines: [Wine], unused_codes: [Int]) -> Flight {
+  claim result.is_sweet == lineup.is_sweet(wines) and not result.has_begun()
+
+  entries = List.filled_by(wines.size, index => {
+    Entry { code: unused_codes[index], wine: wines[index], stock: setup.stock_of(wines[index]) }
+  })
+
+  Flight(entries.sorted_by(entry => entry.code), setup.guests.size, lineup.is_sweet(wines))
+}
+
+// Returns none if the setup has a problem.
+pub fn begin(setup: Setup, seed: Int) -> Evening? {
+  if not setup.problems().is_empty() { return none }
+  drawn = codes.draw(seed)
+  planned = setup.lineup.flights
+  flights = List.filled_by(planned.size, index => {
+    used = planned[..index].sum(wines => wines.size)
+    coded_flight(setup, planned[index], drawn[used..])
+  })
+
+  Evening { setup, flights, clean_glasses: setup.glasses }
+}
+
+pub type Step = bag | open | wash | pour | close | done
+
+// The step never depends on the time, so a button can't change under the pourer's hand.
+pub fn Evening.step(self) -> Step {
+  if not @is_bagged { return :bag }
+  flight = @flights.get(@closed) else return :done
+  if flight.is_poured() { return :close }
+  if flight.entries.any(entry => not entry.stock.bottles_to_open().is_empty()) { return :open }
+  if @clean_glasses < @glasses_wanted(flight) { :wash } else { :pour }
+}
+
+// Washing comes between flights if it can, so that guests keep a flight's glasses side by side.
+// Failing that it comes between rounds, so that nobody loses a glass that they've just been given.
+fn Evening.glasses_wanted(self, flight: Flight) -> Int {
+  if flight.has_begun() { return flight.waiting_in_round().size }
+  min(flight.glasses_to_come(), @setup.glasses)
+}
+
+pub fn Evening.next_tray(self) -> List<Pour> {
+  flight = @flights.get(@closed) else return []
+  flight.next_tray(@setup.tray_size)
+}
+
+pub data BottleId { flight: Size, wine: Size, bottle: Size }
+
+pub fn Evening.entry(self, id: BottleId) -> read Entry { @flights[id.flight].entries[id.wine] }
+
+// Whether there's such a bottle, in a flight that isn't over.
+pub fn Evening.is_in_play(self, id: BottleId) -> Bool {
+  @closed <= id.flight < @flights.size
+    and id.wine < @flights[id.flight].entries.size
+    and id.bottle < @entry(id).stock.bottles.size
+}
+
+// Each change below fails with this, and does nothing, if it isn't the time for it.
+pub data OutOfTurn {}
+
+pub fn Evening.bag(edit self) {
+  if @is_bagged { fail OutOfTurn {} }
+  @is_bagged = true
+}
+
+pub fn Evening.open(edit self, id: BottleId, now: Moment) {
+  if not @is_in_play(id) { fail OutOfTurn {} }
+  @flights[id.flight].open(id.wine, id.bottle, now)
+}
+
+pub fn Evening.spoil(edit self, id: BottleId, fault: Fault) {
+  if not @is_in_play(id) { fail OutOfTurn {} }
+  @flights[id.flight].spoil(id.wine, id.bottle, fault)
+}
+
+pub fn Evening.wash(edit self) {
+  if @step() != :wash { fail OutOfTurn {} }
+  @clean_glasses = @setup.glasses
+}
+
+pub fn Evening.serve_tray(edit self, now: Moment) {
+  if @step() != :pour { fail OutOfTurn {} }
+  tray = @flights[@closed].serve_tray(@setup.tray_size)
+  @clean_glasses -= tray.size
+  @trays_served += 1
+  @last_tray_at = now
+}
+
+pub fn Evening.close_flight(edit self) {
+  if @step() != :close { fail OutOfTurn {} }
+  @closed += 1
+}

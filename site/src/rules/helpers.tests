@@ -1,0 +1,37 @@
+import ./evening { BottleId, Evening }
+import ./sample
+import ./setup { Setup }
+
+pub fn minute(count: Int) -> Moment { Moment.epoch() + 1m * count }
+
+// A tasting whose bottles have been bagged.
+pub fn started(setup: Setup = sample.tasting()) -> Evening {
+  var night = evening.begin(setup, 7) else panic("the setup has a problem")
+  night.bag()
+  night
+}
+
+pub fn bottle_of(night: Evening, name: Str, bottle: Size = 0) -> BottleId {
+  for index, flight in night.flights {
+    wine = flight.entries.find_where(entry => entry.wine.name.starts_with(name)) else continue
+    return BottleId { flight: index, wine, bottle }
+  }
+
+  panic("no wine has this name")
+}
+
+// Does what the current step asks for.
+pub fn follow(edit night: Evening, now: Moment = Moment.epoch()) {
+  match night.step() {
+    :bag => night.bag()
+    :open => for wine, entry in copy night.flights[night.closed].entries {
+      for bottle in entry.stock.bottles_to_open() {
+        night.open(BottleId { flight: night.closed, wine, bottle }, now)
+      }
+    }
+    :wash => night.wash()
+    :pour => night.serve_tray(now)
+    :close => night.close_flight()
+    :done => {}
+  }
+}
