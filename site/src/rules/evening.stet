@@ -5,6 +5,7 @@ import ./flight { Entry, Flight }
 import ./lineup
 import ./seat { Pour }
 import ./setup { Setup }
+import ./unveiling { Unveiling }
 import ./wine { Wine }
 
 pub type Evening {
@@ -12,12 +13,15 @@ pub type Evening {
   pub readonly flights: List<Flight>,
   // This many flights are over, so it's also the position of the one that's being poured.
   pub readonly closed: Size = 0,
+  pub readonly unveilings: List<Unveiling>,
+  // This many flights have had their reveal.
+  pub readonly revealed: Size = 0,
   pub readonly is_bagged: Bool = false,
   pub readonly clean_glasses: Int,
   pub readonly trays_served: Int = 0,
   pub readonly last_tray_at: Moment? = none,
 }
-  claim @closed <= @flights.size
+  claim @revealed <= @closed <= @flights.size and @unveilings.size == @flights.size
   // Dry flights stay ahead of sweet ones.
   claim every later in 0..@flights.size {
     every earlier in 0..later { @flights[later].is_sweet or not @flights[earlier].is_sweet }
@@ -25,6 +29,10 @@ pub type Evening {
   // A flight doesn't begin until those before it have been poured in full.
   claim every index in 0..@closed { @flights[index].is_poured() }
   claim every index in @closed + 1..@flights.size { not @flights[index].has_begun() }
+  // No bag comes off before its flight is over and its reveal has come.
+  claim every index, unveiling in @unveilings {
+    unveiling.unveiled.is_empty() or (index < @closed and index <= @revealed)
+  }
 
 // Once anyone has had a sweet wine, no dry one is still to come for anyone, even as a replacement.
 pub proof fn no_dry_after_sweet(evening: Evening, a: Size, b: Size) {
@@ -55,14 +63,18 @@ pub fn begin(setup: Setup, seed: Int) -> Evening? {
     coded_flight(setup, planned[index], drawn[used..])
   })
 
-  Evening { setup, flights, clean_glasses: setup.glasses }
+  no_votes = Unveiling { favorites: List.filled(setup.guests.size, none) }
+  unveilings = List.filled(flights.size, no_votes)
+  Evening { setup, flights, unveilings, clean_glasses: setup.glasses }
 }
 
-pub type Step = bag | open | wash | pour | close | done
+pub type Step = bag | open | wash | pour | close | unveil | done
 
 // The step never depends on the time, so a button can't change under the pourer's hand.
 pub fn Evening.step(self) -> Step {
   if not @is_bagged { return :bag }
+  is_reveal_time = @closed == @flights.size or @setup.reveal_time == :after_each_flight
+  if is_reveal_time and @revealed < @closed { return :unveil }
   flight = @flights.get(@closed) else return :done
   if flight.is_poured() { return :close }
   if flight.entries.any(entry => not entry.stock.bottles_to_open().is_empty()) { return :open }
@@ -126,4 +138,24 @@ pub fn Evening.serve_tray(edit self, now: Moment) {
 pub fn Evening.close_flight(edit self) {
   if @step() != :close { fail OutOfTurn {} }
   @closed += 1
+}
+
+// Votes are taken until the first bag comes off, so they're all cast blind.
+pub fn Evening.vote(edit self, guest: Size, favorite: Size?) {
+  if @step() != :unveil or not @unveilings[@revealed].unveiled.is_empty() { fail OutOfTurn {} }
+  if guest >= @setup.guests.size { fail OutOfTurn {} }
+  if favorite is some(wine) and not @flights[@revealed].available().has(wine) { fail OutOfTurn {} }
+  @unveilings[@revealed].favorites[guest] = favorite
+}
+
+pub fn Evening.unveil(edit self) {
+  if @step() != :unveil { fail OutOfTurn {} }
+  wine = @unveilings[@revealed].next(@flights[@revealed]) else fail OutOfTurn {}
+  @unveilings[@revealed].unveiled.push(wine)
+}
+
+pub fn Evening.end_reveal(edit self) {
+  if @step() != :unveil { fail OutOfTurn {} }
+  if @unveilings[@revealed].next(@flights[@revealed]) is not none { fail OutOfTurn {} }
+  @revealed += 1
 }

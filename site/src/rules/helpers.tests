@@ -32,6 +32,7 @@ pub fn follow(edit night: Evening, now: Moment = Moment.epoch()) {
     :wash => night.wash()
     :pour => night.serve_tray(now)
     :close => night.close_flight()
+    :unveil => night.unveil() catch _ { night.end_reveal() }
     :done => {}
   }
 }

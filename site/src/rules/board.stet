@@ -1,0 +1,90 @@
+// All that the guests' view is given. It never sees the evening itself.
+import ./evening { Evening }
+import ./flight { Flight }
+import ./unveiling { Unveiling }
+import ./wine { Wine }
+
+// This is the only part of a board that can hold a wine's name.
+pub data Identity { wine: Wine, votes: Int, is_winner: Bool }
+
+pub data Card { key code: Int, is_withdrawn: Bool, identity: Identity? }
+
+// A glass that a guest has been given. `card` is its wine's place among the flight's cards.
+pub data Given { card: Size, is_faulty: Bool }
+
+pub data Panel {
+  is_sweet: Bool,
+  cards: List<Card>,
+  // For each guest, the glasses that they've had so far.
+  given: List<List<Given>>,
+}
+
+pub type Scene = welcome | tasting(flight: Size) | revealing(flight: Size) | farewell
+
+pub data Board { scene: Scene, guests: List<Text>, panels: List<Panel> }
+
+fn card_for(flight: Flight, unveiling: Unveiling, wine: Size) -> Card {
+  entry = flight.entries[wine]
+  identity = Identity {
+    wine: entry.wine,
+    votes: unveiling.votes(wine),
+    is_winner: unveiling.is_winner(wine),
+  }
+
+  Card {
+    code: entry.code,
+    is_withdrawn: not entry.stock.is_available(),
+    identity: if unveiling.unveiled.has(wine) { identity } else { none },
+  }
+}
+
+fn glasses_given(flight: Flight) -> List<List<Given>> {
+  flight.seats.map(seat => seat.had.map(pour => {
+    Given { card: pour.wine, is_faulty: flight.entries[pour.wine].is_corked(pour.bottle) }
+  }))
+}
+
+fn panel_for(flight: Flight, unveiling: Unveiling) -> Panel {
+  cards = List.filled_by(flight.entries.size, wine => card_for(flight, unveiling, wine))
+  Panel { is_sweet: flight.is_sweet, cards, given: glasses_given(flight) }
+}
+
+// A flight stays up until the next one's first tray, since the guests are still tasting it.
+fn scene_for(evening: Evening) -> Scene {
+  match evening.step() {
+    :unveil => :revealing(evening.revealed)
+    :done => :farewell
+    :bag | :open | :wash | :pour | :close => {
+      latest = evening.flights.find_last_where(flight => flight.has_begun()) else return :welcome
+      if latest < evening.revealed { :revealing(latest) } else { :tasting(latest) }
+    }
+  }
+}
+
+pub fn for_guests(evening: Evening) -> Board {
+  // A card says what its wine is just when that has been unveiled, and then it tells the truth.
+  claim result.panels.size == evening.flights.size
+  claim every index, panel in result.panels {
+    panel.cards.size == evening.flights[index].entries.size and every wine, card in panel.cards {
+      spec entry = evening.flights[index].entries[wine]
+      spec is_unveiled = evening.unveilings[index].unveiled.has(wine)
+      card.code == entry.code
+        and if card.identity is some(shown) {
+          is_unveiled and shown.wine == entry.wine
+        } else {
+          not is_unveiled
+        }
+    }
+  }
+
+  // Nobody learns a name while anyone still has a glass of that flight to come.
+  claim every index, panel in result.panels {
+    evening.flights[index].is_poured() or every card in panel.cards { card.identity is none }
+  }
+
+  panels = List.filled_by(evening.flights.size, index => {
+    panel_for(evening.flights[index], evening.unveilings[index])
+  })
+
+  Board { scene: scene_for(evening), guests: evening.setup.guests, panels }
+}

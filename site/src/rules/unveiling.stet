@@ -1,0 +1,31 @@
+// A flight's reveal. The guests name their favorites, and then the bags come off one at a time.
+import ./flight { Flight }
+
+pub data Unveiling { favorites: List<Size?>, unveiled: List<Size> = [] }
+
+pub fn Unveiling.votes(self, wine: Size) -> Int { @favorites.count(favorite => favorite == wine) }
+
+pub fn Unveiling.votes_cast(self) -> Int { @favorites.count(favorite => favorite is not none) }
+
+// Wines that tie share the honor, and with no votes there's no winner.
+pub fn Unveiling.is_winner(self, wine: Size) -> Bool {
+  votes = @votes(wine)
+  votes > 0 and not @favorites.any(favorite => favorite is some(other) and @votes(other) > votes)
+}
+
+// Withdrawn wines go first, and the favorite is kept for last.
+pub fn Unveiling.next(self, flight: Flight) -> Size? {
+  all: List<Size> = List.filled_by(flight.entries.size, wine => wine)
+  hidden = all.filter(wine => not @unveiled.has(wine))
+  hidden.min_by(wine => (flight.entries[wine].stock.is_available(), @votes(wine)))
+}
+
+// How many guests chose the very first glass that they were given.
+pub fn Unveiling.first_glass_votes(self, flight: Flight) -> Int {
+  var votes = 0
+  for guest, seat in flight.seats {
+    if seat.had.first() is some(first) and @favorites[guest] == first.wine { votes += 1 }
+  }
+
+  votes
+}
