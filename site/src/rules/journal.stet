@@ -1,0 +1,83 @@
+// What's saved is the setup and a list of what has happened. The evening is rebuilt from those by
+// its own rules, so saved data can't break them, and Undo still works after a reload.
+import json { Json }
+import ./bottle { Fault }
+import ./evening { BottleId, Evening }
+import ./setup { Setup }
+
+pub type Event =
+  | bagged
+  | opened(id: BottleId, at: Moment)
+  | spoiled(id: BottleId, fault: Fault)
+  | washed
+  | served(at: Moment)
+  | closed_flight
+  | voted(guest: Size, favorite: Size?)
+  | unveiled
+  | ended_reveal
+
+fn apply(edit night: Evening, event: Event) {
+  match event {
+    :bagged => night.bag()
+    :opened(id, at) => night.open(id, at)
+    :spoiled(id, fault) => night.spoil(id, fault)
+    :washed => night.wash()
+    :served(at) => night.serve_tray(at)
+    :closed_flight => night.close_flight()
+    :voted(guest, favorite) => night.vote(guest, favorite)
+    :unveiled => night.unveil()
+    :ended_reveal => night.end_reveal()
+  }
+}
+
+pub type Journal {
+  pub readonly setup: Setup,
+  // The codes are drawn from this. It's none until the tasting begins.
+  seed: Int? = none,
+  pub readonly events: List<Event> = [],
+}
+
+pub Journal is Json
+
+pub fn Journal.new(setup: Setup) -> Journal { Journal { setup } }
+
+// Returns none until the tasting has begun.
+pub fn Journal.replay(self) -> Evening? {
+  var night = try evening.begin(@setup, try @seed)
+  for event in @events {
+    // Only a journal that was edited by hand has an event out of turn, and the rest is still good.
+    apply(edit night, event) catch _ { continue }
+  }
+
+  night
+}
+
+pub fn Journal.change_setup(edit self, setup: Setup) {
+  if @replay() is none { self = Journal(setup) }
+}
+
+// No bottle or code depends on who comes, so the list can change until the first tray goes out.
+pub fn Journal.can_change_guests(self) -> Bool {
+  not @events.any(event => event is :served(_) | :closed_flight)
+}
+
+pub fn Journal.change_guests(edit self, guests: [Text]) {
+  setup = Setup { ..@setup, guests }
+  if @can_change_guests() and setup.problems().is_empty() { @setup = setup }
+}
+
+pub fn Journal.begin(edit self, seed: Int) {
+  if @seed is none and @setup.problems().is_empty() { @seed = seed }
+}
+
+pub fn Journal.return_to_setup(edit self) { self = Journal(@setup) }
+
+// Returns false, and records nothing, if the event is out of turn.
+pub fn Journal.record(edit self, event: Event) -> Bool {
+  var night = @replay() else return false
+  apply(edit night, event) catch _ { return false }
+  @events.push(event)
+  true
+}
+
+pub fn Journal.undo(edit self) { @events.pop() }
