@@ -34,8 +34,6 @@ pub Lineup is StandIn {
 
 pub fn Lineup.wines(self) -> List<Wine> { @flights.flat_map(flight => flight) }
 
-pub fn Lineup.unused_id(self) -> Int { (@wines().map(wine => wine.id).max() else 0) + 1 }
-
 // The flights that a dry wine may join, or else those that a sweet one may.
 pub fn Lineup.flights_for(self, sweet: Bool) -> List<Size> {
   all: List<Size> = List.filled_by(@flights.size, index => index)
