@@ -10,12 +10,14 @@
   --paper: light-dark(#f6efe4, #1a1315);
   --sheet: light-dark(#fffcf7, #251c1e);
   --rule: light-dark(#e6dac8, #3d3033);
+  --secondary: light-dark(#ece1d0, #3a2d30);
   --cellar: #34101d;
   --cream: #f8eedc;
   --gold: #e2b964;
 }
 
 body { background: var(--paper) }
+h1, h2, h3 { margin: 0; font-family: var(--serif); font-variant-numeric: lining-nums }
 h1 { font-size: clamp(1.9rem, 4vw, 2.6rem); font-weight: 500; line-height: 1.1; letter-spacing: -0.01em }
 h2 { font-size: 1.4rem; font-weight: 600 }
 h3 { font-size: 1.15rem; font-weight: 600 }
@@ -45,6 +47,7 @@ h3 { font-size: 1.15rem; font-weight: 600 }
   text-transform: uppercase;
 }
 
+.multi-select input { min-width: 7rem }
 button.large { min-height: 3.1rem; padding-inline: 1.6rem; font-size: 1.05rem }
 .field-pairs { display: grid; grid-template-columns: repeat(2, minmax(0, 1fr)); gap: 1rem; align-items: start }
 .field-pairs .whole { grid-column: 1 / -1 }

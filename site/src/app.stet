@@ -1,5 +1,6 @@
 import icons { Icon }
 import site
+import widgets/dialog
 import widgets/toasts
 import ./prepare/prepare { Prepare }
 
@@ -10,5 +11,6 @@ view Page() {
     <span class="name"><Icon name={icons.wine}/>"Blind Tasting Pourer"</span>
   </header>
   <Prepare/>
+  <dialog.ConfirmDialog/>
   <toasts.ToastList/>
 }

@@ -1,7 +1,29 @@
 // The screen on which the merchant plans a tasting.
+import widgets/dialog
+import ../parts/guest_list { GuestList }
+import ../rules/lineup { Lineup }
+import ../rules/sample
+import ../rules/setup { Setup }
+import ../tasting
 import ./flights { Flights }
+import ./forecast { Forecast }
+import ./service { Service }
+
+action clear_plan() {
+  skip if running
+
+  if await dialog.confirm(
+    "Clear all the wines and guests?",
+    accept: "Clear them",
+    is_destructive: true,
+  ) {
+    tasting.change_plan(it => it = Setup { ..it, lineup: Lineup([]), guests: [], starts_at: none })
+  }
+}
 
 pub view Prepare() {
+  guests = tasting.plan.guests
+
   <main class="page">
     <header class="row">
       <hgroup>
@@ -10,9 +32,28 @@ pub view Prepare() {
           "Enter your bottles, guests and glasses. You'll be told when to open each bottle and what goes on each tray, even if one turns out corked."
         </p>
       </hgroup>
+      if guests.is_empty() and tasting.plan.lineup.flights.is_empty() {
+        <button class="end" on.click={tasting.change_plan(it => it = sample.tasting())}>
+          "Use the example"
+        </button>
+      } else {
+        <button class="end" on.click={clear_plan()}>"Clear and enter my own"</button>
+      }
     </header>
+    <section class="panel" aria-label="Forecast">
+      <div class="row">
+        <Forecast/>
+      </div>
+    </section>
     <div class="with-sidebar">
       <div class="pile"><Flights/></div>
+      <div class="pile">
+        <section class="panel">
+          <h2>{guests.size.with_noun("guest", "guests")}</h2>
+          <GuestList guests={guests} on.change={tasting.change_plan(it => it.guests = value)}/>
+        </section>
+        <Service/>
+      </div>
     </div>
   </main>
 }

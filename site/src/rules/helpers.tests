@@ -1,4 +1,5 @@
 import ./evening { BottleId, Evening }
+import ./forecast
 import ./sample
 import ./setup { Setup }
 
@@ -20,19 +21,6 @@ pub fn bottle_of(night: Evening, name: Str, bottle: Size = 0) -> BottleId {
   panic("no wine has this name")
 }
 
-// Does what the current step asks for.
 pub fn follow(edit night: Evening, now: Moment = Moment.epoch()) {
-  match night.step() {
-    :bag => night.bag()
-    :open => for wine, entry in copy night.flights[night.closed].entries {
-      for bottle in entry.stock.bottles_to_open() {
-        night.open(BottleId { flight: night.closed, wine, bottle }, now)
-      }
-    }
-    :wash => night.wash()
-    :pour => night.serve_tray(now)
-    :close => night.close_flight()
-    :unveil => night.unveil() catch _ { night.end_reveal() }
-    :done => {}
-  }
+  forecast.follow(edit night, now)
 }

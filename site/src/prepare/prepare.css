@@ -1,0 +1,2 @@
+hgroup { padding-block: 0.5rem }
+hgroup p { max-width: 40rem; margin-top: 0.6rem; font-size: 1.05rem }
