@@ -11,12 +11,14 @@
   --sheet: light-dark(#fffcf7, #251c1e);
   --rule: light-dark(#e6dac8, #3d3033);
   --secondary: light-dark(#ece1d0, #3a2d30);
+  --go: light-dark(#e5f0dc, #1f3320);
+  --notice: light-dark(#fdf2d5, #3a2d14);
   --cellar: #34101d;
   --cream: #f8eedc;
   --gold: #e2b964;
 }
 
-body { background: var(--paper) }
+html, body { background: var(--paper) }
 h1, h2, h3 { margin: 0; font-family: var(--serif); font-variant-numeric: lining-nums }
 h1 { font-size: clamp(1.9rem, 4vw, 2.6rem); font-weight: 500; line-height: 1.1; letter-spacing: -0.01em }
 h2 { font-size: 1.4rem; font-weight: 600 }

@@ -1,6 +1,6 @@
 // The page's state. It's saved in the browser, and every window follows it.
 import storage
-import ./rules/journal { Journal }
+import ./rules/journal { Event, Journal }
 import ./rules/lineup { Lineup }
 import ./rules/sample
 import ./rules/setup { Setup }
@@ -9,6 +9,10 @@ live saved = storage.slot("tasting", Journal(sample.tasting()), area: :unsent)
 
 pub live plan = @saved.value.setup
 
+// It's none while the tasting is being planned.
+pub live under_way = @saved.value.replay()
+pub live last_event: Event? = @saved.value.events.last()
+
 pub fn change_plan(change: fn(edit Setup)) {
   var changed = copy @plan
   change(edit changed)
@@ -16,3 +20,23 @@ pub fn change_plan(change: fn(edit Setup)) {
 }
 
 pub fn change_lineup(change: fn(edit Lineup)) { change_plan(it => change(edit it.lineup)) }
+
+pub fn begin() {
+  seed = Random.below(1_000_000_000)
+  @saved.change(it => it.begin(seed))
+}
+
+pub fn return_to_plan() { @saved.change(it => it.return_to_setup()) }
+
+// An event is out of turn only if another window got there first, and this one then catches up.
+pub fn record(event: Event) { _ = @saved.change(it => it.record(event)) }
+
+// The next step's button appears where this one was, so a double tap would skip a whole tray.
+pub action advance(event: Event) {
+  skip if running
+
+  record(event)
+  await sleep(400ms)
+}
+
+pub fn undo() { @saved.change(it => it.undo()) }

@@ -43,6 +43,13 @@ pub view Prepare() {
     <section class="panel" aria-label="Forecast">
       <div class="row">
         <Forecast/>
+        <button
+          class="primary large"
+          disabled={not tasting.plan.problems().is_empty()}
+          on.click={tasting.begin()}
+        >
+          "Begin the tasting"
+        </button>
       </div>
     </section>
     <div class="with-sidebar">

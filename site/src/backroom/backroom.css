@@ -1,0 +1,5 @@
+.page { gap: 0.75rem; padding-top: 0.75rem; outline: none }
+
+@media print {
+  .toolbar { display: none }
+}

@@ -1,0 +1,75 @@
+// The pourer's screen, once the tasting has begun.
+import icons { Icon }
+import widgets/dialog
+import ../clock
+import ../rules/evening { Evening }
+import ../rules/journal { Event }
+import ../rules/schedule
+import ../tasting
+import ./chores { Bagging, Closing, Washing }
+import ./corks { DueCorks, Opening }
+import ./tray { Pouring }
+
+pub view Backroom(night: Evening) {
+  live times = schedule.timetable(night, clock.now)
+  live hold = schedule.hold(night, clock.now)
+
+  <main class="page" tabindex="-1">
+    <Toolbar night={night}/>
+    <div class="with-sidebar">
+      <div class="pile">
+        match night.step() {
+          :bag => <Bagging night={night}/>
+          :open => <Opening night={night} corks={@times.corks}/>
+          :wash => <Washing night={night}/>
+          :pour => <Pouring night={night} hold={@hold}/>
+          :close => <Closing night={night}/>
+          :unveil | :done => <h1>"Every flight is poured"</h1>
+        }
+      </div>
+      <aside class="pile">
+        <DueCorks night={night} corks={@times.corks}/>
+      </aside>
+    </div>
+  </main>
+}
+
+fn describe(event: Event, night: Evening) -> Text {
+  match event {
+    :bagged => "the bagging"
+    :opened(_, _) => "the last cork"
+    :spoiled(_, _) => "the spoiled bottle"
+    :washed => "the washing"
+    :served(_) => "tray {night.trays_served}"
+    :closed_flight => "closing flight {night.closed}"
+    :voted(_, _) => "the last vote"
+    :unveiled => "the unveiling"
+    :ended_reveal => "moving on"
+  }
+}
+
+action leave() {
+  skip if running
+
+  is_sure = await dialog.confirm(
+    "End this tasting?",
+    detail: "Your wines and guests are kept. The codes, the pours and the votes are erased.",
+    accept: "End it",
+    is_destructive: true,
+  )
+
+  if is_sure { tasting.return_to_plan() }
+}
+
+view Toolbar(night: Evening) {
+  <div class="row toolbar">
+    <button class="ghost" on.click={leave()}>
+      <Icon name={icons.arrow_left}/>"Back to the plan"
+    </button>
+    if tasting.last_event is some(last) {
+      <button class="ghost end" on.click={tasting.undo()}>
+        <Icon name={icons.undo_2}/>"Undo {describe(last, night)}"
+      </button>
+    }
+  </div>
+}

@@ -1,0 +1,72 @@
+import test_tabs { css, open_tab, wait }
+import ../rules/sample
+import ./pourer { begin, carry_until, codes_for, obey, obey_until, press, title }
+
+with test_tabs
+
+test "the trays give each guest each white once, and each white comes first for three" {
+  (tab, codes) = begin()
+  whites = ["Sancerre 2023", "Chablis 2022", "Savennières 2021"].map(name => codes[name]).sorted()
+  carried = carry_until(tab, "Every glass is out")
+  for guest in sample.tasting().guests { expect codes_for(guest, carried).sorted() == whites }
+  for code in whites { expect carried[..9].count(glass => glass.1 == code) == 3 }
+  obey_until(tab, "Collect and wash 27 glasses")
+  expect tab.has_text(css(".prompt"), "You have 21 clean")
+}
+
+test "the list by bottle matches the tray" {
+  (tab, codes) = begin()
+  obey_until(tab, "Pour tray 1")
+  expect tab.is_visible("Flight 1 · dry · round 1 of 3")
+
+  // Didier begins the second square, which runs backward, so he starts with the third wine.
+  expect tab.texts(css(".amount")) == ["2 × 50 ml", "1 × 50 ml", "2 × 50 ml"]
+  expect tab.texts(css(".drinkers")) == ["Amélie, Élodie", "Bastien", "Camille, Didier"]
+  sources = tab.texts(css(".source")).map(name => codes[name.cut(',').0])
+  expect tab.texts(css(".by-bottle .code")) == sources
+  expect tab.texts(css(".tray .code")) == [0, 1, 2, 2, 0].map(wine => sources[wine])
+}
+
+test "a later flight's bottle is called for in time, and a round waits for the guests" {
+  (tab, _) = begin()
+  expect tab.texts(css(".due strong")) == ["Saint-Joseph 2021"]
+  press(tab, "Opened Saint-Joseph 2021")
+  obey_until(tab, "Pour tray 3")
+  wait(1m)
+  expect tab.texts(css(".timing")) == ["The guests are still tasting. Pour in 4:00"]
+  expect tab.count(css(".due")) == 0 and tab.is_visible("Serve tray 3 early")
+  wait(241s)
+  expect tab.is_visible("Tray 3 is served")
+  expect tab.texts(css(".due strong")) == ["Chinon 2020, bottle 1"]
+}
+
+test "a double tap serves one tray, and Undo brings it back even after a reload" {
+  (tab, _) = begin()
+  obey_until(tab, "Pour tray 1")
+  first = pourer.tray(tab)
+  tab.double_click("Tray 1 is served")
+  tab.reload()
+  expect title(tab) == "Pour tray 2"
+  tab.click("Undo tray 1")
+  expect pourer.tray(tab) == first
+}
+
+test "going back to the plan asks first" {
+  (tab, _) = begin()
+  tab.click("Back to the plan")
+  tab.click("Cancel")
+  expect title(tab) == "Open the bottles"
+  tab.click("Back to the plan")
+  tab.click("End it")
+  tab.click("Clear and enter my own")
+  tab.click("Clear them")
+  expect tab.is_disabled("Begin the tasting")
+}
+
+test "two backroom windows take turns at one tasting" {
+  (tab, _) = begin()
+  other = open_tab("/")
+  obey_until(tab, "Pour tray 2")
+  obey(other)
+  expect title(tab) == "Pour tray 3" and pourer.tray(tab) == pourer.tray(other)
+}

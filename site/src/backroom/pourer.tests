@@ -1,0 +1,52 @@
+// Steps that the page tests share.
+import test_tabs { BrowserTab, css, open_tab, wait }
+
+// Presses a button, and pauses as a person would.
+pub fn press(tab: BrowserTab, target: Str) {
+  tab.click(target)
+  wait(500ms)
+}
+
+pub fn title(tab: BrowserTab) -> Text { tab.texts(css("h1")).join("") }
+
+// Begins the sample tasting, and reads each wine's code off its bag.
+pub fn begin() -> (BrowserTab, Map<Text, Text>) {
+  tab = open_tab("/")
+  tab.click("Begin the tasting")
+  var codes = Map<Text, Text>()
+  numbers = tab.texts(css(".bag-code"))
+  for index, name in tab.texts(css(".bag-name")) { codes[name] = numbers[index] }
+  press(tab, "The bottles are bagged")
+  (tab, codes)
+}
+
+// Does whatever the prompt asks for.
+pub fn obey(tab: BrowserTab) {
+  is_opening = tab.count(css(".prompt .corks")) > 0
+  press(tab, css(if is_opening { ".prompt .corks li:first-child button" } else { ".next" }))
+}
+
+pub fn obey_until(tab: BrowserTab, wanted: Str) {
+  while title(tab) != wanted { obey(tab) }
+}
+
+// Each glass on the tray, as its guest and its code.
+pub fn tray(tab: BrowserTab) -> List<(Text, Text)> {
+  (guests, codes) = (tab.texts(css(".tray .guest")), tab.texts(css(".tray .code")))
+  List.filled_by(guests.size, index => (guests[index], codes[index]))
+}
+
+// Every glass that's carried out until this prompt comes.
+pub fn carry_until(tab: BrowserTab, wanted: Str) -> List<(Text, Text)> {
+  var carried = List<(Text, Text)>()
+  while title(tab) != wanted {
+    carried.append(tray(tab))
+    obey(tab)
+  }
+
+  carried
+}
+
+pub fn codes_for(guest: Str, carried: [(Text, Text)]) -> List<Text> {
+  carried.filter(glass => glass.0 == guest).map(glass => glass.1)
+}
