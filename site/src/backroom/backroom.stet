@@ -6,6 +6,7 @@ import ../rules/evening { Evening }
 import ../rules/journal { Event }
 import ../rules/schedule
 import ../tasting
+import ./cellar { Cellar }
 import ./chores { Bagging, Closing, Washing }
 import ./corks { DueCorks, Opening }
 import ./tray { Pouring }
@@ -29,6 +30,7 @@ pub view Backroom(night: Evening) {
       </div>
       <aside class="pile">
         <DueCorks night={night} corks={@times.corks}/>
+        <Cellar night={night} times={@times}/>
       </aside>
     </div>
   </main>

@@ -86,3 +86,19 @@ pub view WineGlass(style: Style, ...svg) {
     />
   </svg>
 }
+
+// A bottle that shows how much is left in it.
+pub view BottleLevel(style: Style, percent: Int, ...svg) {
+  <svg viewBox="0 0 40 120" aria-hidden="true" ...>
+    <svg
+      y={120 - percent}
+      width="40"
+      height={percent}
+      viewBox="0 0 40 120"
+      preserveAspectRatio="xMidYMax slice"
+    >
+      <path d={outline} fill={wine_color(style)}/>
+    </svg>
+    <path d={outline} fill="none" stroke="currentColor" stroke-opacity="0.5" stroke-width="3"/>
+  </svg>
+}

@@ -1,0 +1,94 @@
+// The bottles of the flights that aren't over, and how each one stands.
+import ../clock
+import ../parts/code { Code }
+import ../parts/drawings { BottleLevel }
+import ../parts/words
+import ../rules/evening { BottleId, Evening }
+import ../rules/flight { Entry }
+import ../rules/schedule { Timetable }
+import ./spoiled { SpoiledForm }
+
+var reported: BottleId? = none
+
+fn status(entry: Entry, id: BottleId, times: Timetable, now: Moment) -> Text {
+  bottle = entry.stock.bottles[id.bottle]
+  if bottle.fault is some(fault) {
+    return if fault == :corked { "Corked" } else { "Spilled" }
+  }
+
+  if bottle.opened_at is none {
+    cork = times.corks.first_where(it => it.id == id) else return "Spare, keep it sealed"
+    return if cork.open_at <= now { "Open now" } else { "Open at {words.time(cork.open_at, now)}" }
+  }
+
+  wait = schedule.ready_at(entry, id.bottle, now) - now
+  "{bottle.left_ml()} ml left" + if wait > 0s { " · ready in {words.countdown(wait)}" } else { "" }
+}
+
+pub view Cellar(night: Evening, times: Timetable) {
+  if times.slots.is_empty() { return }
+  <section class="panel cellar" aria-label="Bottles">
+    for slot in times.slots {
+      shelf = night.flights[slot.flight]
+      <div>
+        <header class="row">
+          <h3>{words.flight_title(slot.flight, shelf.is_sweet)}</h3>
+          <small class="muted end start">
+            if shelf.has_begun() { "Under way" } else { {words.time(slot.starts_at, clock.now)} }
+          </small>
+        </header>
+        for wine, entry in shelf.entries {
+          <Bottles
+            entry={entry}
+            first={BottleId { flight: slot.flight, wine, bottle: 0 }}
+            times={times}
+          />
+        }
+      </div>
+    }
+    <small class="muted outlook">
+      "{night.clean_glasses} of {night.setup.glasses} glasses clean · ends about {words.time(times.ends_at, clock.now)}"
+    </small>
+  </section>
+  if @reported is some(id) and night.is_in_play(id) {
+    <SpoiledForm key={id} night={night} id={id} on.close={@reported = none}/>
+  }
+}
+
+view Bottles(entry: Entry, first: BottleId, times: Timetable) {
+  <div class="stock">
+    <div class="heading">
+      <Code code={entry.code} wine={first.wine} is_void={not entry.stock.is_available()}/>
+      <strong>{entry.wine.name}</strong>
+      match entry.stock.pour_ml {
+        none => <span class="badge danger">"Withdrawn"</span>
+        some(ml) => if ml < entry.stock.full_pour {
+          <span class="badge warning">"{ml} ml pours"</span>
+        }
+      }
+    </div>
+    for index, bottle in entry.stock.bottles key index {
+      id = BottleId { ..first, bottle: index }
+      <div class="bottle">
+        <BottleLevel
+          class="level"
+          style={entry.wine.style}
+          percent={bottle.left_ml() * 100 / bottle.size_ml}
+        />
+        <small class="standing" class.danger={bottle.fault is not none}>
+          if entry.wine.bottles > 1 { "No. {index + 1} · " }
+          {status(entry, id, times, clock.now)}
+        </small>
+        if bottle.fault is none {
+          <button
+            class="ghost small"
+            aria-label="Spoiled? {words.bottle_name(entry.wine, index)}"
+            on.click={@reported = id}
+          >
+            "Spoiled?"
+          </button>
+        }
+      </div>
+    }
+  </div>
+}

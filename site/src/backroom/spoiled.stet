@@ -1,0 +1,82 @@
+// The dialog in which a bottle is reported as spoiled.
+import locale
+import widgets/dialog
+import widgets/toasts
+import ../parts/words
+import ../rules/bottle { Fault }
+import ../rules/evening { BottleId, Evening }
+import ../rules/flight { Entry }
+import ../rules/rework { Outcome }
+import ../tasting
+
+fn consequences(outcome: Outcome, entry: Entry, guests: [Text]) -> List<Text> {
+  var lines = List<Text>()
+  if not outcome.tainted.is_empty() {
+    names = locale.list(outcome.tainted.map(guest => guests[guest]))
+    replacement = if outcome.pour_ml is none { "" } else { " They'll get a fresh glass." }
+    lines.push("Take back {entry.code} from {names}.{replacement}")
+  }
+
+  for spare in outcome.spares { lines.push("Bottle {spare + 1} takes over.") }
+  lines.push(match outcome.pour_ml {
+    none => "There isn't enough left to go round, so {entry.code} is withdrawn. The rest of the flight is rebalanced."
+    some(_) if outcome.waiting == 0 => "Everyone has had a good glass, so nothing else changes."
+    some(ml) if entry.stock.pour_ml != ml => "The {words.glasses(outcome.waiting)} still to pour will be {ml} ml, so that nobody misses out."
+    some(ml) => "Pours stay at {ml} ml."
+  })
+
+  lines
+}
+
+pub view SpoiledForm(night: Evening, id: BottleId, on.close) {
+  var fault = Fault.corked
+  live outcome = rework.preview(night.flights[id.flight], id.wine, id.bottle, @fault)
+
+  fn report() {
+    if night.step() == :pour and id.flight == night.closed {
+      toasts.show(
+        "The tray may have changed. Check any glasses that you've already poured for it.",
+        duration: 12s,
+      )
+    }
+
+    tasting.record(:spoiled(id, @fault))
+    on.close()
+  }
+
+  entry = night.entry(id)
+
+  <dialog.Dialog aria-label="A spoiled bottle" on.close={on.close()}>
+    <h2>"What's wrong with {entry.code}?"</h2>
+    <form on.submit={report()}>
+      <fieldset>
+        <legend>{words.bottle_name(entry.wine, id.bottle)}</legend>
+        <label>
+          <input
+            type="radio"
+            name="fault"
+            checked={@fault == :corked}
+            on.change={@fault = :corked}
+          />
+          "It's corked or off"
+        </label>
+        <label>
+          <input
+            type="radio"
+            name="fault"
+            checked={@fault == :spilled}
+            on.change={@fault = :spilled}
+          />
+          "It was good, but got spilled"
+        </label>
+      </fieldset>
+      <ul class="consequences" aria-live="polite">
+        for line in consequences(@outcome, entry, night.setup.guests) { <li>{line}</li> }
+      </ul>
+      <footer>
+        <button type="button" class="end" on.click={on.close()}>"Cancel"</button>
+        <button class="primary">"Rework the pours"</button>
+      </footer>
+    </form>
+  </dialog.Dialog>
+}

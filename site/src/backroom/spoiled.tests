@@ -1,0 +1,64 @@
+import test_tabs { BrowserTab, css }
+import ../rules/sample
+import ./pourer { begin, carry_until, codes_for, obey_until, press, title }
+
+with test_tabs
+
+fn warnings(tab: BrowserTab) -> List<Text> { tab.texts(css(".consequences li")) }
+
+test "a corked bottle's drinkers get a fresh glass from the spare, and nobody else does" {
+  (tab, codes) = begin()
+  code = codes["Sancerre 2023"]
+  unlucky = carry_until(tab, "Pour tray 3").filter(it => it.1 == code).map(it => it.0)
+  expect tab.texts(css(".standing")).has("No. 1 · 600 ml left")
+  tab.click("Spoiled? Sancerre 2023, bottle 1")
+  expect warnings(tab) == [
+    "Take back {code} from {unlucky[0]}, {unlucky[1]}, and {unlucky[2]}. They'll get a fresh glass.",
+    "Bottle 2 takes over.",
+    "Pours stay at 50 ml.",
+  ]
+  press(tab, "Rework the pours")
+  expect title(tab) == "Open the spare"
+  rest = carry_until(tab, "Every glass is out")
+  for guest in sample.tasting().guests {
+    expect codes_for(guest, rest).count(it => it == code) == 1
+    expect codes_for(guest, rest).size == if unlucky.has(guest) { 3 } else { 2 }
+  }
+
+  expect tab.texts(css(".standing"))[..4].sorted()
+    == ["300 ml left", "300 ml left", "No. 1 · Corked", "No. 2 · 300 ml left"]
+}
+
+test "a wine with no spare is withdrawn, and never poured again" {
+  (tab, codes) = begin()
+  obey_until(tab, "Pour tray 3")
+  tab.click("Spoiled? Chablis 2022")
+  expect warnings(tab)[1].contains("{codes["Chablis 2022"]} is withdrawn")
+  press(tab, "Rework the pours")
+  expect tab.is_visible("Withdrawn")
+  rest = carry_until(tab, "Every glass is out")
+  expect rest.size == 12 and rest.all(glass => glass.1 != codes["Chablis 2022"])
+}
+
+test "with one of two half bottles gone, the other is shared in smaller pours" {
+  (tab, _) = begin()
+  tab.click("Spoiled? Sauternes 2017, bottle 1")
+  expect warnings(tab) == ["The 9 glasses still to pour will be 40 ml, so that nobody misses out."]
+  press(tab, "Rework the pours")
+  obey_until(tab, "Pour tray 14")
+  expect tab.texts(css(".amount")).sorted() == ["2 × 40 ml", "2 × 50 ml"]
+}
+
+test "after the last tray, a spill changes nothing but a corked bottle reopens the flight" {
+  (tab, _) = begin()
+  obey_until(tab, "Every glass is out")
+  tab.click("Spoiled? Sancerre 2023, bottle 1")
+  tab.click("It was good, but got spilled")
+  expect warnings(tab) == ["Everyone has had a good glass, so nothing else changes."]
+  tab.click("Cancel")
+  tab.click("Spoiled? Sancerre 2023, bottle 1")
+  press(tab, "Rework the pours")
+  expect title(tab) == "Open the spare"
+  tab.click("Undo the spoiled bottle")
+  expect title(tab) == "Every glass is out"
+}
