@@ -7,6 +7,7 @@ import ../rules/journal { Event }
 import ../rules/schedule
 import ../tasting
 import ./cellar { Cellar }
+import ./chart { Chart }
 import ./chores { Bagging, Closing, Washing }
 import ./corks { DueCorks, Opening }
 import ./tray { Pouring }
@@ -27,6 +28,7 @@ pub view Backroom(night: Evening) {
           :close => <Closing night={night}/>
           :unveil | :done => <h1>"Every flight is poured"</h1>
         }
+        if night.closed < night.flights.size { <Chart key={night.closed} night={night}/> }
       </div>
       <aside class="pile">
         <DueCorks night={night} corks={@times.corks}/>

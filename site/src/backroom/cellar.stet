@@ -17,7 +17,7 @@ fn status(entry: Entry, id: BottleId, times: Timetable, now: Moment) -> Text {
   }
 
   if bottle.opened_at is none {
-    cork = times.corks.first_where(it => it.id == id) else return "Spare, keep it sealed"
+    cork = times.corks.first_where(it => it.id == id) else return "Sealed spare"
     return if cork.open_at <= now { "Open now" } else { "Open at {words.time(cork.open_at, now)}" }
   }
 
