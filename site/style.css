@@ -10,7 +10,7 @@
   --paper: light-dark(#f6efe4, #1a1315);
   --sheet: light-dark(#fffcf7, #251c1e);
   --rule: light-dark(#e6dac8, #3d3033);
-  --secondary: light-dark(#ece1d0, #3a2d30);
+  --secondary: light-dark(#f1e8da, #3a2d30);
   --go: light-dark(#e5f0dc, #1f3320);
   --notice: light-dark(#fdf2d5, #3a2d14);
   --cellar: #34101d;

@@ -10,6 +10,7 @@ test "the chart shows what has gone out and what then does, even after a rework"
   var carried = carry_until(tab, "Pour tray 3")
   tab.click("Spoiled? Sancerre 2023, bottle 1")
   press(tab, "Rework the pours")
+  expect tab.texts(css(".first")).map(text => text.cut(' ').1 else "") == ["to 3", "to 3", "to 3"]
   expect tab.count(css(".chart .served")) == 9
   expect tab.texts(css(".chart .void")) == List.filled(3, "{codes["Sancerre 2023"]} (spoiled)")
   charted = tab.texts(css(".serving .code")).map(text => "{text.first_bytes(3)}")

@@ -26,7 +26,7 @@ spec fn is_whats_owed(wines: [Size], entries: [Entry], guest: Int) -> Bool {
   }
 }
 
-// The wines that a guest is owed, in the preferred order. Any that it leaves out go last.
+// The wines that a guest is owed, in the preferred order. Any that it leaves out go first.
 fn owed_wines(entries: [Entry], guest: Size, preferred: [Size]) -> List<Size> {
   claim is_whats_owed(result, entries, guest)
 
@@ -37,7 +37,7 @@ fn owed_wines(entries: [Entry], guest: Size, preferred: [Size]) -> List<Size> {
     if entry.stock.owes(guest) { owed.push(wine) }
   }
 
-  owed.sorted_by(wine => preferred.find(wine) else preferred.size)
+  owed.sorted_by(wine => (preferred.has(wine), preferred.find(wine) else 0))
 }
 
 fn available_in(entries: [Entry]) -> List<Size> {
@@ -143,15 +143,18 @@ pub fn Flight.open(edit self, wine: Size, bottle: Size, now: Moment) {
 
 pub fn Entry.is_corked(self, bottle: Size) -> Bool { @stock.bottles[bottle].fault == :corked }
 
+// The wines that a guest has had and can still judge, in order. A corked glass or a withdrawn wine
+// takes no place in that, so the advantage of being first passes to the next glass.
+pub fn Flight.tasted(self, seat: Seat) -> List<Size> {
+  good = seat.had.filter(pour => not @entries[pour.wine].is_corked(pour.bottle))
+  good.map(pour => pour.wine).filter(wine => @entries[wine].stock.is_available())
+}
+
 // Counts the good glasses, whether they've been served or are still to come.
 pub fn Flight.tally(self) -> Tally {
-  var tally: Tally = List.filled(@entries.size, List.filled(@rounds(), 0))
+  var tally: Tally = List.filled(@entries.size, List.filled(@available().size, 0))
   for seat in @seats {
-    for round, pour in seat.had {
-      if not @entries[pour.wine].is_corked(pour.bottle) { tally[pour.wine][round] += 1 }
-    }
-
-    for place, wine in seat.to_come { tally[wine][seat.had.size + place] += 1 }
+    for place, wine in @tasted(seat) + seat.to_come { tally[wine][place] += 1 }
   }
 
   tally
@@ -167,13 +170,14 @@ pub fn Flight.spoil(edit self, wine: Size, bottle: Size, fault: Fault) {
   if has_begun {
     @seats = amended_seats(@entries, @seats)
     tally = @tally()
-    rebalance.even_out(edit @seats, tally)
+    tasted = @seats.map(seat => Int(@tasted(seat).size))
+    rebalance.even_out(edit @seats, tasted, tally)
   } else {
     @seats = balanced_seats(@entries, @seats.size)
   }
 }
 
-// Keeps each guest's order, but drops a withdrawn wine and adds a glass that has to be replaced.
+// Keeps each guest's order, but drops a withdrawn wine and replaces a corked glass next.
 fn amended_seats(entries: [Entry], seats: [Seat]) -> List<Seat> {
   claim result.size == seats.size
   claim every guest, seat in result { is_whats_owed(seat.to_come, entries, guest) }

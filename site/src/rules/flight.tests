@@ -43,11 +43,12 @@ test "a wine that's lost before the flight begins leaves a balanced flight of th
   expect flight.tally() == [[2, 2, 2], [0, 0, 0], [2, 2, 2], [2, 2, 2]]
 }
 
-test "a corked glass is replaced from the spare, at the end of that guest's flight" {
+test "a corked glass is replaced from the spare, and the wine keeps its turn at being first" {
   var flight = flight_of([2, 1, 1], 3)
   _ = next(edit flight)
   flight.spoil(0, 0, :corked)
-  expect flight.seats.map(seat => seat.to_come) == [[1, 2, 0], [2, 0], [0, 1]]
+  expect flight.seats.map(seat => seat.to_come) == [[0, 1, 2], [2, 0], [0, 1]]
+  expect flight.tally() == [[1, 1, 1], [1, 1, 1], [1, 1, 1]]
   expect flight.next_tray(9)[2] == Pour { guest: 2, wine: 0, bottle: 1, ml: 50 }
 }
 
@@ -68,9 +69,9 @@ test "a wine that's lost during the first round still leaves the first glasses s
   expect firsts[firsts.size - 1] - firsts[0] <= 1
 }
 
-test "the rounds after a withdrawal are evened out" {
+test "the places after a withdrawal are evened out" {
   var flight = flight_of([1, 1, 1, 1], 12)
   _ = next(edit flight)
   flight.spoil(3, 0, :corked)
-  expect flight.tally() == [[3, 4, 4, 1], [3, 4, 4, 1], [3, 4, 4, 1], [0, 0, 0, 0]]
+  expect flight.tally() == [[4, 4, 4], [4, 4, 4], [4, 4, 4], [0, 0, 0]]
 }

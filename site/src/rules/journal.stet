@@ -39,7 +39,7 @@ pub type Journal {
 
 pub Journal is Json
 
-pub fn Journal.new(setup: Setup) -> Journal { Journal { setup } }
+pub fn Journal.new(take setup: Setup) -> Journal { Journal { setup } }
 
 // Returns none until the tasting has begun.
 pub fn Journal.replay(self) -> Evening? {

@@ -20,11 +20,11 @@ pub fn Unveiling.next(self, flight: Flight) -> Size? {
   hidden.min_by(wine => (flight.entries[wine].stock.is_available(), @votes(wine)))
 }
 
-// How many guests chose the very first glass that they were given.
+// How many guests chose the first good glass that they were given.
 pub fn Unveiling.first_glass_votes(self, flight: Flight) -> Int {
   var votes = 0
   for guest, seat in flight.seats {
-    if seat.had.first() is some(first) and @favorites[guest] == first.wine { votes += 1 }
+    if flight.tasted(seat).first() is some(first) and @favorites[guest] == first { votes += 1 }
   }
 
   votes
