@@ -42,6 +42,11 @@ h3 { font-size: 1.15rem; font-weight: 600 }
   box-shadow: 0 1px 2px #3a1c0a0d;
 }
 
+.candlelit {
+  background: radial-gradient(ellipse at 50% 38%, #59202f, #1c080f 85%);
+  color: var(--cream);
+}
+
 .eyebrow {
   color: var(--primary-text);
   font-size: 0.78rem;

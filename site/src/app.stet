@@ -1,9 +1,12 @@
 import icons { Icon }
+import router
 import site
 import widgets/dialog
 import widgets/toasts
 import ./backroom/backroom { Backroom }
+import ./guests/room { Room }
 import ./prepare/prepare { Prepare }
+import ./rules/board
 import ./tasting
 
 // A tasting's codes and pours are never erased without asking.
@@ -12,8 +15,19 @@ claim before tasting.return_to_plan() { dialog.confirm returned true }
 const config = site.Config { base: "./" }
 
 view Page() {
+  if router.query("view") == "guests" {
+    <Room shown={tasting.under_way.map(night => board.for_guests(night))}/>
+  } else {
+    <Merchant/>
+  }
+}
+
+view Merchant() {
   <header class="masthead">
     <span class="name"><Icon name={icons.wine}/>"Blind Tasting Pourer"</span>
+    <a class="button ghost" href="?view=guests" target="_blank">
+      <Icon name={icons.monitor} class="wide-only"/>"Guests' view"
+    </a>
   </header>
   if tasting.under_way is some(night) { <Backroom night={night}/> } else { <Prepare/> }
   <dialog.ConfirmDialog/>

@@ -6,7 +6,7 @@ table glass_color(style: Style) -> Literal {
   :sparkling   => "#35573a"
   :white       => "#b4b85e"
   :rose        => "#ee9f94"
-  :red         => "#6e1730"
+  :red         => "#8c1c3b"
   :sweet_white => "#e0a232"
   :sweet_red   => "#8a3420"
 }
@@ -15,7 +15,7 @@ const outline = "M16 2h8v22c0 12 12 15 12 32v58a4 4 0 0 1-4 4H8a4 4 0 0 1-4-4V56
 
 pub view LabeledBottle(style: Style, ...svg) {
   <svg viewBox="0 0 40 120" aria-hidden="true" ...>
-    <path d={outline} fill={glass_color(style)}/>
+    <path d={outline} fill={glass_color(style)} stroke="#ffffff50" stroke-width="0.6"/>
     <path d="M15.5 1h9v20h-9z" fill="#c79a45"/>
     <path
       d="M9 62c0-12 2-16 6-22"
