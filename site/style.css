@@ -38,9 +38,10 @@ h3 { font-size: 1.15rem; font-weight: 600 }
   border: 1px solid var(--rule);
   border-radius: 14px;
   background: var(--sheet);
-  --background: var(--sheet);
   box-shadow: 0 1px 2px #3a1c0a0d;
 }
+
+.panel tr { --row-background: var(--sheet) }
 
 .candlelit {
   background: radial-gradient(ellipse at 50% 38%, #59202f, #1c080f 85%);

@@ -10,28 +10,34 @@ import ./cellar { Cellar }
 import ./chart { Chart }
 import ./chores { Bagging, Closing, Washing }
 import ./corks { DueCorks, Opening }
+import ./results { Results }
+import ./reveal { Ballot, Reveal }
 import ./tray { Pouring }
 
 pub view Backroom(night: Evening) {
   live times = schedule.timetable(night, clock.now)
-  live hold = schedule.hold(night, clock.now)
+  live step = night.step()
 
   <main class="page" tabindex="-1">
     <Toolbar night={night}/>
-    <div class="with-sidebar">
+    <div class.with-sidebar={@step != :done}>
       <div class="pile">
-        match night.step() {
+        match @step {
           :bag => <Bagging night={night}/>
           :open => <Opening night={night} corks={@times.corks}/>
           :wash => <Washing night={night}/>
-          :pour => <Pouring night={night} hold={@hold}/>
+          :pour => <Pouring night={night} hold={schedule.hold(night, clock.now)}/>
           :close => <Closing night={night}/>
-          :unveil | :done => <h1>"Every flight is poured"</h1>
+          :unveil => <Reveal night={night}/>
+          :done => <Results night={night}/>
         }
-        if night.closed < night.flights.size { <Chart key={night.closed} night={night}/> }
+        if night.closed < night.flights.size and @step != :unveil {
+          <Chart key={night.closed} night={night}/>
+        }
       </div>
       <aside class="pile">
         <DueCorks night={night} corks={@times.corks}/>
+        if @step == :unveil { <Ballot night={night}/> }
         <Cellar night={night} times={@times}/>
       </aside>
     </div>

@@ -20,7 +20,8 @@ h1 { font-size: 2.8em }
 .guest { margin-right: 0.3em; font: 1.2em var(--serif) }
 .apology { color: var(--gold); font-size: 0.85em }
 
-.stage { --bottle-height: 14em; font-size: 1.15em }
+/* The captions have their room from the start, so the shelf stays still as the bags come off. */
+.stage { --bottle-height: 14em; --caption-height: 7.5em; font-size: 1.15em }
 .recap { --bottle-height: 8em; display: flex; flex-wrap: wrap; gap: 1.5em 3em; justify-content: center; font-size: max(12px, 0.72em) }
 
 @media (max-width: 36rem) {

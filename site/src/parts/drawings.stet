@@ -11,7 +11,7 @@ table glass_color(style: Style) -> Literal {
   :sweet_red   => "#8a3420"
 }
 
-const outline = "M16 2h8v22c0 12 12 15 12 32v58a4 4 0 0 1-4 4H8a4 4 0 0 1-4-4V56c0-17 12-20 12-32z"
+const outline = "M16 2h8v22c0 12 12 15 12 32v60a4 4 0 0 1-4 4H8a4 4 0 0 1-4-4V56c0-17 12-20 12-32z"
 
 pub view LabeledBottle(style: Style, ...svg) {
   <svg viewBox="0 0 40 120" aria-hidden="true" ...>
@@ -35,10 +35,10 @@ pub view BaggedBottle(number: Int, wine: Size, ...svg) {
   <svg viewBox="0 0 40 120" aria-hidden="true" ...>
     <path d="M16 1h8v18h-8z" fill="#55604f"/>
     <path
-      d="M11 13l5 3 4-4 4 4 5-3-4 14c3 10 14 16 14 30v62H1V57c0-14 11-20 14-30z"
+      d="M11 13l5 3 4-4 4 4 5-3-4 14c3 10 14 16 14 30v63H1V57c0-14 11-20 14-30z"
       fill="#c9a36f"
     />
-    <path d="M25 27c3 10 14 16 14 30v62h-7V60c0-14-7-22-9-33z" fill="#0000001a"/>
+    <path d="M25 27c3 10 14 16 14 30v63h-7V60c0-14-7-22-9-33z" fill="#0000001a"/>
     <path d="M18 30l-7 22M21 30l1 18" stroke="#a8834f" stroke-width="0.7"/>
     <path d="M14 27h12" stroke="#6b4a26" stroke-width="2" stroke-linecap="round"/>
     <rect x="5" y="70" width="30" height="21" rx="3" fill={code.color(wine)}/>
