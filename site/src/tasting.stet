@@ -11,6 +11,7 @@ pub live plan = @saved.value.setup
 
 // It's none while the tasting is being planned.
 pub live under_way = @saved.value.replay()
+pub live can_change_guests = @saved.value.can_change_guests()
 pub live last_event: Event? = @saved.value.events.last()
 
 pub fn change_plan(change: fn(edit Setup)) {
@@ -20,6 +21,8 @@ pub fn change_plan(change: fn(edit Setup)) {
 }
 
 pub fn change_lineup(change: fn(edit Lineup)) { change_plan(it => change(edit it.lineup)) }
+
+pub fn change_guests(guests: [Text]) { @saved.change(it => it.change_guests(guests)) }
 
 pub fn begin() {
   seed = Random.below(1_000_000_000)

@@ -6,6 +6,7 @@ import ../rules/evening { Evening }
 import ../rules/journal { Event }
 import ../rules/schedule
 import ../tasting
+import ./arrivals { Arrivals }
 import ./cellar { Cellar }
 import ./chart { Chart }
 import ./chores { Bagging, Closing, Washing }
@@ -31,6 +32,7 @@ pub view Backroom(night: Evening) {
           :unveil => <Reveal night={night}/>
           :done => <Results night={night}/>
         }
+        <Arrivals night={night}/>
         if night.closed < night.flights.size and @step != :unveil {
           <Chart key={night.closed} night={night}/>
         }

@@ -6,7 +6,9 @@ import ./prompt { Next, Prompt }
 
 pub view Bagging(night: Evening) {
   <Prompt eyebrow="Before the guests arrive" title="Bag the bottles">
-    <p>"Write each wine's code on its bag. If a wine has several bottles, number them too."</p>
+    <p>
+      "Write each wine's code on its bag. If a wine has several bottles, number them too. Each glass will carry its wine's code, so have a marker or print the tags below."
+    </p>
     <ul class="bags">
       for flight in night.flights key flight.entries[0].code {
         for wine, entry in flight.entries {
