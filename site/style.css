@@ -69,4 +69,5 @@ button.large { min-height: 3.1rem; padding-inline: 1.6rem; font-size: 1.05rem }
 @media (max-width: 36rem) {
   .page { gap: 1rem; padding: 1rem 0.75rem 3rem }
   .panel { padding: 1rem }
+  button.large { width: 100% }
 }

@@ -15,7 +15,8 @@
 .masthead :focus-visible { outline-color: var(--gold) }
 
 @media (max-width: 36rem) {
-  .masthead { padding-inline: 0.75rem }
+  .masthead { padding-inline: 0.75rem 0.25rem }
+  .name { font-size: 1.1rem }
 }
 
 @media print {

@@ -7,6 +7,7 @@ import ./rules/setup { Setup }
 
 live saved = storage.slot("tasting", Journal(sample.tasting()), area: :unsent)
 
+pub live is_unreadable = @saved.is_unreadable
 pub live plan = @saved.value.setup
 
 // It's none while the tasting is being planned.

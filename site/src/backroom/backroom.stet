@@ -19,6 +19,13 @@ pub view Backroom(night: Evening) {
   live times = schedule.timetable(night, clock.now)
   live step = night.step()
 
+  // A step's button is at its foot, so on a small screen the next step would begin out of sight.
+  task show_new_step {
+    restart on @step, night.trays_served, night.revealed
+
+    Window.scroll_into_view("toolbar")
+  }
+
   <main class="page" tabindex="-1">
     <Toolbar night={night}/>
     <div class.with-sidebar={@step != :done}>
@@ -74,7 +81,7 @@ action leave() {
 }
 
 view Toolbar(night: Evening) {
-  <div class="row toolbar">
+  <div id="toolbar" class="row toolbar">
     <button class="ghost" on.click={leave()}>
       <Icon name={icons.arrow_left}/>"Back to the plan"
     </button>

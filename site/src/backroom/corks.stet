@@ -5,6 +5,7 @@ import ../parts/words
 import ../rules/evening { Evening }
 import ../rules/schedule { Cork }
 import ../tasting
+import ./chime
 import ./prompt { Prompt }
 
 pub view Opening(night: Evening, corks: [Cork]) {
@@ -21,15 +22,22 @@ pub view Opening(night: Evening, corks: [Cork]) {
 
 // Bottles whose time has come while the pourer is busy with another step.
 pub view DueCorks(night: Evening, corks: [Cork]) {
-  live due = corks.filter(cork => {
-    is_in_prompt = night.step() == :open and cork.id.flight == night.closed
-    night.is_bagged and cork.open_at <= clock.now and not is_in_prompt
-  })
+  live due = corks.filter(cork => night.is_bagged and cork.open_at <= clock.now)
+  live not_in_prompt = @due.filter(cork => night.step() != :open or cork.id.flight != night.closed)
 
-  if @due.is_empty() { return }
+  // The chime waits a little, since a pourer who's at the screen doesn't need it.
+  task remind {
+    run while not @due.is_empty()
+    restart on @due.size
+
+    await sleep(15s)
+    chime.ring()
+  }
+
+  if @not_in_prompt.is_empty() { return }
   <section class="panel due">
     <h2 role="alert">"Open now, to breathe in time"</h2>
-    <CorkList night={night} corks={@due}/>
+    <CorkList night={night} corks={@not_in_prompt}/>
   </section>
 }
 

@@ -64,7 +64,7 @@ pub view Ballot(night: Evening) {
   (current, poll) = (night.flights[night.revealed], night.unveilings[night.revealed])
   is_open = poll.unveiled.is_empty()
 
-  <section class="panel">
+  <section class="panel" class.open-ballot={is_open}>
     <hgroup>
       <h2>"Favorites"</h2>
       <p class="turnout">

@@ -40,6 +40,9 @@ pub view Prepare() {
         <button class="end" on.click={clear_plan()}>"Clear and enter my own"</button>
       }
     </header>
+    if tasting.is_unreadable {
+      <p class="alert warning">"The saved tasting couldn't be read, so this is the example."</p>
+    }
     <section class="panel" aria-label="Forecast">
       <div class="row">
         <Forecast/>
