@@ -8,8 +8,6 @@ import ../rules/flight { Entry }
 import ../rules/schedule { Timetable }
 import ./spoiled { SpoiledForm }
 
-var reported: BottleId? = none
-
 fn status(entry: Entry, id: BottleId, times: Timetable, now: Moment) -> Text {
   bottle = entry.stock.bottles[id.bottle]
   if bottle.fault is some(fault) {
@@ -26,6 +24,8 @@ fn status(entry: Entry, id: BottleId, times: Timetable, now: Moment) -> Text {
 }
 
 pub view Cellar(night: Evening, times: Timetable) {
+  var reported: BottleId? = none
+
   if times.slots.is_empty() { return }
   <section class="panel cellar" aria-label="Bottles">
     for slot in times.slots {
@@ -42,6 +42,7 @@ pub view Cellar(night: Evening, times: Timetable) {
             entry={entry}
             first={BottleId { flight: slot.flight, wine, bottle: 0 }}
             times={times}
+            on.report={@reported = value}
           />
         }
       </div>
@@ -55,7 +56,7 @@ pub view Cellar(night: Evening, times: Timetable) {
   }
 }
 
-view Bottles(entry: Entry, first: BottleId, times: Timetable) {
+view Bottles(entry: Entry, first: BottleId, times: Timetable, on.report: BottleId) {
   <div class="stock">
     <div class="heading">
       <Code code={entry.code} wine={first.wine} is_void={not entry.stock.is_available()}/>
@@ -83,7 +84,7 @@ view Bottles(entry: Entry, first: BottleId, times: Timetable) {
           <button
             class="ghost small"
             aria-label="Spoiled? {words.bottle_name(entry.wine, index)}"
-            on.click={@reported = id}
+            on.click={on.report(id)}
           >
             "Spoiled?"
           </button>
