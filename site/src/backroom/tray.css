@@ -35,6 +35,7 @@
 }
 
 .glass { height: 7.5rem }
+.tray:has(li:nth-child(7)) .glass { height: 4.5rem }
 .guest { font: 1.15rem/1.2 var(--serif); text-align: center; overflow-wrap: anywhere }
 
 .by-bottle { margin: 0; padding: 0 }

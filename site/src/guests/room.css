@@ -15,6 +15,7 @@ h1 { font-size: 2.8em }
 .glasses { display: flex; gap: 1em; justify-content: center }
 .glass { height: 11em }
 
+.table-plan { display: grid; gap: 1.3em }
 .places { display: flex; flex-wrap: wrap; gap: 0.5em; justify-content: center; margin: 0; padding: 0; font-size: 0.85em }
 .places li { display: flex; flex-wrap: wrap; gap: 0.3em; align-items: center; margin: 0; padding: 0.45em 0.7em; border-radius: 0.6em; background: #ffffff14 }
 .guest { margin-right: 0.3em; font: 1.2em var(--serif) }

@@ -41,9 +41,21 @@ view Welcome() {
   </p>
 }
 
+// Nobody can scroll a projector, so past a dozen guests or so the picture shrinks to make room.
+fn zoom_percent(guests: Int, wines: Int) -> Int {
+  crowding = F64(guests * (wines + 3)) / 80.0
+  (100.0 / crowding.pow(0.37)).to_int_clamped(40, 100)
+}
+
 view Tasting(index: Int, panel: Panel, guests: [Text]) {
   <Heading eyebrow="Now tasting" title={words.flight_title(index, panel.is_sweet)}/>
-  <Shelf cards={panel.cards}/>
+  <div class="table-plan" style.font-size="{zoom_percent(guests.size, panel.cards.size)}%">
+    <Shelf cards={panel.cards}/>
+    <Places panel={panel} guests={guests}/>
+  </div>
+}
+
+view Places(panel: Panel, guests: [Text]) {
   <ul class="places" aria-label="Glasses so far">
     for guest, glasses in panel.given key guest {
       <li>

@@ -28,6 +28,7 @@ pub fn Bottle.new(size_ml: Ml) -> Bottle { Bottle { size_ml } }
 // What can still be served from the bottle, which is nothing once it's spoiled.
 pub fn Bottle.left_ml(self) -> Int {
   claim 0 <= result <= @size_ml
+  claim if @fault is none { result + @glasses.sum(glass => glass.ml) == @size_ml }
 
   if @fault is none { @size_ml - @glasses.sum(glass => glass.ml) } else { 0 }
 }

@@ -1,5 +1,5 @@
 // A flight goes out in rounds. A round gives each guest one glass, on as many trays as that takes.
-import ./bottle { Fault }
+import ./bottle { Fault, Glass }
 import ./orders
 import ./rebalance { Tally }
 import ./seat { Pour, Seat }
@@ -108,6 +108,10 @@ pub fn Flight.waiting_in_round(self) -> List<Size> {
 fn Flight.serve(edit self, guest: Size) -> Pour {
   require guest < @seats.size, not @seats[guest].to_come.is_empty()
   claim @is_sweet == old @is_sweet
+
+  // The glass that goes on the tray is the one that's entered against its bottle.
+  claim @entries[result.wine].stock.bottles[result.bottle].glasses.last()
+    == Glass { guest: result.guest, ml: result.ml }
 
   wine = @seats[guest].to_come.remove(0)
   (bottle, ml) = @entries[wine].stock.pour(guest)

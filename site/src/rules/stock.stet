@@ -42,6 +42,8 @@ fn fair_pour(bottles: [Bottle], guests: Int, full_pour: PourMl) -> PourMl? {
 
 pub fn Stock.new(bottle_count: Size, size_ml: Ml, guests: Size, full_pour: PourMl) -> Stock {
   claim result.is_waiting == List.filled(guests, true)
+  claim result.bottles.size == bottle_count
+  claim every bottle in result.bottles { bottle.size_ml == size_ml and bottle.glasses.is_empty() }
 
   bottles = List.filled(bottle_count, Bottle(size_ml))
   pour_ml = fair_pour(bottles, guests, full_pour)
