@@ -45,6 +45,8 @@ test "a double tap serves one tray, and Undo brings it back even after a reload"
   obey_until(tab, "Pour tray 1")
   first = pourer.tray(tab)
   tab.double_click("Tray 1 is served")
+  wait(200ms)
+  tab.click("Tray 2 is served")
   tab.reload()
   expect title(tab) == "Pour tray 2"
   tab.click("Undo tray 1")

@@ -32,6 +32,7 @@ test "the reveal goes from the least liked to the favorite, on both screens, and
     == ["Chablis 2022", "Sancerre 2023", "Savennières 2021"]
   expect tab.texts(css("td:nth-child(3)"))[..3] == ["2", "1", "0"]
   expect tab.texts(css("td:nth-child(4)"))[..2] == ["Amélie, Bastien", "Hugo"]
+  expect tab.texts(css(".named .badge")) == ["★ Favorite"]
   firsts = votes.count(vote => codes_for(vote.0, carried)[0] == vote.1)
   expect tab.is_visible("{firsts} of 3 votes went to the wine that the guest had tasted first.")
 }
@@ -44,4 +45,17 @@ test "a flight can be revealed before the next is opened" {
   for _ in 0..4 { obey(tab) }
   press(tab, "On to flight 2")
   expect title(tab) == "Open the bottles"
+}
+
+test "if everyone prefers their first glass, the wines tie" {
+  set_time_limit(120s)
+  (tab, codes) = begin()
+  carried = carry_until(tab, "Ask for favorites")
+  for (guest, code) in carried[..9] { tab.click("{guest} prefers {code}") }
+  obey(tab)
+  name = tab.texts(css(".identity"))[0]
+  expect tab.is_visible("“Tied for favorite with 3 votes, number {codes[name]} was {name}.”")
+  obey_until(tab, "The results")
+  expect tab.is_visible("9 of 9 votes went to the wine that the guest had tasted first.")
+  expect tab.count(css(".named .badge")) == 3
 }

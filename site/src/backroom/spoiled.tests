@@ -62,3 +62,13 @@ test "after the last tray, a spill changes nothing but a corked bottle reopens t
   tab.click("Undo the spoiled bottle")
   expect title(tab) == "Every glass is out"
 }
+
+test "after a spill, only those who haven't had the wine get it from the spare" {
+  (tab, codes) = begin()
+  obey_until(tab, "Pour tray 3")
+  tab.click("Spoiled? Sancerre 2023, bottle 1")
+  tab.click("It was good, but got spilled")
+  press(tab, "Rework the pours")
+  expect tab.is_visible("No. 1 · Spilled")
+  expect carry_until(tab, "Every glass is out").count(it => it.1 == codes["Sancerre 2023"]) == 6
+}

@@ -41,6 +41,7 @@ test "a wine that's lost before the flight begins leaves a balanced flight of th
   var flight = flight_of([1, 1, 1, 1], 6)
   flight.spoil(1, 0, :corked)
   expect flight.tally() == [[2, 2, 2], [0, 0, 0], [2, 2, 2], [2, 2, 2]]
+  for guest, seat in flight.seats { expect seat.to_come == orders.order_for(guest, [0, 2, 3]) }
 }
 
 test "a corked glass is replaced from the spare, and the wine keeps its turn at being first" {
