@@ -40,6 +40,7 @@ pub proof fn no_wine_is_favored(guests: Size, a: Size, b: Size, place: Size, win
   require a < wines, b < wines, place < wines
   claim times_at(guests, a, place, wines) <= times_at(guests, b, place, wines) + 1
 
+  // Each of the two has that place once in every whole square, and at most once in what's left.
   once_a_square(guests, a, place, wines)
   once_a_square(guests, b, place, wines)
 }

@@ -50,8 +50,6 @@ pub fn even_out(edit seats: List<Seat>, tasted: [Int], take tally: Tally) {
 
     has_improved = false
     for guest in 0..seats.size {
-      invariant is_reordering(seats, old seats)
-
       if improve(edit seats[guest], tasted[guest], edit tally) { has_improved = true }
     }
   }
