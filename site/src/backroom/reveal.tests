@@ -51,11 +51,17 @@ test "if everyone prefers their first glass, the wines tie" {
   set_time_limit(120s)
   (tab, codes) = begin()
   carried = carry_until(tab, "Ask for favorites")
-  for (guest, code) in carried[..9] { tab.click("{guest} prefers {code}") }
+
+  // Nine votes tie all three wines, and eight tie two of them.
+  voters = each(8, 9)
+  for (guest, code) in carried[..voters] { tab.click("{guest} prefers {code}") }
+  if voters == 8 { obey(tab) }
   obey(tab)
   name = tab.texts(css(".identity"))[0]
   expect tab.is_visible("“Tied for favorite with 3 votes, number {codes[name]} was {name}.”")
   obey_until(tab, "The results")
-  expect tab.is_visible("9 of 9 votes went to the wine that the guest had tasted first.")
-  expect tab.count(css(".named .badge")) == 3
+  expect tab.is_visible(
+    "{voters} of {voters} votes went to the wine that the guest had tasted first."
+  )
+  expect tab.count(css(".named .badge")) == if voters == 8 { 2 } else { 3 }
 }
