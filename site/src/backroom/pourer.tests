@@ -1,5 +1,6 @@
 // Steps that the page tests share.
 import test_tabs { BrowserTab, css, open_tab, wait }
+import ../rules/setup { RevealTime }
 
 // Presses a button, and pauses as a person would.
 pub fn press(tab: BrowserTab, target: Str) {
@@ -10,8 +11,9 @@ pub fn press(tab: BrowserTab, target: Str) {
 pub fn title(tab: BrowserTab) -> Text { tab.texts(css("h1")).join("") }
 
 // Begins the sample tasting, and reads each wine's code off its bag.
-pub fn begin() -> (BrowserTab, Map<Text, Text>) {
+pub fn begin(reveal_time: RevealTime = :at_the_end) -> (BrowserTab, Map<Text, Text>) {
   tab = open_tab("/")
+  tab.type("Reveal the wines", reveal_time.label)
   tab.click("Begin the tasting")
   var codes = Map<Text, Text>()
   numbers = tab.texts(css(".bag-code"))

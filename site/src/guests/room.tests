@@ -1,6 +1,7 @@
-import test_tabs { css, open_tab }
+import test_tabs { BrowserTab, css, open_tab }
 import ../backroom/pourer { begin, carry_until, codes_for, obey_until, press, title }
 import ../rules/sample
+import ../rules/setup { RevealTime }
 
 with test_tabs
 
@@ -20,6 +21,57 @@ test "the guests' view has no wine's name or note at any time while the flights 
   )
 
   expect room.is_visible("Withdrawn") and room.count(css("a, button")) == 0
+}
+
+// The wines whose name or note can be read in the room, even in a tooltip or a label.
+fn given_away(room: BrowserTab) -> List<Text> {
+  screen = room.title() + room.screen()
+  known = sample.tasting().lineup.wines().filter(wine => {
+    [wine.name.cut(' ').0, wine.note].any(secret => {
+      screen.contains(secret)
+        or room.count(css("[title*='{secret}'], [aria-label*='{secret}']")) > 0
+    })
+  })
+
+  known.map(wine => wine.name)
+}
+
+test "all evening, the guests' view shows a wine only once its bag has come off" {
+  set_time_limit(180s)
+  (tab, codes) = begin(reveal_time: each(RevealTime.at_the_end, :after_each_flight))
+  room = open_tab("/?view=guests")
+  obey_until(tab, "Pour tray 3")
+  tab.click("Spoiled? Morgon 2022")
+  press(tab, "Rework the pours")
+  var unbagged = List<Text>()
+  while title(tab) != "The results" {
+    unbagged.append(
+      tab.texts(css(".next")).filter_map(label => "{try label.strip_prefix("Unveil ")}")
+    )
+    pourer.obey(tab)
+    named = given_away(room)
+    expect named.all(name => unbagged.has(codes[name]))
+
+    // A bare bottle's color is a hint too.
+    expect room.count(css(".spot > .bottle")) == named.size
+  }
+
+  expect unbagged.size == 8 and given_away(room).size == 8
+}
+
+test "a name leaves the guests' view on Undo, and on going back to the plan" {
+  (tab, _) = begin(reveal_time: :after_each_flight)
+  room = open_tab("/?view=guests")
+  obey_until(tab, "Take off the bags")
+  expect given_away(room).size == 1
+  tab.click("Undo the unveiling")
+  expect given_away(room).is_empty()
+  pourer.obey(tab)
+  room.reload()
+  expect given_away(room).size == 1
+  tab.click("Back to the plan")
+  tab.click("End it")
+  expect given_away(room).is_empty() and title(room) == "Bienvenue"
 }
 
 test "the guests see the glasses that they've had, and which to set aside" {
