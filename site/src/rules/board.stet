@@ -19,6 +19,10 @@ pub data Panel {
   given: List<List<Given>>,
 }
 
+pub spec fn Panel.is_blind(self) -> Bool {
+  every card in @cards { card.identity is none }
+}
+
 pub type Scene = welcome | tasting(flight: Size) | revealing(flight: Size) | farewell
 
 pub data Board { scene: Scene, guests: List<Text>, panels: List<Panel> }
@@ -79,8 +83,18 @@ pub fn for_guests(evening: Evening) -> Board {
 
   // Nobody learns a name while anyone still has a glass of that flight to come.
   claim every index, panel in result.panels {
-    evening.flights[index].is_poured() or every card in panel.cards { card.identity is none }
+    evening.flights[index].is_poured() or panel.is_blind()
   }
+
+  // With the reveals at the end, that goes for a glass of any flight.
+  claim if evening.setup.reveal_time == :at_the_end {
+    every flight in evening.flights {
+      flight.is_poured() or every panel in result.panels { panel.is_blind() }
+    }
+  }
+
+  // There's nothing else on the board that a name could hide in.
+  claim result == Board { scene: result.scene, guests: evening.setup.guests, panels: result.panels }
 
   panels = List.filled_by(evening.flights.size, index => {
     panel_for(evening.flights[index], evening.unveilings[index])

@@ -33,6 +33,10 @@ pub type Evening {
   claim every index, unveiling in @unveilings {
     unveiling.unveiled.is_empty() or (index < @closed and index <= @revealed)
   }
+  // If the plan keeps the reveals for the end, no bag comes off until every flight is over.
+  claim if @setup.reveal_time == :at_the_end and @closed < @flights.size {
+    every unveiling in @unveilings { unveiling.unveiled.is_empty() }
+  }
 
 // Once anyone has had a sweet wine, no dry one is still to come for anyone, even as a replacement.
 pub proof fn no_dry_after_sweet(evening: Evening, a: Size, b: Size) {
