@@ -1,6 +1,6 @@
 import test_tabs { css, open_tab, wait }
 import ../rules/sample
-import ./pourer { begin, carry_until, codes_for, obey, obey_until, press, title }
+import ./pourer { bag_codes, begin, carry_until, codes_for, obey, obey_until, press, title }
 
 with test_tabs
 
@@ -63,6 +63,20 @@ test "going back to the plan asks first" {
   tab.click("Clear and enter my own")
   tab.click("Clear them")
   expect tab.is_disabled("Begin the tasting")
+}
+
+test "each tasting of the same plan draws new codes, and keeps them through a reload" {
+  tab = open_tab("/")
+  var drawn = Set<List<Text>>()
+  for _ in 0..4 {
+    tab.click("Begin the tasting")
+    codes = bag_codes(tab)
+    expect codes.size == 8 and drawn.add(codes.values())
+    tab.reload()
+    expect bag_codes(tab) == codes
+    tab.click("Back to the plan")
+    tab.click("End it")
+  }
 }
 
 test "two backroom windows take turns at one tasting" {

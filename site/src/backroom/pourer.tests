@@ -10,14 +10,20 @@ pub fn press(tab: BrowserTab, target: Str) {
 
 pub fn title(tab: BrowserTab) -> Text { tab.texts(css("h1")).join("") }
 
-// Begins the sample tasting, and reads each wine's code off its bag.
+// Reads each wine's code off its bag.
+pub fn bag_codes(tab: BrowserTab) -> Map<Text, Text> {
+  var codes = Map<Text, Text>()
+  numbers = tab.texts(css(".bag-code"))
+  for index, name in tab.texts(css(".bag-name")) { codes[name] = numbers[index] }
+  codes
+}
+
+// Begins the sample tasting and bags its bottles. Returns their codes too.
 pub fn begin(reveal_time: RevealTime = :at_the_end) -> (BrowserTab, Map<Text, Text>) {
   tab = open_tab("/")
   tab.type("Reveal the wines", reveal_time.label)
   tab.click("Begin the tasting")
-  var codes = Map<Text, Text>()
-  numbers = tab.texts(css(".bag-code"))
-  for index, name in tab.texts(css(".bag-name")) { codes[name] = numbers[index] }
+  codes = bag_codes(tab)
   press(tab, "The bottles are bagged")
   (tab, codes)
 }

@@ -79,6 +79,8 @@ test "the guests see the glasses that they've had, and which to set aside" {
   room = open_tab("/{tab.attribute("Guests' view", "href") else ""}")
   carried = carry_until(tab, "Pour tray 5")
   expect title(room) == "Flight 1 · dry" and room.count(css(".apology")) == 0
+  whites = ["Sancerre 2023", "Chablis 2022", "Savennières 2021"].map(name => "No. {codes[name]}")
+  expect room.texts(css(".mystery")) == whites.sorted()
   expect room.texts(css(".places .code"))
     == sample.tasting().guests.flat_map(guest => codes_for(guest, carried))
   tab.click("Spoiled? Sancerre 2023, bottle 1")

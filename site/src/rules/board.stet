@@ -93,6 +93,11 @@ pub fn for_guests(evening: Evening) -> Board {
     }
   }
 
+  // A bottle's place on the shelf says nothing that its code doesn't.
+  claim every panel in result.panels {
+    every place in 1..panel.cards.size { panel.cards[place - 1].code <= panel.cards[place].code }
+  }
+
   // There's nothing else on the board that a name could hide in.
   claim result == Board { scene: result.scene, guests: evening.setup.guests, panels: result.panels }
 

@@ -34,6 +34,30 @@ test "each wine has its own code" {
   expect Set.of(started().flights.flat_map(flight => flight.entries.map(it => it.code))).size == 8
 }
 
+test "the most wines that a tasting can have still get a code each" (seed: Int) {
+  wines = List.filled_by(84, id => Wine { id, name: "Wine {id}", style: :red })
+  flights: List<List<Wine>> = [wines[..1], wines[1..50], wines[50..53], wines[53..]]
+  night = begin(Setup { lineup: Lineup(flights), guests: ["Ana"] }, seed) else panic("it's refused")
+  expect Set.of(night.flights.flat_map(flight => flight.entries.map(it => it.code))).size == 84
+}
+
+test "over many tastings, neither a wine's code nor its place on the shelf gives it away" {
+  nights = List.filled_by(600, seed => started(seed: seed))
+
+  // The three whites can stand in six orders, so each should come about 100 times.
+  var shelves = Map<List<Int>, Int>()
+  for night in nights {
+    shelves.get_or_insert(night.flights[0].entries.map(it => it.wine.id), 0) += 1
+  }
+
+  expect shelves.size == 6 and shelves.all((_, times) => 70 <= times <= 130)
+
+  // 600 fair draws from the 504 possible codes give about 350 different ones.
+  for wine in sample.tasting().lineup.wines() {
+    expect Set.of(nights.map(night => night.entry(bottle_of(night, wine.name)).code)).size >= 320
+  }
+}
+
 type Few = Int where 0 <= it <= 2
 type Crowd = Int where 1 <= it <= 18
 data Purchase { flight: Few, spares: Few, style: Style, format: Format }

@@ -17,7 +17,15 @@ pub type Flight {
   claim every entry in @entries {
     entry.wine.style.is_sweet == @is_sweet and entry.stock.is_waiting.size == @seats.size
   }
+  // The wines are listed by code, since the order they were entered in would give them away.
+  claim is_by_code(@entries)
   claim every guest, seat in @seats { is_whats_owed(seat.to_come, @entries, guest) }
+
+pub spec fn is_by_code(entries: [Entry]) -> Bool {
+  every later in 0..entries.size {
+    every earlier in 0..later { entries[earlier].code <= entries[later].code }
+  }
+}
 
 // The list has each wine that the guest is owed exactly once, and nothing else.
 spec fn is_whats_owed(wines: [Size], entries: [Entry], guest: Int) -> Bool {
@@ -60,6 +68,7 @@ pub fn Flight.new(take entries: List<Entry>, guests: Size, is_sweet: Bool) -> Fl
     entry.wine.style.is_sweet == is_sweet and entry.stock.is_waiting.size == guests
   }
 
+  proved require is_by_code(entries)
   claim result.is_sweet == is_sweet
 
   seats = balanced_seats(entries, guests)

@@ -6,8 +6,8 @@ import ./setup { Setup }
 pub fn minute(count: Int) -> Moment { Moment.epoch() + 1m * count }
 
 // A tasting whose bottles have been bagged.
-pub fn started(setup: Setup = sample.tasting()) -> Evening {
-  var night = evening.begin(setup, 7) else panic("the setup has a problem")
+pub fn started(setup: Setup = sample.tasting(), seed: Int = 7) -> Evening {
+  var night = evening.begin(setup, seed) else panic("the setup has a problem")
   night.bag()
   night
 }
