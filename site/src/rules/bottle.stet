@@ -35,7 +35,11 @@ pub fn Bottle.left_ml(self) -> Int {
 
 // How many more glasses it can fill. A glass is never topped up from a second bottle, since a fault
 // in either would then spoil it.
-pub fn Bottle.servings(self, ml: PourMl) -> Int { @left_ml() / ml }
+pub fn Bottle.servings(self, ml: PourMl) -> Int {
+  claim result * ml <= @left_ml() < (result + 1) * ml
+
+  @left_ml() / ml
+}
 
 pub spec fn Bottle.good_glasses(self, guest: Int) -> Int {
   if @fault == :corked { 0 } else { @glasses.count(glass => glass.guest == guest) }

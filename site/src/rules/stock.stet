@@ -25,11 +25,26 @@ pub spec fn good_glasses(bottles: [Bottle], guest: Int) -> Int {
 
 fn servings(bottles: [Bottle], ml: PourMl) -> Int { bottles.sum(bottle => bottle.servings(ml)) }
 
+// A pour may be the full one, or a smaller one in steps of 5 ml, and it has to go round.
+spec fn is_allowed(ml: PourMl, bottles: [Bottle], guests: Int, full_pour: PourMl) -> Bool {
+  (ml == full_pour or (ml < full_pour and ml % 5 == 0)) and servings(bottles, ml) >= guests
+}
+
+// The pour is allowed and no larger one is. It's none just if none is allowed.
+spec fn is_largest(pour: PourMl?, bottles: [Bottle], guests: Int, full_pour: PourMl) -> Bool {
+  every ml: PourMl {
+    if ml >= (pour else smallest_pour) {
+      is_allowed(ml, bottles, guests, full_pour) == (pour == ml)
+    }
+  }
+}
+
 // Returns the most that each of `guests` can be given, up to a full pour.
 fn fair_pour(bottles: [Bottle], guests: Int, full_pour: PourMl) -> PourMl? {
   claim if result is some(ml) { ml <= full_pour and servings(bottles, ml) >= guests }
   claim if servings(bottles, full_pour) >= guests { result == full_pour }
   claim if result is none { servings(bottles, smallest_pour) < guests }
+  claim is_largest(result, bottles, guests, full_pour)
 
   var ml = full_pour
   while servings(bottles, ml) < guests {
@@ -44,6 +59,8 @@ pub fn Stock.new(bottle_count: Size, size_ml: Ml, guests: Size, full_pour: PourM
   claim result.is_waiting == List.filled(guests, true)
   claim result.bottles.size == bottle_count
   claim every bottle in result.bottles { bottle.size_ml == size_ml and bottle.glasses.is_empty() }
+  claim result.full_pour == full_pour
+    and is_largest(result.pour_ml, result.bottles, guests, full_pour)
 
   bottles = List.filled(bottle_count, Bottle(size_ml))
   pour_ml = fair_pour(bottles, guests, full_pour)
@@ -77,6 +94,13 @@ pub fn Stock.spoil(edit self, bottle: Size, fault: Fault) {
 
   // A wine is withdrawn only if even the smallest pours wouldn't go round.
   claim @is_available() or servings(@bottles, 20) < @is_waiting.count(waits => waits)
+  claim is_largest(@pour_ml, @bottles, @is_waiting.count(waits => waits), old @full_pour)
+
+  // The report marks that bottle alone, and forgets no glass that was poured.
+  spec reported = (old @bottles)[bottle]
+  claim @bottles == (old @bottles).with_item_at(bottle, @bottles[bottle])
+  claim @bottles[bottle].glasses == reported.glasses
+    and @bottles[bottle].fault == (reported.fault else fault)
 
   @bottles[bottle].spoil(fault)
   @is_waiting =

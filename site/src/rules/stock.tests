@@ -47,3 +47,13 @@ test "without a spare the pours shrink, and with no bottle left the wine is with
   stock.spoil(1, :spilled)
   expect not stock.is_available() and not stock.owes(0)
 }
+
+test "a shrunken pour is the largest that goes round, without topping up from a second bottle" {
+  // Two halves hold 15 × 50 ml between them, but each fills only seven glasses.
+  expect halves(2, 15).pour_ml == 45
+
+  // Five guests are waiting for the 225 ml that's left, which is exactly 45 ml each.
+  var stock = halves(2, 8, served: 3)
+  stock.spoil(1, :spilled)
+  expect stock.pour_ml == 45
+}
