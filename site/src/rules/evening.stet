@@ -22,6 +22,11 @@ pub type Evening {
   pub readonly last_tray_at: Moment? = none,
 }
   claim @revealed <= @closed <= @flights.size and @unveilings.size == @flights.size
+  // The flights are the ones that were planned, from start to finish.
+  claim @flights.size == @setup.lineup.flights.size
+  claim every index, flight in @flights {
+    is_as_planned(flight, @setup.lineup.flights[index], @setup)
+  }
   // Dry flights stay ahead of sweet ones.
   claim every later in 0..@flights.size {
     every earlier in 0..later { @flights[later].is_sweet or not @flights[earlier].is_sweet }
@@ -38,6 +43,13 @@ pub type Evening {
     every unveiling in @unveilings { unveiling.unveiled.is_empty() }
   }
 
+// The flight has just these wines, with the plan's pour and a seat for each of its guests.
+spec fn is_as_planned(flight: Flight, wines: [Wine], setup: Setup) -> Bool {
+  is_permutation(flight.entries.map(entry => entry.wine), wines)
+    and flight.seats.size == setup.guests.size
+    and every entry in flight.entries { entry.stock.full_pour == setup.pour_ml }
+}
+
 // Once anyone has had a sweet wine, no dry one is still to come for anyone, even as a replacement.
 pub proof fn no_dry_after_sweet(evening: Evening, a: Size, b: Size) {
   require a < evening.flights.size, b < evening.flights.size
@@ -49,6 +61,10 @@ pub proof fn no_dry_after_sweet(evening: Evening, a: Size, b: Size) {
 // The wines are listed by code, so nothing that follows gives away the order they were entered in.
 fn coded_flight(setup: Setup, wines: [Wine], unused_codes: [Int]) -> Flight {
   claim result.is_sweet == lineup.is_sweet(wines) and not result.has_begun()
+  claim is_as_planned(result, wines, setup)
+  claim if every wine in wines { setup.has_enough(wine) } {
+    every entry in result.entries { entry.stock.is_available() }
+  }
 
   entries = List.filled_by(wines.size, index => {
     Entry { code: unused_codes[index], wine: wines[index], stock: setup.stock_of(wines[index]) }
@@ -59,6 +75,16 @@ fn coded_flight(setup: Setup, wines: [Wine], unused_codes: [Int]) -> Flight {
 
 // Returns none if the setup has a problem.
 pub fn begin(setup: Setup, seed: Int) -> Evening? {
+  claim (result is not none) == setup.problems().is_empty()
+  claim if result is some(night) { night.setup == setup }
+
+  // No wine is withdrawn before a bottle has been reported.
+  claim if result is some(night) {
+    every flight in night.flights {
+      every entry in flight.entries { entry.stock.is_available() }
+    }
+  }
+
   if not setup.problems().is_empty() { return none }
   drawn = codes.draw(seed)
   planned = setup.lineup.flights

@@ -9,6 +9,12 @@ import ./wine { Wine }
 // The code is all that the guests know a wine by, until it's revealed.
 pub data Entry { key code: Int, wine: Wine, stock: Stock }
 
+// The bottles are as many, and as large, as the merchant said.
+pub spec fn Entry.has_its_bottles(self) -> Bool {
+  @stock.bottles.size == @wine.bottles
+    and every bottle in @stock.bottles { bottle.size_ml == @wine.format.ml }
+}
+
 pub type Flight {
   pub readonly is_sweet: Bool,
   pub readonly entries: List<Entry>,
@@ -17,6 +23,7 @@ pub type Flight {
   claim every entry in @entries {
     entry.wine.style.is_sweet == @is_sweet and entry.stock.is_waiting.size == @seats.size
   }
+  claim every entry in @entries { entry.has_its_bottles() }
   // The wines are listed by code, since the order they were entered in would give them away.
   claim is_by_code(@entries)
   claim every guest, seat in @seats { is_whats_owed(seat.to_come, @entries, guest) }
@@ -68,7 +75,7 @@ pub fn Flight.new(take entries: List<Entry>, guests: Size, is_sweet: Bool) -> Fl
     entry.wine.style.is_sweet == is_sweet and entry.stock.is_waiting.size == guests
   }
 
-  proved require is_by_code(entries)
+  proved require is_by_code(entries) and every entry in entries { entry.has_its_bottles() }
   claim result.is_sweet == is_sweet
 
   seats = balanced_seats(entries, guests)

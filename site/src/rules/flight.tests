@@ -2,7 +2,7 @@
 fn flight_of(bottles: [Size], guests: Size) -> Flight {
   entries = List.filled_by(bottles.size, id => Entry {
     code: 100 + id,
-    wine: Wine { id, name: "Wine {id}", style: :red },
+    wine: Wine { id, name: "Wine {id}", style: :red, bottles: bottles[id] },
     stock: Stock(bottles[id], 750, guests, 50),
   })
 

@@ -43,6 +43,8 @@ pub fn Journal.new(take setup: Setup) -> Journal { Journal { setup } }
 
 // Returns none until the tasting has begun.
 pub fn Journal.replay(self) -> Evening? {
+  claim if result is some(night) { night.setup == @setup }
+
   var night = try evening.begin(@setup, try @seed)
   for event in @events {
     // Only a journal that was edited by hand has an event out of turn, and the rest is still good.

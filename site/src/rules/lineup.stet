@@ -32,7 +32,13 @@ pub Lineup is StandIn {
   fn from_stand_in(take flights: List<List<Wine>>) -> Lineup? { Lineup(flights) }
 }
 
-pub fn Lineup.wines(self) -> List<Wine> { @flights.flat_map(flight => flight) }
+pub fn Lineup.wines(self) -> List<Wine> {
+  claim every flight in @flights {
+    every wine in flight { result.has(wine) }
+  }
+
+  @flights.flat_map(flight => flight)
+}
 
 // The flights that a dry wine may join, or else those that a sweet one may.
 pub fn Lineup.flights_for(self, sweet: Bool) -> List<Size> {

@@ -28,7 +28,14 @@ pub data Setup {
   starts_at: Moment? = none,
 }
 
+// The wine's bottles can give every guest 20 ml.
+pub spec fn Setup.has_enough(self, wine: Wine) -> Bool {
+  wine.bottles * (wine.format.ml / 20) >= @guests.size
+}
+
 pub fn Setup.stock_of(self, wine: Wine) -> Stock {
+  claim result.is_available() == @has_enough(wine)
+
   Stock(wine.bottles, wine.format.ml, @guests.size, @pour_ml)
 }
 
@@ -43,6 +50,11 @@ pub type Problem =
 
 // What has to be put right before the tasting can begin.
 pub fn Setup.problems(self) -> List<Problem> {
+  claim result.is_empty()
+    == (1 <= @lineup.wines().size <= 84
+      and 1 <= @guests.size <= @glasses
+      and every wine in @lineup.wines() { @has_enough(wine) })
+
   wines = @lineup.wines()
   var found = List<Problem>()
   if wines.is_empty() { found.push(:no_wines) }

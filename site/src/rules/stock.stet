@@ -43,7 +43,7 @@ spec fn is_largest(pour: PourMl?, bottles: [Bottle], guests: Int, full_pour: Pou
 fn fair_pour(bottles: [Bottle], guests: Int, full_pour: PourMl) -> PourMl? {
   claim if result is some(ml) { ml <= full_pour and servings(bottles, ml) >= guests }
   claim if servings(bottles, full_pour) >= guests { result == full_pour }
-  claim if result is none { servings(bottles, smallest_pour) < guests }
+  claim (result is none) == (servings(bottles, smallest_pour) < guests)
   claim is_largest(result, bottles, guests, full_pour)
 
   var ml = full_pour
@@ -52,6 +52,8 @@ fn fair_pour(bottles: [Bottle], guests: Int, full_pour: PourMl) -> PourMl? {
     ml = (ml - 1) / measure_ml * measure_ml
   }
 
+  // No pour goes further than the smallest.
+  prove every bottle in bottles { bottle.servings(ml) <= bottle.servings(smallest_pour) }
   ml
 }
 
@@ -61,9 +63,11 @@ pub fn Stock.new(bottle_count: Size, size_ml: Ml, guests: Size, full_pour: PourM
   claim every bottle in result.bottles { bottle.size_ml == size_ml and bottle.glasses.is_empty() }
   claim result.full_pour == full_pour
     and is_largest(result.pour_ml, result.bottles, guests, full_pour)
+  claim result.is_available() == (bottle_count * (size_ml / 20) >= guests)
 
   bottles = List.filled(bottle_count, Bottle(size_ml))
   pour_ml = fair_pour(bottles, guests, full_pour)
+  prove servings(bottles, 20) == bottle_count * (size_ml / 20)
   Stock { bottles, is_waiting: List.filled(guests, true), full_pour, pour_ml }
 }
 
