@@ -14,9 +14,18 @@ pub spec fn is_all(flight: [Wine], sweet: Bool) -> Bool {
 
 pub fn is_sweet(flight: [Wine]) -> Bool { flight.size > 0 and flight[0].style.is_sweet }
 
+// How many times the wine is listed, in all the flights together.
+pub spec fn times_listed(flights: [List<Wine>], wine: Wine) -> Int {
+  flights.sum(flight => flight.count_of(wine))
+}
+
 // The dry part of each flight that has one, or else the sweet part.
 fn parts(flights: [List<Wine>], sweet: Bool) -> List<List<Wine>> {
   claim every part in result { is_all(part, sweet) }
+  claim every wine: Wine {
+    times_listed(result, wine)
+      == if wine.style.is_sweet == sweet { times_listed(flights, wine) } else { 0 }
+  }
 
   flights
     .map(flight => flight.filter(wine => wine.style.is_sweet == sweet))
@@ -24,6 +33,10 @@ fn parts(flights: [List<Wine>], sweet: Bool) -> List<List<Wine>> {
 }
 
 pub fn Lineup.new(flights: [List<Wine>]) -> Lineup {
+  claim every wine: Wine {
+    times_listed(result.flights, wine) == times_listed(flights, wine)
+  }
+
   Lineup { flights: parts(flights, false) + parts(flights, true) }
 }
 
@@ -47,14 +60,29 @@ pub fn Lineup.flights_for(self, sweet: Bool) -> List<Size> {
 }
 
 fn Lineup.flights_without(self, id: Int) -> List<List<Wine>> {
+  claim every wine: Wine {
+    times_listed(result, wine) == if wine.id == id { 0 } else { times_listed(@flights, wine) }
+  }
+
   @flights.map(flight => flight.filter(wine => wine.id != id))
 }
 
-pub fn Lineup.remove(edit self, id: Int) { self = Lineup(@flights_without(id)) }
+pub fn Lineup.remove(edit self, id: Int) {
+  claim every wine: Wine {
+    times_listed(@flights, wine) == if wine.id == id { 0 } else { times_listed(old @flights, wine) }
+  }
+
+  self = Lineup(@flights_without(id))
+}
 
 // Adds a wine, or replaces the one that has its id. A `flight` of none is a new one. Without a
 // `place`, the wine stays where it was in that flight, or else goes last.
 pub fn Lineup.put(edit self, wine: Wine, flight: Size?, place: Size? = none) {
+  claim every other: Wine {
+    times_listed(@flights, other)
+      == if other.id == wine.id { Int(other == wine) } else { times_listed(old @flights, other) }
+  }
+
   var flights = @flights_without(wine.id)
   if flight is some(index) and index < flights.size {
     last = flights[index].size
@@ -72,6 +100,10 @@ pub fn Lineup.can_serve_earlier(self, flight: Size) -> Bool {
 }
 
 pub fn Lineup.serve_earlier(edit self, flight: Size) {
+  claim every wine: Wine {
+    times_listed(@flights, wine) == times_listed(old @flights, wine)
+  }
+
   if not @can_serve_earlier(flight) { return }
   var flights = copy @flights
   flights.swap(flight - 1, flight)
