@@ -1,7 +1,7 @@
 // The tasting as it runs: which flight is being poured, and what the backroom has to do next.
 import ./bottle { Fault }
 import ./codes
-import ./flight { Entry, Flight }
+import ./flight { Entry, Flight, times_given }
 import ./lineup
 import ./seat { Pour }
 import ./setup { Setup }
@@ -158,6 +158,14 @@ pub fn Evening.wash(edit self) {
 }
 
 pub fn Evening.serve_tray(edit self, now: Moment) {
+  // The tray that was shown is the one that's recorded.
+  claim if succeeds and (old self).next_tray() returns shown {
+    every pour: Pour {
+      times_given(@flights[@closed].seats, pour)
+        == times_given((old @flights)[@closed].seats, pour) + shown.count_of(pour)
+    }
+  }
+
   if @step() != :pour { fail OutOfTurn {} }
   tray = @flights[@closed].serve_tray(@setup.tray_size)
   @clean_glasses -= tray.size

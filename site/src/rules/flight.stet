@@ -27,6 +27,21 @@ pub type Flight {
   // The wines are listed by code, since the order they were entered in would give them away.
   claim is_by_code(@entries)
   claim every guest, seat in @seats { is_whats_owed(seat.to_come, @entries, guest) }
+  // The glasses that the guests were given are just those that came out of the bottles.
+  claim every pour: Pour { times_given(@seats, pour) == times_poured(@entries, pour) }
+  claim every guest, seat in @seats {
+    every pour in seat.had { pour.guest == guest }
+  }
+
+pub spec fn times_given(seats: [Seat], pour: Pour) -> Int {
+  if pour.guest < seats.size { seats[pour.guest].had.count_of(pour) } else { 0 }
+}
+
+spec fn times_poured(entries: [Entry], pour: Pour) -> Int {
+  if pour.wine >= entries.size or pour.bottle >= entries[pour.wine].stock.bottles.size { return 0 }
+  source = entries[pour.wine].stock.bottles[pour.bottle]
+  source.glasses.count_of(Glass { guest: pour.guest, ml: pour.ml })
+}
 
 pub spec fn is_by_code(entries: [Entry]) -> Bool {
   every later in 0..entries.size {
@@ -75,7 +90,8 @@ pub fn Flight.new(take entries: List<Entry>, guests: Size, is_sweet: Bool) -> Fl
     entry.wine.style.is_sweet == is_sweet and entry.stock.is_waiting.size == guests
   }
 
-  proved require is_by_code(entries) and every entry in entries { entry.has_its_bottles() }
+  proved require is_by_code(entries)
+    and every entry in entries { entry.has_its_bottles() and entry.stock.is_untouched() }
   claim result.is_sweet == is_sweet
 
   seats = balanced_seats(entries, guests)
@@ -142,6 +158,11 @@ pub fn Flight.serve_tray(edit self, tray_size: Size) -> List<Pour> {
   require tray_size > 0
   claim @is_sweet == old @is_sweet
 
+  // What goes on the tray is just what's added to the guests' record.
+  claim every pour: Pour {
+    times_given(@seats, pour) == times_given(old @seats, pour) + result.count_of(pour)
+  }
+
   waiting = @waiting_in_round()
   trays = max(1, waiting.size.ceil_div(tray_size))
   var tray = List<Pour>()
@@ -184,6 +205,7 @@ pub fn Flight.tally(self) -> Tally {
 pub fn Flight.spoil(edit self, wine: Size, bottle: Size, fault: Fault) {
   claim @is_sweet == old @is_sweet
   claim if not old @has_begun() { not @has_begun() }
+  claim every guest, seat in @seats { seat.had == (old @seats)[guest].had }
 
   has_begun = @has_begun()
   @entries[wine].stock.spoil(bottle, fault)

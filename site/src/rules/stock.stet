@@ -73,6 +73,10 @@ pub fn Stock.new(bottle_count: Size, size_ml: Ml, guests: Size, full_pour: PourM
 
 pub fn Stock.is_available(self) -> Bool { @pour_ml is not none }
 
+pub spec fn Stock.is_untouched(self) -> Bool {
+  every bottle in @bottles { bottle.glasses.is_empty() }
+}
+
 pub fn Stock.owes(self, guest: Int) -> Bool { @is_available() and @is_waiting.get(guest) == true }
 
 // Pours a guest's glass from the first bottle that has enough. Returns that bottle and the amount.
