@@ -32,6 +32,22 @@ pub type Flight {
   claim every guest, seat in @seats {
     every pour in seat.had { pour.guest == guest }
   }
+  // Only a bottle that's reported can take the orders off the balanced table.
+  claim if not @has_begun() or is_sound(@entries) { follows_table(@seats, available_in(@entries)) }
+
+pub spec fn is_sound(entries: [Entry]) -> Bool {
+  every entry in entries {
+    every bottle in entry.stock.bottles { bottle.fault is none }
+  }
+}
+
+spec fn follows_table(seats: [Seat], wines: [Size]) -> Bool {
+  every guest, seat in seats {
+    seat.order().size == wines.size and every place, wine in seat.order() {
+      wine == wines[orders.wine_at(guest, place, wines.size)]
+    }
+  }
+}
 
 pub spec fn times_given(seats: [Seat], pour: Pour) -> Int {
   if pour.guest < seats.size { seats[pour.guest].had.count_of(pour) } else { 0 }
@@ -71,18 +87,37 @@ fn owed_wines(entries: [Entry], guest: Size, preferred: [Size]) -> List<Size> {
 }
 
 fn available_in(entries: [Entry]) -> List<Size> {
+  claim result.all_distinct(wine => wine)
+  claim every wine: Size {
+    result.has(wine) == (wine < entries.size and entries[wine].stock.is_available())
+  }
+
   all: List<Size> = List.filled_by(entries.size, wine => wine)
   all.filter(wine => entries[wine].stock.is_available())
 }
 
+// Pouring and opening change a wine's stock, but not which wines are available.
+proof fn same_available(after: [Entry], before: [Entry]) {
+  require after.size == before.size
+  require every wine, entry in after { entry.stock.pour_ml == before[wine].stock.pour_ml }
+  claim available_in(after) == available_in(before)
+}
+
 fn balanced_seats(entries: [Entry], guests: Size) -> List<Seat> {
+  proved require every entry in entries {
+    entry.stock.is_untouched() and entry.stock.is_waiting.size == guests
+  }
+
   claim result.size == guests
   claim every guest, seat in result { is_whats_owed(seat.to_come, entries, guest) }
+  claim follows_table(result, available_in(entries))
+
+  prove every entry in entries {
+    every waits in entry.stock.is_waiting { waits }
+  }
 
   available = available_in(entries)
-  List.filled_by(guests, guest => {
-    Seat { to_come: owed_wines(entries, guest, orders.order_for(guest, available)) }
-  })
+  List.filled_by(guests, guest => { Seat { to_come: orders.order_for(guest, available) } })
 }
 
 pub fn Flight.new(take entries: List<Entry>, guests: Size, is_sweet: Bool) -> Flight {
@@ -102,6 +137,21 @@ pub fn Flight.available(self) -> List<Size> { available_in(@entries) }
 
 pub fn Flight.has_begun(self) -> Bool { @seats.any(seat => not seat.had.is_empty()) }
 
+// Until a flight begins, nothing has come out of its bottles.
+proof fn untouched_until_begun(flight: Flight) {
+  require not flight.has_begun()
+  claim every entry in flight.entries { entry.stock.is_untouched() }
+
+  prove every wine, entry in flight.entries {
+    every index, bottle in entry.stock.bottles {
+      if bottle.glasses.first() is some(glass) {
+        times_poured(flight.entries, Pour { guest: glass.guest, wine, bottle: index, ml: glass.ml })
+          > 0
+      }
+    }
+  }
+}
+
 pub fn Flight.is_poured(self) -> Bool { @seats.all(seat => seat.to_come.is_empty()) }
 
 // Once a flight is poured, each guest has had exactly one good glass of each available wine.
@@ -112,6 +162,36 @@ pub proof fn each_guest_gets_each_wine_once(flight: Flight, guest: Size, wine: S
 
   // The wine isn't still to come, so it isn't owed, so the guest has had it.
   prove flight.seats[guest].to_come.count_of(wine) == 0
+}
+
+// How many of these guests get the wine at this place, whether it's been served or is still to
+// come.
+pub spec fn turns(seats: [Seat], wine: Size, place: Size) -> Int {
+  seats.count(seat => seat.order().get(place) == wine)
+}
+
+// When a flight starts, and to its end if no bottle is reported, no wine comes first, or at any
+// other place, for two guests more than another does.
+pub proof fn is_balanced(flight: Flight, a: Size, b: Size, place: Size) {
+  require not flight.has_begun() or is_sound(flight.entries)
+  require a < flight.entries.size, flight.entries[a].stock.is_available()
+  require b < flight.entries.size, flight.entries[b].stock.is_available()
+  claim turns(flight.seats, a, place) <= turns(flight.seats, b, place) + 1
+
+  wines = flight.available()
+  if place < wines.size and wines.find(a) is some(index_a) and wines.find(b) is some(index_b) {
+    turns_in_table(flight.seats, wines, index_a, place)
+    turns_in_table(flight.seats, wines, index_b, place)
+    orders.no_wine_is_favored(flight.seats.size, index_a, index_b, place, wines.size)
+  }
+}
+
+proof fn turns_in_table(seats: [Seat], wines: [Size], index: Size, place: Size) {
+  require follows_table(seats, wines), wines.all_distinct(wine => wine)
+  require index < wines.size, place < wines.size
+  claim turns(seats, wines[index], place) == orders.times_at(seats.size, index, place, wines.size)
+
+  if seats.size > 0 { turns_in_table(seats[..seats.size - 1], wines, index, place) }
 }
 
 pub fn Flight.rounds(self) -> Int {
@@ -149,6 +229,9 @@ fn Flight.serve(edit self, guest: Size) -> Pour {
   (bottle, ml) = @entries[wine].stock.pour(guest)
   pour = Pour { guest, wine, bottle, ml }
   @seats[guest].had.push(pour)
+  proof same_available(@entries, old @entries)
+  prove @seats[guest].order() == (old @seats)[guest].order()
+  prove if is_sound(@entries) { is_sound(old @entries) }
   pour
 }
 
@@ -162,6 +245,9 @@ pub fn Flight.serve_tray(edit self, tray_size: Size) -> List<Pour> {
   claim every pour: Pour {
     times_given(@seats, pour) == times_given(old @seats, pour) + result.count_of(pour)
   }
+
+  // Each guest is given the next wine in their order, which stays as it was.
+  claim every guest, seat in @seats { seat.order() == (old @seats)[guest].order() }
 
   waiting = @waiting_in_round()
   trays = max(1, waiting.size.ceil_div(tray_size))
@@ -180,6 +266,8 @@ pub fn Flight.open(edit self, wine: Size, bottle: Size, now: Moment) {
   claim @is_sweet == old @is_sweet and @seats == old @seats
 
   @entries[wine].stock.open(bottle, now)
+  proof same_available(@entries, old @entries)
+  prove if is_sound(@entries) { is_sound(old @entries) }
 }
 
 pub fn Entry.is_corked(self, bottle: Size) -> Bool { @stock.bottles[bottle].fault == :corked }
@@ -215,6 +303,7 @@ pub fn Flight.spoil(edit self, wine: Size, bottle: Size, fault: Fault) {
     tasted = @seats.map(seat => Int(@tasted(seat).size))
     rebalance.even_out(edit @seats, tasted, tally)
   } else {
+    proof untouched_until_begun(old self)
     @seats = balanced_seats(@entries, @seats.size)
   }
 }

@@ -22,12 +22,39 @@ pub fn wine_at(guest: Size, place: Size, wines: Size) -> Size {
 pub fn order_for(guest: Size, wines: [Size]) -> List<Size> {
   claim result.size == wines.size
   claim every place, wine in result { wine == wines[wine_at(guest, place, wines.size)] }
+  claim every wine in wines { result.has(wine) }
+  claim if wines.all_distinct(wine => wine) { result.all_distinct(wine => wine) }
 
+  proof one_place_each(guest, wines.size)
   List.filled_by(wines.size, place => wines[wine_at(guest, place, wines.size)])
 }
 
+// In any guest's order, each wine has exactly one place.
+proof fn one_place_each(guest: Size, wines: Size) {
+  claim every later in 0..wines {
+    every earlier in 0..later {
+      wine_at(guest, earlier, wines) != wine_at(guest, later, wines)
+    }
+  }
+
+  claim every wine in 0..wines {
+    any place in 0..wines { wine_at(guest, place, wines) == wine }
+  }
+
+  prove every wine in 0..wines { wine_at(guest, place_of(guest, wine, wines), wines) == wine }
+}
+
+spec fn place_of(guest: Size, wine: Size, wines: Size) -> Size {
+  require wine < wines
+  claim result < wines and wine_at(guest, result, wines) == wine
+
+  gap = if wine >= guest % wines { wine - guest % wines } else { wine + wines - guest % wines }
+  step = if gap == 0 { 0 } else if 2 * gap <= wines { 2 * gap - 1 } else { 2 * (wines - gap) }
+  if wines % 2 == 1 and guest / wines % 2 == 1 { wines - 1 - step } else { step }
+}
+
 // How many of the first `guests` get this wine at this place.
-spec fn times_at(guests: Size, wine: Size, place: Size, wines: Size) -> Int {
+pub spec fn times_at(guests: Size, wine: Size, place: Size, wines: Size) -> Int {
   require place < wines
 
   if guests == 0 { return 0 }

@@ -5,3 +5,6 @@ import ./bottle { PourMl }
 pub data Pour { guest: Size, wine: Size, bottle: Size, ml: PourMl }
 
 pub data Seat { had: List<Pour> = [], to_come: List<Size> }
+
+// The wines that the guest has been given, and then those that they will be.
+pub spec fn Seat.order(self) -> [Size] { @had.map(pour => pour.wine) + @to_come }
