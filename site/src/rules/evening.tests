@@ -1,6 +1,8 @@
+import ./bottle { PourMl }
 import ./helpers { bottle_of, follow, started }
 import ./lineup { Lineup }
 import ./sample
+import ./setup { RevealTime }
 import ./wine { Format, Style }
 
 // The first letter of each step in the backroom.
@@ -96,12 +98,55 @@ fn expect_rules_kept(night: Evening, carried: [Carried]) {
   }
 }
 
+// Each guest's wines in a flight, in the order that they came, of those that count in the end.
+fn orders_carried(night: Evening, flight: Size, carried: [Carried]) -> List<List<Size>> {
+  var orders = List.filled(night.setup.guests.size, List<Size>())
+  for glass in carried {
+    entry = night.entry(glass.from)
+    counts = entry.stock.is_available() and not entry.is_corked(glass.from.bottle)
+    if glass.from.flight == flight and counts { orders[glass.guest].push(glass.from.wine) }
+  }
+
+  orders
+}
+
+// How many guests had each of the wines at this place, from the fewest to the most.
+fn shares(orders: [List<Size>], wines: [Size], place: Size) -> List<Int> {
+  wines.map(wine => Int(orders.count(order => order.get(place) == wine))).sorted()
+}
+
+// `drunk` is how many glasses had gone out when the flight's last bad bottle was reported.
+fn expect_balance(night: Evening, flight: Size, carried: [Carried], drunk: Size) {
+  wines = night.flights[flight].available()
+  if wines.is_empty() { return }
+  orders = orders_carried(night, flight, carried)
+  if not carried[..drunk].any(glass => glass.from.flight == flight) {
+    for place in 0..wines.size {
+      times = shares(orders, wines, place)
+      expect times[wines.size - 1] - times[0] <= 1
+    }
+  }
+
+  // At best, each guest who had no good glass yet starts with the wine that's been first the least.
+  settled = orders_carried(night, flight, carried[..drunk])
+  var fairest = shares(settled, wines, 0)
+  for _ in 0..settled.count(order => order.is_empty()) {
+    fairest[0] += 1
+    fairest.sort()
+  }
+
+  expect shares(orders, wines, 0) == fairest
+}
+
 test "the trays keep the rules, whatever goes wrong" (
   purchases: [Purchase; 6],
   guests: Crowd,
   extra_glasses: Crowd,
   tray_size: Crowd,
   mishaps: List<Mishap>,
+  pour_ml: PourMl,
+  reveal_time: RevealTime,
+  seed: Int,
 ) {
   var flights = List.filled(3, List<Wine>())
   for id, bought in purchases {
@@ -114,14 +159,17 @@ test "the trays keep the rules, whatever goes wrong" (
     })
   }
 
-  var carried = List<Carried>()
-  var night = started(Setup {
+  plan = Setup {
     lineup: Lineup(flights),
     guests: List.filled_by(guests, guest => "{guest}"),
     glasses: guests + extra_glasses - 1,
     tray_size,
-  })
+    pour_ml,
+    reveal_time,
+  }
 
+  var night = started(plan, seed: seed), carried = List<Carried>()
+  var drunk_at_report = List.filled(night.flights.size, Size(0))
   for mishap in mishaps {
     for _ in 0..mishap.after_steps % 5 { watch_step(edit night, edit carried) }
     id = BottleId {
@@ -130,9 +178,30 @@ test "the trays keep the rules, whatever goes wrong" (
       bottle: mishap.bottle,
     }
 
-    if night.is_in_play(id) { night.spoil(id, mishap.fault) }
+    if night.is_in_play(id) {
+      night.spoil(id, mishap.fault)
+      drunk_at_report[id.flight] = carried.size
+    }
   }
 
   while night.step() != :done { watch_step(edit night, edit carried) }
   expect_rules_kept(night, carried)
+  for flight, drunk in drunk_at_report { expect_balance(night, flight, carried, drunk) }
+}
+
+test "whenever a bottle is reported, the first glasses are shared as evenly as they still can be" {
+  wines =
+    List.filled_by(each(2..6), id => Wine { id, name: "{id}", style: :red, bottles: 1 + id % 2 })
+  guests = List.filled_by(each(1, 5, 7, 12), guest => "{guest}")
+  var night = started(Setup { lineup: Lineup([wines]), guests, glasses: 60, tray_size: 3 })
+  var carried = List<Carried>()
+  for _ in 0..each(0..11) {
+    if night.step() != :close { watch_step(edit night, edit carried) }
+  }
+
+  drunk = carried.size
+  night.spoil(bottle_of(night, each("0", "1")), each(Fault.corked, :spilled))
+  while night.step() != :done { watch_step(edit night, edit carried) }
+  expect_rules_kept(night, carried)
+  expect_balance(night, 0, carried, drunk)
 }
