@@ -1,5 +1,6 @@
 // The page's state. It's saved in the browser, and every window follows it.
 import storage
+import widgets/toasts
 import ./rules/journal { Event, Journal }
 import ./rules/lineup { Lineup }
 import ./rules/sample
@@ -32,8 +33,22 @@ pub fn begin() {
 
 pub fn return_to_plan() { @saved.change(it => it.return_to_setup()) }
 
-// An event is out of turn only if another window got there first, and this one then catches up.
-pub fn record(event: Event) { _ = @saved.change(it => it.record(event)) }
+// A press is about what this window shows. If another window has moved on, "served" would count for
+// a tray that nobody has poured, so this one only catches up.
+fn change_if_current(change: pure fn(edit Journal)) {
+  shown = copy @saved.value
+  was_current = @saved.change(it => {
+    if it != shown { return false }
+    change(edit it)
+    true
+  })
+
+  if not was_current {
+    toasts.show("Another window had moved on, so that wasn't recorded.", kind: :warning)
+  }
+}
+
+pub fn record(event: Event) { change_if_current(it => _ = it.record(event)) }
 
 // The next step's button appears where this one was, so a double tap would skip a whole tray.
 pub action advance(event: Event) {
@@ -43,4 +58,4 @@ pub action advance(event: Event) {
   await sleep(400ms)
 }
 
-pub fn undo() { @saved.change(it => it.undo()) }
+pub fn undo() { change_if_current(it => it.undo()) }

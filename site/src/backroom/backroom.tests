@@ -1,4 +1,4 @@
-import test_tabs { css, open_tab, wait }
+import test_tabs { BrowserTab, css, open_tab, wait }
 import ../rules/sample
 import ./pourer { bag_codes, begin, carry_until, codes_for, obey, obey_until, press, title }
 
@@ -85,4 +85,49 @@ test "two backroom windows take turns at one tasting" {
   obey_until(tab, "Pour tray 2")
   obey(other)
   expect title(tab) == "Pour tray 3" and pourer.tray(tab) == pourer.tray(other)
+}
+
+// Takes the next step as another window would, at a time when this one doesn't hear of it.
+fn obey_unheard(tab: BrowserTab) {
+  (prompt, before) = (title(tab), tab.stored(:unsent, "tasting"))
+  obey(tab)
+  after = tab.stored(:unsent, "tasting")
+  tab.store(:unsent, "tasting", before)
+  tab.store(:unsent, "tasting", after, is_heard: false)
+  expect title(tab) == prompt
+}
+
+test "a tray that two windows serve at once doesn't count as the next tray too" {
+  (tab, _) = begin()
+  obey_until(tab, "Pour tray 1")
+  obey_unheard(tab)
+  press(tab, "Tray 1 is served")
+  expect title(tab) == "Pour tray 2"
+  expect tab.is_visible("Another window had moved on, so that wasn't recorded.")
+  obey(tab)
+  expect title(tab) == "Pour tray 3"
+}
+
+test "a bag that two windows take off at once doesn't give the next name away" {
+  (tab, _) = begin(reveal_time: :after_each_flight)
+  obey_until(tab, "Ask for favorites")
+  obey_unheard(tab)
+  obey(tab)
+  expect open_tab("/?view=guests").count(css(".identity")) == 1
+}
+
+test "Undo in a window that's behind doesn't take back a tray that it hasn't seen" {
+  (tab, _) = begin()
+  obey_until(tab, "Pour tray 2")
+  obey_unheard(tab)
+  tab.click("Undo tray 1")
+  expect title(tab) == "Pour tray 3"
+}
+
+test "a window that can't save isn't taken to be behind" {
+  (tab, _) = begin()
+  obey_until(tab, "Pour tray 1")
+  tab.set_storage_full(true)
+  for _ in 0..2 { obey(tab) }
+  expect title(tab) == "Pour tray 3"
 }

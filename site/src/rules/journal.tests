@@ -42,3 +42,9 @@ test "the guests can change until the first tray, and the codes and open bottles
   journal.change_guests(["Cy"])
   expect journal.setup.guests == ["Ana", "Bo"]
 }
+
+// A window compares the two to tell whether it's behind, so any difference would block its presses.
+test "a journal is read back just as it was saved" (starts_at: Moment?, events: List<Event>) {
+  journal = Journal { setup: Setup { ..sample.tasting(), starts_at }, seed: 7, events }
+  expect json.decode<Journal>(json.encode(journal)) == journal
+}
