@@ -17,6 +17,22 @@ pub type Event =
   | ended_reveal
 
 fn apply(edit night: Evening, event: Event) {
+  // An event that's out of turn leaves no trace.
+  claim if fails { identical(night, old night) }
+
+  // Only a tray gives anyone a glass, and only "Unveil" takes off a bag.
+  claim if event is not :served(_) {
+    every index, flight in night.flights {
+      every guest, seat in flight.seats { seat.had == (old night).flights[index].seats[guest].had }
+    }
+  }
+
+  claim if event != :unveiled {
+    every index, unveiling in night.unveilings {
+      unveiling.unveiled == (old night).unveilings[index].unveiled
+    }
+  }
+
   match event {
     :bagged => night.bag()
     :opened(id, at) => night.open(id, at)
@@ -55,6 +71,9 @@ pub fn Journal.replay(self) -> Evening? {
 }
 
 pub fn Journal.change_setup(edit self, setup: Setup) {
+  // A change to the plan never erases a tasting that's under way.
+  claim if (old self).replay() returns some(_) { identical(self, old self) }
+
   if @replay() is none { self = Journal(setup) }
 }
 
@@ -64,11 +83,22 @@ pub fn Journal.can_change_guests(self) -> Bool {
 }
 
 pub fn Journal.change_guests(edit self, guests: [Text]) {
+  claim identical(self, Journal {
+    ..old self,
+    setup: Setup { ..old @setup, guests: @setup.guests },
+  })
+
+  // A glass that's been served can't pass to another name.
+  claim if any event in old @events { event is :served(_) } { identical(self, old self) }
+
   setup = Setup { ..@setup, guests }
   if @can_change_guests() and setup.problems().is_empty() { @setup = setup }
 }
 
 pub fn Journal.begin(edit self, seed: Int) {
+  // The codes that are on the bags are never drawn again.
+  claim if old @seed is not none { identical(self, old self) }
+
   if @seed is none and @setup.problems().is_empty() { @seed = seed }
 }
 

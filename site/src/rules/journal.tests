@@ -48,3 +48,40 @@ test "a journal is read back just as it was saved" (starts_at: Moment?, events: 
   journal = Journal { setup: Setup { ..sample.tasting(), starts_at }, seed: 7, events }
   expect json.decode<Journal>(json.encode(journal)) == journal
 }
+
+// A save has only events, so if this fails, the release would change the codes on the bags or the
+// glasses on the record, in a tasting that's under way.
+test "a journal from the first release still replays to the same codes and glasses" {
+  var events: List<Event> = [:bagged]
+  for wine in 0..3 {
+    events.push(:opened(BottleId { flight: 0, wine, bottle: 0 }, minute(0)))
+  }
+
+  events.push(:served(minute(1)))
+  events.push(:spoiled(bottle_of(helpers.started(), "Chablis"), :corked))
+  for _ in 0..4 { events.push(:served(minute(2))) }
+  night = night_of(Journal { setup: sample.tasting(), seed: 7, events })
+  entries = night.flights.flat_map(flight => flight.entries)
+  expect entries.map(it => "{it.wine.id}:{it.code}").join(" ")
+    == "3:396 1:971 2:987 4:284 5:461 6:573 8:345 7:432"
+  had = night.flights[0].seats.map(seat => seat.had.map(pour => "{pour.wine}").join(""))
+  expect had.join(" ") == "01 10 201 210 01 10 01 10 01"
+}
+
+test "a reported bottle stays reported when the guests change, and what's left is shared afresh" {
+  var journal = ready_to_pour()
+  id = bottle_of(night_of(journal), "Sauternes")
+  expect journal.record(:spoiled(id, :corked))
+  journal.change_guests(List.filled_by(19, guest => "Guest {guest}"))
+  expect night_of(journal).entry(id).stock.pour_ml is none
+  journal.change_guests(List.filled_by(18, guest => "Guest {guest}"))
+  expect night_of(journal).entry(id).stock.pour_ml == 20
+}
+
+test "a saved event that's out of turn is skipped, and the later ones still count" {
+  var journal = ready_to_pour()
+  before = night_of(journal)
+  journal.events.insert(1, :unveiled)
+  journal.events.insert(1, :spoiled(BottleId { flight: 0, wine: 9, bottle: 0 }, :corked))
+  expect night_of(journal) == before
+}

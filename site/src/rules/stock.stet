@@ -83,7 +83,7 @@ pub fn Stock.owes(self, guest: Int) -> Bool { @is_available() and @is_waiting.ge
 pub fn Stock.pour(edit self, guest: Size) -> (Size, PourMl) {
   proved require @owes(guest)
   claim @is_waiting == (old @is_waiting).with_item_at(guest, false)
-  claim @pour_ml == old @pour_ml
+  claim @pour_ml == old @pour_ml and @pour_ml == result.1
   claim @bottles[result.0].glasses
     == (old @bottles)[result.0].glasses + [Glass { guest, ml: result.1 }]
 
