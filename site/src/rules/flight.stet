@@ -35,12 +35,14 @@ pub type Flight {
   // Only a bottle that's reported can take the orders off the balanced table.
   claim if not @has_begun() or is_sound(@entries) { follows_table(@seats, available_in(@entries)) }
 
+// No bottle has been reported.
 pub spec fn is_sound(entries: [Entry]) -> Bool {
   every entry in entries {
     every bottle in entry.stock.bottles { bottle.fault is none }
   }
 }
 
+// Each guest's order is their row in the table for these wines.
 spec fn follows_table(seats: [Seat], wines: [Size]) -> Bool {
   every guest, seat in seats {
     seat.order().size == wines.size and every place, wine in seat.order() {
@@ -112,12 +114,13 @@ fn balanced_seats(entries: [Entry], guests: Size) -> List<Seat> {
   claim every guest, seat in result { is_whats_owed(seat.to_come, entries, guest) }
   claim follows_table(result, available_in(entries))
 
+  // Nothing has been poured, so everyone is owed every available wine.
   prove every entry in entries {
     every waits in entry.stock.is_waiting { waits }
   }
 
   available = available_in(entries)
-  List.filled_by(guests, guest => { Seat { to_come: orders.order_for(guest, available) } })
+  List.filled_by(guests, guest => Seat { to_come: orders.order_for(guest, available) })
 }
 
 pub fn Flight.new(take entries: List<Entry>, guests: Size, is_sweet: Bool) -> Flight {
@@ -131,6 +134,17 @@ pub fn Flight.new(take entries: List<Entry>, guests: Size, is_sweet: Bool) -> Fl
 
   seats = balanced_seats(entries, guests)
   Flight { is_sweet, entries, seats }
+}
+
+// It has the same wines, under the same codes, for the same guests.
+pub spec fn Flight.is_same_flight(self, before: Flight) -> Bool {
+  @is_sweet == before.is_sweet
+    and @seats.size == before.seats.size
+    and @entries.map(entry => entry.wine) == before.entries.map(entry => entry.wine)
+    and every wine, entry in @entries {
+      entry.code == before.entries[wine].code
+        and entry.stock.full_pour == before.entries[wine].stock.full_pour
+    }
 }
 
 pub fn Flight.available(self) -> List<Size> { available_in(@entries) }
@@ -178,6 +192,7 @@ pub proof fn is_balanced(flight: Flight, a: Size, b: Size, place: Size) {
   require b < flight.entries.size, flight.entries[b].stock.is_available()
   claim turns(flight.seats, a, place) <= turns(flight.seats, b, place) + 1
 
+  // Each wine's turns are those that it has in the table, which is balanced.
   wines = flight.available()
   if place < wines.size and wines.find(a) is some(index_a) and wines.find(b) is some(index_b) {
     turns_in_table(flight.seats, wines, index_a, place)
@@ -219,7 +234,7 @@ pub fn Flight.waiting_in_round(self) -> List<Size> {
 
 fn Flight.serve(edit self, guest: Size) -> Pour {
   require guest < @seats.size, not @seats[guest].to_come.is_empty()
-  claim @is_sweet == old @is_sweet
+  claim @is_same_flight(old self)
 
   // The glass that goes on the tray is the one that's entered against its bottle.
   claim @entries[result.wine].stock.bottles[result.bottle].glasses.last()
@@ -230,8 +245,6 @@ fn Flight.serve(edit self, guest: Size) -> Pour {
   pour = Pour { guest, wine, bottle, ml }
   @seats[guest].had.push(pour)
   proof same_available(@entries, old @entries)
-  prove @seats[guest].order() == (old @seats)[guest].order()
-  prove if is_sound(@entries) { is_sound(old @entries) }
   pour
 }
 
@@ -239,7 +252,7 @@ fn Flight.serve(edit self, guest: Size) -> Pour {
 // eight and one.
 pub fn Flight.serve_tray(edit self, tray_size: Size) -> List<Pour> {
   require tray_size > 0
-  claim @is_sweet == old @is_sweet
+  claim @is_same_flight(old self)
 
   // What goes on the tray is just what's added to the guests' record.
   claim every pour: Pour {
@@ -263,11 +276,10 @@ pub fn Flight.next_tray(self, tray_size: Size) -> List<Pour> {
 }
 
 pub fn Flight.open(edit self, wine: Size, bottle: Size, now: Moment) {
-  claim @is_sweet == old @is_sweet and @seats == old @seats
+  claim @is_same_flight(old self) and @seats == old @seats
 
   @entries[wine].stock.open(bottle, now)
   proof same_available(@entries, old @entries)
-  prove if is_sound(@entries) { is_sound(old @entries) }
 }
 
 pub fn Entry.is_corked(self, bottle: Size) -> Bool { @stock.bottles[bottle].fault == :corked }
@@ -291,7 +303,7 @@ pub fn Flight.tally(self) -> Tally {
 
 // Takes a bottle out of service, and reworks the remaining pours.
 pub fn Flight.spoil(edit self, wine: Size, bottle: Size, fault: Fault) {
-  claim @is_sweet == old @is_sweet
+  claim @is_same_flight(old self)
   claim if not old @has_begun() { not @has_begun() }
   claim every guest, seat in @seats { seat.had == (old @seats)[guest].had }
 

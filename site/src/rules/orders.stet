@@ -44,6 +44,7 @@ proof fn one_place_each(guest: Size, wines: Size) {
   prove every wine in 0..wines { wine_at(guest, place_of(guest, wine, wines), wines) == wine }
 }
 
+// The inverse of wine_at.
 spec fn place_of(guest: Size, wine: Size, wines: Size) -> Size {
   require wine < wines
   claim result < wines and wine_at(guest, result, wines) == wine
