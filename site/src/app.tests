@@ -1,5 +1,5 @@
 import test_tabs { css, open_tab }
-import ./backroom/pourer { begin, obey, obey_until, title }
+import ./backroom/pourer { bag_codes, begin, obey, obey_until, title }
 
 with test_tabs
 
@@ -16,6 +16,33 @@ test "each step fits a phone, and its heading is brought into sight" {
     if title(tab) == "The results" { break }
     obey(tab)
   }
+}
+
+test "a tasting that's typed in is poured and revealed just as it was entered" {
+  tab = open_tab("/")
+  tab.click("Clear and enter my own")
+  tab.click("Clear them")
+  tab.click("Add a flight")
+  tab.type("Name", "Château-Chalon")
+  tab.type("A line for the reveal", "Jura, savagnin")
+  tab.type("Bottles", "2")
+  tab.type("Bottle size", "62 cl")
+  tab.click("Save")
+  tab.paste("Guests' names", "Ana\nBo\nCy\nDi\nEd\n")
+  tab.type("Pour, in ml", "150")
+  tab.press("enter")
+  tab.click("Begin the tasting")
+  code = bag_codes(tab)["Château-Chalon"]
+  obey_until(tab, "Pour tray 1")
+
+  // A bottle of 75 cl would fill all five glasses.
+  expect tab.texts(css(".amount")) == ["4 × 150 ml", "1 × 150 ml"]
+  expect tab.texts(css(".drinkers")) == ["Ana, Bo, Cy, Di", "Ed"]
+  expect tab.texts(css(".source")) == ["Château-Chalon, bottle 1", "Château-Chalon, bottle 2"]
+  obey_until(tab, "The results")
+  expect tab.texts(css(".named > *")) == [code, "Château-Chalon"]
+  room = open_tab("/?view=guests")
+  expect room.texts(css(".caption > *")) == [code, "Château-Chalon", "Jura, savagnin"]
 }
 
 test "a damaged save doesn't stop the page" {

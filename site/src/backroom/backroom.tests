@@ -79,6 +79,19 @@ test "each tasting of the same plan draws new codes, and keeps them through a re
   }
 }
 
+test "a wine has the same code on its bag, at its cork and in the cellar" {
+  tab = open_tab("/")
+  tab.click("Begin the tasting")
+  codes = bag_codes(tab)
+  expect tab.texts(css(".bags svg text")) == codes.values()
+  obey(tab)
+  for (list, wines) in [(".prompt .corks", 3), (".cellar .heading", 8)] {
+    names = tab.texts(css("{list} strong"))
+    expect names.size == wines
+    expect tab.texts(css("{list} .code")) == names.map(name => codes[name.cut(',').0])
+  }
+}
+
 test "two backroom windows take turns at one tasting" {
   (tab, _) = begin()
   other = open_tab("/")

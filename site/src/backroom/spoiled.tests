@@ -72,3 +72,21 @@ test "after a spill, only those who haven't had the wine get it from the spare" 
   expect tab.is_visible("No. 1 · Spilled")
   expect carry_until(tab, "Every glass is out").count(it => it.1 == codes["Sancerre 2023"]) == 6
 }
+
+test "after a report, the pourer is sent to the spare and never to the corked bottle" {
+  (tab, _) = begin()
+  obey_until(tab, "Pour tray 2")
+  expect tab.texts(css(".source")).has("Sancerre 2023, bottle 1")
+  tab.click("Spoiled? Sancerre 2023, bottle 1")
+  press(tab, "Rework the pours")
+  press(tab, "Opened Sancerre 2023, bottle 2")
+  sources = tab.texts(css(".source")).filter(source => source.starts_with("Sancerre"))
+  expect sources == ["Sancerre 2023, bottle 2"]
+}
+
+test "a report is about the bottle that was chosen" {
+  (tab, _) = begin()
+  tab.click("Spoiled? Sancerre 2023, bottle 2")
+  press(tab, "Rework the pours")
+  expect tab.texts(css(".standing.danger")) == ["No. 2 · Corked"]
+}

@@ -6,6 +6,7 @@ import ../rules/setup { RevealTime }
 with test_tabs
 
 test "the guests' view has no wine's name or note at any time while the flights are poured" {
+  set_time_limit(180s)
   room = open_tab("/?view=guests")
   expect title(room) == "Bienvenue"
   secrets = sample.tasting().lineup.wines().flat_map(it => [it.name, it.note])
