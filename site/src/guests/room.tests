@@ -89,3 +89,14 @@ test "the guests see the glasses that they've had, and which to set aside" {
   expect room.texts(css(".void")) == List.filled(6, "{codes["Sancerre 2023"]} (spoiled)")
   expect room.count(css(".apology")) == 1
 }
+
+test "in a later flight, the shelf has that flight's bags, and each guest their own glasses" {
+  (tab, codes) = begin()
+  room = open_tab("/?view=guests")
+  obey_until(tab, "Pour tray 7")
+  carried = carry_until(tab, "Pour tray 8")
+  reds = ["Morgon 2022", "Chinon 2020", "Saint-Joseph 2021"].map(name => codes[name]).sorted()
+  expect title(room) == "Flight 2 · dry" and room.texts(css(".bag text")) == reds
+  expect room.texts(css(".places li > *"))
+    == sample.tasting().guests.flat_map(guest => [guest] + codes_for(guest, carried))
+}

@@ -192,7 +192,7 @@ test "the trays keep the rules, whatever goes wrong" (
 test "whenever a bottle is reported, the first glasses are shared as evenly as they still can be" {
   wines =
     List.filled_by(each(2..6), id => Wine { id, name: "{id}", style: :red, bottles: 1 + id % 2 })
-  guests = List.filled_by(each(1, 5, 7, 12), guest => "{guest}")
+  guests = List.filled_by(each(1, 5, 7, 12, 20, 36), guest => "{guest}")
   var night = started(Setup { lineup: Lineup([wines]), guests, glasses: 60, tray_size: 3 })
   var carried = List<Carried>()
   for _ in 0..each(0..11) {
