@@ -20,17 +20,23 @@ It's a web page with no server, written in Stet. Stet's pages are experimental, 
 
 ## Its rules
 
-These are proved in site/src/rules, about the page's record of the tasting. A proof doesn't cover a call that panics or never ends.
+These are proved in site/src/rules, about the page's record of the tasting. No proof covers what a screen draws, or a call that panics or never ends.
 
 | Proved | Only tested |
 |-|-|
-| **Each guest gets each available wine exactly once.** Nobody has two good glasses of a wine, and a flight can't be closed until everyone has had one of each wine that isn't withdrawn. | That the flights hold the wines and guests that were entered, that the trays show the recorded glasses, and that the prompts reach the end. |
-| **Pours never exceed what the bottles hold.** Nothing is poured from a bottle that's been reported, and an available wine always has enough for those still waiting. A report withdraws a wine only if 20 ml each wouldn't go round. | That the bottles have the number and size that were entered. |
-| **Dry flights stay ahead of sweet ones.** No flight mixes the two, and once a sweet one has begun, no dry glass is still to come. | That arranging the flights loses no wine. |
-| **The guests' view is given a wine only once it's unveiled,** and that can't happen until its flight is fully poured and closed. | That the view draws only what it's given, and that reveals wait for the end if the plan says so. |
-| **The table of orders is balanced.** For any number of guests, the wines' turns at each place, including the first, differ by at most one. | That a flight starts from that table, that wines follow each other equally often when the guests divide evenly, and the balance after a rework. |
+| **A tasting is the one that was planned.** Each flight has just its planned wines and a seat for each guest, and each wine has the planned number and size of bottles. Arranging the flights loses no wine and adds none. A plan is accepted exactly when it has 1 to 84 wines, at least one guest, and a glass and 20 ml of every wine for each guest. | That the forms put what's typed into the plan, and that a bottle size holds what its label says. |
+| **Each guest gets each available wine exactly once.** Nobody has two good glasses of a wine, and a flight can't be closed until everyone has had one of each wine that isn't withdrawn. Serving records just the glasses of the next tray, both for their guests and against their bottles. | That the screen shows that tray, and that the prompts reach the end. |
+| **Pours never exceed what the bottles hold.** Nothing is poured from a bottle that's been reported, and an available wine always has enough for those still waiting. At the start and after each report, the pour is the full one if that goes round, and otherwise the largest multiple of 5 ml that does. A wine is withdrawn only if 20 ml wouldn't. | That a report reaches the bottle that was chosen, that the screen names the right one to pour from, and that it's been opened first. |
+| **Dry flights stay ahead of sweet ones.** No flight mixes the two, and once a sweet one has begun, no dry glass is still to come. | That each style counts as dry or sweet as its label says. |
+| **The guests' board has a wine only once it's unveiled.** That can't happen until its flight is fully poured and closed, or until every flight is, if the plan keeps the reveals for the end. | That the guests' view draws only that board. It's watched through a whole evening, with either time of reveal. |
+| **The guests' shelf is in the order of the codes,** whatever order the wines were entered in. | That the codes all differ, that each tasting draws new ones, and that they don't follow the order of entry. |
+| **A flight starts with balanced orders, and its trays follow them.** For any number of guests, the wines' turns at each place, including the first, differ by at most one. That holds to the end of a flight in which no bottle is reported. | That wines follow each other equally often when the guests divide evenly, and that a rework shares the first glasses as evenly as they still can be. The later places after a rework have only examples. |
 
-It's also proved that *Back to the plan* never erases a tasting without asking. The timetable, the washing, the codes, the votes, saving and the screens are only tested. The chime and the printouts haven't been checked by ear or on paper.
+It's also proved that *Back to the plan* never erases a tasting without asking, that a change to the plan leaves a tasting that's under way alone, and that a step that's out of turn changes nothing.
+
+The compiler refuses any use of the saved plan or tasting from guests/ or parts/, by the limits in package.stet. They don't cover app.stet, which hands the guests' view its board.
+
+The timetable, the washing, the votes, saving, Undo and sharing a tasting between windows are only tested. A few things are checked at run time: the ranges of numbers that are typed or read from a save, that each step is in turn, and that a window isn't behind. The chime and the printouts haven't been checked by ear or on paper.
 
 ## Where the brief was silent
 
@@ -42,7 +48,8 @@ The first two are the ones that the owner may want otherwise.
 - A bottle can be reported until its flight is closed.
 - Breathing times and the pace are advice, and a tray can be served early. A bottle does have to be marked as opened.
 - There has to be a glass for each guest. Washing comes between flights if there are enough glasses, and otherwise between rounds.
-- Guests can be added or removed until the first tray. Two guests can't have the same name.
+- Guests can be added or removed until the first tray. Two guests can't have the same name. If a bottle has been reported by then, what's left is shared afresh, so a latecomer can cause that wine to be withdrawn.
+- If another window has moved the tasting on, a step or an Undo in a window that's behind isn't recorded. That window catches up and says so.
 - A wine has one code for all its glasses, and a tasting has at most 84 wines.
 - Undo corrects the record. It can't empty a glass, or make guests forget a name.
 
@@ -50,7 +57,7 @@ The first two are the ones that the owner may want otherwise.
 
 site/src/rules has no vars or views. Read it from the bottom up: bottle, stock, flight, evening and journal. The state is in tasting.stet, and the screens are in prepare/, backroom/ and guests/.
 
-What's saved is the plan and a list of events, which are replayed. So a release that changes the codes, the orders or the steps would change a tasting that's under way.
+What's saved is the plan and a list of events, which are replayed. So a release that changes the codes, the orders or the steps would change a tasting that's under way. A test in journal.tests replays one such list, to give warning of that.
 
 The page uses Stet's look, data table, sortable lists, multi-select, dialogs, tabs, toasts and icons. It leaves these parts:
 
