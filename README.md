@@ -32,7 +32,7 @@ These are proved in site/src/rules, about the page's record of the tasting. No p
 | **The guests' shelf is in the order of the codes,** whatever order the wines were entered in. | That the codes all differ, that each tasting draws new ones, and that they don't follow the order of entry. |
 | **A flight starts with balanced orders, and its trays follow them.** For any number of guests, the wines' turns at each place, including the first, differ by at most one. That holds to the end of a flight in which no bottle is reported. | That wines follow each other equally often when the guests divide evenly, and that a rework shares the first glasses as evenly as they still can be. The later places after a rework have only examples. |
 
-It's also proved that *Back to the plan* never erases a tasting without asking, that a change to the plan leaves a tasting that's under way alone, and that a step that's out of turn changes nothing.
+It's also proved that *Back to the plan* never erases a tasting without asking, that a new plan can't replace a tasting that's under way, and that a step that's out of turn changes nothing.
 
 The compiler refuses any use of the saved plan or tasting from guests/ or parts/, by the limits in package.stet. They don't cover app.stet, which hands the guests' view its board.
 
