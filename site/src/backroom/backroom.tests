@@ -100,13 +100,9 @@ test "two backroom windows take turns at one tasting" {
   expect title(tab) == "Pour tray 3" and pourer.tray(tab) == pourer.tray(other)
 }
 
-// Takes the next step as another window would, at a time when this one doesn't hear of it.
 fn obey_unheard(tab: BrowserTab) {
-  (prompt, before) = (title(tab), tab.stored(:unsent, "tasting"))
-  obey(tab)
-  after = tab.stored(:unsent, "tasting")
-  tab.store(:unsent, "tasting", before)
-  tab.store(:unsent, "tasting", after, is_heard: false)
+  prompt = title(tab)
+  pourer.unheard(tab, () => obey(tab))
   expect title(tab) == prompt
 }
 

@@ -58,3 +58,12 @@ pub fn carry_until(tab: BrowserTab, wanted: Str) -> List<(Text, Text)> {
 pub fn codes_for(guest: Str, carried: [(Text, Text)]) -> List<Text> {
   carried.filter(glass => glass.0 == guest).map(glass => glass.1)
 }
+
+// Takes these steps as another window would, at a time when this one doesn't hear of them.
+pub fn unheard(tab: BrowserTab, steps: fn()) {
+  before = tab.stored(:unsent, "tasting")
+  steps()
+  after = tab.stored(:unsent, "tasting")
+  tab.store(:unsent, "tasting", before)
+  tab.store(:unsent, "tasting", after, is_heard: false)
+}
