@@ -12,6 +12,9 @@ import ./tasting
 // A tasting's codes and pours are never erased without asking.
 claim before tasting.return_to_plan() { dialog.confirm returned true }
 
+// Nothing is saved without the check that this window has seen the latest save.
+claim never uses Storage.set except [tasting.change_if_current]
+
 const config = site.Config { base: "./" }
 
 view Page() {

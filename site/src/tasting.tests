@@ -21,3 +21,45 @@ test "a new pour in a window that's behind doesn't erase a wine that another win
   tab.reload()
   expect tab.is_visible("Cahors")
 }
+
+type Change =
+  | new_wine
+  | lost_wine
+  | order
+  | guest
+  | pour
+  | clear
+  | begin
+  | latecomer
+  | absence
+  | end
+
+fn make(tab: BrowserTab, change: Change) {
+  match change {
+    :new_wine => add_wine(tab, "Cahors")
+    :lost_wine => for button in ["Edit Chablis 2022", "Remove"] { tab.click(button) }
+    :order => tab.click("Serve flight 2 earlier")
+    :guest | :latecomer => enter(tab, "Guests' names", "Karim")
+    :pour => enter(tab, "Pour, in ml", "40")
+    :clear => for button in ["Clear and enter my own", "Clear them"] { tab.click(button) }
+    :begin => tab.click("Begin the tasting")
+    :absence => tab.click("Remove: Hugo")
+    :end => for button in ["Back to the plan", "End it"] { tab.click(button) }
+  }
+}
+
+test "whatever is changed in a window that's behind, it only catches up, and a second try works" {
+  change = each(Change.all)
+  tab = open_tab("/")
+  if change is :latecomer | :absence | :end { tab.click("Begin the tasting") }
+  unheard(tab, () => enter(tab, "Guests' names", "Jules"))
+  latest = tab.stored(:unsent, "tasting")
+  make(tab, change)
+  expect tab.stored(:unsent, "tasting") == latest
+  expect tab.screen().contains("Another window had moved on, so that wasn't recorded.")
+
+  // A wine that's been typed in is still in its form.
+  if change == :new_wine { tab.click("Save") } else { make(tab, change) }
+  expect tab.stored(:unsent, "tasting") != latest
+  expect tab.is_visible("Remove: Jules") == (change != :clear)
+}
