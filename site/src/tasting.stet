@@ -16,26 +16,10 @@ pub live under_way = @saved.value.replay()
 pub live can_change_guests = @saved.value.can_change_guests()
 pub live last_event: Event? = @saved.value.events.last()
 
-pub fn change_plan(change: fn(edit Setup)) {
-  var changed = copy @plan
-  change(edit changed)
-  @saved.change(it => it.change_setup(changed))
-}
-
-pub fn change_lineup(change: fn(edit Lineup)) { change_plan(it => change(edit it.lineup)) }
-
-pub fn change_guests(guests: [Text]) { @saved.change(it => it.change_guests(guests)) }
-
-pub fn begin() {
-  seed = Random.below(1_000_000_000)
-  @saved.change(it => it.begin(seed))
-}
-
-pub fn return_to_plan() { @saved.change(it => it.return_to_setup()) }
-
-// A press is about what this window shows. If another window has moved on, "served" would count for
-// a tray that nobody has poured, so this one only catches up.
-fn change_if_current(change: pure fn(edit Journal)) {
+// A change is about what this window shows. If another window has moved on, "served" would count
+// for a tray that nobody has poured, and a new plan would erase that window's wines. So this one
+// only catches up, and returns false.
+fn change_if_current(change: pure fn(edit Journal)) -> ignorable Bool {
   shown = copy @saved.value
   was_current = @saved.change(it => {
     if it != shown { return false }
@@ -46,7 +30,28 @@ fn change_if_current(change: pure fn(edit Journal)) {
   if not was_current {
     toasts.show("Another window had moved on, so that wasn't recorded.", kind: :warning)
   }
+
+  was_current
 }
+
+pub fn change_plan(change: fn(edit Setup)) -> ignorable Bool {
+  var changed = copy @plan
+  change(edit changed)
+  change_if_current(it => it.change_setup(changed))
+}
+
+pub fn change_lineup(change: fn(edit Lineup)) -> ignorable Bool {
+  change_plan(it => change(edit it.lineup))
+}
+
+pub fn change_guests(guests: [Text]) { change_if_current(it => it.change_guests(guests)) }
+
+pub fn begin() {
+  seed = Random.below(1_000_000_000)
+  change_if_current(it => it.begin(seed))
+}
+
+pub fn return_to_plan() { change_if_current(it => it.return_to_setup()) }
 
 pub fn record(event: Event) { change_if_current(it => _ = it.record(event)) }
 

@@ -33,9 +33,9 @@ pub view WineForm(original: Wine, original_flight: Size?, on.close) {
       breathing_minutes: @breathing else 0,
     }
 
+    // If it isn't saved, the form stays open with what's been typed.
     chosen = @flight
-    tasting.change_lineup(it => it.put(entered, chosen))
-    on.close()
+    if tasting.change_lineup(it => it.put(entered, chosen)) { on.close() }
   }
 
   fn remove() {
