@@ -1,5 +1,5 @@
 import test_tabs { BrowserTab, open_tab }
-import ./backroom/pourer { unheard }
+import ./backroom/pourer { title, unheard }
 
 with test_tabs
 
@@ -62,4 +62,11 @@ test "whatever is changed in a window that's behind, it only catches up, and a s
   if change == :new_wine { tab.click("Save") } else { make(tab, change) }
   expect tab.stored(:unsent, "tasting") != latest
   expect tab.is_visible("Remove: Jules") == (change != :clear)
+}
+
+test "a double tap on Undo takes back one tray" {
+  (tab, _) = pourer.begin()
+  pourer.obey_until(tab, "Pour tray 4")
+  tab.double_click("Undo tray 3")
+  expect title(tab) == "Pour tray 3"
 }
