@@ -1,5 +1,7 @@
-import test_tabs { BrowserTab, open_tab }
+import json
+import test_tabs { BrowserTab, css, open_tab, wait }
 import ./backroom/pourer { title, unheard }
+import ./rules/wine { Wine }
 
 with test_tabs
 
@@ -69,4 +71,25 @@ test "a double tap on Undo takes back one tray" {
   pourer.obey_until(tab, "Pour tray 4")
   tab.double_click("Undo tray 3")
   expect title(tab) == "Pour tray 3"
+}
+
+// Returns how many steps are on the record afterward.
+fn double_tap(tab: BrowserTab, target: Str) -> Int {
+  tab.double_click(target)
+  wait(1s)
+  json.decode<Journal>(tab.stored(:unsent, "tasting") else "").events.size
+}
+
+test "all evening, a double tap moves the record by one step, whether forward or back" {
+  set_time_limit(180s)
+  wines = List.filled_by(2, id => Wine { id, name: "Wine {id}", style: :red })
+  small = Setup { lineup: Lineup([wines]), guests: ["Ana", "Bo"], glasses: 2, tray_size: 1 }
+  tab = pourer.begin_plan(small)
+  var steps = 0
+  while title(tab) != "The results" {
+    steps += 1
+    expect double_tap(tab, pourer.prompt_button(tab)) == steps
+  }
+
+  for left in reverse 0..steps { expect double_tap(tab, css(".toolbar .end")) == left }
 }

@@ -1,6 +1,8 @@
 // Steps that the page tests share.
+import json
 import test_tabs { BrowserTab, css, open_tab, wait }
-import ../rules/setup { RevealTime }
+import ../rules/journal { Journal }
+import ../rules/setup { RevealTime, Setup }
 
 // Presses a button, and pauses as a person would.
 pub fn press(tab: BrowserTab, target: Str) {
@@ -18,6 +20,14 @@ pub fn bag_codes(tab: BrowserTab) -> Map<Text, Text> {
   codes
 }
 
+// Begins a tasting of this plan, and stops at the bagging.
+pub fn begin_plan(plan: Setup) -> BrowserTab {
+  tab = open_tab("/")
+  tab.store(:unsent, "tasting", json.encode(Journal(plan)))
+  press(tab, "Begin the tasting")
+  tab
+}
+
 // Begins the sample tasting and bags its bottles. Returns their codes too.
 pub fn begin(reveal_time: RevealTime = :at_the_end) -> (BrowserTab, Map<Text, Text>) {
   tab = open_tab("/")
@@ -28,11 +38,13 @@ pub fn begin(reveal_time: RevealTime = :at_the_end) -> (BrowserTab, Map<Text, Te
   (tab, codes)
 }
 
-// Does whatever the prompt asks for.
-pub fn obey(tab: BrowserTab) {
+pub fn prompt_button(tab: BrowserTab) -> Text {
   is_opening = tab.count(css(".prompt .corks")) > 0
-  press(tab, css(if is_opening { ".prompt .corks li:first-child button" } else { ".next" }))
+  css(if is_opening { ".prompt .corks li:first-child button" } else { ".next" })
 }
+
+// Does whatever the prompt asks for.
+pub fn obey(tab: BrowserTab) { press(tab, prompt_button(tab)) }
 
 pub fn obey_until(tab: BrowserTab, wanted: Str) {
   while title(tab) != wanted { obey(tab) }
