@@ -6,6 +6,8 @@ import ./rules/lineup { Lineup }
 import ./rules/sample
 import ./rules/setup { Setup }
 
+const double_tap_time = 400ms
+
 live saved = storage.slot("tasting", Journal(sample.tasting()), area: :unsent)
 
 pub live is_unreadable = @saved.is_unreadable
@@ -60,7 +62,13 @@ pub action advance(event: Event) {
   skip if running
 
   record(event)
-  await sleep(400ms)
+  await sleep(double_tap_time)
 }
 
-pub fn undo() { change_if_current(it => it.undo()) }
+// A second tap here would take back a tray that really was served, and there's no redo.
+pub action undo() {
+  skip if running
+
+  change_if_current(it => it.undo())
+  await sleep(double_tap_time)
+}
