@@ -1,5 +1,5 @@
-import test_tabs { css }
-import ./pourer { begin, carry_until, codes_for }
+import test_tabs { BrowserTab, css }
+import ./pourer { begin, carry_until, codes_for, press }
 
 with test_tabs
 
@@ -21,4 +21,25 @@ test "more guests than the wine can serve are turned down, with the reason" {
   tab.paste("Guests' names", List.filled_by(17, n => "Guest {n}\n").join(""))
   expect tab.is_visible("There isn't enough Jurançon 2020 to give every guest 20 ml.")
   expect tab.count(css(".chip")) == 9
+}
+
+// With one half bottle of Sauternes gone, the other has 20 ml for 18 guests. Jules is the 19th.
+fn add_one_too_many() -> BrowserTab {
+  (tab, _) = begin()
+  tab.click("Spoiled? Sauternes 2017, bottle 1")
+  press(tab, "Rework the pours")
+  tab.paste("Guests' names", List.filled_by(9, n => "Guest {n}\n").join(""))
+  tab.type("Guests' names", "Jules")
+  tab.press("enter")
+  tab
+}
+
+test "a latecomer costs everyone a wine only if the pourer agrees" {
+  tab = add_one_too_many()
+  expect not tab.is_visible("Withdrawn")
+  expect tab.is_visible("Withdraw Sauternes 2017?")
+  agrees = each(false, true)
+  tab.click(if agrees { "Withdraw" } else { "Cancel" })
+  expect tab.count(css(".chip")) == if agrees { 19 } else { 18 }
+  expect tab.is_visible("Withdrawn") == agrees
 }
