@@ -123,6 +123,13 @@ pub fn Evening.next_tray(self) -> List<Pour> {
   flight.next_tray(@setup.tray_size)
 }
 
+// The wine is in one of the flights, and hasn't been withdrawn.
+pub spec fn Evening.offers(self, wine: Wine) -> Bool {
+  any flight in @flights {
+    any entry in flight.entries { entry.wine == wine and entry.stock.is_available() }
+  }
+}
+
 pub data BottleId { flight: Size, wine: Size, bottle: Size }
 
 pub fn Evening.entry(self, id: BottleId) -> read Entry { @flights[id.flight].entries[id.wine] }

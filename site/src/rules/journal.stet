@@ -4,6 +4,7 @@ import json { Json }
 import ./bottle { Fault }
 import ./evening { BottleId, Evening }
 import ./setup { Setup }
+import ./wine { Wine }
 
 pub type Event =
   | bagged
@@ -82,7 +83,7 @@ pub fn Journal.can_change_guests(self) -> Bool {
   not @events.any(event => event is :served(_) | :closed_flight)
 }
 
-pub fn Journal.change_guests(edit self, guests: [Text]) {
+pub fn Journal.change_guests(edit self, guests: [Text], given_up: [Wine] = []) {
   claim identical(self, Journal {
     ..old self,
     setup: Setup { ..old @setup, guests: @setup.guests },
@@ -90,6 +91,13 @@ pub fn Journal.change_guests(edit self, guests: [Text]) {
 
   // A glass that's been served can't pass to another name.
   claim if any event in old @events { event is :served(_) } { identical(self, old self) }
+
+  // A latecomer costs the guests no wine but those that the pourer has agreed to give up.
+  claim if (old self).replay() returns some(before) and @replay() returns some(after) {
+    every wine: Wine {
+      if before.offers(wine) { after.offers(wine) or given_up.has(wine) }
+    }
+  }
 
   setup = Setup { ..@setup, guests }
   if @can_change_guests() and setup.problems().is_empty() { @setup = setup }
