@@ -48,7 +48,7 @@ The first two are the ones that the owner may want otherwise.
 - A bottle can be reported until its flight is closed.
 - Breathing times and the pace are advice, and a tray can be served early. A bottle does have to be marked as opened.
 - There has to be a glass for each guest. Washing comes between flights if there are enough glasses, and otherwise between rounds.
-- Guests can be added or removed until the first tray. Two guests can't have the same name. If a bottle has been reported by then, what's left is shared afresh, so a latecomer can cause that wine to be withdrawn.
+- Guests can be added or removed until the first tray. Two guests can't have the same name. If a bottle has been reported by then, what's left is shared afresh, and you're asked first if a latecomer would mean withdrawing that wine.
 - If a window has missed another's change to the plan or the tasting, its own next change isn't recorded. It catches up and says so.
 - A wine has one code for all its glasses, and a tasting has at most 84 wines.
 - Undo corrects the record. It can't empty a glass, or make guests forget a name.

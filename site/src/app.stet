@@ -12,6 +12,11 @@ import ./tasting
 // A tasting's codes and pours are never erased without asking.
 claim before tasting.return_to_plan() { dialog.confirm returned true }
 
+// Nor is a wine given up for a latecomer.
+claim before tasting.change_guests(_, given_up) {
+  given_up.is_empty() or dialog.confirm returned true
+}
+
 // Nothing is saved without the check that this window has seen the latest save.
 claim never uses Storage.set except [tasting.change_if_current]
 

@@ -5,6 +5,7 @@ import ./rules/journal { Event, Journal }
 import ./rules/lineup { Lineup }
 import ./rules/sample
 import ./rules/setup { Setup }
+import ./rules/wine { Wine }
 
 const double_tap_time = 400ms
 
@@ -29,11 +30,12 @@ fn change_if_current(change: pure fn(edit Journal)) -> ignorable Bool {
     true
   })
 
-  if not was_current {
-    toasts.show("Another window had moved on, so that wasn't recorded.", kind: :warning)
-  }
-
+  if not was_current { say_overtaken() }
   was_current
+}
+
+pub fn say_overtaken() {
+  toasts.show("Another window had moved on, so that wasn't recorded.", kind: :warning)
 }
 
 pub fn change_plan(change: fn(edit Setup)) -> ignorable Bool {
@@ -46,7 +48,11 @@ pub fn change_lineup(change: fn(edit Lineup)) -> ignorable Bool {
   change_plan(it => change(edit it.lineup))
 }
 
-pub fn change_guests(guests: [Text]) { change_if_current(it => it.change_guests(guests)) }
+pub fn wines_lost_with(guests: [Text]) -> List<Wine> { @saved.value.wines_lost_with(guests) }
+
+pub fn change_guests(guests: [Text], given_up: [Wine]) {
+  change_if_current(it => it.change_guests(guests, given_up: given_up))
+}
 
 pub fn begin() {
   seed = Random.below(1_000_000_000)

@@ -1,7 +1,6 @@
 import json
 import test_tabs { BrowserTab, css, open_tab, wait }
 import ./backroom/pourer { title, unheard }
-import ./rules/wine { Wine }
 
 with test_tabs
 

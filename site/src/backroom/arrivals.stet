@@ -1,4 +1,6 @@
 // The guest list, which stays open to latecomers and absences until the first tray.
+import locale
+import widgets/dialog
 import widgets/toasts
 import ../parts/guest_list { GuestList }
 import ../rules/evening { Evening }
@@ -6,13 +8,29 @@ import ../rules/setup { Setup }
 import ../tasting
 import ./tags { GlassTags }
 
-fn change_guests(guests: [Text]) {
-  proposed = Setup { ..tasting.plan, guests }
+action change_guests(guests: List<Text>) {
+  skip if running
+
+  shown = copy tasting.plan
+  proposed = Setup { ..shown, guests }
   if proposed.problems().first() is some(problem) {
-    toasts.show(problem.advice(), kind: :warning)
-  } else {
-    tasting.change_guests(guests)
+    return toasts.show(problem.advice(), kind: :warning)
   }
+
+  lost = tasting.wines_lost_with(guests)
+  if not lost.is_empty() {
+    agrees = await dialog.confirm(
+      "Withdraw {locale.list(lost.map(wine => wine.name))}?",
+      detail: "With a bottle spoiled, there isn't enough left to give {guests.size} guests 20 ml.",
+      accept: "Withdraw",
+      is_destructive: true,
+    )
+
+    if not agrees { return }
+    if tasting.plan != shown { return tasting.say_overtaken() }
+  }
+
+  tasting.change_guests(guests, lost)
 }
 
 pub view Arrivals(night: Evening) {

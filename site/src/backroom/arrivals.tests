@@ -1,4 +1,4 @@
-import test_tabs { BrowserTab, css }
+import test_tabs { BrowserTab, css, open_tab }
 import ./pourer { begin, carry_until, codes_for, press }
 
 with test_tabs
@@ -42,4 +42,12 @@ test "a latecomer costs everyone a wine only if the pourer agrees" {
   tab.click(if agrees { "Withdraw" } else { "Cancel" })
   expect tab.count(css(".chip")) == if agrees { 19 } else { 18 }
   expect tab.is_visible("Withdrawn") == agrees
+}
+
+test "a yes doesn't undo what another window did to the list while the question was open" {
+  tab = add_one_too_many()
+  open_tab("/").click("Remove: Hugo")
+  tab.click("Withdraw")
+  expect tab.count(css(".chip")) == 17
+  expect tab.is_visible("Another window had moved on, so that wasn't recorded.")
 }

@@ -130,6 +130,15 @@ pub spec fn Evening.offers(self, wine: Wine) -> Bool {
   }
 }
 
+pub fn Evening.wines_on_offer(self) -> List<Wine> {
+  claim every wine: Wine { result.has(wine) == @offers(wine) }
+
+  @flights
+    .flat_map(flight => flight.entries)
+    .filter(entry => entry.stock.is_available())
+    .map(entry => entry.wine)
+}
+
 pub data BottleId { flight: Size, wine: Size, bottle: Size }
 
 pub fn Evening.entry(self, id: BottleId) -> read Entry { @flights[id.flight].entries[id.wine] }

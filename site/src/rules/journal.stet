@@ -83,6 +83,14 @@ pub fn Journal.can_change_guests(self) -> Bool {
   not @events.any(event => event is :served(_) | :closed_flight)
 }
 
+// The wines that would have to be withdrawn for these guests, since a bottle has been reported.
+pub fn Journal.wines_lost_with(self, guests: [Text]) -> List<Wine> {
+  before = @replay() else return []
+  after = Journal { ..self, setup: Setup { ..@setup, guests } }.replay() else return []
+  kept = after.wines_on_offer()
+  before.wines_on_offer().filter(wine => not kept.has(wine))
+}
+
 pub fn Journal.change_guests(edit self, guests: [Text], given_up: [Wine] = []) {
   claim identical(self, Journal {
     ..old self,
@@ -100,7 +108,8 @@ pub fn Journal.change_guests(edit self, guests: [Text], given_up: [Wine] = []) {
   }
 
   setup = Setup { ..@setup, guests }
-  if @can_change_guests() and setup.problems().is_empty() { @setup = setup }
+  if not @can_change_guests() or not setup.problems().is_empty() { return }
+  if @wines_lost_with(guests).all(wine => given_up.has(wine)) { @setup = setup }
 }
 
 pub fn Journal.begin(edit self, seed: Int) {

@@ -72,7 +72,12 @@ test "a reported bottle stays reported when the guests change, and what's left i
   var journal = ready_to_pour()
   id = bottle_of(night_of(journal), "Sauternes")
   expect journal.record(:spoiled(id, :corked))
-  journal.change_guests(List.filled_by(19, guest => "Guest {guest}"))
+  crowd = List.filled_by(19, guest => "Guest {guest}")
+  sauternes = night_of(journal).entry(id).wine
+  expect journal.wines_lost_with(crowd) == [sauternes]
+  journal.change_guests(crowd)
+  expect journal.setup.guests.size == 9
+  journal.change_guests(crowd, given_up: [sauternes])
   expect night_of(journal).entry(id).stock.pour_ml is none
   journal.change_guests(List.filled_by(18, guest => "Guest {guest}"))
   expect night_of(journal).entry(id).stock.pour_ml == 20
