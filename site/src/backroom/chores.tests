@@ -18,3 +18,18 @@ test "a dry and a sweet wine of the same name can be told apart when they're bag
   said = descriptions([dry, Wine { ..dry, id: 2, style: :sweet_white }])
   expect said[0].contains("Dry white") and said[1].contains("Sweet white")
 }
+
+test "wines that were entered with any difference are described differently" {
+  one = Wine { id: 1, name: "Chinon", style: :red }
+  other = each(
+    Wine { ..one, name: "Morgon" },
+    Wine { ..one, note: "Old vines" },
+    Wine { ..one, style: :rose },
+    Wine { ..one, bottles: 2 },
+    Wine { ..one, format: :magnum },
+    Wine { ..one, breathing_minutes: 60 },
+  )
+
+  said = descriptions([one, Wine { ..other, id: 2 }])
+  expect said[0] != said[1]
+}
