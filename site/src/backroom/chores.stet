@@ -16,7 +16,9 @@ pub view Bagging(night: Evening) {
             <BaggedBottle number={entry.code} wine={wine} class="bag"/>
             <span class="sr-only bag-code">{entry.code}</span>
             <strong class="bag-name">{entry.wine.name}</strong>
-            <small class="muted">{entry.wine.bottles.with_noun("bottle", "bottles")}</small>
+            // Two wines may share a name, and from here on only the bag says which is which.
+            <small class="muted">{entry.wine.note}</small>
+            <small>{words.facts(entry.wine)}</small>
           </li>
         }
       }

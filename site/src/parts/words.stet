@@ -10,6 +10,11 @@ pub fn flight_title(index: Int, is_sweet: Bool) -> Text {
   "Flight {index + 1} · {sweetness(is_sweet)}"
 }
 
+pub fn facts(wine: Wine) -> Text {
+  "{wine.style.label} · {wine.bottles} × {wine.format.label}"
+    + if wine.breathing_minutes > 0 { " · breathes {wine.breathing_minutes} min" } else { "" }
+}
+
 // A bottle has a number only if there are others to tell it from.
 pub fn bottle_name(wine: Wine, bottle: Int) -> Text {
   if wine.bottles == 1 { wine.name } else { "{wine.name}, bottle {bottle + 1}" }

@@ -86,10 +86,7 @@ view WineRow(item: Wine, on.edit) {
     <LabeledBottle style={item.style} class="bottle"/>
     <div class="about">
       <strong class="wine-name">{item.name}</strong>
-      <small class="muted wine-facts">
-        "{item.style.label} · {item.bottles} × {item.format.label}"
-        if item.breathing_minutes > 0 { " · breathes {item.breathing_minutes} min" }
-      </small>
+      <small class="muted wine-facts">{words.facts(item)}</small>
     </div>
     <Supply item={item}/>
     <button class="ghost icon" aria-label="Edit {item.name}" on.click={on.edit()}>
