@@ -71,3 +71,8 @@ button.large { min-height: 3.1rem; padding-inline: 1.6rem; font-size: 1.05rem }
   .panel { padding: 1rem }
   button.large { width: 100% }
 }
+
+/* The look only paints over the page behind a printed dialog, so a PDF would have the wines' names. */
+@media print {
+  body:has(.tags) :not(:has(.tags), .tags, .tags *) { display: none !important }
+}

@@ -12,7 +12,3 @@
   overflow-wrap: anywhere;
   break-inside: avoid;
 }
-
-@media print {
-  header { display: none }
-}
