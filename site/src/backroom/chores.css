@@ -9,3 +9,4 @@
 .bags li { display: flex; flex-direction: column; align-items: center; margin: 0; text-align: center }
 .bag { height: 9rem; margin-bottom: 0.4rem }
 .bag-name { font: 600 1.05rem/1.25 var(--serif); overflow-wrap: anywhere }
+.bags small { text-wrap: balance; overflow-wrap: anywhere }
