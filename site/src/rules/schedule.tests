@@ -52,3 +52,19 @@ test "a tray waits for the start, for the guests, and for a spare to breathe" {
   follow(edit night, now: minute(53))
   expect hold(night, minute(54)) == Hold { reason: :breathing, until: minute(73) }
 }
+
+test "closing a flight doesn't take its reveal out of the timetable" {
+  white = Wine { id: 1, name: "Aligoté", style: :white }
+  red = Wine { id: 2, name: "Morgon", style: :red, breathing_minutes: 15 }
+  var night = started(Setup {
+    lineup: Lineup([[white], [red]]),
+    guests: ["Ana"],
+    round_minutes: 15,
+    reveal_time: :after_each_flight,
+  })
+
+  while night.step() != :close { follow(edit night) }
+  expect corks(night, 0) == ["Morgon 15"]
+  night.close_flight()
+  expect corks(night, 0) == ["Morgon 15"]
+}
