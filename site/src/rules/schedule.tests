@@ -1,6 +1,6 @@
 import ./helpers { bottle_of, follow, minute, started }
 import ./lineup { Lineup }
-import ./setup { Setup }
+import ./setup { RevealTime, Setup }
 import ./wine { Wine }
 
 // The first flight takes ten minutes, and the red that follows it needs an hour.
@@ -67,4 +67,66 @@ test "closing a flight doesn't take its reveal out of the timetable" {
   expect corks(night, 0) == ["Morgon 15"]
   night.close_flight()
   expect corks(night, 0) == ["Morgon 15"]
+}
+
+type Few = Int where 1 <= it <= 3
+type Minutes = Int where 0 <= it <= 20
+data Purchase { flight: Few, breathing: Minutes }
+
+// A punctual pourer does all that's due, and gives a reveal the time that was promised for it.
+fn can_go_on(night: Evening, promised: Timetable, now: Moment) -> Bool {
+  match night.step() {
+    :open | :done => false
+    :pour => hold(night, now) is none
+    :unveil => now >= (promised.slots.get(night.closed)?.starts_at else promised.ends_at)
+    :bag | :wash | :close => true
+  }
+}
+
+test "no time changes in an evening that's on time, and each wine breathes as long as was asked" (
+  purchases: [Purchase; 5],
+  tray_size: Few,
+  round_minutes: Few,
+  reveal_time: RevealTime,
+  start: Minutes?,
+) {
+  var flights = List.filled(3, List<Wine>())
+  for id, bought in purchases {
+    flights[bought.flight - 1].push(Wine {
+      id,
+      name: "{id}",
+      style: :red,
+      breathing_minutes: bought.breathing,
+    })
+  }
+
+  var night = started(Setup {
+    lineup: Lineup(flights),
+    guests: ["Ana", "Bo", "Cy"],
+    tray_size,
+    round_minutes,
+    reveal_time,
+    starts_at: start.map(it => minute(it)),
+  })
+
+  var now = minute(0)
+  promised = timetable(night, now)
+  while night.step() != :done {
+    times = timetable(night, now)
+    expect times.ends_at == promised.ends_at and times.corks.all(cork => promised.corks.has(cork))
+    expect times.slots.all(it => night.flights[it.flight].has_begun() or promised.slots.has(it))
+    for cork in times.corks.filter(it => it.open_at <= now) { night.open(cork.id, now) }
+    if not can_go_on(night, promised, now) {
+      now += 1m
+      continue
+    }
+
+    if night.step() == :pour and not night.flights[night.closed].has_begun() {
+      for entry in night.flights[night.closed].entries {
+        expect entry.stock.bottles[0].opened_at == now - 1m * entry.wine.breathing_minutes
+      }
+    }
+
+    follow(edit night, now: now)
+  }
 }
