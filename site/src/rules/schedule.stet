@@ -22,16 +22,24 @@ fn flight_ready_at(flight: Flight, now: Moment) -> Moment {
   times.max() else now
 }
 
-// How long the rounds that haven't begun will take. A reveal between flights counts as one more.
+// A reveal between flights counts as one more round.
+fn time_for_reveal(evening: Evening) -> Duration {
+  if evening.setup.reveal_time == :after_each_flight { evening.setup.round_time() } else { 0s }
+}
+
+// How long a flight's reveal will take, with the rounds that haven't begun.
 fn time_left(evening: Evening, flight: Flight) -> Duration {
   begun = flight.seats.map(seat => seat.had.size).max() else 0
-  reveals = if evening.setup.reveal_time == :after_each_flight { 1 } else { 0 }
-  evening.setup.round_time() * (flight.rounds() - begun + reveals)
+  evening.setup.round_time() * (flight.rounds() - begun) + time_for_reveal(evening)
 }
 
 // The first tray waits for the slowest wine of all, so that guests don't wait between flights.
 fn next_round_at(evening: Evening, now: Moment) -> Moment {
-  if evening.last_tray_at is some(last) { return max(now, last + evening.setup.round_time()) }
+  if evening.last_tray_at is some(last) {
+    unveiling = if evening.step() == :unveil { time_for_reveal(evening) } else { 0s }
+    return max(now, last + evening.setup.round_time() + unveiling)
+  }
+
   var start = max(now, evening.setup.starts_at else now), offset = 0s
   for flight in evening.flights[evening.closed..] {
     start = max(start, flight_ready_at(flight, now) - offset)
