@@ -1,7 +1,13 @@
+import json
 import test_tabs { BrowserTab, css, open_tab }
 import ../backroom/pourer { begin, carry_until, codes_for, obey_until, press, title }
+import ../rules/evening { Step }
+import ../rules/journal { Event, Journal }
+import ../rules/lineup { Lineup }
 import ../rules/sample
-import ../rules/setup { RevealTime }
+import ../rules/schedule
+import ../rules/setup { RevealTime, Setup }
+import ../rules/wine { Wine }
 
 with test_tabs
 
@@ -99,4 +105,47 @@ test "in a later flight, the shelf has that flight's bags, and each guest their 
   expect title(room) == "Flight 2 · dry" and room.texts(css(".bag text")) == reds
   expect room.texts(css(".places li > *"))
     == sample.tasting().guests.flat_map(guest => [guest] + codes_for(guest, carried))
+}
+
+// A tasting that has begun, with this many wines in each flight.
+fn tasting_of(sizes: [Int], guests: Size) -> Journal {
+  flights = List.filled_by(sizes.size, flight => List.filled_by(sizes[flight], wine => Wine {
+    id: flight * 100 + wine,
+    name: "Châteauneuf-du-Pape 2019",
+    note: "Rhône, grenache, 45 €",
+    style: :red,
+    format: :magnum,
+  }))
+
+  names = List.filled_by(guests, guest => "Camille {guest}")
+  var journal =
+    Journal(Setup { lineup: Lineup(flights), guests: names, glasses: 9999, tray_size: 24 })
+  journal.begin(7)
+  journal
+}
+
+// Takes the tasting on to this step, and saves it where the room will see it.
+fn show_at(room: BrowserTab, edit journal: Journal, step: Step) {
+  now = Moment.epoch()
+  while journal.replay() is some(night) and night.step() != step {
+    events: List<Event> = match night.step() {
+      :open => [:opened(schedule.timetable(night, now).corks[0].id, now)]
+      else => [:served(now), :unveiled, :closed_flight, :ended_reveal, :bagged]
+    }
+
+    for event in events {
+      if journal.record(event) { break }
+    }
+  }
+
+  room.store(:unsent, "tasting", json.encode(journal))
+}
+
+test "all ten wines of a flight are on the projector for its reveal" {
+  room = open_tab("/?view=guests")
+  room.resize(1920, 1080)
+  var journal = tasting_of([10], 9)
+  show_at(room, edit journal, :unveil)
+  captions = room.bounding_boxes(css(".caption"))
+  expect captions.count(box => box.y + box.height <= 1080.0) == 10
 }
