@@ -118,8 +118,14 @@ fn tasting_of(sizes: [Int], guests: Size) -> Journal {
   }))
 
   names = List.filled_by(guests, guest => "Camille {guest}")
-  var journal =
-    Journal(Setup { lineup: Lineup(flights), guests: names, glasses: 9999, tray_size: 24 })
+  var journal = Journal(Setup {
+    lineup: Lineup(flights),
+    guests: names,
+    glasses: 9999,
+    tray_size: 24,
+    reveal_time: :after_each_flight,
+  })
+
   journal.begin(7)
   journal
 }
@@ -148,4 +154,46 @@ test "all ten wines of a flight are on the projector for its reveal" {
   show_at(room, edit journal, :unveil)
   captions = room.bounding_boxes(css(".caption"))
   expect captions.count(box => box.y + box.height <= 1080.0) == 10
+}
+
+fn expect_to_fit(room: BrowserTab) {
+  for (width, height) in [(1024, 768), (1280, 720), (1920, 1080)] {
+    room.resize(width, height)
+    expect room.bounding_box(css(".room")).height == F64(height)
+    expect not room.overflows_horizontally(css("html"))
+  }
+}
+
+test "every scene fits a projector, from one wine to the most that a tasting can have" {
+  set_time_limit(300s)
+  shapes: List<List<Int>> = [
+    [1],
+    [3, 3, 2],
+    [7],
+    [12],
+    [25],
+    [84],
+    [4, 4, 4, 4],
+    [8, 2, 1, 1],
+    List.filled(14, 6),
+    List.filled(20, 1),
+  ]
+  sizes = each(shapes)
+  room = open_tab("/?view=guests")
+  for guests in [2, if sizes[0] <= 12 { 40 } else { 6 }] {
+    var journal = tasting_of(sizes, guests)
+    show_at(room, edit journal, :close)
+    expect room.count(css(".places .code")) == guests * sizes[0]
+    expect_to_fit(room)
+
+    expect journal.record(:closed_flight)
+    for _ in 0..sizes[0] { expect journal.record(:unveiled) }
+    show_at(room, edit journal, :unveil)
+    expect room.count(css(".identity")) == sizes[0]
+    expect_to_fit(room)
+
+    show_at(room, edit journal, :done)
+    expect room.count(css(".identity")) == sizes.sum()
+    expect_to_fit(room)
+  }
 }
