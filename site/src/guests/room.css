@@ -23,8 +23,9 @@ h1 { font-size: 2.8em }
 
 /* The captions have their room from the start, so the shelf stays still as the bags come off. */
 .stage { --bottle-height: 14em; --caption-height: 7.5em; font-size: 1.15em }
-.recap { --bottle-height: 8em; display: flex; flex-wrap: wrap; gap: 1.5em 3em; justify-content: center; font-size: max(12px, 0.72em) }
+.recap { --bottle-height: 8em; display: flex; flex-wrap: wrap; gap: 1.5em 3em; justify-content: center }
 
 @media (max-width: 36rem) {
   .stage { font-size: 0.95em }
+  .recap > * { font-size: 12px }
 }

@@ -6,6 +6,7 @@ import ../parts/shelf { Shelf }
 import ../parts/words
 import ../rules/board { Board, Panel }
 import ../rules/wine { Style }
+import ./zoom
 
 pub view Room(shown: Board?) {
   <main class="room candlelit">
@@ -41,15 +42,9 @@ view Welcome() {
   </p>
 }
 
-// Nobody can scroll a projector, so past a dozen guests or so the picture shrinks to make room.
-fn zoom_percent(guests: Int, wines: Int) -> Int {
-  crowding = F64(guests * (wines + 3)) / 80.0
-  (100.0 / crowding.pow(0.37)).to_int_clamped(40, 100)
-}
-
 view Tasting(index: Int, panel: Panel, guests: [Text]) {
   <Heading eyebrow="Now tasting" title={words.flight_title(index, panel.is_sweet)}/>
-  <div class="table-plan" style.font-size="{zoom_percent(guests.size, panel.cards.size)}%">
+  <div class="table-plan" style.font-size="{zoom.for_tasting(guests.size, panel.cards.size)}%">
     <Shelf cards={panel.cards}/>
     <Places panel={panel} guests={guests}/>
   </div>
@@ -80,12 +75,16 @@ view Revealing(index: Int, panel: Panel) {
     eyebrow={words.flight_title(index, panel.is_sweet)}
     title={if has_begun { "The reveal" } else { "Which was your favorite?" }}
   />
-  <div class="stage"><Shelf cards={panel.cards}/></div>
+  <div style.font-size="{zoom.for_reveal(panel.cards.size)}%">
+    <div class="stage"><Shelf cards={panel.cards}/></div>
+  </div>
 }
 
 view Farewell(panels: [Panel]) {
+  longest = panels.map(panel => panel.cards.size).max() else return
+
   <Heading eyebrow="What you tasted" title="Merci, et à bientôt"/>
-  <div class="recap">
+  <div class="recap" style.font-size="{zoom.for_farewell(panels.size, longest)}%">
     for index, panel in panels key index {
       <div style.flex="0 1 {panel.cards.size * 13}em"><Shelf cards={panel.cards}/></div>
     }
