@@ -7,10 +7,12 @@ import ./backroom/backroom { Backroom }
 import ./guests/room { Room }
 import ./prepare/prepare { Prepare }
 import ./rules/board
+import ./rules/journal
 import ./tasting
 
 // A tasting's codes and pours are never erased without asking.
 claim before tasting.return_to_plan() { dialog.confirm returned true }
+claim never uses journal.Journal.return_to_setup except [tasting.return_to_plan]
 
 // Nor is a wine given up for a latecomer.
 claim before tasting.change_guests(_, given_up) {

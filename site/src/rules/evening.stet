@@ -164,6 +164,13 @@ pub fn Evening.open(edit self, id: BottleId, now: Moment) {
 }
 
 pub fn Evening.spoil(edit self, id: BottleId, fault: Fault) {
+  // Until its flight is over, a report always takes the bottle out of service.
+  claim succeeds == (old self).is_in_play(id)
+  claim if succeeds {
+    @entry(id).stock.bottles[id.bottle].fault
+      == ((old self).entry(id).stock.bottles[id.bottle].fault else fault)
+  }
+
   if not @is_in_play(id) { fail OutOfTurn {} }
   @flights[id.flight].spoil(id.wine, id.bottle, fault)
 }

@@ -304,6 +304,8 @@ pub fn Flight.tally(self) -> Tally {
 // Takes a bottle out of service, and reworks the remaining pours.
 pub fn Flight.spoil(edit self, wine: Size, bottle: Size, fault: Fault) {
   claim @is_same_flight(old self)
+  claim @entries[wine].stock.bottles[bottle].fault
+    == ((old @entries)[wine].stock.bottles[bottle].fault else fault)
   claim if not old @has_begun() { not @has_begun() }
   claim every guest, seat in @seats { seat.had == (old @seats)[guest].had }
 

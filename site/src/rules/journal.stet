@@ -123,6 +123,9 @@ pub fn Journal.return_to_setup(edit self) { self = Journal(@setup) }
 
 // Returns false, and records nothing, if the event is out of turn.
 pub fn Journal.record(edit self, event: Event) -> Bool {
+  claim identical(self, Journal { ..old self, events: @events })
+  claim if result { @events == old @events + [event] } else { @events == old @events }
+
   var night = @replay() else return false
   apply(edit night, event) catch _ { return false }
   @events.push(event)
