@@ -9,6 +9,15 @@ It's a web page with no server, written in Stet. Stet's pages are experimental, 
     stet prove
     stet release        # writes the site to site/dist
 
+## Questions for the owner
+
+1. **Should a wine that most guests have had still get votes?** If its only bottle is spilled before the last glass, it's withdrawn for everyone. Those who had it could vote for it instead, though it would have fewer voters than its rivals.
+2. **Should a corked glass be replaced?** It is now, so that guest is handed the same code twice.
+3. **Should a report be open to correction?** A bottle that was reported as spilled can't later be called corked, except by undoing every step since.
+4. **Should a half-poured tray be recorded?** A glass counts only once its tray is served. If a report changes the tray or shrinks the pour, the pourer is just told to check the glasses that she's filled.
+5. **Should a repeated guest's name be pointed out?** A pasted list with two Maries gives one seat, and only the hint under the field says to add an initial.
+6. **Do the later places need the best balance after a rework?** It swaps two of one guest's glasses at a time, so one wine may come third or fourth for two guests more than another, where an even share was possible. A fuller search would change more guests' orders.
+
 ## Using it
 
 1. **Plan.** Enter the wines, guests and glasses, or try the example that's there. The page says whether each wine will go round, and what the tasting will take.
@@ -26,31 +35,29 @@ These are proved in site/src/rules, about the page's record of the tasting. No p
 |-|-|
 | **A tasting is the one that was planned.** Each flight has just its planned wines and a seat for each guest, and each wine has the planned number and size of bottles. Arranging the flights loses no wine and adds none. A plan is accepted exactly when it has 1 to 84 wines, at least one guest, and a glass and 20 ml of every wine for each guest. | That the forms put what's typed into the plan, and that a bottle size holds what its label says. |
 | **Each guest gets each available wine exactly once.** Nobody has two good glasses of a wine, and a flight can't be closed until everyone has had one of each wine that isn't withdrawn. Serving records just the glasses of the next tray, both for their guests and against their bottles. | That the screen shows that tray, and that the prompts reach the end. |
-| **Pours never exceed what the bottles hold.** Nothing is poured from a bottle that's been reported, and an available wine always has enough for those still waiting. At the start and after each report, the pour is the full one if that goes round, and otherwise the largest multiple of 5 ml that does. A wine is withdrawn only if 20 ml wouldn't. | That a report reaches the bottle that was chosen, that the screen names the right one to pour from, and that it's been opened first. |
+| **Pours never exceed what the bottles hold.** A report is always taken until its flight is closed, nothing is then poured from that bottle, and an available wine always has enough for those still waiting. At the start and after each report, the pour is the full one if that goes round, and otherwise the largest multiple of 5 ml that does. A wine is withdrawn only if 20 ml wouldn't. | That the dialog reports the bottle that was chosen, that the screen names the right one to pour from, and that it's been opened first. |
 | **Dry flights stay ahead of sweet ones.** No flight mixes the two, and once a sweet one has begun, no dry glass is still to come. | That each style counts as dry or sweet as its label says. |
 | **The guests' board has a wine only once it's unveiled.** That can't happen until its flight is fully poured and closed, or until every flight is, if the plan keeps the reveals for the end. | That the guests' view draws only that board. It's watched through a whole evening, with either time of reveal. |
 | **The guests' shelf is in the order of the codes,** whatever order the wines were entered in. | That the codes all differ, that each tasting draws new ones, and that they don't follow the order of entry. |
 | **A flight starts with balanced orders, and its trays follow them.** For any number of guests, the wines' turns at each place, including the first, differ by at most one. That holds to the end of a flight in which no bottle is reported. | That wines follow each other equally often when the guests divide evenly, and that a rework shares the first glasses as evenly as they still can be. The later places after a rework have only examples. |
 
-It's also proved that *Back to the plan* never erases a tasting without asking, that a new plan can't replace a tasting that's under way, and that a step that's out of turn changes nothing.
+It's also proved that *Back to the plan* never erases a tasting without asking, that a change of guests never withdraws a wine without asking, that a new plan can't replace a tasting that's under way, and that a step that's refused changes nothing. What those questions say, and which steps are refused, are only tested.
 
-The compiler refuses any use of the saved plan or tasting from guests/ or parts/, by the limits in package.stet. They don't cover app.stet, which hands the guests' view its board.
+The compiler refuses any use of the saved plan or tasting from guests/ or parts/, by the limits in package.stet. They don't cover app.stet, which hands the guests' view its board. It also refuses any save that goes around the check that a window isn't behind.
 
-The timetable, the washing, the votes, saving, Undo and sharing a tasting between windows are only tested. A few things are checked at run time: the ranges of numbers that are typed or read from a save, that each step is in turn, and that a window isn't behind. The chime and the printouts haven't been checked by ear or on paper.
+The timetable, the washing, the votes, saving, Undo, double taps, what the printed tags say and sharing a tasting between windows are only tested. So is that the guests' view fits a 4:3 or 16:9 screen, with names of a usual length. A few things are checked at run time: the ranges of numbers that are typed or read from a save, that each step is in turn, and that a window isn't behind. The chime and the printouts haven't been checked by ear or on paper.
 
 ## Where the brief was silent
 
-The first two are the ones that the owner may want otherwise.
-
 - **A corked glass doesn't count as the guest's one glass,** so they get another. Glasses from a bottle that was spilled do count.
 - **A spoiled bottle is replaced by a spare.** Failing that, the remaining pours shrink in steps of 5 ml. Below 20 ml the wine is withdrawn for everyone: it gets no votes, but is still revealed.
-- A rework evens out the places among the glasses that still count, the first place above all. It can't take back what's been drunk, so the balance may be imperfect.
+- A rework evens out the places among the glasses that still count, the first place above all. It can't take back what's been drunk, and doesn't try every order, so the balance may be imperfect.
 - A bottle can be reported until its flight is closed.
-- Breathing times and the pace are advice, and a tray can be served early. A bottle does have to be marked as opened.
+- Breathing times and the pace are advice, and a tray can be served early. A bottle does have to be marked as opened. A reveal between flights is allowed the time of one glass.
 - There has to be a glass for each guest. Washing comes between flights if there are enough glasses, and otherwise between rounds.
 - Guests can be added or removed until the first tray. Two guests can't have the same name. If a bottle has been reported by then, what's left is shared afresh, and you're asked first if a latecomer would mean withdrawing that wine.
 - If a window has missed another's change to the plan or the tasting, its own next change isn't recorded. It catches up and says so.
-- A wine has one code for all its glasses, and a tasting has at most 84 wines.
+- A wine has one code for all its glasses, and a tasting has at most 84 wines. Two wines may share a name, so the bagging shows all that was entered for each.
 - Undo corrects the record. It can't empty a glass, or make guests forget a name.
 
 ## The code
