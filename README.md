@@ -35,7 +35,7 @@ These are proved in site/src/rules, about the page's record of the tasting. No p
 |-|-|
 | **A tasting is the one that was planned.** Each flight has just its planned wines and a seat for each guest, and each wine has the planned number and size of bottles. Arranging the flights loses no wine and adds none. A plan is accepted exactly when it has 1 to 84 wines, at least one guest, and a glass and 20 ml of every wine for each guest. | That the forms put what's typed into the plan, and that a bottle size holds what its label says. |
 | **Each guest gets each available wine exactly once.** Nobody has two good glasses of a wine, and a flight can't be closed until everyone has had one of each wine that isn't withdrawn. Serving records just the glasses of the next tray, both for their guests and against their bottles. | That the screen shows that tray, and that the prompts reach the end. |
-| **Pours never exceed what the bottles hold.** A report is always taken until its flight is closed, nothing is then poured from that bottle, and an available wine always has enough for those still waiting. At the start and after each report, the pour is the full one if that goes round, and otherwise the largest multiple of 5 ml that does. A wine is withdrawn only if 20 ml wouldn't. | That the dialog reports the bottle that was chosen, that the screen names the right one to pour from, and that it's been opened first. |
+| **Pours never exceed what the bottles hold.** A report marks its bottle, nothing is then poured from that bottle, and an available wine always has enough for those still waiting. At the start and after each report, the pour is the full one if that goes round, and otherwise the largest multiple of 5 ml that does. A wine is withdrawn only if 20 ml wouldn't. | That the dialog reports the bottle that was chosen, that the screen names the right one to pour from, and that it's been opened first. |
 | **Dry flights stay ahead of sweet ones.** No flight mixes the two, and once a sweet one has begun, no dry glass is still to come. | That each style counts as dry or sweet as its label says. |
 | **The guests' board has a wine only once it's unveiled.** That can't happen until its flight is fully poured and closed, or until every flight is, if the plan keeps the reveals for the end. | That the guests' view draws only that board. It's watched through a whole evening, with either time of reveal. |
 | **The guests' shelf is in the order of the codes,** whatever order the wines were entered in. | That the codes all differ, that each tasting draws new ones, and that they don't follow the order of entry. |
