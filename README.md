@@ -9,15 +9,6 @@ It's a web page with no server, written in Stet. Stet's pages are experimental, 
     stet prove
     stet release        # writes the site to site/dist
 
-## Questions for the owner
-
-1. **Should a wine that most guests have had still get votes?** If its only bottle is spilled before the last glass, it's withdrawn for everyone. Those who had it could vote for it instead, though it would have fewer voters than its rivals.
-2. **Should a corked glass be replaced?** It is now, so that guest is handed the same code twice.
-3. **Should a report be open to correction?** A bottle that was reported as spilled can't later be called corked, except by undoing every step since.
-4. **Should a half-poured tray be recorded?** A glass counts only once its tray is served. If a report changes the tray or shrinks the pour, the pourer is just told to check the glasses that she's filled.
-5. **Should a repeated guest's name be pointed out?** A pasted list with two Maries gives one seat, and only the hint under the field says to add an initial.
-6. **Do the later places need the best balance after a rework?** It swaps two of one guest's glasses at a time, so one wine may come third or fourth for two guests more than another, where an even share was possible. A fuller search would change more guests' orders.
-
 ## Using it
 
 1. **Plan.** Enter the wines, guests and glasses, or try the example that's there. The page says whether each wine will go round, and what the tasting will take.
@@ -49,10 +40,10 @@ The timetable, the washing, the votes, saving, Undo, double taps, what the print
 
 ## Where the brief was silent
 
-- **A corked glass doesn't count as the guest's one glass,** so they get another. Glasses from a bottle that was spilled do count.
-- **A spoiled bottle is replaced by a spare.** Failing that, the remaining pours shrink in steps of 5 ml. Below 20 ml the wine is withdrawn for everyone: it gets no votes, but is still revealed.
-- A rework evens out the places among the glasses that still count, the first place above all. It can't take back what's been drunk, and doesn't try every order, so the balance may be imperfect.
-- A bottle can be reported until its flight is closed.
+- **A corked glass doesn't count as the guest's one glass,** so they get another, with the same code. Glasses from a bottle that was spilled do count.
+- **A spoiled bottle is replaced by a spare.** Failing that, the remaining pours shrink in steps of 5 ml. Only below 20 ml is the wine withdrawn, and then for everyone. It gets no votes, however many guests had it, but is still revealed.
+- A rework evens out the places among the glasses that still count, and the first place is what matters. It can't take back what's been drunk, and doesn't try every order, so the later places may be less even than they could be.
+- A bottle can be reported until its flight is closed. A report is corrected only by Undo.
 - Breathing times and the pace are advice, and a tray can be served early. A bottle does have to be marked as opened. A reveal between flights is allowed the time of one glass.
 - There has to be a glass for each guest. Washing comes between flights if there are enough glasses, and otherwise between rounds.
 - Guests can be added or removed until the first tray. Two guests can't have the same name. If a bottle has been reported by then, what's left is shared afresh, and you're asked first if a latecomer would mean withdrawing that wine.
