@@ -25,6 +25,7 @@ These are proved in site/src/rules, about the page's record of the tasting. No p
 | Proved | Only tested |
 |-|-|
 | **A tasting is the one that was planned.** Each flight has just its planned wines and a seat for each guest, and each wine has the planned number and size of bottles. Arranging the flights loses no wine and adds none. A plan is accepted exactly when it has 1 to 84 wines, at least one guest, and a glass and 20 ml of every wine for each guest. | That the forms put what's typed into the plan, and that a bottle size holds what its label says. |
+| **A name that's entered is either admitted or pointed out as a repeat.** Each new name is admitted once, and a name is pointed out, once, just if someone who was entered under it is left out. | That the field passes on all that's typed or pasted, that those who are admitted are seated, and what the message says, on the screen and to a screen reader. |
 | **Each guest gets each available wine exactly once.** Nobody has two good glasses of a wine, and a flight can't be closed until everyone has had one of each wine that isn't withdrawn. Serving records just the glasses of the next tray, both for their guests and against their bottles. | That the screen shows that tray, and that the prompts reach the end. |
 | **Pours never exceed what the bottles hold.** A report marks its bottle, nothing is then poured from that bottle, and an available wine always has enough for those still waiting. At the start and after each report, the pour is the full one if that goes round, and otherwise the largest multiple of 5 ml that does. A wine is withdrawn only if 20 ml wouldn't. | That the dialog reports the bottle that was chosen, that the screen names the right one to pour from, and that it's been opened first. |
 | **Dry flights stay ahead of sweet ones.** No flight mixes the two, and once a sweet one has begun, no dry glass is still to come. | That each style counts as dry or sweet as its label says. |
@@ -36,7 +37,7 @@ It's also proved that *Back to the plan* never erases a tasting without asking, 
 
 The compiler refuses any use of the saved plan or tasting from guests/ or parts/, by the limits in package.stet. They don't cover app.stet, which hands the guests' view its board. It also refuses any save that goes around the check that a window isn't behind.
 
-The timetable, the washing, the votes, saving, Undo, double taps, what the printed tags say and sharing a tasting between windows are only tested. So is that the guests' view fits a 4:3 or 16:9 screen, with names of a usual length. A few things are checked at run time: the ranges of numbers that are typed or read from a save, that each step is in turn, and that a window isn't behind. The chime and the printouts haven't been checked by ear or on paper.
+The timetable, the washing, the votes, saving, Undo, double taps, what the printed tags say and sharing a tasting between windows are only tested. So is that the guests' view fits a 4:3 or 16:9 screen, with names of a usual length. A few things are checked at run time: the ranges of numbers that are typed or read from a save, that each step is in turn, and that a window isn't behind. The chime, the announcements and the printouts haven't been checked by ear or on paper.
 
 ## Where the brief was silent
 
@@ -46,7 +47,8 @@ The timetable, the washing, the votes, saving, Undo, double taps, what the print
 - A bottle can be reported until its flight is closed. A report is corrected only by Undo.
 - Breathing times and the pace are advice, and a tray can be served early. A bottle does have to be marked as opened. A reveal between flights is allowed the time of one glass.
 - There has to be a glass for each guest. Washing comes between flights if there are enough glasses, and otherwise between rounds.
-- Guests can be added or removed until the first tray. Two guests can't have the same name. If a bottle has been reported by then, what's left is shared afresh, and you're asked first if a latecomer would mean withdrawing that wine.
+- Guests can be added or removed until the first tray. If a bottle has been reported by then, what's left is shared afresh, and you're asked first if a latecomer would mean withdrawing that wine.
+- Two guests can't have the same name. Case is ignored, and accents count. A message beside the field gives each name that was left out as a repeat, once, and the rest of a paste is still added. It stays until a name is next entered or removed in that window, or the page is reloaded.
 - If a window has missed another's change to the plan or the tasting, its own next change isn't recorded. It catches up and says so.
 - A wine has one code for all its glasses, and a tasting has at most 84 wines. Two wines may share a name, so the bagging shows all that was entered for each.
 - Undo corrects the record. It can't empty a glass, or make guests forget a name.

@@ -1,4 +1,5 @@
-import test_tabs { BrowserTab, css, open_tab, role }
+import random
+import test_tabs { BrowserTab, css, open_tab, role, wait }
 import ../backroom/pourer { begin }
 
 with test_tabs
@@ -53,6 +54,60 @@ test "a screen reader isn't told that a repeat was added" {
   expect heard(tab) == left_out("HUGO")
 }
 
+test "a screen reader hears of each real change, and not of a latecomer who's turned down" {
+  (tab, _) = begin()
+  tab.paste(field, "Marie\nPaul\nMarie")
+  expect heard(tab) == "Added: Marie, Paul {left_out("Marie")}"
+  tab.click("Remove: Paul")
+  expect heard(tab) == "Removed: Paul"
+  tab.click("Marie")
+  expect heard(tab) == "Editing: Marie"
+  tab.press("escape")
+  tab.paste(field, List.filled_by(17, n => "Guest {n}\n").join(""))
+  expect seated(tab).size == 10 and not heard(tab).contains("Added")
+}
+
+test "the message stays through all else, until a name is removed" {
+  tab = open_tab("/")
+  enter(tab, "Hugo")
+  wait(1m)
+  tab.type(field, "Hu")
+  tab.type(field, "")
+  tab.click("Farid")
+  tab.press("escape")
+  for button in ["Serve flight 2 earlier", "Begin the tasting", "Back to the plan", "End it"] {
+    tab.click(button)
+  }
+
+  expect message(tab) == left_out("Hugo")
+  if each(true, false) {
+    tab.click("Remove: Farid")
+  } else {
+    for button in ["Clear and enter my own", "Clear them"] { tab.click(button) }
+  }
+
+  expect message(tab) == ""
+}
+
+test "a corrected name keeps its place, and isn't a repeat of itself" {
+  tab = open_tab("/")
+  name = each("Bastien", "BASTIEN", "Bastien R.")
+  tab.click("Bastien")
+  expect tab.value(field) == "Bastien"
+  enter(tab, name)
+  expect seated(tab)[..3] == ["Amélie", name, "Camille"] and seated(tab).size == 9
+  expect message(tab) == ""
+}
+
+test "a name that's corrected to another guest's is the one that's left out" {
+  tab = open_tab("/")
+  others = seated(tab).filter(name => name != "Bastien")
+  name = each("Hugo", "HUGO")
+  tab.click("Bastien")
+  enter(tab, name)
+  expect seated(tab) == others and message(tab) == left_out(name)
+}
+
 // The spellings that share a number count as one name.
 table Spelling | typed: Str     | shown: Str     | number: Int {
   hugo         | "Hugo"         | "Hugo"         | 1
@@ -63,56 +118,39 @@ table Spelling | typed: Str     | shown: Str     | number: Int {
   quoted       | `"Roy, Marie"` | `"Roy, Marie"` | 4
 }
 
-table Separator | text: Str {
-  line          | "\n"
-  windows_line  | "\r\n"
-  comma         | ","
-  semicolon     | ";"
-  cell          | "\t"
-}
+type Way = with_enter | with_comma | by_leaving | pasted | typed_then_pasted
 
-type Way =
-  | with_enter
-  | with_comma
-  | by_leaving
-  | pasted(Separator, [Spelling; 3])
-  | typed_then_pasted(Separator, [Spelling; 3])
-
-// Returns the names that were entered.
-fn enter_by(tab: BrowserTab, way: Way, first: Spelling) -> List<Spelling> {
+// Only a paste enters more than one name.
+fn enter_by(tab: BrowserTab, way: Way, list: Str) {
   match way {
-    :with_enter => enter(tab, first.typed)
-    :with_comma => tab.type(field, "{first.typed},")
+    :with_enter => enter(tab, list)
+    :with_comma => tab.type(field, "{list},")
     :by_leaving => {
-      tab.type(field, first.typed)
+      tab.type(field, list)
       tab.click(css("h1"))
     }
-    :pasted(separator, others) | :typed_then_pasted(separator, others) => {
-      (start, end) = if way is :pasted(_, _) {
-        ("", first.typed)
-      } else {
-        (first.typed[..2], first.typed[2..])
-      }
-
-      tab.type(field, start)
-      tab.paste(field, "{end}{separator.text}{others.map(it => it.typed).join(separator.text)}")
-      return [first] + others
+    :pasted => tab.paste(field, list)
+    :typed_then_pasted => {
+      tab.type(field, list[..2])
+      tab.paste(field, list[2..])
     }
   }
-
-  [first]
 }
 
-test "however a name is entered, it gets a seat or the message gives it once" (
-  entries: [(Way, Spelling); 4],
-  has_begun: Bool,
-) {
+test "however a name is entered, it gets a seat or the message gives it once" {
+  var dice = random.new(each(0..30))
   tab = open_tab("/")
-  if has_begun { tab.click("Begin the tasting") }
+  if dice.below(2) == 0 { tab.click("Begin the tasting") }
   var guests = seated(tab), taken = Set.of([Spelling.hugo.number])
-  for (way, first) in entries {
+  var separators = ["\n", "\r\n", ",", ";", "\t"]
+  dice.shuffle(edit separators)
+  for separator in separators {
+    way = Way.all[dice.below(Way.all.size)]
+    count = if way is :pasted | :typed_then_pasted { 2 + dice.below(4) } else { 1 }
+    entered = List.filled_by(count, _ => Spelling.all[dice.below(Spelling.all.size)])
+    enter_by(tab, way, entered.map(it => it.typed).join(separator))
     var repeats = List<Text>(), told = Set<Int>()
-    for spelling in enter_by(tab, way, first) {
+    for spelling in entered {
       if taken.add(spelling.number) {
         guests.push(spelling.shown)
       } else if told.add(spelling.number) {

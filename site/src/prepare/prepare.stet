@@ -18,6 +18,7 @@ action clear_plan() {
     is_destructive: true,
   ) {
     tasting.change_plan(it => it = Setup { ..it, lineup: Lineup([]), guests: [], starts_at: none })
+    guest_list.forget_repeats()
   }
 }
 

@@ -1,0 +1,35 @@
+// A tray says whose each glass is by name, so no two guests may share one.
+import unicode
+
+pub data Admission { added: List<Text>, repeated: List<Text> }
+
+spec fn times(names: [Text], key: Text) -> Int { names.count(name => unicode.name_key(name) == key) }
+
+// Sorts the names that were entered into those that get a seat and those that are left out.
+pub fn admit(seated: [Text], entered: [Text]) -> Admission {
+  // A name gets one seat, unless it has one already.
+  claim every key: Text {
+    times(result.added, key) == Int(times(entered, key) > 0 and times(seated, key) == 0)
+  }
+
+  // A name is pointed out, once, just if someone who was entered under it gets no seat.
+  claim every key: Text {
+    times(result.repeated, key) == Int(times(entered, key) > times(result.added, key))
+  }
+
+  var taken = Set.of(seated.map(name => unicode.name_key(name))), told = Set<Text>()
+  var added = List<Text>(), repeated = List<Text>()
+  for at, name in entered {
+    invariant every key: Text {
+      taken.has(key) == (times(seated, key) > 0 or times(entered[..at], key) > 0)
+        and times(added, key) == Int(taken.has(key) and times(seated, key) == 0)
+        and told.has(key) == (times(entered[..at], key) > times(added, key))
+        and times(repeated, key) == Int(told.has(key))
+    }
+
+    key = unicode.name_key(name)
+    if taken.add(key) { added.push(name) } else if told.add(key) { repeated.push(name) }
+  }
+
+  Admission { added, repeated }
+}
