@@ -1,6 +1,7 @@
 // The field in which guests' names are typed or pasted.
 import unicode
 import widgets/combobox
+import widgets/toasts
 import ../rules/names
 
 // MultiSelect says nothing of a name that it has already. So each guest's chip ends with a line
@@ -9,6 +10,9 @@ const seated_mark = "\n"
 
 // The names that the last entry left out. They're kept here to outlast a change of screen.
 var repeated: List<Text> = []
+
+live warning =
+  "Left out as a repeat: {@repeated.join(", ")}. Add an initial to tell the guests apart."
 
 pub fn forget_repeats() { @repeated = [] }
 
@@ -43,6 +47,7 @@ pub view GuestList(guests: [Text], on.change: List<Text>) {
   var seated: List<Text> = []
   var entries = 0
   var typed = ""
+  var has_focus = false
   var announced: List<Text> = guests
   var news = ""
 
@@ -70,6 +75,11 @@ pub view GuestList(guests: [Text], on.change: List<Text>) {
     @news = ""
     place = chips.find_where(chip => not chip.ends_with(seated_mark)) else chips.size
     on.change(@seated[..place] + admission.added + @seated[place..])
+
+    // Leaving the field enters its name, and that same press may close the list.
+    if not @has_focus and not @repeated.is_empty() {
+      toasts.show(@warning, kind: :warning, duration: 12s)
+    }
   }
 
   // A name that's twice in one list reaches `change` only once, so the list is then read again.
@@ -92,6 +102,8 @@ pub view GuestList(guests: [Text], on.change: List<Text>) {
       })}
       on.change={change(value.map(option => option.label))}
       on.search={if value.strip_suffix(seated_mark) is some(name) { @news = "Editing: {name}" }}
+      on.focus={@has_focus = true}
+      on.blur={@has_focus = false}
       on.paste={reread(text_after(value, event))}
       on.beforeinput={@typed = text_after(value, event)}
     />
@@ -99,9 +111,7 @@ pub view GuestList(guests: [Text], on.change: List<Text>) {
       <p class="sr-only">{@news}</p>
       if not @repeated.is_empty() {
         // The key has it read out again, if the same name is entered again.
-        <p key={@entries} class="alert warning repeats">
-          "Left out as a repeat: {@repeated.join(", ")}. Add an initial to tell the guests apart."
-        </p>
+        <p key={@entries} class="alert warning repeats">{@warning}</p>
       }
     </div>
     <small class="muted">

@@ -1,6 +1,6 @@
 import random
 import test_tabs { BrowserTab, css, open_tab, role, wait }
-import ../backroom/pourer { begin }
+import ../backroom/pourer { begin, obey_until }
 
 with test_tabs
 
@@ -29,7 +29,7 @@ test "a name that's pasted twice is pointed out, until the next name is entered"
   tab = open_tab("/")
   tab.paste(field, "Marie\nPaul\nMarie")
   expect tab.is_visible("11 guests")
-  expect message(tab) == left_out("Marie")
+  expect message(tab) == left_out("Marie") and tab.count(css(".toast")) == 0
   enter(tab, "Marie B.")
   expect tab.is_visible("12 guests") and message(tab) == ""
 }
@@ -87,6 +87,14 @@ test "the message stays through all else, until a name is removed" {
   }
 
   expect message(tab) == ""
+}
+
+test "a repeat that's still in the field is pointed out, even if the next press ends the message" {
+  (tab, _) = begin()
+  obey_until(tab, "Pour tray 1")
+  tab.type(field, "Hugo")
+  tab.click(each("Tray 1 is served", "Remove: Farid"))
+  expect message(tab) == "" and tab.is_visible(left_out("Hugo"))
 }
 
 test "a corrected name keeps its place, and isn't a repeat of itself" {
