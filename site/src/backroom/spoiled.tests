@@ -1,6 +1,9 @@
 import test_tabs { BrowserTab, css }
+import ../rules/lineup { Lineup }
 import ../rules/sample
-import ./pourer { begin, carry_until, codes_for, obey_until, press, title }
+import ../rules/setup { Setup }
+import ../rules/wine { Wine }
+import ./pourer { bag_codes, begin, begin_plan, carry_until, codes_for, obey_until, press, title }
 
 with test_tabs
 
@@ -89,4 +92,30 @@ test "a report is about the bottle that was chosen" {
   tab.click("Spoiled? Sancerre 2023, bottle 2")
   press(tab, "Rework the pours")
   expect tab.texts(css(".standing.danger")) == ["No. 2 · Corked"]
+}
+
+// What the dialog says to do with the glasses that are filled already.
+fn chores(tab: BrowserTab) -> List<Text> { tab.texts(css(".filled li")) }
+
+fn is_warned(tab: BrowserTab) -> Bool {
+  tab.is_visible("The tray may have changed. Check any glasses that you've already poured for it.")
+}
+
+test "glasses from a good bottle go back into it, if the new tray needs that wine for others" {
+  muscadet = Wine { id: 1, name: "Muscadet", style: :white, bottles: 3, format: :half }
+  guests: List<Text> = ["Ana", "Bo", "Cy", "Di", "Ed", "Flo"]
+  tab = begin_plan(Setup { lineup: Lineup([[muscadet]]), guests, pour_ml: 125, tray_size: 6 })
+  code = bag_codes(tab)["Muscadet"]
+  obey_until(tab, "Pour tray 1")
+  tab.click("Spoiled? Muscadet, bottle 1")
+  expect chores(tab) == [
+    "Empty Ana's glass of {code}.",
+    "Empty Bo's glass of {code}.",
+    "Empty Cy's glass of {code}.",
+    "Pour Di's glass of {code} back into Muscadet, bottle 2.",
+    "Pour Ed's glass of {code} back into Muscadet, bottle 2.",
+    "Pour Flo's glass of {code} back into Muscadet, bottle 2.",
+  ]
+  press(tab, "Rework the pours")
+  expect is_warned(tab)
 }
