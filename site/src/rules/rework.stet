@@ -1,6 +1,8 @@
 // What reporting a bottle would lead to, so that the pourer can see that before she does it.
 import ./bottle { Fault, PourMl }
+import ./evening { BottleId, Evening }
 import ./flight { Flight }
+import ./seat { Pour }
 
 pub data Outcome {
   // The size of the remaining pours, or none if the wine would be withdrawn.
@@ -26,3 +28,8 @@ pub fn preview(flight: Flight, wine: Size, bottle: Size, fault: Fault) -> Outcom
     waiting: after.is_waiting.count(waits => waits),
   }
 }
+
+// What to do with the glasses that are filled and not yet served. Any that isn't listed stays.
+pub data Leftovers { to_empty: List<Pour> = [], to_pour_back: List<Pour> = [] }
+
+pub fn leftovers(night: Evening, id: BottleId, fault: Fault) -> Leftovers { Leftovers {} }
