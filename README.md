@@ -13,7 +13,7 @@ It's a web page with no server, written in Stet. Stet's pages are experimental, 
 
 1. **Plan.** Enter the wines, guests and glasses, or try the example that's there. The page says whether each wine will go round, and what the tasting will take.
 2. **Pour.** Press *Begin the tasting* and follow the prompts to bag, open, pour and wash. *Undo* takes back a step, even after a reload.
-3. **If a bottle is bad,** press *Spoiled?* beside it. You see what will change before you agree.
+3. **If a bottle is bad,** press *Spoiled?* beside it. Before you agree, you see what will change, and what to do with any glasses that you've filled.
 4. **Reveal.** Take each guest's favorite, and unveil the wines from the least liked to the best. The results say who chose what.
 
 *Guests' view* opens a second window to put on a screen in the tasting room. Everything is saved in the browser, so that window has to be in the same browser on the same device.
@@ -28,6 +28,7 @@ These are proved in site/src/rules, about the page's record of the tasting. No p
 | **A name that's entered is either admitted or pointed out as a repeat.** Each new name is admitted once, and a name is pointed out, once, just if someone who was entered under it is left out. | That the field passes on all that's typed or pasted, that those who are admitted are seated, and what the message says, on the screen and to a screen reader. |
 | **Each guest gets each available wine exactly once.** Nobody has two good glasses of a wine, and a flight can't be closed until everyone has had one of each wine that isn't withdrawn. Serving records just the glasses of the next tray, both for their guests and against their bottles. | That the screen shows that tray, and that the prompts reach the end. |
 | **Pours never exceed what the bottles hold.** A report marks its bottle, nothing is then poured from that bottle, and an available wine always has enough for those still waiting. At the start and after each report, the pour is the full one if that goes round, and otherwise the largest multiple of 5 ml that does. A wine is withdrawn only if 20 ml wouldn't. | That the dialog reports the bottle that was chosen, that the screen names the right one to pour from, and that it's been opened first. |
+| **A report lists just the filled glasses that the next tray doesn't ask for.** A glass is to be emptied only if its bottle is reported or its wine withdrawn, and none is to be poured back into the reported bottle. | Finding the glasses that may be filled, that a withdrawn wine's are emptied, and what the dialog says. That a pourer who does as it says has the right glasses, and as much wine as the page thinks. |
 | **Dry flights stay ahead of sweet ones.** No flight mixes the two, and once a sweet one has begun, no dry glass is still to come. | That each style counts as dry or sweet as its label says. |
 | **The guests' board has a wine only once it's unveiled.** That can't happen until its flight is fully poured and closed, or until every flight is, if the plan keeps the reveals for the end. | That the guests' view draws only that board. It's watched through a whole evening, with either time of reveal. |
 | **The guests' shelf is in the order of the codes,** whatever order the wines were entered in. | That the codes all differ, that each tasting draws new ones, and that they don't follow the order of entry. |
@@ -45,13 +46,16 @@ The timetable, the washing, the votes, saving, Undo, double taps, what the print
 - **A spoiled bottle is replaced by a spare.** Failing that, the remaining pours shrink in steps of 5 ml. Only below 20 ml is the wine withdrawn, and then for everyone. It gets no votes, however many guests had it, but is still revealed.
 - A rework evens out the places among the glasses that still count, and the first place is what matters. It can't take back what's been drunk, and doesn't try every order, so the later places may be less even than they could be.
 - A bottle can be reported until its flight is closed. A report is corrected only by Undo.
+- **A glass counts only once its tray is served.** So a report's dialog says what to do with the tray's glasses, in case they're filled. One stays, and isn't mentioned, if the next tray has the same wine, amount and bottle for that guest. Otherwise it's emptied if it's from the reported bottle or of a withdrawn wine, and poured back into its bottle if not. A warning follows the report only if a glass was listed.
+- Glasses that stayed are remembered through any opening or washing, so a second report lists them too if it has to, though no tray is on screen.
+- If a spilled bottle has glasses on the tray that's on screen, the dialog adds that the tray can be served first.
 - Breathing times and the pace are advice, and a tray can be served early. A bottle does have to be marked as opened. A reveal between flights is allowed the time of one glass.
 - There has to be a glass for each guest. Washing comes between flights if there are enough glasses, and otherwise between rounds.
-- Guests can be added or removed until the first tray. If a bottle has been reported by then, what's left is shared afresh, and you're asked first if a latecomer would mean withdrawing that wine.
+- Guests can be added or removed until the first tray. If a bottle has been reported by then, what's left is shared afresh, and you're asked first if a latecomer would mean withdrawing that wine. A change of guests takes no account of glasses that were filled or emptied for the first tray.
 - Two guests can't have the same name. Case is ignored, and accents count. A message beside the field gives each name that was left out as a repeat, once, and the rest of a paste is still added. It stays until a name is next entered or removed in that window, or the page is reloaded. Leaving the field enters what's in it, and a repeat then gets a toast too.
 - If a window has missed another's change to the plan or the tasting, its own next change isn't recorded. It catches up and says so.
 - A wine has one code for all its glasses, and a tasting has at most 84 wines. Two wines may share a name, so the bagging shows all that was entered for each.
-- Undo corrects the record. It can't empty a glass, or make guests forget a name.
+- Undo corrects the record. It can't empty a glass, bring back one that was emptied, or make guests forget a name.
 
 ## The code
 

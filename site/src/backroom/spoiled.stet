@@ -6,7 +6,7 @@ import ../parts/words
 import ../rules/bottle { Fault }
 import ../rules/evening { BottleId, Evening }
 import ../rules/flight { Entry }
-import ../rules/rework { Outcome }
+import ../rules/rework { Leftovers, Outcome }
 import ../tasting
 
 fn consequences(outcome: Outcome, entry: Entry, guests: [Text]) -> List<Text> {
@@ -28,12 +28,31 @@ fn consequences(outcome: Outcome, entry: Entry, guests: [Text]) -> List<Text> {
   lines
 }
 
+// The glasses are grouped so that each bottle is picked up only once.
+fn tray_chores(leftovers: Leftovers, entries: [Entry], guests: [Text]) -> List<Text> {
+  var lines = leftovers.to_empty.map(
+    pour => "Empty {guests[pour.guest]}'s glass of {entries[pour.wine].code}."
+  )
+  for pour in leftovers.to_pour_back.sorted_by(it => (it.wine, it.bottle)) {
+    entry = entries[pour.wine]
+    source = words.bottle_name(entry.wine, pour.bottle)
+    lines.push("Pour {guests[pour.guest]}'s glass of {entry.code} back into {source}.")
+  }
+
+  lines
+}
+
 pub view SpoiledForm(night: Evening, id: BottleId, on.close) {
   var fault = Fault.corked
   live outcome = rework.preview(night.flights[id.flight], id.wine, id.bottle, @fault)
+  live chores = tray_chores(
+    rework.leftovers(night, id, @fault),
+    night.flights[night.closed].entries,
+    night.setup.guests,
+  )
 
   fn report() {
-    if night.step() == :pour and id.flight == night.closed {
+    if not @chores.is_empty() {
       toasts.show(
         "The tray may have changed. Check any glasses that you've already poured for it.",
         duration: 12s,
@@ -45,6 +64,7 @@ pub view SpoiledForm(night: Evening, id: BottleId, on.close) {
   }
 
   entry = night.entry(id)
+  tray = night.trays_served + 1
 
   <dialog.Dialog aria-label="A spoiled bottle" on.close={on.close()}>
     <h2>"What's wrong with {entry.code}?"</h2>
@@ -70,9 +90,24 @@ pub view SpoiledForm(night: Evening, id: BottleId, on.close) {
           "It was good, but got spilled"
         </label>
       </fieldset>
-      <ul class="consequences" aria-live="polite">
-        for line in consequences(@outcome, entry, night.setup.guests) { <li>{line}</li> }
-      </ul>
+      <div class="stack" aria-live="polite">
+        <ul class="consequences">
+          for line in consequences(@outcome, entry, night.setup.guests) { <li>{line}</li> }
+        </ul>
+        if not @chores.is_empty() {
+          <section class="filled">
+            <h3>"If you've already filled these for tray {tray}"</h3>
+            <ul>
+              for line in @chores { <li>{line}</li> }
+            </ul>
+          </section>
+        }
+        if @fault == :spilled and rework.is_on_the_tray(night, id) {
+          <p class="serve-first">
+            "If this bottle's glasses for tray {tray} are all filled, you can cancel, serve the tray, and report it afterwards."
+          </p>
+        }
+      </div>
       <footer>
         <button type="button" class="end" on.click={on.close()}>"Cancel"</button>
         <button class="primary">"Rework the pours"</button>

@@ -3,7 +3,9 @@ import ../rules/lineup { Lineup }
 import ../rules/sample
 import ../rules/setup { Setup }
 import ../rules/wine { Wine }
-import ./pourer { bag_codes, begin, begin_plan, carry_until, codes_for, obey_until, press, title }
+import ./pourer {
+  bag_codes, begin, begin_plan, carry_until, codes_for, obey_until, press, title, tray,
+}
 
 with test_tabs
 
@@ -118,4 +120,107 @@ test "glasses from a good bottle go back into it, if the new tray needs that win
   ]
   press(tab, "Rework the pours")
   expect is_warned(tab)
+}
+
+// The guests who have this code on the tray that's shown.
+fn holders(tab: BrowserTab, code: Str) -> List<Text> {
+  tray(tab).filter(glass => glass.1 == code).map(glass => glass.0)
+}
+
+fn offers_to_serve_first(tab: BrowserTab) -> Bool { tab.count(css(".serve-first")) > 0 }
+
+test "a corked bottle's glasses are emptied, and the others stay while the spare is opened" {
+  (tab, codes) = begin()
+  code = codes["Sancerre 2023"]
+  obey_until(tab, "Pour tray 1")
+  (before, unlucky) = (tray(tab), holders(tab, code))
+  tab.click("Spoiled? Sancerre 2023, bottle 1")
+  expect not unlucky.is_empty()
+  expect chores(tab) == unlucky.map(guest => "Empty {guest}'s glass of {code}.")
+  press(tab, "Rework the pours")
+  expect is_warned(tab) and title(tab) == "Open the bottles"
+  obey_until(tab, "Pour tray 1")
+  expect tray(tab) == before
+}
+
+test "a report that leaves the tray alone, or comes before any, lists no glass and gives no warning" {
+  (tab, _) = begin()
+  (prompt, bottle) = each(
+    ("Pour tray 1", "Sancerre 2023, bottle 2"),
+    ("Pour tray 1", "Morgon 2022"),
+    ("Open the bottles", "Chablis 2022"),
+  )
+
+  obey_until(tab, prompt)
+  tab.click("Spoiled? {bottle}")
+  tab.click(each("It's corked or off", "It was good, but got spilled"))
+  expect tab.count(css(".filled")) == 0 and not offers_to_serve_first(tab)
+  press(tab, "Rework the pours")
+  expect not is_warned(tab)
+}
+
+test "serving the last tray before reporting a spill keeps the wine in the vote" {
+  (tab, codes) = begin(reveal_time: :after_each_flight)
+  code = codes["Chablis 2022"]
+  obey_until(tab, "Pour tray 6")
+  unlucky = holders(tab, code)
+  tab.click("Spoiled? Chablis 2022")
+  tab.click("It was good, but got spilled")
+  expect warnings(tab)[0].contains("{code} is withdrawn")
+  expect chores(tab) == unlucky.map(guest => "Empty {guest}'s glass of {code}.")
+  expect tab.texts(css(".serve-first")) == [
+    "If this bottle's glasses for tray 6 are all filled, you can cancel, serve the tray, and report it afterwards.",
+  ]
+  tab.click("It's corked or off")
+  expect not offers_to_serve_first(tab)
+  tab.click("Cancel")
+  obey_until(tab, "Every glass is out")
+  tab.click("Spoiled? Chablis 2022")
+  tab.click("It was good, but got spilled")
+  expect chores(tab).is_empty() and not offers_to_serve_first(tab)
+  press(tab, "Rework the pours")
+  expect not is_warned(tab) and not tab.is_visible("Withdrawn")
+  press(tab, "Close flight 1")
+  expect tab.is_visible("Hugo prefers {code}")
+}
+
+test "glasses that are now too full go back, and are listed apart from those in the room" {
+  (tab, codes) = begin()
+  code = codes["Sauternes 2017"]
+  obey_until(tab, "Pour tray 16")
+  waiting = holders(tab, code)
+  served = sample.tasting().guests.filter(guest => not waiting.has(guest))
+  tab.click("Spoiled? Sauternes 2017, bottle 1")
+  expect served.size == 7
+  expect warnings(tab) == [
+    "Take back {code} from {served[..6].join(", ")}, and {served[6]}. They'll get a fresh glass.",
+    "The 9 glasses still to pour will be 40 ml, so that nobody misses out.",
+  ]
+
+  // Gaëlle and Inès get their fresh Sauternes next, so their Jurançon has to wait.
+  other = codes["Jurançon 2020"]
+  expect chores(tab) == [
+    "Pour Farid's glass of {code} back into Sauternes 2017, bottle 2.",
+    "Pour Hugo's glass of {code} back into Sauternes 2017, bottle 2.",
+    "Pour Gaëlle's glass of {other} back into Jurançon 2020.",
+    "Pour Inès's glass of {other} back into Jurançon 2020.",
+  ]
+  press(tab, "Rework the pours")
+  expect tab.texts(css(".amount")) == ["4 × 40 ml"] and holders(tab, code).size == 4
+}
+
+test "if the spare is bad too, the glasses that had stayed are listed, even after a reload" {
+  muscadet = Wine { id: 1, name: "Muscadet", style: :white, bottles: 3, format: :half }
+  guests: List<Text> = ["Ana", "Bo", "Cy", "Di"]
+  tab = begin_plan(Setup { lineup: Lineup([[muscadet]]), guests, pour_ml: 125 })
+  code = bag_codes(tab)["Muscadet"]
+  obey_until(tab, "Pour tray 1")
+  tab.click("Spoiled? Muscadet, bottle 2")
+  expect chores(tab) == ["Empty Di's glass of {code}."]
+  press(tab, "Rework the pours")
+  tab.reload()
+  expect title(tab) == "Open the bottles"
+  tab.click("Spoiled? Muscadet, bottle 3")
+  expect chores(tab)
+    == guests[..3].map(guest => "Pour {guest}'s glass of {code} back into Muscadet, bottle 1.")
 }

@@ -20,6 +20,9 @@ pub type Evening {
   pub readonly clean_glasses: Int,
   pub readonly trays_served: Int = 0,
   pub readonly last_tray_at: Moment? = none,
+  // The glasses that stayed on the tray at a report. They wait there through any opening or
+  // washing.
+  kept_glasses: List<Pour> = [],
 }
   claim @revealed <= @closed <= @flights.size and @unveilings.size == @flights.size
   // The flights are the ones that were planned, from start to finish.
@@ -123,6 +126,11 @@ pub fn Evening.next_tray(self) -> List<Pour> {
   flight.next_tray(@setup.tray_size)
 }
 
+// The glasses that the pourer may have filled, and hasn't served.
+pub fn Evening.filled_glasses(self) -> List<Pour> {
+  if @step() == :pour { @next_tray() } else { @kept_glasses }
+}
+
 // The wine is in one of the flights, and hasn't been withdrawn.
 pub spec fn Evening.offers(self, wine: Wine) -> Bool {
   any flight in @flights {
@@ -172,7 +180,10 @@ pub fn Evening.spoil(edit self, id: BottleId, fault: Fault) {
   }
 
   if not @is_in_play(id) { fail OutOfTurn {} }
+  filled = @filled_glasses()
   @flights[id.flight].spoil(id.wine, id.bottle, fault)
+  wanted = @next_tray()
+  @kept_glasses = filled.filter(pour => wanted.has(pour))
 }
 
 pub fn Evening.wash(edit self) {
@@ -192,6 +203,7 @@ pub fn Evening.serve_tray(edit self, now: Moment) {
   if @step() != :pour { fail OutOfTurn {} }
   tray = @flights[@closed].serve_tray(@setup.tray_size)
   @clean_glasses -= tray.size
+  @kept_glasses = []
   @trays_served += 1
   @last_tray_at = now
 }

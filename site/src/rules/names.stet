@@ -3,7 +3,9 @@ import unicode
 
 pub data Admission { added: List<Text>, repeated: List<Text> }
 
-spec fn times(names: [Text], key: Text) -> Int { names.count(name => unicode.name_key(name) == key) }
+spec fn times(names: [Text], key: Text) -> Int {
+  names.count(name => unicode.name_key(name) == key)
+}
 
 // Sorts the names that were entered into those that get a seat and those that are left out.
 pub fn admit(seated: [Text], entered: [Text]) -> Admission {

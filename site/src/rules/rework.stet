@@ -32,4 +32,59 @@ pub fn preview(flight: Flight, wine: Size, bottle: Size, fault: Fault) -> Outcom
 // What to do with the glasses that are filled and not yet served. Any that isn't listed stays.
 pub data Leftovers { to_empty: List<Pour> = [], to_pour_back: List<Pour> = [] }
 
-pub fn leftovers(night: Evening, id: BottleId, fault: Fault) -> Leftovers { Leftovers {} }
+fn reported(night: Evening, id: BottleId, fault: Fault) -> Evening {
+  var after = copy night
+  after.spoil(id, fault) catch _ { panic("the bottle isn't in play") }
+  after
+}
+
+// The glass's bottle hasn't been reported, and its wine hasn't been withdrawn.
+spec fn is_source_in_use(night: Evening, pour: Pour) -> Bool {
+  if night.closed >= night.flights.size { return false }
+  entry = night.flights[night.closed].entries.get(pour.wine) else return false
+  entry.stock.is_available()
+    and entry.stock.bottles.get(pour.bottle) is some(source)
+    and source.fault is none
+}
+
+pub fn leftovers(night: Evening, id: BottleId, fault: Fault) -> Leftovers {
+  // A filled glass is listed, once, just if the next tray doesn't ask for it. No other is listed.
+  claim if night.filled_glasses() returns filled
+      and reported(night, id, fault).next_tray() returns next {
+    every pour: Pour {
+      result.to_empty.count_of(pour) + result.to_pour_back.count_of(pour)
+        == if next.has(pour) { 0 } else { filled.count_of(pour) }
+    }
+  }
+
+  // No wine that the page counts on is thrown away, and none goes back into the reported bottle.
+  claim if reported(night, id, fault) returns later {
+    every pour in result.to_empty { not is_source_in_use(later, pour) }
+  }
+
+  claim every pour in result.to_pour_back {
+    id.flight != night.closed or pour.wine != id.wine or pour.bottle != id.bottle
+  }
+
+  after = reported(night, id, fault)
+  wanted = after.next_tray()
+  var told = Leftovers {}
+  for pour in night.filled_glasses() {
+    if wanted.has(pour) { continue }
+    source = BottleId { flight: night.closed, wine: pour.wine, bottle: pour.bottle }
+    if source == id or not after.entry(source).stock.is_available() {
+      told.to_empty.push(pour)
+    } else {
+      told.to_pour_back.push(pour)
+    }
+  }
+
+  told
+}
+
+// Whether there's a tray to pour, with a glass from this bottle.
+pub fn is_on_the_tray(night: Evening, id: BottleId) -> Bool {
+  night.step() == :pour
+    and id.flight == night.closed
+    and night.next_tray().any(pour => pour.wine == id.wine and pour.bottle == id.bottle)
+}
