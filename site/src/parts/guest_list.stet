@@ -21,7 +21,7 @@ fn tidied(pieces: [Text]) -> List<Text> {
 }
 
 // Splits a list where MultiSelect does, but keeps its repeats.
-fn names_in(list: Str) -> List<Text> {
+fn pieces_of(list: Str) -> List<Text> {
   var pieces: List<Text> = [""], is_quoted = false
   for char in list.chars {
     if char is '\n' | '\r' or (char is ',' | ';' | '\t' and not is_quoted) {
@@ -33,7 +33,7 @@ fn names_in(list: Str) -> List<Text> {
     }
   }
 
-  tidied(pieces)
+  pieces
 }
 
 // The field's text, once the event's has been put into it.
@@ -83,13 +83,19 @@ pub view GuestList(guests: [Text], on.change: List<Text>) {
   }
 
   // A name that's twice in one list reaches `change` only once, so the list is then read again.
-  fn reread(list: Str) {
-    entered = names_in(list)
+  fn reread(pieces: [Text]) {
+    entered = tidied(pieces)
     if entered.size > 1 { @repeated = names.admit(@seated, entered).repeated }
   }
 
-  // A phone's keyboard can put in a whole list with no paste event.
-  <div class="stack" on.input={reread(@typed)}>
+  // A phone's keyboard can put in a whole list with no paste event. Its line breaks then become
+  // spaces, and its last name stays in the field.
+  fn reread_typed() {
+    pieces = pieces_of(@typed.lines().join(" "))
+    reread(pieces[..pieces.size - 1])
+  }
+
+  <div class="stack" on.input={reread_typed()}>
     <combobox.MultiSelect
       aria-label="Guests' names"
       placeholder="Add a name"
@@ -104,7 +110,7 @@ pub view GuestList(guests: [Text], on.change: List<Text>) {
       on.search={if value.strip_suffix(seated_mark) is some(name) { @news = "Editing: {name}" }}
       on.focus={@has_focus = true}
       on.blur={@has_focus = false}
-      on.paste={reread(text_after(value, event))}
+      on.paste={reread(pieces_of(text_after(value, event)))}
       on.beforeinput={@typed = text_after(value, event)}
     />
     <div role="status">
