@@ -63,6 +63,8 @@ site/src/rules has no vars or views. Read it from the bottom up: bottle, stock, 
 
 What's saved is the plan and a list of events, which are replayed. So a release that changes the codes, the orders or the steps would change a tasting that's under way. A test in journal.tests replays one such list, to give warning of that.
 
+Stet's multi-select drops repeats without a word, and announces any name as added. So parts/guest_list.stet splits a pasted list again, and makes its own announcements. Its tests would notice a change in the multi-select, except for a list that a phone's keyboard puts in, which was only checked by hand.
+
 The page uses Stet's look, data table, sortable lists, multi-select, dialogs, tabs, toasts and icons. It leaves these parts:
 
 - extra/undo keeps its history in memory. Here Undo drops the last saved event, so it outlasts a reload and agrees between windows.
