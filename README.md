@@ -14,7 +14,8 @@ It's a web page with no server, written in Stet. Stet's pages are experimental, 
 1. **Plan.** Enter the wines, guests and glasses, or try the example that's there. The page says whether each wine will go round, and what the tasting will take.
 2. **Pour.** Press *Begin the tasting* and follow the prompts to bag, open, pour and wash. *Undo* takes back a step, even after a reload.
 3. **If a bottle is bad,** press *Spoiled?* beside it. Before you agree, you see what will change, and what to do with any glasses that you've filled.
-4. **Reveal.** Take each guest's favorite, and unveil the wines from the least liked to the best. The results say who chose what.
+4. **If someone comes or goes,** enter their name under *Who's here?*, or press *Gone* or *Back*. *Another bottle* adds one from the shop. These show what will change too.
+5. **Reveal.** Take each guest's favorite, and unveil the wines from the least liked to the best. The results say who chose what.
 
 *Guests' view* opens a second window to put on a screen in the tasting room. Everything is saved in the browser, so that window has to be in the same browser on the same device.
 
@@ -40,19 +41,33 @@ The compiler refuses any use of the saved plan or tasting from guests/ or parts/
 
 The timetable, the washing, the votes, saving, Undo, double taps, what the printed tags say and sharing a tasting between windows are only tested. So is that the guests' view fits a 4:3 or 16:9 screen, with names of a usual length. A few things are checked at run time: the ranges of numbers that are typed or read from a save, that each step is in turn, and that a window isn't behind. The chime, the announcements and the printouts haven't been checked by ear or on paper.
 
+## Guests and bottles that come later
+
+These can be recorded until the last flight is closed. Each is one step for Undo.
+
+- **After tray 1, a latecomer misses the closed flights and gets the rest.** If a flight has had a tray and isn't the last, you choose whether they join it or wait for the next. One choice covers a whole paste.
+- **Those who join catch up first,** one glass each to a tray, until they've had as many as the room had before its current round. If the room has finished, all their glasses come that way. These trays wait for a bottle to breathe, but not for the pace, and they don't delay the next round.
+- **Any guest but the last can be marked as gone.** What they've had stays on record, and counts when the places are evened out. They get nothing more, not even for a corked glass, and the guests' view drops them. They can be marked as back, with a latecomer's choice, and then get only the wines that they lack. Entering their name is a repeat.
+- An arrival or a return is refused if those present would outnumber the glasses. Someone who waits for the next flight is present.
+- **A guest can vote in a flight just if they've had a good glass of each of its available wines,** even if they've since left.
+- **Another bottle** can be added from the bagging on, up to 12 of a wine. It has the same size and code, and stays sealed until it's needed. A dialog that would shrink or withdraw a wine says that you can fetch one first, unless the wine has 12.
+- **After each change, every wine that isn't closed is shared afresh,** so a pour may shrink or grow, and a wine may be withdrawn or return. A flight that hasn't begun is balanced afresh, and one that's under way is reworked as after a report. A bottle that's merely a spare changes no order.
+- The tags are for the glasses that are still to come.
+- *Back to the plan* keeps neither the bottles that were added, nor the guests who came after tray 1.
+
 ## Where the brief was silent
 
 - **A corked glass doesn't count as the guest's one glass,** so they get another, with the same code. Glasses from a bottle that was spilled do count.
 - **A spoiled bottle is replaced by a spare.** Failing that, the remaining pours shrink in steps of 5 ml. Only below 20 ml is the wine withdrawn, and then for everyone. It gets no votes, however many guests had it, but is still revealed.
 - A rework evens out the places among the glasses that still count, and the first place is what matters. It can't take back what's been drunk, and doesn't try every order, so the later places may be less even than they could be.
 - A bottle can be reported until its flight is closed. A report is corrected only by Undo.
-- **A glass counts only once its tray is served.** So a report's dialog says what to do with the tray's glasses, in case they're filled. One stays, and isn't mentioned, if the next tray has the same wine, amount and bottle for that guest. Otherwise it's emptied if it's from the reported bottle or of a withdrawn wine, and poured back into its bottle if not. A warning follows the report only if a glass was listed.
-- Glasses that stayed are remembered through any opening or washing, so a second report lists them too if it has to, though no tray is on screen.
+- **A glass counts only once its tray is served.** So the dialog for a report or a change says what to do with the tray's glasses, in case they're filled. One stays, and isn't mentioned, if it's still that guest's next glass in wine, amount and bottle, even on a later tray. Otherwise it's emptied if it's from the reported bottle, and poured back into its bottle if not, even if its wine is withdrawn. A warning follows only if a glass was listed.
+- Glasses that stayed are remembered until they're served or listed, so a later dialog lists them too if it has to, though they aren't on screen. They can't be used for another tray, so washing may come sooner.
 - If a spilled bottle has glasses on the tray that's on screen, the dialog adds that the tray can be served first.
 - Breathing times and the pace are advice, and a tray can be served early. A bottle does have to be marked as opened. A reveal between flights is allowed the time of one glass.
 - There has to be a glass for each guest. Washing comes between flights if there are enough glasses, and otherwise between rounds.
-- Guests can be added or removed until the first tray. If a bottle has been reported by then, what's left is shared afresh, and you're asked first if a latecomer would mean withdrawing that wine. A change of guests takes no account of glasses that were filled or emptied for the first tray.
-- Two guests can't have the same name. Case is ignored, and accents count. A message beside the field gives each name that was left out as a repeat, once, and the rest of a paste is still added. It stays until a name is next entered or removed in that window, or the page is reloaded. Leaving the field enters what's in it, and a repeat then gets a toast too.
+- Until the first tray, adding or removing a guest changes the plan, and isn't a step for Undo. More guests are refused if a wine's bottles, with any that were added, can't give each 20 ml. If a bottle has been reported by then, what's left is shared afresh, and you're asked first if a latecomer would mean withdrawing that wine. Such a change takes no account of glasses that were filled or emptied for the first tray.
+- Two guests can't have the same name. Case is ignored, a run of spaces counts as one, and accents count. A message beside the field gives each name that was left out as a repeat, once, and the rest of a paste is still added. It stays until a name is next entered or removed in that window, or the page is reloaded. Leaving the field enters what's in it, and a repeat then gets a toast too.
 - If a window has missed another's change to the plan or the tasting, its own next change isn't recorded. It catches up and says so.
 - A wine has one code for all its glasses, and a tasting has at most 84 wines. Two wines may share a name, so the bagging shows all that was entered for each.
 - Undo corrects the record. It can't empty a glass, bring back one that was emptied, or make guests forget a name.
