@@ -1,5 +1,8 @@
+import crc
+import random
 import ./helpers { bottle_of, minute }
 import ./sample
+import ./schedule
 
 fn night_of(journal: Journal) -> Evening { journal.replay() else panic("it hasn't begun") }
 
@@ -66,6 +69,36 @@ test "a journal from the first release still replays to the same codes and glass
     == "3:396 1:971 2:987 4:284 5:461 6:573 8:345 7:432"
   had = night.flights[0].seats.map(seat => seat.had.map(pour => "{pour.wine}").join(""))
   expect had.join(" ") == "01 10 201 210 01 10 01 10 01"
+}
+
+// Every prompt, tray and time of an evening with few glasses and many reports.
+fn transcript(seed: Int) -> Text {
+  var dice = random.new(seed), lines = "", now = minute(0)
+  plan = Setup { ..sample.tasting(), glasses: 9 + dice.below(12), tray_size: 1 + dice.below(6) }
+  var night = helpers.started(plan, seed: seed)
+  while night.closed < night.flights.size {
+    now += 1m
+    times = schedule.timetable(night, now)
+    due = schedule.hold(night, now)?.until else now
+    lines.add("{night.step().name} {due} {times.ends_at}")
+    for pour in night.next_tray() {
+      lines.add(" {pour.guest}/{pour.wine}/{pour.bottle}/{pour.ml}")
+    }
+
+    id = BottleId { flight: night.closed, wine: dice.below(3), bottle: dice.below(2) }
+    if dice.below(6) == 0 and night.is_in_play(id) {
+      apply(edit night, :spoiled(id, Fault.all[dice.below(2)]))
+    } else {
+      helpers.follow(edit night, now: now)
+    }
+  }
+
+  lines
+}
+
+// The sum was taken from the release before guests and bottles could be added.
+test "journals with many reports still replay to the same prompts, trays and times" {
+  expect crc.crc32(0, List.filled_by(200, seed => transcript(seed)).join("\n")) == 4065142613
 }
 
 test "a reported bottle stays reported when the guests change, and what's left is shared afresh" {
