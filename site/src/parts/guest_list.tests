@@ -46,6 +46,12 @@ test "a latecomer with a guest's name is pointed out in any case, but an accent 
   expect seated(tab).size == 10 and message(tab) == ""
 }
 
+test "a name that differs only by a run of spaces is a repeat" {
+  tab = open_tab("/")
+  for name in ["Marie B.", "Marie   B."] { enter(tab, name) }
+  expect tab.is_visible("10 guests") and message(tab) == left_out("Marie B.")
+}
+
 test "a screen reader isn't told that a repeat was added" {
   tab = open_tab("/")
   enter(tab, "Jules")

@@ -3,9 +3,20 @@ import unicode
 
 pub data Admission { added: List<Text>, repeated: List<Text> }
 
-spec fn times(names: [Text], key: Text) -> Int {
-  names.count(name => unicode.name_key(name) == key)
+// A run of spaces of any kind counts as one, since the screen would show no difference.
+fn key_of(name: Str) -> Text {
+  var spaced = "", was_space = false
+  for char in name.chars {
+    if not char.is_space() { spaced.push_char(char) } else if not was_space { spaced.push(' ') }
+    was_space = char.is_space()
+  }
+
+  unicode.name_key(spaced)
 }
+
+expect key_of("Marie \u{a0} B.") == key_of("marie b.") and key_of("Marie B.") != key_of("MarieB.")
+
+spec fn times(names: [Text], key: Text) -> Int { names.count(name => key_of(name) == key) }
 
 // Sorts the names that were entered into those that get a seat and those that are left out.
 pub fn admit(seated: [Text], entered: [Text]) -> Admission {
@@ -19,7 +30,7 @@ pub fn admit(seated: [Text], entered: [Text]) -> Admission {
     times(result.repeated, key) == Int(times(entered, key) > times(result.added, key))
   }
 
-  var taken = Set.of(seated.map(name => unicode.name_key(name))), told = Set<Text>()
+  var taken = Set.of(seated.map(name => key_of(name))), told = Set<Text>()
   var added = List<Text>(), repeated = List<Text>()
   for at, name in entered {
     invariant every key: Text {
@@ -29,7 +40,7 @@ pub fn admit(seated: [Text], entered: [Text]) -> Admission {
         and times(repeated, key) == Int(told.has(key))
     }
 
-    key = unicode.name_key(name)
+    key = key_of(name)
     if taken.add(key) { added.push(name) } else if told.add(key) { repeated.push(name) }
   }
 
