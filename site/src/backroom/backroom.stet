@@ -57,7 +57,7 @@ fn describe(event: Event, night: Evening) -> Text {
   match event {
     :bagged => "the bagging"
     :opened(_, _) => "the last cork"
-    :spoiled(_, _) => "the spoiled bottle"
+    :reported(_, _) | :spoiled(_, _) => "the spoiled bottle"
     :washed => "the washing"
     :served(_) => "tray {night.trays_served}"
     :closed_flight => "closing flight {night.closed}"

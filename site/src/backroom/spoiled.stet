@@ -46,7 +46,7 @@ pub view SpoiledForm(night: Evening, id: BottleId, on.close) {
   var fault = Fault.corked
   live outcome = rework.preview(night.flights[id.flight], id.wine, id.bottle, @fault)
   live chores = tray_chores(
-    rework.leftovers(night, id, @fault),
+    rework.leftovers(night, rework.reported(night, id, @fault)),
     night.flights[night.closed].entries,
     night.setup.guests,
   )
@@ -59,7 +59,7 @@ pub view SpoiledForm(night: Evening, id: BottleId, on.close) {
       )
     }
 
-    tasting.record(:spoiled(id, @fault))
+    tasting.record(:reported(id, @fault))
     on.close()
   }
 

@@ -224,3 +224,15 @@ test "if the spare is bad too, the glasses that had stayed are listed, even afte
   expect chores(tab)
     == guests[..3].map(guest => "Pour {guest}'s glass of {code} back into Muscadet, bottle 1.")
 }
+
+test "a withdrawn wine's glasses go back into their bottle, if that one is good" {
+  muscadet = Wine { id: 1, name: "Muscadet", style: :white, bottles: 2, format: :half }
+  guests = List.filled_by(20, guest => "Guest {guest}")
+  tab = begin_plan(Setup { lineup: Lineup([[muscadet]]), guests, pour_ml: 20 })
+  code = bag_codes(tab)["Muscadet"]
+  obey_until(tab, "Pour tray 1")
+  tab.click("Spoiled? Muscadet, bottle 2")
+  expect warnings(tab)[0].contains("{code} is withdrawn")
+  expect chores(tab)
+    == guests[..5].map(guest => "Pour {guest}'s glass of {code} back into Muscadet, bottle 1.")
+}

@@ -20,8 +20,7 @@ pub type Evening {
   pub readonly clean_glasses: Int,
   pub readonly trays_served: Int = 0,
   pub readonly last_tray_at: Moment? = none,
-  // The glasses that stayed on the tray at a report. They wait there through any opening or
-  // washing.
+  // The filled glasses that stayed when the pours were reworked, and haven't been served yet.
   kept_glasses: List<Pour> = [],
 }
   claim @revealed <= @closed <= @flights.size and @unveilings.size == @flights.size
@@ -117,8 +116,11 @@ pub fn Evening.step(self) -> Step {
 // Washing comes between flights if it can, so that guests keep a flight's glasses side by side.
 // Failing that it comes between rounds, so that nobody loses a glass that they've just been given.
 fn Evening.glasses_wanted(self, flight: Flight) -> Int {
-  if flight.has_begun() { return flight.waiting_in_round().size }
-  min(flight.glasses_to_come(), @setup.glasses)
+  if not flight.has_begun() { return min(flight.glasses_to_come(), @setup.glasses) }
+
+  // A glass that's filled for a later round is no use for this one.
+  waiting = flight.waiting_in_round()
+  waiting.size + @kept_glasses.count(pour => not waiting.has(pour.guest))
 }
 
 pub fn Evening.next_tray(self) -> List<Pour> {
@@ -126,9 +128,16 @@ pub fn Evening.next_tray(self) -> List<Pour> {
   flight.next_tray(@setup.tray_size)
 }
 
+pub fn Evening.next_glasses(self) -> List<Pour> {
+  flight = @flights.get(@closed) else return []
+  flight.next_glasses(@setup.tray_size)
+}
+
 // The glasses that the pourer may have filled, and hasn't served.
 pub fn Evening.filled_glasses(self) -> List<Pour> {
-  if @step() == :pour { @next_tray() } else { @kept_glasses }
+  if @step() != :pour { return @kept_glasses }
+  tray = @next_tray()
+  tray + @kept_glasses.filter(pour => not tray.has(pour))
 }
 
 // The wine is in one of the flights, and hasn't been withdrawn.
@@ -182,8 +191,13 @@ pub fn Evening.spoil(edit self, id: BottleId, fault: Fault) {
   if not @is_in_play(id) { fail OutOfTurn {} }
   filled = @filled_glasses()
   @flights[id.flight].spoil(id.wine, id.bottle, fault)
-  wanted = @next_tray()
+  wanted = @next_glasses()
   @kept_glasses = filled.filter(pour => wanted.has(pour))
+}
+
+pub fn Evening.keep_only_the_next_tray(edit self) {
+  wanted = @next_tray()
+  @kept_glasses.retain(pour => wanted.has(pour))
 }
 
 pub fn Evening.wash(edit self) {
@@ -203,7 +217,7 @@ pub fn Evening.serve_tray(edit self, now: Moment) {
   if @step() != :pour { fail OutOfTurn {} }
   tray = @flights[@closed].serve_tray(@setup.tray_size)
   @clean_glasses -= tray.size
-  @kept_glasses = []
+  @kept_glasses.retain(pour => not tray.has(pour))
   @trays_served += 1
   @last_tray_at = now
 }

@@ -275,6 +275,19 @@ pub fn Flight.next_tray(self, tray_size: Size) -> List<Pour> {
   rehearsal.serve_tray(tray_size)
 }
 
+// Each guest's next glass, on whichever tray it comes. The trays before it decide its bottle.
+pub fn Flight.next_glasses(self, tray_size: Size) -> List<Pour> {
+  var rehearsal = copy self, glasses = List<Pour>(), served = Set<Size>()
+  waiting = @seats.count(seat => not seat.to_come.is_empty())
+  while glasses.size < waiting {
+    for pour in rehearsal.serve_tray(tray_size) {
+      if served.add(pour.guest) { glasses.push(pour) }
+    }
+  }
+
+  glasses
+}
+
 pub fn Flight.open(edit self, wine: Size, bottle: Size, now: Moment) {
   claim @is_same_flight(old self) and @seats == old @seats
 

@@ -9,6 +9,7 @@ import ./wine { Wine }
 pub type Event =
   | bagged
   | opened(id: BottleId, at: Moment)
+  // A report from an earlier release, which had any glass for a later tray poured back.
   | spoiled(id: BottleId, fault: Fault)
   | washed
   | served(at: Moment)
@@ -16,6 +17,7 @@ pub type Event =
   | voted(guest: Size, favorite: Size?)
   | unveiled
   | ended_reveal
+  | reported(id: BottleId, fault: Fault)
 
 fn apply(edit night: Evening, event: Event) {
   // An event that's out of turn leaves no trace.
@@ -37,7 +39,11 @@ fn apply(edit night: Evening, event: Event) {
   match event {
     :bagged => night.bag()
     :opened(id, at) => night.open(id, at)
-    :spoiled(id, fault) => night.spoil(id, fault)
+    :reported(id, fault) => night.spoil(id, fault)
+    :spoiled(id, fault) => {
+      night.spoil(id, fault)
+      night.keep_only_the_next_tray()
+    }
     :washed => night.wash()
     :served(at) => night.serve_tray(at)
     :closed_flight => night.close_flight()

@@ -1,6 +1,7 @@
 import crc
 import random
 import ./helpers { bottle_of, minute }
+import ./lineup { Lineup }
 import ./sample
 import ./schedule
 
@@ -99,6 +100,23 @@ fn transcript(seed: Int) -> Text {
 // The sum was taken from the release before guests and bottles could be added.
 test "journals with many reports still replay to the same prompts, trays and times" {
   expect crc.crc32(0, List.filled_by(200, seed => transcript(seed)).join("\n")) == 4065142613
+}
+
+test "a glass that stays for a later round isn't free, unless an earlier release had it poured back" {
+  wines = List.filled_by(2, id => Wine { id, name: "{id}", style: :red, bottles: 4, format: :half })
+  guests: List<Text> = ["Ana", "Bo", "Cy"]
+  var night = helpers.started(Setup { lineup: Lineup([wines]), guests, pour_ml: 150, glasses: 9 })
+  while night.step() != :close { helpers.follow(edit night) }
+  night.spoil(BottleId { flight: 0, wine: 1, bottle: 0 }, :corked)
+  night.spoil(BottleId { flight: 0, wine: 0, bottle: 1 }, :corked)
+  while night.clean_glasses > 1 or night.step() != :pour { helpers.follow(edit night) }
+
+  // The last clean glass is filled for Bo, and then Cy is owed one from an earlier round.
+  id = BottleId { flight: 0, wine: 1, bottle: 1 }
+  is_earlier_release = each(false, true)
+  apply(edit night, if is_earlier_release { :spoiled(id, :corked) } else { :reported(id, :corked) })
+  while night.step() == :open { helpers.follow(edit night) }
+  expect night.step() == if is_earlier_release { :pour } else { :wash }
 }
 
 test "a reported bottle stays reported when the guests change, and what's left is shared afresh" {

@@ -32,51 +32,38 @@ pub fn preview(flight: Flight, wine: Size, bottle: Size, fault: Fault) -> Outcom
 // What to do with the glasses that are filled and not yet served. Any that isn't listed stays.
 pub data Leftovers { to_empty: List<Pour> = [], to_pour_back: List<Pour> = [] }
 
-fn reported(night: Evening, id: BottleId, fault: Fault) -> Evening {
+pub fn reported(night: Evening, id: BottleId, fault: Fault) -> Evening {
   var after = copy night
   after.spoil(id, fault) catch _ { panic("the bottle isn't in play") }
   after
 }
 
-// The glass's bottle hasn't been reported, and its wine hasn't been withdrawn.
-spec fn is_source_in_use(night: Evening, pour: Pour) -> Bool {
+// The glass's bottle has been reported.
+spec fn is_source_spoiled(night: Evening, pour: Pour) -> Bool {
   if night.closed >= night.flights.size { return false }
   entry = night.flights[night.closed].entries.get(pour.wine) else return false
-  entry.stock.is_available()
-    and entry.stock.bottles.get(pour.bottle) is some(source)
-    and source.fault is none
+  entry.stock.bottles.get(pour.bottle) is some(source) and source.fault is not none
 }
 
-pub fn leftovers(night: Evening, id: BottleId, fault: Fault) -> Leftovers {
-  // A filled glass is listed, once, just if the next tray doesn't ask for it. No other is listed.
-  claim if night.filled_glasses() returns filled
-      and reported(night, id, fault).next_tray() returns next {
+pub fn leftovers(before: Evening, after: Evening) -> Leftovers {
+  // A filled glass is listed, once, just if it's no longer its guest's next. No other is listed.
+  claim if before.filled_glasses() returns filled and after.next_glasses() returns next {
     every pour: Pour {
       result.to_empty.count_of(pour) + result.to_pour_back.count_of(pour)
         == if next.has(pour) { 0 } else { filled.count_of(pour) }
     }
   }
 
-  // No wine that the page counts on is thrown away, and none goes back into the reported bottle.
-  claim if reported(night, id, fault) returns later {
-    every pour in result.to_empty { not is_source_in_use(later, pour) }
-  }
+  // No good wine is thrown away, and none goes back into a reported bottle.
+  claim every pour in result.to_empty { is_source_spoiled(after, pour) }
+  claim every pour in result.to_pour_back { not is_source_spoiled(after, pour) }
 
-  claim every pour in result.to_pour_back {
-    id.flight != night.closed or pour.wine != id.wine or pour.bottle != id.bottle
-  }
-
-  after = reported(night, id, fault)
-  wanted = after.next_tray()
+  wanted = after.next_glasses()
   var told = Leftovers {}
-  for pour in night.filled_glasses() {
+  for pour in before.filled_glasses() {
     if wanted.has(pour) { continue }
-    source = BottleId { flight: night.closed, wine: pour.wine, bottle: pour.bottle }
-    if source == id or not after.entry(source).stock.is_available() {
-      told.to_empty.push(pour)
-    } else {
-      told.to_pour_back.push(pour)
-    }
+    source = after.flights[after.closed].entries[pour.wine].stock.bottles[pour.bottle]
+    if source.fault is none { told.to_pour_back.push(pour) } else { told.to_empty.push(pour) }
   }
 
   told

@@ -14,34 +14,53 @@ fn Bench.fill(edit self, night: Evening, glasses: Size) {
     @left_ml[pour.wine][pour.bottle] -= pour.ml
     expect @left_ml[pour.wine][pour.bottle] >= 0
     @filled.push(pour)
+    expect @filled.size <= night.clean_glasses
+    expect @filled.count(it => it.guest == pour.guest) == 1
   }
 }
 
 fn Bench.take_step(edit self, edit night: Evening) {
   @fill(night, night.setup.tray_size)
   if night.step() == :pour {
-    expect @filled.sorted_by(pour => pour.guest) == night.next_tray()
-    @filled = []
+    tray = night.next_tray()
+    expect tray.all(pour => @filled.has(pour))
+    @filled.retain(pour => not tray.has(pour))
   }
 
   follow(edit night)
 }
 
-fn Bench.report(edit self, edit night: Evening, id: BottleId, fault: Fault) {
-  told = leftovers(night, id, fault)
-  night.spoil(id, fault)
+// Each guest's next glass, found by carrying on to the end of the flight.
+fn served_next(take night: Evening) -> List<Pour> {
+  var glasses = List<Pour>()
+  while night.closed == 0 {
+    if night.step() == :pour {
+      glasses.append(
+        night.next_tray().filter(pour => not glasses.any(it => it.guest == pour.guest))
+      )
+    }
+
+    follow(edit night)
+  }
+
+  glasses
+}
+
+// Does as the dialog says, on the way from one evening to the other.
+fn Bench.clear(edit self, before: Evening, after: Evening) {
+  told = leftovers(before, after)
   for pour in told.to_pour_back {
     if @filled.has(pour) { @left_ml[pour.wine][pour.bottle] += pour.ml }
   }
 
   listed = told.to_empty + told.to_pour_back
   @filled.retain(pour => not listed.has(pour))
-  wanted = night.next_tray()
+  wanted = served_next(after)
   expect @filled.all(pour => wanted.has(pour))
   expect not listed.any(pour => wanted.has(pour))
-  for wine, entry in night.flights[0].entries {
+  for wine, entry in after.flights[0].entries {
     for index, bottle in entry.stock.bottles {
-      if entry.stock.is_available() and bottle.fault is none {
+      if bottle.fault is none {
         in_glasses = @filled.filter(it => it.wine == wine and it.bottle == index).sum(it => it.ml)
         expect @left_ml[wine][index] + in_glasses == bottle.left_ml()
       } else {
@@ -84,8 +103,12 @@ test "a pourer who does as she's told has the right glasses, and the wine that t
     for _ in 0..mishap.after_steps { bench.take_step(edit night) }
     bench.fill(night, mishap.glasses_filled)
     id = BottleId { flight: 0, wine: mishap.wine, bottle: mishap.bottle }
-    if night.is_in_play(id) { bench.report(edit night, id, mishap.fault) }
+    if not night.is_in_play(id) { continue }
+    after = reported(night, id, mishap.fault)
+    bench.clear(night, after)
+    night = after
   }
 
   while night.closed == 0 { bench.take_step(edit night) }
+  expect bench.filled.is_empty()
 }
