@@ -1,11 +1,13 @@
 // The bottles of the flights that aren't over, and how each one stands.
+import icons { Icon }
 import ../clock
 import ../parts/code { Code }
 import ../parts/drawings { BottleLevel }
 import ../parts/words
-import ../rules/evening { BottleId, Evening }
+import ../rules/evening { BottleId, Change, Evening }
 import ../rules/flight { Entry }
 import ../rules/schedule { Timetable }
+import ./changes { ChangeForm }
 import ./spoiled { SpoiledForm }
 
 fn status(entry: Entry, id: BottleId, times: Timetable, now: Moment) -> Text {
@@ -25,7 +27,11 @@ fn status(entry: Entry, id: BottleId, times: Timetable, now: Moment) -> Text {
 
 pub view Cellar(night: Evening, times: Timetable) {
   var reported: BottleId? = none
+  var proposed: Change? = none
 
+  if @proposed is some(change) {
+    <ChangeForm night={night} proposed={change} on.close={@proposed = none}/>
+  }
   if times.slots.is_empty() { return }
   <section class="panel cellar" aria-label="Bottles">
     for slot in times.slots {
@@ -43,6 +49,7 @@ pub view Cellar(night: Evening, times: Timetable) {
             first={BottleId { flight: slot.flight, wine, bottle: 0 }}
             times={times}
             on.report={@reported = value}
+            on.add={@proposed = :another_bottle(slot.flight, wine)}
           />
         }
       </div>
@@ -56,7 +63,7 @@ pub view Cellar(night: Evening, times: Timetable) {
   }
 }
 
-view Bottles(entry: Entry, first: BottleId, times: Timetable, on.report: BottleId) {
+view Bottles(entry: Entry, first: BottleId, times: Timetable, on.report: BottleId, on.add) {
   <div class="stock">
     <div class="heading">
       <Code code={entry.code} wine={first.wine} is_void={not entry.stock.is_available()}/>
@@ -77,19 +84,28 @@ view Bottles(entry: Entry, first: BottleId, times: Timetable, on.report: BottleI
           percent={bottle.left_ml() * 100 / bottle.size_ml}
         />
         <small class="standing" class.danger={bottle.fault is not none}>
-          if entry.wine.bottles > 1 { "No. {index + 1} · " }
+          if entry.stock.bottles.size > 1 { "No. {index + 1} · " }
           {status(entry, id, times, clock.now)}
         </small>
         if bottle.fault is none {
           <button
             class="ghost small"
-            aria-label="Spoiled? {words.bottle_name(entry.wine, index)}"
+            aria-label="Spoiled? {words.bottle_name(entry.stocked(), index)}"
             on.click={on.report(id)}
           >
             "Spoiled?"
           </button>
         }
       </div>
+    }
+    if entry.has_room() {
+      <button
+        class="ghost small another"
+        aria-label="Another bottle of {entry.wine.name}"
+        on.click={on.add()}
+      >
+        <Icon name={icons.plus}/>"Another bottle"
+      </button>
     }
   </div>
 }

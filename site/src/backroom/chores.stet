@@ -18,7 +18,7 @@ pub view Bagging(night: Evening) {
             <strong class="bag-name">{entry.wine.name}</strong>
             // Two wines may share a name, and from here on only the bag says which is which.
             <small class="muted">{entry.wine.note}</small>
-            <small>{words.facts(entry.wine)}</small>
+            <small>{words.facts(entry.stocked())}</small>
           </li>
         }
       }

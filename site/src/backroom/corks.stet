@@ -45,7 +45,7 @@ view CorkList(night: Evening, corks: [Cork]) {
   <ul class="corks">
     for cork in corks {
       entry = night.entry(cork.id)
-      name = words.bottle_name(entry.wine, cork.id.bottle)
+      name = words.bottle_name(entry.stocked(), cork.id.bottle)
       is_due = cork.open_at <= clock.now
       <li>
         <Code code={entry.code} wine={cork.id.wine}/>

@@ -71,6 +71,23 @@ pub fn codes_for(guest: Str, carried: [(Text, Text)]) -> List<Text> {
   carried.filter(glass => glass.0 == guest).map(glass => glass.1)
 }
 
+// What the open dialog says will change.
+pub fn warnings(tab: BrowserTab) -> List<Text> { tab.texts(css(".consequences li")) }
+
+// What it says to do with the glasses that are filled already.
+pub fn chores(tab: BrowserTab) -> List<Text> { tab.texts(css(".filled li")) }
+
+pub fn fetch_advice(tab: BrowserTab) -> Text { tab.texts(css(".fetch-first")).join("") }
+
+pub fn is_warned(tab: BrowserTab) -> Bool {
+  tab.is_visible("The tray may have changed. Check any glasses that you've already poured for it.")
+}
+
+// The guests who have this code on the tray that's shown.
+pub fn holders(tab: BrowserTab, code: Str) -> List<Text> {
+  tray(tab).filter(glass => glass.1 == code).map(glass => glass.0)
+}
+
 // Takes these steps as another window would, at a time when this one doesn't hear of them.
 pub fn unheard(tab: BrowserTab, steps: fn()) {
   before = tab.stored(:unsent, "tasting")

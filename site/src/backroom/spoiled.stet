@@ -1,13 +1,13 @@
 // The dialog in which a bottle is reported as spoiled.
 import locale
 import widgets/dialog
-import widgets/toasts
 import ../parts/words
 import ../rules/bottle { Fault }
 import ../rules/evening { BottleId, Evening }
 import ../rules/flight { Entry }
-import ../rules/rework { Leftovers, Outcome }
+import ../rules/rework { Outcome }
 import ../tasting
+import ./preview { Preview }
 
 fn consequences(outcome: Outcome, entry: Entry, guests: [Text]) -> List<Text> {
   var lines = List<Text>()
@@ -28,37 +28,13 @@ fn consequences(outcome: Outcome, entry: Entry, guests: [Text]) -> List<Text> {
   lines
 }
 
-// The glasses are grouped so that each bottle is picked up only once.
-fn tray_chores(leftovers: Leftovers, entries: [Entry], guests: [Text]) -> List<Text> {
-  var lines = leftovers.to_empty.map(
-    pour => "Empty {guests[pour.guest]}'s glass of {entries[pour.wine].code}."
-  )
-  for pour in leftovers.to_pour_back.sorted_by(it => (it.wine, it.bottle)) {
-    entry = entries[pour.wine]
-    source = words.bottle_name(entry.wine, pour.bottle)
-    lines.push("Pour {guests[pour.guest]}'s glass of {entry.code} back into {source}.")
-  }
-
-  lines
-}
-
 pub view SpoiledForm(night: Evening, id: BottleId, on.close) {
   var fault = Fault.corked
   live outcome = rework.preview(night.flights[id.flight], id.wine, id.bottle, @fault)
-  live chores = tray_chores(
-    rework.leftovers(night, rework.reported(night, id, @fault)),
-    night.flights[night.closed].entries,
-    night.setup.guests,
-  )
+  live after = rework.reported(night, id, @fault)
 
   fn report() {
-    if not @chores.is_empty() {
-      toasts.show(
-        "The tray may have changed. Check any glasses that you've already poured for it.",
-        duration: 12s,
-      )
-    }
-
+    preview.warn_of_leftovers(night, @after)
     tasting.record(:reported(id, @fault))
     on.close()
   }
@@ -70,7 +46,7 @@ pub view SpoiledForm(night: Evening, id: BottleId, on.close) {
     <h2>"What's wrong with {entry.code}?"</h2>
     <form on.submit={report()}>
       <fieldset>
-        <legend>{words.bottle_name(entry.wine, id.bottle)}</legend>
+        <legend>{words.bottle_name(entry.stocked(), id.bottle)}</legend>
         <label>
           <input
             type="radio"
@@ -91,17 +67,11 @@ pub view SpoiledForm(night: Evening, id: BottleId, on.close) {
         </label>
       </fieldset>
       <div class="stack" aria-live="polite">
-        <ul class="consequences">
-          for line in consequences(@outcome, entry, night.setup.guests) { <li>{line}</li> }
-        </ul>
-        if not @chores.is_empty() {
-          <section class="filled">
-            <h3>"If you've already filled these for tray {tray}"</h3>
-            <ul>
-              for line in @chores { <li>{line}</li> }
-            </ul>
-          </section>
-        }
+        <Preview
+          before={night}
+          after={@after}
+          lines={consequences(@outcome, entry, night.setup.guests)}
+        />
         if @fault == :spilled and rework.is_on_the_tray(night, id) {
           <p class="serve-first">
             "If this bottle's glasses for tray {tray} are all filled, you can cancel, serve the tray, and report it afterwards."

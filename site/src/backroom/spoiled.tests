@@ -4,12 +4,11 @@ import ../rules/sample
 import ../rules/setup { Setup }
 import ../rules/wine { Wine }
 import ./pourer {
-  bag_codes, begin, begin_plan, carry_until, codes_for, obey_until, press, title, tray,
+  bag_codes, begin, begin_plan, carry_until, chores, codes_for, holders, is_warned, obey_until,
+  press, title, tray, warnings,
 }
 
 with test_tabs
-
-fn warnings(tab: BrowserTab) -> List<Text> { tab.texts(css(".consequences li")) }
 
 test "a corked bottle's drinkers get a fresh glass from the spare, and nobody else does" {
   (tab, codes) = begin()
@@ -96,13 +95,6 @@ test "a report is about the bottle that was chosen" {
   expect tab.texts(css(".standing.danger")) == ["No. 2 · Corked"]
 }
 
-// What the dialog says to do with the glasses that are filled already.
-fn chores(tab: BrowserTab) -> List<Text> { tab.texts(css(".filled li")) }
-
-fn is_warned(tab: BrowserTab) -> Bool {
-  tab.is_visible("The tray may have changed. Check any glasses that you've already poured for it.")
-}
-
 test "glasses from a good bottle go back into it, if the new tray needs that wine for others" {
   muscadet = Wine { id: 1, name: "Muscadet", style: :white, bottles: 3, format: :half }
   guests: List<Text> = ["Ana", "Bo", "Cy", "Di", "Ed", "Flo"]
@@ -120,11 +112,6 @@ test "glasses from a good bottle go back into it, if the new tray needs that win
   ]
   press(tab, "Rework the pours")
   expect is_warned(tab)
-}
-
-// The guests who have this code on the tray that's shown.
-fn holders(tab: BrowserTab, code: Str) -> List<Text> {
-  tray(tab).filter(glass => glass.1 == code).map(glass => glass.0)
 }
 
 fn offers_to_serve_first(tab: BrowserTab) -> Bool { tab.count(css(".serve-first")) > 0 }

@@ -75,7 +75,7 @@ view ByBottle(current: Flight, guests: [Text], pours: [Pour]) {
           <Code code={entry.code} wine={wine}/>
           <strong class="amount">"{share.size} × {first.ml} ml"</strong>
           <span class="drinkers">{share.map(pour => guests[pour.guest]).join(", ")}</span>
-          <small class="muted source">{words.bottle_name(entry.wine, bottle)}</small>
+          <small class="muted source">{words.bottle_name(entry.stocked(), bottle)}</small>
         </li>
       }
     }

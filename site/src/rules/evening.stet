@@ -191,6 +191,11 @@ pub fn Evening.spoil(edit self, id: BottleId, fault: Fault) {
   if not @is_in_play(id) { fail OutOfTurn {} }
   filled = @filled_glasses()
   @flights[id.flight].spoil(id.wine, id.bottle, fault)
+  @keep(filled)
+}
+
+// A filled glass stays if it's still its guest's next.
+fn Evening.keep(edit self, filled: [Pour]) {
   wanted = @next_glasses()
   @kept_glasses = filled.filter(pour => wanted.has(pour))
 }
@@ -198,6 +203,29 @@ pub fn Evening.spoil(edit self, id: BottleId, fault: Fault) {
 pub fn Evening.keep_only_the_next_tray(edit self) {
   wanted = @next_tray()
   @kept_glasses.retain(pour => wanted.has(pour))
+}
+
+// What the pourer can add to the plan, until the last flight is closed.
+pub type Change = another_bottle(flight: Size, wine: Size)
+
+pub fn Evening.allows(self, change: Change) -> Bool {
+  match change {
+    :another_bottle(flight, wine) => {
+      id = BottleId { flight, wine, bottle: 0 }
+      @is_in_play(id) and @entry(id).has_room()
+    }
+  }
+}
+
+pub fn Evening.change(edit self, change: Change) {
+  if not @allows(change) { fail OutOfTurn {} }
+  filled = @filled_glasses()
+  match change {
+    :another_bottle(flight, wine) => @flights[flight].add_bottle(wine)
+  }
+
+  for index in @closed..@flights.size { @flights[index].share() }
+  @keep(filled)
 }
 
 pub fn Evening.wash(edit self) {

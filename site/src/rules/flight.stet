@@ -4,14 +4,19 @@ import ./orders
 import ./rebalance { Tally }
 import ./seat { Pour, Seat }
 import ./stock { Stock }
-import ./wine { Wine }
+import ./wine { BottleCount, Wine }
 
 // The code is all that the guests know a wine by, until it's revealed.
 pub data Entry { key code: Int, wine: Wine, stock: Stock }
 
-// The bottles are as many, and as large, as the merchant said.
+// The wine with the bottles that it has now, including any that were added.
+pub fn Entry.stocked(self) -> Wine { Wine { ..@wine, bottles: @stock.bottles.size } }
+
+pub fn Entry.has_room(self) -> Bool { BottleCount.of(@stock.bottles.size + 1) is not none }
+
+// It has the planned bottles and any that were added, all as large as the merchant said.
 pub spec fn Entry.has_its_bottles(self) -> Bool {
-  @stock.bottles.size == @wine.bottles
+  @wine.bottles <= @stock.bottles.size <= 12
     and every bottle in @stock.bottles { bottle.size_ml == @wine.format.ml }
 }
 
@@ -19,6 +24,8 @@ pub type Flight {
   pub readonly is_sweet: Bool,
   pub readonly entries: List<Entry>,
   pub readonly seats: List<Seat>,
+  // Whether the orders have been amended since the first glass went out.
+  pub readonly is_reworked: Bool = false,
 }
   claim every entry in @entries {
     entry.wine.style.is_sweet == @is_sweet and entry.stock.is_waiting.size == @seats.size
@@ -32,15 +39,8 @@ pub type Flight {
   claim every guest, seat in @seats {
     every pour in seat.had { pour.guest == guest }
   }
-  // Only a bottle that's reported can take the orders off the balanced table.
-  claim if not @has_begun() or is_sound(@entries) { follows_table(@seats, available_in(@entries)) }
-
-// No bottle has been reported.
-pub spec fn is_sound(entries: [Entry]) -> Bool {
-  every entry in entries {
-    every bottle in entry.stock.bottles { bottle.fault is none }
-  }
-}
+  // Only a rework in the middle of the flight can take the orders off the balanced table.
+  claim if @is_reworked { @has_begun() } else { follows_table(@seats, available_in(@entries)) }
 
 // Each guest's order is their row in the table for these wines.
 spec fn follows_table(seats: [Seat], wines: [Size]) -> Bool {
@@ -184,10 +184,10 @@ pub spec fn turns(seats: [Seat], wine: Size, place: Size) -> Int {
   seats.count(seat => seat.order().get(place) == wine)
 }
 
-// When a flight starts, and to its end if no bottle is reported, no wine comes first, or at any
+// When a flight starts, and to its end unless it's reworked, no wine comes first, or at any
 // other place, for two guests more than another does.
 pub proof fn is_balanced(flight: Flight, a: Size, b: Size, place: Size) {
-  require not flight.has_begun() or is_sound(flight.entries)
+  require not flight.has_begun() or not flight.is_reworked
   require a < flight.entries.size, flight.entries[a].stock.is_available()
   require b < flight.entries.size, flight.entries[b].stock.is_available()
   claim turns(flight.seats, a, place) <= turns(flight.seats, b, place) + 1
@@ -322,10 +322,35 @@ pub fn Flight.spoil(edit self, wine: Size, bottle: Size, fault: Fault) {
   claim if not old @has_begun() { not @has_begun() }
   claim every guest, seat in @seats { seat.had == (old @seats)[guest].had }
 
+  var entries = copy @entries
+  entries[wine].stock.spoil(bottle, fault)
+  @rework(entries)
+}
+
+pub fn Flight.add_bottle(edit self, wine: Size) {
+  require wine < @entries.size, @entries[wine].has_room()
+  claim @is_same_flight(old self) and @seats == old @seats
+
+  @entries[wine].stock.add_bottle(@entries[wine].wine.format.ml)
+  proof same_available(@entries, old @entries)
+}
+
+// Shares each wine afresh. The orders change only if a wine goes or returns.
+pub fn Flight.share(edit self) {
+  claim @is_same_flight(old self)
+
+  var entries = copy @entries
+  for edit entry in entries { entry.stock.share() }
+  if available_in(entries) == @available() { @entries = entries } else { @rework(entries) }
+}
+
+// Brings the orders into line with these stocks.
+fn Flight.rework(edit self, take entries: List<Entry>) {
   has_begun = @has_begun()
-  @entries[wine].stock.spoil(bottle, fault)
+  @entries = entries
   if has_begun {
     @seats = amended_seats(@entries, @seats)
+    @is_reworked = true
     tally = @tally()
     tasted = @seats.map(seat => Int(@tasted(seat).size))
     rebalance.even_out(edit @seats, tasted, tally)
@@ -335,7 +360,7 @@ pub fn Flight.spoil(edit self, wine: Size, bottle: Size, fault: Fault) {
   }
 }
 
-// Keeps each guest's order, but drops a withdrawn wine and replaces a corked glass next.
+// Keeps each guest's order, but drops a withdrawn wine. One that's owed again comes next.
 fn amended_seats(entries: [Entry], seats: [Seat]) -> List<Seat> {
   claim result.size == seats.size
   claim every guest, seat in result { is_whats_owed(seat.to_come, entries, guest) }

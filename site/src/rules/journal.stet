@@ -2,7 +2,7 @@
 // its own rules, so saved data can't break them, and Undo still works after a reload.
 import json { Json }
 import ./bottle { Fault }
-import ./evening { BottleId, Evening }
+import ./evening { BottleId, Change, Evening }
 import ./setup { Setup }
 import ./wine { Wine }
 
@@ -18,6 +18,7 @@ pub type Event =
   | unveiled
   | ended_reveal
   | reported(id: BottleId, fault: Fault)
+  | changed(change: Change)
 
 fn apply(edit night: Evening, event: Event) {
   // An event that's out of turn leaves no trace.
@@ -44,6 +45,7 @@ fn apply(edit night: Evening, event: Event) {
       night.spoil(id, fault)
       night.keep_only_the_next_tray()
     }
+    :changed(change) => night.change(change)
     :washed => night.wash()
     :served(at) => night.serve_tray(at)
     :closed_flight => night.close_flight()

@@ -1,7 +1,7 @@
-// What reporting a bottle would lead to, so that the pourer can see that before she does it.
+// What a report or a change would lead to, so that the pourer can see that before she agrees.
 import ./bottle { Fault, PourMl }
-import ./evening { BottleId, Evening }
-import ./flight { Flight }
+import ./evening { BottleId, Change, Evening }
+import ./flight { Entry, Flight }
 import ./seat { Pour }
 
 pub data Outcome {
@@ -16,17 +16,51 @@ pub data Outcome {
 }
 
 pub fn preview(flight: Flight, wine: Size, bottle: Size, fault: Fault) -> Outcome {
-  before = flight.entries[wine].stock
+  before = flight.entries[wine]
   var after = copy before
-  after.spoil(bottle, fault)
-  needed = before.needed_bottles()
-  drinkers = before.bottles[bottle].glasses.map(glass => glass.guest)
+  after.stock.spoil(bottle, fault)
+  drinkers = before.stock.bottles[bottle].glasses.map(glass => glass.guest)
   Outcome {
-    pour_ml: after.pour_ml,
-    spares: after.needed_bottles().filter(index => not needed.has(index)),
-    tainted: drinkers.filter(guest => after.is_waiting[guest]).sorted(),
-    waiting: after.is_waiting.count(waits => waits),
+    pour_ml: after.stock.pour_ml,
+    spares: Shift { before, after }.spares(),
+    tainted: drinkers.filter(guest => after.stock.is_waiting[guest]).sorted(),
+    waiting: after.stock.waiting(),
   }
+}
+
+// Returns none if the change would be refused.
+pub fn changed(night: Evening, change: Change) -> Evening? {
+  var after = copy night
+  after.change(change) catch _ { return none }
+  after
+}
+
+// One wine, on either side of a report or a change.
+pub data Shift { before: Entry, after: Entry }
+
+// Every wine of the flights that aren't over.
+pub fn shifts(before: Evening, after: Evening) -> List<Shift> {
+  var found = List<Shift>()
+  for index in before.closed..before.flights.size {
+    for wine, entry in before.flights[index].entries {
+      found.push(Shift { before: entry, after: after.flights[index].entries[wine] })
+    }
+  }
+
+  found
+}
+
+// Whether the wine is withdrawn or its pours shrink, and it has room for another bottle.
+pub fn Shift.wants_a_bottle(self) -> Bool {
+  from = @before.stock.pour_ml else return false
+  (@after.stock.pour_ml is none or @after.stock.pour_ml is some(to) and to < from)
+    and @before.has_room()
+}
+
+// The bottles that weren't needed before, and are now.
+pub fn Shift.spares(self) -> List<Size> {
+  needed = @before.stock.needed_bottles()
+  @after.stock.needed_bottles().filter(index => not needed.has(index))
 }
 
 // What to do with the glasses that are filled and not yet served. Any that isn't listed stays.

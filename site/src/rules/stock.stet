@@ -73,6 +73,8 @@ pub fn Stock.new(bottle_count: Size, size_ml: Ml, guests: Size, full_pour: PourM
 
 pub fn Stock.is_available(self) -> Bool { @pour_ml is not none }
 
+pub fn Stock.waiting(self) -> Int { @is_waiting.count(waits => waits) }
+
 pub spec fn Stock.is_untouched(self) -> Bool {
   every bottle in @bottles { bottle.glasses.is_empty() }
 }
@@ -114,6 +116,22 @@ pub fn Stock.spoil(edit self, bottle: Size, fault: Fault) {
   @is_waiting =
     List.filled_by(@is_waiting.size, guest => not @bottles.any(it => it.gave_good_glass(guest)))
   @pour_ml = fair_pour(@bottles, @is_waiting.count(waits => waits), @full_pour)
+}
+
+// The bottle is a spare until the wine is next shared.
+pub fn Stock.add_bottle(edit self, size_ml: Ml) {
+  claim identical(self, Stock { ..old self, bottles: @bottles })
+  claim @bottles == old @bottles + [Bottle(size_ml)]
+
+  @bottles.push(Bottle(size_ml))
+}
+
+// Shares what's left among those who are waiting, even if the wine had been withdrawn.
+pub fn Stock.share(edit self) {
+  claim identical(self, Stock { ..old self, pour_ml: @pour_ml })
+  claim is_largest(@pour_ml, @bottles, @waiting(), @full_pour)
+
+  @pour_ml = fair_pour(@bottles, @waiting(), @full_pour)
 }
 
 // The bottles that the remaining pours will come from. Any others are spares, and stay sealed.

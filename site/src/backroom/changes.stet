@@ -1,0 +1,87 @@
+// The dialog in which the pourer agrees to a change.
+import widgets/dialog
+import ../parts/words
+import ../rules/evening { Change, Evening }
+import ../rules/rework { Shift }
+import ../tasting
+import ./preview { Preview }
+
+// Returns none if the guests would notice no difference.
+fn pour_news(shift: Shift) -> Text? {
+  (from, stock) = (shift.before.stock.pour_ml, shift.after.stock)
+  if stock.pour_ml == from { return none }
+  named = "{shift.after.wine.name} ({shift.after.code})"
+  ml = stock.pour_ml else return "{named} will be withdrawn, since there isn't enough to go round."
+  match (from, stock.waiting()) {
+    (none, 0) => "{named} returns to the vote."
+    (none, _) => "{named} returns, at {ml} ml."
+    (some(_), 0) => none
+    (some(was), _) => "Pours of {named} will be {ml} ml, in place of {was} ml."
+  }
+}
+
+fn consequences(shifts: [Shift]) -> List<Text> {
+  var lines = shifts.filter_map(shift => pour_news(shift))
+  if lines.is_empty() {
+    lines.push("The pours stay the same size, and no wine goes or returns.")
+  }
+
+  for shift in shifts {
+    for spare in shift.spares() {
+      lines.push("{words.bottle_name(shift.after.stocked(), spare)} will be needed.")
+    }
+  }
+
+  lines
+}
+
+data Wording { title: Text, detail: Text, accept: Text }
+
+fn wording(change: Change, after: Evening) -> Wording {
+  match change {
+    :another_bottle(flight, wine) => {
+      entry = after.flights[flight].entries[wine]
+      number = entry.stock.bottles.size
+      first = if entry.wine.bottles == 1 and number == 2 { " Number the first one 1." } else { "" }
+      Wording {
+        title: "Another bottle of {entry.wine.name}",
+        detail: "Fetch one of {entry.wine.format.label}, bag it as {entry.code}, and number it {number}.{first} It stays sealed until you're asked to open it.",
+        accept: "Add the bottle",
+      }
+    }
+  }
+}
+
+pub view ChangeForm(night: Evening, proposed: Change, on.close) {
+  live changed = rework.changed(night, proposed)
+
+  task give_up {
+    run while @changed is none
+
+    tasting.say_overtaken()
+    on.close()
+  }
+
+  fn agree() {
+    preview.warn_of_leftovers(night, @changed else return)
+    tasting.record(:changed(proposed))
+    on.close()
+  }
+
+  after = @changed else return
+  said = wording(proposed, after)
+
+  <dialog.Dialog aria-label={said.title} on.close={on.close()}>
+    <h2>{said.title}</h2>
+    <form on.submit={agree()}>
+      <div class="stack" aria-live="polite">
+        <p class="detail">{said.detail}</p>
+        <Preview before={night} after={after} lines={consequences(rework.shifts(night, after))}/>
+      </div>
+      <footer>
+        <button type="button" class="end" on.click={on.close()}>"Cancel"</button>
+        <button class="primary">{said.accept}</button>
+      </footer>
+    </form>
+  </dialog.Dialog>
+}

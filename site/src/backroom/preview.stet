@@ -1,0 +1,60 @@
+// What a dialog says before the pours are reworked, whether for a report or a change.
+import locale
+import widgets/toasts
+import ../parts/words
+import ../rules/evening { Evening }
+import ../rules/flight { Entry }
+import ../rules/rework { Leftovers }
+
+// The glasses are grouped so that each bottle is picked up only once.
+fn tray_chores(leftovers: Leftovers, entries: [Entry], guests: [Text]) -> List<Text> {
+  var lines = leftovers.to_empty.map(
+    pour => "Empty {guests[pour.guest]}'s glass of {entries[pour.wine].code}."
+  )
+  for pour in leftovers.to_pour_back.sorted_by(it => (it.wine, it.bottle)) {
+    entry = entries[pour.wine]
+    source = words.bottle_name(entry.stocked(), pour.bottle)
+    lines.push("Pour {guests[pour.guest]}'s glass of {entry.code} back into {source}.")
+  }
+
+  lines
+}
+
+pub fn fetch_advice(names: [Text]) -> Text {
+  "You can cancel, and first fetch another bottle of {locale.list(names)}."
+}
+
+pub fn warn_of_leftovers(before: Evening, after: Evening) {
+  if rework.leftovers(before, after) == Leftovers {} { return }
+  toasts.show(
+    "The tray may have changed. Check any glasses that you've already poured for it.",
+    duration: 12s,
+  )
+}
+
+pub view Preview(before: Evening, after: Evening, lines: [Text]) {
+  live leftovers = rework.leftovers(before, after)
+  live listed = @leftovers.to_empty + @leftovers.to_pour_back
+  live short = rework.shifts(before, after).filter(shift => shift.wants_a_bottle())
+
+  <ul class="consequences">
+    for index, line in lines key index { <li>{line}</li> }
+  </ul>
+  if not @listed.is_empty() {
+    tray = before.next_tray()
+    <section class="filled">
+      <h3>
+        "If you've already filled these"
+        if @listed.all(pour => tray.has(pour)) { " for tray {before.trays_served + 1}" }
+      </h3>
+      <ul>
+        for line in tray_chores(@leftovers, after.flights[after.closed].entries, before.setup.guests) {
+          <li>{line}</li>
+        }
+      </ul>
+    </section>
+  }
+  if not @short.is_empty() {
+    <p class="fetch-first">{fetch_advice(@short.map(shift => shift.before.wine.name))}</p>
+  }
+}
