@@ -4,7 +4,7 @@ import widgets/toasts
 import ./rules/journal { Event, Journal }
 import ./rules/lineup { Lineup }
 import ./rules/sample
-import ./rules/setup { Setup }
+import ./rules/setup { Problem, Setup }
 import ./rules/wine { Wine }
 
 const double_tap_time = 400ms
@@ -47,6 +47,8 @@ pub fn change_plan(change: fn(edit Setup)) -> ignorable Bool {
 pub fn change_lineup(change: fn(edit Lineup)) -> ignorable Bool {
   change_plan(it => change(edit it.lineup))
 }
+
+pub fn problem_with(guests: [Text]) -> Problem? { @saved.value.problem_with(guests) }
 
 pub fn wines_lost_with(guests: [Text]) -> List<Wine> { @saved.value.wines_lost_with(guests) }
 

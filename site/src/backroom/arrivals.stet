@@ -4,24 +4,26 @@ import widgets/dialog
 import widgets/toasts
 import ../parts/guest_list { GuestList }
 import ../rules/evening { Evening }
-import ../rules/setup { Setup }
 import ../tasting
+import ./preview
 import ./tags { GlassTags }
 
-action change_guests(guests: List<Text>) {
+action change_guests(night: Evening, guests: List<Text>) {
   skip if running
 
   shown = copy tasting.plan
-  proposed = Setup { ..shown, guests }
-  if proposed.problems().first() is some(problem) {
+  if tasting.problem_with(guests) is some(problem) {
     return toasts.show(problem.advice(), kind: :warning)
   }
 
   lost = tasting.wines_lost_with(guests)
   if not lost.is_empty() {
+    entries = night.flights.flat_map(flight => flight.entries)
+    to_fetch = entries.filter(it => lost.has(it.wine) and it.has_room()).map(it => it.wine.name)
+    advice = if to_fetch.is_empty() { "" } else { " {preview.fetch_advice(to_fetch)}" }
     agrees = await dialog.confirm(
       "Withdraw {locale.list(lost.map(wine => wine.name))}?",
-      detail: "With a bottle spoiled, there isn't enough left to give {guests.size} guests 20 ml.",
+      detail: "With a bottle spoiled, there isn't enough left to give {guests.size} guests 20 ml.{advice}",
       accept: "Withdraw",
       is_destructive: true,
     )
@@ -40,7 +42,7 @@ pub view Arrivals(night: Evening) {
       <h2>"Who's here?"</h2>
       <p>"The list can change until the first tray goes out, and the codes stay the same."</p>
     </hgroup>
-    <GuestList guests={night.setup.guests} on.change={change_guests(value)}/>
+    <GuestList guests={night.setup.guests} on.change={change_guests(night, value)}/>
     <div><GlassTags night={night}/></div>
   </section>
 }

@@ -23,6 +23,19 @@ test "more guests than the wine can serve are turned down, with the reason" {
   expect tab.count(css(".chip")) == 9
 }
 
+test "before the first tray, an added bottle lets in more guests, and Undo keeps the tasting going" {
+  (tab, _) = begin()
+  tab.click("Another bottle of Jurançon 2020")
+  press(tab, "Add the bottle")
+  tab.paste("Guests' names", List.filled_by(18, n => "Guest {n}\n").join(""))
+  tab.reload()
+  expect tab.count(css(".chip")) == 27 and not tab.is_visible("Withdrawn")
+  press(tab, "Undo the added bottle")
+  expect tab.count(css(".chip")) == 27 and tab.is_visible("Withdrawn")
+  for name in ["Hugo", "Farid"] { tab.click("Remove: {name}") }
+  expect tab.count(css(".chip")) == 25 and not tab.is_visible("Withdrawn")
+}
+
 // With one half bottle of Sauternes gone, the other has 20 ml for 18 guests. Jules is the 19th.
 fn add_one_too_many() -> BrowserTab {
   (tab, _) = begin()
@@ -38,6 +51,7 @@ test "a latecomer costs everyone a wine only if the pourer agrees" {
   tab = add_one_too_many()
   expect not tab.is_visible("Withdrawn")
   expect tab.is_visible("Withdraw Sauternes 2017?")
+  expect tab.screen().contains("You can cancel, and first fetch another bottle of Sauternes 2017.")
   agrees = each(false, true)
   tab.click(if agrees { "Withdraw" } else { "Cancel" })
   expect tab.count(css(".chip")) == if agrees { 19 } else { 18 }

@@ -2,7 +2,7 @@
 import ./bottle { Fault }
 import ./codes
 import ./flight { Entry, Flight, times_given }
-import ./lineup
+import ./lineup { Lineup }
 import ./seat { Pour }
 import ./setup { Setup }
 import ./unveiling { Unveiling }
@@ -64,8 +64,9 @@ pub proof fn no_dry_after_sweet(evening: Evening, a: Size, b: Size) {
 fn coded_flight(setup: Setup, wines: [Wine], unused_codes: [Int]) -> Flight {
   claim result.is_sweet == lineup.is_sweet(wines) and not result.has_begun()
   claim is_as_planned(result, wines, setup)
-  claim if every wine in wines { setup.has_enough(wine) } {
-    every entry in result.entries { entry.stock.is_available() }
+  claim every entry in result.entries {
+    entry.stock.bottles.size == entry.wine.bottles
+      and entry.stock.is_available() == setup.has_enough(entry.wine)
   }
 
   entries = List.filled_by(wines.size, index => {
@@ -75,19 +76,23 @@ fn coded_flight(setup: Setup, wines: [Wine], unused_codes: [Int]) -> Flight {
   Flight(entries.sorted_by(entry => entry.code), setup.guests.size, lineup.is_sweet(wines))
 }
 
-// Returns none if the setup has a problem.
+// A wine that's too little for the guests starts out withdrawn. That only happens if some of them
+// were let in on the strength of a bottle that was added later.
 pub fn begin(setup: Setup, seed: Int) -> Evening? {
-  claim (result is not none) == setup.problems().is_empty()
+  claim (result is not none) == setup.is_workable()
   claim if result is some(night) { night.setup == setup }
 
-  // No wine is withdrawn before a bottle has been reported.
+  // Each wine starts with its planned bottles, and is on offer if those are enough.
   claim if result is some(night) {
     every flight in night.flights {
-      every entry in flight.entries { entry.stock.is_available() }
+      every entry in flight.entries {
+        entry.stock.bottles.size == entry.wine.bottles
+          and entry.stock.is_available() == setup.has_enough(entry.wine)
+      }
     }
   }
 
-  if not setup.problems().is_empty() { return none }
+  if not setup.is_workable() { return none }
   drawn = codes.draw(seed)
   planned = setup.lineup.flights
   flights = List.filled_by(planned.size, index => {
@@ -154,6 +159,14 @@ pub fn Evening.wines_on_offer(self) -> List<Wine> {
     .flat_map(flight => flight.entries)
     .filter(entry => entry.stock.is_available())
     .map(entry => entry.wine)
+}
+
+// The planned wines in their planned order, with any bottles that were added.
+pub fn Evening.stocked_lineup(self) -> Lineup {
+  entries = @flights.flat_map(flight => flight.entries)
+  Lineup(@setup.lineup.flights.map(wines => wines.map(wine => {
+    (entries.first_where(entry => entry.wine == wine) else panic("a wine was lost")).stocked()
+  })))
 }
 
 pub data BottleId { flight: Size, wine: Size, bottle: Size }

@@ -9,6 +9,7 @@ pub data Figures { glasses: Int, trays: Int, washes: Int, lead: Duration, length
 // The figures come from a rehearsal, so they can't disagree with the evening itself. Returns none
 // if the setup has a problem.
 pub fn of(setup: Setup) -> Figures? {
+  if not setup.problems().is_empty() { return none }
   now = Moment.epoch()
   var night = try evening.begin(Setup { ..setup, starts_at: none }, 0), washes = 0
   times = schedule.timetable(night, now)

@@ -3,7 +3,7 @@
 import json { Json }
 import ./bottle { Fault }
 import ./evening { BottleId, Change, Evening }
-import ./setup { Setup }
+import ./setup { Problem, Setup }
 import ./wine { Wine }
 
 pub type Event =
@@ -91,6 +91,14 @@ pub fn Journal.can_change_guests(self) -> Bool {
   not @events.any(event => event is :served(_) | :closed_flight)
 }
 
+// Why the plan can't have these guests, counting any bottles that were added. A shortage of wine
+// only stands in the way of more guests.
+pub fn Journal.problem_with(self, guests: [Text]) -> Problem? {
+  lineup = @replay().map(night => night.stocked_lineup()) else @setup.lineup
+  problems = Setup { ..@setup, lineup, guests }.problems()
+  problems.first_where(problem => problem is not :too_little(_) or guests.size > @setup.guests.size)
+}
+
 // The wines that would have to be withdrawn for these guests, since a bottle has been reported.
 pub fn Journal.wines_lost_with(self, guests: [Text]) -> List<Wine> {
   before = @replay() else return []
@@ -115,14 +123,16 @@ pub fn Journal.change_guests(edit self, guests: [Text], given_up: [Wine] = []) {
     }
   }
 
-  setup = Setup { ..@setup, guests }
-  if not @can_change_guests() or not setup.problems().is_empty() { return }
-  if @wines_lost_with(guests).all(wine => given_up.has(wine)) { @setup = setup }
+  if not @can_change_guests() or @problem_with(guests) is not none { return }
+  if @wines_lost_with(guests).all(wine => given_up.has(wine)) { @setup.guests = guests }
 }
 
 pub fn Journal.begin(edit self, seed: Int) {
   // The codes that are on the bags are never drawn again.
   claim if old @seed is not none { identical(self, old self) }
+
+  // A tasting begins just if its plan has no problem.
+  claim if old @seed is none { (@seed is not none) == @setup.problems().is_empty() }
 
   if @seed is none and @setup.problems().is_empty() { @seed = seed }
 }

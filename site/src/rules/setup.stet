@@ -48,6 +48,11 @@ pub type Problem =
   | too_few_glasses(needed: Int)
   | too_little(name: Text)
 
+// The plan can be carried out, provided that there's enough wine.
+pub fn Setup.is_workable(self) -> Bool {
+  1 <= @lineup.wines().size <= max_wines and 1 <= @guests.size <= @glasses
+}
+
 // What has to be put right before the tasting can begin.
 pub fn Setup.problems(self) -> List<Problem> {
   claim result.is_empty()
