@@ -1,10 +1,11 @@
-// The guest list, which stays open to latecomers and absences until the first tray.
+// Who's here. The plan's list can change until the first tray, and then guests come and go.
 import locale
 import widgets/dialog
 import widgets/toasts
 import ../parts/guest_list { GuestList }
-import ../rules/evening { Evening }
+import ../rules/evening { Change, Evening }
 import ../tasting
+import ./changes { ChangeForm }
 import ./preview
 import ./tags { GlassTags }
 
@@ -36,13 +37,43 @@ action change_guests(night: Evening, guests: List<Text>) {
 }
 
 pub view Arrivals(night: Evening) {
-  if not tasting.can_change_guests { return }
+  var proposed: Change? = none
+
+  if @proposed is some(change) {
+    <ChangeForm night={night} proposed={change} on.close={@proposed = none}/>
+  }
+  if night.closed == night.flights.size { return }
   <section class="panel">
     <hgroup>
       <h2>"Who's here?"</h2>
-      <p>"The list can change until the first tray goes out, and the codes stay the same."</p>
+      <p>"Guests can come and go until the last flight is closed, and the codes stay the same."</p>
     </hgroup>
-    <GuestList guests={night.setup.guests} on.change={change_guests(night, value)}/>
+    if tasting.can_change_guests {
+      <GuestList guests={night.setup.guests} on.change={change_guests(night, value)}/>
+    } else {
+      <Roster night={night} on.propose={@proposed = value}/>
+    }
     <div><GlassTags night={night}/></div>
   </section>
+}
+
+view Roster(night: Evening, on.propose: Change) {
+  <ul class="roster">
+    for guest, name in night.setup.guests key guest {
+      is_here = night.is_here[guest]
+      <li class.gone={not is_here}>
+        <span>{name}</span>
+        if is_here {
+          <button
+            class="ghost small"
+            aria-label="Gone? {name}"
+            disabled={not night.allows(:departure(guest))}
+            on.click={on.propose(:departure(guest))}
+          >
+            "Gone?"
+          </button>
+        }
+      </li>
+    }
+  </ul>
 }

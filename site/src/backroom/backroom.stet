@@ -59,6 +59,7 @@ fn describe(event: Event, night: Evening) -> Text {
     :opened(_, _) => "the last cork"
     :reported(_, _) | :spoiled(_, _) => "the spoiled bottle"
     :changed(:another_bottle(_, _)) => "the added bottle"
+    :changed(:departure(_)) => "the departure"
     :washed => "the washing"
     :served(_) => "tray {night.trays_served}"
     :closed_flight => "closing flight {night.closed}"

@@ -49,6 +49,11 @@ fn wording(change: Change, after: Evening) -> Wording {
         accept: "Add the bottle",
       }
     }
+    :departure(guest) => Wording {
+      title: "{after.setup.guests[guest]} has gone",
+      detail: "What they've had stays on record, and they get nothing more.",
+      accept: "Mark as gone",
+    }
   }
 }
 

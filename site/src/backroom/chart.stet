@@ -52,7 +52,9 @@ view FirstGlasses(shown: Flight) {
 }
 
 view Orders(shown: Flight, guests: [Text]) {
-  live rows = List.filled_by(guests.size, guest => GuestRow { guest, name: guests[guest] })
+  live seated = List.filled_by(shown.seats.size, guest => GuestRow { guest, name: guests[guest] })
+  live rows =
+    @seated.filter(row => shown.company[row.guest] or not shown.seats[row.guest].had.is_empty())
   live rounds = List.filled_by(shown.rounds(), round => {
     data_table.column("{round}", "Round {round + 1}", has_data: false)
   })

@@ -63,16 +63,18 @@ pub view Reveal(night: Evening) {
 pub view Ballot(night: Evening) {
   (current, poll) = (night.flights[night.revealed], night.unveilings[night.revealed])
   is_open = poll.unveiled.is_empty()
+  left_out = night.present().filter(guest => not current.can_vote(guest))
 
   <section class="panel" class.open-ballot={is_open}>
     <hgroup>
       <h2>"Favorites"</h2>
       <p class="turnout">
-        "{poll.votes_cast()} of {night.setup.guests.size} chosen. "
+        "{poll.votes_cast()} of {current.voters().size} chosen. "
         if is_open { "Voting ends at the first bag." } else { "Voting is over." }
       </p>
     </hgroup>
-    for guest, name in night.setup.guests key guest {
+    for guest in current.voters() {
+      name = night.setup.guests[guest]
       <div class="voter">
         <span>{name}</span>
         for wine in current.available() {
@@ -88,6 +90,11 @@ pub view Ballot(night: Evening) {
           </button>
         }
       </div>
+    }
+    if not left_out.is_empty() {
+      <small class="muted no-vote">
+        "{locale.list(left_out.map(guest => night.setup.guests[guest]))} didn't taste every wine, and can't vote."
+      </small>
     }
   </section>
 }

@@ -17,9 +17,15 @@ fn consequences(outcome: Outcome, entry: Entry, guests: [Text]) -> List<Text> {
     lines.push("Take back {entry.code} from {names}.{replacement}")
   }
 
+  if not outcome.missed.is_empty() and outcome.pour_ml is not none {
+    names = locale.list(outcome.missed.map(guest => guests[guest]))
+    lines.push("{names} left this flight, so won't get a fresh glass, and can't vote in it.")
+  }
+
   for spare in outcome.spares { lines.push("Bottle {spare + 1} takes over.") }
   lines.push(match outcome.pour_ml {
     none => "There isn't enough left to go round, so {entry.code} is withdrawn. The rest of the flight is rebalanced."
+    some(_) if outcome.waiting == 0 and not outcome.missed.is_empty() => "Nothing else changes."
     some(_) if outcome.waiting == 0 => "Everyone has had a good glass, so nothing else changes."
     some(ml) if entry.stock.pour_ml != ml => "The {words.glasses(outcome.waiting)} still to pour will be {ml} ml, so that nobody misses out."
     some(ml) => "Pours stay at {ml} ml."

@@ -11,15 +11,16 @@ pub view GlassTags(night: Evening) {
   if not @is_open { return }
   <dialog.Dialog aria-label="Glass tags" class="sheet-of-tags" on.close={@is_open = false}>
     <header class="row">
-      <h2>"A tag for each glass"</h2>
+      <h2>"A tag for each glass to come"</h2>
       <button class="end" on.click={@is_open = false}>"Close"</button>
       <button class="primary" on.click={Window.print()}>"Print"</button>
     </header>
     <ul class="tags">
       for index, flight in night.flights key index {
-        for wine in flight.available() {
+        for wine, entry in flight.entries {
           for guest, name in night.setup.guests key guest {
-            <li><Code code={flight.entries[wine].code} wine={wine}/><small>{name}</small></li>
+            if not entry.stock.owes(guest) { continue }
+            <li><Code code={entry.code} wine={wine}/><small>{name}</small></li>
           }
         }
       }

@@ -15,7 +15,7 @@ pub data Given { card: Size, is_faulty: Bool }
 pub data Panel {
   is_sweet: Bool,
   cards: List<Card>,
-  // For each guest, the glasses that they've had so far.
+  // For each guest who's here, the glasses that they've had so far.
   given: List<List<Given>>,
 }
 
@@ -42,15 +42,16 @@ fn card_for(flight: Flight, unveiling: Unveiling, wine: Size) -> Card {
   }
 }
 
-fn glasses_given(flight: Flight) -> List<List<Given>> {
-  flight.seats.map(seat => seat.had.map(pour => {
+fn glasses_given(flight: Flight, guest: Size) -> List<Given> {
+  seat = flight.seats.get(guest) else return []
+  seat.had.map(pour => {
     Given { card: pour.wine, is_faulty: flight.entries[pour.wine].is_corked(pour.bottle) }
-  }))
+  })
 }
 
-fn panel_for(flight: Flight, unveiling: Unveiling) -> Panel {
+fn panel_for(flight: Flight, unveiling: Unveiling, present: [Size]) -> Panel {
   cards = List.filled_by(flight.entries.size, wine => card_for(flight, unveiling, wine))
-  Panel { is_sweet: flight.is_sweet, cards, given: glasses_given(flight) }
+  Panel { is_sweet: flight.is_sweet, cards, given: present.map(guest => glasses_given(flight, guest)) }
 }
 
 // A flight stays up until the next one's first tray, since the guests are still tasting it.
@@ -99,11 +100,12 @@ pub fn for_guests(evening: Evening) -> Board {
   }
 
   // There's nothing else on the board that a name could hide in.
-  claim result == Board { scene: result.scene, guests: evening.setup.guests, panels: result.panels }
+  claim result == Board { scene: result.scene, guests: evening.present().map(guest => evening.setup.guests[guest]), panels: result.panels }
 
+  present = evening.present()
   panels = List.filled_by(evening.flights.size, index => {
-    panel_for(evening.flights[index], evening.unveilings[index])
+    panel_for(evening.flights[index], evening.unveilings[index], present)
   })
 
-  Board { scene: scene_for(evening), guests: evening.setup.guests, panels }
+  Board { scene: scene_for(evening), guests: present.map(guest => evening.setup.guests[guest]), panels }
 }

@@ -10,6 +10,8 @@ import ./wine { Wine }
 
 pub type Evening {
   pub readonly setup: Setup,
+  // For each guest, whether they haven't been marked as gone.
+  pub readonly is_here: List<Bool>,
   pub readonly flights: List<Flight>,
   // This many flights are over, so it's also the position of the one that's being poured.
   pub readonly closed: Size = 0,
@@ -29,6 +31,10 @@ pub type Evening {
   claim every index, flight in @flights {
     is_as_planned(flight, @setup.lineup.flights[index], @setup)
   }
+  // Somebody is here, and there's a glass for each.
+  claim @is_here.size == @setup.guests.size and 1 <= @is_here.count(it => it) <= @setup.glasses
+  // A flight that's still to begin is for everyone who's here, and no open flight is for anyone else.
+  claim every index in @closed..@flights.size { is_for(@flights[index], @is_here) }
   // Dry flights stay ahead of sweet ones.
   claim every later in 0..@flights.size {
     every earlier in 0..later { @flights[later].is_sweet or not @flights[earlier].is_sweet }
@@ -45,11 +51,17 @@ pub type Evening {
     every unveiling in @unveilings { unveiling.unveiled.is_empty() }
   }
 
-// The flight has just these wines, with the plan's pour and a seat for each of its guests.
+// The flight has just these wines, with the plan's pour.
 spec fn is_as_planned(flight: Flight, wines: [Wine], setup: Setup) -> Bool {
   is_permutation(flight.entries.map(entry => entry.wine), wines)
-    and flight.seats.size == setup.guests.size
     and every entry in flight.entries { entry.stock.full_pour == setup.pour_ml }
+}
+
+spec fn is_for(flight: Flight, is_here: [Bool]) -> Bool {
+  if not flight.has_begun() { return flight.company == is_here }
+  flight.company.size <= is_here.size and every guest, is_there in flight.company {
+    is_here[guest] or not is_there
+  }
 }
 
 // Once anyone has had a sweet wine, no dry one is still to come for anyone, even as a replacement.
@@ -63,7 +75,7 @@ pub proof fn no_dry_after_sweet(evening: Evening, a: Size, b: Size) {
 // The wines are listed by code, so nothing that follows gives away the order they were entered in.
 fn coded_flight(setup: Setup, wines: [Wine], unused_codes: [Int]) -> Flight {
   claim result.is_sweet == lineup.is_sweet(wines) and not result.has_begun()
-  claim is_as_planned(result, wines, setup)
+  claim is_as_planned(result, wines, setup) and result.company == List.filled(setup.guests.size, true)
   claim every entry in result.entries {
     entry.stock.bottles.size == entry.wine.bottles
       and entry.stock.is_available() == setup.has_enough(entry.wine)
@@ -102,7 +114,8 @@ pub fn begin(setup: Setup, seed: Int) -> Evening? {
 
   no_votes = Unveiling { favorites: List.filled(setup.guests.size, none) }
   unveilings = List.filled(flights.size, no_votes)
-  Evening { setup, flights, unveilings, clean_glasses: setup.glasses }
+  is_here = List.filled(setup.guests.size, true)
+  Evening { setup, is_here, flights, unveilings, clean_glasses: setup.glasses }
 }
 
 pub type Step = bag | open | wash | pour | close | unveil | done
@@ -143,6 +156,12 @@ pub fn Evening.filled_glasses(self) -> List<Pour> {
   if @step() != :pour { return @kept_glasses }
   tray = @next_tray()
   tray + @kept_glasses.filter(pour => not tray.has(pour))
+}
+
+// The guests who haven't gone.
+pub fn Evening.present(self) -> List<Size> {
+  all: List<Size> = List.filled_by(@is_here.size, guest => guest)
+  all.filter(guest => @is_here[guest])
 }
 
 // The wine is in one of the flights, and hasn't been withdrawn.
@@ -218,15 +237,22 @@ pub fn Evening.keep_only_the_next_tray(edit self) {
   @kept_glasses.retain(pour => wanted.has(pour))
 }
 
-// What the pourer can add to the plan, until the last flight is closed.
-pub type Change = another_bottle(flight: Size, wine: Size)
+// How the evening can depart from its plan, until the last flight is closed.
+pub type Change = another_bottle(flight: Size, wine: Size) | departure(guest: Size)
+
+pub fn Evening.head_count(self) -> Int { @is_here.count(it => it) }
+
+// Before this, the guests are changed in the plan itself.
+pub fn Evening.is_plan_fixed(self) -> Bool { @trays_served > 0 or @closed > 0 }
 
 pub fn Evening.allows(self, change: Change) -> Bool {
+  if @closed == @flights.size { return false }
   match change {
     :another_bottle(flight, wine) => {
       id = BottleId { flight, wine, bottle: 0 }
       @is_in_play(id) and @entry(id).has_room()
     }
+    :departure(guest) => @is_plan_fixed() and @is_here.get(guest) == true and @head_count() > 1
   }
 }
 
@@ -235,10 +261,20 @@ pub fn Evening.change(edit self, change: Change) {
   filled = @filled_glasses()
   match change {
     :another_bottle(flight, wine) => @flights[flight].add_bottle(wine)
+    :departure(guest) => @is_here[guest] = false
   }
 
-  for index in @closed..@flights.size { @flights[index].share() }
+  for index in @closed..@flights.size {
+    company = company_for(@flights[index], @is_here)
+    @flights[index].share(company)
+  }
+
   @keep(filled)
+}
+
+fn company_for(flight: Flight, is_here: [Bool]) -> List<Bool> {
+  if not flight.has_begun() { return is_here }
+  List.filled_by(flight.company.size, guest => flight.company[guest] and is_here[guest])
 }
 
 pub fn Evening.wash(edit self) {
@@ -271,7 +307,7 @@ pub fn Evening.close_flight(edit self) {
 // Votes are taken until the first bag comes off, so they're all cast blind.
 pub fn Evening.vote(edit self, guest: Size, favorite: Size?) {
   if @step() != :unveil or not @unveilings[@revealed].unveiled.is_empty() { fail OutOfTurn {} }
-  if guest >= @setup.guests.size { fail OutOfTurn {} }
+  if not @flights[@revealed].can_vote(guest) { fail OutOfTurn {} }
   if favorite is some(wine) and not @flights[@revealed].available().has(wine) { fail OutOfTurn {} }
   @unveilings[@revealed].favorites[guest] = favorite
 }

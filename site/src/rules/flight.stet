@@ -23,12 +23,15 @@ pub spec fn Entry.has_its_bottles(self) -> Bool {
 pub type Flight {
   pub readonly is_sweet: Bool,
   pub readonly entries: List<Entry>,
+  // For each guest, whether they're there for this flight. One who came too late may be left off.
+  pub readonly company: List<Bool>,
   pub readonly seats: List<Seat>,
   // Whether the orders have been amended since the first glass went out.
   pub readonly is_reworked: Bool = false,
 }
+  claim @seats.size == @company.size
   claim every entry in @entries {
-    entry.wine.style.is_sweet == @is_sweet and entry.stock.is_waiting.size == @seats.size
+    entry.wine.style.is_sweet == @is_sweet and entry.stock.company == @company
   }
   claim every entry in @entries { entry.has_its_bottles() }
   // The wines are listed by code, since the order they were entered in would give them away.
@@ -40,14 +43,18 @@ pub type Flight {
     every pour in seat.had { pour.guest == guest }
   }
   // Only a rework in the middle of the flight can take the orders off the balanced table.
-  claim if @is_reworked { @has_begun() } else { follows_table(@seats, available_in(@entries)) }
+  claim if @is_reworked { @has_begun() } else { follows_table(@seats, @company, available_in(@entries)) }
 
-// Each guest's order is their row in the table for these wines.
-spec fn follows_table(seats: [Seat], wines: [Size]) -> Bool {
-  every guest, seat in seats {
-    seat.order().size == wines.size and every place, wine in seat.order() {
-      wine == wines[orders.wine_at(guest, place, wines.size)]
-    }
+// Those who are there take the table's rows in turn, so an absence leaves no gap.
+fn row_of(company: [Bool], guest: Size) -> Size { company[..guest].count(is_there => is_there) }
+
+// Each guest who's there has their row in the table for these wines, and the others have nothing.
+spec fn follows_table(seats: [Seat], company: [Bool], wines: [Size]) -> Bool {
+  seats.size == company.size and every guest, seat in seats {
+    seat.order().size == (if company[guest] { wines.size } else { 0 })
+      and every place, wine in seat.order() {
+        wine == wines[orders.wine_at(row_of(company, guest), place, wines.size)]
+      }
   }
 }
 
@@ -105,46 +112,54 @@ proof fn same_available(after: [Entry], before: [Entry]) {
   claim available_in(after) == available_in(before)
 }
 
-fn balanced_seats(entries: [Entry], guests: Size) -> List<Seat> {
+fn balanced_seats(entries: [Entry], company: [Bool]) -> List<Seat> {
   proved require every entry in entries {
-    entry.stock.is_untouched() and entry.stock.is_waiting.size == guests
+    entry.stock.is_untouched() and entry.stock.company == company
   }
 
-  claim result.size == guests
+  claim result.size == company.size
   claim every guest, seat in result { is_whats_owed(seat.to_come, entries, guest) }
-  claim follows_table(result, available_in(entries))
+  claim follows_table(result, company, available_in(entries))
 
-  // Nothing has been poured, so everyone is owed every available wine.
+  // Nothing has been poured, so everyone who's there is owed every available wine.
   prove every entry in entries {
-    every waits in entry.stock.is_waiting { waits }
+    every guest, waits in entry.stock.is_waiting { waits == company[guest] }
   }
 
   available = available_in(entries)
-  List.filled_by(guests, guest => Seat { to_come: orders.order_for(guest, available) })
+  List.filled_by(company.size, guest => Seat {
+    to_come: if company[guest] { orders.order_for(row_of(company, guest), available) } else { [] },
+  })
 }
 
 pub fn Flight.new(take entries: List<Entry>, guests: Size, is_sweet: Bool) -> Flight {
-  require every entry in entries {
-    entry.wine.style.is_sweet == is_sweet and entry.stock.is_waiting.size == guests
+  require every entry in entries { entry.wine.style.is_sweet == is_sweet }
+  proved require is_by_code(entries) and every entry in entries {
+    entry.has_its_bottles()
+      and entry.stock.is_untouched()
+      and entry.stock.company == List.filled(guests, true)
   }
 
-  proved require is_by_code(entries)
-    and every entry in entries { entry.has_its_bottles() and entry.stock.is_untouched() }
   claim result.is_sweet == is_sweet
 
-  seats = balanced_seats(entries, guests)
-  Flight { is_sweet, entries, seats }
+  company = List.filled(guests, true)
+  seats = balanced_seats(entries, company)
+  Flight { is_sweet, entries, company, seats }
 }
 
-// It has the same wines, under the same codes, for the same guests.
-pub spec fn Flight.is_same_flight(self, before: Flight) -> Bool {
+// It has the same wines, under the same codes.
+pub spec fn Flight.has_same_wines(self, before: Flight) -> Bool {
   @is_sweet == before.is_sweet
-    and @seats.size == before.seats.size
     and @entries.map(entry => entry.wine) == before.entries.map(entry => entry.wine)
     and every wine, entry in @entries {
       entry.code == before.entries[wine].code
         and entry.stock.full_pour == before.entries[wine].stock.full_pour
     }
+}
+
+// It's for the same guests, too.
+pub spec fn Flight.is_same_flight(self, before: Flight) -> Bool {
+  @has_same_wines(before) and @company == before.company
 }
 
 pub fn Flight.available(self) -> List<Size> { available_in(@entries) }
@@ -168,10 +183,10 @@ proof fn untouched_until_begun(flight: Flight) {
 
 pub fn Flight.is_poured(self) -> Bool { @seats.all(seat => seat.to_come.is_empty()) }
 
-// Once a flight is poured, each guest has had exactly one good glass of each available wine.
+// Once a flight is poured, each guest who's there has had exactly one good glass of each available wine.
 pub proof fn each_guest_gets_each_wine_once(flight: Flight, guest: Size, wine: Size) {
   require flight.is_poured(), guest < flight.seats.size, wine < flight.entries.size
-  require flight.entries[wine].stock.is_available()
+  require flight.company[guest], flight.entries[wine].stock.is_available()
   claim stock.good_glasses(flight.entries[wine].stock.bottles, guest) == 1
 
   // The wine isn't still to come, so it isn't owed, so the guest has had it.
@@ -195,18 +210,21 @@ pub proof fn is_balanced(flight: Flight, a: Size, b: Size, place: Size) {
   // Each wine's turns are those that it has in the table, which is balanced.
   wines = flight.available()
   if place < wines.size and wines.find(a) is some(index_a) and wines.find(b) is some(index_b) {
-    turns_in_table(flight.seats, wines, index_a, place)
-    turns_in_table(flight.seats, wines, index_b, place)
-    orders.no_wine_is_favored(flight.seats.size, index_a, index_b, place, wines.size)
+    turns_in_table(flight.seats, flight.company, wines, index_a, place)
+    turns_in_table(flight.seats, flight.company, wines, index_b, place)
+    orders.no_wine_is_favored(row_of(flight.company, flight.seats.size), index_a, index_b, place, wines.size)
   }
 }
 
-proof fn turns_in_table(seats: [Seat], wines: [Size], index: Size, place: Size) {
-  require follows_table(seats, wines), wines.all_distinct(wine => wine)
+proof fn turns_in_table(seats: [Seat], company: [Bool], wines: [Size], index: Size, place: Size) {
+  require follows_table(seats, company, wines), wines.all_distinct(wine => wine)
   require index < wines.size, place < wines.size
-  claim turns(seats, wines[index], place) == orders.times_at(seats.size, index, place, wines.size)
+  claim turns(seats, wines[index], place)
+    == orders.times_at(row_of(company, seats.size), index, place, wines.size)
 
-  if seats.size > 0 { turns_in_table(seats[..seats.size - 1], wines, index, place) }
+  if seats.size > 0 {
+    turns_in_table(seats[..seats.size - 1], company[..seats.size - 1], wines, index, place)
+  }
 }
 
 pub fn Flight.rounds(self) -> Int {
@@ -304,6 +322,17 @@ pub fn Flight.tasted(self, seat: Seat) -> List<Size> {
   good.map(pour => pour.wine).filter(wine => @entries[wine].stock.is_available())
 }
 
+// A guest can compare the wines only if they've had them all, whether or not they're still here.
+pub fn Flight.can_vote(self, guest: Size) -> Bool {
+  guest < @seats.size
+    and @entries.all(entry => not entry.stock.is_available() or entry.stock.was_tasted_by(guest))
+}
+
+pub fn Flight.voters(self) -> List<Size> {
+  all: List<Size> = List.filled_by(@seats.size, guest => guest)
+  all.filter(guest => @can_vote(guest))
+}
+
 // Counts the good glasses, whether they've been served or are still to come.
 pub fn Flight.tally(self) -> Tally {
   var tally: Tally = List.filled(@entries.size, List.filled(@available().size, 0))
@@ -324,7 +353,7 @@ pub fn Flight.spoil(edit self, wine: Size, bottle: Size, fault: Fault) {
 
   var entries = copy @entries
   entries[wine].stock.spoil(bottle, fault)
-  @rework(entries)
+  @rework(entries, copy @company)
 }
 
 pub fn Flight.add_bottle(edit self, wine: Size) {
@@ -335,19 +364,26 @@ pub fn Flight.add_bottle(edit self, wine: Size) {
   proof same_available(@entries, old @entries)
 }
 
-// Shares each wine afresh. The orders change only if a wine goes or returns.
-pub fn Flight.share(edit self) {
-  claim @is_same_flight(old self)
+// Shares each wine afresh among this company. The orders change only if that's a new one, or if a
+// wine goes or returns.
+pub fn Flight.share(edit self, company: [Bool]) {
+  require company.size >= @company.size
+  claim @has_same_wines(old self) and @company == company
 
   var entries = copy @entries
-  for edit entry in entries { entry.stock.share() }
-  if available_in(entries) == @available() { @entries = entries } else { @rework(entries) }
+  for edit entry in entries { entry.stock.share(company) }
+  if company == @company and available_in(entries) == @available() {
+    @entries = entries
+  } else {
+    @rework(entries, company)
+  }
 }
 
 // Brings the orders into line with these stocks.
-fn Flight.rework(edit self, take entries: List<Entry>) {
+fn Flight.rework(edit self, take entries: List<Entry>, company: [Bool]) {
   has_begun = @has_begun()
   @entries = entries
+  @company = company
   if has_begun {
     @seats = amended_seats(@entries, @seats)
     @is_reworked = true
@@ -356,7 +392,7 @@ fn Flight.rework(edit self, take entries: List<Entry>) {
     rebalance.even_out(edit @seats, tasted, tally)
   } else {
     proof untouched_until_begun(old self)
-    @seats = balanced_seats(@entries, @seats.size)
+    @seats = balanced_seats(@entries, @company)
   }
 }
 

@@ -11,6 +11,8 @@ pub data Outcome {
   spares: List<Size>,
   // The guests whose glasses would no longer count.
   tainted: List<Size>,
+  // Those whose glasses wouldn't count either, but who are no longer there for the flight.
+  missed: List<Size>,
   // How many guests would then be without a good glass.
   waiting: Int,
 }
@@ -24,6 +26,7 @@ pub fn preview(flight: Flight, wine: Size, bottle: Size, fault: Fault) -> Outcom
     pour_ml: after.stock.pour_ml,
     spares: Shift { before, after }.spares(),
     tainted: drinkers.filter(guest => after.stock.is_waiting[guest]).sorted(),
+    missed: drinkers.filter(guest => not flight.company[guest] and not after.stock.was_tasted_by(guest)).sorted(),
     waiting: after.stock.waiting(),
   }
 }

@@ -6,21 +6,41 @@ const measure_ml = 5
 
 pub type Stock {
   pub readonly bottles: List<Bottle>,
-  // For each guest, whether they have yet to get a good glass.
+  // For each guest, whether they're there for the wine's flight.
+  pub readonly company: List<Bool>,
+  // For each guest, whether they're there and have yet to get a good glass.
   pub readonly is_waiting: List<Bool>,
   pub readonly full_pour: PourMl,
   // The size of each remaining pour. It's none if the wine is withdrawn.
   pub readonly pour_ml: PourMl?,
 }
-  // Nobody has had two good glasses, and a guest is waiting just if they've had none.
-  claim every guest, waits in @is_waiting {
-    good_glasses(@bottles, guest) == if waits { 0 } else { 1 }
-  }
+  // Nobody has had two good glasses.
+  claim every guest: Int { good_glasses(@bottles, guest) <= 1 }
+  claim is_who_waits(@is_waiting, @bottles, @company)
   // A wine that's on offer never runs out before the last guest has had it.
   claim if @pour_ml is some(ml) { servings(@bottles, ml) >= @is_waiting.count(waits => waits) }
 
 pub spec fn good_glasses(bottles: [Bottle], guest: Int) -> Int {
   bottles.sum(bottle => bottle.good_glasses(guest))
+}
+
+// A guest is waiting just if they're there and have had no good glass.
+spec fn is_who_waits(is_waiting: [Bool], bottles: [Bottle], company: [Bool]) -> Bool {
+  is_waiting.size == company.size and every guest, waits in is_waiting {
+    waits == (company[guest] and good_glasses(bottles, guest) == 0)
+  }
+}
+
+fn gave_good_glass(bottles: [Bottle], guest: Int) -> Bool {
+  claim result == (good_glasses(bottles, guest) > 0)
+
+  bottles.any(bottle => bottle.gave_good_glass(guest))
+}
+
+fn who_waits(bottles: [Bottle], company: [Bool]) -> List<Bool> {
+  claim is_who_waits(result, bottles, company)
+
+  List.filled_by(company.size, guest => company[guest] and not gave_good_glass(bottles, guest))
 }
 
 fn servings(bottles: [Bottle], ml: PourMl) -> Int { bottles.sum(bottle => bottle.servings(ml)) }
@@ -58,7 +78,7 @@ fn fair_pour(bottles: [Bottle], guests: Int, full_pour: PourMl) -> PourMl? {
 }
 
 pub fn Stock.new(bottle_count: Size, size_ml: Ml, guests: Size, full_pour: PourMl) -> Stock {
-  claim result.is_waiting == List.filled(guests, true)
+  claim result.company == List.filled(guests, true) and result.is_waiting == result.company
   claim result.bottles.size == bottle_count
   claim every bottle in result.bottles { bottle.size_ml == size_ml and bottle.glasses.is_empty() }
   claim result.full_pour == full_pour
@@ -68,7 +88,8 @@ pub fn Stock.new(bottle_count: Size, size_ml: Ml, guests: Size, full_pour: PourM
   bottles = List.filled(bottle_count, Bottle(size_ml))
   pour_ml = fair_pour(bottles, guests, full_pour)
   prove servings(bottles, 20) == bottle_count * (size_ml / 20)
-  Stock { bottles, is_waiting: List.filled(guests, true), full_pour, pour_ml }
+  everyone = List.filled(guests, true)
+  Stock { bottles, company: everyone, is_waiting: everyone, full_pour, pour_ml }
 }
 
 pub fn Stock.is_available(self) -> Bool { @pour_ml is not none }
@@ -80,6 +101,8 @@ pub spec fn Stock.is_untouched(self) -> Bool {
 }
 
 pub fn Stock.owes(self, guest: Int) -> Bool { @is_available() and @is_waiting.get(guest) == true }
+
+pub fn Stock.was_tasted_by(self, guest: Int) -> Bool { gave_good_glass(@bottles, guest) }
 
 // Pours a guest's glass from the first bottle that has enough. Returns that bottle and the amount.
 pub fn Stock.pour(edit self, guest: Size) -> (Size, PourMl) {
@@ -99,7 +122,7 @@ pub fn Stock.pour(edit self, guest: Size) -> (Size, PourMl) {
 // Takes a bottle out of service, and shares what's in the others among those who are now waiting.
 pub fn Stock.spoil(edit self, bottle: Size, fault: Fault) {
   require bottle < @bottles.size
-  claim @is_waiting.size == old @is_waiting.size
+  claim @company == old @company
   claim @bottles[bottle].fault is not none
 
   // A wine is withdrawn only if even the smallest pours wouldn't go round.
@@ -113,8 +136,7 @@ pub fn Stock.spoil(edit self, bottle: Size, fault: Fault) {
     and @bottles[bottle].fault == (reported.fault else fault)
 
   @bottles[bottle].spoil(fault)
-  @is_waiting =
-    List.filled_by(@is_waiting.size, guest => not @bottles.any(it => it.gave_good_glass(guest)))
+  @is_waiting = who_waits(@bottles, @company)
   @pour_ml = fair_pour(@bottles, @is_waiting.count(waits => waits), @full_pour)
 }
 
@@ -126,12 +148,14 @@ pub fn Stock.add_bottle(edit self, size_ml: Ml) {
   @bottles.push(Bottle(size_ml))
 }
 
-// Shares what's left among those who are waiting, even if the wine had been withdrawn.
-pub fn Stock.share(edit self) {
-  claim identical(self, Stock { ..old self, pour_ml: @pour_ml })
+// Shares what's left among those of this company who lack the wine, even if it had been withdrawn.
+pub fn Stock.share(edit self, company: [Bool]) {
+  claim @company == company and @bottles == old @bottles and @full_pour == old @full_pour
   claim is_largest(@pour_ml, @bottles, @waiting(), @full_pour)
 
-  @pour_ml = fair_pour(@bottles, @waiting(), @full_pour)
+  @company = company
+  @is_waiting = who_waits(@bottles, @company)
+  @pour_ml = fair_pour(@bottles, @is_waiting.count(waits => waits), @full_pour)
 }
 
 // The bottles that the remaining pours will come from. Any others are spares, and stay sealed.
