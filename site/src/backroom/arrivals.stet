@@ -49,7 +49,7 @@ pub view Arrivals(night: Evening) {
       <p>"Guests can come and go until the last flight is closed, and the codes stay the same."</p>
     </hgroup>
     if tasting.can_change_guests {
-      <GuestList guests={night.setup.guests} on.change={change_guests(night, value)}/>
+      <GuestList guests={night.guests} on.change={change_guests(night, value)}/>
     } else {
       <Roster night={night} on.propose={@proposed = value}/>
     }
@@ -59,7 +59,7 @@ pub view Arrivals(night: Evening) {
 
 view Roster(night: Evening, on.propose: Change) {
   <ul class="roster">
-    for guest, name in night.setup.guests key guest {
+    for guest, name in night.guests key guest {
       is_here = night.is_here[guest]
       <li class.gone={not is_here}>
         <span>{name}</span>

@@ -59,6 +59,8 @@ fn describe(event: Event, night: Evening) -> Text {
     :opened(_, _) => "the last cork"
     :reported(_, _) | :spoiled(_, _) => "the spoiled bottle"
     :changed(:another_bottle(_, _)) => "the added bottle"
+    :changed(:arrival(_, _)) => "the arrival"
+    :changed(:comeback(_, _)) => "the return"
     :changed(:departure(_)) => "the departure"
     :washed => "the washing"
     :served(_) => "tray {night.trays_served}"

@@ -1,4 +1,5 @@
 // The dialog in which the pourer agrees to a change.
+import locale
 import widgets/dialog
 import ../parts/words
 import ../rules/evening { Change, Evening }
@@ -37,6 +38,15 @@ fn consequences(shifts: [Shift]) -> List<Text> {
 
 data Wording { title: Text, detail: Text, accept: Text }
 
+// What those who come will get.
+fn prospects(after: Evening, waits: Bool) -> Text {
+  number = after.closed + 1
+  if waits { return "They start with flight {number + 1}." }
+  flight = after.flights[after.closed]
+  if not flight.has_begun() { return "They start with flight {number}." }
+  "They join flight {number}" + if flight.is_catching_up() { ", and catch up first." } else { "." }
+}
+
 fn wording(change: Change, after: Evening) -> Wording {
   match change {
     :another_bottle(flight, wine) => {
@@ -49,8 +59,18 @@ fn wording(change: Change, after: Evening) -> Wording {
         accept: "Add the bottle",
       }
     }
+    :arrival(guests, waits) => Wording {
+      title: "{locale.list(guests)} {if guests.size == 1 { "has" } else { "have" }} arrived",
+      detail: prospects(after, waits),
+      accept: "Let them in",
+    }
+    :comeback(guest, waits) => Wording {
+      title: "{after.guests[guest]} is back",
+      detail: "{prospects(after, waits)} They get only the wines that they lack.",
+      accept: "Let them in",
+    }
     :departure(guest) => Wording {
-      title: "{after.setup.guests[guest]} has gone",
+      title: "{after.guests[guest]} has gone",
       detail: "What they've had stays on record, and they get nothing more.",
       accept: "Mark as gone",
     }

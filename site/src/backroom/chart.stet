@@ -30,7 +30,7 @@ pub view Chart(night: Evening) {
     <tabs.Panel id="orders" class="pile">
       if night.flights.get(@chosen) is some(shown) {
         <FirstGlasses shown={shown}/>
-        <Orders shown={shown} guests={night.setup.guests}/>
+        <Orders shown={shown} guests={night.guests}/>
       }
     </tabs.Panel>
   </section>

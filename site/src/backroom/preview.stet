@@ -48,7 +48,7 @@ pub view Preview(before: Evening, after: Evening, lines: [Text]) {
         if @listed.all(pour => tray.has(pour)) { " for tray {before.trays_served + 1}" }
       </h3>
       <ul>
-        for line in tray_chores(@leftovers, after.flights[after.closed].entries, before.setup.guests) {
+        for line in tray_chores(@leftovers, after.flights[after.closed].entries, before.guests) {
           <li>{line}</li>
         }
       </ul>

@@ -24,7 +24,7 @@ fn standing(night: Evening, index: Size, wine: Size) -> Standing {
   (entry, poll) = (night.flights[index].entries[wine], night.unveilings[index])
   var fans = List<Text>()
   for guest, favorite in poll.favorites {
-    if favorite == wine { fans.push(night.setup.guests[guest]) }
+    if favorite == wine { fans.push(night.guests[guest]) }
   }
 
   Standing {

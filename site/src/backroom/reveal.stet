@@ -74,7 +74,7 @@ pub view Ballot(night: Evening) {
       </p>
     </hgroup>
     for guest in current.voters() {
-      name = night.setup.guests[guest]
+      name = night.guests[guest]
       <div class="voter">
         <span>{name}</span>
         for wine in current.available() {
@@ -93,7 +93,7 @@ pub view Ballot(night: Evening) {
     }
     if not left_out.is_empty() {
       <small class="muted no-vote">
-        "{locale.list(left_out.map(guest => night.setup.guests[guest]))} didn't taste every wine, and can't vote."
+        "{locale.list(left_out.map(guest => night.guests[guest]))} didn't taste every wine, and can't vote."
       </small>
     }
   </section>

@@ -76,7 +76,7 @@ pub view SpoiledForm(night: Evening, id: BottleId, on.close) {
         <Preview
           before={night}
           after={@after}
-          lines={consequences(@outcome, entry, night.setup.guests)}
+          lines={consequences(@outcome, entry, night.guests)}
         />
         if @fault == :spilled and rework.is_on_the_tray(night, id) {
           <p class="serve-first">

@@ -18,7 +18,7 @@ pub view GlassTags(night: Evening) {
     <ul class="tags">
       for index, flight in night.flights key index {
         for wine, entry in flight.entries {
-          for guest, name in night.setup.guests key guest {
+          for guest, name in night.guests key guest {
             if not entry.stock.owes(guest) { continue }
             <li><Code code={entry.code} wine={wine}/><small>{name}</small></li>
           }

@@ -39,8 +39,8 @@ pub view Pouring(night: Evening, hold: Hold?) {
         <Icon name={icons.check}/>"Ready to pour"
       }
     </p>
-    <Tray key={number} current={current} guests={night.setup.guests} pours={@pours}/>
-    <ByBottle current={current} guests={night.setup.guests} pours={@pours}/>
+    <Tray key={number} current={current} guests={night.guests} pours={@pours}/>
+    <ByBottle current={current} guests={night.guests} pours={@pours}/>
     <button
       class="large next"
       class.primary={hold is none}

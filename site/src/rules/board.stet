@@ -100,12 +100,12 @@ pub fn for_guests(evening: Evening) -> Board {
   }
 
   // There's nothing else on the board that a name could hide in.
-  claim result == Board { scene: result.scene, guests: evening.present().map(guest => evening.setup.guests[guest]), panels: result.panels }
+  claim result == Board { scene: result.scene, guests: evening.present().map(guest => evening.guests[guest]), panels: result.panels }
 
   present = evening.present()
   panels = List.filled_by(evening.flights.size, index => {
     panel_for(evening.flights[index], evening.unveilings[index], present)
   })
 
-  Board { scene: scene_for(evening), guests: present.map(guest => evening.setup.guests[guest]), panels }
+  Board { scene: scene_for(evening), guests: present.map(guest => evening.guests[guest]), panels }
 }

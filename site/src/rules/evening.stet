@@ -3,6 +3,7 @@ import ./bottle { Fault }
 import ./codes
 import ./flight { Entry, Flight, times_given }
 import ./lineup { Lineup }
+import ./names
 import ./seat { Pour }
 import ./setup { Setup }
 import ./unveiling { Unveiling }
@@ -10,6 +11,8 @@ import ./wine { Wine }
 
 pub type Evening {
   pub readonly setup: Setup,
+  // The plan's guests, and then the latecomers.
+  pub readonly guests: List<Text>,
   // For each guest, whether they haven't been marked as gone.
   pub readonly is_here: List<Bool>,
   pub readonly flights: List<Flight>,
@@ -21,6 +24,7 @@ pub type Evening {
   pub readonly is_bagged: Bool = false,
   pub readonly clean_glasses: Int,
   pub readonly trays_served: Int = 0,
+  // A tray for those who are catching up doesn't count here, so it doesn't set the pace.
   pub readonly last_tray_at: Moment? = none,
   // The filled glasses that stayed when the pours were reworked, and haven't been served yet.
   kept_glasses: List<Pour> = [],
@@ -31,8 +35,9 @@ pub type Evening {
   claim every index, flight in @flights {
     is_as_planned(flight, @setup.lineup.flights[index], @setup)
   }
+  claim @setup.guests.size <= @guests.size and @guests[..@setup.guests.size] == @setup.guests
   // Somebody is here, and there's a glass for each.
-  claim @is_here.size == @setup.guests.size and 1 <= @is_here.count(it => it) <= @setup.glasses
+  claim @is_here.size == @guests.size and 1 <= @is_here.count(it => it) <= @setup.glasses
   // A flight that's still to begin is for everyone who's here, and no open flight is for anyone else.
   claim every index in @closed..@flights.size { is_for(@flights[index], @is_here) }
   // Dry flights stay ahead of sweet ones.
@@ -115,7 +120,7 @@ pub fn begin(setup: Setup, seed: Int) -> Evening? {
   no_votes = Unveiling { favorites: List.filled(setup.guests.size, none) }
   unveilings = List.filled(flights.size, no_votes)
   is_here = List.filled(setup.guests.size, true)
-  Evening { setup, is_here, flights, unveilings, clean_glasses: setup.glasses }
+  Evening { setup, guests: setup.guests, is_here, flights, unveilings, clean_glasses: setup.glasses }
 }
 
 pub type Step = bag | open | wash | pour | close | unveil | done
@@ -238,43 +243,81 @@ pub fn Evening.keep_only_the_next_tray(edit self) {
 }
 
 // How the evening can depart from its plan, until the last flight is closed.
-pub type Change = another_bottle(flight: Size, wine: Size) | departure(guest: Size)
+pub type Change =
+  | another_bottle(flight: Size, wine: Size)
+  | arrival(guests: List<Text>, waits: Bool)
+  | departure(guest: Size)
+  | comeback(guest: Size, waits: Bool)
+
+// How many more guests would be here.
+pub fn Change.entering(self) -> Size {
+  match self {
+    :arrival(guests, _) => guests.size
+    :comeback(_, _) => 1
+    :another_bottle(_, _) | :departure(_) => 0
+  }
+}
+
+// Whether those who come wait for the next flight.
+fn Change.waits(self) -> Bool { self is :arrival(_, true) | :comeback(_, true) }
 
 pub fn Evening.head_count(self) -> Int { @is_here.count(it => it) }
 
-// Before this, the guests are changed in the plan itself.
-pub fn Evening.is_plan_fixed(self) -> Bool { @trays_served > 0 or @closed > 0 }
+// Until then, the guests are changed in the plan itself.
+fn Evening.is_plan_fixed(self) -> Bool { @trays_served > 0 or @closed > 0 }
+
+// A flight is under way, and there's another after it.
+pub fn Evening.can_wait(self) -> Bool { @closed + 1 < @flights.size and @flights[@closed].has_begun() }
+
+pub fn Evening.has_glasses_for(self, change: Change) -> Bool {
+  @head_count() + change.entering() <= @setup.glasses
+}
 
 pub fn Evening.allows(self, change: Change) -> Bool {
-  if @closed == @flights.size { return false }
+  if @closed == @flights.size or not @has_glasses_for(change) { return false }
+  if change.waits() and not @can_wait() { return false }
   match change {
     :another_bottle(flight, wine) => {
       id = BottleId { flight, wine, bottle: 0 }
       @is_in_play(id) and @entry(id).has_room()
     }
+    :arrival(guests, _) => @is_plan_fixed() and not guests.is_empty() and names.admit(@guests, guests).repeated.is_empty()
     :departure(guest) => @is_plan_fixed() and @is_here.get(guest) == true and @head_count() > 1
+    :comeback(guest, _) => @is_here.get(guest) == false
   }
 }
 
 pub fn Evening.change(edit self, change: Change) {
   if not @allows(change) { fail OutOfTurn {} }
   filled = @filled_glasses()
+  was_here = copy @is_here
+  joins = change.entering() > 0 and not change.waits()
   match change {
     :another_bottle(flight, wine) => @flights[flight].add_bottle(wine)
+    :arrival(guests, _) => {
+      @guests.extend(guests)
+      @is_here.grow_by(guests.size, true)
+      for edit unveiling in @unveilings { unveiling.favorites.grow_by(guests.size, none) }
+    }
     :departure(guest) => @is_here[guest] = false
+    :comeback(guest, _) => @is_here[guest] = true
   }
 
   for index in @closed..@flights.size {
-    company = company_for(@flights[index], @is_here)
+    company = company_for(@flights[index], was_here, @is_here, joins)
     @flights[index].share(company)
   }
 
   @keep(filled)
 }
 
-fn company_for(flight: Flight, is_here: [Bool]) -> List<Bool> {
+// A flight that's under way loses those who go, and gains those who come only if they join it.
+fn company_for(flight: Flight, was_here: [Bool], is_here: [Bool], joins: Bool) -> List<Bool> {
   if not flight.has_begun() { return is_here }
-  List.filled_by(flight.company.size, guest => flight.company[guest] and is_here[guest])
+  List.filled_by(if joins { is_here.size } else { flight.company.size }, guest => {
+    is_joining = joins and was_here.get(guest) != true
+    is_here[guest] and (flight.company.get(guest) == true or is_joining)
+  })
 }
 
 pub fn Evening.wash(edit self) {
@@ -292,11 +335,11 @@ pub fn Evening.serve_tray(edit self, now: Moment) {
   }
 
   if @step() != :pour { fail OutOfTurn {} }
+  if not @flights[@closed].is_catching_up() { @last_tray_at = now }
   tray = @flights[@closed].serve_tray(@setup.tray_size)
   @clean_glasses -= tray.size
   @kept_glasses.retain(pour => not tray.has(pour))
   @trays_served += 1
-  @last_tray_at = now
 }
 
 pub fn Evening.close_flight(edit self) {

@@ -32,6 +32,64 @@ test "nothing can be done out of turn" {
   expect night.spoil(bottle_of(night, "Sancerre"), :corked) fails OutOfTurn {}
 }
 
+fn at_tray(tray: Int) -> Evening {
+  var night = started()
+  while night.trays_served < tray - 1 or night.step() != :pour { follow(edit night) }
+  night
+}
+
+test "a change that the evening doesn't allow is refused" {
+  var night = at_tray(1)
+  expect night.change(:arrival(["Jules"], false)) fails OutOfTurn {}
+  expect night.change(:departure(0)) fails OutOfTurn {}
+  night = at_tray(7)
+  expect night.change(:another_bottle(0, 0)) fails OutOfTurn {}
+  expect night.change(:arrival(["Jules"], true)) fails OutOfTurn {}
+  night = at_tray(14)
+  night.change(:departure(7))
+  crowd = List.filled_by(41, guest => "Guest {guest}")
+  refused: List<Change> = [
+    :departure(7),
+    :departure(9),
+    :comeback(0, false),
+    :comeback(7, true),
+    :arrival([], false),
+    :arrival(["hugo"], false),
+    :arrival(["Jules", "Jules"], false),
+    :arrival(crowd, false),
+  ]
+
+  for change in refused { expect night.change(change) fails OutOfTurn {} }
+  night.change(:arrival(crowd[..40], false))
+  expect night.change(:comeback(7, false)) fails OutOfTurn {}
+  while night.closed < 3 { follow(edit night) }
+  expect night.change(:departure(0)) fails OutOfTurn {}
+}
+
+test "a crowd catches up a round at a time, and nobody else's order changes" {
+  var night = at_tray(3)
+  night.change(:arrival(["Jules"], false))
+  while night.flights[0].round() < 2 { follow(edit night) }
+  before = copy night.flights[0].seats
+  night.change(:arrival(List.filled_by(7, guest => "Guest {guest}"), false))
+  expect night.flights[0].seats[..10] == before
+  var trays = List<List<Size>>()
+  while night.flights[0].is_catching_up() {
+    if night.step() == :pour { trays.push(night.next_tray().map(pour => pour.guest)) }
+    follow(edit night)
+  }
+
+  expect trays == [[10, 11, 12, 13], [14, 15, 16], [10, 11, 12, 13], [14, 15, 16]]
+}
+
+test "glasses that wait for the room can't be used for catching up" {
+  var night = started(Setup { ..sample.tasting(), glasses: 10, tray_size: 9 })
+  while night.trays_served < 2 or night.step() != :pour { follow(edit night) }
+  night.change(:arrival(["Jules"], false))
+  night.serve_tray(Moment.epoch())
+  expect night.clean_glasses == 9 and night.step() == :wash
+}
+
 test "each wine has its own code" {
   expect Set.of(started().flights.flat_map(flight => flight.entries.map(it => it.code))).size == 8
 }

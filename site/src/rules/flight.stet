@@ -231,19 +231,35 @@ pub fn Flight.rounds(self) -> Int {
   @seats.map(seat => seat.had.size + seat.to_come.size).max() else 0
 }
 
-// The round that the next tray is part of, counting from 0.
-pub fn Flight.round(self) -> Int {
-  unfinished = @seats.filter(seat => not seat.to_come.is_empty())
-  unfinished.map(seat => seat.had.size).min() else @rounds()
+pub fn Flight.rounds_begun(self) -> Int { @seats.map(seat => seat.had.size).max() else 0 }
+
+// The rounds that haven't begun. Catching up takes none.
+pub fn Flight.rounds_to_come(self) -> Int {
+  begun = @rounds_begun()
+  left = @seats.map(seat => seat.had.size + seat.to_come.size - max(begun, seat.level_at))
+  left.filter(rounds => rounds > 0).max() else 0
 }
+
+// The round that the room's next tray is part of, counting from 0.
+pub fn Flight.round(self) -> Int { round_of(@seats) else @rounds() }
+
+fn round_of(seats: [Seat]) -> Size? {
+  unfinished = seats.filter(seat => not seat.to_come.is_empty() and not seat.is_catching_up())
+  unfinished.map(seat => seat.had.size).min()
+}
+
+pub fn Flight.is_catching_up(self) -> Bool { @seats.any(seat => seat.is_catching_up()) }
 
 pub fn Flight.glasses_to_come(self) -> Int { @seats.sum(seat => seat.to_come.size) }
 
-// The guests who have yet to get their glass in this round.
+// The guests who have yet to get their glass in this round. Any who are catching up go first, in
+// rounds of their own.
 pub fn Flight.waiting_in_round(self) -> List<Size> {
-  round = @round()
+  behind = @seats.filter(seat => seat.is_catching_up()).map(seat => seat.had.size).min()
+  round = behind else @round()
   var guests = List<Size>()
   for guest, seat in @seats {
+    if behind is not none and not seat.is_catching_up() { continue }
     if seat.had.size == round and not seat.to_come.is_empty() { guests.push(guest) }
   }
 
@@ -382,11 +398,13 @@ pub fn Flight.share(edit self, company: [Bool]) {
 // Brings the orders into line with these stocks.
 fn Flight.rework(edit self, take entries: List<Entry>, company: [Bool]) {
   has_begun = @has_begun()
+  joining = newcomers(@company, company)
   @entries = entries
   @company = company
   if has_begun {
-    @seats = amended_seats(@entries, @seats)
+    @seats = amended_seats(@entries, @seats, @company)
     @is_reworked = true
+    @start_catching_up(joining)
     tally = @tally()
     tasted = @seats.map(seat => Int(@tasted(seat).size))
     rebalance.even_out(edit @seats, tasted, tally)
@@ -396,12 +414,35 @@ fn Flight.rework(edit self, take entries: List<Entry>, company: [Bool]) {
   }
 }
 
-// Keeps each guest's order, but drops a withdrawn wine. One that's owed again comes next.
-fn amended_seats(entries: [Entry], seats: [Seat]) -> List<Seat> {
-  claim result.size == seats.size
+fn newcomers(before: [Bool], after: [Bool]) -> List<Size> {
+  all: List<Size> = List.filled_by(after.size, guest => guest)
+  all.filter(guest => after[guest] and before.get(guest) != true)
+}
+
+// They catch up to the room's round. If the room has finished, all their glasses come that way.
+fn Flight.start_catching_up(edit self, joining: [Size]) {
+  var room = List<Seat>()
+  for guest, seat in @seats {
+    if not joining.has(guest) { room.push(seat) }
+  }
+
+  (round, begun) = (round_of(room), @rounds_begun())
+  for guest in joining {
+    edit seat = @seats[guest]
+    seat.level_at = round else max(begun, seat.had.size + seat.to_come.size)
+  }
+}
+
+// Keeps each guest's order, but drops a withdrawn wine. One that's owed again comes next. A guest
+// who joins starts from a row of the table, so that the others' orders seldom have to change.
+fn amended_seats(entries: [Entry], seats: [Seat], company: [Bool]) -> List<Seat> {
+  claim result.size == company.size
   claim every guest, seat in result { is_whats_owed(seat.to_come, entries, guest) }
 
-  List.filled_by(seats.size, guest => {
-    Seat { ..seats[guest], to_come: owed_wines(entries, guest, seats[guest].to_come) }
+  available = available_in(entries)
+  List.filled_by(company.size, guest => {
+    var seat = seats.get(guest) else Seat { to_come: [] }
+    if seat.to_come.is_empty() { seat.to_come = orders.order_for(row_of(company, guest), available) }
+    Seat { ..seat, to_come: owed_wines(entries, guest, seat.to_come) }
   })
 }

@@ -29,8 +29,7 @@ fn time_for_reveal(evening: Evening) -> Duration {
 
 // How long a flight's reveal will take, with the rounds that haven't begun.
 fn time_left(evening: Evening, flight: Flight) -> Duration {
-  begun = flight.seats.map(seat => seat.had.size).max() else 0
-  evening.setup.round_time() * (flight.rounds() - begun) + time_for_reveal(evening)
+  evening.setup.round_time() * flight.rounds_to_come() + time_for_reveal(evening)
 }
 
 // The first tray waits for the slowest wine of all, so that guests don't wait between flights.
@@ -84,9 +83,8 @@ pub fn hold(evening: Evening, now: Moment) -> Hold? {
   flight = try evening.flights.get(evening.closed)
   times = evening.next_tray().map(pour => ready_at(flight.entries[pour.wine], pour.bottle, now))
   breathed = times.max() else now
-  round = flight.round()
-  is_round_under_way = flight.seats.any(seat => seat.had.size > round)
-  due = if is_round_under_way { now } else { next_round_at(evening, now) }
+  is_round_under_way = flight.rounds_begun() > flight.round()
+  due = if is_round_under_way or flight.is_catching_up() { now } else { next_round_at(evening, now) }
   if max(breathed, due) <= now { return none }
   if breathed >= due { return Hold { reason: :breathing, until: breathed } }
   Hold { reason: if evening.trays_served == 0 { :too_early } else { :still_tasting }, until: due }

@@ -1,5 +1,6 @@
 import ./helpers { bottle_of, follow, minute, started }
 import ./lineup { Lineup }
+import ./sample
 import ./setup { RevealTime, Setup }
 import ./wine { Wine }
 
@@ -67,6 +68,48 @@ test "closing a flight doesn't take its reveal out of the timetable" {
   expect corks(night, 0) == ["Morgon 15"]
   night.close_flight()
   expect corks(night, 0) == ["Morgon 15"]
+}
+
+// The example, with a tray served each minute.
+fn after_trays(trays: Int) -> Evening {
+  var night = started()
+  while night.trays_served < trays { follow(edit night, now: minute(night.trays_served + 1)) }
+  night
+}
+
+test "catching up neither waits for the pace, nor delays the room's next round or flight" {
+  (trays, catch_ups) = each((2, 1), (3, 1), (4, 2), (6, 3))
+  var night = after_trays(trays)
+  now = minute(trays)
+  room = copy night
+  night.change(:arrival(["Jules", "Karim"], false))
+  for _ in 0..catch_ups {
+    expect night.next_tray().map(pour => pour.guest) == [9, 10] and hold(night, now) is none
+    expect timetable(night, now).ends_at == timetable(room, now).ends_at
+    night.serve_tray(now + 30s)
+  }
+
+  expect night.next_tray().first() == room.next_tray().first()
+  expect hold(night, now) == hold(room, now)
+  expect timetable(night, now).slots == timetable(room, now).slots
+}
+
+test "a guest who's back for more glasses than the room had still takes no round" {
+  var night = after_trays(1)
+  corked = BottleId { flight: 0, wine: night.flights[0].seats[1].had[0].wine, bottle: 0 }
+  night.change(:another_bottle(0, corked.wine))
+  night.change(:departure(1))
+  night.spoil(corked, :corked)
+  while night.step() != :close { follow(edit night, now: minute(20)) }
+  ends_at = timetable(night, minute(20)).ends_at
+  night.change(:comeback(1, false))
+  for _ in 0..3 {
+    expect hold(night, minute(21)) is none and timetable(night, minute(20)).ends_at == ends_at
+    night.serve_tray(minute(21))
+  }
+
+  expect night.flights[0].rounds() == 4 and night.step() == :close
+  expect timetable(night, minute(20)).ends_at == ends_at
 }
 
 type Few = Int where 1 <= it <= 3
