@@ -4,6 +4,7 @@ import site
 import widgets/dialog
 import widgets/toasts
 import ./backroom/backroom { Backroom }
+import ./backroom/changes
 import ./guests/room { Room }
 import ./prepare/prepare { Prepare }
 import ./rules/board
@@ -18,6 +19,9 @@ claim never uses journal.Journal.return_to_setup except [tasting.return_to_plan]
 claim before tasting.change_guests(_, given_up) {
   given_up.is_empty() or dialog.confirm returned true
 }
+
+// After the first tray, only the dialog that names the wine can give it up.
+claim never uses tasting.record_change except [changes.ChangeForm]
 
 // Nothing is saved without the check that this window has seen the latest save.
 claim never uses Storage.set except [tasting.change_if_current]

@@ -1,6 +1,7 @@
 // The page's state. It's saved in the browser, and every window follows it.
 import storage
 import widgets/toasts
+import ./rules/evening
 import ./rules/journal { Event, Journal }
 import ./rules/lineup { Lineup }
 import ./rules/sample
@@ -64,6 +65,10 @@ pub fn begin() {
 pub fn return_to_plan() { change_if_current(it => it.return_to_setup()) }
 
 pub fn record(event: Event) { change_if_current(it => _ = it.record(event)) }
+
+pub fn record_change(change: evening.Change, given_up: [Wine]) {
+  change_if_current(it => _ = it.record(:changed(change), given_up: given_up))
+}
 
 // The next step's button appears where this one was, so a double tap would skip a whole tray.
 pub action advance(event: Event) {

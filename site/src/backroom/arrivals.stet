@@ -38,6 +38,12 @@ action change_guests(night: Evening, guests: List<Text>) {
 
 pub view Arrivals(night: Evening) {
   var proposed: Change? = none
+  live at_the_door: List<Text> = if @proposed is some(:arrival(names, _)) { names } else { [] }
+
+  // As the dialog opens, the field is left, and that may enter one more name.
+  fn announce(names: [Text]) {
+    if not names.is_empty() { @proposed = :arrival(@at_the_door + copy names, false) }
+  }
 
   if @proposed is some(change) {
     <ChangeForm night={night} proposed={change} on.close={@proposed = none}/>
@@ -52,6 +58,11 @@ pub view Arrivals(night: Evening) {
       <GuestList guests={night.guests} on.change={change_guests(night, value)}/>
     } else {
       <Roster night={night} on.propose={@proposed = value}/>
+      <GuestList
+        guests={night.guests}
+        taken={night.guests + @at_the_door}
+        on.change={announce(value)}
+      />
     }
     <div><GlassTags night={night}/></div>
   </section>
@@ -71,6 +82,14 @@ view Roster(night: Evening, on.propose: Change) {
             on.click={on.propose(:departure(guest))}
           >
             "Gone?"
+          </button>
+        } else {
+          <button
+            class="ghost small"
+            aria-label="Back? {name}"
+            on.click={on.propose(:comeback(guest, false))}
+          >
+            "Back?"
           </button>
         }
       </li>

@@ -76,7 +76,7 @@ action leave() {
 
   is_sure = await dialog.confirm(
     "End this tasting?",
-    detail: "Your wines and guests are kept. The codes, the pours and the votes are erased.",
+    detail: "The wines and guests in your plan are kept. The codes, the pours and the votes are erased, with any added bottles and any guests who came after tray 1.",
     accept: "End it",
     is_destructive: true,
   )

@@ -1,6 +1,7 @@
 // The dialog in which the pourer agrees to a change.
 import locale
 import widgets/dialog
+import widgets/toasts
 import ../parts/words
 import ../rules/evening { Change, Evening }
 import ../rules/rework { Shift }
@@ -77,31 +78,67 @@ fn wording(change: Change, after: Evening) -> Wording {
   }
 }
 
-pub view ChangeForm(night: Evening, proposed: Change, on.close) {
-  live changed = rework.changed(night, proposed)
+fn with_choice(change: Change, waits: Bool) -> Change {
+  match change {
+    :arrival(guests, _) => :arrival(guests, waits)
+    :comeback(guest, _) => :comeback(guest, waits)
+    :another_bottle(_, _) | :departure(_) => change
+  }
+}
 
-  task give_up {
+fn say_refused(night: Evening, change: Change) {
+  if night.has_glasses_for(change) { return tasting.say_overtaken() }
+  guests = night.head_count() + change.entering()
+  toasts.show(
+    "That would make {guests} guests, and you have only {words.glasses(night.setup.glasses)}. Each guest needs one.",
+    kind: :warning,
+  )
+}
+
+pub view ChangeForm(night: Evening, proposed: Change, on.close) {
+  var waits = false
+  live has_choice = proposed.entering() > 0 and night.can_wait()
+  live change = with_choice(proposed, @has_choice and @waits)
+  live changed = rework.changed(night, @change)
+  live shifts: List<Shift> = if @changed is some(later) { rework.shifts(night, later) } else { [] }
+
+  task refuse {
     run while @changed is none
 
-    tasting.say_overtaken()
+    say_refused(night, @change)
     on.close()
   }
 
   fn agree() {
+    given_up = @shifts.filter(shift => shift.withdraws()).map(shift => shift.before.wine)
     preview.warn_of_leftovers(night, @changed else return)
-    tasting.record(:changed(proposed))
+    tasting.record_change(@change, given_up)
     on.close()
   }
 
   after = @changed else return
-  said = wording(proposed, after)
+  said = wording(@change, after)
 
   <dialog.Dialog aria-label={said.title} on.close={on.close()}>
-    <h2>{said.title}</h2>
+    // A comma opens this while she may still be typing, and her next keys mustn't press a button.
+    <h2 tabindex="-1" autofocus>{said.title}</h2>
     <form on.submit={agree()}>
+      if @has_choice {
+        <fieldset>
+          <legend>"Flight {night.closed + 1} is under way"</legend>
+          <label>
+            <input type="radio" name="start" checked={not @waits} on.change={@waits = false}/>
+            "Join flight {night.closed + 1}"
+          </label>
+          <label>
+            <input type="radio" name="start" checked={@waits} on.change={@waits = true}/>
+            "Wait for flight {night.closed + 2}"
+          </label>
+        </fieldset>
+      }
       <div class="stack" aria-live="polite">
         <p class="detail">{said.detail}</p>
-        <Preview before={night} after={after} lines={consequences(rework.shifts(night, after))}/>
+        <Preview before={night} after={after} lines={consequences(@shifts)}/>
       </div>
       <footer>
         <button type="button" class="end" on.click={on.close()}>"Cancel"</button>

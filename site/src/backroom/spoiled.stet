@@ -73,11 +73,7 @@ pub view SpoiledForm(night: Evening, id: BottleId, on.close) {
         </label>
       </fieldset>
       <div class="stack" aria-live="polite">
-        <Preview
-          before={night}
-          after={@after}
-          lines={consequences(@outcome, entry, night.guests)}
-        />
+        <Preview before={night} after={@after} lines={consequences(@outcome, entry, night.guests)}/>
         if @fault == :spilled and rework.is_on_the_tray(night, id) {
           <p class="serve-first">
             "If this bottle's glasses for tray {tray} are all filled, you can cancel, serve the tray, and report it afterwards."

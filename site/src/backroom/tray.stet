@@ -23,11 +23,13 @@ pub view Pouring(night: Evening, hold: Hold?) {
   current = night.flights[night.closed]
   number = night.trays_served + 1
   title = words.flight_title(night.closed, current.is_sweet)
+  round = if current.is_catching_up() {
+    "catching up"
+  } else {
+    "round {current.round() + 1} of {current.rounds()}"
+  }
 
-  <Prompt
-    eyebrow="{title} · round {current.round() + 1} of {current.rounds()}"
-    title="Pour tray {number}"
-  >
+  <Prompt eyebrow="{title} · {round}" title="Pour tray {number}">
     <p class="timing" class.waiting={hold is not none}>
       if hold is some(wait) {
         <Icon name={icons.hourglass}/>

@@ -42,7 +42,8 @@ fn text_after(before: Str, event: TextEvent) -> Text {
   "{before[..start]}{event.text}{before[end..]}"
 }
 
-pub view GuestList(guests: [Text], on.change: List<Text>) {
+// With `taken`, the field has no chips. It refuses those names, and passes on just the new ones.
+pub view GuestList(guests: [Text], taken: List<Text>? = none, on.change: List<Text>) {
   // The guests that the last entry was checked against, which leaves out one that it corrected.
   var seated: List<Text> = []
   var entries = 0
@@ -50,6 +51,7 @@ pub view GuestList(guests: [Text], on.change: List<Text>) {
   var has_focus = false
   var announced: List<Text> = guests
   var news = ""
+  live chipped: List<Text> = if taken is none { guests } else { [] }
 
   // MultiSelect calls any name added, even one that's turned down. So its own announcements are
   // hidden, and a screen reader is told how the list has really changed.
@@ -68,13 +70,14 @@ pub view GuestList(guests: [Text], on.change: List<Text>) {
   }
 
   fn change(chips: [Text]) {
-    @seated = chips.filter_map(chip => chip.strip_suffix(seated_mark).map(name => Text(name)))
+    kept = chips.filter_map(chip => chip.strip_suffix(seated_mark).map(name => Text(name)))
+    @seated = taken else kept
     admission = names.admit(@seated, tidied(chips.filter(chip => not chip.ends_with(seated_mark))))
     @repeated = admission.repeated
     @entries += 1
     @news = ""
     place = chips.find_where(chip => not chip.ends_with(seated_mark)) else chips.size
-    on.change(@seated[..place] + admission.added + @seated[place..])
+    on.change(kept[..place] + admission.added + kept[place..])
 
     // Leaving the field enters its name, and that same press may close the list.
     if not @has_focus and not @repeated.is_empty() {
@@ -102,7 +105,7 @@ pub view GuestList(guests: [Text], on.change: List<Text>) {
       allows_custom={true}
       options={[]}
       no_options=""
-      chosen={guests.map(name => combobox.Option {
+      chosen={@chipped.map(name => combobox.Option {
         value: name + seated_mark,
         label: name + seated_mark,
       })}

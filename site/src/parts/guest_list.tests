@@ -99,8 +99,10 @@ test "a repeat that's still in the field is pointed out, even if the next press 
   (tab, _) = begin()
   obey_until(tab, "Pour tray 1")
   tab.type(field, "Hugo")
-  tab.click(each("Tray 1 is served", "Remove: Farid"))
-  expect message(tab) == "" and tab.is_visible(left_out("Hugo"))
+  button = each("Tray 1 is served", "Remove: Farid")
+  tab.click(button)
+  expect message(tab) == if button == "Remove: Farid" { "" } else { left_out("Hugo") }
+  expect tab.has_text(css(".toast"), left_out("Hugo"))
 }
 
 test "a corrected name keeps its place, and isn't a repeat of itself" {

@@ -51,7 +51,11 @@ fn glasses_given(flight: Flight, guest: Size) -> List<Given> {
 
 fn panel_for(flight: Flight, unveiling: Unveiling, present: [Size]) -> Panel {
   cards = List.filled_by(flight.entries.size, wine => card_for(flight, unveiling, wine))
-  Panel { is_sweet: flight.is_sweet, cards, given: present.map(guest => glasses_given(flight, guest)) }
+  Panel {
+    is_sweet: flight.is_sweet,
+    cards,
+    given: present.map(guest => glasses_given(flight, guest)),
+  }
 }
 
 // A flight stays up until the next one's first tray, since the guests are still tasting it.
@@ -100,7 +104,11 @@ pub fn for_guests(evening: Evening) -> Board {
   }
 
   // There's nothing else on the board that a name could hide in.
-  claim result == Board { scene: result.scene, guests: evening.present().map(guest => evening.guests[guest]), panels: result.panels }
+  claim result == Board {
+    scene: result.scene,
+    guests: evening.present().map(guest => evening.guests[guest]),
+    panels: result.panels,
+  }
 
   present = evening.present()
   panels = List.filled_by(evening.flights.size, index => {

@@ -38,7 +38,8 @@ pub type Evening {
   claim @setup.guests.size <= @guests.size and @guests[..@setup.guests.size] == @setup.guests
   // Somebody is here, and there's a glass for each.
   claim @is_here.size == @guests.size and 1 <= @is_here.count(it => it) <= @setup.glasses
-  // A flight that's still to begin is for everyone who's here, and no open flight is for anyone else.
+  // A flight that's still to begin is for everyone who's here, and no open flight is for anyone
+  // else.
   claim every index in @closed..@flights.size { is_for(@flights[index], @is_here) }
   // Dry flights stay ahead of sweet ones.
   claim every later in 0..@flights.size {
@@ -64,9 +65,8 @@ spec fn is_as_planned(flight: Flight, wines: [Wine], setup: Setup) -> Bool {
 
 spec fn is_for(flight: Flight, is_here: [Bool]) -> Bool {
   if not flight.has_begun() { return flight.company == is_here }
-  flight.company.size <= is_here.size and every guest, is_there in flight.company {
-    is_here[guest] or not is_there
-  }
+  flight.company.size <= is_here.size
+    and every guest, is_there in flight.company { is_here[guest] or not is_there }
 }
 
 // Once anyone has had a sweet wine, no dry one is still to come for anyone, even as a replacement.
@@ -80,7 +80,8 @@ pub proof fn no_dry_after_sweet(evening: Evening, a: Size, b: Size) {
 // The wines are listed by code, so nothing that follows gives away the order they were entered in.
 fn coded_flight(setup: Setup, wines: [Wine], unused_codes: [Int]) -> Flight {
   claim result.is_sweet == lineup.is_sweet(wines) and not result.has_begun()
-  claim is_as_planned(result, wines, setup) and result.company == List.filled(setup.guests.size, true)
+  claim is_as_planned(result, wines, setup)
+    and result.company == List.filled(setup.guests.size, true)
   claim every entry in result.entries {
     entry.stock.bottles.size == entry.wine.bottles
       and entry.stock.is_available() == setup.has_enough(entry.wine)
@@ -120,7 +121,14 @@ pub fn begin(setup: Setup, seed: Int) -> Evening? {
   no_votes = Unveiling { favorites: List.filled(setup.guests.size, none) }
   unveilings = List.filled(flights.size, no_votes)
   is_here = List.filled(setup.guests.size, true)
-  Evening { setup, guests: setup.guests, is_here, flights, unveilings, clean_glasses: setup.glasses }
+  Evening {
+    setup,
+    guests: setup.guests,
+    is_here,
+    flights,
+    unveilings,
+    clean_glasses: setup.glasses,
+  }
 }
 
 pub type Step = bag | open | wash | pour | close | unveil | done
@@ -267,7 +275,9 @@ pub fn Evening.head_count(self) -> Int { @is_here.count(it => it) }
 fn Evening.is_plan_fixed(self) -> Bool { @trays_served > 0 or @closed > 0 }
 
 // A flight is under way, and there's another after it.
-pub fn Evening.can_wait(self) -> Bool { @closed + 1 < @flights.size and @flights[@closed].has_begun() }
+pub fn Evening.can_wait(self) -> Bool {
+  @closed + 1 < @flights.size and @flights[@closed].has_begun()
+}
 
 pub fn Evening.has_glasses_for(self, change: Change) -> Bool {
   @head_count() + change.entering() <= @setup.glasses
@@ -281,7 +291,9 @@ pub fn Evening.allows(self, change: Change) -> Bool {
       id = BottleId { flight, wine, bottle: 0 }
       @is_in_play(id) and @entry(id).has_room()
     }
-    :arrival(guests, _) => @is_plan_fixed() and not guests.is_empty() and names.admit(@guests, guests).repeated.is_empty()
+    :arrival(guests, _) => @is_plan_fixed()
+      and not guests.is_empty()
+      and names.admit(@guests, guests).repeated.is_empty()
     :departure(guest) => @is_plan_fixed() and @is_here.get(guest) == true and @head_count() > 1
     :comeback(guest, _) => @is_here.get(guest) == false
   }

@@ -43,7 +43,11 @@ pub type Flight {
     every pour in seat.had { pour.guest == guest }
   }
   // Only a rework in the middle of the flight can take the orders off the balanced table.
-  claim if @is_reworked { @has_begun() } else { follows_table(@seats, @company, available_in(@entries)) }
+  claim if @is_reworked {
+    @has_begun()
+  } else {
+    follows_table(@seats, @company, available_in(@entries))
+  }
 
 // Those who are there take the table's rows in turn, so an absence leaves no gap.
 fn row_of(company: [Bool], guest: Size) -> Size { company[..guest].count(is_there => is_there) }
@@ -183,7 +187,8 @@ proof fn untouched_until_begun(flight: Flight) {
 
 pub fn Flight.is_poured(self) -> Bool { @seats.all(seat => seat.to_come.is_empty()) }
 
-// Once a flight is poured, each guest who's there has had exactly one good glass of each available wine.
+// Once a flight is poured, each guest who's there has had exactly one good glass of each available
+// wine.
 pub proof fn each_guest_gets_each_wine_once(flight: Flight, guest: Size, wine: Size) {
   require flight.is_poured(), guest < flight.seats.size, wine < flight.entries.size
   require flight.company[guest], flight.entries[wine].stock.is_available()
@@ -212,7 +217,13 @@ pub proof fn is_balanced(flight: Flight, a: Size, b: Size, place: Size) {
   if place < wines.size and wines.find(a) is some(index_a) and wines.find(b) is some(index_b) {
     turns_in_table(flight.seats, flight.company, wines, index_a, place)
     turns_in_table(flight.seats, flight.company, wines, index_b, place)
-    orders.no_wine_is_favored(row_of(flight.company, flight.seats.size), index_a, index_b, place, wines.size)
+    orders.no_wine_is_favored(
+      row_of(flight.company, flight.seats.size),
+      index_a,
+      index_b,
+      place,
+      wines.size,
+    )
   }
 }
 
@@ -442,7 +453,10 @@ fn amended_seats(entries: [Entry], seats: [Seat], company: [Bool]) -> List<Seat>
   available = available_in(entries)
   List.filled_by(company.size, guest => {
     var seat = seats.get(guest) else Seat { to_come: [] }
-    if seat.to_come.is_empty() { seat.to_come = orders.order_for(row_of(company, guest), available) }
+    if seat.to_come.is_empty() {
+      seat.to_come = orders.order_for(row_of(company, guest), available)
+    }
+
     Seat { ..seat, to_come: owed_wines(entries, guest, seat.to_come) }
   })
 }

@@ -99,12 +99,17 @@ pub fn Journal.problem_with(self, guests: [Text]) -> Problem? {
   problems.first_where(problem => problem is not :too_little(_) or guests.size > @setup.guests.size)
 }
 
-// The wines that would have to be withdrawn for these guests, since a bottle has been reported.
-pub fn Journal.wines_lost_with(self, guests: [Text]) -> List<Wine> {
+// The wines that are on offer now, and aren't in the other journal.
+fn Journal.wines_lost_in(self, other: Journal) -> List<Wine> {
   before = @replay() else return []
-  after = Journal { ..self, setup: Setup { ..@setup, guests } }.replay() else return []
+  after = other.replay() else return []
   kept = after.wines_on_offer()
   before.wines_on_offer().filter(wine => not kept.has(wine))
+}
+
+// The wines that would have to be withdrawn for these guests, since a bottle has been reported.
+pub fn Journal.wines_lost_with(self, guests: [Text]) -> List<Wine> {
+  @wines_lost_in(Journal { ..self, setup: Setup { ..@setup, guests } })
 }
 
 pub fn Journal.change_guests(edit self, guests: [Text], given_up: [Wine] = []) {
@@ -139,14 +144,29 @@ pub fn Journal.begin(edit self, seed: Int) {
 
 pub fn Journal.return_to_setup(edit self) { self = Journal(@setup) }
 
-// Returns false, and records nothing, if the event is out of turn.
-pub fn Journal.record(edit self, event: Event) -> Bool {
+// Returns false, and records nothing, if the event is out of turn, or is a change that would cost a
+// wine that isn't given up.
+pub fn Journal.record(edit self, event: Event, given_up: [Wine] = []) -> Bool {
   claim identical(self, Journal { ..old self, events: @events })
   claim if result { @events == old @events + [event] } else { @events == old @events }
 
+  // After the first tray too, a latecomer costs no wine but those that the pourer has given up.
+  claim if event is :changed(_)
+      and (old self).replay() returns some(before)
+      and @replay() returns some(after) {
+    every wine: Wine {
+      if before.offers(wine) { after.offers(wine) or given_up.has(wine) }
+    }
+  }
+
   var night = @replay() else return false
   apply(edit night, event) catch _ { return false }
-  @events.push(event)
+  longer = Journal { ..self, events: @events + [event] }
+  if event is :changed(_) and not @wines_lost_in(longer).all(wine => given_up.has(wine)) {
+    return false
+  }
+
+  self = longer
   true
 }
 

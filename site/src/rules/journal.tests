@@ -134,6 +134,15 @@ test "a reported bottle stays reported when the guests change, and what's left i
   expect night_of(journal).entry(id).stock.pour_ml == 20
 }
 
+test "a latecomer costs a wine only if it's given up" {
+  var journal = ready_to_pour()
+  expect journal.record(:served(minute(1)))
+  crowd = Event.changed(:arrival(List.filled_by(17, guest => "Guest {guest}"), true))
+  jurancon = night_of(journal).entry(bottle_of(night_of(journal), "Jurançon")).wine
+  expect not journal.record(crowd) and night_of(journal).guests.size == 9
+  expect journal.record(crowd, given_up: [jurancon]) and night_of(journal).guests.size == 26
+}
+
 test "a saved event that's out of turn is skipped, and the later ones still count" {
   var journal = ready_to_pour()
   before = night_of(journal)

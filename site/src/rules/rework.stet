@@ -26,7 +26,9 @@ pub fn preview(flight: Flight, wine: Size, bottle: Size, fault: Fault) -> Outcom
     pour_ml: after.stock.pour_ml,
     spares: Shift { before, after }.spares(),
     tainted: drinkers.filter(guest => after.stock.is_waiting[guest]).sorted(),
-    missed: drinkers.filter(guest => not flight.company[guest] and not after.stock.was_tasted_by(guest)).sorted(),
+    missed: drinkers
+      .filter(guest => not flight.company[guest] and not after.stock.was_tasted_by(guest))
+      .sorted(),
     waiting: after.stock.waiting(),
   }
 }
@@ -53,11 +55,14 @@ pub fn shifts(before: Evening, after: Evening) -> List<Shift> {
   found
 }
 
+pub fn Shift.withdraws(self) -> Bool {
+  @before.stock.is_available() and not @after.stock.is_available()
+}
+
 // Whether the wine is withdrawn or its pours shrink, and it has room for another bottle.
 pub fn Shift.wants_a_bottle(self) -> Bool {
-  from = @before.stock.pour_ml else return false
-  (@after.stock.pour_ml is none or @after.stock.pour_ml is some(to) and to < from)
-    and @before.has_room()
+  shrinks = (@before.stock.pour_ml, @after.stock.pour_ml) is (some(from), some(to)) and to < from
+  (shrinks or @withdraws()) and @before.has_room()
 }
 
 // The bottles that weren't needed before, and are now.

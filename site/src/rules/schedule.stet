@@ -84,7 +84,12 @@ pub fn hold(evening: Evening, now: Moment) -> Hold? {
   times = evening.next_tray().map(pour => ready_at(flight.entries[pour.wine], pour.bottle, now))
   breathed = times.max() else now
   is_round_under_way = flight.rounds_begun() > flight.round()
-  due = if is_round_under_way or flight.is_catching_up() { now } else { next_round_at(evening, now) }
+  due = if is_round_under_way or flight.is_catching_up() {
+    now
+  } else {
+    next_round_at(evening, now)
+  }
+
   if max(breathed, due) <= now { return none }
   if breathed >= due { return Hold { reason: :breathing, until: breathed } }
   Hold { reason: if evening.trays_served == 0 { :too_early } else { :still_tasting }, until: due }

@@ -1,6 +1,5 @@
 import ./helpers { bottle_of, follow, minute, started }
 import ./lineup { Lineup }
-import ./sample
 import ./setup { RevealTime, Setup }
 import ./wine { Wine }
 
