@@ -72,7 +72,30 @@ fn Bench.clear(edit self, before: Evening, after: Evening) {
 
 type Few = Int where 0 <= it <= 2
 type Crowd = Int where 1 <= it <= 18
-data Mishap { after_steps: Few, glasses_filled: Crowd, wine: Few, bottle: Few, fault: Fault }
+
+type Surprise =
+  | report(wine: Few, bottle: Few, fault: Fault)
+  | another_bottle(wine: Few)
+  | arrival(more: Few)
+  | departure(guest: Crowd)
+  | comeback(guest: Crowd)
+
+data Mishap { after_steps: Few, glasses_filled: Crowd, surprise: Surprise }
+
+// Returns none if the evening doesn't allow it.
+fn after_surprise(night: Evening, surprise: Surprise) -> Evening? {
+  seated = night.guests.size
+  match surprise {
+    :report(wine, bottle, fault) => {
+      id = BottleId { flight: 0, wine, bottle }
+      if night.is_in_play(id) { reported(night, id, fault) } else { none }
+    }
+    :another_bottle(wine) => changed(night, :another_bottle(0, wine))
+    :arrival(more) => changed(night, :arrival(List.filled_by(more + 1, n => "{seated + n}"), false))
+    :departure(guest) => changed(night, :departure(guest % seated))
+    :comeback(guest) => changed(night, :comeback(guest % seated, false))
+  }
+}
 
 test "a pourer who does as she's told has the right glasses, and the wine that the page thinks" (
   spares: [Few; 3],
@@ -98,13 +121,11 @@ test "a pourer who does as she's told has the right glasses, and the wine that t
     pour_ml,
   })
 
-  var bench = Bench { left_ml: List.filled(3, List.filled(3, 375)) }
+  var bench = Bench { left_ml: List.filled(3, List.filled(12, 375)) }
   for mishap in mishaps {
     for _ in 0..mishap.after_steps { bench.take_step(edit night) }
     bench.fill(night, mishap.glasses_filled)
-    id = BottleId { flight: 0, wine: mishap.wine, bottle: mishap.bottle }
-    if not night.is_in_play(id) { continue }
-    after = reported(night, id, mishap.fault)
+    after = after_surprise(night, mishap.surprise) else continue
     bench.clear(night, after)
     night = after
   }

@@ -1,0 +1,220 @@
+// Evenings in which guests come and go and bottles are added, checked against a plain notebook.
+import random
+import ./bottle { Fault, PourMl }
+import ./evening { BottleId, Change, Evening }
+import ./helpers { follow, minute, started }
+import ./lineup { Lineup }
+import ./schedule
+import ./setup { RevealTime, Setup }
+import ./wine { Format, Style, Wine }
+
+data Carried { guest: Size, from: BottleId, ml: Int }
+
+// What someone who stood at the backroom's door would have written down.
+data Notebook {
+  // For each guest, the first flight that they're there for, or none while they're away.
+  starts: List<Int?>,
+  added: List<(Size, Size)> = [],
+  faults: Map<BottleId, Fault> = Map(),
+  carried: List<Carried> = [],
+}
+
+fn Notebook.there_for(self, flight: Size) -> List<Size> {
+  all: List<Size> = List.filled_by(@starts.size, guest => guest)
+  all.filter(guest => @starts[guest] is some(start) and start <= flight)
+}
+
+fn Notebook.good_glasses(self, guest: Size, flight: Size, wine: Size) -> Int {
+  @carried.count(glass => {
+    (glass.guest, glass.from.flight, glass.from.wine) == (guest, flight, wine)
+      and @faults.get(glass.from) != :corked
+  })
+}
+
+fn Notebook.has_begun(self, flight: Size) -> Bool { @carried.any(it => it.from.flight == flight) }
+
+fn Notebook.bottles(self, night: Evening, flight: Size, wine: Size) -> Int {
+  night.flights[flight].entries[wine].wine.bottles + @added.count(it => it == (flight, wine))
+}
+
+fn Notebook.left_ml(self, night: Evening, id: BottleId) -> Int {
+  night.entry(id).wine.format.ml - @carried.filter(it => it.from == id).sum(it => it.ml)
+}
+
+fn Notebook.fair_pour(self, night: Evening, flight: Size, wine: Size) -> Int? {
+  lacking = @there_for(flight).count(guest => @good_glasses(guest, flight, wine) == 0)
+  ids = List.filled_by(@bottles(night, flight, wine), bottle => BottleId { flight, wine, bottle })
+  left = ids.filter(id => not @faults.has(id)).map(id => @left_ml(night, id))
+  for ml in reverse 20..=night.setup.pour_ml {
+    if (ml == night.setup.pour_ml or ml % 5 == 0) and left.sum(it => it / ml) >= lacking {
+      return ml
+    }
+  }
+
+  none
+}
+
+fn Notebook.allows(self, night: Evening, change: Change) -> Bool {
+  if night.closed == night.flights.size { return false }
+  is_late = not @carried.is_empty() or night.closed > 0
+  free = night.setup.glasses - @starts.count(start => start is not none)
+  can_wait = @has_begun(night.closed) and night.closed < night.flights.size - 1
+  match change {
+    :another_bottle(flight, wine) => flight >= night.closed and @bottles(night, flight, wine) < 12
+    :arrival(guests, waits) => is_late and guests.size <= free and (can_wait or not waits)
+    :departure(guest) => is_late and @starts[guest] is not none and night.setup.glasses - free > 1
+    :comeback(guest, waits) => @starts[guest] is none and free > 0 and (can_wait or not waits)
+  }
+}
+
+fn Notebook.make(edit self, edit night: Evening, change: Change) {
+  if not @allows(night, change) {
+    expect night.change(change) fails _
+    return
+  }
+
+  before = copy night
+  night.change(change)
+  match change {
+    :another_bottle(flight, wine) => @added.push((flight, wine))
+    :arrival(guests, waits) => @starts.grow_by(guests.size, night.closed + Int(waits))
+    :departure(guest) => @starts[guest] = none
+    :comeback(guest, waits) => @starts[guest] = night.closed + Int(waits)
+  }
+
+  expect night.flights[..night.closed] == before.flights[..night.closed]
+  for index in night.closed..night.flights.size {
+    flight = night.flights[index]
+    for wine, entry in flight.entries {
+      expect entry.stock.pour_ml.map(ml => Int(ml)) == @fair_pour(night, index, wine)
+    }
+
+    if change is :another_bottle(_, _) and flight.available() == before.flights[index].available() {
+      expect flight.seats == before.flights[index].seats
+    }
+  }
+}
+
+// Each of those who are there has every wine, and the turns at each place differ by at most one.
+fn Notebook.expect_balanced_start(self, night: Evening) {
+  flight = night.flights[night.closed]
+  orders = @there_for(night.closed).map(guest => flight.seats[guest].to_come)
+  wines = flight.available()
+  expect orders.all(order => order.sorted() == wines)
+  for place in 0..wines.size {
+    turns = wines.map(wine => orders.count(order => order[place] == wine)).sorted()
+    expect turns[wines.size - 1] - turns[0] <= 1
+  }
+}
+
+fn Notebook.watch_tray(edit self, night: Evening) {
+  if not @has_begun(night.closed) { @expect_balanced_start(night) }
+  tray = night.next_tray()
+  expect 1 <= tray.size <= min(night.setup.tray_size, night.clean_glasses)
+  expect Set.of(tray.map(pour => pour.guest)).size == tray.size
+  for pour in tray {
+    from = BottleId { flight: night.closed, wine: pour.wine, bottle: pour.bottle }
+    expect @there_for(night.closed).has(pour.guest)
+    expect @good_glasses(pour.guest, night.closed, pour.wine) == 0
+    expect pour.bottle < @bottles(night, night.closed, pour.wine) and not @faults.has(from)
+    expect night.entry(from).stock.bottles[pour.bottle].opened_at is not none
+    @carried.push(Carried { guest: pour.guest, from, ml: pour.ml })
+    expect @left_ml(night, from) >= 0
+  }
+}
+
+fn Notebook.has_had_all(self, night: Evening, guest: Size, flight: Size) -> Bool {
+  night.flights[flight].available().all(wine => @good_glasses(guest, flight, wine) == 1)
+}
+
+fn Notebook.watch_step(edit self, edit night: Evening) {
+  match night.step() {
+    :pour => @watch_tray(night)
+    :close => expect @there_for(night.closed).all(guest => @has_had_all(night, guest, night.closed))
+    :unveil if night.unveilings[night.revealed].unveiled.is_empty() => {
+      for wine in night.flights[night.revealed].available() {
+        for guest in 0..@starts.size {
+          if @has_had_all(night, guest, night.revealed) {
+            expect night.vote(guest, wine) succeeds
+          } else {
+            expect night.vote(guest, wine) fails _
+          }
+        }
+      }
+    }
+    else => {}
+  }
+
+  expect schedule.timetable(night, minute(0)).ends_at >= minute(0)
+  follow(edit night)
+}
+
+fn Notebook.surprise(edit self, edit night: Evening, edit dice: random.Rng) {
+  flight = min(night.closed + dice.below(3) / 2, night.flights.size - 1)
+  wine = dice.below(night.flights[flight].entries.size)
+  (guest, waits) = (dice.below(@starts.size), dice.below(3) == 0)
+  match dice.below(7) {
+    0 => @make(edit night, :another_bottle(flight, wine))
+    1 => {
+      names = List.filled_by(1 + dice.below(3), index => "{@starts.size + index}")
+      @make(edit night, :arrival(names, waits))
+    }
+    2 | 3 => @make(edit night, :departure(guest))
+    4 | 5 => @make(edit night, :comeback(guest, waits))
+    else => {
+      id = BottleId { flight, wine, bottle: dice.below(@bottles(night, flight, wine)) }
+      if not night.is_in_play(id) or @faults.has(id) { return }
+      fault = Fault.all[dice.below(2)]
+      night.spoil(id, fault)
+      @faults[id] = fault
+    }
+  }
+}
+
+type Few = Int where 0 <= it <= 2
+type Crowd = Int where 1 <= it <= 9
+data Purchase { flight: Few, spares: Few, style: Style, format: Format }
+
+test "the trays keep the rules, whoever comes and goes" (
+  purchases: [Purchase; 6],
+  guests: Crowd,
+  extra_glasses: Crowd,
+  tray_size: Crowd,
+  pour_ml: PourMl,
+  reveal_time: RevealTime,
+  seed: Int,
+) {
+  var flights = List.filled(3, List<Wine>())
+  for id, bought in purchases {
+    flights[bought.flight].push(Wine {
+      id,
+      name: "{id}",
+      style: bought.style,
+      bottles: bought.spares + 1,
+      format: bought.format,
+    })
+  }
+
+  plan = Setup {
+    lineup: Lineup(flights),
+    guests: List.filled_by(guests, guest => "{guest}"),
+    glasses: guests + extra_glasses - 1,
+    tray_size,
+    pour_ml,
+    reveal_time,
+  }
+
+  var night = started(plan, seed: seed), dice = random.new(seed)
+  var notebook = Notebook { starts: List.filled(guests, some(0)) }
+  for _ in 0..80 {
+    if dice.below(2) == 0 {
+      notebook.surprise(edit night, edit dice)
+    } else {
+      notebook.watch_step(edit night)
+    }
+  }
+
+  while night.step() != :done { notebook.watch_step(edit night) }
+  sweetness = notebook.carried.map(glass => night.entry(glass.from).wine.style.is_sweet)
+  expect sweetness == sweetness.sorted()
+}
