@@ -6,6 +6,7 @@ import ./lineup { Lineup }
 import ./names
 import ./seat { Pour }
 import ./setup { Setup }
+import ./stock
 import ./unveiling { Unveiling }
 import ./wine { Wine }
 
@@ -299,7 +300,72 @@ pub fn Evening.allows(self, change: Change) -> Bool {
   }
 }
 
+// Whether the guest is here once the change is made.
+spec fn is_here_after(change: Change, was_here: [Bool], guest: Size) -> Bool {
+  match change {
+    :departure(gone) if gone == guest => false
+    :comeback(back, _) if back == guest => true
+    else => guest >= was_here.size or was_here[guest]
+  }
+}
+
 pub fn Evening.change(edit self, change: Change) {
+  claim succeeds == (old self).allows(change)
+  claim if fails { identical(self, old self) }
+
+  // Just those who are named come or go.
+  claim if succeeds and change is :arrival(guests, _) {
+    @guests == old @guests + guests
+  } else {
+    @guests == old @guests
+  }
+
+  claim if succeeds {
+    every guest, is_here in @is_here { is_here == is_here_after(change, old @is_here, guest) }
+  }
+
+  // No change alters a closed flight, a code or a served glass.
+  claim @closed == old @closed and @flights.size == old @flights.size
+  claim every index in 0..@closed { identical(@flights[index], (old @flights)[index]) }
+  claim every index, flight in @flights {
+    flight.has_same_wines((old @flights)[index]) and flight.has_same_record((old @flights)[index])
+  }
+
+  // Whoever stays keeps their place in the flight, and whoever comes joins it unless they wait.
+  claim if succeeds and (old @flights)[@closed].has_begun() {
+    every guest, is_here in @is_here {
+      (@flights[@closed].company.get(guest) == true)
+        == if (old @is_here).get(guest) == true {
+          is_here and (old @flights)[@closed].company.get(guest) == true
+        } else {
+          is_here and not change.waits()
+        }
+    }
+  }
+
+  // Only the wine that's named gains a bottle, and every open wine is shared afresh.
+  claim every index, flight in @flights {
+    every wine in 0..flight.entries.size {
+      flight.bottle_count(wine)
+        == (old @flights)[index].bottle_count(wine)
+          + Int(succeeds and change == :another_bottle(index, wine))
+    }
+  }
+
+  claim if succeeds {
+    every index in @closed..@flights.size {
+      every entry in @flights[index].entries { entry.stock.is_shared_fairly() }
+    }
+  }
+
+  // A bottle changes a flight's orders only if a wine returns.
+  claim if change is :another_bottle(_, _) {
+    every index, flight in @flights {
+      flight.seats == (old @flights)[index].seats
+        or flight.available() != (old @flights)[index].available()
+    }
+  }
+
   if not @allows(change) { fail OutOfTurn {} }
   filled = @filled_glasses()
   was_here = copy @is_here
@@ -317,6 +383,7 @@ pub fn Evening.change(edit self, change: Change) {
 
   for index in @closed..@flights.size {
     company = company_for(@flights[index], was_here, @is_here, joins)
+    prove if change is :another_bottle(_, _) { company == @flights[index].company }
     @flights[index].share(company)
   }
 
@@ -346,6 +413,11 @@ pub fn Evening.serve_tray(edit self, now: Moment) {
     }
   }
 
+  // Nobody gets a glass while they're away.
+  claim if succeeds and (old self).next_tray() returns shown {
+    every pour in shown { @is_here.get(pour.guest) == true }
+  }
+
   if @step() != :pour { fail OutOfTurn {} }
   if not @flights[@closed].is_catching_up() { @last_tray_at = now }
   tray = @flights[@closed].serve_tray(@setup.tray_size)
@@ -361,6 +433,18 @@ pub fn Evening.close_flight(edit self) {
 
 // Votes are taken until the first bag comes off, so they're all cast blind.
 pub fn Evening.vote(edit self, guest: Size, favorite: Size?) {
+  // While voting is open, a guest can choose a wine that's on offer just if they've had a good
+  // glass of each. It doesn't matter whether they're still here.
+  claim if old @step() == :unveil and (old @unveilings)[@revealed].unveiled.is_empty() {
+    spec flight = @flights[@revealed]
+    if favorite is some(wine) and flight.available().has(wine) {
+      succeeds
+        == (guest < flight.seats.size and every entry in flight.entries {
+          not entry.stock.is_available() or stock.good_glasses(entry.stock.bottles, guest) == 1
+        })
+    }
+  }
+
   if @step() != :unveil or not @unveilings[@revealed].unveiled.is_empty() { fail OutOfTurn {} }
   if not @flights[@revealed].can_vote(guest) { fail OutOfTurn {} }
   if favorite is some(wine) and not @flights[@revealed].available().has(wine) { fail OutOfTurn {} }

@@ -144,7 +144,7 @@ pub fn Flight.new(take entries: List<Entry>, guests: Size, is_sweet: Bool) -> Fl
       and entry.stock.company == List.filled(guests, true)
   }
 
-  claim result.is_sweet == is_sweet
+  claim result.is_sweet == is_sweet and not result.is_reworked
 
   company = List.filled(guests, true)
   seats = balanced_seats(entries, company)
@@ -161,9 +161,27 @@ pub spec fn Flight.has_same_wines(self, before: Flight) -> Bool {
     }
 }
 
-// It's for the same guests, too.
+// It has as many bottles, and is for the same guests.
 pub spec fn Flight.is_same_flight(self, before: Flight) -> Bool {
-  @has_same_wines(before) and @company == before.company
+  @has_same_wines(before) and @has_same_bottles(before) and @company == before.company
+}
+
+// No glass has been served, changed or forgotten. Any new guests have had none.
+pub spec fn Flight.has_same_record(self, before: Flight) -> Bool {
+  @seats.size >= before.seats.size and every guest, seat in @seats {
+    if guest < before.seats.size {
+      seat.had == before.seats[guest].had
+    } else {
+      seat.had.is_empty()
+    }
+  }
+}
+
+pub spec fn Flight.bottle_count(self, wine: Size) -> Int { @entries[wine].stock.bottles.size }
+
+pub spec fn Flight.has_same_bottles(self, before: Flight) -> Bool {
+  @entries.size == before.entries.size
+    and every wine in 0..@entries.size { @bottle_count(wine) == before.bottle_count(wine) }
 }
 
 pub fn Flight.available(self) -> List<Size> { available_in(@entries) }
@@ -304,7 +322,11 @@ pub fn Flight.serve_tray(edit self, tray_size: Size) -> List<Pour> {
     times_given(@seats, pour) == times_given(old @seats, pour) + result.count_of(pour)
   }
 
+  // Nobody gets a glass of a flight that they aren't there for.
+  claim every pour in result { @company.get(pour.guest) == true }
+
   // Each guest is given the next wine in their order, which stays as it was.
+  claim @is_reworked == old @is_reworked
   claim every guest, seat in @seats { seat.order() == (old @seats)[guest].order() }
 
   waiting = @waiting_in_round()
@@ -334,7 +356,7 @@ pub fn Flight.next_glasses(self, tray_size: Size) -> List<Pour> {
 }
 
 pub fn Flight.open(edit self, wine: Size, bottle: Size, now: Moment) {
-  claim @is_same_flight(old self) and @seats == old @seats
+  claim @is_same_flight(old self) and @seats == old @seats and @is_reworked == old @is_reworked
 
   @entries[wine].stock.open(bottle, now)
   proof same_available(@entries, old @entries)
@@ -385,7 +407,11 @@ pub fn Flight.spoil(edit self, wine: Size, bottle: Size, fault: Fault) {
 
 pub fn Flight.add_bottle(edit self, wine: Size) {
   require wine < @entries.size, @entries[wine].has_room()
-  claim @is_same_flight(old self) and @seats == old @seats
+  claim @has_same_wines(old self) and @company == old @company and @seats == old @seats
+  claim @available() == old @available()
+  claim every other in 0..@entries.size {
+    @bottle_count(other) == (old self).bottle_count(other) + Int(other == wine)
+  }
 
   @entries[wine].stock.add_bottle(@entries[wine].wine.format.ml)
   proof same_available(@entries, old @entries)
@@ -395,7 +421,11 @@ pub fn Flight.add_bottle(edit self, wine: Size) {
 // wine goes or returns.
 pub fn Flight.share(edit self, company: [Bool]) {
   require company.size >= @company.size
-  claim @has_same_wines(old self) and @company == company
+  claim @has_same_wines(old self) and @has_same_bottles(old self) and @has_same_record(old self)
+  claim @company == company and every entry in @entries { entry.stock.is_shared_fairly() }
+  claim if company == old @company and @available() == old @available() {
+    @seats == old @seats and @is_reworked == old @is_reworked
+  }
 
   var entries = copy @entries
   for edit entry in entries { entry.stock.share(company) }
@@ -406,8 +436,28 @@ pub fn Flight.share(edit self, company: [Bool]) {
   }
 }
 
+// They're the same wines and bottles, with the same glasses poured from each.
+spec fn is_restocked(after: [Entry], before: [Entry]) -> Bool {
+  after.size == before.size and every wine, entry in after {
+    spec was = before[wine]
+    entry.code == was.code
+      and entry.wine == was.wine
+      and entry.stock.full_pour == was.stock.full_pour
+      and entry.stock.bottles.size == was.stock.bottles.size
+      and every index, bottle in entry.stock.bottles {
+        bottle.size_ml == was.stock.bottles[index].size_ml
+          and bottle.glasses == was.stock.bottles[index].glasses
+      }
+  }
+}
+
 // Brings the orders into line with these stocks.
 fn Flight.rework(edit self, take entries: List<Entry>, company: [Bool]) {
+  proved require is_restocked(entries, @entries) and company.size >= @company.size
+  proved require every entry in entries { entry.stock.company == company }
+  claim @entries == old entries and @company == company and @is_sweet == old @is_sweet
+  claim @has_same_record(old self)
+
   has_begun = @has_begun()
   joining = newcomers(@company, company)
   @entries = entries
@@ -432,6 +482,8 @@ fn newcomers(before: [Bool], after: [Bool]) -> List<Size> {
 
 // They catch up to the room's round. If the room has finished, all their glasses come that way.
 fn Flight.start_catching_up(edit self, joining: [Size]) {
+  claim identical(self, Flight { ..old self, seats: @seats }) and @has_same_record(old self)
+
   var room = List<Seat>()
   for guest, seat in @seats {
     if not joining.has(guest) { room.push(seat) }

@@ -26,8 +26,20 @@ fn apply(edit night: Evening, event: Event) {
 
   // Only a tray gives anyone a glass, and only "Unveil" takes off a bag.
   claim if event is not :served(_) {
+    every index, flight in night.flights { flight.has_same_record((old night).flights[index]) }
+  }
+
+  // Only a change adds a bottle, or alters who's here or in a flight.
+  claim if event is not :changed(_) {
+    night.guests == (old night).guests
+      and night.is_here == (old night).is_here
+      and every index, flight in night.flights { flight.is_same_flight((old night).flights[index]) }
+  }
+
+  // Only a report or a change reworks a flight.
+  claim if event is not (:changed(_) | :reported(_, _) | :spoiled(_, _)) {
     every index, flight in night.flights {
-      every guest, seat in flight.seats { seat.had == (old night).flights[index].seats[guest].had }
+      flight.is_reworked == (old night).flights[index].is_reworked
     }
   }
 

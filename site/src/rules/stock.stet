@@ -96,6 +96,11 @@ pub fn Stock.is_available(self) -> Bool { @pour_ml is not none }
 
 pub fn Stock.waiting(self) -> Int { @is_waiting.count(waits => waits) }
 
+// The pour is the largest that goes round those who are waiting.
+pub spec fn Stock.is_shared_fairly(self) -> Bool {
+  is_largest(@pour_ml, @bottles, @waiting(), @full_pour)
+}
+
 pub spec fn Stock.is_untouched(self) -> Bool {
   every bottle in @bottles { bottle.glasses.is_empty() }
 }
@@ -151,7 +156,7 @@ pub fn Stock.add_bottle(edit self, size_ml: Ml) {
 // Shares what's left among those of this company who lack the wine, even if it had been withdrawn.
 pub fn Stock.share(edit self, company: [Bool]) {
   claim @company == company and @bottles == old @bottles and @full_pour == old @full_pour
-  claim is_largest(@pour_ml, @bottles, @waiting(), @full_pour)
+  claim @is_shared_fairly()
 
   @company = company
   @is_waiting = who_waits(@bottles, @company)
