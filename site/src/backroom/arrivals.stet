@@ -72,26 +72,18 @@ view Roster(night: Evening, on.propose: Change) {
   <ul class="roster">
     for guest, name in night.guests key guest {
       is_here = night.is_here[guest]
+      label = if is_here { "Gone?" } else { "Back?" }
+      change: Change = if is_here { :departure(guest) } else { :comeback(guest, false) }
       <li class.gone={not is_here}>
         <span>{name}</span>
-        if is_here {
-          <button
-            class="ghost small"
-            aria-label="Gone? {name}"
-            disabled={not night.allows(:departure(guest))}
-            on.click={on.propose(:departure(guest))}
-          >
-            "Gone?"
-          </button>
-        } else {
-          <button
-            class="ghost small"
-            aria-label="Back? {name}"
-            on.click={on.propose(:comeback(guest, false))}
-          >
-            "Back?"
-          </button>
-        }
+        <button
+          class="ghost small"
+          aria-label="{label} {name}"
+          disabled={is_here and night.head_count() == 1}
+          on.click={on.propose(change)}
+        >
+          {label}
+        </button>
       </li>
     }
   </ul>

@@ -147,6 +147,7 @@ test "the last guest can't leave, and a departure is one step for Undo, even aft
   tab = begin_plan(Setup { lineup: Lineup([wines]), guests: ["Ana", "Bo"] })
   obey_until(tab, "Pour tray 2")
   _ = mark_gone(tab, "Ana")
+  expect tab.is_focused("Back? Ana")
   tab.reload()
   expect on_the_tray(tab) == ["Bo"] and tab.is_disabled("Gone? Bo")
   press(tab, "Undo the departure")
