@@ -278,6 +278,12 @@ test "latecomers who would shrink a pour can wait while another bottle is fetche
   expect warnings(tab)[0] == "Pours of Jurançon 2020 ({code}) will be 40 ml, in place of 50 ml."
   expect chores(tab).filter(line => line.contains(code))
     == filled.map(guest => "Pour {guest}'s glass of {code} back into Jurançon 2020.")
+
+  // Catching up takes a glass from the first Sauternes, so the tray's last one is from the second.
+  sauternes = codes["Sauternes 2017"]
+  expect chores(tab).filter(line => not line.contains(code)) == [
+    "Pour {holders(tab, sauternes).last() else ""}'s glass of {sauternes} back into Sauternes 2017, bottle 1.",
+  ]
   expect fetch_advice(tab) == "You can cancel, and first fetch another bottle of Jurançon 2020."
   tab.click("Cancel")
   expect roster(tab) == sample.tasting().guests

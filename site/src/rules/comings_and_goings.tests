@@ -67,6 +67,31 @@ fn Notebook.allows(self, night: Evening, change: Change) -> Bool {
   }
 }
 
+// At best, each guest who has had no good glass starts with the wine that's been first the least.
+fn Notebook.expect_fair_firsts(self, night: Evening, flight: Size) {
+  wines = night.flights[flight].available()
+  if wines.is_empty() { return }
+  var drunk = List<Size>(), promised = List<Size>()
+  good = @carried.filter(
+    it => it.from.flight == flight and wines.has(it.from.wine) and @faults.get(it.from) != :corked
+  )
+  for guest in 0..@starts.size {
+    if good.first_where(it => it.guest == guest) is some(first) {
+      drunk.push(first.from.wine)
+    } else if @there_for(flight).has(guest) {
+      promised.push(night.flights[flight].seats[guest].to_come[0])
+    }
+  }
+
+  var fairest = wines.map(wine => Int(drunk.count(it => it == wine))).sorted()
+  for _ in promised {
+    fairest[0] += 1
+    fairest.sort()
+  }
+
+  expect wines.map(wine => Int((drunk + promised).count(it => it == wine))).sorted() == fairest
+}
+
 fn Notebook.make(edit self, edit night: Evening, change: Change) {
   if not @allows(night, change) {
     expect night.change(change) fails _
@@ -92,6 +117,8 @@ fn Notebook.make(edit self, edit night: Evening, change: Change) {
     if change is :another_bottle(_, _) and flight.available() == before.flights[index].available() {
       expect flight.seats == before.flights[index].seats
     }
+
+    @expect_fair_firsts(night, index)
   }
 }
 
