@@ -72,7 +72,11 @@ pub view GuestList(guests: [Text], taken: List<Text>? = none, on.change: List<Te
   fn change(chips: [Text]) {
     kept = chips.filter_map(chip => chip.strip_suffix(seated_mark).map(name => Text(name)))
     @seated = taken else kept
-    admission = names.admit(@seated, tidied(chips.filter(chip => not chip.ends_with(seated_mark))))
+
+    // While names await an answer, this is the end of their list, so its repeats still stand.
+    earlier: List<Text> = if @seated.size > guests.size { @repeated } else { [] }
+    entered = tidied(chips.filter(chip => not chip.ends_with(seated_mark)))
+    admission = names.admit(@seated, earlier + entered)
     @repeated = admission.repeated
     @entries += 1
     @news = ""
