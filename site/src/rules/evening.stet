@@ -99,7 +99,9 @@ fn coded_flight(setup: Setup, wines: [Wine], unused_codes: [Int]) -> Flight {
 // were let in on the strength of a bottle that was added later.
 pub fn begin(setup: Setup, seed: Int) -> Evening? {
   claim (result is not none) == setup.is_workable()
-  claim if result is some(night) { night.setup == setup }
+  claim if result is some(night) {
+    night.setup == setup and night.guests == setup.guests and night.is_here.all(it => it)
+  }
 
   // Each wine starts with its planned bottles, and is on offer if those are enough.
   claim if result is some(night) {
@@ -234,6 +236,9 @@ pub fn Evening.spoil(edit self, id: BottleId, fault: Fault) {
       == ((old self).entry(id).stock.bottles[id.bottle].fault else fault)
   }
 
+  // It reworks no other flight.
+  claim every index, flight in @flights { index == id.flight or flight == (old @flights)[index] }
+
   if not @is_in_play(id) { fail OutOfTurn {} }
   filled = @filled_glasses()
   @flights[id.flight].spoil(id.wine, id.bottle, fault)
@@ -358,11 +363,13 @@ pub fn Evening.change(edit self, change: Change) {
     }
   }
 
-  // A bottle changes a flight's orders only if a wine returns.
-  claim if change is :another_bottle(_, _) {
-    every index, flight in @flights {
-      flight.seats == (old @flights)[index].seats
-        or flight.available() != (old @flights)[index].available()
+  // A flight's orders change only if its guests do, or if a wine goes or returns. So a spare
+  // changes none.
+  claim every index, flight in @flights {
+    spec was = (old @flights)[index]
+    if (change is :another_bottle(_, _) or flight.company == was.company)
+        and flight.available() == was.available() {
+      flight.seats == was.seats and flight.is_reworked == was.is_reworked
     }
   }
 

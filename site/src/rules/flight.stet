@@ -408,7 +408,7 @@ pub fn Flight.spoil(edit self, wine: Size, bottle: Size, fault: Fault) {
 pub fn Flight.add_bottle(edit self, wine: Size) {
   require wine < @entries.size, @entries[wine].has_room()
   claim @has_same_wines(old self) and @company == old @company and @seats == old @seats
-  claim @available() == old @available()
+  claim @available() == old @available() and @is_reworked == old @is_reworked
   claim every other in 0..@entries.size {
     @bottle_count(other) == (old self).bottle_count(other) + Int(other == wine)
   }

@@ -75,6 +75,9 @@ pub fn Shift.spares(self) -> List<Size> {
 pub data Leftovers { to_empty: List<Pour> = [], to_pour_back: List<Pour> = [] }
 
 pub fn reported(night: Evening, id: BottleId, fault: Fault) -> Evening {
+  claim result.closed == night.closed
+    and result.entry(id).stock.bottles[id.bottle].fault is not none
+
   var after = copy night
   after.spoil(id, fault) catch _ { panic("the bottle isn't in play") }
   after

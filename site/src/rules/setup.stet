@@ -59,6 +59,7 @@ pub fn Setup.problems(self) -> List<Problem> {
     == (1 <= @lineup.wines().size <= 84
       and 1 <= @guests.size <= @glasses
       and every wine in @lineup.wines() { @has_enough(wine) })
+  claim if result.is_empty() { @is_workable() }
 
   wines = @lineup.wines()
   var found = List<Problem>()
