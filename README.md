@@ -1,6 +1,6 @@
 # Blind Tasting Pourer
 
-A backroom guide for a blind wine tasting. It gives each guest a balanced serving order, prompts the opening and pouring tray by tray, reworks the pours if a bottle is spoiled, and leads the reveal.
+A backroom guide for a blind wine tasting. It gives each guest a balanced serving order, prompts the opening and pouring tray by tray, reworks the pours if a bottle is spoiled or a guest comes or goes, and leads the reveal.
 
 It's a web page with no server, written in Stet. Stet's pages are experimental, and this one has only been tried in Chromium.
 
@@ -14,7 +14,7 @@ It's a web page with no server, written in Stet. Stet's pages are experimental, 
 1. **Plan.** Enter the wines, guests and glasses, or try the example that's there. The page says whether each wine will go round, and what the tasting will take.
 2. **Pour.** Press *Begin the tasting* and follow the prompts to bag, open, pour and wash. *Undo* takes back a step, even after a reload.
 3. **If a bottle is bad,** press *Spoiled?* beside it. Before you agree, you see what will change, and what to do with any glasses that you've filled.
-4. **If someone comes or goes,** enter their name under *Who's here?*, or press *Gone* or *Back*. *Another bottle* adds one from the shop. These show what will change too.
+4. **If someone comes or goes,** enter their name under *Who's here?*, or press *Gone?* or *Back?*. *Another bottle* adds one from the shop. These show what will change too.
 5. **Reveal.** Take each guest's favorite, and unveil the wines from the least liked to the best. The results say who chose what.
 
 *Guests' view* opens a second window to put on a screen in the tasting room. Everything is saved in the browser, so that window has to be in the same browser on the same device.
@@ -25,21 +25,23 @@ These are proved in site/src/rules, about the page's record of the tasting. No p
 
 | Proved | Only tested |
 |-|-|
-| **A tasting is the one that was planned.** Each flight has just its planned wines and a seat for each guest, and each wine has the planned number and size of bottles. Arranging the flights loses no wine and adds none. A plan is accepted exactly when it has 1 to 84 wines, at least one guest, and a glass and 20 ml of every wine for each guest. | That the forms put what's typed into the plan, and that a bottle size holds what its label says. |
-| **A name that's entered is either admitted or pointed out as a repeat.** Each new name is admitted once, and a name is pointed out, once, just if someone who was entered under it is left out. | That the field passes on all that's typed or pasted, that those who are admitted are seated, and what the message says, on the screen and to a screen reader. |
-| **Each guest gets each available wine exactly once.** Nobody has two good glasses of a wine, and a flight can't be closed until everyone has had one of each wine that isn't withdrawn. Serving records just the glasses of the next tray, both for their guests and against their bottles. | That the screen shows that tray, and that the prompts reach the end. |
-| **Pours never exceed what the bottles hold.** A report marks its bottle, nothing is then poured from that bottle, and an available wine always has enough for those still waiting. At the start and after each report, the pour is the full one if that goes round, and otherwise the largest multiple of 5 ml that does. A wine is withdrawn only if 20 ml wouldn't. | That the dialog reports the bottle that was chosen, that the screen names the right one to pour from, and that it's been opened first. |
-| **A report lists just the filled glasses that the next tray doesn't ask for.** A glass is to be emptied only if its bottle is reported or its wine withdrawn, and none is to be poured back into the reported bottle. | Finding the glasses that may be filled, that a withdrawn wine's are emptied, and what the dialog says. That a pourer who does as it says has the right glasses, and as much wine as the page thinks. |
+| **A tasting is the one that was planned, with the changes that were recorded.** Each flight has just its planned wines. Each wine starts with its planned bottles and gains just those that are added, all of one size and 12 at most. Just the guests who are named come or go, and those who are here number at least one, and no more than the glasses. Arranging the flights loses no wine and adds none. A plan is accepted exactly when it has 1 to 84 wines, at least one guest, and a glass and 20 ml of every wine for each guest. | That the forms put what's typed into the plan, and that a bottle size holds what its label says. |
+| **A name that's entered is either admitted or pointed out as a repeat.** Each new name is admitted once, and a name is pointed out, once, just if someone who was entered under it is left out. | Which spellings count as one name. That the field passes on all that's typed or pasted, that those who are admitted are seated, and what the message says, on the screen and to a screen reader. |
+| **Each guest gets each available wine exactly once, in a flight that they join and stay for.** A flight that hasn't begun is for just those who are here. One that's under way keeps those who stay, and gains those who come unless they wait. Nobody has two good glasses of a wine, or any glass while away, and a flight can't be closed until everyone in it has had one of each wine that isn't withdrawn. Serving records just the glasses of the next tray, both for their guests and against their bottles. | That the screen shows that tray, that those who join catch up first, and that the prompts reach the end. |
+| **No change alters a closed flight, a code or a served glass.** A flight's orders change only if its guests do, or if a wine goes or returns, so a spare changes none. | Which changes are refused, and that the dialog says truly which pours change and which wines go or return. |
+| **A guest can vote for a wine just if they've had a good glass of each of the flight's available wines,** whether or not they're still here. | That the ballot lists those guests, and the counting of the votes. |
+| **Pours never exceed what the bottles hold.** A report marks its bottle, nothing is then poured from that bottle, and an available wine always has enough for those still waiting. At the start, for a reported wine, and for every open wine after a change, the pour is the full one if that goes round, and otherwise the largest multiple of 5 ml that does. A wine is withdrawn only if 20 ml wouldn't. | That the dialog reports the bottle that was chosen, that the screen names the right one to pour from, and that it's been opened first. |
+| **A report or a change lists just the filled glasses that are no longer their guests' next.** A listed glass is to be emptied if its bottle is reported, and poured back if not. | Finding the glasses that may be filled and each guest's next glass, and what the dialog says. That a pourer who does as it says has the right glasses, and as much wine as the page thinks. |
 | **Dry flights stay ahead of sweet ones.** No flight mixes the two, and once a sweet one has begun, no dry glass is still to come. | That each style counts as dry or sweet as its label says. |
-| **The guests' board has a wine only once it's unveiled.** That can't happen until its flight is fully poured and closed, or until every flight is, if the plan keeps the reveals for the end. | That the guests' view draws only that board. It's watched through a whole evening, with either time of reveal. |
+| **The guests' board has a wine only once it's unveiled.** That can't happen until its flight is fully poured and closed, or until every flight is, if the plan keeps the reveals for the end. | That the guests' view draws only that board, and drops those who have gone. It's watched through a whole evening, with either time of reveal. |
 | **The guests' shelf is in the order of the codes,** whatever order the wines were entered in. | That the codes all differ, that each tasting draws new ones, and that they don't follow the order of entry. |
-| **A flight starts with balanced orders, and its trays follow them.** For any number of guests, the wines' turns at each place, including the first, differ by at most one. That holds to the end of a flight in which no bottle is reported. | That wines follow each other equally often when the guests divide evenly, and that a rework shares the first glasses as evenly as they still can be. The later places after a rework have only examples. |
+| **A flight starts with balanced orders, and its trays follow them.** Among those who are there for it, however they came and went, the wines' turns at each place, including the first, differ by at most one. That holds to the end, unless one of its bottles is reported, its guests change, or a wine goes or returns while it's under way. | That wines follow each other equally often when the guests divide evenly, and that a rework shares the first glasses as evenly as they still can be. The later places after a rework have only examples. |
 
-It's also proved that *Back to the plan* never erases a tasting without asking, that a change of guests never withdraws a wine without asking, that a new plan can't replace a tasting that's under way, and that a step that's refused changes nothing. What those questions say, and which steps are refused, are only tested.
+It's also proved that *Back to the plan* never erases a tasting without asking, that a change of guests before tray 1 never withdraws a wine without asking, that a new plan can't replace a tasting that's under way, and that a step that's refused changes nothing. A later change is checked, each time that it's recorded, to withdraw no wine but those that were given up, and the compiler lets only its dialog record one that way. What those questions say, and which steps are refused, are only tested.
 
 The compiler refuses any use of the saved plan or tasting from guests/ or parts/, by the limits in package.stet. They don't cover app.stet, which hands the guests' view its board. It also refuses any save that goes around the check that a window isn't behind.
 
-The timetable, the washing, the votes, saving, Undo, double taps, what the printed tags say and sharing a tasting between windows are only tested. So is that the guests' view fits a 4:3 or 16:9 screen, with names of a usual length. A few things are checked at run time: the ranges of numbers that are typed or read from a save, that each step is in turn, and that a window isn't behind. The chime, the announcements and the printouts haven't been checked by ear or on paper.
+The timetable, the washing, saving, Undo, double taps, what the printed tags say and sharing a tasting between windows are only tested. So is that the guests' view fits a 4:3 or 16:9 screen, with names of a usual length. A few things are checked at run time: the ranges of numbers that are typed or read from a save, that each step is in turn, and that a window isn't behind. The chime, the announcements and the printouts haven't been checked by ear or on paper.
 
 ## Guests and bottles that come later
 
@@ -61,7 +63,7 @@ These can be recorded until the last flight is closed. Each is one step for Undo
 - **A spoiled bottle is replaced by a spare.** Failing that, the remaining pours shrink in steps of 5 ml. Only below 20 ml is the wine withdrawn, and then for everyone. It gets no votes, however many guests had it, but is still revealed.
 - A rework evens out the places among the glasses that still count, and the first place is what matters. It can't take back what's been drunk, and doesn't try every order, so the later places may be less even than they could be.
 - A bottle can be reported until its flight is closed. A report is corrected only by Undo.
-- **A glass counts only once its tray is served.** So the dialog for a report or a change says what to do with the tray's glasses, in case they're filled. One stays, and isn't mentioned, if it's still that guest's next glass in wine, amount and bottle, even on a later tray. Otherwise it's emptied if it's from the reported bottle, and poured back into its bottle if not, even if its wine is withdrawn. A warning follows only if a glass was listed.
+- **A glass counts only once its tray is served.** So the dialog for a report or a change says what to do with the tray's glasses, in case they're filled. One stays, and isn't mentioned, if it's still that guest's next glass in wine, amount and bottle, even on a later tray. Otherwise it's emptied if it's from the reported bottle, and poured back into its bottle if not, even if its wine is withdrawn. A warning follows only if a glass was listed. Each glass comes from the first bottle that has enough, in the order of the trays, so a tray for catching up can move a filled glass on to the next bottle.
 - Glasses that stayed are remembered until they're served or listed, so a later dialog lists them too if it has to, though they aren't on screen. They can't be used for another tray, so washing may come sooner.
 - If a spilled bottle has glasses on the tray that's on screen, the dialog adds that the tray can be served first.
 - Breathing times and the pace are advice, and a tray can be served early. A bottle does have to be marked as opened. A reveal between flights is allowed the time of one glass.
@@ -70,13 +72,14 @@ These can be recorded until the last flight is closed. Each is one step for Undo
 - Two guests can't have the same name. Case is ignored, a run of spaces counts as one, and accents count. A message beside the field gives each name that was left out as a repeat, once, and the rest of a paste is still added. It stays until a name is next entered or removed in that window, or the page is reloaded. Leaving the field enters what's in it, and a repeat then gets a toast too.
 - If a window has missed another's change to the plan or the tasting, its own next change isn't recorded. It catches up and says so.
 - A wine has one code for all its glasses, and a tasting has at most 84 wines. Two wines may share a name, so the bagging shows all that was entered for each.
+- Undoing a bottle before the first tray keeps any guests who were let in after it, so the wine may be withdrawn.
 - Undo corrects the record. It can't empty a glass, bring back one that was emptied, or make guests forget a name.
 
 ## The code
 
 site/src/rules has no vars or views. Read it from the bottom up: bottle, stock, flight, evening and journal. The state is in tasting.stet, and the screens are in prepare/, backroom/ and guests/.
 
-What's saved is the plan and a list of events, which are replayed. So a release that changes the codes, the orders or the steps would change a tasting that's under way. A test in journal.tests replays one such list, to give warning of that.
+What's saved is the plan and a list of events, which are replayed. So a release that changes the codes, the orders or the steps would change a tasting that's under way. Tests in journal.tests replay such lists, to give warning of that. It's why there are two events for a report: an older save's had any glass for a later tray poured back.
 
 Stet's multi-select drops repeats without a word, and announces any name as added. So parts/guest_list.stet splits a pasted list again, and makes its own announcements. Its tests would notice a change in the multi-select, except for a list that a phone's keyboard puts in, which was only checked by hand.
 
