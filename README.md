@@ -9,13 +9,16 @@ It's a web page with no server, written in Stet. Stet's pages are experimental, 
     stet prove
     stet release        # writes the site to site/dist
 
+**A question for the owner.** You asked for *Serve next* beside any flight that hasn't begun, but the brief says that dry flights stay ahead of sweet ones. The brief wins here, so a sweet flight gets the button only once no dry one is still to begin. Should a dessert that comes early be allowed to break that rule?
+
 ## Using it
 
 1. **Plan.** Enter the wines, guests and glasses, or try the example that's there. The page says whether each wine will go round, and what the tasting will take.
 2. **Pour.** Press *Begin the tasting* and follow the prompts to bag, open, pour and wash. *Undo* takes back a step, even after a reload.
 3. **If a bottle is bad,** press *Spoiled?* beside it. Before you agree, you see what will change, and what to do with any glasses that you've filled.
 4. **If someone comes or goes,** enter their name under *Who's here?*, or press *Gone?* or *Back?*. *Another bottle* adds one from the shop. These show what will change too.
-5. **Reveal.** Take each guest's favorite, and unveil the wines from the least liked to the best. The results say who chose what.
+5. **If a later flight should come first,** press *Serve next* beside it. You see the new order, and any glasses to pour back.
+6. **Reveal.** Take each guest's favorite, and unveil the wines from the least liked to the best. The results say who chose what.
 
 *Guests' view* opens a second window to put on a screen in the tasting room. Everything is saved in the browser, so that window has to be in the same browser on the same device.
 
@@ -56,6 +59,16 @@ These can be recorded until the last flight is closed. Each is one step for Undo
 - **After each change, every wine that isn't closed is shared afresh,** so a pour may shrink or grow, and a wine may be withdrawn or return. A flight that hasn't begun is balanced afresh, and one that's under way is reworked as after a report. A bottle that's merely a spare changes no order.
 - The tags are for the glasses that are still to come.
 - *Back to the plan* keeps neither the bottles that were added, nor the guests who came after tray 1.
+
+## Serving another flight next
+
+- **From the bagging on, a flight that hasn't begun can become the next to begin.** A flight begins with its first tray. The others keep their order behind it, and one that's under way is finished first.
+- **A sweet flight can't pass a dry one,** even a dry one that has no wine left, since another bottle could bring that back.
+- Flights are numbered and revealed in the order that they're served. Opening, washing and the timetable follow that order too, and an open bottle keeps the time that it has breathed.
+- **A move changes no code, pour size, served glass or vote, and no guest's order within a flight.** A reported or added bottle stays with its wine.
+- If the flight that's put off has filled glasses, they're all poured back, including any that had stayed after a report or a change.
+- Someone who's waiting for the next flight starts with the one that's now next.
+- A move is one step for Undo. *Back to the plan* has the flights as they were planned.
 
 ## Where the brief was silent
 
