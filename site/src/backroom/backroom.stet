@@ -62,6 +62,7 @@ fn describe(event: Event, night: Evening) -> Text {
     :changed(:arrival(_, _)) => "the arrival"
     :changed(:comeback(_, _)) => "the return"
     :changed(:departure(_)) => "the departure"
+    :moved(_) => "the move"
     :washed => "the washing"
     :served(_) => "tray {night.trays_served}"
     :closed_flight => "closing flight {night.closed}"

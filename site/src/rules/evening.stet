@@ -16,7 +16,10 @@ pub type Evening {
   pub readonly guests: List<Text>,
   // For each guest, whether they haven't been marked as gone.
   pub readonly is_here: List<Bool>,
+  // They're in the order that they're served.
   pub readonly flights: List<Flight>,
+  // For each flight, its place in the plan, which stays the same when it's moved.
+  pub readonly planned_places: List<Size>,
   // This many flights are over, so it's also the position of the one that's being poured.
   pub readonly closed: Size = 0,
   pub readonly unveilings: List<Unveiling>,
@@ -31,10 +34,11 @@ pub type Evening {
   kept_glasses: List<Pour> = [],
 }
   claim @revealed <= @closed <= @flights.size and @unveilings.size == @flights.size
-  // The flights are the ones that were planned, from start to finish.
-  claim @flights.size == @setup.lineup.flights.size
-  claim every index, flight in @flights {
-    is_as_planned(flight, @setup.lineup.flights[index], @setup)
+  // The flights are the ones that were planned, each once, from start to finish.
+  claim @flights.size == @setup.lineup.flights.size and @planned_places.size == @flights.size
+  claim @planned_places.all_distinct(place => place)
+  claim every index, place in @planned_places {
+    place < @flights.size and is_as_planned(@flights[index], @setup.lineup.flights[place], @setup)
   }
   claim @setup.guests.size <= @guests.size and @guests[..@setup.guests.size] == @setup.guests
   // Somebody is here, and there's a glass for each.
@@ -103,6 +107,11 @@ pub fn begin(setup: Setup, seed: Int) -> Evening? {
     night.setup == setup and night.guests == setup.guests and night.is_here.all(it => it)
   }
 
+  // The flights start in their planned order.
+  claim if result is some(night) {
+    every index, place in night.planned_places { place == index }
+  }
+
   // Each wine starts with its planned bottles, and is on offer if those are enough.
   claim if result is some(night) {
     every flight in night.flights {
@@ -129,6 +138,7 @@ pub fn begin(setup: Setup, seed: Int) -> Evening? {
     guests: setup.guests,
     is_here,
     flights,
+    planned_places: List.filled_by(planned.size, place => place),
     unveilings,
     clean_glasses: setup.glasses,
   }
@@ -404,6 +414,34 @@ fn company_for(flight: Flight, was_here: [Bool], is_here: [Bool], joins: Bool) -
     is_joining = joins and was_here.get(guest) != true
     is_here[guest] and (flight.company.get(guest) == true or is_joining)
   })
+}
+
+// The place of the first open flight that hasn't begun. With none, it's the end of the list.
+pub fn Evening.next_to_begin(self) -> Size {
+  is_under_way = @closed < @flights.size and @flights[@closed].has_begun()
+  if is_under_way { @closed + 1 } else { @closed }
+}
+
+// A sweet flight can't pass a dry one.
+pub fn Evening.can_serve_next(self, flight: Size) -> Bool {
+  next = @next_to_begin()
+  next < flight < @flights.size and @flights[flight].is_sweet == @flights[next].is_sweet
+}
+
+// This isn't a Change, since sharing the wines afresh could alter the size of a pour.
+pub fn Evening.serve_next(edit self, flight: Size) {
+  if not @can_serve_next(flight) { fail OutOfTurn {} }
+  next = @next_to_begin()
+
+  // The flight that's put off has its glasses poured back.
+  if next == @closed { @kept_glasses.clear() }
+  bring_forward(edit @flights, flight, next)
+  bring_forward(edit @planned_places, flight, next)
+}
+
+fn bring_forward<T>(edit items: List<T>, from: Size, to: Size) {
+  item = items.remove(from)
+  items.insert(to, item)
 }
 
 pub fn Evening.wash(edit self) {

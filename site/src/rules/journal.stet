@@ -19,6 +19,8 @@ pub type Event =
   | ended_reveal
   | reported(id: BottleId, fault: Fault)
   | changed(change: Change)
+  // This flight was made the next to begin. An event knows a flight by its place at the time.
+  | moved(flight: Size)
 
 fn apply(edit night: Evening, event: Event) {
   // An event that's out of turn leaves no trace.
@@ -29,12 +31,19 @@ fn apply(edit night: Evening, event: Event) {
     every index, flight in night.flights { flight.has_same_record((old night).flights[index]) }
   }
 
-  // Only a change adds a bottle, or alters who's here or in a flight.
+  // Only a change adds a bottle, or alters who's here or in a flight, wherever that flight goes.
   claim if event is not :changed(_) {
     night.guests == (old night).guests
       and night.is_here == (old night).is_here
-      and every index, flight in night.flights { flight.is_same_flight((old night).flights[index]) }
+      and every index, flight in night.flights {
+        every was, place in (old night).planned_places {
+          place != night.planned_places[index] or flight.is_same_flight((old night).flights[was])
+        }
+      }
   }
+
+  // Only a move alters the order of the flights.
+  claim if event is not :moved(_) { night.planned_places == (old night).planned_places }
 
   // Only a report or a change reworks a flight.
   claim if event is not (:changed(_) | :reported(_, _) | :spoiled(_, _)) {
@@ -58,6 +67,7 @@ fn apply(edit night: Evening, event: Event) {
       night.keep_only_the_next_tray()
     }
     :changed(change) => night.change(change)
+    :moved(flight) => night.serve_next(flight)
     :washed => night.wash()
     :served(at) => night.serve_tray(at)
     :closed_flight => night.close_flight()

@@ -150,3 +150,20 @@ test "a saved event that's out of turn is skipped, and the later ones still coun
   journal.events.insert(1, :spoiled(BottleId { flight: 0, wine: 9, bottle: 0 }, :corked))
   expect night_of(journal) == before
 }
+
+test "moves are saved, and a bottle stays with its wine even when the guests then change" {
+  var journal = ready_to_pour()
+  expect journal.record(:reported(bottle_of(night_of(journal), "Chinon"), :corked))
+  before = night_of(journal)
+  expect journal.record(:moved(1))
+  chablis = bottle_of(night_of(journal), "Chablis")
+  expect journal.record(:changed(:another_bottle(chablis.flight, chablis.wine)))
+  var loaded = json.decode<Journal>(json.encode(journal))
+  loaded.change_guests(["Ana", "Bo"])
+  night = night_of(loaded)
+  expect night.planned_places == [1, 0, 2] and night.guests == ["Ana", "Bo"]
+  expect night.entry(bottle_of(night, "Chinon")).is_corked(0)
+  expect night.entry(chablis).stock.bottles.map(it => it.opened_at) == [some(minute(0)), none]
+  for _ in 0..2 { journal.undo() }
+  expect night_of(journal) == before
+}
