@@ -1,4 +1,5 @@
-// Evenings in which guests come and go and bottles are added, checked against a plain notebook.
+// Evenings in which guests come and go, bottles are added and flights are moved, checked against a
+// plain notebook.
 import random
 import ./bottle { Fault, PourMl }
 import ./evening { BottleId, Change, Evening }
@@ -14,10 +15,19 @@ data Carried { guest: Size, from: BottleId, ml: Int }
 data Notebook {
   // For each guest, the first flight that they're there for, or none while they're away.
   starts: List<Int?>,
-  added: List<(Size, Size)> = [],
-  faults: Map<BottleId, Fault> = Map(),
+  // The wines of each flight, in the order that the flights are to be served.
+  flights: List<List<Wine>>,
+  // The bottles are noted by their wine's id, which no move changes.
+  added: List<Int> = [],
+  faults: Map<(Int, Size), Fault> = Map(),
   carried: List<Carried> = [],
 }
+
+fn Notebook.label(self, id: BottleId) -> (Int, Size) {
+  (@flights[id.flight][id.wine].id, id.bottle)
+}
+
+fn Notebook.fault(self, id: BottleId) -> Fault? { @faults.get(@label(id)) }
 
 fn Notebook.there_for(self, flight: Size) -> List<Size> {
   all: List<Size> = List.filled_by(@starts.size, guest => guest)
@@ -27,14 +37,15 @@ fn Notebook.there_for(self, flight: Size) -> List<Size> {
 fn Notebook.good_glasses(self, guest: Size, flight: Size, wine: Size) -> Int {
   @carried.count(glass => {
     (glass.guest, glass.from.flight, glass.from.wine) == (guest, flight, wine)
-      and @faults.get(glass.from) != :corked
+      and @fault(glass.from) != :corked
   })
 }
 
 fn Notebook.has_begun(self, flight: Size) -> Bool { @carried.any(it => it.from.flight == flight) }
 
-fn Notebook.bottles(self, night: Evening, flight: Size, wine: Size) -> Int {
-  night.flights[flight].entries[wine].wine.bottles + @added.count(it => it == (flight, wine))
+fn Notebook.bottles(self, flight: Size, wine: Size) -> Int {
+  bought = @flights[flight][wine]
+  bought.bottles + @added.count(id => id == bought.id)
 }
 
 fn Notebook.left_ml(self, night: Evening, id: BottleId) -> Int {
@@ -43,8 +54,8 @@ fn Notebook.left_ml(self, night: Evening, id: BottleId) -> Int {
 
 fn Notebook.fair_pour(self, night: Evening, flight: Size, wine: Size) -> Int? {
   lacking = @there_for(flight).count(guest => @good_glasses(guest, flight, wine) == 0)
-  ids = List.filled_by(@bottles(night, flight, wine), bottle => BottleId { flight, wine, bottle })
-  left = ids.filter(id => not @faults.has(id)).map(id => @left_ml(night, id))
+  ids = List.filled_by(@bottles(flight, wine), bottle => BottleId { flight, wine, bottle })
+  left = ids.filter(id => @fault(id) is none).map(id => @left_ml(night, id))
   for ml in reverse 20..=night.setup.pour_ml {
     if (ml == night.setup.pour_ml or ml % 5 == 0) and left.sum(it => it / ml) >= lacking {
       return ml
@@ -60,7 +71,7 @@ fn Notebook.allows(self, night: Evening, change: Change) -> Bool {
   free = night.setup.glasses - @starts.count(start => start is not none)
   can_wait = @has_begun(night.closed) and night.closed < night.flights.size - 1
   match change {
-    :another_bottle(flight, wine) => flight >= night.closed and @bottles(night, flight, wine) < 12
+    :another_bottle(flight, wine) => flight >= night.closed and @bottles(flight, wine) < 12
     :arrival(guests, waits) => is_late and guests.size <= free and (can_wait or not waits)
     :departure(guest) => is_late and @starts[guest] is not none and night.setup.glasses - free > 1
     :comeback(guest, waits) => @starts[guest] is none and free > 0 and (can_wait or not waits)
@@ -73,7 +84,7 @@ fn Notebook.expect_fair_firsts(self, night: Evening, flight: Size) {
   if wines.is_empty() { return }
   var drunk = List<Size>(), promised = List<Size>()
   good = @carried.filter(
-    it => it.from.flight == flight and wines.has(it.from.wine) and @faults.get(it.from) != :corked
+    it => it.from.flight == flight and wines.has(it.from.wine) and @fault(it.from) != :corked
   )
   for guest in 0..@starts.size {
     if good.first_where(it => it.guest == guest) is some(first) {
@@ -101,7 +112,7 @@ fn Notebook.make(edit self, edit night: Evening, change: Change) {
   before = copy night
   night.change(change)
   match change {
-    :another_bottle(flight, wine) => @added.push((flight, wine))
+    :another_bottle(flight, wine) => @added.push(@flights[flight][wine].id)
     :arrival(guests, waits) => @starts.grow_by(guests.size, night.closed + Int(waits))
     :departure(guest) => @starts[guest] = none
     :comeback(guest, waits) => @starts[guest] = night.closed + Int(waits)
@@ -120,6 +131,29 @@ fn Notebook.make(edit self, edit night: Evening, change: Change) {
 
     @expect_fair_firsts(night, index)
   }
+}
+
+fn wines_of(night: Evening) -> List<List<Wine>> {
+  night.flights.map(flight => flight.entries.map(entry => entry.wine))
+}
+
+fn Notebook.move(edit self, edit night: Evening, flight: Size) {
+  all: List<Size> = List.filled_by(@flights.size, index => index)
+  to_begin = all.filter(index => index >= night.closed and not @has_begun(index))
+  wanted = all.filter(index => not to_begin.has(index))
+    + [flight]
+    + to_begin.filter(index => index != flight)
+  sweetness = wanted.map(index => @flights[index][0].style.is_sweet)
+  if not to_begin.has(flight) or wanted == all or sweetness != sweetness.sorted() {
+    expect night.serve_next(flight) fails _
+    return
+  }
+
+  before = copy night
+  night.serve_next(flight)
+  @flights = wanted.map(index => @flights[index])
+  expect night.flights == wanted.map(index => before.flights[index])
+  expect night.unveilings == wanted.map(index => before.unveilings[index])
 }
 
 // Each of those who are there has every wine, and the turns at each place differ by at most one.
@@ -143,7 +177,7 @@ fn Notebook.watch_tray(edit self, night: Evening) {
     from = BottleId { flight: night.closed, wine: pour.wine, bottle: pour.bottle }
     expect @there_for(night.closed).has(pour.guest)
     expect @good_glasses(pour.guest, night.closed, pour.wine) == 0
-    expect pour.bottle < @bottles(night, night.closed, pour.wine) and not @faults.has(from)
+    expect pour.bottle < @bottles(night.closed, pour.wine) and @fault(from) is none
     expect night.entry(from).stock.bottles[pour.bottle].opened_at is not none
     @carried.push(Carried { guest: pour.guest, from, ml: pour.ml })
     expect @left_ml(night, from) >= 0
@@ -155,6 +189,7 @@ fn Notebook.has_had_all(self, night: Evening, guest: Size, flight: Size) -> Bool
 }
 
 fn Notebook.watch_step(edit self, edit night: Evening) {
+  expect wines_of(night) == @flights
   match night.step() {
     :pour => @watch_tray(night)
     :close => expect @there_for(night.closed).all(guest => @has_had_all(night, guest, night.closed))
@@ -180,7 +215,7 @@ fn Notebook.surprise(edit self, edit night: Evening, edit dice: random.Rng) {
   flight = min(night.closed + dice.below(3) / 2, night.flights.size - 1)
   wine = dice.below(night.flights[flight].entries.size)
   (guest, waits) = (dice.below(@starts.size), dice.below(3) == 0)
-  match dice.below(7) {
+  match dice.below(9) {
     0 => @make(edit night, :another_bottle(flight, wine))
     1 => {
       names = List.filled_by(1 + dice.below(3), index => "{@starts.size + index}")
@@ -188,12 +223,13 @@ fn Notebook.surprise(edit self, edit night: Evening, edit dice: random.Rng) {
     }
     2 | 3 => @make(edit night, :departure(guest))
     4 | 5 => @make(edit night, :comeback(guest, waits))
+    6 | 7 => @move(edit night, dice.below(@flights.size))
     else => {
-      id = BottleId { flight, wine, bottle: dice.below(@bottles(night, flight, wine)) }
-      if not night.is_in_play(id) or @faults.has(id) { return }
+      id = BottleId { flight, wine, bottle: dice.below(@bottles(flight, wine)) }
+      if not night.is_in_play(id) or @fault(id) is not none { return }
       fault = Fault.all[dice.below(2)]
       night.spoil(id, fault)
-      @faults[id] = fault
+      @faults[@label(id)] = fault
     }
   }
 }
@@ -202,7 +238,7 @@ type Few = Int where 0 <= it <= 2
 type Crowd = Int where 1 <= it <= 9
 data Purchase { flight: Few, spares: Few, style: Style, format: Format }
 
-test "the trays keep the rules, whoever comes and goes" (
+test "the trays keep the rules, whoever comes and goes, and whichever flight is served next" (
   purchases: [Purchase; 6],
   guests: Crowd,
   extra_glasses: Crowd,
@@ -232,9 +268,9 @@ test "the trays keep the rules, whoever comes and goes" (
   }
 
   var night = started(plan, seed: seed), dice = random.new(seed)
-  var notebook = Notebook { starts: List.filled(guests, some(0)) }
-  for _ in 0..80 {
-    if dice.below(2) == 0 {
+  var notebook = Notebook { starts: List.filled(guests, some(0)), flights: wines_of(night) }
+  for _ in 0..92 {
+    if dice.below(16) < 9 {
       notebook.surprise(edit night, edit dice)
     } else {
       notebook.watch_step(edit night)
