@@ -1,4 +1,4 @@
-// What a report or a change would lead to, so that the pourer can see that before she agrees.
+// What a report, a change or a move would lead to, so that the pourer sees it before she agrees.
 import ./bottle { Fault, PourMl }
 import ./evening { BottleId, Change, Evening }
 import ./flight { Entry, Flight }
@@ -37,6 +37,13 @@ pub fn preview(flight: Flight, wine: Size, bottle: Size, fault: Fault) -> Outcom
 pub fn changed(night: Evening, change: Change) -> Evening? {
   var after = copy night
   after.change(change) catch _ { return none }
+  after
+}
+
+// Returns none if the flight can't be served next.
+pub fn moved(night: Evening, flight: Size) -> Evening? {
+  var after = copy night
+  after.serve_next(flight) catch _ { return none }
   after
 }
 
@@ -112,6 +119,14 @@ pub fn leftovers(before: Evening, after: Evening) -> Leftovers {
   }
 
   told
+}
+
+// A move puts off the flight that's in hand, unless that's under way, and none of its glasses can
+// stay. A Pour doesn't say which flight it's of, so `leftovers` could take one for the new
+// flight's.
+pub fn leftovers_of_move(before: Evening) -> Leftovers {
+  if before.next_to_begin() > before.closed { return Leftovers {} }
+  Leftovers { to_pour_back: before.filled_glasses() }
 }
 
 // Whether there's a tray to pour, with a glass from this bottle.

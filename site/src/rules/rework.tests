@@ -70,6 +70,30 @@ fn Bench.clear(edit self, before: Evening, after: Evening) {
   }
 }
 
+// Does as the dialog for a move says. A flight that's put off has to leave with all its wine.
+fn Bench.make_way(edit self, before: Evening, after: Evening) {
+  told = leftovers_of_move(before)
+  if after.flights[0] == before.flights[0] {
+    expect told == Leftovers {} and after.filled_glasses() == before.filled_glasses()
+    return
+  }
+
+  expect told.to_empty.is_empty() and @filled.all(pour => told.to_pour_back.has(pour))
+  for pour in told.to_pour_back {
+    expect before.flights[0].entries[pour.wine].stock.bottles[pour.bottle].fault is none
+    if @filled.has(pour) { @left_ml[pour.wine][pour.bottle] += pour.ml }
+  }
+
+  for wine, entry in before.flights[0].entries {
+    for index, bottle in entry.stock.bottles {
+      expect bottle.fault is not none or @left_ml[wine][index] == 375
+    }
+  }
+
+  expect after.filled_glasses() == if after.step() == :pour { after.next_tray() } else { [] }
+  self = Bench { left_ml: List.filled(3, List.filled(12, 375)) }
+}
+
 type Few = Int where 0 <= it <= 2
 type Crowd = Int where 1 <= it <= 18
 
@@ -128,6 +152,41 @@ test "a pourer who does as she's told has the right glasses, and the wine that t
     after = after_surprise(night, mishap.surprise) else continue
     bench.clear(night, after)
     night = after
+  }
+
+  while night.closed == 0 { bench.take_step(edit night) }
+  expect bench.filled.is_empty()
+}
+
+test "a flight that's put off gets back every glass, and one that's under way keeps them" (
+  guests: Crowd,
+  tray_size: Crowd,
+  pour_ml: PourMl,
+  turns: List<(Mishap, Few)>,
+) {
+  wines = List.filled_by(9, id => Wine { id, name: "{id}", style: :red, bottles: 2, format: :half })
+  var night = started(Setup {
+    lineup: Lineup([wines[..3], wines[3..6], wines[6..]]),
+    guests: List.filled_by(guests, guest => "{guest}"),
+    tray_size,
+    pour_ml,
+  })
+
+  var bench = Bench { left_ml: List.filled(3, List.filled(12, 375)) }
+  for (mishap, chosen) in turns {
+    for _ in 0..mishap.after_steps {
+      if night.step() != :close { bench.take_step(edit night) }
+    }
+
+    bench.fill(night, mishap.glasses_filled)
+    if after_surprise(night, mishap.surprise) is some(after) {
+      bench.clear(night, after)
+      night = after
+    }
+
+    reordered = moved(night, chosen) else continue
+    bench.make_way(night, reordered)
+    night = reordered
   }
 
   while night.closed == 0 { bench.take_step(edit night) }
