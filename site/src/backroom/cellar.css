@@ -6,5 +6,5 @@ header { padding-bottom: 0.35rem; border-bottom: 1px solid var(--rule) }
 .bottle { display: flex; gap: 0.6rem; align-items: center; min-height: 2.2rem }
 .level { flex: none; width: 2.55rem; height: 1.9rem }
 .standing { flex: 1; font-variant-numeric: tabular-nums }
-.stock button { color: var(--primary-text) }
+header button, .stock button { color: var(--primary-text) }
 .another { margin-left: 0.5rem }

@@ -8,6 +8,7 @@ import ../rules/evening { BottleId, Change, Evening }
 import ../rules/flight { Entry }
 import ../rules/schedule { Timetable }
 import ./changes { ChangeForm }
+import ./moves { MoveForm }
 import ./spoiled { SpoiledForm }
 
 fn status(entry: Entry, id: BottleId, times: Timetable, now: Moment) -> Text {
@@ -28,9 +29,13 @@ fn status(entry: Entry, id: BottleId, times: Timetable, now: Moment) -> Text {
 pub view Cellar(night: Evening, times: Timetable) {
   var reported: BottleId? = none
   var proposed: Change? = none
+  var chosen: Size? = none
 
   if @proposed is some(change) {
     <ChangeForm night={night} proposed={change} on.close={@proposed = none}/>
+  }
+  if @chosen is some(flight) {
+    <MoveForm night={night} chosen={flight} on.close={@chosen = none}/>
   }
   if times.slots.is_empty() { return }
   <section class="panel cellar" aria-label="Bottles">
@@ -39,10 +44,22 @@ pub view Cellar(night: Evening, times: Timetable) {
       <div>
         <header class="row">
           <h3>{words.flight_title(slot.flight, shelf.is_sweet)}</h3>
+          if night.can_serve_next(slot.flight) {
+            <button
+              class="ghost small"
+              aria-label="Serve next: flight {slot.flight + 1}"
+              on.click={@chosen = slot.flight}
+            >
+              <Icon name={icons.arrow_up}/>"Serve next"
+            </button>
+          }
           <small class="muted end start">
             if shelf.has_begun() { "Under way" } else { {words.time(slot.starts_at, clock.now)} }
           </small>
         </header>
+        if slot.flight > night.next_to_begin() and not night.can_serve_next(slot.flight) {
+          <small class="muted stays-behind">"It stays behind the dry flights."</small>
+        }
         for wine, entry in shelf.entries {
           <Bottles
             entry={entry}

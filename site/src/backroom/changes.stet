@@ -111,7 +111,7 @@ pub view ChangeForm(night: Evening, proposed: Change, on.close) {
 
   fn agree() {
     given_up = @shifts.filter(shift => shift.withdraws()).map(shift => shift.before.wine)
-    preview.warn_of_leftovers(night, @changed else return)
+    preview.warn_of(rework.leftovers(night, @changed else return))
     tasting.record_change(@change, given_up)
     on.close()
   }

@@ -1,4 +1,4 @@
-// What a dialog says before the pours are reworked, whether for a report or a change.
+// What a dialog says before the pours are reworked, whether for a report, a change or a move.
 import locale
 import widgets/toasts
 import ../parts/words
@@ -24,8 +24,8 @@ pub fn fetch_advice(names: [Text]) -> Text {
   "You can cancel, and first fetch another bottle of {locale.list(names)}."
 }
 
-pub fn warn_of_leftovers(before: Evening, after: Evening) {
-  if rework.leftovers(before, after) == Leftovers {} { return }
+pub fn warn_of(leftovers: Leftovers) {
+  if leftovers == Leftovers {} { return }
   toasts.show(
     "The tray may have changed. Check any glasses that you've already poured for it.",
     duration: 12s,
@@ -34,27 +34,36 @@ pub fn warn_of_leftovers(before: Evening, after: Evening) {
 
 pub view Preview(before: Evening, after: Evening, lines: [Text]) {
   live leftovers = rework.leftovers(before, after)
-  live listed = @leftovers.to_empty + @leftovers.to_pour_back
   live short = rework.shifts(before, after).filter(shift => shift.wants_a_bottle())
 
   <ul class="consequences">
     for index, line in lines key index { <li>{line}</li> }
   </ul>
-  if not @listed.is_empty() {
-    tray = before.next_tray()
-    <section class="filled">
-      <h3>
-        "If you've already filled these"
-        if @listed.all(pour => tray.has(pour)) { " for tray {before.trays_served + 1}" }
-      </h3>
-      <ul>
-        for line in tray_chores(@leftovers, after.flights[after.closed].entries, before.guests) {
-          <li>{line}</li>
-        }
-      </ul>
-    </section>
-  }
+  <FilledGlasses
+    before={before}
+    leftovers={@leftovers}
+    entries={after.flights[after.closed].entries}
+  />
   if not @short.is_empty() {
     <p class="fetch-first">{fetch_advice(@short.map(shift => shift.before.wine.name))}</p>
   }
+}
+
+// `entries` are the wines of the flight that the glasses were filled for.
+pub view FilledGlasses(before: Evening, leftovers: Leftovers, entries: [Entry]) {
+  listed = leftovers.to_empty + leftovers.to_pour_back
+
+  if listed.is_empty() { return }
+
+  tray = before.next_tray()
+
+  <section class="filled">
+    <h3>
+      "If you've already filled these"
+      if listed.all(pour => tray.has(pour)) { " for tray {before.trays_served + 1}" }
+    </h3>
+    <ul>
+      for line in tray_chores(leftovers, entries, before.guests) { <li>{line}</li> }
+    </ul>
+  </section>
 }

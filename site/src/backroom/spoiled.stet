@@ -40,7 +40,7 @@ pub view SpoiledForm(night: Evening, id: BottleId, on.close) {
   live after = rework.reported(night, id, @fault)
 
   fn report() {
-    preview.warn_of_leftovers(night, @after)
+    preview.warn_of(rework.leftovers(night, @after))
     tasting.record(:reported(id, @fault))
     on.close()
   }
