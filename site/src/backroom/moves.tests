@@ -110,3 +110,162 @@ test "a flight can be moved at the bagging, but a sweet one only once the dry on
   obey_until(tab, "Pour tray 8")
   expect movable(tab).is_empty() and tab.count(css(".stays-behind")) == 0
 }
+
+fn four_flights(reveal_time: RevealTime = :at_the_end) -> BrowserTab {
+  flights: List<List<Wine>> = [
+    [
+      Wine { id: 1, name: "Muscadet", style: :white },
+      Wine { id: 2, name: "Chablis", style: :white },
+    ],
+    [Wine { id: 3, name: "Morgon", style: :red, bottles: 2, breathing_minutes: 30 }],
+    [Wine { id: 4, name: "Chinon", style: :red }],
+    [Wine { id: 5, name: "Cahors", style: :red }],
+  ]
+
+  begin_plan(Setup { lineup: Lineup(flights), guests: ["Ana", "Bo", "Cy"], reveal_time })
+}
+
+// The flight and the bottles of the tray that's shown.
+fn pouring(tab: BrowserTab) -> Text {
+  "{tab.texts(css(".prompt .eyebrow"))[0].cut_text(" · ").0}: {tab.texts(css(".source")).join(" + ")}"
+}
+
+// Each wine in the results, after the number of its flight.
+fn results(tab: BrowserTab) -> List<Text> {
+  (numbers, names) = (tab.texts(css("td:nth-child(2)")), tab.texts(css(".named strong")))
+  List.filled_by(names.size, row => "{numbers[row]} {names[row]}")
+}
+
+test "a flight that's under way is finished first, and the others are numbered as they're served" {
+  tab = four_flights()
+  codes = bag_codes(tab)
+  room = open_tab("/?view=guests")
+  obey_until(tab, "Pour tray 2")
+  filled = tray(tab)
+  expect movable(tab) == [3, 4]
+  tab.click("Serve next: flight 4")
+  expect tab.texts(css("dialog .detail"))
+    == ["It becomes flight 2, and the codes stay the same. Flight 1 is finished first."]
+  expect tab.texts(css(".new-order strong")) == List.filled_by(4, it => "Flight {it + 1} · dry")
+  expect tab.texts(css(".new-order small")) == ["Under way", "Next"]
+  listed = tab.texts(css(".new-order .wines"))
+  expect listed[0].split_text(" and ").list().sorted() == ["Chablis", "Muscadet"]
+  expect listed[1..] == ["Cahors", "Morgon", "Chinon"] and chores(tab).is_empty()
+  press(tab, "Change the order")
+  expect title(tab) == "Pour tray 2" and tray(tab) == filled and not is_warned(tab)
+
+  for index, name in ["Cahors", "Morgon", "Chinon"] {
+    obey_until(tab, "Pour tray {index + 3}")
+    expect pouring(tab).cut(',').0 == "Flight {index + 2}: {name}"
+    obey(tab)
+    expect title(room) == "Flight {index + 2} · dry"
+    expect room.texts(css(".mystery")) == ["No. {codes[name]}"]
+  }
+
+  obey_until(tab, "The results")
+  expect tab.is_visible("15 glasses on 5 trays")
+  expect results(tab)[2..] == ["2 Cahors", "3 Morgon", "4 Chinon"]
+  tab.click("Back to the plan")
+  tab.click("End it")
+  expect tab.texts(css(".wine-name")) == ["Muscadet", "Chablis", "Morgon", "Chinon", "Cahors"]
+}
+
+test "a later flight is served while a spare breathes" {
+  tab = four_flights()
+  code = bag_codes(tab)["Morgon"]
+  obey_until(tab, "Pour tray 2")
+  tab.click("Serve tray 2 early")
+  wait(1m)
+  obey_until(tab, "Pour tray 3")
+  tab.click("Spoiled? Morgon, bottle 1")
+  press(tab, "Rework the pours")
+  wait(58500ms)
+  tab.click("Opened Morgon, bottle 2")
+  expect tab.texts(css(".timing")) == ["Let the wine breathe. Pour in 30:00"]
+
+  // That was two minutes after tray 2.
+  tab.click("Serve next: flight 3")
+  expect tab.texts(css(".new-order small")) == ["Closed", "Next"]
+  expect chores(tab) == ["Ana", "Bo", "Cy"].map(
+    guest => "Pour {guest}'s glass of {code} back into Morgon, bottle 2."
+  )
+  tab.click("Change the order")
+  wait(1m)
+  tab.click("Opened Chinon")
+  expect title(tab) == "Pour tray 3" and pouring(tab) == "Flight 2: Chinon"
+  expect tab.texts(css(".timing")) == ["The guests are still tasting. Pour in 2:00"]
+  wait(2m)
+  for _ in 0..2 { obey(tab) }
+
+  // Those presses took a second. The countdown ticks only once a second, and a reload makes it
+  // exact.
+  tab.reload()
+  expect title(tab) == "Pour tray 4" and pouring(tab) == "Flight 3: Morgon, bottle 2"
+  expect tab.texts(css(".amount")) == ["3 × 50 ml"]
+  expect tab.texts(css(".timing")) == ["Let the wine breathe. Pour in 26:59"]
+  expect tab.texts(css(".standing"))[0] == "No. 1 · Corked"
+}
+
+test "a guest who waits starts with the flight that's now next, which keeps its added bottle" {
+  tab = four_flights()
+  codes = bag_codes(tab)
+  obey_until(tab, "Pour tray 2")
+  tab.type("Guests' names", "Di")
+  tab.press("enter")
+  tab.click("Wait for flight 2")
+  press(tab, "Let them in")
+  tab.click("Another bottle of Cahors")
+  press(tab, "Add the bottle")
+  serve_next(tab, 4)
+  expect codes_for("Di", carry_until(tab, "Pour tray 3")).is_empty()
+  expect pouring(tab) == "Flight 2: Cahors, bottle 1"
+  expect tab.texts(css(".standing"))[..2] == ["No. 1 · 750 ml left", "No. 2 · Sealed spare"]
+  expect codes_for("Di", carry_until(tab, "Ask for favorites"))
+    == ["Cahors", "Morgon", "Chinon"].map(name => codes[name])
+  for index, name in ["Chablis", "Cahors", "Morgon", "Chinon"] {
+    obey_until(tab, "Ask for favorites")
+    expect tab.is_visible("Ana prefers {codes[name]}")
+    expect tab.is_visible("Di prefers {codes[name]}") == (index > 0)
+    obey(tab)
+  }
+
+  obey_until(tab, "The results")
+  expect tab.is_visible("18 glasses on 5 trays")
+}
+
+test "a reveal goes on through a move, with its votes" {
+  tab = four_flights(reveal_time: :after_each_flight)
+  code = bag_codes(tab)["Chablis"]
+  obey_until(tab, "Ask for favorites")
+  for guest in ["Ana", "Bo"] { tab.click("{guest} prefers {code}") }
+  serve_next(tab, 3)
+  expect tab.texts(css(".prompt .eyebrow")) == ["The reveal · Flight 1 · dry"]
+  expect tab.texts(css(".turnout")) == ["2 of 3 chosen. Voting ends at the first bag."]
+  obey_until(tab, "Pour tray 3")
+  expect pouring(tab) == "Flight 2: Chinon"
+  obey_until(tab, "Take off the bags")
+  expect tab.texts(css(".prompt .eyebrow")) == ["The reveal · Flight 2 · dry"]
+  expect tab.texts(css(".identity")) == ["Chinon"]
+  obey_until(tab, "The results")
+  expect results(tab) == ["1 Chablis", "1 Muscadet", "2 Chinon", "3 Morgon", "4 Cahors"]
+  expect tab.texts(css("td:nth-child(4)"))[0] == "Ana, Bo"
+}
+
+test "one sweet flight can pass another" {
+  flights: List<List<Wine>> = [
+    [Wine { id: 1, name: "Muscadet", style: :white }],
+    [Wine { id: 2, name: "Sauternes", style: :sweet_white }],
+    [Wine { id: 3, name: "Banyuls", style: :sweet_red }],
+  ]
+
+  tab = begin_plan(Setup { lineup: Lineup(flights), guests: ["Ana", "Bo", "Cy"] })
+  obey_until(tab, "Pour tray 1")
+  expect movable(tab).is_empty()
+  obey(tab)
+  press(tab, "Close flight 1")
+  serve_next(tab, 3)
+  obey_until(tab, "Pour tray 2")
+  expect pouring(tab) == "Flight 2: Banyuls"
+  obey_until(tab, "Pour tray 3")
+  expect pouring(tab) == "Flight 3: Sauternes"
+}
