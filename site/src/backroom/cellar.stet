@@ -4,7 +4,7 @@ import ../clock
 import ../parts/code { Code }
 import ../parts/drawings { BottleLevel }
 import ../parts/words
-import ../rules/evening { BottleId, Change, Evening }
+import ../rules/evening { BottleId, Evening }
 import ../rules/flight { Entry }
 import ../rules/schedule { Timetable }
 import ./changes { ChangeForm }
@@ -26,16 +26,39 @@ fn status(entry: Entry, id: BottleId, times: Timetable, now: Moment) -> Text {
   "{bottle.left_ml()} ml left" + if wait > 0s { " · ready in {words.countdown(wait)}" } else { "" }
 }
 
-pub view Cellar(night: Evening, times: Timetable) {
-  var reported: BottleId? = none
-  var proposed: Change? = none
-  var chosen: Size? = none
+type Question = report(wine: Size, bottle: Size) | another_bottle(wine: Size) | serve_next
 
-  if @proposed is some(change) {
-    <ChangeForm night={night} proposed={change} on.close={@proposed = none}/>
+view Dialog(night: Evening, flight: Size, question: Question, on.close) {
+  match question {
+    :report(wine, bottle) => {
+      id = BottleId { flight, wine, bottle }
+      if night.is_in_play(id) {
+        <SpoiledForm night={night} id={id} on.close={on.close()}/>
+      }
+    }
+    :another_bottle(wine) => <ChangeForm
+      night={night}
+      proposed={:another_bottle(flight, wine)}
+      on.close={on.close()}
+    />
+    :serve_next => <MoveForm night={night} chosen={flight} on.close={on.close()}/>
   }
-  if @chosen is some(flight) {
-    <MoveForm night={night} chosen={flight} on.close={@chosen = none}/>
+}
+
+pub view Cellar(night: Evening, times: Timetable) {
+  // Another window may move the flight while its dialog is open, so this has its place in the plan.
+  var asked: (Size, Question)? = none
+
+  fn ask(flight: Size, question: Question) { @asked = (night.planned_places[flight], question) }
+
+  if @asked is some((planned, question)) and night.planned_places.find(planned) is some(flight) {
+    <Dialog
+      key={@asked}
+      night={night}
+      flight={flight}
+      question={question}
+      on.close={@asked = none}
+    />
   }
   if times.slots.is_empty() { return }
   <section class="panel cellar" aria-label="Bottles">
@@ -48,7 +71,7 @@ pub view Cellar(night: Evening, times: Timetable) {
             <button
               class="ghost small"
               aria-label="Serve next: flight {slot.flight + 1}"
-              on.click={@chosen = slot.flight}
+              on.click={ask(slot.flight, :serve_next)}
             >
               <Icon name={icons.arrow_up}/>"Serve next"
             </button>
@@ -65,8 +88,8 @@ pub view Cellar(night: Evening, times: Timetable) {
             entry={entry}
             first={BottleId { flight: slot.flight, wine, bottle: 0 }}
             times={times}
-            on.report={@reported = value}
-            on.add={@proposed = :another_bottle(slot.flight, wine)}
+            on.report={ask(slot.flight, :report(wine, value.bottle))}
+            on.add={ask(slot.flight, :another_bottle(wine))}
           />
         }
       </div>
@@ -75,9 +98,6 @@ pub view Cellar(night: Evening, times: Timetable) {
       "{night.clean_glasses} of {night.setup.glasses} glasses clean · ends about {words.time(times.ends_at, clock.now)}"
     </small>
   </section>
-  if @reported is some(id) and night.is_in_play(id) {
-    <SpoiledForm key={id} night={night} id={id} on.close={@reported = none}/>
-  }
 }
 
 view Bottles(entry: Entry, first: BottleId, times: Timetable, on.report: BottleId, on.add) {

@@ -269,3 +269,47 @@ test "one sweet flight can pass another" {
   obey_until(tab, "Pour tray 3")
   expect pouring(tab) == "Flight 3: Sauternes"
 }
+
+test "an open dialog stays with its wine when another window moves the flight, or undoes that" {
+  tab = four_flights()
+  other = open_tab("/")
+  tab.click("Spoiled? Morgon, bottle 2")
+  tab.click("It was good, but got spilled")
+  serve_next(other, 4)
+  expect tab.texts(css("dialog legend")) == ["Morgon, bottle 2"]
+  press(tab, "Rework the pours")
+  expect tab.texts(css(".standing"))[4] == "No. 2 · Spilled"
+
+  serve_next(other, 4)
+  tab.click("Another bottle of Chinon")
+  press(other, "Undo the move")
+  press(tab, "Add the bottle")
+  expect tab.is_visible("Spoiled? Chinon, bottle 2") and tab.is_visible("Spoiled? Cahors")
+}
+
+test "the dialog for a move stays with its flight, and closes if another window makes that next" {
+  tab = four_flights()
+  other = open_tab("/")
+  tab.click("Serve next: flight 3")
+  serve_next(other, 4)
+  expect tab.texts(css("dialog h2")) == ["Serve flight 4 next"]
+  expect tab.texts(css(".new-order .wines"))[..2] == ["Chinon", "Cahors"]
+  serve_next(other, 4)
+  expect not tab.is_visible("Change the order")
+  expect tab.is_visible("Another window had moved on, so that wasn't recorded.")
+  press(tab, "Undo the move")
+  expect not tab.is_visible("Change the order")
+}
+
+test "a window that has missed a move doesn't record its tray for the other flight" {
+  tab = four_flights()
+  obey_until(tab, "Pour tray 1")
+  pourer.unheard(tab, () => {
+    serve_next(tab, 3)
+    obey(tab)
+  })
+
+  expect pouring(tab).starts_with("Flight 1: ") and pouring(tab).contains("Muscadet")
+  obey(tab)
+  expect title(tab) == "Pour tray 1" and pouring(tab) == "Flight 1: Chinon"
+}
