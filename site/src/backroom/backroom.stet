@@ -18,10 +18,11 @@ import ./tray { Pouring }
 pub view Backroom(night: Evening) {
   live times = schedule.timetable(night, clock.now)
   live step = night.step()
+  live flight_in_hand: Size? = night.planned_places.get(night.closed)
 
   // A step's button is at its foot, so on a small screen the next step would begin out of sight.
   task show_new_step {
-    restart on @step, night.trays_served, night.revealed
+    restart on @step, night.trays_served, night.revealed, @flight_in_hand
 
     Window.scroll_into_view("toolbar")
   }

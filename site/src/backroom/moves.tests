@@ -313,3 +313,14 @@ test "a window that has missed a move doesn't record its tray for the other flig
   obey(tab)
   expect title(tab) == "Pour tray 1" and pouring(tab) == "Flight 1: Chinon"
 }
+
+test "on a phone, the dialog fits, and the prompt of the flight that's now next comes into sight" {
+  (tab, _) = begin()
+  tab.resize(360, 640)
+  tab.click("Serve next: flight 2")
+  expect not tab.overflows_horizontally(css("html"))
+    and not tab.overflows_horizontally(css("dialog"))
+  expect tab.bounding_box(css("h1")).y < 0.0
+  press(tab, "Change the order")
+  expect title(tab) == "Open the bottles" and tab.bounding_box(css("h1")).y >= 0.0
+}
