@@ -53,6 +53,10 @@ pub type Evening {
   // A flight doesn't begin until those before it have been poured in full.
   claim every index in 0..@closed { @flights[index].is_poured() }
   claim every index in @closed + 1..@flights.size { not @flights[index].has_begun() }
+  // Only a closed flight has votes, so a move can't pass one to another wine.
+  claim every index in @closed..@flights.size {
+    every favorite in @unveilings[index].favorites { favorite is none }
+  }
   // No bag comes off before its flight is over and its reveal has come.
   claim every index, unveiling in @unveilings {
     unveiling.unveiled.is_empty() or (index < @closed and index <= @revealed)
@@ -418,6 +422,9 @@ fn company_for(flight: Flight, was_here: [Bool], is_here: [Bool], joins: Bool) -
 
 // The place of the first open flight that hasn't begun. With none, it's the end of the list.
 pub fn Evening.next_to_begin(self) -> Size {
+  claim @closed <= result <= @flights.size
+  claim every index in @closed..@flights.size { @flights[index].has_begun() == (index < result) }
+
   is_under_way = @closed < @flights.size and @flights[@closed].has_begun()
   if is_under_way { @closed + 1 } else { @closed }
 }
@@ -430,10 +437,45 @@ pub fn Evening.can_serve_next(self, flight: Size) -> Bool {
 
 // This isn't a Change, since sharing the wines afresh could alter the size of a pour.
 pub fn Evening.serve_next(edit self, flight: Size) {
+  // A flight can be chosen just if an earlier one has yet to begin, and it would pass no dry one
+  // while being sweet.
+  spec was = old @flights
+  spec place = (old self).next_to_begin()
+  claim succeeds
+    == (place < flight < was.size
+      and every passed in place..flight { was[passed].is_sweet or not was[flight].is_sweet })
+  claim if fails { identical(self, old self) }
+
+  // It becomes the next to begin, and the others keep their order. Each goes whole, with its codes,
+  // pours, bottles, orders and guests.
+  claim if succeeds {
+    @flights == was[..place] + [was[flight]] + was[place..flight] + was[flight + 1..]
+  }
+
+  // A flight that's closed, or that anyone has tasted, keeps its number and its record.
+  claim every index, before in was {
+    if index < @closed or before.has_begun() { identical(@flights[index], before) }
+  }
+
+  // Nothing else changes, so the plan, the votes and the reveal are as they were.
+  claim identical(self, Evening {
+    ..old self,
+    flights: @flights,
+    planned_places: @planned_places,
+    kept_glasses: @kept_glasses,
+  })
+
+  // No glass that was filled for one flight is kept for another.
+  claim if succeeds {
+    if was[@closed].has_begun() {
+      @kept_glasses == old @kept_glasses
+    } else {
+      @kept_glasses.is_empty()
+    }
+  }
+
   if not @can_serve_next(flight) { fail OutOfTurn {} }
   next = @next_to_begin()
-
-  // The flight that's put off has its glasses poured back.
   if next == @closed { @kept_glasses.clear() }
   bring_forward(edit @flights, flight, next)
   bring_forward(edit @planned_places, flight, next)

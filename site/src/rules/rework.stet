@@ -125,6 +125,15 @@ pub fn leftovers(before: Evening, after: Evening) -> Leftovers {
 // stay. A Pour doesn't say which flight it's of, so `leftovers` could take one for the new
 // flight's.
 pub fn leftovers_of_move(before: Evening) -> Leftovers {
+  claim result.to_empty.is_empty()
+  claim if before.closed < before.flights.size and before.filled_glasses() returns filled {
+    if before.flights[before.closed].has_begun() {
+      result.to_pour_back.is_empty()
+    } else {
+      result.to_pour_back == filled
+    }
+  }
+
   if before.next_to_begin() > before.closed { return Leftovers {} }
   Leftovers { to_pour_back: before.filled_glasses() }
 }
