@@ -167,3 +167,34 @@ test "moves are saved, and a bottle stays with its wine even when the guests the
   for _ in 0..2 { journal.undo() }
   expect night_of(journal) == before
 }
+
+// The release before flights could be moved wrote this, and gave these codes and this tray.
+test "a tasting that was saved before there were moves carries on, and can have one" {
+  wines = [
+    `[{"id":1,"name":"Muscadet","note":"","style":"white","bottles":1,"format":"standard","breathing_minutes":0}]`,
+    `[{"id":2,"name":"Morgon","note":"","style":"red","bottles":2,"format":"standard","breathing_minutes":0}]`,
+    `[{"id":3,"name":"Chinon","note":"","style":"red","bottles":1,"format":"standard","breathing_minutes":0}]`,
+  ]
+  service = `"guests":["Ana","Bo"],"glasses":24,"tray_size":6,"pour_ml":50,"round_minutes":5,"reveal_time":"at_the_end"`
+  events = [
+    `"bagged"`,
+    `{"opened":[{"flight":0,"wine":0,"bottle":0},"1970-01-01T00:00:00.000Z"]}`,
+    `{"served":"1970-01-01T00:01:00.000Z"}`,
+    `{"reported":[{"flight":1,"wine":0,"bottle":0},"corked"]}`,
+    `{"changed":{"another_bottle":[2,0]}}`,
+    `{"changed":{"arrival":[["Di"],true]}}`,
+    `"closed_flight"`,
+    `{"opened":[{"flight":1,"wine":0,"bottle":1},"1970-01-01T00:02:00.000Z"]}`,
+  ]
+
+  var journal = json.decode<Journal>(
+    "\{\"setup\":\{\"lineup\":[{wines.join(",")}],{service}\},\"seed\":7,\"events\":[{events.join(",")}]\}"
+  )
+
+  night = night_of(journal)
+  expect night.flights.map(flight => flight.entries[0].code) == [971, 987, 396]
+  expect night.next_tray().map(it => "{it.guest}/{it.bottle}/{it.ml}")
+    == ["0/1/50", "1/1/50", "2/1/50"]
+  expect journal.record(:moved(2))
+  expect night_of(journal).flights == [0, 2, 1].map(index => night.flights[index])
+}
