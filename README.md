@@ -28,10 +28,11 @@ These are proved in site/src/rules, about the page's record of the tasting. No p
 
 | Proved | Only tested |
 |-|-|
-| **A tasting is the one that was planned, with the changes that were recorded.** Each flight has just its planned wines. Each wine starts with its planned bottles and gains just those that are added, all of one size and 12 at most. Just the guests who are named come or go, and those who are here number at least one, and no more than the glasses. Arranging the flights loses no wine and adds none. A plan is accepted exactly when it has 1 to 84 wines, at least one guest, and a glass and 20 ml of every wine for each guest. | That the forms put what's typed into the plan, and that a bottle size holds what its label says. |
+| **A tasting is the one that was planned, with the changes that were recorded.** Each planned flight is there once, with just its planned wines. The flights start in their planned order, and only a move alters that. Each wine starts with its planned bottles and gains just those that are added, all of one size and 12 at most. Just the guests who are named come or go, and those who are here number at least one, and no more than the glasses. Arranging the flights loses no wine and adds none. A plan is accepted exactly when it has 1 to 84 wines, at least one guest, and a glass and 20 ml of every wine for each guest. | That the forms put what's typed into the plan, and that a bottle size holds what its label says. |
 | **A name that's entered is either admitted or pointed out as a repeat.** Each new name is admitted once, and a name is pointed out, once, just if someone who was entered under it is left out. | Which spellings count as one name. That the field passes on all that's typed or pasted, that those who are admitted are seated, and what the message says, on the screen and to a screen reader. |
 | **Each guest gets each available wine exactly once, in a flight that they join and stay for.** A flight that hasn't begun is for just those who are here. One that's under way keeps those who stay, and gains those who come unless they wait. Nobody has two good glasses of a wine, or any glass while away, and a flight can't be closed until everyone in it has had one of each wine that isn't withdrawn. Serving records just the glasses of the next tray, both for their guests and against their bottles. | That the screen shows that tray, that those who join catch up first, and that the prompts reach the end. |
 | **No change alters a closed flight, a code or a served glass.** A flight's orders change only if its guests do, or if a wine goes or returns, so a spare changes none. | Which changes are refused, and that the dialog says truly which pours change and which wines go or return. |
+| **A move makes the chosen flight the next to begin, and the others keep their order.** It's allowed just if an earlier open flight has yet to begin, and no sweet flight would pass a dry one. Each flight goes whole, with its codes, pours, bottles, orders and guests. One that's closed or under way keeps its number, and no vote changes. The glasses to pour back are all the filled ones if the flight in hand is put off, and otherwise none. | Which flights have the button, and what the dialog says. Finding the glasses that may be filled. That the screens number the flights in that order, that the opening, washing and timetable follow it, and that a dialog stays with its flight if another window moves that. |
 | **A guest can vote for a wine just if they've had a good glass of each of the flight's available wines,** whether or not they're still here. | That the ballot lists those guests, and the counting of the votes. |
 | **Pours never exceed what the bottles hold.** A report marks its bottle, nothing is then poured from that bottle, and an available wine always has enough for those still waiting. At the start, for a reported wine, and for every open wine after a change, the pour is the full one if that goes round, and otherwise the largest multiple of 5 ml that does. A wine is withdrawn only if 20 ml wouldn't. | That the dialog reports the bottle that was chosen, that the screen names the right one to pour from, and that it's been opened first. |
 | **A report or a change lists just the filled glasses that are no longer their guests' next.** A listed glass is to be emptied if its bottle is reported, and poured back if not. | Finding the glasses that may be filled and each guest's next glass, and what the dialog says. That a pourer who does as it says has the right glasses, and as much wine as the page thinks. |
@@ -63,11 +64,12 @@ These can be recorded until the last flight is closed. Each is one step for Undo
 ## Serving another flight next
 
 - **From the bagging on, a flight that hasn't begun can become the next to begin.** A flight begins with its first tray. The others keep their order behind it, and one that's under way is finished first.
-- **A sweet flight can't pass a dry one,** even a dry one that has no wine left, since another bottle could bring that back.
-- Flights are numbered and revealed in the order that they're served. Opening, washing and the timetable follow that order too, and an open bottle keeps the time that it has breathed.
+- **A sweet flight can't pass a dry one,** even a dry one that has no wine left, since another bottle could bring that back. A note says so in place of the button.
+- Flights are numbered and revealed in the order that they're served. Opening, washing and the timetable follow that order too, and an open bottle keeps the time that it has breathed. Tray 1 is still timed so that no later flight has to wait for its wine, though it can be served early.
 - **A move changes no code, pour size, served glass or vote, and no guest's order within a flight.** A reported or added bottle stays with its wine.
 - If the flight that's put off has filled glasses, they're all poured back, including any that had stayed after a report or a change.
 - Someone who's waiting for the next flight starts with the one that's now next.
+- A flight that has no wine left can be put off like any other, to give time to fetch a bottle.
 - A move is one step for Undo. *Back to the plan* has the flights as they were planned.
 
 ## Where the brief was silent
@@ -94,10 +96,13 @@ site/src/rules has no vars or views. Read it from the bottom up: bottle, stock, 
 
 What's saved is the plan and a list of events, which are replayed. So a release that changes the codes, the orders or the steps would change a tasting that's under way. Tests in journal.tests replay such lists, to give warning of that. It's why there are two events for a report: an older save's had any glass for a later tray poured back.
 
+A move reorders the evening's own list of flights, so a flight's position is its number, and an event names it by its position at the time. Whatever has to outlast a move, as an open dialog does, goes by the flight's place in the plan.
+
 Stet's multi-select drops repeats without a word, and announces any name as added. So parts/guest_list.stet splits a pasted list again, and makes its own announcements. Its tests would notice a change in the multi-select, except for a list that a phone's keyboard puts in, which was only checked by hand.
 
 The page uses Stet's look, data table, sortable lists, multi-select, dialogs, tabs, toasts and icons. It leaves these parts:
 
 - extra/undo keeps its history in memory. Here Undo drops the last saved event, so it outlasts a reload and agrees between windows.
 - widgets/relative_time writes "in 3 minutes", and a pourer wants a countdown in seconds.
+- extra/sortable arranges the plan, but a move during the tasting is one button and a dialog, since a flight can only become the next.
 - Menus, tooltips and shortcuts would hide the few controls from someone with a tablet and a bottle in hand.
