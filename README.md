@@ -16,7 +16,7 @@ It's a web page with no server, written in Stet. Stet's pages are experimental, 
 1. **Plan.** Enter the wines, guests and glasses, or try the example that's there. The page says whether each wine will go round, and what the tasting will take.
 2. **Pour.** Press *Begin the tasting* and follow the prompts to bag, open, pour and wash. *Undo* takes back a step, even after a reload.
 3. **If a bottle is bad,** press *Spoiled?* beside it. Before you agree, you see what will change, and what to do with any glasses that you've filled.
-4. **If someone comes or goes,** enter their name under *Who's here?*, or press *Gone?* or *Back?*. *Another bottle* adds one from the shop. These show what will change too.
+4. **If someone comes or goes,** enter their name under *Who's here?*, or press *Gone?* or *Back?*. *Another bottle* adds one from the shop. These show what will change too, except for a guest who comes or goes before tray 1.
 5. **If a later flight should come first,** press *Serve next* beside it. You see the new order, and any glasses to pour back.
 6. **Reveal.** Take each guest's favorite, and unveil the wines from the least liked to the best. The results say who chose what.
 
@@ -24,26 +24,30 @@ It's a web page with no server, written in Stet. Stet's pages are experimental, 
 
 ## Its rules
 
-These are proved in site/src/rules, about the page's record of the tasting. No proof covers what a screen draws, or a call that panics or never ends.
+These are proved in site/src/rules, about the page's record of the tasting. They share three gaps:
+
+- **The proofs say what each step does to the record.** It's only tested that a press records the right step, that the saved steps are all replayed, and that the screen shows the result. No proof covers a step that crashes or never ends.
+- **The tray that's recorded is the one that's next when you press.** That it's the one you saw isn't proved, and it can fail at tray 1 if a name is still in the field (see REVIEWS.md).
+- **A *change* below is an added bottle, or a guest who comes or goes after tray 1.** Before tray 1, a change of guests alters the plan, and the tasting is worked out again, with no list of filled glasses. It's only tested that this seats the right guests, and keeps the codes, the bottles and the moves.
 
 | Proved | Only tested |
 |-|-|
-| **A tasting is the one that was planned, with the changes that were recorded.** Each planned flight is there once, with just its planned wines. The flights start in their planned order, and only a move alters that. Each wine starts with its planned bottles and gains just those that are added, all of one size and 12 at most. Just the guests who are named come or go, and those who are here number at least one, and no more than the glasses. Arranging the flights loses no wine and adds none. A plan is accepted exactly when it has 1 to 84 wines, at least one guest, and a glass and 20 ml of every wine for each guest. | That the forms put what's typed into the plan, and that a bottle size holds what its label says. |
-| **A name that's entered is either admitted or pointed out as a repeat.** Each new name is admitted once, and a name is pointed out, once, just if someone who was entered under it is left out. | Which spellings count as one name. That the field passes on all that's typed or pasted, that those who are admitted are seated, and what the message says, on the screen and to a screen reader. |
-| **Each guest gets each available wine exactly once, in a flight that they join and stay for.** A flight that hasn't begun is for just those who are here. One that's under way keeps those who stay, and gains those who come unless they wait. Nobody has two good glasses of a wine, or any glass while away, and a flight can't be closed until everyone in it has had one of each wine that isn't withdrawn. Serving records just the glasses of the next tray, both for their guests and against their bottles. | That the screen shows that tray, that those who join catch up first, and that the prompts reach the end. |
-| **No change alters a closed flight, a code or a served glass.** A flight's orders change only if its guests do, or if a wine goes or returns, so a spare changes none. | Which changes are refused, and that the dialog says truly which pours change and which wines go or return. |
-| **A move makes the chosen flight the next to begin, and the others keep their order.** It's allowed just if an earlier open flight has yet to begin, and no sweet flight would pass a dry one. Each flight goes whole, with its codes, pours, bottles, orders and guests. One that's closed or under way keeps its number, and no vote changes. The glasses to pour back are all the filled ones if the flight in hand is put off, and otherwise none. | Which flights have the button, and what the dialog says. Finding the glasses that may be filled. That the screens number the flights in that order, that the opening, washing and timetable follow it, and that a dialog stays with its flight if another window moves that. |
-| **A guest can vote for a wine just if they've had a good glass of each of the flight's available wines,** whether or not they're still here. | That the ballot lists those guests, and the counting of the votes. |
-| **Pours never exceed what the bottles hold.** A report marks its bottle, nothing is then poured from that bottle, and an available wine always has enough for those still waiting. At the start, for a reported wine, and for every open wine after a change, the pour is the full one if that goes round, and otherwise the largest multiple of 5 ml that does. A wine is withdrawn only if 20 ml wouldn't. | That the dialog reports the bottle that was chosen, that the screen names the right one to pour from, and that it's been opened first. |
+| **A tasting has just the planned flights and wines.** Each flight is there once. The flights start in their planned order, and only a move alters that. Each wine starts with its planned bottles and gains just those that are added, all of one size and 12 at most. Only the guests that you name come or go. Somebody is always here, and there's a glass for each. Arranging the flights loses no wine and adds none. A plan is accepted exactly when it has 1 to 84 wines, at least one guest, and a glass and 20 ml of every wine for each guest. | That the forms put what's typed into the plan, and that a bottle size holds what its label says. |
+| **A name that's entered is either admitted or pointed out as a repeat.** A new name is admitted once. Each name that's left out is pointed out once, and no other is. | Which spellings count as one name. That the field passes on all that's typed or pasted, that those who are admitted are seated, and what the message says, on the screen and to a screen reader. |
+| **Each guest gets each available wine exactly once, in a flight that they join and stay for.** A flight that hasn't begun is for just those who are here. One that's under way keeps those who stay, and gains those who come unless they wait. Nobody has two good glasses of a wine, or any glass while away, and a flight can't be closed until everyone in it has had one of each wine that isn't withdrawn. Serving records just the glasses of the next tray, both for their guests and against their bottles. | That those who join catch up first, and that the prompts reach the end. |
+| **No change alters a closed flight, a code or a served glass.** A change alters a flight's orders only if that flight gains or loses a guest or a wine, so adding a spare alters none. | Which changes are refused, and that the dialog says truly which pours change and which wines go or return. |
+| **A move makes the chosen flight the next to begin, and the others keep their order.** Any flight that's still to begin can be chosen, unless it's next already, or is sweet and would pass a dry one. Each flight goes whole, with its codes, pours, bottles, orders and guests. One that's closed or under way keeps its number, and no vote changes. The glasses to pour back are all the filled ones if the flight in hand is put off, and otherwise none. | Which flights have the button, and what the dialog says. Finding the glasses that may be filled. That the screens number the flights in that order, that the opening, washing and timetable follow it, and that a dialog stays with its flight if another window moves that. |
+| **While voting is open, a guest can vote exactly when they've had a good glass of each of the flight's available wines,** whether or not they're still here. | That the ballot lists those guests, and that each vote is recorded and counted as it was cast. That a withdrawn wine gets none, and that voting ends at the first bag. |
+| **Pours never exceed what the bottles hold.** A report marks its bottle, nothing is then poured from that bottle, and an available wine always has enough for those still waiting. A wine's pour is set at the start, when it's reported, and after each change until its flight is closed. It's the full pour if that goes round, and otherwise the largest multiple of 5 ml that does. A wine is withdrawn only if 20 ml wouldn't. | That the dialog reports the bottle that was chosen, that the screen names the right one to pour from, and that it's been opened first. |
 | **A report or a change lists just the filled glasses that are no longer their guests' next.** A listed glass is to be emptied if its bottle is reported, and poured back if not. | Finding the glasses that may be filled and each guest's next glass, and what the dialog says. That a pourer who does as it says has the right glasses, and as much wine as the page thinks. |
 | **Dry flights stay ahead of sweet ones.** No flight mixes the two, and once a sweet one has begun, no dry glass is still to come. | That each style counts as dry or sweet as its label says. |
-| **The guests' board has a wine only once it's unveiled.** That can't happen until its flight is fully poured and closed, or until every flight is, if the plan keeps the reveals for the end. | That the guests' view draws only that board, and drops those who have gone. It's watched through a whole evening, with either time of reveal. |
+| **The guests' view is given a wine's name only once it's unveiled.** That can't happen until its flight is fully poured and closed, or until every flight is, if the plan keeps the reveals for the end. | That the guests' view draws only what it's given, and drops those who have gone. It's watched through a whole evening, with either time of reveal. |
 | **The guests' shelf is in the order of the codes,** whatever order the wines were entered in. | That the codes all differ, that each tasting draws new ones, and that they don't follow the order of entry. |
-| **A flight starts with balanced orders, and its trays follow them.** Among those who are there for it, however they came and went, the wines' turns at each place, including the first, differ by at most one. That holds to the end, unless one of its bottles is reported, its guests change, or a wine goes or returns while it's under way. | That wines follow each other equally often when the guests divide evenly, and that a rework shares the first glasses as evenly as they still can be. The later places after a rework have only examples. |
+| **A flight starts with balanced orders, and its trays follow them.** Among the guests who are there for it, each wine comes first as often as any other, give or take one, and the same goes for each later place. That holds to the end, unless one of its bottles is reported, its guests change, or a wine goes or returns while it's under way. | That wines follow each other equally often when the guests divide evenly, and that a rework shares the first glasses as evenly as they still can be. The later places after a rework have only examples. |
 
-It's also proved that *Back to the plan* never erases a tasting without asking, that a change of guests before tray 1 never withdraws a wine without asking, that a new plan can't replace a tasting that's under way, and that a step that's refused changes nothing. A later change is checked, each time that it's recorded, to withdraw no wine but those that were given up, and the compiler lets only its dialog record one that way. What those questions say, and which steps are refused, are only tested.
+It's also proved that *Back to the plan* never erases a tasting without asking, that a change of guests before tray 1 never withdraws a wine without asking, that a new plan can't replace a tasting that's under way, and that a step that's refused changes nothing. After tray 1, only the dialog for a change can agree to withdraw a wine for it, and each change is checked as it's recorded to withdraw no other. What those questions say, and which steps are refused, are only tested.
 
-The compiler refuses any use of the saved plan or tasting from guests/ or parts/, by the limits in package.stet. They don't cover app.stet, which hands the guests' view its board. It also refuses any save that goes around the check that a window isn't behind.
+The compiler refuses any use of the saved plan or tasting from guests/ or parts/, by the limits in package.stet. They don't cover app.stet, which gives the guests' view what it shows. The compiler also refuses any save that skips the check for another window's newer changes.
 
 The timetable, the washing, saving, Undo, double taps, what the printed tags say and sharing a tasting between windows are only tested. So is that the guests' view fits a 4:3 or 16:9 screen, with names of a usual length. A few things are checked at run time: the ranges of numbers that are typed or read from a save, that each step is in turn, and that a window isn't behind. The chime, the announcements and the printouts haven't been checked by ear or on paper.
 
