@@ -41,3 +41,38 @@ The guests' view and the reveal's votes were read, but not tried. Nor were other
 ### What's called proved
 
 Four slips were planted in a scratch copy, and every claim still held: replaying a save skipped its reports, the codes depended on the number of guests, each vote went to the first guest, and a withdrawn wine took votes. README.md now calls those things only tested. It also says that the rules about a "change" leave out a change of guests before tray 1.
+
+## 2027-01-08, second review, at 3f30945
+
+This one looked where the first didn't: the guests' view, the votes and results, the timetable, the plan's forms, and crashes. It found one more bug, which is minor, since it takes two windows on the plan. The bug at tray 1, above, is still there. All that follows was seen on the released page in Chromium.
+
+### Bug: saving a wine's form silently undoes what another window changed
+
+**Input.** Open the example's plan in two windows. In the first, press *Edit* beside the Morgon. In the second, give the Morgon 3 bottles, and save. Back in the first, change only *Minutes to breathe*, to 20, and save.
+
+**Right answer.** The Morgon has 3 bottles and breathes 20 minutes, or else the save is refused with a warning. README.md says that if a window has missed another's change to the plan, "its own next change isn't recorded. It catches up and says so."
+
+**What it did.** The Morgon went back to 1 bottle, and neither window said anything.
+
+**It can also put the wine in the wrong flight.** With the Morgon's form open in the first window, press *Earlier* on the reds in the second. Change only the minutes in the first, and save. The Morgon leaves the Chinon and the Saint-Joseph, and joins the three whites, again with no warning.
+
+### For the owner to decide
+
+1. **Should the results' count of votes for the first glass leave out flights of one wine?** Take the ticket's plan for cases 3 to 6. Nobody votes for their first glass in flight 1. The other flights ask "Which did you like best: 917?", and everyone votes. The results say "9 of 12 votes went to the wine that the guest had tasted first", which reads as a strong advantage where there was none.
+2. **Should that count take a second glass as the first, once the first is withdrawn?** Ana has a good Chinon, its bottle is spilled and the wine is withdrawn, and she votes for her second glass. The results say "1 of 1 vote went to the wine that the guest had tasted first". README.md doesn't mention this.
+3. **Should the results give each wine's note?** With a Vouvray noted "Huet 2019" and another noted "Foreau 2020", they list "519 Vouvray" and "487 Vouvray". Once the bags are gone, the sheet can't say which one Ana would buy.
+4. **Should a double tap on a vote count as one?** It casts the vote and takes it back, so that guest has none. The screen does show that. The steps and Undo ignore a second tap, but only for 0.4 s: two clicks just under half a second apart served two trays.
+5. **Should *Begin the tasting* wait for a field that isn't valid?** Type 200 as the pour, and press it. The tasting begins with 50 ml, and a notice says only "Pour, in ml: This isn't valid", without the range. A start time with no date is dropped likewise, with a notice.
+6. **Should *End this tasting?* close when another window has ended that tasting?** Leave it open in one window. In another, end the tasting, begin a new one and serve two trays. *End it* in the first then erases the new one.
+
+### Tried, with nothing wrong
+
+- 192 random evenings to the results, on a simulated clock, with the guests' view in a second window and either time of reveal. Two thirds allowed reports, added bottles, arrivals, departures, returns and moves. The guests' view never held a name before its bag came off, and always matched the trays. The ballot listed just those who had tasted every wine. Votes that were cast, changed or undone came out right in the announcements and the results.
+- In those evenings, no tray was called ready before its wine had breathed. In the undisturbed ones, a pourer who kept to the prompts met the plan's forecast of glasses, trays, washes and minutes.
+- The guests' view at 1024×768, 1280×720 and 1920×1080, with long French names, up to 20 wines and up to 60 guests. It always fit, and it caught up after being frozen or left and returned to.
+- Killing the browser half a second after a tray or a new start, with and without the guests' view open. Nothing was lost. A save that's cut short and storage that's blocked each get a warning.
+- In the plan: dragging within and between flights, turning a wine from dry to sweet and back, bad breathing times, and typing a start time key by key in Paris's time zone.
+- Double taps on each kind of step at four screen sizes, and on removing a wine or a guest. Holding down Enter on a tray, and Backspace in the guests' field.
+- Sorting the results, reading them on a phone, and printing them to a PDF from dark mode.
+
+Other browsers, a screen reader, the chime and paper still haven't been tried.
