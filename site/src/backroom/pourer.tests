@@ -2,7 +2,9 @@
 import json
 import test_tabs { BrowserTab, css, open_tab, wait }
 import ../rules/journal { Journal }
+import ../rules/lineup { Lineup }
 import ../rules/setup { RevealTime, Setup }
+import ../rules/wine { Wine }
 
 // Presses a button, and pauses as a person would.
 pub fn press(tab: BrowserTab, target: Str) {
@@ -18,6 +20,15 @@ pub fn bag_codes(tab: BrowserTab) -> Map<Text, Text> {
   numbers = tab.texts(css(".bag-code"))
   for index, name in tab.texts(css(".bag-name")) { codes[name] = numbers[index] }
   codes
+}
+
+pub const the_six: List<Text> = ["Ana", "Bo", "Cy", "Di", "Ed", "Flo"]
+
+// One flight, with 24 glasses, trays of 6 and pours of 50 ml.
+pub fn two_whites(guests: [Text]) -> Setup {
+  muscadet = Wine { id: 1, name: "Muscadet", style: :white }
+  chablis = Wine { id: 2, name: "Chablis", style: :white }
+  Setup { lineup: Lineup([[muscadet, chablis]]), guests }
 }
 
 // Begins a tasting of this plan, and stops at the bagging.
