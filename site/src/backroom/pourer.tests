@@ -24,6 +24,8 @@ pub fn bag_codes(tab: BrowserTab) -> Map<Text, Text> {
 
 pub const the_six: List<Text> = ["Ana", "Bo", "Cy", "Di", "Ed", "Flo"]
 
+pub fn crowd(size: Size) -> List<Text> { List.filled_by(size, guest => "Guest {guest + 1}") }
+
 // One flight, with 24 glasses, trays of 6 and pours of 50 ml.
 pub fn two_whites(guests: [Text]) -> Setup {
   muscadet = Wine { id: 1, name: "Muscadet", style: :white }
@@ -65,6 +67,23 @@ pub fn obey_until(tab: BrowserTab, wanted: Str) {
 pub fn tray(tab: BrowserTab) -> List<(Text, Text)> {
   (guests, codes) = (tab.texts(css(".tray .guest")), tab.texts(css(".tray .code")))
   List.filled_by(guests.size, index => (guests[index], codes[index]))
+}
+
+pub data Poured { guest: Text, code: Text, ml: Int, source: Text }
+
+// The same glasses as the list by bottle gives them, with their amounts and bottles.
+pub fn glasses(tab: BrowserTab) -> List<Poured> {
+  (codes, amounts) = (tab.texts(css(".by-bottle .code")), tab.texts(css(".amount")))
+  sources = tab.texts(css(".source"))
+  var found = List<Poured>()
+  for row, drinkers in tab.texts(css(".drinkers")) {
+    ml = amounts[row].words().list()[2].to_int() else panic("that's no amount")
+    for guest in drinkers.split_text(", ") {
+      found.push(Poured { guest, code: codes[row], ml, source: sources[row] })
+    }
+  }
+
+  found
 }
 
 // Every glass that's carried out until this prompt comes.

@@ -1,5 +1,10 @@
-import test_tabs { BrowserTab, open_blank_tab, wait }
+import json
+import test_tabs { BrowserTab, css, open_blank_tab, open_tab, wait }
+import ../rules/journal { Journal }
+import ../rules/lineup { Lineup }
 import ../rules/sample
+import ../rules/setup { Setup, TraySize }
+import ../rules/wine { Wine }
 import ./pourer {
   bag_codes, begin_plan, carry_until, codes_for, obey_until, press, the_six, title, tray,
   two_whites,
@@ -43,4 +48,86 @@ test "a seventh name that's still in the field gets nobody a wine twice" {
   carried = serve_while_typing(tab, "Gus")
   for guest in the_six + ["Gus"] { expect codes_for(guest, carried).sorted() == codes }
   expect carried.size == 14
+}
+
+// Each glass that the screen shows, as its guest, code, amount and bottle.
+fn on_screen(tab: BrowserTab) -> List<Text> {
+  pourer.glasses(tab).map(it => "{it.guest} {it.code} {it.ml} {it.source}").sorted()
+}
+
+// The same for each glass that the save has as served.
+fn on_record(tab: BrowserTab) -> List<Text> {
+  saved = json.decode<Journal>(tab.stored(:unsent, "tasting") else "")
+  night = saved.replay() else panic("it hasn't begun")
+  night.flights.flat_map(flight => flight.seats.flat_map(seat => seat.had.map(pour => {
+    entry = flight.entries[pour.wine]
+    source = words.bottle_name(entry.stocked(), pour.bottle)
+    "{night.guests[pour.guest]} {entry.code} {pour.ml} {source}"
+  })))
+}
+
+fn pouring(guests: Size, tray_size: TraySize, number: Int) -> BrowserTab {
+  wines = List.filled_by(3, id => Wine { id, name: "Wine {id}", style: :red, bottles: 2 })
+  lineup = Lineup([wines[..2], wines[2..]])
+  tab = begin_plan(Setup { lineup, guests: pourer.crowd(guests), tray_size, pour_ml: 150 })
+  obey_until(tab, "Pour tray {number}")
+  tab
+}
+
+// A press records the glasses that were seen. It may only record none if she has cause to look
+// again, and is told to.
+fn expect_as_seen(tab: BrowserTab, seen: [Text], finish_press: fn()) {
+  before = on_record(tab)
+  finish_press()
+  recorded = on_record(tab).filter(glass => not before.has(glass)).sorted()
+  if recorded.is_empty() {
+    expect on_screen(tab) != seen or tab.count(css("dialog")) > 0
+    expect tab.has_text(css(".toast"), "Check its glasses")
+  } else {
+    expect recorded == seen
+  }
+}
+
+test "whatever a name in the field does to the tray, a press records no glass that wasn't seen" {
+  (guests, tray_size, number) = (each(3..=11), each(2, 5), each(1, 2))
+  tab = pouring(guests, tray_size, number)
+  tab.type("Guests' names", "Gus")
+  expect_as_seen(tab, on_screen(tab), () => tab.click(css(".next")))
+  if tab.count(css("dialog")) > 0 { press(tab, "Let them in") }
+  expect tab.texts(css(".chart tbody tr > :first-child")).has("Gus")
+}
+
+type Upset = arrival | served_tray | spilled_bottle | spare_bottle
+
+fn cause(tab: BrowserTab, upset: Upset) {
+  match upset {
+    :arrival => {
+      tab.type("Guests' names", "Gus")
+      tab.press("enter")
+    }
+    :served_tray => pourer.obey(tab)
+    :spilled_bottle => {
+      tab.click("Spoiled? Wine 0, bottle 1")
+      tab.click("It was good, but got spilled")
+    }
+    :spare_bottle => tab.click("Another bottle of Wine 2")
+  }
+
+  if tab.count(css("dialog")) > 0 { press(tab, css("dialog .primary")) }
+}
+
+test "nor does it if another window changes the tray while the button is held down" {
+  (upset, by_key) = (each(Upset.all), each(false, true))
+  tab = pouring(8, 4, 1)
+  seen = on_screen(tab)
+  if by_key {
+    tab.focus(css(".next"))
+    tab.key_down("space")
+  } else {
+    tab.hover(css(".next"))
+    tab.pointer_down()
+  }
+
+  cause(open_tab("/"), upset)
+  expect_as_seen(tab, seen, () => if by_key { tab.key_up("space") } else { tab.pointer_up() })
 }
