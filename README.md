@@ -24,10 +24,9 @@ It's a web page with no server, written in Stet. Stet's pages are experimental, 
 
 ## Its rules
 
-These are proved in site/src/rules, about the page's record of the tasting. They share three gaps:
+These are proved in site/src/rules, about the page's record of the tasting. They share two gaps:
 
 - **The proofs say what each step does to the record.** It's only tested that a press records the right step, that the saved steps are all replayed, and that the screen shows the result. No proof covers a step that crashes or never ends.
-- **The tray that's recorded is the one that's next when you press.** That it's the one you saw isn't proved, and it can fail at tray 1 if a name is still in the field (see REVIEWS.md).
 - **A *change* below is an added bottle, or a guest who comes or goes after tray 1.** Before tray 1, a change of guests alters the plan, and the tasting is worked out again, with no list of filled glasses. It's only tested that this seats the right guests, and keeps the codes, the bottles and the moves.
 
 | Proved | Only tested |
@@ -35,6 +34,7 @@ These are proved in site/src/rules, about the page's record of the tasting. They
 | **A tasting has just the planned flights and wines.** Each flight is there once. The flights start in their planned order, and only a move alters that. Each wine starts with its planned bottles and gains just those that are added, all of one size and 12 at most. Only the guests that you name come or go. Somebody is always here, and there's a glass for each. Arranging the flights loses no wine and adds none. A plan is accepted exactly when it has 1 to 84 wines, at least one guest, and a glass and 20 ml of every wine for each guest. | That the forms put what's typed into the plan, and that a bottle size holds what its label says. |
 | **A name that's entered is either admitted or pointed out as a repeat.** A new name is admitted once. Each name that's left out is pointed out once, and no other is. | Which spellings count as one name. That the field passes on all that's typed or pasted, that those who are admitted are seated, and what the message says, on the screen and to a screen reader. |
 | **Each guest gets each available wine exactly once, in a flight that they join and stay for.** A flight that hasn't begun is for just those who are here. One that's under way keeps those who stay, and gains those who come unless they wait. Nobody has two good glasses of a wine, or any glass while away, and a flight can't be closed until everyone in it has had one of each wine that isn't withdrawn. Serving records just the glasses of the next tray, both for their guests and against their bottles. | That those who join catch up first, and that the prompts reach the end. |
+| **A tray is recorded only if it has just the glasses that the press names,** by guest, code, amount and bottle. | That those are the glasses that were on screen as the press began, that such a tray is recorded, and that you're told when one isn't. |
 | **No change alters a closed flight, a code or a served glass.** A change alters a flight's orders only if that flight gains or loses a guest or a wine, so adding a spare alters none. | Which changes are refused, and that the dialog says truly which pours change and which wines go or return. |
 | **A move makes the chosen flight the next to begin, and the others keep their order.** Any flight that's still to begin can be chosen, unless it's next already, or is sweet and would pass a dry one. Each flight goes whole, with its codes, pours, bottles, orders and guests. One that's closed or under way keeps its number, and no vote changes. The glasses to pour back are all the filled ones if the flight in hand is put off, and otherwise none. | Which flights have the button, and what the dialog says. Finding the glasses that may be filled. That the screens number the flights in that order, that the opening, washing and timetable follow it, and that a dialog stays with its flight if another window moves that. |
 | **While voting is open, a guest can vote exactly when they've had a good glass of each of the flight's available wines,** whether or not they're still here. | That the ballot lists those guests, and that each vote is recorded and counted as it was cast. That a withdrawn wine gets none, and that voting ends at the first bag. |
@@ -83,6 +83,7 @@ These can be recorded until the last flight is closed. Each is one step for Undo
 - A rework evens out the places among the glasses that still count, and the first place is what matters. It can't take back what's been drunk, and doesn't try every order, so the later places may be less even than they could be.
 - A bottle can be reported until its flight is closed. A report is corrected only by Undo.
 - **A glass counts only once its tray is served.** So the dialog for a report or a change says what to do with the tray's glasses, in case they're filled. One stays, and isn't mentioned, if it's still that guest's next glass in wine, amount and bottle, even on a later tray. Otherwise it's emptied if it's from the reported bottle, and poured back into its bottle if not, even if its wine is withdrawn. A warning follows only if a glass was listed. Each glass comes from the first bottle that has enough, in the order of the trays, so a tray for catching up can move a filled glass on to the next bottle.
+- If the tray changes during the press that serves it, no tray is recorded, and you're told to check it. A name that's still in the field can do that at tray 1, and is entered all the same. Tray 1 also waits if that name raises a question.
 - Glasses that stayed are remembered until they're served or listed, so a later dialog lists them too if it has to, though they aren't on screen. They can't be used for another tray, so washing may come sooner.
 - If a spilled bottle has glasses on the tray that's on screen, the dialog adds that the tray can be served first.
 - Breathing times and the pace are advice, and a tray can be served early. A bottle does have to be marked as opened. A reveal between flights is allowed the time of one glass.

@@ -1,7 +1,7 @@
 // The page's state. It's saved in the browser, and every window follows it.
 import storage
 import widgets/toasts
-import ./rules/evening
+import ./rules/evening { LabeledGlass }
 import ./rules/journal { Event, Journal }
 import ./rules/lineup { Lineup }
 import ./rules/sample
@@ -39,6 +39,14 @@ pub fn say_overtaken() {
   toasts.show("Another window had moved on, so that wasn't recorded.", kind: :warning)
 }
 
+pub fn say_tray_missed() {
+  toasts.show(
+    "The tray wasn't recorded, since something changed as you pressed. Check its glasses, and press again.",
+    kind: :warning,
+    duration: 12s,
+  )
+}
+
 pub fn change_plan(change: fn(edit Setup)) -> ignorable Bool {
   var changed = copy @plan
   change(edit changed)
@@ -71,10 +79,12 @@ pub fn record_change(change: evening.Change, given_up: [Wine]) {
 }
 
 // The next step's button appears where this one was, so a double tap would skip a whole tray.
-pub action advance(event: Event) {
+pub action advance(event: Event, seen: List<LabeledGlass> = []) {
   skip if running
 
-  record(event)
+  steps = @saved.value.events.size
+  was_current = change_if_current(it => _ = it.record(event, seen: seen))
+  if was_current and event is :served(_) and @saved.value.events.size == steps { say_tray_missed() }
   await sleep(double_tap_time)
 }
 

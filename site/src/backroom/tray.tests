@@ -93,7 +93,7 @@ test "whatever a name in the field does to the tray, a press records no glass th
   tab = pouring(guests, tray_size, number)
   tab.type("Guests' names", "Gus")
   expect_as_seen(tab, on_screen(tab), () => tab.click(css(".next")))
-  if tab.count(css("dialog")) > 0 { press(tab, "Let them in") }
+  if tab.count(css("dialog")) > 0 { press(tab, css("dialog .primary")) }
   expect tab.texts(css(".chart tbody tr > :first-child")).has("Gus")
 }
 
@@ -130,4 +130,21 @@ test "nor does it if another window changes the tray while the button is held do
 
   cause(open_tab("/"), upset)
   expect_as_seen(tab, seen, () => if by_key { tab.key_up("space") } else { tab.pointer_up() })
+}
+
+test "a name in the field that would cost a wine is asked about, and the tray waits for the answer" {
+  by_touch = each(false, true)
+  tab = open_blank_tab()
+  if by_touch { tab.add_touch_screen() }
+  tab.visit("/")
+  press(tab, "Begin the tasting")
+  tab.click("Spoiled? Sauternes 2017, bottle 1")
+  press(tab, "Rework the pours")
+  tab.paste("Guests' names", pourer.crowd(9).join("\n"))
+  obey_until(tab, "Pour tray 1")
+  tab.type("Guests' names", "Jules")
+  if by_touch { tab.tap(css(".next")) } else { tab.click(css(".next")) }
+  wait(1s)
+  press(tab, css("dialog :is(.primary, .danger)"))
+  expect title(tab) == "Pour tray 1" and tab.is_visible("Remove: Jules")
 }

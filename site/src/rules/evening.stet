@@ -1,5 +1,5 @@
 // The tasting as it runs: which flight is being poured, and what the backroom has to do next.
-import ./bottle { Fault }
+import ./bottle { Fault, PourMl }
 import ./codes
 import ./flight { Entry, Flight, times_given }
 import ./lineup { Lineup }
@@ -174,6 +174,18 @@ fn Evening.glasses_wanted(self, flight: Flight) -> Int {
 pub fn Evening.next_tray(self) -> List<Pour> {
   flight = @flights.get(@closed) else return []
   flight.next_tray(@setup.tray_size)
+}
+
+// A glass as the pourer knows it. A Pour's numbers depend on the guests and the flight in hand.
+pub data LabeledGlass { guest: Text, code: Int, bottle: Size, ml: PourMl }
+
+pub fn Evening.labeled_tray(self) -> List<LabeledGlass> {
+  @next_tray().map(pour => LabeledGlass {
+    guest: @guests[pour.guest],
+    code: @flights[@closed].entries[pour.wine].code,
+    bottle: pour.bottle,
+    ml: pour.ml,
+  })
 }
 
 pub fn Evening.next_glasses(self) -> List<Pour> {

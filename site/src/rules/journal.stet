@@ -2,7 +2,7 @@
 // its own rules, so saved data can't break them, and Undo still works after a reload.
 import json { Json }
 import ./bottle { Fault }
-import ./evening { BottleId, Change, Evening }
+import ./evening { BottleId, Change, Evening, LabeledGlass }
 import ./setup { Problem, Setup }
 import ./wine { Wine }
 
@@ -166,9 +166,14 @@ pub fn Journal.begin(edit self, seed: Int) {
 
 pub fn Journal.return_to_setup(edit self) { self = Journal(@setup) }
 
-// Returns false, and records nothing, if the event is out of turn, or is a change that would cost a
-// wine that isn't given up.
-pub fn Journal.record(edit self, event: Event, given_up: [Wine] = []) -> Bool {
+// Returns false, and records nothing, if the event is out of turn, is a change that would cost a
+// wine that isn't given up, or would serve other glasses than were seen.
+pub fn Journal.record(
+  edit self,
+  event: Event,
+  given_up: [Wine] = [],
+  seen: [LabeledGlass] = [],
+) -> Bool {
   claim identical(self, Journal { ..old self, events: @events })
   claim if result { @events == old @events + [event] } else { @events == old @events }
 
@@ -181,7 +186,13 @@ pub fn Journal.record(edit self, event: Event, given_up: [Wine] = []) -> Bool {
     }
   }
 
+  // A tray is recorded only with the glasses that the pourer saw.
+  claim if result and event is :served(_) and (old self).replay() returns some(before) {
+    before.labeled_tray() == seen
+  }
+
   var night = @replay() else return false
+  if event is :served(_) and night.labeled_tray() != seen { return false }
   apply(edit night, event) catch _ { return false }
   longer = Journal { ..self, events: @events + [event] }
   if event is :changed(_) and not @wines_lost_in(longer).all(wine => given_up.has(wine)) {

@@ -18,10 +18,14 @@ fn ready_to_pour() -> Journal {
   journal
 }
 
+fn serve(edit journal: Journal) -> Bool {
+  journal.record(:served(minute(1)), seen: night_of(journal).labeled_tray())
+}
+
 test "a saved journal gives back the same evening, and Undo the one before" {
   var journal = ready_to_pour()
   before = night_of(journal)
-  expect journal.record(:served(minute(1)))
+  expect serve(edit journal)
   var loaded = json.decode<Journal>(json.encode(journal))
   expect night_of(loaded) == night_of(journal) and night_of(loaded).trays_served == 1
   loaded.undo()
@@ -42,7 +46,7 @@ test "the guests can change until the first tray, and the codes and open bottles
   journal.change_guests(["Ana", "Bo"])
   journal.change_guests([])
   expect night_of(journal).flights[0].entries.map(entry => entry.code) == codes
-  expect journal.record(:served(minute(1)))
+  expect serve(edit journal)
   journal.change_guests(["Cy"])
   expect journal.setup.guests == ["Ana", "Bo"]
 }
@@ -136,7 +140,7 @@ test "a reported bottle stays reported when the guests change, and what's left i
 
 test "a latecomer costs a wine only if it's given up" {
   var journal = ready_to_pour()
-  expect journal.record(:served(minute(1)))
+  expect serve(edit journal)
   crowd = Event.changed(:arrival(List.filled_by(17, guest => "Guest {guest}"), true))
   jurancon = night_of(journal).entry(bottle_of(night_of(journal), "Jurançon")).wine
   expect not journal.record(crowd) and night_of(journal).guests.size == 9
