@@ -4,8 +4,8 @@ import ../rules/sample
 import ../rules/setup { Setup }
 import ../rules/wine { Wine }
 import ./pourer {
-  begin, bag_codes, begin_plan, carry_until, chores, codes_for, fetch_advice, holders, is_warned,
-  obey, obey_until, press, title, tray, warnings,
+  begin, bag_codes, begin_plan, carry_until, chores, codes_for, crowd, fetch_advice, glasses,
+  holders, is_warned, obey, obey_until, press, the_six, title, tray, two_whites, warnings,
 }
 
 with test_tabs
@@ -366,4 +366,67 @@ test "two windows can't both let in the same latecomer" {
   press(other, "Let them in")
   expect roster(tab).size == 10 and not tab.is_visible("Let them in")
   expect tab.is_visible("Another window had moved on, so that wasn't recorded.")
+}
+
+fn at_tray_1(guests: [Text]) -> BrowserTab {
+  tab = begin_plan(two_whites(guests))
+  obey_until(tab, "Pour tray 1")
+  tab
+}
+
+fn pouring_back(filled: [pourer.Poured]) -> List<Text> {
+  filled.map(it => "Pour {it.guest}'s glass of {it.code} back into {it.source}.")
+}
+
+test "a no-show at tray 1 lists her glass, and just those others that are no longer next" {
+  tab = at_tray_1(the_six)
+  (filled, saved) = (glasses(tab), tab.stored(:unsent, "tasting"))
+  tab.click("Remove: Flo")
+  expect chores(tab) == pouring_back(filled.filter(it => it.guest == "Flo"))
+  expect tab.is_visible("If you've already filled these for tray 1")
+  press(tab, "Cancel")
+  expect glasses(tab) == filled and tab.is_visible("Remove: Flo") and not is_warned(tab)
+  expect tab.stored(:unsent, "tasting") == saved
+
+  // Everyone moves up a row of the table without Ana, but only Ed and Flo do without Di.
+  (absent, listed) = each(("Ana", 6), ("Di", 3))
+  tab.click("Remove: {absent}")
+  said = chores(tab)
+  press(tab, "Remove them")
+  expect said == pouring_back(filled.filter(it => not glasses(tab).has(it))) and said.size == listed
+  expect is_warned(tab) and tab.is_visible("Undo the last cork")
+  for button in ["Back to the plan", "End it"] { tab.click(button) }
+  expect tab.is_visible("5 guests")
+}
+
+test "a latecomer who shrinks the pours at tray 1 has every filled glass poured back" {
+  tab = at_tray_1(crowd(15))
+  filled = glasses(tab)
+  expect filled.map(it => it.ml) == [50, 50, 50, 50, 50]
+  enter(tab, "Gus")
+  expect warnings(tab) == [filled[0], filled[4]].map(it => {
+    "Pours of {it.source} ({it.code}) will be 45 ml, in place of 50 ml."
+  })
+
+  expect chores(tab) == pouring_back(filled)
+  press(tab, "Let them in")
+  expect glasses(tab).map(it => it.ml) == [45, 45, 45, 45, 45, 45]
+}
+
+test "nothing is asked if no glass would be listed" {
+  tab = open_tab("/")
+  press(tab, "Begin the tasting")
+  tab.click("Remove: Amélie")
+  expect tab.count(css("dialog")) == 0 and tab.count(css(".chip")) == 8
+  enter(tab, "Amélie")
+  obey_until(tab, "Pour tray 1")
+  filled = glasses(tab)
+  enter(tab, "Jules")
+  expect tab.count(css("dialog")) == 0 and tab.count(css(".chip")) == 10
+  expect glasses(tab) == filled and not is_warned(tab)
+
+  // A corrected name is the same guest's.
+  tab.click("Bastien")
+  enter(tab, "Bastien R.")
+  expect tab.count(css("dialog")) == 0 and on_the_tray(tab)[0] == "Bastien R."
 }
