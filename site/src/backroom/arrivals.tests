@@ -1,3 +1,4 @@
+import random
 import test_tabs { BrowserTab, css, open_tab, role, wait }
 import ../rules/lineup { Lineup }
 import ../rules/sample
@@ -5,7 +6,7 @@ import ../rules/setup { Setup }
 import ../rules/wine { Wine }
 import ./pourer {
   begin, bag_codes, begin_plan, carry_until, chores, codes_for, crowd, fetch_advice, glasses,
-  holders, is_warned, obey, obey_until, press, the_six, title, tray, two_whites, warnings,
+  holders, is_warned, obey, obey_until, press, the_six, title, tray, two_whites, warnings, Poured,
 }
 
 with test_tabs
@@ -374,7 +375,7 @@ fn at_tray_1(guests: [Text]) -> BrowserTab {
   tab
 }
 
-fn pouring_back(filled: [pourer.Poured]) -> List<Text> {
+fn pouring_back(filled: [Poured]) -> List<Text> {
   filled.map(it => "Pour {it.guest}'s glass of {it.code} back into {it.source}.")
 }
 
@@ -429,4 +430,69 @@ test "nothing is asked if no glass would be listed" {
   tab.click("Bastien")
   enter(tab, "Bastien R.")
   expect tab.count(css("dialog")) == 0 and on_the_tray(tab)[0] == "Bastien R."
+}
+
+// The pourer fills each glass that's shown, unless its guest has one waiting, which has to be it.
+fn fill(tab: BrowserTab, edit filled: List<Poured>) {
+  for glass in glasses(tab) {
+    if filled.first_where(it => it.guest == glass.guest) is some(waiting) {
+      expect waiting == glass
+    } else {
+      filled.push(glass)
+    }
+  }
+}
+
+// She does as any dialog says, and it lists no glass that she hasn't filled or could have kept.
+fn agree(tab: BrowserTab, edit filled: List<Poured>) {
+  if tab.count(css("dialog")) == 0 { return }
+  said = chores(tab)
+  listed = filled.filter(it => {
+    said.has(pouring_back([it])[0]) or said.has("Empty {it.guest}'s glass of {it.code}.")
+  })
+
+  expect listed.size == said.size
+  press(tab, css("dialog :is(.primary, .danger)"))
+  expect not glasses(tab).any(glass => listed.has(glass))
+  filled.retain(glass => not listed.has(glass))
+}
+
+test "whatever changes before tray 1, a pourer who does as she's told serves the right glasses" {
+  set_time_limit(120s)
+  var dice = random.new(each(0..20)), filled = List<Poured>()
+  wines =
+    List.filled_by(5, id => Wine { id, name: "Wine {id}", style: :red, bottles: 2, format: :half })
+  tab = begin_plan(Setup {
+    lineup: Lineup([wines[..3], wines[3..]]),
+    guests: crowd(5 + dice.below(4)),
+    tray_size: 3 + dice.below(5),
+    pour_ml: [50, 60, 100][dice.below(3)],
+  })
+
+  obey_until(tab, "Pour tray 1")
+  for turn in 0..7 {
+    fill(tab, edit filled)
+    names = tab.texts(css(".chip")).map(chip => chip.replace(" ×", ""))
+    spoiled = "Spoiled? Wine {dice.below(3)}, bottle 1"
+    match dice.below(11) {
+      0..=3 => enter(tab, "Latecomer {turn}")
+      4..=6 if names.size > 1 => tab.click("Remove: {names[dice.below(names.size)]}")
+      7 if tab.is_visible(spoiled) => tab.click(spoiled)
+      8 => tab.click("Another bottle of Wine {dice.below(3)}")
+      9 => tab.click("Serve next: flight 2")
+      else => tab.reload()
+    }
+
+    agree(tab, edit filled)
+    if title(tab) == "Open the bottles" and dice.below(2) == 0 { obey_until(tab, "Pour tray 1") }
+  }
+
+  // Each filled glass is its guest's first, so none is left once the second round is shown.
+  while not tab.has_text(css(".prompt .eyebrow"), "round 2") {
+    fill(tab, edit filled)
+    filled.retain(glass => not glasses(tab).has(glass))
+    obey(tab)
+  }
+
+  expect filled.is_empty()
 }
