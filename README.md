@@ -16,7 +16,7 @@ It's a web page with no server, written in Stet. Stet's pages are experimental, 
 1. **Plan.** Enter the wines, guests and glasses, or try the example that's there. The page says whether each wine will go round, and what the tasting will take.
 2. **Pour.** Press *Begin the tasting* and follow the prompts to bag, open, pour and wash. *Undo* takes back a step, even after a reload.
 3. **If a bottle is bad,** press *Spoiled?* beside it. Before you agree, you see what will change, and what to do with any glasses that you've filled.
-4. **If someone comes or goes,** enter their name under *Who's here?*, or press *Gone?* or *Back?*. *Another bottle* adds one from the shop. These show what will change too, except for a guest who comes or goes before tray 1.
+4. **If someone comes or goes,** enter their name under *Who's here?*, or press *Gone?* or *Back?*. *Another bottle* adds one from the shop. These show what will change too. Before tray 1, a change of guests asks only if it would affect a filled glass or withdraw a wine.
 5. **If a later flight should come first,** press *Serve next* beside it. You see the new order, and any glasses to pour back.
 6. **Reveal.** Take each guest's favorite, and unveil the wines from the least liked to the best. The results say who chose what.
 
@@ -27,7 +27,7 @@ It's a web page with no server, written in Stet. Stet's pages are experimental, 
 These are proved in site/src/rules, about the page's record of the tasting. They share two gaps:
 
 - **The proofs say what each step does to the record.** It's only tested that a press records the right step, that the saved steps are all replayed, and that the screen shows the result. No proof covers a step that crashes or never ends.
-- **A *change* below is an added bottle, or a guest who comes or goes after tray 1.** Before tray 1, a change of guests alters the plan, and the tasting is worked out again, with no list of filled glasses. It's only tested that this seats the right guests, and keeps the codes, the bottles and the moves.
+- **A *change* below is an added bottle, or a guest who comes or goes after tray 1.** Before tray 1, a change of guests alters the plan, and the tasting is worked out again. It's only tested that this seats the right guests, and keeps the codes, the bottles and the moves.
 
 | Proved | Only tested |
 |-|-|
@@ -39,13 +39,13 @@ These are proved in site/src/rules, about the page's record of the tasting. They
 | **A move makes the chosen flight the next to begin, and the others keep their order.** Any flight that's still to begin can be chosen, unless it's next already, or is sweet and would pass a dry one. Each flight goes whole, with its codes, pours, bottles, orders and guests. One that's closed or under way keeps its number, and no vote changes. The glasses to pour back are all the filled ones if the flight in hand is put off, and otherwise none. | Which flights have the button, and what the dialog says. Finding the glasses that may be filled. That the screens number the flights in that order, that the opening, washing and timetable follow it, and that a dialog stays with its flight if another window moves that. |
 | **While voting is open, a guest can vote exactly when they've had a good glass of each of the flight's available wines,** whether or not they're still here. | That the ballot lists those guests, and that each vote is recorded and counted as it was cast. That a withdrawn wine gets none, and that voting ends at the first bag. |
 | **Pours never exceed what the bottles hold.** A report marks its bottle, nothing is then poured from that bottle, and an available wine always has enough for those still waiting. A wine's pour is set at the start, when it's reported, and after each change until its flight is closed. It's the full pour if that goes round, and otherwise the largest multiple of 5 ml that does. A wine is withdrawn only if 20 ml wouldn't. | That the dialog reports the bottle that was chosen, that the screen names the right one to pour from, and that it's been opened first. |
-| **A report or a change lists just the filled glasses that are no longer their guests' next.** A listed glass is to be emptied if its bottle is reported, and poured back if not. | Finding the glasses that may be filled and each guest's next glass, and what the dialog says. That a pourer who does as it says has the right glasses, and as much wine as the page thinks. |
+| **A report, a change, or a change of guests before tray 1 lists just the filled glasses that are no longer their guests' next.** A listed glass is to be emptied if its bottle is reported, and poured back if not. Before tray 1, only the dialog for a change of guests can agree to list a glass, and each such change is checked as it's recorded to spoil no other. | Finding the glasses that may be filled and each guest's next glass, remembering those that stayed, and what the dialog says. That a pourer who does as it says has the right glasses, and as much wine as the page thinks. |
 | **Dry flights stay ahead of sweet ones.** No flight mixes the two, and once a sweet one has begun, no dry glass is still to come. | That each style counts as dry or sweet as its label says. |
 | **The guests' view is given a wine's name only once it's unveiled.** That can't happen until its flight is fully poured and closed, or until every flight is, if the plan keeps the reveals for the end. | That the guests' view draws only what it's given, and drops those who have gone. It's watched through a whole evening, with either time of reveal. |
 | **The guests' shelf is in the order of the codes,** whatever order the wines were entered in. | That the codes all differ, that each tasting draws new ones, and that they don't follow the order of entry. |
 | **A flight starts with balanced orders, and its trays follow them.** Among the guests who are there for it, each wine comes first as often as any other, give or take one, and the same goes for each later place. That holds to the end, unless one of its bottles is reported, its guests change, or a wine goes or returns while it's under way. | That wines follow each other equally often when the guests divide evenly, and that a rework shares the first glasses as evenly as they still can be. The later places after a rework have only examples. |
 
-It's also proved that *Back to the plan* never erases a tasting without asking, that a change of guests before tray 1 never withdraws a wine without asking, that a new plan can't replace a tasting that's under way, and that a step that's refused changes nothing. After tray 1, only the dialog for a change can agree to withdraw a wine for it, and each change is checked as it's recorded to withdraw no other. What those questions say, and which steps are refused, are only tested.
+It's also proved that *Back to the plan* never erases a tasting without asking, that a new plan can't replace a tasting that's under way, and that a step that's refused changes nothing. Only a question or the dialog for a change can agree to withdraw a wine for a change of guests or a bottle, and each such change is checked as it's recorded to withdraw no other. What those questions say, and which steps are refused, are only tested.
 
 The compiler refuses any use of the saved plan or tasting from guests/ or parts/, by the limits in package.stet. They don't cover app.stet, which gives the guests' view what it shows. The compiler also refuses any save that skips the check for another window's newer changes.
 
@@ -88,7 +88,8 @@ These can be recorded until the last flight is closed. Each is one step for Undo
 - If a spilled bottle has glasses on the tray that's on screen, the dialog adds that the tray can be served first.
 - Breathing times and the pace are advice, and a tray can be served early. A bottle does have to be marked as opened. A reveal between flights is allowed the time of one glass.
 - There has to be a glass for each guest. Washing comes between flights if there are enough glasses, and otherwise between rounds.
-- Until the first tray, adding or removing a guest changes the plan, and isn't a step for Undo. More guests are refused if a wine's bottles, with any that were added, can't give each 20 ml. If a bottle has been reported by then, what's left is shared afresh, and you're asked first if a latecomer would mean withdrawing that wine. Such a change takes no account of glasses that were filled or emptied for the first tray.
+- Until the first tray, adding or removing a guest changes the plan, and isn't a step for Undo. More guests are refused if a wine's bottles, with any that were added, can't give each 20 ml. If a bottle has been reported by then, what's left is shared afresh, and you're asked first if a latecomer would mean withdrawing that wine.
+- If such a change would leave a filled glass that's no longer its guest's next, the same dialog as after tray 1 comes first, with the glasses, any pour that changes size and any wine that goes. Correcting a name keeps that guest's glass.
 - Two guests can't have the same name. Case is ignored, a run of spaces counts as one, and accents count. A message beside the field gives each name that was left out as a repeat, once, and the rest of a paste is still added. It stays until a name is next entered or removed in that window, or the page is reloaded. Leaving the field enters what's in it, and a repeat then gets a toast too.
 - If a window has missed another's change to the plan or the tasting, its own next change isn't recorded. It catches up and says so.
 - A wine has one code for all its glasses, and a tasting has at most 84 wines. Two wines may share a name, so the bagging shows all that was entered for each.
@@ -100,6 +101,8 @@ These can be recorded until the last flight is closed. Each is one step for Undo
 site/src/rules has no vars or views. Read it from the bottom up: bottle, stock, flight, evening and journal. The state is in tasting.stet, and the screens are in prepare/, backroom/ and guests/.
 
 What's saved is the plan and a list of events, which are replayed. So a release that changes the codes, the orders or the steps would change a tasting that's under way. Tests in journal.tests replay such lists, to give warning of that. It's why there are two events for a report: an older save's had any glass for a later tray poured back.
+
+A change of guests before tray 1 replays those events for other guests, so the glasses that were filled by then are saved beside them.
 
 A move reorders the evening's own list of flights, so a flight's position is its number, and an event names it by its position at the time. Whatever has to outlast a move, as an open dialog does, goes by the flight's place in the plan.
 

@@ -20,8 +20,9 @@ claim before tasting.change_guests(_, given_up) {
   given_up.is_empty() or dialog.confirm returned true
 }
 
-// After the first tray, only the dialog that names the wine can give it up.
+// Otherwise only the dialog that names the wine can give it up, or clear a glass that's filled.
 claim never uses tasting.record_change except [changes.ChangeForm]
+claim never uses tasting.change_guests_and_tray except [changes.GuestsForm]
 
 // Nothing is saved without the check that this window has seen the latest save.
 claim never uses Storage.set except [tasting.change_if_current]

@@ -1,10 +1,11 @@
 // The page's state. It's saved in the browser, and every window follows it.
 import storage
 import widgets/toasts
-import ./rules/evening { LabeledGlass }
+import ./rules/evening { Evening, LabeledGlass }
 import ./rules/journal { Event, Journal }
 import ./rules/lineup { Lineup }
 import ./rules/sample
+import ./rules/seat { Pour }
 import ./rules/setup { Problem, Setup }
 import ./rules/wine { Wine }
 
@@ -61,8 +62,14 @@ pub fn problem_with(guests: [Text]) -> Problem? { @saved.value.problem_with(gues
 
 pub fn wines_lost_with(guests: [Text]) -> List<Wine> { @saved.value.wines_lost_with(guests) }
 
+pub fn evening_with(guests: [Text]) -> Evening? { @saved.value.evening_with(guests) }
+
 pub fn change_guests(guests: [Text], given_up: [Wine]) {
   change_if_current(it => it.change_guests(guests, given_up: given_up))
+}
+
+pub fn change_guests_and_tray(guests: [Text], given_up: [Wine], cleared: [Pour]) {
+  change_if_current(it => it.change_guests(guests, given_up: given_up, cleared: cleared))
 }
 
 pub fn begin() {

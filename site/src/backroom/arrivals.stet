@@ -4,8 +4,9 @@ import widgets/dialog
 import widgets/toasts
 import ../parts/guest_list { GuestList }
 import ../rules/evening { Change, Evening }
+import ../rules/rework
 import ../tasting
-import ./changes { ChangeForm }
+import ./changes { ChangeForm, GuestsForm }
 import ./preview
 import ./tags { GlassTags }
 
@@ -38,13 +39,32 @@ action change_guests(night: Evening, guests: List<Text>) {
 
 pub view Arrivals(night: Evening) {
   var proposed: Change? = none
-  live at_the_door: List<Text> = if @proposed is some(:arrival(names, _)) { names } else { [] }
+  var proposed_list: List<Text>? = none
+  live at_the_door: List<Text> = match (@proposed, @proposed_list) {
+    (some(:arrival(names, _)), _) => names
+    (_, some(list)) => list.filter(name => not night.guests.has(name))
+    else => []
+  }
 
   // As the dialog opens, the field is left, and that may enter one more name.
   fn announce(names: [Text]) {
     if not names.is_empty() { @proposed = :arrival(@at_the_door + copy names, false) }
   }
 
+  fn change_list(guests: [Text]) {
+    if edit @proposed_list is some(list) {
+      list.append(guests.filter(name => not night.guests.has(name)))
+    } else if tasting.evening_with(guests) is some(after)
+        and not rework.leftovers(night, after).listed().is_empty() {
+      @proposed_list = guests
+    } else {
+      change_guests(night, guests)
+    }
+  }
+
+  if @proposed_list is some(guests) {
+    <GuestsForm night={night} guests={guests} on.close={@proposed_list = none}/>
+  }
   if @proposed is some(change) {
     <ChangeForm night={night} proposed={change} on.close={@proposed = none}/>
   }
@@ -55,12 +75,13 @@ pub view Arrivals(night: Evening) {
       <p>"Guests can come and go until the last flight is closed, and the codes stay the same."</p>
     </hgroup>
     if tasting.can_change_guests {
-      <GuestList guests={night.guests} on.change={change_guests(night, value)}/>
+      <GuestList guests={night.guests} waiting={@at_the_door} on.change={change_list(value)}/>
     } else {
       <Roster night={night} on.propose={@proposed = value}/>
       <GuestList
         guests={night.guests}
-        taken={night.guests + @at_the_door}
+        waiting={@at_the_door}
+        has_chips={false}
         on.change={announce(value)}
       />
     }

@@ -432,6 +432,44 @@ test "nothing is asked if no glass would be listed" {
   expect tab.count(css("dialog")) == 0 and on_the_tray(tab)[0] == "Bastien R."
 }
 
+test "a glass that a latecomer moved on to tray 2 is still listed, even after a reload" {
+  tab = at_tray_1(the_six)
+  filled = glasses(tab)
+  enter(tab, "Gus")
+  expect tab.count(css("dialog")) == 0 and on_the_tray(tab) == the_six[..4]
+  tab.reload()
+  tab.click("Remove: Flo")
+  expect chores(tab) == pouring_back(filled.filter(it => it.guest == "Flo"))
+}
+
+test "the dialog for a filled tray also names a wine that would be withdrawn, and asks only once" {
+  halves =
+    List.filled_by(2, id => Wine { id, name: "Wine {id}", style: :red, bottles: 2, format: :half })
+  tab = begin_plan(Setup { lineup: Lineup([halves]), guests: crowd(18) })
+  code = bag_codes(tab)["Wine 0"]
+  tab.click("Spoiled? Wine 0, bottle 1")
+  press(tab, "Rework the pours")
+  obey_until(tab, "Pour tray 1")
+  enter(tab, "Gus")
+  expect warnings(tab)
+    .has("Wine 0 ({code}) will be withdrawn, since there isn't enough to go round.")
+  expect chores(tab).count(line => line.contains(code)) == 3
+  expect fetch_advice(tab).contains("Wine 0")
+  press(tab, "Let them in")
+  expect tab.count(css("dialog")) == 0
+    and tab.is_visible("Withdrawn")
+    and tab.is_visible("Remove: Gus")
+}
+
+test "a no-show's dialog closes if another window changes the list, or serves the tray" {
+  tab = at_tray_1(the_six)
+  other = open_tab("/")
+  tab.click("Remove: Flo")
+  if each(true, false) { enter(other, "Gus") } else { obey(other) }
+  expect tab.count(css("dialog")) == 0
+  expect tab.is_visible("Another window had moved on, so that wasn't recorded.")
+}
+
 // The pourer fills each glass that's shown, unless its guest has one waiting, which has to be it.
 fn fill(tab: BrowserTab, edit filled: List<Poured>) {
   for glass in glasses(tab) {

@@ -5,6 +5,8 @@ import widgets/toasts
 import ../parts/words
 import ../rules/evening { Change, Evening }
 import ../rules/rework { Shift }
+import ../rules/seat { Pour }
+import ../rules/wine { Wine }
 import ../tasting
 import ./preview { Preview }
 
@@ -95,12 +97,49 @@ fn say_refused(night: Evening, change: Change) {
   )
 }
 
+data Terms { given_up: List<Wine>, cleared: List<Pour> }
+
+// `children` are any choices that come with the change.
+view ChangeDialog(
+  said: Wording,
+  before: Evening,
+  after: Evening,
+  children: view(),
+  on.agree: Terms,
+  on.close,
+) {
+  live shifts = rework.shifts(before, after)
+
+  fn agree() {
+    given_up = @shifts.filter(shift => shift.withdraws()).map(shift => shift.before.wine)
+    leftovers = rework.leftovers(before, after)
+    preview.warn_of(leftovers)
+    on.agree(Terms { given_up, cleared: leftovers.listed() })
+    on.close()
+  }
+
+  <dialog.Dialog aria-label={said.title} on.close={on.close()}>
+    // A comma opens this while she may still be typing, and her next keys mustn't press a button.
+    <h2 tabindex="-1" autofocus>{said.title}</h2>
+    <form on.submit={agree()}>
+      children()
+      <div class="stack" aria-live="polite">
+        <p class="detail">{said.detail}</p>
+        <Preview before={before} after={after} lines={consequences(@shifts)}/>
+      </div>
+      <footer>
+        <button type="button" class="end" on.click={on.close()}>"Cancel"</button>
+        <button class="primary">{said.accept}</button>
+      </footer>
+    </form>
+  </dialog.Dialog>
+}
+
 pub view ChangeForm(night: Evening, proposed: Change, on.close) {
   var waits = false
   live has_choice = proposed.entering() > 0 and night.can_wait()
   live change = with_choice(proposed, @has_choice and @waits)
   live changed = rework.changed(night, @change)
-  live shifts: List<Shift> = if @changed is some(later) { rework.shifts(night, later) } else { [] }
 
   task refuse {
     run while @changed is none
@@ -109,41 +148,69 @@ pub view ChangeForm(night: Evening, proposed: Change, on.close) {
     on.close()
   }
 
-  fn agree() {
-    given_up = @shifts.filter(shift => shift.withdraws()).map(shift => shift.before.wine)
-    preview.warn_of(rework.leftovers(night, @changed else return))
-    tasting.record_change(@change, given_up)
+  after = @changed else return
+
+  <ChangeDialog
+    said={wording(@change, after)}
+    before={night}
+    after={after}
+    on.agree={tasting.record_change(@change, value.given_up)}
+    on.close={on.close()}
+  >
+    if @has_choice {
+      <fieldset>
+        <legend>"Flight {night.closed + 1} is under way"</legend>
+        <label>
+          <input type="radio" name="start" checked={not @waits} on.change={@waits = false}/>
+          "Join flight {night.closed + 1}"
+        </label>
+        <label>
+          <input type="radio" name="start" checked={@waits} on.change={@waits = true}/>
+          "Wait for flight {night.closed + 2}"
+        </label>
+      </fieldset>
+    }
+  </ChangeDialog>
+}
+
+fn guests_wording(before: Evening, after: Evening) -> Wording {
+  added = after.guests.filter(name => not before.guests.has(name))
+  if not added.is_empty() { return wording(:arrival(added, false), after) }
+  Wording {
+    title: "Remove {locale.list(before.guests.filter(name => not after.guests.has(name)))}",
+    detail: "They're taken out of the plan, and the orders are worked out again.",
+    accept: "Remove them",
+  }
+}
+
+// Before the first tray, the change is a new list for the plan.
+pub view GuestsForm(night: Evening, guests: [Text], on.close) {
+  // If another window changes the list, this one would undo that.
+  var replaced = copy night.guests
+  live changed: Evening? = if night.guests == @replaced {
+    tasting.evening_with(guests)
+  } else {
+    none
+  }
+
+  task refuse {
+    run while @changed is none
+
+    match tasting.problem_with(guests) {
+      some(problem) => toasts.show(problem.advice(), kind: :warning)
+      none => tasting.say_overtaken()
+    }
+
     on.close()
   }
 
   after = @changed else return
-  said = wording(@change, after)
 
-  <dialog.Dialog aria-label={said.title} on.close={on.close()}>
-    // A comma opens this while she may still be typing, and her next keys mustn't press a button.
-    <h2 tabindex="-1" autofocus>{said.title}</h2>
-    <form on.submit={agree()}>
-      if @has_choice {
-        <fieldset>
-          <legend>"Flight {night.closed + 1} is under way"</legend>
-          <label>
-            <input type="radio" name="start" checked={not @waits} on.change={@waits = false}/>
-            "Join flight {night.closed + 1}"
-          </label>
-          <label>
-            <input type="radio" name="start" checked={@waits} on.change={@waits = true}/>
-            "Wait for flight {night.closed + 2}"
-          </label>
-        </fieldset>
-      }
-      <div class="stack" aria-live="polite">
-        <p class="detail">{said.detail}</p>
-        <Preview before={night} after={after} lines={consequences(@shifts)}/>
-      </div>
-      <footer>
-        <button type="button" class="end" on.click={on.close()}>"Cancel"</button>
-        <button class="primary">{said.accept}</button>
-      </footer>
-    </form>
-  </dialog.Dialog>
+  <ChangeDialog
+    said={guests_wording(night, after)}
+    before={night}
+    after={after}
+    on.agree={tasting.change_guests_and_tray(guests, value.given_up, value.cleared)}
+    on.close={on.close()}
+  />
 }

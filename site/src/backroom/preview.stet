@@ -51,7 +51,7 @@ pub view Preview(before: Evening, after: Evening, lines: [Text]) {
 
 // `entries` are the wines of the flight that the glasses were filled for.
 pub view FilledGlasses(before: Evening, leftovers: Leftovers, entries: [Entry]) {
-  listed = leftovers.to_empty + leftovers.to_pour_back
+  listed = leftovers.listed()
 
   if listed.is_empty() { return }
 

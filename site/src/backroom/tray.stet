@@ -32,11 +32,18 @@ pub view Pouring(night: Evening, hold: Hold?) {
     await until false
   }
 
-  fn serve() {
+  action serve() {
+    skip if running
+
     glasses = @seen.take() else night.labeled_tray()
 
-    // That name may have raised a question about the plan's list, which tray 1 would close.
-    if tasting.can_change_guests and page.exists("dialog") { return tasting.say_tray_missed() }
+    // That name may have raised a question about the plan's list, which tray 1 would close. The
+    // warning comes after the answer, since on a phone it would cover the buttons.
+    if tasting.can_change_guests and page.exists("dialog") {
+      await Window.wait_for_match("dialog")
+      return tasting.say_tray_missed()
+    }
+
     tasting.advance(:served(clock.stamp()), seen: glasses)
   }
 

@@ -81,7 +81,12 @@ fn expect_as_seen(tab: BrowserTab, seen: [Text], finish_press: fn()) {
   finish_press()
   recorded = on_record(tab).filter(glass => not before.has(glass)).sorted()
   if recorded.is_empty() {
-    expect on_screen(tab) != seen or tab.count(css("dialog")) > 0
+    if tab.count(css("dialog")) > 0 {
+      press(tab, css("dialog .primary"))
+    } else {
+      expect on_screen(tab) != seen
+    }
+
     expect tab.has_text(css(".toast"), "Check its glasses")
   } else {
     expect recorded == seen
@@ -130,6 +135,24 @@ test "nor does it if another window changes the tray while the button is held do
 
   cause(open_tab("/"), upset)
   expect_as_seen(tab, seen, () => if by_key { tab.key_up("space") } else { tab.pointer_up() })
+}
+
+test "a name in the field that would shrink the pours is asked about, on a screen of any size" {
+  (by_touch, (width, height)) = (each(false, true), each((360, 640), (820, 1180), (1280, 720)))
+  tab = open_blank_tab()
+  if by_touch { tab.add_touch_screen() }
+  tab.resize(width, height)
+  tab.visit("/")
+  tab.store(:unsent, "tasting", json.encode(Journal(two_whites(pourer.crowd(15)))))
+  press(tab, "Begin the tasting")
+  obey_until(tab, "Pour tray 1")
+  tab.type("Guests' names", "Gus")
+  if by_touch { tab.tap(css(".next")) } else { tab.click(css(".next")) }
+  wait(1s)
+  expect pourer.chores(tab).size == 5
+  press(tab, "Let them in")
+  expect title(tab) == "Pour tray 1" and tab.is_visible("Remove: Gus")
+  expect tab.has_text(css(".toast"), "Check its glasses")
 }
 
 test "a name in the field that would cost a wine is asked about, and the tray waits for the answer" {

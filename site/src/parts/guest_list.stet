@@ -42,8 +42,14 @@ fn text_after(before: Str, event: TextEvent) -> Text {
   "{before[..start]}{event.text}{before[end..]}"
 }
 
-// With `taken`, the field has no chips. It refuses those names, and passes on just the new ones.
-pub view GuestList(guests: [Text], taken: List<Text>? = none, on.change: List<Text>) {
+// With no chips, the field passes on just the new names. Those in `waiting` await an answer, and
+// can't be entered again.
+pub view GuestList(
+  guests: [Text],
+  waiting: [Text] = [],
+  has_chips: Bool = true,
+  on.change: List<Text>,
+) {
   // The guests that the last entry was checked against, which leaves out one that it corrected.
   var seated: List<Text> = []
   var entries = 0
@@ -51,7 +57,7 @@ pub view GuestList(guests: [Text], taken: List<Text>? = none, on.change: List<Te
   var has_focus = false
   var announced: List<Text> = guests
   var news = ""
-  live chipped: List<Text> = if taken is none { guests } else { [] }
+  live chipped: List<Text> = if has_chips { guests } else { [] }
 
   // MultiSelect calls any name added, even one that's turned down. So its own announcements are
   // hidden, and a screen reader is told how the list has really changed.
@@ -71,10 +77,10 @@ pub view GuestList(guests: [Text], taken: List<Text>? = none, on.change: List<Te
 
   fn change(chips: [Text]) {
     kept = chips.filter_map(chip => chip.strip_suffix(seated_mark).map(name => Text(name)))
-    @seated = taken else kept
+    @seated = (if has_chips { kept } else { guests }) + waiting
 
     // While names await an answer, this is the end of their list, so its repeats still stand.
-    earlier: List<Text> = if @seated.size > guests.size { @repeated } else { [] }
+    earlier: List<Text> = if waiting.is_empty() { [] } else { @repeated }
     entered = tidied(chips.filter(chip => not chip.ends_with(seated_mark)))
     admission = names.admit(@seated, earlier + entered)
     @repeated = admission.repeated

@@ -272,7 +272,7 @@ pub fn Evening.spoil(edit self, id: BottleId, fault: Fault) {
 }
 
 // A filled glass stays if it's still its guest's next.
-fn Evening.keep(edit self, filled: [Pour]) {
+pub fn Evening.keep(edit self, filled: [Pour]) {
   wanted = @next_glasses()
   @kept_glasses = filled.filter(pour => wanted.has(pour))
 }

@@ -3,6 +3,8 @@
 import json { Json }
 import ./bottle { Fault }
 import ./evening { BottleId, Change, Evening, LabeledGlass }
+import ./rework
+import ./seat { Pour }
 import ./setup { Problem, Setup }
 import ./wine { Wine }
 
@@ -77,27 +79,37 @@ fn apply(edit night: Evening, event: Event) {
   }
 }
 
+// The glasses that were filled when the plan's guests last changed, and how many events came before
+// that. Replaying those events for the new guests wouldn't find them.
+data Filled { after: Size = 0, glasses: List<Pour> = [] }
+
 pub type Journal {
   pub readonly setup: Setup,
   // The codes are drawn from this. It's none until the tasting begins.
   seed: Int? = none,
   pub readonly events: List<Event> = [],
-}
+  filled: Filled = Filled {},
+} where filled.after <= events.size
 
 pub Journal is Json
 
 pub fn Journal.new(take setup: Setup) -> Journal { Journal { setup } }
+
+fn apply_all(edit night: Evening, events: [Event]) {
+  for event in events {
+    // Only a journal that was edited by hand has an event out of turn, and the rest is still good.
+    apply(edit night, event) catch _ { continue }
+  }
+}
 
 // Returns none until the tasting has begun.
 pub fn Journal.replay(self) -> Evening? {
   claim if result is some(night) { night.setup == @setup }
 
   var night = try evening.begin(@setup, try @seed)
-  for event in @events {
-    // Only a journal that was edited by hand has an event out of turn, and the rest is still good.
-    apply(edit night, event) catch _ { continue }
-  }
-
+  apply_all(edit night, @events[..@filled.after])
+  if @filled != Filled {} { night.keep(@filled.glasses) }
+  apply_all(edit night, @events[@filled.after..])
   night
 }
 
@@ -129,15 +141,38 @@ fn Journal.wines_lost_in(self, other: Journal) -> List<Wine> {
   before.wines_on_offer().filter(wine => not kept.has(wine))
 }
 
-// The wines that would have to be withdrawn for these guests, since a bottle has been reported.
-pub fn Journal.wines_lost_with(self, guests: [Text]) -> List<Wine> {
-  @wines_lost_in(Journal { ..self, setup: Setup { ..@setup, guests } })
+fn Journal.with_guests(self, guests: [Text]) -> Journal {
+  filled: List<Pour> = @replay().map(night => night.filled_glasses()) else []
+  glasses = filled.filter_map(pour => pour.reseated(@setup.guests, guests))
+  Journal {
+    ..self,
+    setup: Setup { ..@setup, guests },
+    filled: Filled { after: @events.size, glasses },
+  }
 }
 
-pub fn Journal.change_guests(edit self, guests: [Text], given_up: [Wine] = []) {
+// The evening as it would be if the plan had these guests, or none if it can't have them.
+pub fn Journal.evening_with(self, guests: [Text]) -> Evening? {
+  if not @can_change_guests() or @problem_with(guests) is not none { return none }
+  @with_guests(guests).replay()
+}
+
+// The wines that would have to be withdrawn for these guests, since a bottle has been reported.
+pub fn Journal.wines_lost_with(self, guests: [Text]) -> List<Wine> {
+  @wines_lost_in(@with_guests(guests))
+}
+
+// `cleared` has the filled glasses that the pourer has been told to pour back.
+pub fn Journal.change_guests(
+  edit self,
+  guests: [Text],
+  given_up: [Wine] = [],
+  cleared: [Pour] = [],
+) {
   claim identical(self, Journal {
     ..old self,
     setup: Setup { ..old @setup, guests: @setup.guests },
+    filled: @filled,
   })
 
   // A glass that's been served can't pass to another name.
@@ -150,8 +185,24 @@ pub fn Journal.change_guests(edit self, guests: [Text], given_up: [Wine] = []) {
     }
   }
 
-  if not @can_change_guests() or @problem_with(guests) is not none { return }
-  if @wines_lost_with(guests).all(wine => given_up.has(wine)) { @setup.guests = guests }
+  // Any filled glass that she hasn't been told of is still its guest's next.
+  claim if not identical(self, old self)
+      and (old self).replay() returns some(before)
+      and @replay() returns some(after)
+      and before.filled_glasses() returns filled
+      and after.next_glasses() returns next {
+    every pour in filled {
+      cleared.has(pour) or rework.is_among(pour, next, before, after)
+    }
+  }
+
+  after = @evening_with(guests) else return
+  before = @replay() else return
+  if not rework.leftovers(before, after).listed().all(pour => cleared.has(pour)) { return }
+  if @wines_lost_with(guests).all(wine => given_up.has(wine)) {
+    @filled = @with_guests(guests).filled
+    @setup.guests = guests
+  }
 }
 
 pub fn Journal.begin(edit self, seed: Int) {
@@ -203,4 +254,15 @@ pub fn Journal.record(
   true
 }
 
-pub fn Journal.undo(edit self) { @events.pop() }
+pub fn Journal.undo(edit self) {
+  last = @events.last() else return
+
+  // A change of guests isn't undone, so its glasses stay too, unless their flight is no longer in
+  // hand.
+  if @filled.after == @events.size {
+    if last is :moved(_) | :bagged { @filled.glasses.clear() }
+    @filled.after -= 1
+  }
+
+  @events.pop()
+}

@@ -18,6 +18,12 @@ fn ready_to_pour() -> Journal {
   journal
 }
 
+// Does as the dialog says with any filled glasses.
+fn reseat(edit journal: Journal, guests: [Text], given_up: [Wine] = []) {
+  filled = night_of(journal).filled_glasses()
+  journal.change_guests(guests, given_up: given_up, cleared: filled)
+}
+
 fn serve(edit journal: Journal) -> Bool {
   journal.record(:served(minute(1)), seen: night_of(journal).labeled_tray())
 }
@@ -43,11 +49,11 @@ test "a tasting that's under way ignores a new setup, a second start and an even
 test "the guests can change until the first tray, and the codes and open bottles stay" {
   var journal = ready_to_pour()
   codes = night_of(journal).flights[0].entries.map(entry => entry.code)
-  journal.change_guests(["Ana", "Bo"])
-  journal.change_guests([])
+  reseat(edit journal, ["Ana", "Bo"])
+  reseat(edit journal, [])
   expect night_of(journal).flights[0].entries.map(entry => entry.code) == codes
   expect serve(edit journal)
-  journal.change_guests(["Cy"])
+  reseat(edit journal, ["Cy"])
   expect journal.setup.guests == ["Ana", "Bo"]
 }
 
@@ -130,11 +136,11 @@ test "a reported bottle stays reported when the guests change, and what's left i
   crowd = List.filled_by(19, guest => "Guest {guest}")
   sauternes = night_of(journal).entry(id).wine
   expect journal.wines_lost_with(crowd) == [sauternes]
-  journal.change_guests(crowd)
+  reseat(edit journal, crowd)
   expect journal.setup.guests.size == 9
-  journal.change_guests(crowd, given_up: [sauternes])
+  reseat(edit journal, crowd, given_up: [sauternes])
   expect night_of(journal).entry(id).stock.pour_ml is none
-  journal.change_guests(List.filled_by(18, guest => "Guest {guest}"))
+  reseat(edit journal, List.filled_by(18, guest => "Guest {guest}"))
   expect night_of(journal).entry(id).stock.pour_ml == 20
 }
 
@@ -163,7 +169,7 @@ test "moves are saved, and a bottle stays with its wine even when the guests the
   chablis = bottle_of(night_of(journal), "Chablis")
   expect journal.record(:changed(:another_bottle(chablis.flight, chablis.wine)))
   var loaded = json.decode<Journal>(json.encode(journal))
-  loaded.change_guests(["Ana", "Bo"])
+  reseat(edit loaded, ["Ana", "Bo"])
   night = night_of(loaded)
   expect night.planned_places == [1, 0, 2] and night.guests == ["Ana", "Bo"]
   expect night.entry(bottle_of(night, "Chinon")).is_corked(0)
@@ -201,4 +207,28 @@ test "a tasting that was saved before there were moves carries on, and can have 
     == ["0/1/50", "1/1/50", "2/1/50"]
   expect journal.record(:moved(2))
   expect night_of(journal).flights == [0, 2, 1].map(index => night.flights[index])
+}
+
+test "a filled glass stays through a change of guests and an Undo, unless its flight is put off" {
+  var journal = ready_to_pour()
+  filled = night_of(journal).filled_glasses()
+  without_amelie = copy journal.setup.guests[1..]
+  journal.change_guests(without_amelie)
+  expect journal == ready_to_pour()
+
+  journal.change_guests(journal.setup.guests + ["Jules"])
+  journal.undo()
+  var loaded = json.decode<Journal>(json.encode(journal))
+  expect night_of(loaded).step() == :open and night_of(loaded).filled_glasses() == filled
+
+  expect loaded.record(:moved(1))
+  for name in ["Morgon", "Chinon", "Saint-Joseph"] {
+    expect loaded.record(:opened(bottle_of(night_of(loaded), name), minute(0)))
+  }
+
+  loaded.change_guests(sample.tasting().guests)
+  for _ in 0..3 { loaded.undo() }
+  expect night_of(loaded).filled_glasses().size == 5
+  loaded.undo()
+  expect night_of(loaded).filled_glasses().is_empty()
 }

@@ -81,6 +81,8 @@ pub fn Shift.spares(self) -> List<Size> {
 // What to do with the glasses that are filled and not yet served. Any that isn't listed stays.
 pub data Leftovers { to_empty: List<Pour> = [], to_pour_back: List<Pour> = [] }
 
+pub fn Leftovers.listed(self) -> List<Pour> { @to_empty + @to_pour_back }
+
 pub fn reported(night: Evening, id: BottleId, fault: Fault) -> Evening {
   claim result.closed == night.closed
     and result.entry(id).stock.bottles[id.bottle].fault is not none
@@ -97,12 +99,21 @@ spec fn is_source_spoiled(night: Evening, pour: Pour) -> Bool {
   entry.stock.bottles.get(pour.bottle) is some(source) and source.fault is not none
 }
 
+// The glass is among these, though its guest may have another place in the list by then.
+pub fn is_among(pour: Pour, glasses: [Pour], before: Evening, after: Evening) -> Bool {
+  pour.reseated(before.guests, after.guests) is some(same) and glasses.has(same)
+}
+
 pub fn leftovers(before: Evening, after: Evening) -> Leftovers {
   // A filled glass is listed, once, just if it's no longer its guest's next. No other is listed.
   claim if before.filled_glasses() returns filled and after.next_glasses() returns next {
     every pour: Pour {
       result.to_empty.count_of(pour) + result.to_pour_back.count_of(pour)
-        == if next.has(pour) { 0 } else { filled.count_of(pour) }
+        == if filled.has(pour) and is_among(pour, next, before, after) {
+          0
+        } else {
+          filled.count_of(pour)
+        }
     }
   }
 
@@ -113,7 +124,7 @@ pub fn leftovers(before: Evening, after: Evening) -> Leftovers {
   wanted = after.next_glasses()
   var told = Leftovers {}
   for pour in before.filled_glasses() {
-    if wanted.has(pour) { continue }
+    if is_among(pour, wanted, before, after) { continue }
     source = after.flights[after.closed].entries[pour.wine].stock.bottles[pour.bottle]
     if source.fault is none { told.to_pour_back.push(pour) } else { told.to_empty.push(pour) }
   }

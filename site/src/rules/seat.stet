@@ -1,8 +1,14 @@
 // One guest's way through a flight.
 import ./bottle { PourMl }
+import ./names
 
 // A wine is known by its place in the flight's list, and a bottle by its place in the wine's stock.
 pub data Pour { guest: Size, wine: Size, bottle: Size, ml: PourMl }
+
+// The same glass once the list of guests has changed, or none if its guest has been removed.
+pub fn Pour.reseated(self, before: [Text], after: [Text]) -> Pour? {
+  Pour { ..self, guest: try names.new_place(@guest, before, after) }
+}
 
 pub data Seat {
   had: List<Pour> = [],
