@@ -534,3 +534,20 @@ test "whatever changes before tray 1, a pourer who does as she's told serves the
 
   expect filled.is_empty()
 }
+
+test "an Undo that changes a filled glass warns of it, and any other doesn't" {
+  tab = at_tray_1(crowd(15))
+  for _ in 0..2 {
+    tab.click("Another bottle of Chablis")
+    press(tab, "Add the bottle")
+  }
+
+  enter(tab, "Gus")
+  press(tab, "Let them in")
+  obey_until(tab, "Pour tray 1")
+  wait(1m)
+  for step in ["the last cork", "the added bottle"] { press(tab, "Undo {step}") }
+  expect not is_warned(tab)
+  press(tab, "Undo the added bottle")
+  expect glasses(tab).all(it => it.ml == 45) and is_warned(tab)
+}
