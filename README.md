@@ -94,7 +94,7 @@ These can be recorded until the last flight is closed. Each is one step for Undo
 - If a window has missed another's change to the plan or the tasting, its own next change isn't recorded. It catches up and says so.
 - A wine has one code for all its glasses, and a tasting has at most 84 wines. Two wines may share a name, so the bagging shows all that was entered for each.
 - Undoing a bottle before the first tray keeps any guests who were let in after it, so the wine may be withdrawn.
-- Undo corrects the record. It can't empty a glass, bring back one that was emptied, or make guests forget a name.
+- Undo corrects the record. It can't empty a glass, bring back one that was emptied, or make guests forget a name. If it takes back a report, a change or a move, and a filled glass is then no longer its guest's next, it warns you to check the tray.
 
 ## The code
 

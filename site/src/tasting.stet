@@ -40,6 +40,13 @@ pub fn say_overtaken() {
   toasts.show("Another window had moved on, so that wasn't recorded.", kind: :warning)
 }
 
+pub fn say_tray_changed() {
+  toasts.show(
+    "The tray may have changed. Check any glasses that you've already poured for it.",
+    duration: 12s,
+  )
+}
+
 pub fn say_tray_missed() {
   toasts.show(
     "The tray wasn't recorded, since something changed as you pressed. Check its glasses, and press again.",
@@ -99,6 +106,7 @@ pub action advance(event: Event, seen: List<LabeledGlass> = []) {
 pub action undo() {
   skip if running
 
-  change_if_current(it => it.undo())
+  upsets_tray = @saved.value.undo_upsets_tray()
+  if change_if_current(it => it.undo()) and upsets_tray { say_tray_changed() }
   await sleep(double_tap_time)
 }

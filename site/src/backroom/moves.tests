@@ -82,7 +82,7 @@ test "a filled first tray goes back, and the move outlasts a reload and a new gu
   tab.reload()
   expect to_open(tab).sorted() == reds
   press(tab, "Undo the move")
-  expect title(tab) == "Pour tray 1" and tray(tab) == filled
+  expect title(tab) == "Pour tray 1" and tray(tab) == filled and not is_warned(tab)
 
   serve_next(tab, 2)
   tab.type("Guests' names", "Jules")
@@ -323,4 +323,16 @@ test "on a phone, the dialog fits, and the prompt of the flight that's now next 
   expect tab.bounding_box(css("h1")).y < 0.0
   press(tab, "Change the order")
   expect title(tab) == "Open the bottles" and tab.bounding_box(css("h1")).y >= 0.0
+}
+
+test "taking back a move warns of the glasses that were filled for the other flight" {
+  tab = four_flights()
+  obey_until(tab, "Pour tray 1")
+  serve_next(tab, 3)
+  obey_until(tab, "Pour tray 1")
+  serve_next(tab, 2)
+  wait(1m)
+  expect title(tab) == "Pour tray 1" and not is_warned(tab)
+  press(tab, "Undo the move")
+  expect pouring(tab) == "Flight 1: Chinon" and is_warned(tab)
 }

@@ -1,10 +1,10 @@
 // What a dialog says before the pours are reworked, whether for a report, a change or a move.
 import locale
-import widgets/toasts
 import ../parts/words
 import ../rules/evening { Evening }
 import ../rules/flight { Entry }
 import ../rules/rework { Leftovers }
+import ../tasting
 
 // The glasses are grouped so that each bottle is picked up only once.
 fn tray_chores(leftovers: Leftovers, entries: [Entry], guests: [Text]) -> List<Text> {
@@ -25,11 +25,7 @@ pub fn fetch_advice(names: [Text]) -> Text {
 }
 
 pub fn warn_of(leftovers: Leftovers) {
-  if leftovers == Leftovers {} { return }
-  toasts.show(
-    "The tray may have changed. Check any glasses that you've already poured for it.",
-    duration: 12s,
-  )
+  if leftovers != Leftovers {} { tasting.say_tray_changed() }
 }
 
 pub view Preview(before: Evening, after: Evening, lines: [Text]) {

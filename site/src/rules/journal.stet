@@ -266,3 +266,19 @@ pub fn Journal.undo(edit self) {
 
   @events.pop()
 }
+
+// Whether Undo would take back a rework, and so leave a filled glass that isn't its guest's next.
+pub fn Journal.undo_upsets_tray(self) -> Bool {
+  if @events.last() is not some(:reported(_, _) | :spoiled(_, _) | :changed(_) | :moved(_)) {
+    return false
+  }
+
+  var undone = copy self
+  undone.undo()
+  (some(before), some(after)) = (@replay(), undone.replay()) else return false
+  is_same_flight =
+    before.planned_places.get(before.closed) == after.planned_places.get(after.closed)
+  next = after.next_glasses()
+  before.filled_glasses()
+    .any(pour => not (is_same_flight and rework.is_among(pour, next, before, after)))
+}
