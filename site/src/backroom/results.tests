@@ -1,5 +1,12 @@
-import test_tabs { BrowserTab, css }
+import json
+import random
+import test_tabs { BrowserTab, css, open_tab }
+import ../rules/bottle { Fault }
+import ../rules/evening { BottleId }
+import ../rules/journal { Event, Journal }
 import ../rules/lineup { Lineup }
+import ../rules/schedule
+import ../rules/seat { Pour }
 import ../rules/setup { Setup }
 import ../rules/wine { Wine }
 import ./pourer {
@@ -53,4 +60,67 @@ test "if the only flight lost one of its two wines, there's no figure, though th
     "Flights with only one wine on the ballot aren't counted, so there's no figure for first glasses.",
   ]
   expect votes(tab) == ["3", "0"]
+}
+
+fn now(journal: Journal) -> Evening { journal.replay() else panic("it hasn't begun") }
+
+// Pours the flight that's in hand, with a report now and then. Returns its glasses in their order.
+fn pour_flight(edit journal: Journal, edit dice: random.Rng) -> List<Pour> {
+  var carried = List<Pour>()
+  loop {
+    night = now(journal)
+    entries = night.flights[night.closed].entries
+    id = BottleId { flight: night.closed, wine: dice.below(entries.size), bottle: 0 }
+    event: Event = match night.step() {
+      _ if dice.below(5) == 0 => :reported(id, Fault.all[dice.below(2)])
+      :open => :opened(schedule.timetable(night, Moment.epoch()).corks[0].id, Moment.epoch())
+      :pour => :served(Moment.epoch())
+      else => :closed_flight
+    }
+
+    if event is :served(_) { carried.append(night.next_tray()) }
+    expect journal.record(event, seen: night.labeled_tray())
+    if event == :closed_flight { return carried }
+  }
+}
+
+test "however the flights end up, just the guests who had a choice count, each by their first glass" {
+  var dice = random.new(each(0..24)), flights = List<List<Wine>>()
+  for flight in 0..1 + dice.below(3) {
+    ids = List.filled_by(1 + dice.below(3), wine => flight * 3 + wine)
+    flights.push(ids.map(id => Wine { id, name: "{id}", style: :red, bottles: 1 + dice.below(2) }))
+  }
+
+  var journal = Journal(Setup { lineup: Lineup(flights), guests: the_three, glasses: 99 })
+  journal.begin(7)
+  expect journal.record(:bagged)
+  carried = flights.map(_ => pour_flight(edit journal, edit dice))
+
+  // For each vote, whether it was for the guest's first glass, or none if there was no other.
+  var cast = List<Bool?>()
+  for index, flight in copy now(journal).flights {
+    ballot = flight.available()
+    good = carried[index].filter(
+      it => ballot.has(it.wine) and not flight.entries[it.wine].is_corked(it.bottle)
+    )
+    for guest in 0..3 {
+      had = good.filter(it => it.guest == guest).map(it => it.wine)
+      if had.is_empty() or dice.below(3) == 0 { continue }
+      choice = dice.below(had.size)
+      expect journal.record(:voted(guest, had[choice]))
+      cast.push(if had.size > 1 { choice == 0 } else { none })
+    }
+
+    while journal.record(:unveiled) {}
+    expect journal.record(:ended_reveal)
+  }
+
+  tab = open_tab("/")
+  tab.store(:unsent, "tasting", json.encode(journal))
+  (said, counted) = (verdict(tab).join(" "), cast.count(vote => vote is not none))
+  expect said.contains("went to") == (counted > 0)
+  expect counted == 0 or said.starts_with("{cast.count(vote => vote == true)} of {counted} vote")
+  expect said.contains("aren't counted") == (counted < cast.size)
+  expect said.contains("No votes were taken") == cast.is_empty()
+  expect votes(tab).sum(text => text.to_int() else 99) == cast.size
 }
