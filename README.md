@@ -49,7 +49,7 @@ It's also proved that *Back to the plan* never erases a tasting without asking, 
 
 The compiler refuses any use of the saved plan or tasting from guests/ or parts/, by the limits in package.stet. They don't cover app.stet, which gives the guests' view what it shows. The compiler also refuses any save that skips the check for another window's newer changes.
 
-The timetable, the washing, saving, Undo, double taps, what the printed tags say and sharing a tasting between windows are only tested. So is that the guests' view fits a 4:3 or 16:9 screen, with names of a usual length. A few things are checked at run time: the ranges of numbers that are typed or read from a save, that each step is in turn, and that a window isn't behind. The chime, the announcements and the printouts haven't been checked by ear or on paper.
+The timetable, the washing, the count of first glasses, saving, Undo, double taps, what the printed tags say and sharing a tasting between windows are only tested. So is that the guests' view fits a 4:3 or 16:9 screen, with names of a usual length. A few things are checked at run time: the ranges of numbers that are typed or read from a save, that each step is in turn, and that a window isn't behind. The chime, the announcements and the printouts haven't been checked by ear or on paper.
 
 ## Guests and bottles that come later
 
@@ -80,6 +80,7 @@ These can be recorded until the last flight is closed. Each is one step for Undo
 
 - **A corked glass doesn't count as the guest's one glass,** so they get another, with the same code. Glasses from a bottle that was spilled do count.
 - **A spoiled bottle is replaced by a spare.** Failing that, the remaining pours shrink in steps of 5 ml. Only below 20 ml is the wine withdrawn, and then for everyone. It gets no votes, however many guests had it, but is still revealed.
+- **The results count the votes for a guest's first glass,** which is their first good one of a wine on the ballot. Both numbers leave out any flight that has fewer than two wines on its ballot, whether it was planned so or lost a wine. The results say if that leaves out a vote, and give no figure if it leaves out them all. The table shows every vote.
 - A rework evens out the places among the glasses that still count, and the first place is what matters. It can't take back what's been drunk, and doesn't try every order, so the later places may be less even than they could be.
 - A bottle can be reported until its flight is closed. A report is corrected only by Undo.
 - **A glass counts only once its tray is served.** So the dialog for a report or a change says what to do with the tray's glasses, in case they're filled. One stays, and isn't mentioned, if it's still that guest's next glass in wine, amount and bottle, even on a later tray. Otherwise it's emptied if it's from the reported bottle, and poured back into its bottle if not, even if its wine is withdrawn. A warning follows only if a glass was listed. Each glass comes from the first bottle that has enough, in the order of the trays, so a tray for catching up can move a filled glass on to the next bottle.

@@ -48,12 +48,23 @@ fn standings(night: Evening) -> List<Standing> {
   rows.sorted_by(row => (row.flight, -row.votes))
 }
 
-fn first_glass_verdict(night: Evening) -> Text {
+fn first_glass_verdict(night: Evening) -> List<Text> {
   cast = night.unveilings.sum(poll => poll.votes_cast())
-  if cast == 0 { return "No votes were taken." }
-  var firsts = 0
-  for index, poll in night.unveilings { firsts += poll.first_glass_votes(night.flights[index]) }
-  "{firsts} of {cast.with_noun("vote", "votes")} went to the wine that the guest had tasted first."
+  if cast == 0 { return ["No votes were taken."] }
+
+  // With one wine on the ballot, every vote is for the first glass.
+  var counted = 0, firsts = 0
+  for index, flight in night.flights {
+    if flight.available().size < 2 { continue }
+    counted += night.unveilings[index].votes_cast()
+    firsts += night.unveilings[index].first_glass_votes(flight)
+  }
+
+  rule = "Flights with only one wine on the ballot aren't counted"
+  if counted == 0 { return ["{rule}, so there's no figure for first glasses."] }
+  figure = "{firsts} of {counted.with_noun("vote", "votes")} went to the wine that the guest had tasted first."
+  if counted == cast { return [figure] }
+  [figure, "{rule}, which leaves out {(cast - counted).with_noun("vote", "votes")}."]
 }
 
 pub view Results(night: Evening) {
@@ -78,7 +89,7 @@ pub view Results(night: Evening) {
     eyebrow="{poured.with_noun("glass", "glasses")} on {night.trays_served.with_noun("tray", "trays")}"
     title="The results"
   >
-    <p>{first_glass_verdict(night)}</p>
+    for line in first_glass_verdict(night) { <p>{line}</p> }
     <data_table.Table table={@table} label="Results">
       view cell(row, field) {
         if field == "name" { <Named row={row}/> } else { {@table.cell_text(row, field)} }
