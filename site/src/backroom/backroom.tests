@@ -140,3 +140,14 @@ test "a window that can't save isn't taken to be behind" {
   for _ in 0..2 { obey(tab) }
   expect title(tab) == "Pour tray 3"
 }
+
+test "a question that was left open doesn't end the next tasting, which another window began" {
+  (tab, _) = begin()
+  tab.click("Back to the plan")
+  other = open_tab("/")
+  for button in ["Back to the plan", "End it", "Begin the tasting"] { press(other, button) }
+  obey_until(other, "Pour tray 3")
+  tab.click("End it")
+  expect title(other) == "Pour tray 3"
+  expect tab.is_visible("Another window had moved on, so that wasn't recorded.")
+}
