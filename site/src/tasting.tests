@@ -65,6 +65,98 @@ test "whatever is changed in a window that's behind, it only catches up, and a s
   expect tab.is_visible("Remove: Jules") == (change != :clear)
 }
 
+// What can be left open on the plan. Each but the last is a wine's form.
+type Errand = minutes | removal | new_red | into_the_reds | clearing
+
+// What another window does meanwhile.
+type Meanwhile = bottles | minutes | removal | reorder | into_the_whites | new_wine | new_guest
+
+fn saved_plan(tab: BrowserTab) -> Setup {
+  json.decode<Journal>(tab.stored(:unsent, "tasting") else "").setup
+}
+
+fn named(setup: Setup, name: Str) -> Wine? {
+  setup.lineup.wines().first_where(wine => wine.name.starts_with(name))
+}
+
+fn flight_of(setup: Setup, name: Str) -> Size? {
+  setup.lineup.flights.find_where(flight => flight.any(wine => wine.name.starts_with(name)))
+}
+
+// Returns the button that would finish it.
+fn start(tab: BrowserTab, errand: Errand) -> Text {
+  tab.click(match errand {
+    :minutes | :removal => "Edit Morgon 2022"
+    :new_red => "Add a wine to flight 2"
+    :into_the_reds => "Edit Chablis 2022"
+    :clearing => "Clear and enter my own"
+  })
+
+  match errand {
+    :minutes => tab.type("Minutes to breathe", "20")
+    :new_red => tab.type("Name", "Madiran")
+    :into_the_reds => tab.type("Flight", "Flight 2")
+    :removal => return "Remove"
+    :clearing => return "Clear them"
+  }
+
+  "Save"
+}
+
+fn Errand.is_done(self, setup: Setup) -> Bool {
+  match self {
+    :minutes => named(setup, "Morgon")?.breathing_minutes == 20
+    :removal => named(setup, "Morgon") is none
+    :new_red => flight_of(setup, "Madiran") == flight_of(setup, "Chinon")
+    :into_the_reds => flight_of(setup, "Chablis") == flight_of(setup, "Chinon")
+    :clearing => setup.guests.is_empty()
+  }
+}
+
+fn interfere(tab: BrowserTab, change: Meanwhile) {
+  if change is :bottles | :minutes | :removal | :into_the_whites { tab.click("Edit Morgon 2022") }
+  match change {
+    :bottles => enter(tab, "Bottles", "3")
+    :minutes => enter(tab, "Minutes to breathe", "30")
+    :removal => tab.click("Remove")
+    :into_the_whites => {
+      tab.type("Flight", "Flight 1")
+      tab.click("Save")
+    }
+    :reorder => make(tab, :order)
+    :new_wine => make(tab, :new_wine)
+    :new_guest => make(tab, :guest)
+  }
+}
+
+fn Meanwhile.is_kept(self, setup: Setup) -> Bool {
+  match self {
+    :bottles => named(setup, "Morgon")?.bottles == 3
+    :minutes => named(setup, "Morgon")?.breathing_minutes == 30
+    :removal => named(setup, "Morgon") is none and named(setup, "Chinon") is not none
+    :reorder => flight_of(setup, "Chinon") == 0 and flight_of(setup, "Morgon") != 1
+    :into_the_whites => flight_of(setup, "Morgon") == flight_of(setup, "Sancerre")
+    :new_wine => named(setup, "Cahors") is not none
+    :new_guest => setup.guests.has("Karim")
+  }
+}
+
+test "whatever is left open, both windows' changes are kept, or else nothing is saved and she's told" {
+  (errand, change) = (each(Errand.all), each(Meanwhile.all))
+  (tab, other) = (open_tab("/"), open_tab("/"))
+  button = start(tab, errand)
+  interfere(other, change)
+  theirs = saved_plan(other)
+  tab.click(button)
+  after = saved_plan(tab)
+  expect change.is_kept(after)
+  is_refused = tab.count(css(".toast", showing: "Another window")) > 0
+  expect if is_refused { after == theirs } else { errand.is_done(after) }
+
+  // A wine's form doesn't mind what's done elsewhere in the plan.
+  if change is :new_wine | :new_guest { expect is_refused == (errand == :clearing) }
+}
+
 test "a double tap on Undo takes back one tray" {
   (tab, _) = pourer.begin()
   pourer.obey_until(tab, "Pour tray 4")
