@@ -47,7 +47,7 @@ These are proved in site/src/rules, about the page's record of the tasting. They
 
 It's also proved that *Back to the plan* never erases a tasting without asking, that a new plan can't replace a tasting that's under way, and that a step that's refused changes nothing. Only a question or the dialog for a change can agree to withdraw a wine for a change of guests or a bottle, and each such change is checked as it's recorded to withdraw no other. What those questions say, and which steps are refused, are only tested.
 
-The compiler refuses any use of the saved plan or tasting from guests/ or parts/, by the limits in package.stet. They don't cover app.stet, which gives the guests' view what it shows. The compiler also refuses any save that skips the check for another window's newer changes.
+The compiler refuses any use of the saved plan or tasting from guests/ or parts/, by the limits in package.stet. They don't cover app.stet, which gives the guests' view what it shows. The compiler also refuses any save that skips the check for another window's newer changes, and any yes-or-no question that doesn't go through the same kind of check.
 
 The timetable, the washing, the count of first glasses, saving, Undo, double taps, what the printed tags say and sharing a tasting between windows are only tested. So is that the guests' view fits a 4:3 or 16:9 screen, with names of a usual length. A few things are checked at run time: the ranges of numbers that are typed or read from a save, that each step is in turn, and that a window isn't behind. The chime, the announcements and the printouts haven't been checked by ear or on paper.
 
@@ -93,6 +93,7 @@ These can be recorded until the last flight is closed. Each is one step for Undo
 - If such a change would leave a filled glass that's no longer its guest's next, the same dialog as after tray 1 comes first, with the glasses, any pour that changes size and any wine that goes. Correcting a name keeps that guest's glass.
 - Two guests can't have the same name. Case is ignored, a run of spaces counts as one, and accents count. A message beside the field gives each name that was left out as a repeat, once, and the rest of a paste is still added. It stays until a name is next entered or removed in that window, or the page is reloaded. Leaving the field enters what's in it, and a repeat then gets a toast too.
 - If a window has missed another's change to the plan or the tasting, its own next change isn't recorded. It catches up and says so.
+- **A form or a question that's left open never undoes another window's change without saying so.** A wine's form won't save or remove a wine that has since been changed, removed or moved, nor put one in a flight whose number has passed to other wines. It says why, and then shows the wine as it is, or closes if the wine has gone. What's been typed stays unless the wine itself was changed. A yes to ending the tasting, clearing the plan or withdrawing a wine doesn't count if another window did anything meanwhile. The dialog for a change of guests before tray 1 closes if another window changes the list.
 - A wine has one code for all its glasses, and a tasting has at most 84 wines. Two wines may share a name, so the bagging shows all that was entered for each.
 - Undoing a bottle before the first tray keeps any guests who were let in after it, so the wine may be withdrawn.
 - Undo corrects the record. It can't empty a glass, bring back one that was emptied, or make guests forget a name. If it takes back a report, a change or a move, and a filled glass is then no longer its guest's next, it warns you to check the tray.

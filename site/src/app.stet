@@ -24,6 +24,9 @@ claim before tasting.change_guests(_, given_up) {
 claim never uses tasting.record_change except [changes.ChangeForm]
 claim never uses tasting.change_guests_and_tray except [changes.GuestsForm]
 
+// Every question is asked with the check that no other window acts while it's open.
+claim never uses dialog.confirm except [tasting.confirm]
+
 // Nothing is saved without the check that this window has seen the latest save.
 claim never uses Storage.set except [tasting.change_if_current]
 

@@ -1,5 +1,6 @@
 // The page's state. It's saved in the browser, and every window follows it.
 import storage
+import widgets/dialog
 import widgets/toasts
 import ./rules/evening { Evening, LabeledGlass }
 import ./rules/journal { Event, Journal }
@@ -38,6 +39,19 @@ fn change_if_current(change: pure fn(edit Journal)) -> ignorable Bool {
 
 pub fn say_overtaken() {
   toasts.show("Another window had moved on, so that wasn't recorded.", kind: :warning)
+}
+
+// Asks before something is erased. A yes doesn't count if another window has made a change since,
+// which would be erased unseen.
+pub fn confirm(title: Str, accept: Str, detail: Str = "") -> Bool {
+  asked_about = copy @saved.value
+  if not await dialog.confirm(title, detail: detail, accept: accept, is_destructive: true) {
+    return false
+  }
+
+  if @saved.value == asked_about { return true }
+  say_overtaken()
+  false
 }
 
 pub fn say_tray_changed() {

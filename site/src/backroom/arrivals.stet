@@ -1,6 +1,5 @@
 // Who's here. The plan's list can change until the first tray, and then guests come and go.
 import locale
-import widgets/dialog
 import widgets/toasts
 import ../parts/guest_list { GuestList }
 import ../rules/evening { Change, Evening }
@@ -13,7 +12,6 @@ import ./tags { GlassTags }
 action change_guests(night: Evening, guests: List<Text>) {
   skip if running
 
-  shown = copy tasting.plan
   if tasting.problem_with(guests) is some(problem) {
     return toasts.show(problem.advice(), kind: :warning)
   }
@@ -23,15 +21,13 @@ action change_guests(night: Evening, guests: List<Text>) {
     entries = night.flights.flat_map(flight => flight.entries)
     to_fetch = entries.filter(it => lost.has(it.wine) and it.has_room()).map(it => it.wine.name)
     advice = if to_fetch.is_empty() { "" } else { " {preview.fetch_advice(to_fetch)}" }
-    agrees = await dialog.confirm(
+    agrees = await tasting.confirm(
       "Withdraw {locale.list(lost.map(wine => wine.name))}?",
-      detail: "With a bottle spoiled, there isn't enough left to give {guests.size} guests 20 ml.{advice}",
       accept: "Withdraw",
-      is_destructive: true,
+      detail: "With a bottle spoiled, there isn't enough left to give {guests.size} guests 20 ml.{advice}",
     )
 
     if not agrees { return }
-    if tasting.plan != shown { return tasting.say_overtaken() }
   }
 
   tasting.change_guests(guests, lost)

@@ -1,6 +1,5 @@
 // The pourer's screen, once the tasting has begun.
 import icons { Icon }
-import widgets/dialog
 import ../clock
 import ../rules/evening { Evening }
 import ../rules/journal { Event }
@@ -76,11 +75,10 @@ fn describe(event: Event, night: Evening) -> Text {
 action leave() {
   skip if running
 
-  is_sure = await dialog.confirm(
+  is_sure = await tasting.confirm(
     "End this tasting?",
-    detail: "The wines and guests in your plan are kept. The codes, the pours and the votes are erased, with any added bottles and any guests who came after tray 1.",
     accept: "End it",
-    is_destructive: true,
+    detail: "The wines and guests in your plan are kept. The codes, the pours and the votes are erased, with any added bottles and any guests who came after tray 1.",
   )
 
   if is_sure { tasting.return_to_plan() }

@@ -4,23 +4,26 @@ import extra/sortable
 import widgets/toasts
 import ../parts/drawings { LabeledBottle }
 import ../parts/words
-import ../rules/lineup
+import ../rules/lineup { Lineup }
 import ../rules/wine { Style, Wine }
 import ../tasting
 import ./wine_form { WineForm }
 
-// The wine that's in the form, and its flight. A flight of none is a new one.
-var editing: (Wine, Size?)? = none
+// The wine that's in the form, its flight, and the lineup as the form was opened. A flight of none
+// is a new one.
+var editing: (Wine, Size?, Lineup)? = none
 
 live flights = tasting.plan.lineup.flights
 
+fn open_form(wine: Wine, flight: Size?) { @editing = (wine, flight, tasting.plan.lineup) }
+
 // The id is random, so that two windows that each add a wine can't pick the same one.
 fn add_wine(style: Style, flight: Size?) {
-  @editing = (Wine { id: Random.below(1_000_000_000_000), name: "", style }, flight)
+  open_form(Wine { id: Random.below(1_000_000_000_000), name: "", style }, flight)
 }
 
 fn move_wine(move: sortable.Move<Int>) {
-  moved = tasting.plan.lineup.wines().first_where(it => it.id == move.id) else return
+  moved = tasting.plan.lineup.wine(move.id) else return
   if moved.style.is_sweet != lineup.is_sweet(@flights[move.to.list]) {
     return toasts.show("Dry and sweet wines can't share a flight.", kind: :warning)
   }
@@ -36,7 +39,7 @@ pub view Flights() {
       <FlightHeader index={index} wines={wines}/>
       <sortable.Column board={@board} index={index} label="Flight {index + 1}" class="wines">
         view row(item) {
-          <WineRow item={item} on.edit={@editing = (item, index)}/>
+          <WineRow item={item} on.edit={open_form(item, index)}/>
         }
       </sortable.Column>
     </section>
@@ -47,11 +50,12 @@ pub view Flights() {
   <button class="add-flight" on.click={add_wine(:red, none)}>
     <Icon name={icons.plus}/>"Add a flight"
   </button>
-  if @editing is some((original, flight)) {
+  if @editing is some((original, flight, opened_on)) {
     <WineForm
       key={original.id}
       original={original}
       original_flight={flight}
+      opened_on={opened_on}
       on.close={@editing = none}
     />
   }

@@ -1,5 +1,4 @@
 // The screen on which the merchant plans a tasting.
-import widgets/dialog
 import ../parts/guest_list { GuestList }
 import ../rules/lineup { Lineup }
 import ../rules/sample
@@ -12,11 +11,7 @@ import ./service { Service }
 action clear_plan() {
   skip if running
 
-  if await dialog.confirm(
-    "Clear all the wines and guests?",
-    accept: "Clear them",
-    is_destructive: true,
-  ) {
+  if await tasting.confirm("Clear all the wines and guests?", accept: "Clear them") {
     tasting.change_plan(it => it = Setup { ..it, lineup: Lineup([]), guests: [], starts_at: none })
     guest_list.forget_repeats()
   }

@@ -1,17 +1,28 @@
 // The dialog in which a wine is added, changed or removed.
 import unicode
 import widgets/dialog
+import widgets/toasts
 import ../parts/words
+import ../rules/lineup { Clash, Lineup }
 import ../rules/wine { BottleCount, BreathingMinutes, Format, Style, Wine }
 import ../tasting
 
-pub view WineForm(original: Wine, original_flight: Size?, on.close) {
+table explanation(clash: Clash) -> Str {
+  :removed    => "Another window has removed this wine, so that wasn't recorded."
+  :changed    => "Another window has changed this wine, so that wasn't recorded. The form now shows it as it is."
+  :rearranged => "Another window has rearranged the flights, so that wasn't recorded. Check the flight, and try again."
+}
+
+pub view WineForm(original: Wine, original_flight: Size?, opened_on: Lineup, on.close) {
+  // The lineup that the fields were filled from, and the wine's flight in that.
+  var seen = copy opened_on
+  var home: Size? = original_flight
   var draft = copy original
   var bottles: BottleCount? = original.bottles
   var breathing: BreathingMinutes? = original.breathing_minutes
   var flight: Size? = original_flight
 
-  live is_new = not tasting.plan.lineup.wines().any(it => it.id == original.id)
+  live is_new = @seen.wine(original.id) is none
   live title = if @is_new { "Add a wine" } else { "Edit this wine" }
   live name = unicode.trim(@draft.name)
   live suitable_flights = tasting.plan.lineup.flights_for(@draft.style.is_sweet)
@@ -19,12 +30,31 @@ pub view WineForm(original: Wine, original_flight: Size?, on.close) {
   // A wine that turns from dry to sweet, or back, can't stay in its flight.
   fn find_suitable_flight() {
     if @flight is some(chosen) and not @suitable_flights.has(chosen) {
-      is_as_it_was = @draft.style.is_sweet == original.style.is_sweet
-      @flight = if is_as_it_was { original_flight } else { @suitable_flights.last() }
+      is_as_it_was = @draft.style.is_sweet == (@seen.wine(original.id) else original).style.is_sweet
+      @flight = if is_as_it_was { @home } else { @suitable_flights.last() }
     }
   }
 
+  // Returns true if the form would undo another window's change. It then says so, and catches up.
+  fn is_overtaken() -> Bool {
+    clash = tasting.plan.lineup.clash_since(@seen, original.id, @flight) else return false
+    toasts.show(explanation(clash), kind: :warning, duration: 8s)
+    @seen = tasting.plan.lineup
+    if clash == :removed { on.close() }
+    if clash == :changed and @seen.wine(original.id) is some(current) {
+      @draft = current
+      @bottles = current.bottles
+      @breathing = current.breathing_minutes
+    }
+
+    @home = @seen.flight_of(original.id)
+    if @home is not none { @flight = @home }
+    find_suitable_flight()
+    true
+  }
+
   fn save() {
+    if is_overtaken() { return }
     entered = Wine {
       ..@draft,
       name: @name,
@@ -39,6 +69,7 @@ pub view WineForm(original: Wine, original_flight: Size?, on.close) {
   }
 
   fn remove() {
+    if is_overtaken() { return }
     tasting.change_lineup(it => it.remove(original.id))
     on.close()
   }

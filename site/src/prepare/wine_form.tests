@@ -47,3 +47,12 @@ test "nor does it bring back a wine that another window has removed" {
   expect wines_in(tab, 2) == ["Chinon 2020", "Saint-Joseph 2021"]
   expect told(tab).contains("Another window has removed this wine") and not tab.is_visible("Save")
 }
+
+test "a form that's put aside while another window runs a tasting still knows what it was opened on" {
+  tab = save_after(other => {
+    edit_wine(other, "Morgon 2022", "Bottles", "3")
+    for button in ["Begin the tasting", "Back to the plan", "End it"] { other.click(button) }
+  })
+
+  expect tab.is_visible("Dry red · 3 × 75 cl · breathes 5 min") and told(tab).contains("changed")
+}

@@ -53,6 +53,31 @@ pub fn Lineup.wines(self) -> List<Wine> {
   @flights.flat_map(flight => flight)
 }
 
+pub fn Lineup.wine(self, id: Int) -> Wine? { @wines().first_where(wine => wine.id == id) }
+
+pub fn Lineup.flight_of(self, id: Int) -> Size? {
+  @flights.find_where(flight => flight.any(wine => wine.id == id))
+}
+
+pub type Clash = removed | changed | rearranged
+
+// Why a form that was opened on `seen` can no longer put this wine in this flight.
+pub fn Lineup.clash_since(self, seen: Lineup, id: Int, flight: Size?) -> Clash? {
+  if @wine(id) != seen.wine(id) {
+    return if @wine(id) is none { :removed } else { :changed }
+  }
+
+  if @flight_of(id) != seen.flight_of(id) { return :rearranged }
+
+  // A flight is known by its number, which may have passed to other wines.
+  chosen = try flight
+  is_another = @wines().any(wine => {
+    seen.flight_of(wine.id) is some(was) and (was == chosen) != (@flight_of(wine.id) == chosen)
+  })
+
+  if is_another { :rearranged } else { none }
+}
+
 // The flights that a dry wine may join, or else those that a sweet one may.
 pub fn Lineup.flights_for(self, sweet: Bool) -> List<Size> {
   all: List<Size> = List.filled_by(@flights.size, index => index)
