@@ -1,5 +1,8 @@
-import test_tabs { BrowserTab, css, open_blank_tab }
-import ../backroom/pourer { glasses, obey_until }
+import json
+import test_tabs { BrowserTab, css, open_blank_tab, open_tab, wait }
+import ../backroom/pourer { glasses, obey_until, unheard }
+import ../rules/journal { Journal }
+import ../rules/setup { Setup }
 
 with test_tabs
 
@@ -26,4 +29,69 @@ test "a pour or a tray that's refused gives its range, and that press doesn't be
   if by_touch { tab.tap(begin) } else { tab.click(begin) }
   obey_until(tab, "Pour tray 1")
   expect glasses(tab).map(it => it.ml) == [40, 40, 40, 40, 40]
+}
+
+table Counted | label: Str          | low: Int | high: Int {
+  glasses     | "Glasses you have"  | 1        | 9999
+  tray        | "Glasses to a tray" | 1        | 24
+  pour        | "Pour, in ml"       | 20       | 150
+  minutes     | "Minutes a glass"   | 1        | 60
+}
+
+fn Counted.of(self, plan: Setup) -> Int {
+  match self {
+    :glasses => plan.glasses
+    :tray => plan.tray_size
+    :pour => plan.pour_ml
+    :minutes => plan.round_minutes
+  }
+}
+
+fn saved(tab: BrowserTab) -> Setup {
+  json.decode<Journal>(tab.stored(:unsent, "tasting") else "").setup
+}
+
+test "whatever is left in a field, the tasting begins with just that, or she's told what it takes" {
+  set_time_limit(120s)
+  (field, has_entered) = (each(Counted.all), each(false, true))
+  tab = open_tab("/")
+  for text in ["{field.low - 1}", "{field.high + 1}", "", "ten", "22.5", "99999999999999999999"] {
+    tab.type(field.label, text)
+    if has_entered { tab.press("enter") }
+    tab.double_click(begin)
+    expect is_planning(tab) and told(tab).contains("{field.low} to {field.high}")
+    expect not told(tab).contains("isn't valid")
+    wait(1m)
+    expect not told(tab).contains("{field.high}")
+  }
+
+  tab.type(field.label, "{field.high}")
+  if has_entered { tab.press("enter") }
+  tab.click(begin)
+  expect not is_planning(tab) and field.of(saved(tab)) == field.high
+}
+
+test "the next press begins with the value that the field went back to" {
+  tab = open_tab("/")
+  tab.type("Pour, in ml", "15")
+  tab.click(begin)
+  expect is_planning(tab) and tab.value("Pour, in ml") == "50"
+  wait(1s)
+  if each(false, true) { tab.press_in(begin, "enter") } else { tab.click(begin) }
+  expect not is_planning(tab) and saved(tab).pour_ml == 50
+}
+
+test "a start time that's half entered holds up the tasting too" {
+  tab = open_tab("/")
+  tab.press_in("First tray at (optional)", "1")
+  tab.click(begin)
+  expect is_planning(tab) and told(tab).contains("a date and a time")
+}
+
+test "so does a good pour that wasn't recorded, since the window was behind" {
+  tab = open_tab("/")
+  unheard(tab, () => tab.click("Serve flight 2 earlier"))
+  tab.type("Pour, in ml", "40")
+  tab.click(begin)
+  expect is_planning(tab) and told(tab).contains("Another window had moved on")
 }
