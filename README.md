@@ -49,7 +49,7 @@ It's also proved that *Back to the plan* never erases a tasting without asking, 
 
 The compiler refuses any use of the saved plan or tasting from guests/ or parts/, by the limits in package.stet. They don't cover app.stet, which gives the guests' view what it shows. The compiler also refuses any save that skips the check for another window's newer changes, and any yes-or-no question that doesn't go through the same kind of check.
 
-The timetable, the washing, the count of first glasses, saving, Undo, double taps, what the printed tags say and sharing a tasting between windows are only tested. So is that the guests' view fits a 4:3 or 16:9 screen, with names of a usual length. A few things are checked at run time: the ranges of numbers that are typed or read from a save, that each step is in turn, and that a window isn't behind. The chime, the announcements and the printouts haven't been checked by ear or on paper.
+The timetable, the washing, the count of first glasses, saving, Undo and its warning, double taps, the messages under *Service*, what the printed tags say and sharing a tasting between windows, with any forms left open, are only tested. So is that the guests' view fits a 4:3 or 16:9 screen, with names of a usual length. A few things are checked at run time: the ranges of numbers that are typed or read from a save, that each step is in turn, and that a window isn't behind. The chime, the announcements and the printouts haven't been checked by ear or on paper.
 
 ## Guests and bottles that come later
 
@@ -88,6 +88,7 @@ These can be recorded until the last flight is closed. Each is one step for Undo
 - Glasses that stayed are remembered until they're served or listed, so a later dialog lists them too if it has to, though they aren't on screen. They can't be used for another tray, so washing may come sooner.
 - If a spilled bottle has glasses on the tray that's on screen, the dialog adds that the tray can be served first.
 - Breathing times and the pace are advice, and a tray can be served early. A bottle does have to be marked as opened. A reveal between flights is allowed the time of one glass.
+- If a field under *Service* can't take what's typed, it goes back to what it had, and a message says what it takes. The press that left that field doesn't begin the tasting, even as a double click, but a later one does. A good value that's still in its field is used.
 - There has to be a glass for each guest. Washing comes between flights if there are enough glasses, and otherwise between rounds.
 - Until the first tray, adding or removing a guest changes the plan, and isn't a step for Undo. More guests are refused if a wine's bottles, with any that were added, can't give each 20 ml. If a bottle has been reported by then, what's left is shared afresh, and you're asked first if a latecomer would mean withdrawing that wine.
 - If such a change would leave a filled glass that's no longer its guest's next, the same dialog as after tray 1 comes first, with the glasses, any pour that changes size and any wine that goes. Correcting a name keeps that guest's glass.

@@ -1,4 +1,5 @@
 // The screen on which the merchant plans a tasting.
+import widgets/toasts
 import ../parts/guest_list { GuestList }
 import ../rules/lineup { Lineup }
 import ../rules/sample
@@ -18,6 +19,18 @@ action clear_plan() {
 }
 
 pub view Prepare() {
+  // Why the field that this press left was refused. A double click counts as one press.
+  var refusal: Text? = none
+
+  fn begin(press: PointerEvent) {
+    // A key can't leave a field and press the button too.
+    if press.click_count > 0 and @refusal is some(reason) {
+      if press.click_count == 1 { toasts.show("The tasting hasn't begun. {reason}", kind: :warning, duration: 8s) }
+    } else {
+      tasting.begin()
+    }
+  }
+
   guests = tasting.plan.guests
 
   <main class="page">
@@ -45,7 +58,8 @@ pub view Prepare() {
         <button
           class="primary large"
           disabled={not tasting.plan.problems().is_empty()}
-          on.click={tasting.begin()}
+          on.mousedown={if event.click_count < 2 { @refusal = none }}
+          on.click={begin(event)}
         >
           "Begin the tasting"
         </button>
@@ -58,7 +72,7 @@ pub view Prepare() {
           <h2>{guests.size.with_noun("guest", "guests")}</h2>
           <GuestList guests={guests} on.change={tasting.change_plan(it => it.guests = value)}/>
         </section>
-        <Service/>
+        <Service on.refuse={@refusal = value}/>
       </div>
     </div>
   </main>

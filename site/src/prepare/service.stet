@@ -1,59 +1,96 @@
 // The glasses, the pour and the pace.
-import ../rules/setup { RevealTime }
-import ../tasting { change_plan }
+import notices
+import page
+import ../rules/setup { RevealTime, Setup }
+import ../tasting
 
-pub view Service() {
+table Field | label: Str                 | advice: Str {
+  glasses   | "Glasses you have"         | "You can have from 1 to 9999 glasses."
+  tray      | "Glasses to a tray"        | "A tray takes from 1 to 24 glasses."
+  pour      | "Pour, in ml"              | "A pour is from 20 to 150 ml."
+  pace      | "Minutes a glass"          | "A glass takes from 1 to 60 minutes."
+  start     | "First tray at (optional)" | "The first tray takes both a date and a time, or neither."
+}
+
+// `on.refuse` is told why, when what was typed in a field doesn't go into the plan.
+pub view Service(on.refuse: Text) {
+  var refused: Field? = none
+
+  // Stet's own notice says only that the entry isn't valid.
+  task replace_notice {
+    restart on notices.all
+
+    for notice in copy notices.all {
+      @refused = Field.all.first_where(field => notice.text.starts_with(field.label)) else continue
+      notice.choose(:dismiss)
+    }
+  }
+
+  // A field's own handler never hears of text that it can't take.
+  fn leave(field: Field) {
+    if not page.exists("#service-{field.name} :invalid") { return }
+    @refused = field
+    on.refuse(field.advice)
+  }
+
+  fn change_plan(change: fn(edit Setup)) {
+    @refused = none
+    if not tasting.change_plan(change) { on.refuse("Check the plan, and press again.") }
+  }
+
   plan = tasting.plan
 
   <section class="panel">
     <h2>"Service"</h2>
     <div class="field-pairs">
-      <label>
-        "Glasses you have"
+      <Labeled field={:glasses} on.focusout={leave(:glasses)}>
         <input
           inputmode="numeric"
           value={plan.glasses}
           on.change={change_plan(it => it.glasses = value)}
         />
-      </label>
-      <label>
-        "Glasses to a tray"
+      </Labeled>
+      <Labeled field={:tray} on.focusout={leave(:tray)}>
         <input
           inputmode="numeric"
           value={plan.tray_size}
           on.change={change_plan(it => it.tray_size = value)}
         />
-      </label>
-      <label>
-        "Pour, in ml"
+      </Labeled>
+      <Labeled field={:pour} on.focusout={leave(:pour)}>
         <input
           inputmode="numeric"
           value={plan.pour_ml}
           on.change={change_plan(it => it.pour_ml = value)}
         />
-      </label>
-      <label>
-        "Minutes a glass"
+      </Labeled>
+      <Labeled field={:pace} on.focusout={leave(:pace)}>
         <input
           inputmode="numeric"
           value={plan.round_minutes}
           on.change={change_plan(it => it.round_minutes = value)}
         />
-      </label>
+      </Labeled>
       <label class="whole">
         "Reveal the wines"
         <select value={plan.reveal_time} on.change={change_plan(it => it.reveal_time = value)}>
           for choice in RevealTime.all { <option value={choice.name}>{choice.label}</option> }
         </select>
       </label>
-      <label class="whole">
-        "First tray at (optional)"
+      <Labeled field={:start} class="whole" on.focusout={leave(:start)}>
         <input
           type="datetime-local"
           value={plan.starts_at}
           on.change={change_plan(it => it.starts_at = value)}
         />
-      </label>
+      </Labeled>
     </div>
+    if @refused is some(field) {
+      <p class="alert warning refusal" role="alert">"That wasn't used. {field.advice}"</p>
+    }
   </section>
+}
+
+view Labeled(field: Field, children: view(), ...label) {
+  <label id="service-{field.name}" ...>{field.label} children()</label>
 }

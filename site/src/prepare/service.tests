@@ -8,7 +8,7 @@ with test_tabs
 
 const begin = "Begin the tasting"
 
-fn told(tab: BrowserTab) -> Text { tab.texts(css(".toast, #notices")).join(" ") }
+fn told(tab: BrowserTab) -> Text { tab.texts(css(".toast, .refusal, #notices")).join(" ") }
 
 fn is_planning(tab: BrowserTab) -> Bool { tab.is_visible(begin) }
 
@@ -57,12 +57,16 @@ test "whatever is left in a field, the tasting begins with just that, or she's t
   tab = open_tab("/")
   for text in ["{field.low - 1}", "{field.high + 1}", "", "ten", "22.5", "99999999999999999999"] {
     tab.type(field.label, text)
-    if has_entered { tab.press("enter") }
+    if has_entered {
+      tab.press("enter")
+      expect text == "" or tab.has_text(css(".refusal"), "{field.low} to {field.high}")
+    }
+
     tab.double_click(begin)
-    expect is_planning(tab) and told(tab).contains("{field.low} to {field.high}")
+    expect is_planning(tab) and tab.has_text(css(".refusal"), "{field.low} to {field.high}")
     expect not told(tab).contains("isn't valid")
     wait(1m)
-    expect not told(tab).contains("{field.high}")
+    expect tab.count(css(".toast")) == 0 and tab.count(css(".refusal")) == 1
   }
 
   tab.type(field.label, "{field.high}")
