@@ -9,8 +9,6 @@ It's a web page with no server, written in Stet. Stet's pages are experimental, 
     stet prove
     stet release        # writes the site to site/dist
 
-**A question for the owner.** You asked for *Serve next* beside any flight that hasn't begun, but the brief says that dry flights stay ahead of sweet ones. The brief wins here, so a sweet flight gets the button only once no dry one is still to begin. Should a dessert that comes early be allowed to break that rule?
-
 ## Using it
 
 1. **Plan.** Enter the wines, guests and glasses, or try the example that's there. The page says whether each wine will go round, and what the tasting will take.
