@@ -43,28 +43,28 @@ pub view Service(on.refuse: Text) {
   <section class="panel">
     <h2>"Service"</h2>
     <div class="field-pairs">
-      <Labeled field={:glasses} on.focusout={leave(:glasses)}>
+      <Labeled field={:glasses} refused={@refused} on.focusout={leave(:glasses)}>
         <input
           inputmode="numeric"
           value={plan.glasses}
           on.change={change_plan(it => it.glasses = value)}
         />
       </Labeled>
-      <Labeled field={:tray} on.focusout={leave(:tray)}>
+      <Labeled field={:tray} refused={@refused} on.focusout={leave(:tray)}>
         <input
           inputmode="numeric"
           value={plan.tray_size}
           on.change={change_plan(it => it.tray_size = value)}
         />
       </Labeled>
-      <Labeled field={:pour} on.focusout={leave(:pour)}>
+      <Labeled field={:pour} refused={@refused} on.focusout={leave(:pour)}>
         <input
           inputmode="numeric"
           value={plan.pour_ml}
           on.change={change_plan(it => it.pour_ml = value)}
         />
       </Labeled>
-      <Labeled field={:pace} on.focusout={leave(:pace)}>
+      <Labeled field={:pace} refused={@refused} on.focusout={leave(:pace)}>
         <input
           inputmode="numeric"
           value={plan.round_minutes}
@@ -77,7 +77,7 @@ pub view Service(on.refuse: Text) {
           for choice in RevealTime.all { <option value={choice.name}>{choice.label}</option> }
         </select>
       </label>
-      <Labeled field={:start} class="whole" on.focusout={leave(:start)}>
+      <Labeled field={:start} refused={@refused} class="whole" on.focusout={leave(:start)}>
         <input
           type="datetime-local"
           value={plan.starts_at}
@@ -85,12 +85,14 @@ pub view Service(on.refuse: Text) {
         />
       </Labeled>
     </div>
-    if @refused is some(field) {
-      <p class="alert warning refusal" role="alert">"That wasn't used. {field.advice}"</p>
-    }
   </section>
 }
 
-view Labeled(field: Field, children: view(), ...label) {
-  <label id="service-{field.name}" ...>{field.label} children()</label>
+view Labeled(field: Field, refused: Field?, children: view(), ...div) {
+  <div id="service-{field.name}" ...>
+    <label>{field.label} children()</label>
+    if refused == field {
+      <small class="field-error refusal" role="alert">{field.advice}</small>
+    }
+  </div>
 }
