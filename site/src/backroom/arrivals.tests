@@ -461,6 +461,15 @@ test "the dialog for a filled tray also names a wine that would be withdrawn, an
     and tab.is_visible("Remove: Gus")
 }
 
+test "a name that's still in the field isn't lost to a press that removes a guest" {
+  tab = at_tray_1(crowd(15))
+  tab.type("Guests' names", "Gus")
+  tab.click("Remove: Guest 15")
+  wait(1s)
+  press(tab, "Let them in")
+  expect tab.count(css(".chip")) == 16 and tab.is_visible("Remove: Gus")
+}
+
 test "a no-show's dialog closes if another window changes the list, or serves the tray" {
   tab = at_tray_1(the_six)
   other = open_tab("/")
