@@ -25,7 +25,9 @@ pub view Prepare() {
   fn begin(press: PointerEvent) {
     // A key can't leave a field and press the button too.
     if press.click_count > 0 and @refusal is some(reason) {
-      if press.click_count == 1 { toasts.show("The tasting hasn't begun. {reason}", kind: :warning, duration: 8s) }
+      if press.click_count == 1 {
+        toasts.show("The tasting hasn't begun. {reason}", kind: :warning, duration: 8s)
+      }
     } else {
       tasting.begin()
     }

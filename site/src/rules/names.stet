@@ -50,18 +50,17 @@ pub fn admit(seated: [Text], entered: [Text]) -> Admission {
 // A guest's place once the list has changed, or none if they've been removed. A new name in their
 // place is a correction of theirs.
 pub fn new_place(guest: Size, before: [Text], after: [Text]) -> Size? {
-  require guest < before.size
-  spec name = before[guest]
-  claim if after.get(guest) == name { result == guest }
-  claim if after.has(name) {
-    result is some(place) and after.get(place) == name
-  } else if guest < after.size and not before.has(after[guest]) {
+  claim if guest < before.size and after.get(guest) == before[guest] { result == guest }
+  claim if guest < before.size and after.has(before[guest]) {
+    result is some(place) and after.get(place) == before[guest]
+  } else if guest < min(before.size, after.size) and not before.has(after[guest]) {
     result == guest
   } else {
     result is none
   }
 
-  if after.get(guest) == before[guest] { return guest }
-  if after.find(before[guest]) is some(place) { return place }
+  name = try before.get(guest)
+  if after.get(guest) == name { return guest }
+  if after.find(name) is some(place) { return place }
   if before.has(try after.get(guest)) { none } else { guest }
 }

@@ -101,6 +101,20 @@ spec fn is_source_spoiled(night: Evening, pour: Pour) -> Bool {
 
 // The glass is among these, though its guest may have another place in the list by then.
 pub fn is_among(pour: Pour, glasses: [Pour], before: Evening, after: Evening) -> Bool {
+  claim if before.guests.get(pour.guest) is some(name) and after.guests.get(pour.guest) == name {
+    result == glasses.has(pour)
+  }
+
+  // It never passes for a glass of another wine, bottle or amount, or for another guest's who was
+  // on the list.
+  claim if result {
+    any glass in glasses {
+      identical(glass, Pour { ..pour, guest: glass.guest })
+        and after.guests.get(glass.guest) is some(owner)
+        and (before.guests.get(pour.guest) == owner or not before.guests.has(owner))
+    }
+  }
+
   pour.reseated(before.guests, after.guests) is some(same) and glasses.has(same)
 }
 
@@ -109,11 +123,7 @@ pub fn leftovers(before: Evening, after: Evening) -> Leftovers {
   claim if before.filled_glasses() returns filled and after.next_glasses() returns next {
     every pour: Pour {
       result.to_empty.count_of(pour) + result.to_pour_back.count_of(pour)
-        == if filled.has(pour) and is_among(pour, next, before, after) {
-          0
-        } else {
-          filled.count_of(pour)
-        }
+        == if is_among(pour, next, before, after) { 0 } else { filled.count_of(pour) }
     }
   }
 
