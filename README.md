@@ -32,12 +32,12 @@ These are proved in site/src/rules, about the page's record of the tasting. They
 | **A tasting has just the planned flights and wines.** Each flight is there once. The flights start in their planned order, and only a move alters that. Each wine starts with its planned bottles and gains just those that are added, all of one size and 12 at most. Only the guests that you name come or go. Somebody is always here, and there's a glass for each. Arranging the flights loses no wine and adds none. A plan is accepted exactly when it has 1 to 84 wines, at least one guest, and a glass and 20 ml of every wine for each guest. | That the forms put what's typed into the plan, and that a bottle size holds what its label says. |
 | **A name that's entered is either admitted or pointed out as a repeat.** A new name is admitted once. Each name that's left out is pointed out once, and no other is. | Which spellings count as one name. That the field passes on all that's typed or pasted, that those who are admitted are seated, and what the message says, on the screen and to a screen reader. |
 | **Each guest gets each available wine exactly once, in a flight that they join and stay for.** A flight that hasn't begun is for just those who are here. One that's under way keeps those who stay, and gains those who come unless they wait. Nobody has two good glasses of a wine, or any glass while away, and a flight can't be closed until everyone in it has had one of each wine that isn't withdrawn. Serving records just the glasses of the next tray, both for their guests and against their bottles. | That those who join catch up first, and that the prompts reach the end. |
-| **A tray is recorded only if it has just the glasses that the press names,** by guest, code, amount and bottle. | That those are the glasses that were on screen as the press began, that such a tray is recorded, and that you're told when one isn't. |
+| **A tray is recorded only if it has just the glasses that the press names,** by guest, code, amount and bottle. That's checked at each press. | That those are the glasses that were on screen as the press began, that such a tray is recorded, and that you're told when one isn't. |
 | **No change alters a closed flight, a code or a served glass.** A change alters a flight's orders only if that flight gains or loses a guest or a wine, so adding a spare alters none. | Which changes are refused, and that the dialog says truly which pours change and which wines go or return. |
 | **A move makes the chosen flight the next to begin, and the others keep their order.** Any flight that's still to begin can be chosen, unless it's next already, or is sweet and would pass a dry one. Each flight goes whole, with its codes, pours, bottles, orders and guests. One that's closed or under way keeps its number, and no vote changes. The glasses to pour back are all the filled ones if the flight in hand is put off, and otherwise none. | Which flights have the button, and what the dialog says. Finding the glasses that may be filled. That the screens number the flights in that order, that the opening, washing and timetable follow it, and that a dialog stays with its flight if another window moves that. |
 | **While voting is open, a guest can vote exactly when they've had a good glass of each of the flight's available wines,** whether or not they're still here. | That the ballot lists those guests, and that each vote is recorded and counted as it was cast. That a withdrawn wine gets none, and that voting ends at the first bag. |
 | **Pours never exceed what the bottles hold.** A report marks its bottle, nothing is then poured from that bottle, and an available wine always has enough for those still waiting. A wine's pour is set at the start, when it's reported, and after each change until its flight is closed. It's the full pour if that goes round, and otherwise the largest multiple of 5 ml that does. A wine is withdrawn only if 20 ml wouldn't. | That the dialog reports the bottle that was chosen, that the screen names the right one to pour from, and that it's been opened first. |
-| **A report, a change, or a change of guests before tray 1 lists just the filled glasses that are no longer their guests' next.** A listed glass is to be emptied if its bottle is reported, and poured back if not. Before tray 1, only the dialog for a change of guests can agree to list a glass, and each such change is checked as it's recorded to spoil no other. | Finding the glasses that may be filled and each guest's next glass, remembering those that stayed, and what the dialog says. That a pourer who does as it says has the right glasses, and as much wine as the page thinks. |
+| **A report, a change, or a change of guests before tray 1 lists just the filled glasses that are no longer their guests' next.** A listed glass is to be emptied if its bottle is reported, and poured back if not. Before tray 1, a change of guests is checked as it's recorded, and refused if it would alter a filled glass that its dialog didn't list. | Finding the glasses that may be filled and each guest's next glass, remembering those that stayed, and what the dialog says. That a pourer who does as it says has the right glasses, and as much wine as the page thinks. |
 | **Dry flights stay ahead of sweet ones.** No flight mixes the two, and once a sweet one has begun, no dry glass is still to come. | That each style counts as dry or sweet as its label says. |
 | **The guests' view is given a wine's name only once it's unveiled.** That can't happen until its flight is fully poured and closed, or until every flight is, if the plan keeps the reveals for the end. | That the guests' view draws only what it's given, and drops those who have gone. It's watched through a whole evening, with either time of reveal. |
 | **The guests' shelf is in the order of the codes,** whatever order the wines were entered in. | That the codes all differ, that each tasting draws new ones, and that they don't follow the order of entry. |
@@ -86,7 +86,7 @@ These can be recorded until the last flight is closed. Each is one step for Undo
 - Glasses that stayed are remembered until they're served or listed, so a later dialog lists them too if it has to, though they aren't on screen. They can't be used for another tray, so washing may come sooner.
 - If a spilled bottle has glasses on the tray that's on screen, the dialog adds that the tray can be served first.
 - Breathing times and the pace are advice, and a tray can be served early. A bottle does have to be marked as opened. A reveal between flights is allowed the time of one glass.
-- If a field under *Service* can't take what's typed, it goes back to what it had, and a message says what it takes. The press that left that field doesn't begin the tasting, even as a double click, but a later one does. A good value that's still in its field is used.
+- If a field under *Service* can't take what's typed, the plan keeps what it had, and a message says what it takes. The press that left that field doesn't begin the tasting, even as a double click, but a later one does. A good value that's still in its field is used.
 - There has to be a glass for each guest. Washing comes between flights if there are enough glasses, and otherwise between rounds.
 - Until the first tray, adding or removing a guest changes the plan, and isn't a step for Undo. More guests are refused if a wine's bottles, with any that were added, can't give each 20 ml. If a bottle has been reported by then, what's left is shared afresh, and you're asked first if a latecomer would mean withdrawing that wine.
 - If such a change would leave a filled glass that's no longer its guest's next, the same dialog as after tray 1 comes first, with the glasses, any pour that changes size and any wine that goes. Correcting a name keeps that guest's glass.
@@ -107,6 +107,8 @@ A change of guests before tray 1 replays those events for other guests, so the g
 
 A move reorders the evening's own list of flights, so a flight's position is its number, and an event names it by its position at the time. Whatever has to outlast a move, as an open dialog does, goes by the flight's place in the plan.
 
+Stet's own notice for a field that can't take its text doesn't give the range. So prepare/service.stet dismisses it, and shows its own.
+
 Stet's multi-select drops repeats without a word, and announces any name as added. So parts/guest_list.stet splits a pasted list again, and makes its own announcements. Its tests would notice a change in the multi-select, except for a list that a phone's keyboard puts in, which was only checked by hand.
 
 The page uses Stet's look, data table, sortable lists, multi-select, dialogs, tabs, toasts and icons. It leaves these parts:
@@ -114,4 +116,5 @@ The page uses Stet's look, data table, sortable lists, multi-select, dialogs, ta
 - extra/undo keeps its history in memory. Here Undo drops the last saved event, so it outlasts a reload and agrees between windows.
 - widgets/relative_time writes "in 3 minutes", and a pourer wants a countdown in seconds.
 - extra/sortable arranges the plan, but a move during the tasting is one button and a dialog, since a flight can only become the next.
+- editing's drafts would merge two windows' changes to a form, but a flight is known only by its number, which they can't follow. So a wine's form makes its own check.
 - Menus, tooltips and shortcuts would hide the few controls from someone with a tablet and a bottle in hand.
