@@ -140,7 +140,7 @@ fn show_at(room: BrowserTab, edit journal: Journal, step: Step) {
     }
 
     for event in events {
-      if journal.record(event) { break }
+      if journal.record(event, seen: night.labeled_tray()) { break }
     }
   }
 
