@@ -6,7 +6,8 @@ import ../rules/setup { Setup }
 import ../rules/wine { Wine }
 import ./pourer {
   begin, bag_codes, begin_plan, carry_until, chores, codes_for, crowd, fetch_advice, glasses,
-  holders, is_warned, obey, obey_until, press, the_six, title, tray, two_whites, warnings, Poured,
+  holders, is_warned, obey, obey_until, press, the_six, title, tray, two_flights, two_whites,
+  warnings, Poured,
 }
 
 with test_tabs
@@ -559,4 +560,63 @@ test "an Undo that changes a filled glass warns of it, and any other doesn't" {
   expect not is_warned(tab)
   press(tab, "Undo the added bottle")
   expect glasses(tab).all(it => it.ml == 45) and is_warned(tab)
+}
+
+// An earlier release wrote this, once Gus had been added to the six at tray 1.
+const saved_with_gus = `{"setup":{"lineup":[[{"id":1,"name":"Muscadet","note":"","style":"white","bottles":1,"format":"standard","breathing_minutes":0},{"id":2,"name":"Chablis","note":"","style":"white","bottles":1,"format":"standard","breathing_minutes":0}]],"guests":["Ana","Bo","Cy","Di","Ed","Flo","Gus"],"glasses":24,"tray_size":6,"pour_ml":50,"round_minutes":5,"reveal_time":"at_the_end"},"seed":736563870,"events":["bagged",{"opened":[{"flight":0,"wine":0,"bottle":0},"2027-03-01T09:00:01.000252Z"]},{"opened":[{"flight":0,"wine":1,"bottle":0},"2027-03-01T09:00:01.500252Z"]}],"filled":{"after":3,"glasses":[{"guest":0,"wine":0,"bottle":0,"ml":50},{"guest":1,"wine":1,"bottle":0,"ml":50},{"guest":2,"wine":0,"bottle":0,"ml":50},{"guest":3,"wine":1,"bottle":0,"ml":50},{"guest":4,"wine":0,"bottle":0,"ml":50},{"guest":5,"wine":1,"bottle":0,"ml":50}]}}`
+
+test "a tasting that was saved with filled glasses carries on with them" {
+  tab = open_tab("/")
+  tab.store(:unsent, "tasting", saved_with_gus)
+  tab.reload()
+  wait(2s)
+  expect title(tab) == "Pour tray 1"
+  expect tray(tab) == [("Ana", "569"), ("Bo", "856"), ("Cy", "569"), ("Di", "856")]
+  tab.click("Remove: Flo")
+  expect chores(tab) == ["Pour Flo's glass of 856 back into Chablis."]
+  press(tab, "Cancel")
+  obey(tab)
+  expect title(tab) == "Pour tray 2"
+  expect tray(tab) == [("Ed", "569"), ("Flo", "856"), ("Gus", "569")]
+}
+
+test "a latecomer who'd have no glass is turned down, both before tray 1 and after it" {
+  tab = begin_plan(Setup { ..two_whites(the_six), glasses: 6 })
+  obey_until(tab, "Pour tray 1")
+  filled = glasses(tab)
+  enter(tab, "Gus")
+  expect tab.count(css("dialog")) == 0 and glasses(tab) == filled
+  expect tab.is_visible("You need at least 7 glasses, one for each guest.")
+  obey(tab)
+  enter(tab, "Gus")
+  expect tab.count(css("dialog")) == 0 and roster(tab) == the_six
+  expect tab.is_visible(
+    "That would make 7 guests, and you have only 6 glasses. Each guest needs one."
+  )
+}
+
+test "the only guest can't be removed at tray 1, and her glass stays" {
+  tab = at_tray_1(["Ana"])
+  filled = glasses(tab)
+  tab.click("Remove: Ana")
+  expect tab.is_visible("Add at least one guest.") and tab.count(css("dialog")) == 0
+  expect filled.size == 1 and glasses(tab) == filled and not is_warned(tab)
+}
+
+test "a guest who's back and waits gets just the next flight, and votes only in that" {
+  tab = begin_plan(two_flights(the_six))
+  codes = bag_codes(tab)
+  obey_until(tab, "Pour tray 2")
+  _ = mark_gone(tab, "Flo")
+  tab.click("Back? Flo")
+  lacking = "They get only the wines that they lack."
+  expect tab.texts(css("dialog .detail")) == ["They join flight 1. {lacking}"]
+  tab.click("Wait for flight 2")
+  expect tab.texts(css("dialog .detail")) == ["They start with flight 2. {lacking}"]
+  press(tab, "Let them in")
+  expect tab.is_visible("Undo the return")
+  expect codes_for("Flo", carry_until(tab, "Ask for favorites")).sorted()
+    == [codes["Morgon"], codes["Chinon"]].sorted()
+  expect ballots(tab) == [the_six[..5], the_six]
+  expect tab.is_visible("23 glasses on 4 trays")
 }

@@ -1,6 +1,10 @@
 import test_tabs { BrowserTab, css, open_tab, wait }
 import ../rules/sample
-import ./pourer { bag_codes, begin, carry_until, codes_for, obey, obey_until, press, title }
+import ../rules/setup { Setup }
+import ./pourer {
+  bag_codes, begin, begin_plan, carry_until, codes_for, obey, obey_until, press, the_three, title,
+  two_whites,
+}
 
 with test_tabs
 
@@ -51,6 +55,20 @@ test "a double tap serves one tray, and Undo brings it back even after a reload"
   expect title(tab) == "Pour tray 2"
   tab.click("Undo tray 1")
   expect pourer.tray(tab) == first
+}
+
+test "Undo names each step of an evening in turn" {
+  tab = begin_plan(Setup { ..two_whites(the_three), glasses: 3 })
+  code = bag_codes(tab)["Chablis"]
+  for step in [
+    "the bagging", "the last cork", "the last cork", "tray 1", "the washing", "tray 2",
+    "closing flight 1", "the last vote", "the unveiling", "the unveiling", "moving on",
+  ] {
+    if step == "the last vote" { press(tab, "Ana prefers {code}") } else { obey(tab) }
+    expect tab.texts(css(".toolbar .end")) == ["Undo {step}"]
+  }
+
+  expect title(tab) == "The results"
 }
 
 test "going back to the plan asks first" {

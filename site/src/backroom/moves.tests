@@ -4,7 +4,7 @@ import ../rules/setup { RevealTime, Setup }
 import ../rules/wine { Wine }
 import ./pourer {
   bag_codes, begin, begin_plan, carry_until, chores, codes_for, is_warned, obey, obey_until, press,
-  title, tray,
+  title, tray, the_six, two_flights, glasses,
 }
 
 with test_tabs
@@ -335,4 +335,24 @@ test "taking back a move warns of the glasses that were filled for the other fli
   expect title(tab) == "Pour tray 1" and not is_warned(tab)
   press(tab, "Undo the move")
   expect pouring(tab) == "Flight 1: Chinon" and is_warned(tab)
+}
+
+test "moving back lists every glass, though the two trays look alike but for their codes" {
+  tab = begin_plan(two_flights(the_six))
+  obey_until(tab, "Pour tray 1")
+  first = glasses(tab)
+  serve_next(tab, 2)
+  obey_until(tab, "Pour tray 1")
+  second = glasses(tab)
+  expect second.map(it => (it.guest, it.ml)) == first.map(it => (it.guest, it.ml))
+  wait(1m)
+  expect not is_warned(tab)
+
+  tab.click("Serve next: flight 2")
+  expect chores(tab)
+    == second.map(it => "Pour {it.guest}'s glass of {it.code} back into {it.source}.")
+  for wine in ["Morgon", "Chinon"] { expect second.count(it => it.source == wine) == 3 }
+  press(tab, "Change the order")
+  expect title(tab) == "Pour tray 1" and glasses(tab) == first and is_warned(tab)
+  expect tab.texts(css(".source")).sorted() == ["Chablis", "Muscadet"]
 }

@@ -24,6 +24,8 @@ pub fn bag_codes(tab: BrowserTab) -> Map<Text, Text> {
 
 pub const the_six: List<Text> = ["Ana", "Bo", "Cy", "Di", "Ed", "Flo"]
 
+pub const the_three: List<Text> = ["Ana", "Bo", "Cy"]
+
 pub fn crowd(size: Size) -> List<Text> { List.filled_by(size, guest => "Guest {guest + 1}") }
 
 // One flight, with 24 glasses, trays of 6 and pours of 50 ml.
@@ -31,6 +33,14 @@ pub fn two_whites(guests: [Text]) -> Setup {
   muscadet = Wine { id: 1, name: "Muscadet", style: :white }
   chablis = Wine { id: 2, name: "Chablis", style: :white }
   Setup { lineup: Lineup([[muscadet, chablis]]), guests }
+}
+
+// The same, and then a flight of two reds.
+pub fn two_flights(guests: [Text]) -> Setup {
+  morgon = Wine { id: 3, name: "Morgon", style: :red }
+  chinon = Wine { id: 4, name: "Chinon", style: :red }
+  whites = two_whites(guests)
+  Setup { ..whites, lineup: Lineup([whites.lineup.flights[0], [morgon, chinon]]) }
 }
 
 // Begins a tasting of this plan, and stops at the bagging.

@@ -10,12 +10,10 @@ import ../rules/seat { Pour }
 import ../rules/setup { Setup }
 import ../rules/wine { Wine }
 import ./pourer {
-  bag_codes, begin_plan, carry_until, codes_for, obey, obey_until, press, two_whites,
+  bag_codes, begin_plan, carry_until, codes_for, obey, obey_until, press, the_three, two_whites,
 }
 
 with test_tabs
-
-const the_three: List<Text> = ["Ana", "Bo", "Cy"]
 
 fn verdict(tab: BrowserTab) -> List<Text> { tab.texts(css(".prompt > p")) }
 

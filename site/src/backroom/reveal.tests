@@ -1,5 +1,8 @@
 import test_tabs { css, open_tab }
-import ./pourer { begin, carry_until, codes_for, obey, obey_until, press, title }
+import ./pourer {
+  bag_codes, begin, begin_plan, carry_until, codes_for, obey, obey_until, press, the_three, title,
+  two_whites,
+}
 
 with test_tabs
 
@@ -64,4 +67,17 @@ test "if everyone prefers their first glass, the wines tie" {
     "{voters} of {voters} votes went to the wine that the guest had tasted first."
   )
   expect tab.count(css(".named .badge")) == if voters == 8 { 2 } else { 3 }
+}
+
+test "a withdrawn wine is announced as that, and one that nobody voted for isn't a favorite" {
+  tab = begin_plan(two_whites(the_three))
+  codes = bag_codes(tab)
+  obey_until(tab, "Pour tray 2")
+  tab.click("Spoiled? Chablis")
+  press(tab, "Rework the pours")
+  obey_until(tab, "Take off the bags")
+  expect tab.texts(css(".script"))
+    == ["“We had to withdraw it, but number {codes["Chablis"]} was Chablis.”"]
+  obey(tab)
+  expect tab.texts(css(".script")) == ["“With 0 votes, number {codes["Muscadet"]} was Muscadet.”"]
 }

@@ -99,3 +99,17 @@ test "so does a good pour that wasn't recorded, since the window was behind" {
   tab.click(begin)
   expect is_planning(tab) and told(tab).contains("Another window had moved on")
 }
+
+test "only the latest refusal shows, a good value ends it, and the plan keeps the rest" {
+  tab = open_tab("/")
+  for (field, text) in [("Pour, in ml", "15"), ("Minutes a glass", "0")] {
+    tab.type(field, text)
+    tab.press("enter")
+  }
+
+  expect told(tab) == "A glass takes from 1 to 60 minutes."
+  tab.type("Minutes a glass", "4")
+  tab.press("enter")
+  expect told(tab) == "" and tab.value("Pour, in ml") == "50"
+  expect tab.texts(css(".figures dd")) == ["72", "16", "1", "3 min", "32 min"]
+}
