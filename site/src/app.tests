@@ -1,5 +1,5 @@
 import test_tabs { css, open_tab }
-import ./backroom/pourer { bag_codes, begin, obey, obey_until, title }
+import ./backroom/pourer { bag_codes, begin, enter_in, obey, obey_until, title }
 
 with test_tabs
 
@@ -29,8 +29,7 @@ test "a tasting that's typed in is poured and revealed just as it was entered" {
   tab.type("Bottle size", "62 cl")
   tab.click("Save")
   tab.paste("Guests' names", "Ana\nBo\nCy\nDi\nEd\n")
-  tab.type("Pour, in ml", "150")
-  tab.press("enter")
+  enter_in(tab, "Pour, in ml", "150")
   tab.click("Begin the tasting")
   code = bag_codes(tab)["Château-Chalon"]
   obey_until(tab, "Pour tray 1")

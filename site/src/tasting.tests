@@ -1,13 +1,10 @@
-import json
 import test_tabs { BrowserTab, css, open_tab, wait }
-import ./backroom/pourer { title, unheard }
+import ./backroom/pourer {
+  begin_plan, end_tasting, enter, enter_in, obey_until, prompt_button, saved, saved_text, title,
+  unheard,
+}
 
 with test_tabs
-
-fn enter(tab: BrowserTab, field: Str, text: Str) {
-  tab.type(field, text)
-  tab.press("enter")
-}
 
 fn add_wine(tab: BrowserTab, name: Str) {
   tab.click("Add a flight")
@@ -18,7 +15,7 @@ fn add_wine(tab: BrowserTab, name: Str) {
 test "a new pour in a window that's behind doesn't erase a wine that another window added" {
   tab = open_tab("/")
   unheard(tab, () => add_wine(tab, "Cahors"))
-  enter(tab, "Pour, in ml", "40")
+  enter_in(tab, "Pour, in ml", "40")
   tab.reload()
   expect tab.is_visible("Cahors")
 }
@@ -40,12 +37,12 @@ fn make(tab: BrowserTab, change: Change) {
     :new_wine => add_wine(tab, "Cahors")
     :lost_wine => for button in ["Edit Chablis 2022", "Remove"] { tab.click(button) }
     :order => tab.click("Serve flight 2 earlier")
-    :guest | :latecomer => enter(tab, "Guests' names", "Karim")
-    :pour => enter(tab, "Pour, in ml", "40")
+    :guest | :latecomer => enter(tab, "Karim")
+    :pour => enter_in(tab, "Pour, in ml", "40")
     :clear => for button in ["Clear and enter my own", "Clear them"] { tab.click(button) }
     :begin => tab.click("Begin the tasting")
     :absence => tab.click("Remove: Hugo")
-    :end => for button in ["Back to the plan", "End it"] { tab.click(button) }
+    :end => end_tasting(tab)
   }
 }
 
@@ -53,15 +50,15 @@ test "whatever is changed in a window that's behind, it only catches up, and a s
   change = each(Change.all)
   tab = open_tab("/")
   if change is :latecomer | :absence | :end { tab.click("Begin the tasting") }
-  unheard(tab, () => enter(tab, "Guests' names", "Jules"))
-  latest = tab.stored(:unsent, "tasting")
+  unheard(tab, () => enter(tab, "Jules"))
+  latest = saved_text(tab)
   make(tab, change)
-  expect tab.stored(:unsent, "tasting") == latest
+  expect saved_text(tab) == latest
   expect tab.screen().contains("Another window had moved on, so that wasn't recorded.")
 
   // A wine that's been typed in is still in its form.
   if change == :new_wine { tab.click("Save") } else { make(tab, change) }
-  expect tab.stored(:unsent, "tasting") != latest
+  expect saved_text(tab) != latest
   expect tab.is_visible("Remove: Jules") == (change != :clear)
 }
 
@@ -70,10 +67,6 @@ type Errand = minutes | removal | new_red | into_the_reds | clearing
 
 // What another window does meanwhile.
 type Meanwhile = bottles | minutes | removal | reorder | into_the_whites | new_wine | new_guest
-
-fn saved_plan(tab: BrowserTab) -> Setup {
-  json.decode<Journal>(tab.stored(:unsent, "tasting") else "").setup
-}
 
 fn named(setup: Setup, name: Str) -> Wine? {
   setup.lineup.wines().first_where(wine => wine.name.starts_with(name))
@@ -116,8 +109,8 @@ fn Errand.is_done(self, setup: Setup) -> Bool {
 fn interfere(tab: BrowserTab, change: Meanwhile) {
   if change is :bottles | :minutes | :removal | :into_the_whites { tab.click("Edit Morgon 2022") }
   match change {
-    :bottles => enter(tab, "Bottles", "3")
-    :minutes => enter(tab, "Minutes to breathe", "30")
+    :bottles => enter_in(tab, "Bottles", "3")
+    :minutes => enter_in(tab, "Minutes to breathe", "30")
     :removal => tab.click("Remove")
     :into_the_whites => {
       tab.type("Flight", "Flight 1")
@@ -146,9 +139,9 @@ test "whatever is left open, both windows' changes are kept, or else nothing is 
   (tab, other) = (open_tab("/"), open_tab("/"))
   button = start(tab, errand)
   interfere(other, change)
-  theirs = saved_plan(other)
+  theirs = saved(other).setup
   tab.click(button)
-  after = saved_plan(tab)
+  after = saved(tab).setup
   expect change.is_kept(after)
   is_refused = tab.count(css(".toast", showing: "Another window")) > 0
   expect if is_refused { after == theirs } else { errand.is_done(after) }
@@ -159,7 +152,7 @@ test "whatever is left open, both windows' changes are kept, or else nothing is 
 
 test "a double tap on Undo takes back one tray" {
   (tab, _) = pourer.begin()
-  pourer.obey_until(tab, "Pour tray 4")
+  obey_until(tab, "Pour tray 4")
   tab.double_click("Undo tray 3")
   expect title(tab) == "Pour tray 3"
 }
@@ -168,18 +161,18 @@ test "a double tap on Undo takes back one tray" {
 fn double_tap(tab: BrowserTab, target: Str) -> Int {
   tab.double_click(target)
   wait(1s)
-  json.decode<Journal>(tab.stored(:unsent, "tasting") else "").events.size
+  saved(tab).events.size
 }
 
 test "all evening, a double tap moves the record by one step, whether forward or back" {
   set_time_limit(180s)
   wines = List.filled_by(2, id => Wine { id, name: "Wine {id}", style: :red })
   small = Setup { lineup: Lineup([wines]), guests: ["Ana", "Bo"], glasses: 2, tray_size: 1 }
-  tab = pourer.begin_plan(small)
+  tab = begin_plan(small)
   var steps = 0
   while title(tab) != "The results" {
     steps += 1
-    expect double_tap(tab, pourer.prompt_button(tab)) == steps
+    expect double_tap(tab, prompt_button(tab)) == steps
   }
 
   for left in reverse 0..steps { expect double_tap(tab, css(".toolbar .end")) == left }

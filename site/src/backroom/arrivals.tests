@@ -5,17 +5,16 @@ import ../rules/sample
 import ../rules/setup { Setup }
 import ../rules/wine { Wine }
 import ./pourer {
-  begin, bag_codes, begin_plan, carry_until, chores, codes_for, crowd, fetch_advice, glasses,
-  holders, is_warned, obey, obey_until, press, the_six, title, tray, two_flights, two_whites,
-  warnings, Poured,
+  Poured, add_bottle, bag_codes, begin, begin_plan, carry_until, chores, codes_for, crowd,
+  end_tasting, enter, fetch_advice, glasses, holders, is_overtaken, is_warned, obey, obey_until,
+  press, saved_text, seated, the_six, title, tray, two_flights, two_whites, warnings,
 }
 
 with test_tabs
 
 test "a latecomer gets tags and glasses, and the plan's list closes with the first tray" {
   (tab, codes) = begin()
-  tab.type("Guests' names", "Jules")
-  tab.press("enter")
+  enter(tab, "Jules")
   tab.click("Tags for the glasses")
   tags = tab.texts(css(".tags li"))
   expect tags.size == 80 and codes.all((_, code) => tags.has("{code} Jules"))
@@ -34,8 +33,7 @@ test "more guests than the wine can serve are turned down, with the reason" {
 
 test "before the first tray, an added bottle lets in more guests, and Undo keeps the tasting going" {
   (tab, _) = begin()
-  tab.click("Another bottle of Jurançon 2020")
-  press(tab, "Add the bottle")
+  add_bottle(tab, "Jurançon 2020")
   tab.paste("Guests' names", List.filled_by(18, n => "Guest {n}\n").join(""))
   tab.reload()
   expect tab.count(css(".chip")) == 27 and not tab.is_visible("Withdrawn")
@@ -51,8 +49,7 @@ fn add_one_too_many() -> BrowserTab {
   tab.click("Spoiled? Sauternes 2017, bottle 1")
   press(tab, "Rework the pours")
   tab.paste("Guests' names", List.filled_by(9, n => "Guest {n}\n").join(""))
-  tab.type("Guests' names", "Jules")
-  tab.press("enter")
+  enter(tab, "Jules")
   tab
 }
 
@@ -72,7 +69,7 @@ test "a yes doesn't undo what another window did to the list while the question 
   open_tab("/").click("Remove: Hugo")
   tab.click("Withdraw")
   expect tab.count(css(".chip")) == 17
-  expect tab.is_visible("Another window had moved on, so that wasn't recorded.")
+  expect is_overtaken(tab)
 }
 
 // Returns what the dialog said to do with the filled glasses.
@@ -171,11 +168,6 @@ test "a withdrawn wine returns to the vote if those who lack it leave" {
   expect warnings(tab) == ["Chablis 2022 ({code}) returns to the vote."]
   press(tab, "Mark as gone")
   expect not tab.is_visible("Withdrawn")
-}
-
-fn enter(tab: BrowserTab, name: Str) {
-  tab.type("Guests' names", name)
-  tab.press("enter")
 }
 
 fn roster(tab: BrowserTab) -> List<Text> { tab.texts(css(".roster span")) }
@@ -290,8 +282,7 @@ test "latecomers who would shrink a pour can wait while another bottle is fetche
   tab.click("Cancel")
   expect roster(tab) == sample.tasting().guests
 
-  tab.click("Another bottle of Jurançon 2020")
-  press(tab, "Add the bottle")
+  add_bottle(tab, "Jurançon 2020")
   expect title(tab) == "Pour tray 15" and tab.is_visible("No. 2 · Sealed spare")
   tab.paste("Guests' names", "Jules\nKarim")
   expect warnings(tab)[0] == "The pours stay the same size, and no wine goes or returns."
@@ -367,7 +358,7 @@ test "two windows can't both let in the same latecomer" {
   for window in [tab, other] { enter(window, "Jules") }
   press(other, "Let them in")
   expect roster(tab).size == 10 and not tab.is_visible("Let them in")
-  expect tab.is_visible("Another window had moved on, so that wasn't recorded.")
+  expect is_overtaken(tab)
 }
 
 fn at_tray_1(guests: [Text]) -> BrowserTab {
@@ -382,13 +373,13 @@ fn pouring_back(filled: [Poured]) -> List<Text> {
 
 test "a no-show at tray 1 lists her glass, and just those others that are no longer next" {
   tab = at_tray_1(the_six)
-  (filled, saved) = (glasses(tab), tab.stored(:unsent, "tasting"))
+  (filled, before) = (glasses(tab), saved_text(tab))
   tab.click("Remove: Flo")
   expect chores(tab) == pouring_back(filled.filter(it => it.guest == "Flo"))
   expect tab.is_visible("If you've already filled these for tray 1")
   press(tab, "Cancel")
   expect glasses(tab) == filled and tab.is_visible("Remove: Flo") and not is_warned(tab)
-  expect tab.stored(:unsent, "tasting") == saved
+  expect saved_text(tab) == before
 
   // Everyone moves up a row of the table without Ana, but only Ed and Flo do without Di.
   (absent, listed) = each(("Ana", 6), ("Di", 3))
@@ -397,7 +388,7 @@ test "a no-show at tray 1 lists her glass, and just those others that are no lon
   press(tab, "Remove them")
   expect said == pouring_back(filled.filter(it => not glasses(tab).has(it))) and said.size == listed
   expect is_warned(tab) and tab.is_visible("Undo the last cork")
-  for button in ["Back to the plan", "End it"] { tab.click(button) }
+  end_tasting(tab)
   expect tab.is_visible("5 guests")
 }
 
@@ -477,7 +468,7 @@ test "a no-show's dialog closes if another window changes the list, or serves th
   tab.click("Remove: Flo")
   if each(true, false) { enter(other, "Gus") } else { obey(other) }
   expect tab.count(css("dialog")) == 0
-  expect tab.is_visible("Another window had moved on, so that wasn't recorded.")
+  expect is_overtaken(tab)
 }
 
 // The pourer fills each glass that's shown, unless its guest has one waiting, which has to be it.
@@ -520,7 +511,7 @@ test "whatever changes before tray 1, a pourer who does as she's told serves the
   obey_until(tab, "Pour tray 1")
   for turn in 0..7 {
     fill(tab, edit filled)
-    names = tab.texts(css(".chip")).map(chip => chip.replace(" ×", ""))
+    names = seated(tab)
     spoiled = "Spoiled? Wine {dice.below(3)}, bottle 1"
     match dice.below(11) {
       0..=3 => enter(tab, "Latecomer {turn}")
@@ -547,10 +538,7 @@ test "whatever changes before tray 1, a pourer who does as she's told serves the
 
 test "an Undo that changes a filled glass warns of it, and any other doesn't" {
   tab = at_tray_1(crowd(15))
-  for _ in 0..2 {
-    tab.click("Another bottle of Chablis")
-    press(tab, "Add the bottle")
-  }
+  for _ in 0..2 { add_bottle(tab, "Chablis") }
 
   enter(tab, "Gus")
   press(tab, "Let them in")

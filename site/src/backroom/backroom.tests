@@ -2,8 +2,8 @@ import test_tabs { BrowserTab, css, open_tab, wait }
 import ../rules/sample
 import ../rules/setup { Setup }
 import ./pourer {
-  bag_codes, begin, begin_plan, carry_until, codes_for, obey, obey_until, press, the_three, title,
-  two_whites,
+  bag_codes, begin, begin_plan, carry_until, codes_for, end_tasting, is_overtaken, obey, obey_until,
+  press, the_three, title, tray, two_whites, unheard,
 }
 
 with test_tabs
@@ -47,14 +47,14 @@ test "a later flight's bottle is called for in time, and a round waits for the g
 test "a double tap serves one tray, and Undo brings it back even after a reload" {
   (tab, _) = begin()
   obey_until(tab, "Pour tray 1")
-  first = pourer.tray(tab)
+  first = tray(tab)
   tab.double_click("Tray 1 is served")
   wait(200ms)
   tab.click("Tray 2 is served")
   tab.reload()
   expect title(tab) == "Pour tray 2"
   tab.click("Undo tray 1")
-  expect pourer.tray(tab) == first
+  expect tray(tab) == first
 }
 
 test "Undo names each step of an evening in turn" {
@@ -76,8 +76,7 @@ test "going back to the plan asks first" {
   tab.click("Back to the plan")
   tab.click("Cancel")
   expect title(tab) == "Open the bottles"
-  tab.click("Back to the plan")
-  tab.click("End it")
+  end_tasting(tab)
   tab.click("Clear and enter my own")
   tab.click("Clear them")
   expect tab.is_disabled("Begin the tasting")
@@ -92,8 +91,7 @@ test "each tasting of the same plan draws new codes, and keeps them through a re
     expect codes.size == 8 and drawn.add(codes.values())
     tab.reload()
     expect bag_codes(tab) == codes
-    tab.click("Back to the plan")
-    tab.click("End it")
+    end_tasting(tab)
   }
 }
 
@@ -115,12 +113,12 @@ test "two backroom windows take turns at one tasting" {
   other = open_tab("/")
   obey_until(tab, "Pour tray 2")
   obey(other)
-  expect title(tab) == "Pour tray 3" and pourer.tray(tab) == pourer.tray(other)
+  expect title(tab) == "Pour tray 3" and tray(tab) == tray(other)
 }
 
 fn obey_unheard(tab: BrowserTab) {
   prompt = title(tab)
-  pourer.unheard(tab, () => obey(tab))
+  unheard(tab, () => obey(tab))
   expect title(tab) == prompt
 }
 
@@ -130,7 +128,7 @@ test "a tray that two windows serve at once doesn't count as the next tray too" 
   obey_unheard(tab)
   press(tab, "Tray 1 is served")
   expect title(tab) == "Pour tray 2"
-  expect tab.is_visible("Another window had moved on, so that wasn't recorded.")
+  expect is_overtaken(tab)
   obey(tab)
   expect title(tab) == "Pour tray 3"
 }
@@ -167,5 +165,5 @@ test "a question that was left open doesn't end the next tasting, which another 
   obey_until(other, "Pour tray 3")
   tab.click("End it")
   expect title(other) == "Pour tray 3"
-  expect tab.is_visible("Another window had moved on, so that wasn't recorded.")
+  expect is_overtaken(tab)
 }

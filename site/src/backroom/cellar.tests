@@ -1,5 +1,5 @@
 import test_tabs { BrowserTab, css, open_tab, wait }
-import ./pourer { begin, obey_until, press }
+import ./pourer { begin, end_tasting, obey_until, press }
 
 with test_tabs
 
@@ -16,8 +16,7 @@ test "a start time sets the time of each flight and each cork, until it's cleare
   expect shown(tab, ".standing").has("No. 1 · Open at 7:05 PM on Feb 1")
   expect shown(tab, ".standing").count(text => text == "No. 2 · Sealed spare") == 2
   expect shown(tab, ".outlook") == ["48 of 48 glasses clean · ends about 7:40 PM on Feb 1"]
-  tab.click("Back to the plan")
-  tab.click("End it")
+  end_tasting(tab)
   tab.type("First tray at (optional)", "")
   tab.click("Begin the tasting")
   obey_until(tab, "Pour tray 1")

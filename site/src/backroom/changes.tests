@@ -4,18 +4,13 @@ import ../rules/sample
 import ../rules/setup { Setup }
 import ../rules/wine { Wine }
 import ./pourer {
-  bag_codes, begin, begin_plan, carry_until, chores, fetch_advice, holders, is_warned, obey,
-  obey_until, press, title, tray, warnings,
+  add_bottle, begin, begin_plan, carry_until, chores, fetch_advice, holders, is_overtaken,
+  is_warned, obey, obey_until, press, title, tray, warnings,
 }
 
 with test_tabs
 
 const nothing_changes = "The pours stay the same size, and no wine goes or returns."
-
-fn add_bottle(tab: BrowserTab, wine: Str) {
-  tab.click("Another bottle of {wine}")
-  press(tab, "Add the bottle")
-}
 
 fn standing(tab: BrowserTab) -> List<Text> { tab.texts(css(".standing")) }
 
@@ -115,7 +110,7 @@ test "a dialog closes if another window closes its flight" {
   tab.click("Another bottle of Chablis 2022")
   obey(open_tab("/"))
   expect not tab.is_visible("Add the bottle")
-  expect tab.is_visible("Another window had moved on, so that wasn't recorded.")
+  expect is_overtaken(tab)
   press(tab, "Undo closing flight 1")
   expect not tab.is_visible("Add the bottle")
 }

@@ -3,8 +3,9 @@ import ../rules/lineup { Lineup }
 import ../rules/setup { RevealTime, Setup }
 import ../rules/wine { Wine }
 import ./pourer {
-  bag_codes, begin, begin_plan, carry_until, chores, codes_for, is_warned, obey, obey_until, press,
-  title, tray, the_six, two_flights, glasses,
+  add_bottle, bag_codes, begin, begin_plan, carry_until, chores, codes_for, end_tasting, enter,
+  glasses, is_overtaken, is_warned, obey, obey_until, press, the_six, title, tray, two_flights,
+  unheard,
 }
 
 with test_tabs
@@ -85,8 +86,7 @@ test "a filled first tray goes back, and the move outlasts a reload and a new gu
   expect title(tab) == "Pour tray 1" and tray(tab) == filled and not is_warned(tab)
 
   serve_next(tab, 2)
-  tab.type("Guests' names", "Jules")
-  tab.press("enter")
+  enter(tab, "Jules")
   var carried = List<(Text, Text)>()
   while title(tab) != "Ask for favorites" {
     expect not tab.texts(css(".corks strong")).any(name => whites.has(name.cut(',').0))
@@ -165,8 +165,7 @@ test "a flight that's under way is finished first, and the others are numbered a
   obey_until(tab, "The results")
   expect tab.is_visible("15 glasses on 5 trays")
   expect results(tab)[2..] == ["2 Cahors", "3 Morgon", "4 Chinon"]
-  tab.click("Back to the plan")
-  tab.click("End it")
+  end_tasting(tab)
   expect tab.texts(css(".wine-name")) == ["Muscadet", "Chablis", "Morgon", "Chinon", "Cahors"]
 }
 
@@ -210,12 +209,10 @@ test "a guest who waits starts with the flight that's now next, which keeps its 
   tab = four_flights()
   codes = bag_codes(tab)
   obey_until(tab, "Pour tray 2")
-  tab.type("Guests' names", "Di")
-  tab.press("enter")
+  enter(tab, "Di")
   tab.click("Wait for flight 2")
   press(tab, "Let them in")
-  tab.click("Another bottle of Cahors")
-  press(tab, "Add the bottle")
+  add_bottle(tab, "Cahors")
   serve_next(tab, 4)
   expect codes_for("Di", carry_until(tab, "Pour tray 3")).is_empty()
   expect pouring(tab) == "Flight 2: Cahors, bottle 1"
@@ -296,7 +293,7 @@ test "the dialog for a move stays with its flight, and closes if another window 
   expect tab.texts(css(".new-order .wines"))[..2] == ["Chinon", "Cahors"]
   serve_next(other, 4)
   expect not tab.is_visible("Change the order")
-  expect tab.is_visible("Another window had moved on, so that wasn't recorded.")
+  expect is_overtaken(tab)
   press(tab, "Undo the move")
   expect not tab.is_visible("Change the order")
 }
@@ -304,7 +301,7 @@ test "the dialog for a move stays with its flight, and closes if another window 
 test "a window that has missed a move doesn't record its tray for the other flight" {
   tab = four_flights()
   obey_until(tab, "Pour tray 1")
-  pourer.unheard(tab, () => {
+  unheard(tab, () => {
     serve_next(tab, 3)
     obey(tab)
   })

@@ -12,6 +12,41 @@ pub fn press(tab: BrowserTab, target: Str) {
   wait(500ms)
 }
 
+pub fn enter_in(tab: BrowserTab, field: Str, text: Str) {
+  tab.type(field, text)
+  tab.press("enter")
+}
+
+pub fn enter(tab: BrowserTab, guest: Str) { enter_in(tab, "Guests' names", guest) }
+
+pub fn add_bottle(tab: BrowserTab, wine: Str) {
+  tab.click("Another bottle of {wine}")
+  press(tab, "Add the bottle")
+}
+
+pub fn end_tasting(tab: BrowserTab) {
+  for button in ["Back to the plan", "End it"] { tab.click(button) }
+}
+
+pub fn saved_text(tab: BrowserTab) -> Text? { tab.stored(:unsent, "tasting") }
+
+pub fn saved(tab: BrowserTab) -> Journal { json.decode<Journal>(saved_text(tab) else "") }
+
+// The page hears of this as it would of another window's save.
+pub fn save(tab: BrowserTab, journal: Journal) {
+  tab.store(:unsent, "tasting", json.encode(journal))
+}
+
+// The guests in the plan's list.
+pub fn seated(tab: BrowserTab) -> List<Text> {
+  tab.texts(css(".chip")).map(chip => chip.replace(" ×", ""))
+}
+
+// The wines in one of the plan's flights.
+pub fn wines_in(tab: BrowserTab, flight: Int) -> List<Text> {
+  tab.texts(css("[aria-label='Flight {flight}'] .wine-name"))
+}
+
 pub fn title(tab: BrowserTab) -> Text { tab.texts(css("h1")).join("") }
 
 // Reads each wine's code off its bag.
@@ -46,7 +81,7 @@ pub fn two_flights(guests: [Text]) -> Setup {
 // Begins a tasting of this plan, and stops at the bagging.
 pub fn begin_plan(plan: Setup) -> BrowserTab {
   tab = open_tab("/")
-  tab.store(:unsent, "tasting", json.encode(Journal(plan)))
+  save(tab, Journal(plan))
   press(tab, "Begin the tasting")
   tab
 }
@@ -123,6 +158,10 @@ pub fn is_warned(tab: BrowserTab) -> Bool {
   tab.is_visible("The tray may have changed. Check any glasses that you've already poured for it.")
 }
 
+pub fn is_overtaken(tab: BrowserTab) -> Bool {
+  tab.is_visible("Another window had moved on, so that wasn't recorded.")
+}
+
 // The guests who have this code on the tray that's shown.
 pub fn holders(tab: BrowserTab, code: Str) -> List<Text> {
   tray(tab).filter(glass => glass.1 == code).map(glass => glass.0)
@@ -130,9 +169,9 @@ pub fn holders(tab: BrowserTab, code: Str) -> List<Text> {
 
 // Takes these steps as another window would, at a time when this one doesn't hear of them.
 pub fn unheard(tab: BrowserTab, steps: fn()) {
-  before = tab.stored(:unsent, "tasting")
+  before = saved_text(tab)
   steps()
-  after = tab.stored(:unsent, "tasting")
+  after = saved_text(tab)
   tab.store(:unsent, "tasting", before)
   tab.store(:unsent, "tasting", after, is_heard: false)
 }

@@ -1,5 +1,5 @@
 import test_tabs { css }
-import ./pourer { bag_codes, begin_plan, obey_until, the_six, two_flights }
+import ./pourer { bag_codes, begin_plan, obey_until, saved_text, the_six, two_flights }
 
 with test_tabs
 
@@ -7,7 +7,7 @@ test "each dialog has its heading, and Escape closes it with nothing said or sav
   tab = begin_plan(two_flights(the_six))
   code = bag_codes(tab)["Chablis"]
   obey_until(tab, "Pour tray 1")
-  before = tab.stored(:unsent, "tasting")
+  before = saved_text(tab)
   for (button, heading) in [
     ("Spoiled? Chablis", "What's wrong with {code}?"),
     ("Another bottle of Chablis", "Another bottle of Chablis"),
@@ -20,6 +20,6 @@ test "each dialog has its heading, and Escape closes it with nothing said or sav
     if button != "Spoiled? Chablis" { tab.press("enter") }
     expect tab.texts(css("dialog h2")) == [heading]
     tab.press("escape")
-    expect tab.count(css("dialog, .toast")) == 0 and tab.stored(:unsent, "tasting") == before
+    expect tab.count(css("dialog, .toast")) == 0 and saved_text(tab) == before
   }
 }

@@ -1,4 +1,3 @@
-import json
 import random
 import test_tabs { BrowserTab, css, open_tab }
 import ../rules/bottle { Fault }
@@ -10,7 +9,8 @@ import ../rules/seat { Pour }
 import ../rules/setup { Setup }
 import ../rules/wine { Wine }
 import ./pourer {
-  bag_codes, begin_plan, carry_until, codes_for, obey, obey_until, press, the_three, two_whites,
+  bag_codes, begin_plan, carry_until, codes_for, obey, obey_until, press, save, the_three,
+  two_whites,
 }
 
 with test_tabs
@@ -114,7 +114,7 @@ test "however the flights end up, just the guests who had a choice count, each b
   }
 
   tab = open_tab("/")
-  tab.store(:unsent, "tasting", json.encode(journal))
+  save(tab, journal)
   (said, counted) = (verdict(tab).join(" "), cast.count(vote => vote is not none))
   expect said.contains("went to") == (counted > 0)
   expect counted == 0 or said.starts_with("{cast.count(vote => vote == true)} of {counted} vote")

@@ -1,4 +1,3 @@
-import json
 import test_tabs { BrowserTab, css, open_blank_tab, open_tab, wait }
 import ../rules/journal { Journal }
 import ../rules/lineup { Lineup }
@@ -6,8 +5,8 @@ import ../rules/sample
 import ../rules/setup { Setup, TraySize }
 import ../rules/wine { Wine }
 import ./pourer {
-  bag_codes, begin_plan, carry_until, codes_for, obey_until, press, the_six, title, tray,
-  two_whites,
+  bag_codes, begin_plan, carry_until, chores, codes_for, crowd, enter, glasses, obey, obey_until,
+  press, save, saved, the_six, title, tray, two_whites,
 }
 
 with test_tabs
@@ -30,8 +29,7 @@ test "a name that's still in the field costs nobody a wine, by mouse or by touch
   tab = open_blank_tab()
   if by_touch { tab.add_touch_screen() }
   tab.visit("/")
-  tab.type("Guests' names", "Jules")
-  tab.press("enter")
+  enter(tab, "Jules")
   press(tab, "Begin the tasting")
   codes = bag_codes(tab).values().sorted()
   carried = serve_while_typing(tab, "Karim", by_touch: by_touch)
@@ -52,13 +50,12 @@ test "a seventh name that's still in the field gets nobody a wine twice" {
 
 // Each glass that the screen shows, as its guest, code, amount and bottle.
 fn on_screen(tab: BrowserTab) -> List<Text> {
-  pourer.glasses(tab).map(it => "{it.guest} {it.code} {it.ml} {it.source}").sorted()
+  glasses(tab).map(it => "{it.guest} {it.code} {it.ml} {it.source}").sorted()
 }
 
 // The same for each glass that the save has as served.
 fn on_record(tab: BrowserTab) -> List<Text> {
-  saved = json.decode<Journal>(tab.stored(:unsent, "tasting") else "")
-  night = saved.replay() else panic("it hasn't begun")
+  night = saved(tab).replay() else panic("it hasn't begun")
   night.flights.flat_map(flight => flight.seats.flat_map(seat => seat.had.map(pour => {
     entry = flight.entries[pour.wine]
     source = words.bottle_name(entry.stocked(), pour.bottle)
@@ -69,7 +66,7 @@ fn on_record(tab: BrowserTab) -> List<Text> {
 fn pouring(guests: Size, tray_size: TraySize, number: Int) -> BrowserTab {
   wines = List.filled_by(3, id => Wine { id, name: "Wine {id}", style: :red, bottles: 2 })
   lineup = Lineup([wines[..2], wines[2..]])
-  tab = begin_plan(Setup { lineup, guests: pourer.crowd(guests), tray_size, pour_ml: 150 })
+  tab = begin_plan(Setup { lineup, guests: crowd(guests), tray_size, pour_ml: 150 })
   obey_until(tab, "Pour tray {number}")
   tab
 }
@@ -106,11 +103,8 @@ type Upset = arrival | served_tray | spilled_bottle | spare_bottle
 
 fn cause(tab: BrowserTab, upset: Upset) {
   match upset {
-    :arrival => {
-      tab.type("Guests' names", "Gus")
-      tab.press("enter")
-    }
-    :served_tray => pourer.obey(tab)
+    :arrival => enter(tab, "Gus")
+    :served_tray => obey(tab)
     :spilled_bottle => {
       tab.click("Spoiled? Wine 0, bottle 1")
       tab.click("It was good, but got spilled")
@@ -143,13 +137,13 @@ test "a name in the field that would shrink the pours is asked about, on a scree
   if by_touch { tab.add_touch_screen() }
   tab.resize(width, height)
   tab.visit("/")
-  tab.store(:unsent, "tasting", json.encode(Journal(two_whites(pourer.crowd(15)))))
+  save(tab, Journal(two_whites(crowd(15))))
   press(tab, "Begin the tasting")
   obey_until(tab, "Pour tray 1")
   tab.type("Guests' names", "Gus")
   if by_touch { tab.tap(css(".next")) } else { tab.click(css(".next")) }
   wait(1s)
-  expect pourer.chores(tab).size == 5
+  expect chores(tab).size == 5
   press(tab, "Let them in")
   expect title(tab) == "Pour tray 1" and tab.is_visible("Remove: Gus")
   expect tab.has_text(css(".toast"), "Check its glasses")
@@ -163,7 +157,7 @@ test "a name in the field that would cost a wine is asked about, and the tray wa
   press(tab, "Begin the tasting")
   tab.click("Spoiled? Sauternes 2017, bottle 1")
   press(tab, "Rework the pours")
-  tab.paste("Guests' names", pourer.crowd(9).join("\n"))
+  tab.paste("Guests' names", crowd(9).join("\n"))
   obey_until(tab, "Pour tray 1")
   tab.type("Guests' names", "Jules")
   if by_touch { tab.tap(css(".next")) } else { tab.click(css(".next")) }

@@ -1,6 +1,7 @@
-import json
 import test_tabs { BrowserTab, css, open_tab }
-import ../backroom/pourer { begin, carry_until, codes_for, obey_until, press, title }
+import ../backroom/pourer {
+  begin, carry_until, codes_for, end_tasting, obey, obey_until, press, save, title,
+}
 import ../rules/evening { Step }
 import ../rules/journal { Event, Journal }
 import ../rules/lineup { Lineup }
@@ -23,7 +24,7 @@ test "the guests' view has no wine's name or note at any time while the flights 
       obey_until(tab, "Pour tray 3")
       tab.click("Spoiled? Chablis 2022")
       press(tab, "Rework the pours")
-      while title(room) != "Which was your favorite?" { pourer.obey(tab) }
+      while title(room) != "Which was your favorite?" { obey(tab) }
     },
   )
 
@@ -55,7 +56,7 @@ test "all evening, the guests' view shows a wine only once its bag has come off"
     unbagged.append(
       tab.texts(css(".next")).filter_map(label => "{try label.strip_prefix("Unveil ")}")
     )
-    pourer.obey(tab)
+    obey(tab)
     named = given_away(room)
     expect named.all(name => unbagged.has(codes[name]))
 
@@ -73,11 +74,10 @@ test "a name leaves the guests' view on Undo, and on going back to the plan" {
   expect given_away(room).size == 1
   tab.click("Undo the unveiling")
   expect given_away(room).is_empty()
-  pourer.obey(tab)
+  obey(tab)
   room.reload()
   expect given_away(room).size == 1
-  tab.click("Back to the plan")
-  tab.click("End it")
+  end_tasting(tab)
   expect given_away(room).is_empty() and title(room) == "Bienvenue"
 }
 
@@ -144,7 +144,7 @@ fn show_at(room: BrowserTab, edit journal: Journal, step: Step) {
     }
   }
 
-  room.store(:unsent, "tasting", json.encode(journal))
+  save(room, journal)
 }
 
 test "all ten wines of a flight are on the projector for its reveal" {

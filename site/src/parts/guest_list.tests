@@ -1,19 +1,10 @@
 import random
 import test_tabs { BrowserTab, css, open_tab, role, wait }
-import ../backroom/pourer { begin, obey_until }
+import ../backroom/pourer { begin, enter, obey_until, seated }
 
 with test_tabs
 
 const field = "Guests' names"
-
-fn enter(tab: BrowserTab, name: Str) {
-  tab.type(field, name)
-  tab.press("enter")
-}
-
-fn seated(tab: BrowserTab) -> List<Text> {
-  tab.texts(css(".chip")).map(chip => chip.replace(" ×", ""))
-}
 
 // The message beside the field, which a screen reader hears too.
 fn message(tab: BrowserTab) -> Text { tab.texts(css("[role=status] .repeats")).join("") }

@@ -1,10 +1,7 @@
 import test_tabs { BrowserTab, css, open_tab, wait }
+import ../backroom/pourer { enter, enter_in, wines_in }
 
 with test_tabs
-
-fn wines_in(tab: BrowserTab, flight: Int) -> List<Text> {
-  tab.texts(css("[aria-label='Flight {flight}'] .wine-name"))
-}
 
 test "a new dry flight goes ahead of the sweet one, and is still there after a reload" {
   tab = open_tab("/")
@@ -55,29 +52,24 @@ test "a wine can be dragged to another flight of its own kind only" {
   expect wines_in(tab, 3) == ["Sauternes 2017", "Jurançon 2020"]
 }
 
-fn enter(tab: BrowserTab, field: Str, text: Str) {
-  tab.type(field, text)
-  tab.press("enter")
-}
-
 test "the forecast follows the guests, the glasses and the pace" {
   tab = open_tab("/")
   expect tab.texts(css(".figures dd")) == ["72", "16", "1", "0 min", "40 min"]
-  enter(tab, "Guests' names", "Jules")
-  enter(tab, "Glasses you have", "10")
-  enter(tab, "Glasses to a tray", "4")
-  enter(tab, "Minutes a glass", "2")
+  enter(tab, "Jules")
+  enter_in(tab, "Glasses you have", "10")
+  enter_in(tab, "Glasses to a tray", "4")
+  enter_in(tab, "Minutes a glass", "2")
   expect tab.texts(css(".figures dd")) == ["80", "24", "7", "9 min", "16 min"]
 }
 
 test "each wine says whether it will go round" {
   tab = open_tab("/")
-  enter(tab, "Pour, in ml", "80")
+  enter_in(tab, "Pour, in ml", "80")
   expect tab.texts(css(".supply")) == [
     "1 spare", "No spare", "No spare", "No spare", "1 spare", "No spare", "Only 75 ml each",
     "Only 55 ml each",
   ]
-  enter(tab, "Pour, in ml", "5")
+  enter_in(tab, "Pour, in ml", "5")
   tab.reload()
   expect tab.value("Pour, in ml") == "80"
 }
@@ -87,7 +79,7 @@ test "a pasted list adds each guest once, and too few glasses is pointed out" {
   tab.paste("Guests' names", "Jules, HUGO\nKarim")
   tab.press("enter")
   expect tab.is_visible("11 guests")
-  enter(tab, "Glasses you have", "10")
+  enter_in(tab, "Glasses you have", "10")
   expect tab.texts(css(".problems li")) == ["You need at least 11 glasses, one for each guest."]
 }
 

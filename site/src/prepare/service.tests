@@ -1,16 +1,14 @@
-import json
 import test_tabs { BrowserTab, css, open_blank_tab, open_tab, wait }
-import ../backroom/pourer { glasses, obey_until, unheard }
-import ../rules/journal { Journal }
+import ../backroom/pourer { enter_in, glasses, obey_until, saved, unheard }
 import ../rules/setup { Setup }
 
 with test_tabs
 
-const begin = "Begin the tasting"
+const begin_button = "Begin the tasting"
 
 fn told(tab: BrowserTab) -> Text { tab.texts(css(".toast, .refusal, #notices")).join(" ") }
 
-fn is_planning(tab: BrowserTab) -> Bool { tab.is_visible(begin) }
+fn is_planning(tab: BrowserTab) -> Bool { tab.is_visible(begin_button) }
 
 test "a pour or a tray that's refused gives its range, and that press doesn't begin the tasting" {
   by_touch = each(false, true)
@@ -21,12 +19,12 @@ test "a pour or a tray that's refused gives its range, and that press doesn't be
     ("Pour, in ml", "15", "20 to 150 ml"), ("Glasses to a tray", "30", "1 to 24"),
   ] {
     tab.type(field, text)
-    if by_touch { tab.tap(begin) } else { tab.click(begin) }
+    if by_touch { tab.tap(begin_button) } else { tab.click(begin_button) }
     expect is_planning(tab) and told(tab).contains(range)
   }
 
   tab.type("Pour, in ml", "40")
-  if by_touch { tab.tap(begin) } else { tab.click(begin) }
+  if by_touch { tab.tap(begin_button) } else { tab.click(begin_button) }
   obey_until(tab, "Pour tray 1")
   expect glasses(tab).map(it => it.ml) == [40, 40, 40, 40, 40]
 }
@@ -47,10 +45,6 @@ fn Counted.of(self, plan: Setup) -> Int {
   }
 }
 
-fn saved(tab: BrowserTab) -> Setup {
-  json.decode<Journal>(tab.stored(:unsent, "tasting") else "").setup
-}
-
 test "whatever is left in a field, the tasting begins with just that, or she's told what it takes" {
   set_time_limit(120s)
   (field, has_entered) = (each(Counted.all), each(false, true))
@@ -62,7 +56,7 @@ test "whatever is left in a field, the tasting begins with just that, or she's t
       expect text == "" or tab.has_text(css(".refusal"), "{field.low} to {field.high}")
     }
 
-    tab.double_click(begin)
+    tab.double_click(begin_button)
     expect is_planning(tab) and tab.has_text(css(".refusal"), "{field.low} to {field.high}")
     expect not told(tab).contains("isn't valid")
     wait(1m)
@@ -71,24 +65,24 @@ test "whatever is left in a field, the tasting begins with just that, or she's t
 
   tab.type(field.label, "{field.high}")
   if has_entered { tab.press("enter") }
-  tab.click(begin)
-  expect not is_planning(tab) and field.of(saved(tab)) == field.high
+  tab.click(begin_button)
+  expect not is_planning(tab) and field.of(saved(tab).setup) == field.high
 }
 
 test "the next press begins with the value that the field went back to" {
   tab = open_tab("/")
   tab.type("Pour, in ml", "15")
-  tab.click(begin)
+  tab.click(begin_button)
   expect is_planning(tab) and tab.value("Pour, in ml") == "50"
   wait(1s)
-  if each(false, true) { tab.press_in(begin, "enter") } else { tab.click(begin) }
-  expect not is_planning(tab) and saved(tab).pour_ml == 50
+  if each(false, true) { tab.press_in(begin_button, "enter") } else { tab.click(begin_button) }
+  expect not is_planning(tab) and saved(tab).setup.pour_ml == 50
 }
 
 test "a start time that's half entered holds up the tasting too" {
   tab = open_tab("/")
   tab.press_in("First tray at (optional)", "1")
-  tab.click(begin)
+  tab.click(begin_button)
   expect is_planning(tab) and told(tab).contains("a date and a time")
 }
 
@@ -96,20 +90,18 @@ test "so does a good pour that wasn't recorded, since the window was behind" {
   tab = open_tab("/")
   unheard(tab, () => tab.click("Serve flight 2 earlier"))
   tab.type("Pour, in ml", "40")
-  tab.click(begin)
+  tab.click(begin_button)
   expect is_planning(tab) and told(tab).contains("Another window had moved on")
 }
 
 test "only the latest refusal shows, a good value ends it, and the plan keeps the rest" {
   tab = open_tab("/")
   for (field, text) in [("Pour, in ml", "15"), ("Minutes a glass", "0")] {
-    tab.type(field, text)
-    tab.press("enter")
+    enter_in(tab, field, text)
   }
 
   expect told(tab) == "A glass takes from 1 to 60 minutes."
-  tab.type("Minutes a glass", "4")
-  tab.press("enter")
+  enter_in(tab, "Minutes a glass", "4")
   expect told(tab) == "" and tab.value("Pour, in ml") == "50"
   expect tab.texts(css(".figures dd")) == ["72", "16", "1", "3 min", "32 min"]
 }

@@ -1,4 +1,5 @@
 import test_tabs { BrowserTab, css, open_tab }
+import ../backroom/pourer { wines_in }
 
 with test_tabs
 
@@ -6,10 +7,6 @@ fn edit_wine(tab: BrowserTab, name: Str, field: Str, text: Str) {
   tab.click("Edit {name}")
   tab.type(field, text)
   tab.click("Save")
-}
-
-fn wines_in(tab: BrowserTab, flight: Int) -> List<Text> {
-  tab.texts(css("[aria-label='Flight {flight}'] .wine-name"))
 }
 
 fn told(tab: BrowserTab) -> Text { tab.texts(css(".toast")).join(" ") }
