@@ -1,13 +1,14 @@
 import random
 import test_tabs { BrowserTab, css, open_tab, role, wait }
+import ../rules/helpers { crowd, the_six, the_three }
 import ../rules/lineup { Lineup }
 import ../rules/sample
 import ../rules/setup { Setup }
 import ../rules/wine { Wine }
 import ./pourer {
-  Poured, add_bottle, bag_codes, begin, begin_plan, carry_until, chores, codes_for, crowd,
-  end_tasting, enter, fetch_advice, glasses, holders, is_overtaken, is_warned, obey, obey_until,
-  press, saved_text, seated, the_six, title, tray, two_flights, two_whites, warnings,
+  Poured, add_bottle, bag_codes, begin, begin_plan, carry_until, chores, codes_for, end_tasting,
+  enter, fetch_advice, glasses, holders, is_overtaken, is_warned, obey, obey_until, press,
+  saved_text, seated, title, tray, two_flights, two_whites, warnings,
 }
 
 with test_tabs
@@ -26,7 +27,7 @@ test "a latecomer gets tags and glasses, and the plan's list closes with the fir
 
 test "more guests than the wine can serve are turned down, with the reason" {
   (tab, _) = begin()
-  tab.paste("Guests' names", List.filled_by(17, n => "Guest {n}\n").join(""))
+  tab.paste("Guests' names", crowd(17).join("\n"))
   expect tab.is_visible("There isn't enough Jurançon 2020 to give every guest 20 ml.")
   expect tab.count(css(".chip")) == 9
 }
@@ -34,7 +35,7 @@ test "more guests than the wine can serve are turned down, with the reason" {
 test "before the first tray, an added bottle lets in more guests, and Undo keeps the tasting going" {
   (tab, _) = begin()
   add_bottle(tab, "Jurançon 2020")
-  tab.paste("Guests' names", List.filled_by(18, n => "Guest {n}\n").join(""))
+  tab.paste("Guests' names", crowd(18).join("\n"))
   tab.reload()
   expect tab.count(css(".chip")) == 27 and not tab.is_visible("Withdrawn")
   press(tab, "Undo the added bottle")
@@ -48,7 +49,7 @@ fn add_one_too_many() -> BrowserTab {
   (tab, _) = begin()
   tab.click("Spoiled? Sauternes 2017, bottle 1")
   press(tab, "Rework the pours")
-  tab.paste("Guests' names", List.filled_by(9, n => "Guest {n}\n").join(""))
+  tab.paste("Guests' names", crowd(9).join("\n"))
   enter(tab, "Jules")
   tab
 }
@@ -301,7 +302,7 @@ test "waiting spares a wine that joining would withdraw, and each guest who's he
   morgon = Wine { id: 2, name: "Morgon", style: :red }
   tab = begin_plan(Setup {
     lineup: Lineup([[muscadet], [morgon]]),
-    guests: ["Ana", "Bo", "Cy"],
+    guests: the_three,
     pour_ml: 125,
     glasses: 4,
   })
@@ -332,7 +333,7 @@ test "waiting spares a wine that joining would withdraw, and each guest who's he
   tab.click("Back? Ana")
   expect tab.is_visible(refusal) and not tab.is_visible("Let them in")
   expect carry_until(tab, "Ask for favorites").map(glass => glass.0) == ["Bo", "Cy", "Di", "Ed"]
-  expect ["Ana", "Bo", "Cy"].all(guest => tab.is_visible("{guest} prefers {code}"))
+  expect the_three.all(guest => tab.is_visible("{guest} prefers {code}"))
 }
 
 test "a late list's repeats are pointed out, and typing on after a comma doesn't answer the dialog" {

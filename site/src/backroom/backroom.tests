@@ -1,9 +1,10 @@
 import test_tabs { BrowserTab, css, open_tab, wait }
+import ../rules/helpers { the_three }
 import ../rules/sample
 import ../rules/setup { Setup }
 import ./pourer {
   bag_codes, begin, begin_plan, carry_until, codes_for, end_tasting, is_overtaken, obey, obey_until,
-  press, the_three, title, tray, two_whites, unheard,
+  press, title, tray, two_whites, unheard,
 }
 
 with test_tabs

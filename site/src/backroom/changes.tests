@@ -1,4 +1,5 @@
 import test_tabs { BrowserTab, css, open_tab }
+import ../rules/helpers { crowd }
 import ../rules/lineup { Lineup }
 import ../rules/sample
 import ../rules/setup { Setup }
@@ -48,7 +49,7 @@ test "another bottle brings a wine back under its code, for those who lack it an
 
 test "a wine that returns before its first tray is poured from the bottles that are good" {
   muscadet = Wine { id: 1, name: "Muscadet", style: :white, bottles: 2, format: :half }
-  guests = List.filled_by(20, guest => "Guest {guest}")
+  guests = crowd(20)
   tab = begin_plan(Setup { lineup: Lineup([[muscadet]]), guests, pour_ml: 20 })
   obey_until(tab, "Pour tray 1")
   tab.click("Spoiled? Muscadet, bottle 2")
@@ -95,7 +96,7 @@ test "a spare changes no order, stays sealed, and breathes when it's needed" {
 
 test "a bottle can be added at the bagging, and a wine has at most 12" {
   muscadet = Wine { id: 1, name: "Muscadet", style: :white, bottles: 11, format: :half }
-  guests = List.filled_by(24, guest => "Guest {guest}")
+  guests = crowd(24)
   tab = begin_plan(Setup { lineup: Lineup([[muscadet]]), guests, pour_ml: 150 })
   add_bottle(tab, "Muscadet")
   expect tab.is_visible("Dry white · 12 × 37.5 cl")

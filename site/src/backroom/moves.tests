@@ -1,11 +1,11 @@
 import test_tabs { BrowserTab, css, open_tab, wait }
+import ../rules/helpers { the_six, the_three }
 import ../rules/lineup { Lineup }
 import ../rules/setup { RevealTime, Setup }
 import ../rules/wine { Wine }
 import ./pourer {
   add_bottle, bag_codes, begin, begin_plan, carry_until, chores, codes_for, end_tasting, enter,
-  glasses, is_overtaken, is_warned, obey, obey_until, press, the_six, title, tray, two_flights,
-  unheard,
+  glasses, is_overtaken, is_warned, obey, obey_until, press, title, tray, two_flights, unheard,
 }
 
 with test_tabs
@@ -122,7 +122,7 @@ fn four_flights(reveal_time: RevealTime = :at_the_end) -> BrowserTab {
     [Wine { id: 5, name: "Cahors", style: :red }],
   ]
 
-  begin_plan(Setup { lineup: Lineup(flights), guests: ["Ana", "Bo", "Cy"], reveal_time })
+  begin_plan(Setup { lineup: Lineup(flights), guests: the_three, reveal_time })
 }
 
 // The flight and the bottles of the tray that's shown.
@@ -185,9 +185,8 @@ test "a later flight is served while a spare breathes" {
   // That was two minutes after tray 2.
   tab.click("Serve next: flight 3")
   expect tab.texts(css(".new-order small")) == ["Closed", "Next"]
-  expect chores(tab) == ["Ana", "Bo", "Cy"].map(
-    guest => "Pour {guest}'s glass of {code} back into Morgon, bottle 2."
-  )
+  expect chores(tab)
+    == the_three.map(guest => "Pour {guest}'s glass of {code} back into Morgon, bottle 2.")
   tab.click("Change the order")
   wait(1m)
   tab.click("Opened Chinon")
@@ -255,7 +254,7 @@ test "one sweet flight can pass another" {
     [Wine { id: 3, name: "Banyuls", style: :sweet_red }],
   ]
 
-  tab = begin_plan(Setup { lineup: Lineup(flights), guests: ["Ana", "Bo", "Cy"] })
+  tab = begin_plan(Setup { lineup: Lineup(flights), guests: the_three })
   obey_until(tab, "Pour tray 1")
   expect movable(tab).is_empty()
   obey(tab)

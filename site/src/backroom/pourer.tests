@@ -57,12 +57,6 @@ pub fn bag_codes(tab: BrowserTab) -> Map<Text, Text> {
   codes
 }
 
-pub const the_six: List<Text> = ["Ana", "Bo", "Cy", "Di", "Ed", "Flo"]
-
-pub const the_three: List<Text> = ["Ana", "Bo", "Cy"]
-
-pub fn crowd(size: Size) -> List<Text> { List.filled_by(size, guest => "Guest {guest + 1}") }
-
 // One flight, with 24 glasses, trays of 6 and pours of 50 ml.
 pub fn two_whites(guests: [Text]) -> Setup {
   muscadet = Wine { id: 1, name: "Muscadet", style: :white }

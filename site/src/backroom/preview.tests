@@ -1,5 +1,6 @@
 import test_tabs { css }
-import ./pourer { bag_codes, begin_plan, obey_until, saved_text, the_six, two_flights }
+import ../rules/helpers { the_six }
+import ./pourer { bag_codes, begin_plan, obey_until, saved_text, two_flights }
 
 with test_tabs
 

@@ -2,6 +2,7 @@ import random
 import test_tabs { BrowserTab, css, open_tab }
 import ../rules/bottle { Fault }
 import ../rules/evening { BottleId }
+import ../rules/helpers { night_of, the_three }
 import ../rules/journal { Event, Journal }
 import ../rules/lineup { Lineup }
 import ../rules/schedule
@@ -9,8 +10,7 @@ import ../rules/seat { Pour }
 import ../rules/setup { Setup }
 import ../rules/wine { Wine }
 import ./pourer {
-  bag_codes, begin_plan, carry_until, codes_for, obey, obey_until, press, save, the_three,
-  two_whites,
+  bag_codes, begin_plan, carry_until, codes_for, obey, obey_until, press, save, two_whites,
 }
 
 with test_tabs
@@ -60,13 +60,11 @@ test "if the only flight lost one of its two wines, there's no figure, though th
   expect votes(tab) == ["3", "0"]
 }
 
-fn now(journal: Journal) -> Evening { journal.replay() else panic("it hasn't begun") }
-
 // Pours the flight that's in hand, with a report now and then. Returns its glasses in their order.
 fn pour_flight(edit journal: Journal, edit dice: random.Rng) -> List<Pour> {
   var carried = List<Pour>()
   loop {
-    night = now(journal)
+    night = night_of(journal)
     entries = night.flights[night.closed].entries
     id = BottleId { flight: night.closed, wine: dice.below(entries.size), bottle: 0 }
     event: Event = match night.step() {
@@ -96,7 +94,7 @@ test "however the flights end up, just the guests who had a choice count, each b
 
   // For each vote, whether it was for the guest's first glass, or none if there was no other.
   var cast = List<Bool?>()
-  for index, flight in copy now(journal).flights {
+  for index, flight in copy night_of(journal).flights {
     ballot = flight.available()
     good = carried[index].filter(
       it => ballot.has(it.wine) and not flight.entries[it.wine].is_corked(it.bottle)

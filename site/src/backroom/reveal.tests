@@ -1,7 +1,7 @@
 import test_tabs { css, open_tab }
+import ../rules/helpers { the_three }
 import ./pourer {
-  bag_codes, begin, begin_plan, carry_until, codes_for, obey, obey_until, press, the_three, title,
-  two_whites,
+  bag_codes, begin, begin_plan, carry_until, codes_for, obey, obey_until, press, title, two_whites,
 }
 
 with test_tabs

@@ -1,4 +1,5 @@
 import test_tabs { BrowserTab, css }
+import ../rules/helpers { crowd, the_six }
 import ../rules/lineup { Lineup }
 import ../rules/sample
 import ../rules/setup { Setup }
@@ -97,8 +98,13 @@ test "a report is about the bottle that was chosen" {
 
 test "glasses from a good bottle go back into it, if the new tray needs that wine for others" {
   muscadet = Wine { id: 1, name: "Muscadet", style: :white, bottles: 3, format: :half }
-  guests: List<Text> = ["Ana", "Bo", "Cy", "Di", "Ed", "Flo"]
-  tab = begin_plan(Setup { lineup: Lineup([[muscadet]]), guests, pour_ml: 125, tray_size: 6 })
+  tab = begin_plan(Setup {
+    lineup: Lineup([[muscadet]]),
+    guests: the_six,
+    pour_ml: 125,
+    tray_size: 6,
+  })
+
   code = bag_codes(tab)["Muscadet"]
   obey_until(tab, "Pour tray 1")
   tab.click("Spoiled? Muscadet, bottle 1")
@@ -198,7 +204,7 @@ test "glasses that are now too full go back, and are listed apart from those in 
 
 test "if the spare is bad too, the glasses that had stayed are listed, even after a reload" {
   muscadet = Wine { id: 1, name: "Muscadet", style: :white, bottles: 3, format: :half }
-  guests: List<Text> = ["Ana", "Bo", "Cy", "Di"]
+  guests = the_six[..4]
   tab = begin_plan(Setup { lineup: Lineup([[muscadet]]), guests, pour_ml: 125 })
   code = bag_codes(tab)["Muscadet"]
   obey_until(tab, "Pour tray 1")
@@ -214,7 +220,7 @@ test "if the spare is bad too, the glasses that had stayed are listed, even afte
 
 test "a withdrawn wine's glasses go back into their bottle, if that one is good" {
   muscadet = Wine { id: 1, name: "Muscadet", style: :white, bottles: 2, format: :half }
-  guests = List.filled_by(20, guest => "Guest {guest}")
+  guests = crowd(20)
   tab = begin_plan(Setup { lineup: Lineup([[muscadet]]), guests, pour_ml: 20 })
   code = bag_codes(tab)["Muscadet"]
   obey_until(tab, "Pour tray 1")

@@ -1,12 +1,13 @@
 import test_tabs { BrowserTab, css, open_blank_tab, open_tab, wait }
+import ../rules/helpers { crowd, night_of, the_six }
 import ../rules/journal { Journal }
 import ../rules/lineup { Lineup }
 import ../rules/sample
 import ../rules/setup { Setup, TraySize }
 import ../rules/wine { Wine }
 import ./pourer {
-  bag_codes, begin_plan, carry_until, chores, codes_for, crowd, enter, glasses, obey, obey_until,
-  press, save, saved, the_six, title, tray, two_whites,
+  bag_codes, begin_plan, carry_until, chores, codes_for, enter, glasses, obey, obey_until, press,
+  save, saved, title, tray, two_whites,
 }
 
 with test_tabs
@@ -55,7 +56,7 @@ fn on_screen(tab: BrowserTab) -> List<Text> {
 
 // The same for each glass that the save has as served.
 fn on_record(tab: BrowserTab) -> List<Text> {
-  night = saved(tab).replay() else panic("it hasn't begun")
+  night = night_of(saved(tab))
   night.flights.flat_map(flight => flight.seats.flat_map(seat => seat.had.map(pour => {
     entry = flight.entries[pour.wine]
     source = words.bottle_name(entry.stocked(), pour.bottle)

@@ -1,6 +1,7 @@
 import random
 import test_tabs { BrowserTab, css, open_tab, role, wait }
 import ../backroom/pourer { begin, enter, obey_until, seated }
+import ../rules/helpers { crowd }
 
 with test_tabs
 
@@ -60,7 +61,7 @@ test "a screen reader hears of each real change, and not of a latecomer who's tu
   tab.click("Marie")
   expect heard(tab) == "Editing: Marie"
   tab.press("escape")
-  tab.paste(field, List.filled_by(17, n => "Guest {n}\n").join(""))
+  tab.paste(field, crowd(17).join("\n"))
   expect seated(tab).size == 10 and not heard(tab).contains("Added")
 }
 

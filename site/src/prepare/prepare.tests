@@ -1,4 +1,4 @@
-import test_tabs { BrowserTab, css, open_tab, wait }
+import test_tabs { css, open_tab, wait }
 import ../backroom/pourer { enter, enter_in, wines_in }
 
 with test_tabs

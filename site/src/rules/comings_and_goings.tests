@@ -3,13 +3,10 @@
 import random
 import ./bottle { Fault, PourMl }
 import ./evening { BottleId, Change, Evening }
-import ./helpers { follow, minute, started }
-import ./lineup { Lineup }
+import ./helpers { Carried, Handful, Purchase, drawn_plan, follow, minute, started }
 import ./schedule
-import ./setup { RevealTime, Setup }
-import ./wine { Format, Style, Wine }
-
-data Carried { guest: Size, from: BottleId, ml: Int }
+import ./setup { RevealTime }
+import ./wine { Wine }
 
 // What someone who stood at the backroom's door would have written down.
 data Notebook {
@@ -234,39 +231,16 @@ fn Notebook.surprise(edit self, edit night: Evening, edit dice: random.Rng) {
   }
 }
 
-type Few = Int where 0 <= it <= 2
-type Crowd = Int where 1 <= it <= 9
-data Purchase { flight: Few, spares: Few, style: Style, format: Format }
-
 test "the trays keep the rules, whoever comes and goes, and whichever flight is served next" (
   purchases: [Purchase; 6],
-  guests: Crowd,
-  extra_glasses: Crowd,
-  tray_size: Crowd,
+  guests: Handful,
+  extra_glasses: Handful,
+  tray_size: Handful,
   pour_ml: PourMl,
   reveal_time: RevealTime,
   seed: Int,
 ) {
-  var flights = List.filled(3, List<Wine>())
-  for id, bought in purchases {
-    flights[bought.flight].push(Wine {
-      id,
-      name: "{id}",
-      style: bought.style,
-      bottles: bought.spares + 1,
-      format: bought.format,
-    })
-  }
-
-  plan = Setup {
-    lineup: Lineup(flights),
-    guests: List.filled_by(guests, guest => "{guest}"),
-    glasses: guests + extra_glasses - 1,
-    tray_size,
-    pour_ml,
-    reveal_time,
-  }
-
+  plan = drawn_plan(purchases, guests, extra_glasses, tray_size, pour_ml, reveal_time)
   var night = started(plan, seed: seed), dice = random.new(seed)
   var notebook = Notebook { starts: List.filled(guests, some(0)), flights: wines_of(night) }
   for _ in 0..92 {

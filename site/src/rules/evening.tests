@@ -1,9 +1,9 @@
 import ./bottle { PourMl }
-import ./helpers { bottle_of, follow, started }
+import ./helpers { Carried, Crowd, Few, Purchase, bottle_of, crowd, drawn_plan, follow, started }
 import ./lineup { Lineup }
 import ./sample
 import ./setup { RevealTime }
-import ./wine { Format, Style }
+import ./wine
 
 // The first letter of each step in the backroom.
 fn steps(glasses: Int) -> Text {
@@ -47,7 +47,6 @@ test "a change that the evening doesn't allow is refused" {
   expect night.change(:arrival(["Jules"], true)) fails OutOfTurn {}
   night = at_tray(14)
   night.change(:departure(7))
-  crowd = List.filled_by(41, guest => "Guest {guest}")
   refused: List<Change> = [
     :departure(7),
     :departure(9),
@@ -56,11 +55,11 @@ test "a change that the evening doesn't allow is refused" {
     :arrival([], false),
     :arrival(["hugo"], false),
     :arrival(["Jules", "Jules"], false),
-    :arrival(crowd, false),
+    :arrival(crowd(41), false),
   ]
 
   for change in refused { expect night.change(change) fails OutOfTurn {} }
-  night.change(:arrival(crowd[..40], false))
+  night.change(:arrival(crowd(40), false))
   expect night.change(:comeback(7, false)) fails OutOfTurn {}
   while night.closed < 3 { follow(edit night) }
   expect night.change(:departure(0)) fails OutOfTurn {}
@@ -71,7 +70,7 @@ test "a crowd catches up a round at a time, and nobody else's order changes" {
   night.change(:arrival(["Jules"], false))
   while night.flights[0].round() < 2 { follow(edit night) }
   before = copy night.flights[0].seats
-  night.change(:arrival(List.filled_by(7, guest => "Guest {guest}"), false))
+  night.change(:arrival(crowd(7), false))
   expect night.flights[0].seats[..10] == before
   var trays = List<List<Size>>()
   while night.flights[0].is_catching_up() {
@@ -118,13 +117,7 @@ test "over many tastings, neither a wine's code nor its place on the shelf gives
   }
 }
 
-type Few = Int where 0 <= it <= 2
-type Crowd = Int where 1 <= it <= 18
-data Purchase { flight: Few, spares: Few, style: Style, format: Format }
 data Mishap { after_steps: Crowd, flight: Few, wine: Few, bottle: Few, fault: Fault }
-
-// What someone who stood at the backroom's door would have written down.
-data Carried { guest: Size, from: BottleId, ml: Int }
 
 fn watch_step(edit night: Evening, edit carried: List<Carried>) {
   if night.step() == :pour {
@@ -206,26 +199,7 @@ test "the trays keep the rules, whatever goes wrong" (
   reveal_time: RevealTime,
   seed: Int,
 ) {
-  var flights = List.filled(3, List<Wine>())
-  for id, bought in purchases {
-    flights[bought.flight].push(Wine {
-      id,
-      name: "{id}",
-      style: bought.style,
-      bottles: bought.spares + 1,
-      format: bought.format,
-    })
-  }
-
-  plan = Setup {
-    lineup: Lineup(flights),
-    guests: List.filled_by(guests, guest => "{guest}"),
-    glasses: guests + extra_glasses - 1,
-    tray_size,
-    pour_ml,
-    reveal_time,
-  }
-
+  plan = drawn_plan(purchases, guests, extra_glasses, tray_size, pour_ml, reveal_time)
   var night = started(plan, seed: seed), carried = List<Carried>()
   var drunk_at_report = List.filled(night.flights.size, Size(0))
   for mishap in mishaps {
@@ -250,7 +224,7 @@ test "the trays keep the rules, whatever goes wrong" (
 test "whenever a bottle is reported, the first glasses are shared as evenly as they still can be" {
   wines =
     List.filled_by(each(2..6), id => Wine { id, name: "{id}", style: :red, bottles: 1 + id % 2 })
-  guests = List.filled_by(each(1, 5, 7, 12, 20, 36), guest => "{guest}")
+  guests = crowd(each(1, 5, 7, 12, 20, 36))
   var night = started(Setup { lineup: Lineup([wines]), guests, glasses: 60, tray_size: 3 })
   var carried = List<Carried>()
   for _ in 0..each(0..11) {

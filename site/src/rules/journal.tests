@@ -1,11 +1,9 @@
 import crc
 import random
-import ./helpers { bottle_of, minute }
+import ./helpers { bottle_of, crowd, follow, minute, night_of, started, the_three }
 import ./lineup { Lineup }
 import ./sample
 import ./schedule
-
-fn night_of(journal: Journal) -> Evening { journal.replay() else panic("it hasn't begun") }
 
 fn ready_to_pour() -> Journal {
   var journal = Journal(sample.tasting())
@@ -72,7 +70,7 @@ test "a journal from the first release still replays to the same codes and glass
   }
 
   events.push(:served(minute(1)))
-  events.push(:spoiled(bottle_of(helpers.started(), "Chablis"), :corked))
+  events.push(:spoiled(bottle_of(started(), "Chablis"), :corked))
   for _ in 0..4 { events.push(:served(minute(2))) }
   night = night_of(Journal { setup: sample.tasting(), seed: 7, events })
   entries = night.flights.flat_map(flight => flight.entries)
@@ -86,7 +84,7 @@ test "a journal from the first release still replays to the same codes and glass
 fn transcript(seed: Int) -> Text {
   var dice = random.new(seed), lines = "", now = minute(0)
   plan = Setup { ..sample.tasting(), glasses: 9 + dice.below(12), tray_size: 1 + dice.below(6) }
-  var night = helpers.started(plan, seed: seed)
+  var night = started(plan, seed: seed)
   while night.closed < night.flights.size {
     now += 1m
     times = schedule.timetable(night, now)
@@ -100,7 +98,7 @@ fn transcript(seed: Int) -> Text {
     if dice.below(6) == 0 and night.is_in_play(id) {
       apply(edit night, :spoiled(id, Fault.all[dice.below(2)]))
     } else {
-      helpers.follow(edit night, now: now)
+      follow(edit night, now: now)
     }
   }
 
@@ -114,18 +112,18 @@ test "journals with many reports still replay to the same prompts, trays and tim
 
 test "a glass that stays for a later round isn't free, unless an earlier release had it poured back" {
   wines = List.filled_by(2, id => Wine { id, name: "{id}", style: :red, bottles: 4, format: :half })
-  guests: List<Text> = ["Ana", "Bo", "Cy"]
-  var night = helpers.started(Setup { lineup: Lineup([wines]), guests, pour_ml: 150, glasses: 9 })
-  while night.step() != :close { helpers.follow(edit night) }
+  var night =
+    started(Setup { lineup: Lineup([wines]), guests: the_three, pour_ml: 150, glasses: 9 })
+  while night.step() != :close { follow(edit night) }
   night.spoil(BottleId { flight: 0, wine: 1, bottle: 0 }, :corked)
   night.spoil(BottleId { flight: 0, wine: 0, bottle: 1 }, :corked)
-  while night.clean_glasses > 1 or night.step() != :pour { helpers.follow(edit night) }
+  while night.clean_glasses > 1 or night.step() != :pour { follow(edit night) }
 
   // The last clean glass is filled for Bo, and then Cy is owed one from an earlier round.
   id = BottleId { flight: 0, wine: 1, bottle: 1 }
   is_earlier_release = each(false, true)
   apply(edit night, if is_earlier_release { :spoiled(id, :corked) } else { :reported(id, :corked) })
-  while night.step() == :open { helpers.follow(edit night) }
+  while night.step() == :open { follow(edit night) }
   expect night.step() == if is_earlier_release { :pour } else { :wash }
 }
 
@@ -133,24 +131,23 @@ test "a reported bottle stays reported when the guests change, and what's left i
   var journal = ready_to_pour()
   id = bottle_of(night_of(journal), "Sauternes")
   expect journal.record(:spoiled(id, :corked))
-  crowd = List.filled_by(19, guest => "Guest {guest}")
   sauternes = night_of(journal).entry(id).wine
-  expect journal.wines_lost_with(crowd) == [sauternes]
-  reseat(edit journal, crowd)
+  expect journal.wines_lost_with(crowd(19)) == [sauternes]
+  reseat(edit journal, crowd(19))
   expect journal.setup.guests.size == 9
-  reseat(edit journal, crowd, given_up: [sauternes])
+  reseat(edit journal, crowd(19), given_up: [sauternes])
   expect night_of(journal).entry(id).stock.pour_ml is none
-  reseat(edit journal, List.filled_by(18, guest => "Guest {guest}"))
+  reseat(edit journal, crowd(18))
   expect night_of(journal).entry(id).stock.pour_ml == 20
 }
 
 test "a latecomer costs a wine only if it's given up" {
   var journal = ready_to_pour()
   expect serve(edit journal)
-  crowd = Event.changed(:arrival(List.filled_by(17, guest => "Guest {guest}"), true))
+  arrival = Event.changed(:arrival(crowd(17), true))
   jurancon = night_of(journal).entry(bottle_of(night_of(journal), "Jurançon")).wine
-  expect not journal.record(crowd) and night_of(journal).guests.size == 9
-  expect journal.record(crowd, given_up: [jurancon]) and night_of(journal).guests.size == 26
+  expect not journal.record(arrival) and night_of(journal).guests.size == 9
+  expect journal.record(arrival, given_up: [jurancon]) and night_of(journal).guests.size == 26
 }
 
 test "a saved event that's out of turn is skipped, and the later ones still count" {

@@ -1,6 +1,6 @@
 // Serving another flight next.
 import ./evening { Evening, OutOfTurn }
-import ./helpers { bottle_of, follow, minute, started }
+import ./helpers { bottle_of, crowd, follow, minute, started, the_three }
 import ./lineup { Lineup }
 import ./schedule
 import ./setup { Setup }
@@ -12,7 +12,7 @@ fn lettered(styles: [Style]) -> Setup {
     [Wine { id, name: ["A", "B", "C", "D", "E"][id], style: styles[id] }]
   })
 
-  Setup { lineup: Lineup(flights), guests: ["Ana", "Bo", "Cy"], tray_size: 2 }
+  Setup { lineup: Lineup(flights), guests: the_three, tray_size: 2 }
 }
 
 fn order(night: Evening) -> Text { night.flights.map(it => it.entries[0].wine.name).join("") }
@@ -72,7 +72,7 @@ test "a move leaves a pour as it is, even one that a change would let grow" {
   plan = lettered([:red, :red])
   var night = started(Setup {
     lineup: Lineup([[scarce]] + plan.lineup.flights),
-    guests: List.filled_by(5, guest => "{guest}"),
+    guests: crowd(5),
     pour_ml: 150,
     tray_size: 3,
   })
@@ -88,7 +88,7 @@ test "a move leaves a pour as it is, even one that a change would let grow" {
 test "the washing follows the new order" {
   wines = List.filled_by(5, id => Wine { id, name: "{id}", style: :red })
   flights: List<List<Wine>> = [wines[..2], wines[2..4], wines[4..]]
-  var night = started(Setup { lineup: Lineup(flights), guests: ["Ana", "Bo", "Cy"], glasses: 9 })
+  var night = started(Setup { lineup: Lineup(flights), guests: the_three, glasses: 9 })
   while night.step() != :wash { follow(edit night) }
   night.serve_next(2)
   follow(edit night)

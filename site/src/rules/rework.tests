@@ -1,4 +1,4 @@
-import ./helpers { follow, started }
+import ./helpers { Crowd, Few, crowd, follow, started }
 import ./lineup { Lineup }
 import ./setup { Setup }
 import ./wine { Wine }
@@ -94,9 +94,6 @@ fn Bench.make_way(edit self, before: Evening, after: Evening) {
   self = Bench { left_ml: List.filled(3, List.filled(12, 375)) }
 }
 
-type Few = Int where 0 <= it <= 2
-type Crowd = Int where 1 <= it <= 18
-
 type Surprise =
   | report(wine: Few, bottle: Few, fault: Fault)
   | another_bottle(wine: Few)
@@ -139,7 +136,7 @@ test "a pourer who does as she's told has the right glasses, and the wine that t
 
   var night = started(Setup {
     lineup: Lineup([wines]),
-    guests: List.filled_by(guests, guest => "{guest}"),
+    guests: crowd(guests),
     glasses: guests + extra_glasses - 1,
     tray_size,
     pour_ml,
@@ -167,7 +164,7 @@ test "a flight that's put off gets back every glass, and one that's under way ke
   wines = List.filled_by(9, id => Wine { id, name: "{id}", style: :red, bottles: 2, format: :half })
   var night = started(Setup {
     lineup: Lineup([wines[..3], wines[3..6], wines[6..]]),
-    guests: List.filled_by(guests, guest => "{guest}"),
+    guests: crowd(guests),
     tray_size,
     pour_ml,
   })

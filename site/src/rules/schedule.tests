@@ -1,4 +1,4 @@
-import ./helpers { bottle_of, follow, minute, started }
+import ./helpers { bottle_of, follow, minute, started, the_six, the_three }
 import ./lineup { Lineup }
 import ./setup { RevealTime, Setup }
 import ./wine { Wine }
@@ -10,7 +10,7 @@ fn slow_red() -> Setup {
     Wine { id: 2, name: "Meursault", style: :white, bottles: 2, breathing_minutes: 20 },
   ]
   reds: List<Wine> = [Wine { id: 3, name: "Madiran", style: :red, breathing_minutes: 60 }]
-  Setup { lineup: Lineup([whites, reds]), guests: ["Ana", "Bo", "Cy", "Di"], tray_size: 2 }
+  Setup { lineup: Lineup([whites, reds]), guests: the_six[..4], tray_size: 2 }
 }
 
 fn corks(night: Evening, now: Int) -> List<Text> {
@@ -111,9 +111,9 @@ test "a guest who's back for more glasses than the room had still takes no round
   expect timetable(night, minute(20)).ends_at == ends_at
 }
 
-type Few = Int where 1 <= it <= 3
+type UpToThree = Int where 1 <= it <= 3
 type Minutes = Int where 0 <= it <= 20
-data Purchase { flight: Few, breathing: Minutes }
+data Breather { flight: UpToThree, breathing: Minutes }
 
 // A punctual pourer does all that's due, and gives a reveal the time that was promised for it.
 fn can_go_on(night: Evening, promised: Timetable, now: Moment) -> Bool {
@@ -126,25 +126,25 @@ fn can_go_on(night: Evening, promised: Timetable, now: Moment) -> Bool {
 }
 
 test "no time changes in an evening that's on time, and each wine breathes as long as was asked" (
-  purchases: [Purchase; 5],
-  tray_size: Few,
-  round_minutes: Few,
+  breathers: [Breather; 5],
+  tray_size: UpToThree,
+  round_minutes: UpToThree,
   reveal_time: RevealTime,
   start: Minutes?,
 ) {
   var flights = List.filled(3, List<Wine>())
-  for id, bought in purchases {
-    flights[bought.flight - 1].push(Wine {
+  for id, wine in breathers {
+    flights[wine.flight - 1].push(Wine {
       id,
       name: "{id}",
       style: :red,
-      breathing_minutes: bought.breathing,
+      breathing_minutes: wine.breathing,
     })
   }
 
   var night = started(Setup {
     lineup: Lineup(flights),
-    guests: ["Ana", "Bo", "Cy"],
+    guests: the_three,
     tray_size,
     round_minutes,
     reveal_time,

@@ -1,3 +1,4 @@
+import ./helpers { crowd }
 import ./sample
 
 expect sample.tasting().problems().is_empty()
@@ -9,7 +10,7 @@ test "each guest needs a glass" {
 }
 
 test "a wine has to stretch to 20 ml for everyone" {
-  var setup = Setup { ..sample.tasting(), guests: List.filled_by(25, n => "Guest {n}") }
+  var setup = Setup { ..sample.tasting(), guests: crowd(25) }
   expect setup.problems().is_empty()
   setup.guests.push("One more")
   expect setup.problems() == [:too_little("Jurançon 2020")]
