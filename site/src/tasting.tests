@@ -72,7 +72,7 @@ fn named(setup: Setup, name: Str) -> Wine? {
   setup.lineup.wines().first_where(wine => wine.name.starts_with(name))
 }
 
-fn flight_of(setup: Setup, name: Str) -> Size? {
+fn flight_with(setup: Setup, name: Str) -> Size? {
   setup.lineup.flights.find_where(flight => flight.any(wine => wine.name.starts_with(name)))
 }
 
@@ -100,8 +100,8 @@ fn Errand.is_done(self, setup: Setup) -> Bool {
   match self {
     :minutes => named(setup, "Morgon")?.breathing_minutes == 20
     :removal => named(setup, "Morgon") is none
-    :new_red => flight_of(setup, "Madiran") == flight_of(setup, "Chinon")
-    :into_the_reds => flight_of(setup, "Chablis") == flight_of(setup, "Chinon")
+    :new_red => flight_with(setup, "Madiran") == flight_with(setup, "Chinon")
+    :into_the_reds => flight_with(setup, "Chablis") == flight_with(setup, "Chinon")
     :clearing => setup.guests.is_empty()
   }
 }
@@ -127,8 +127,8 @@ fn Meanwhile.is_kept(self, setup: Setup) -> Bool {
     :bottles => named(setup, "Morgon")?.bottles == 3
     :minutes => named(setup, "Morgon")?.breathing_minutes == 30
     :removal => named(setup, "Morgon") is none and named(setup, "Chinon") is not none
-    :reorder => flight_of(setup, "Chinon") == 0 and flight_of(setup, "Morgon") != 1
-    :into_the_whites => flight_of(setup, "Morgon") == flight_of(setup, "Sancerre")
+    :reorder => flight_with(setup, "Chinon") == 0 and flight_with(setup, "Morgon") != 1
+    :into_the_whites => flight_with(setup, "Morgon") == flight_with(setup, "Sancerre")
     :new_wine => named(setup, "Cahors") is not none
     :new_guest => setup.guests.has("Karim")
   }

@@ -4,7 +4,7 @@ import ./pourer { begin, end_tasting, obey_until, press }
 with test_tabs
 
 // Browsers differ in which space they put before "PM".
-fn shown(tab: BrowserTab, selector: Str) -> List<Text> {
+fn plain_texts(tab: BrowserTab, selector: Str) -> List<Text> {
   tab.texts(css(selector)).map(text => text.replace("\u{202f}", " "))
 }
 
@@ -12,10 +12,10 @@ test "a start time sets the time of each flight and each cork, until it's cleare
   tab = open_tab("/")
   tab.type("First tray at (optional)", "2099-02-01T19:00")
   tab.click("Begin the tasting")
-  expect shown(tab, ".start") == ["7:00 PM on Feb 1", "7:15 PM on Feb 1", "7:30 PM on Feb 1"]
-  expect shown(tab, ".standing").has("No. 1 · Open at 7:05 PM on Feb 1")
-  expect shown(tab, ".standing").count(text => text == "No. 2 · Sealed spare") == 2
-  expect shown(tab, ".outlook") == ["48 of 48 glasses clean · ends about 7:40 PM on Feb 1"]
+  expect plain_texts(tab, ".start") == ["7:00 PM on Feb 1", "7:15 PM on Feb 1", "7:30 PM on Feb 1"]
+  expect plain_texts(tab, ".standing").has("No. 1 · Open at 7:05 PM on Feb 1")
+  expect plain_texts(tab, ".standing").count(text => text == "No. 2 · Sealed spare") == 2
+  expect plain_texts(tab, ".outlook") == ["48 of 48 glasses clean · ends about 7:40 PM on Feb 1"]
   end_tasting(tab)
   tab.type("First tray at (optional)", "")
   tab.click("Begin the tasting")
@@ -30,9 +30,9 @@ test "a bottle shows what's left in it, and how long it still has to breathe" {
     css(".cellar > :first-child > .stock:nth-child(2) > :nth-child(2) .level svg"),
     "height",
   ) == "80"
-  expect shown(tab, ".outlook")[0].starts_with("39 of 48 glasses clean")
+  expect plain_texts(tab, ".outlook")[0].starts_with("39 of 48 glasses clean")
   press(tab, "Opened Saint-Joseph 2021")
-  expect shown(tab, ".standing").has("750 ml left · ready in 15:00")
+  expect plain_texts(tab, ".standing").has("750 ml left · ready in 15:00")
   wait(61s)
-  expect shown(tab, ".standing").has("750 ml left · ready in 13:59")
+  expect plain_texts(tab, ".standing").has("750 ml left · ready in 13:59")
 }

@@ -5,7 +5,8 @@ import ../rules/setup { RevealTime, Setup }
 import ../rules/wine { Wine }
 import ./pourer {
   add_bottle, bag_codes, begin, begin_plan, carry_until, chores, codes_for, end_tasting, enter,
-  glasses, is_overtaken, is_warned, obey, obey_until, press, title, tray, two_flights, unheard,
+  glasses, is_overtaken, is_warned, obey, obey_until, pouring_back, press, title, tray, two_flights,
+  unheard,
 }
 
 with test_tabs
@@ -29,7 +30,7 @@ fn to_open(tab: BrowserTab) -> List<Text> {
   tab.texts(css(".prompt .corks strong")).map(name => "{name.cut(',').0}")
 }
 
-fn orders(tab: BrowserTab, flight: Int) -> List<Text> {
+fn charted_orders(tab: BrowserTab, flight: Int) -> List<Text> {
   tab.click("Flight {flight}")
   tab.texts(css(".serving"))
 }
@@ -37,9 +38,11 @@ fn orders(tab: BrowserTab, flight: Int) -> List<Text> {
 test "the reds go first with the same codes and orders, and are revealed first" {
   set_time_limit(120s)
   (tab, codes) = begin()
-  (white_orders, red_orders) = (orders(tab, 1), orders(tab, 2))
+  (white_orders, red_orders) = (charted_orders(tab, 1), charted_orders(tab, 2))
   serve_next(tab, 2)
-  expect white_orders.size == 27 and orders(tab, 1) == red_orders and orders(tab, 2) == white_orders
+  expect white_orders.size == 27
+    and charted_orders(tab, 1) == red_orders
+    and charted_orders(tab, 2) == white_orders
   expect tab.texts(css(".prompt .eyebrow")) == ["Flight 1 · dry"] and not is_warned(tab)
   expect to_open(tab) == ["Saint-Joseph 2021", "Chinon 2020", "Morgon 2022"]
   expect tab.texts(css(".prompt .corks .code")) == to_open(tab).map(name => codes[name])
@@ -126,7 +129,7 @@ fn four_flights(reveal_time: RevealTime = :at_the_end) -> BrowserTab {
 }
 
 // The flight and the bottles of the tray that's shown.
-fn pouring(tab: BrowserTab) -> Text {
+fn flight_and_bottles(tab: BrowserTab) -> Text {
   "{tab.texts(css(".prompt .eyebrow"))[0].cut_text(" · ").0}: {tab.texts(css(".source")).join(" + ")}"
 }
 
@@ -156,7 +159,7 @@ test "a flight that's under way is finished first, and the others are numbered a
 
   for index, name in ["Cahors", "Morgon", "Chinon"] {
     obey_until(tab, "Pour tray {index + 3}")
-    expect pouring(tab).cut(',').0 == "Flight {index + 2}: {name}"
+    expect flight_and_bottles(tab).cut(',').0 == "Flight {index + 2}: {name}"
     obey(tab)
     expect title(room) == "Flight {index + 2} · dry"
     expect room.texts(css(".mystery")) == ["No. {codes[name]}"]
@@ -190,7 +193,7 @@ test "a later flight is served while a spare breathes" {
   tab.click("Change the order")
   wait(1m)
   tab.click("Opened Chinon")
-  expect title(tab) == "Pour tray 3" and pouring(tab) == "Flight 2: Chinon"
+  expect title(tab) == "Pour tray 3" and flight_and_bottles(tab) == "Flight 2: Chinon"
   expect tab.texts(css(".timing")) == ["The guests are still tasting. Pour in 2:00"]
   wait(2m)
   for _ in 0..2 { obey(tab) }
@@ -198,7 +201,7 @@ test "a later flight is served while a spare breathes" {
   // Those presses took a second. The countdown ticks only once a second, and a reload makes it
   // exact.
   tab.reload()
-  expect title(tab) == "Pour tray 4" and pouring(tab) == "Flight 3: Morgon, bottle 2"
+  expect title(tab) == "Pour tray 4" and flight_and_bottles(tab) == "Flight 3: Morgon, bottle 2"
   expect tab.texts(css(".amount")) == ["3 × 50 ml"]
   expect tab.texts(css(".timing")) == ["Let the wine breathe. Pour in 26:59"]
   expect tab.texts(css(".standing"))[0] == "No. 1 · Corked"
@@ -214,7 +217,7 @@ test "a guest who waits starts with the flight that's now next, which keeps its 
   add_bottle(tab, "Cahors")
   serve_next(tab, 4)
   expect codes_for("Di", carry_until(tab, "Pour tray 3")).is_empty()
-  expect pouring(tab) == "Flight 2: Cahors, bottle 1"
+  expect flight_and_bottles(tab) == "Flight 2: Cahors, bottle 1"
   expect tab.texts(css(".standing"))[..2] == ["No. 1 · 750 ml left", "No. 2 · Sealed spare"]
   expect codes_for("Di", carry_until(tab, "Ask for favorites"))
     == ["Cahors", "Morgon", "Chinon"].map(name => codes[name])
@@ -238,7 +241,7 @@ test "a reveal goes on through a move, with its votes" {
   expect tab.texts(css(".prompt .eyebrow")) == ["The reveal · Flight 1 · dry"]
   expect tab.texts(css(".turnout")) == ["2 of 3 chosen. Voting ends at the first bag."]
   obey_until(tab, "Pour tray 3")
-  expect pouring(tab) == "Flight 2: Chinon"
+  expect flight_and_bottles(tab) == "Flight 2: Chinon"
   obey_until(tab, "Take off the bags")
   expect tab.texts(css(".prompt .eyebrow")) == ["The reveal · Flight 2 · dry"]
   expect tab.texts(css(".identity")) == ["Chinon"]
@@ -261,9 +264,9 @@ test "one sweet flight can pass another" {
   press(tab, "Close flight 1")
   serve_next(tab, 3)
   obey_until(tab, "Pour tray 2")
-  expect pouring(tab) == "Flight 2: Banyuls"
+  expect flight_and_bottles(tab) == "Flight 2: Banyuls"
   obey_until(tab, "Pour tray 3")
-  expect pouring(tab) == "Flight 3: Sauternes"
+  expect flight_and_bottles(tab) == "Flight 3: Sauternes"
 }
 
 test "an open dialog stays with its wine when another window moves the flight, or undoes that" {
@@ -305,9 +308,10 @@ test "a window that has missed a move doesn't record its tray for the other flig
     obey(tab)
   })
 
-  expect pouring(tab).starts_with("Flight 1: ") and pouring(tab).contains("Muscadet")
+  expect flight_and_bottles(tab).starts_with("Flight 1: ")
+    and flight_and_bottles(tab).contains("Muscadet")
   obey(tab)
-  expect title(tab) == "Pour tray 1" and pouring(tab) == "Flight 1: Chinon"
+  expect title(tab) == "Pour tray 1" and flight_and_bottles(tab) == "Flight 1: Chinon"
 }
 
 test "on a phone, the dialog fits, and the prompt of the flight that's now next comes into sight" {
@@ -330,7 +334,7 @@ test "taking back a move warns of the glasses that were filled for the other fli
   wait(1m)
   expect title(tab) == "Pour tray 1" and not is_warned(tab)
   press(tab, "Undo the move")
-  expect pouring(tab) == "Flight 1: Chinon" and is_warned(tab)
+  expect flight_and_bottles(tab) == "Flight 1: Chinon" and is_warned(tab)
 }
 
 test "moving back lists every glass, though the two trays look alike but for their codes" {
@@ -345,8 +349,7 @@ test "moving back lists every glass, though the two trays look alike but for the
   expect not is_warned(tab)
 
   tab.click("Serve next: flight 2")
-  expect chores(tab)
-    == second.map(it => "Pour {it.guest}'s glass of {it.code} back into {it.source}.")
+  expect chores(tab) == pouring_back(second)
   for wine in ["Morgon", "Chinon"] { expect second.count(it => it.source == wine) == 3 }
   press(tab, "Change the order")
   expect title(tab) == "Pour tray 1" and glasses(tab) == first and is_warned(tab)

@@ -108,6 +108,8 @@ pub fn tray(tab: BrowserTab) -> List<(Text, Text)> {
   List.filled_by(guests.size, index => (guests[index], codes[index]))
 }
 
+pub fn on_the_tray(tab: BrowserTab) -> List<Text> { tray(tab).map(glass => glass.0) }
+
 pub data Poured { guest: Text, code: Text, ml: Int, source: Text }
 
 // The same glasses as the list by bottle gives them, with their amounts and bottles.
@@ -145,6 +147,11 @@ pub fn warnings(tab: BrowserTab) -> List<Text> { tab.texts(css(".consequences li
 
 // What it says to do with the glasses that are filled already.
 pub fn chores(tab: BrowserTab) -> List<Text> { tab.texts(css(".filled li")) }
+
+// What it would say to pour these back.
+pub fn pouring_back(filled: [Poured]) -> List<Text> {
+  filled.map(it => "Pour {it.guest}'s glass of {it.code} back into {it.source}.")
+}
 
 pub fn fetch_advice(tab: BrowserTab) -> Text { tab.texts(css(".fetch-first")).join("") }
 

@@ -64,7 +64,7 @@ fn on_record(tab: BrowserTab) -> List<Text> {
   })))
 }
 
-fn pouring(guests: Size, tray_size: TraySize, number: Int) -> BrowserTab {
+fn at_numbered_tray(guests: Size, tray_size: TraySize, number: Int) -> BrowserTab {
   wines = List.filled_by(3, id => Wine { id, name: "Wine {id}", style: :red, bottles: 2 })
   lineup = Lineup([wines[..2], wines[2..]])
   tab = begin_plan(Setup { lineup, guests: crowd(guests), tray_size, pour_ml: 150 })
@@ -93,7 +93,7 @@ fn expect_as_seen(tab: BrowserTab, seen: [Text], finish_press: fn()) {
 
 test "whatever a name in the field does to the tray, a press records no glass that wasn't seen" {
   (guests, tray_size, number) = (each(3..=11), each(2, 5), each(1, 2))
-  tab = pouring(guests, tray_size, number)
+  tab = at_numbered_tray(guests, tray_size, number)
   tab.type("Guests' names", "Gus")
   expect_as_seen(tab, on_screen(tab), () => tab.click(css(".next")))
   if tab.count(css("dialog")) > 0 { press(tab, css("dialog .primary")) }
@@ -118,7 +118,7 @@ fn cause(tab: BrowserTab, upset: Upset) {
 
 test "nor does it if another window changes the tray while the button is held down" {
   (upset, by_key) = (each(Upset.all), each(false, true))
-  tab = pouring(8, 4, 1)
+  tab = at_numbered_tray(8, 4, 1)
   seen = on_screen(tab)
   if by_key {
     tab.focus(css(".next"))

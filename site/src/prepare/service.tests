@@ -6,7 +6,7 @@ with test_tabs
 
 const begin_button = "Begin the tasting"
 
-fn told(tab: BrowserTab) -> Text { tab.texts(css(".toast, .refusal, #notices")).join(" ") }
+fn messages(tab: BrowserTab) -> Text { tab.texts(css(".toast, .refusal, #notices")).join(" ") }
 
 fn is_planning(tab: BrowserTab) -> Bool { tab.is_visible(begin_button) }
 
@@ -20,7 +20,7 @@ test "a pour or a tray that's refused gives its range, and that press doesn't be
   ] {
     tab.type(field, text)
     if by_touch { tab.tap(begin_button) } else { tab.click(begin_button) }
-    expect is_planning(tab) and told(tab).contains(range)
+    expect is_planning(tab) and messages(tab).contains(range)
   }
 
   tab.type("Pour, in ml", "40")
@@ -58,7 +58,7 @@ test "whatever is left in a field, the tasting begins with just that, or she's t
 
     tab.double_click(begin_button)
     expect is_planning(tab) and tab.has_text(css(".refusal"), "{field.low} to {field.high}")
-    expect not told(tab).contains("isn't valid")
+    expect not messages(tab).contains("isn't valid")
     wait(1m)
     expect tab.count(css(".toast")) == 0 and tab.count(css(".refusal")) == 1
   }
@@ -83,7 +83,7 @@ test "a start time that's half entered holds up the tasting too" {
   tab = open_tab("/")
   tab.press_in("First tray at (optional)", "1")
   tab.click(begin_button)
-  expect is_planning(tab) and told(tab).contains("a date and a time")
+  expect is_planning(tab) and messages(tab).contains("a date and a time")
 }
 
 test "so does a good pour that wasn't recorded, since the window was behind" {
@@ -91,7 +91,7 @@ test "so does a good pour that wasn't recorded, since the window was behind" {
   unheard(tab, () => tab.click("Serve flight 2 earlier"))
   tab.type("Pour, in ml", "40")
   tab.click(begin_button)
-  expect is_planning(tab) and told(tab).contains("Another window had moved on")
+  expect is_planning(tab) and messages(tab).contains("Another window had moved on")
 }
 
 test "only the latest refusal shows, a good value ends it, and the plan keeps the rest" {
@@ -100,8 +100,8 @@ test "only the latest refusal shows, a good value ends it, and the plan keeps th
     enter_in(tab, field, text)
   }
 
-  expect told(tab) == "A glass takes from 1 to 60 minutes."
+  expect messages(tab) == "A glass takes from 1 to 60 minutes."
   enter_in(tab, "Minutes a glass", "4")
-  expect told(tab) == "" and tab.value("Pour, in ml") == "50"
+  expect messages(tab) == "" and tab.value("Pour, in ml") == "50"
   expect tab.texts(css(".figures dd")) == ["72", "16", "1", "3 min", "32 min"]
 }

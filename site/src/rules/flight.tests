@@ -1,5 +1,5 @@
 // A dry flight with a wine for each count of bottles.
-fn flight_of(bottles: [Size], guests: Size) -> Flight {
+fn dry_flight(bottles: [Size], guests: Size) -> Flight {
   entries = List.filled_by(bottles.size, id => Entry {
     code: 100 + id,
     wine: Wine { id, name: "Wine {id}", style: :red, bottles: bottles[id] },
@@ -14,7 +14,7 @@ fn next(edit flight: Flight, tray_size: Size = 99) -> List<(Size, Size)> {
 }
 
 test "each round gives every guest a different wine from the last" {
-  var flight = flight_of([1, 1, 1], 3)
+  var flight = dry_flight([1, 1, 1], 3)
   expect next(edit flight) == [(0, 0), (1, 1), (2, 2)]
   expect next(edit flight) == [(0, 1), (1, 2), (2, 0)]
   expect flight.round() == 2 and not flight.is_poured()
@@ -23,14 +23,14 @@ test "each round gives every guest a different wine from the last" {
 }
 
 test "a round that doesn't fit one tray is split evenly, and ends before the next begins" {
-  var flight = flight_of([1, 1], 9)
+  var flight = dry_flight([1, 1], 9)
   expect flight.serve_tray(8).map(pour => pour.guest) == [0, 1, 2, 3, 4]
   expect flight.serve_tray(8).map(pour => pour.guest) == [5, 6, 7, 8]
   expect flight.round() == 1 and flight.glasses_to_come() == 9
 }
 
 test "a flight starts with the orders that are proved to be balanced" {
-  flight = flight_of(List.filled(each(1..9), Size(2)), 17)
+  flight = dry_flight(List.filled(each(1..9), Size(2)), 17)
   expect flight.available().size == flight.entries.size
   for guest, seat in flight.seats {
     expect seat.to_come == orders.order_for(guest, flight.available())
@@ -38,14 +38,14 @@ test "a flight starts with the orders that are proved to be balanced" {
 }
 
 test "a wine that's lost before the flight begins leaves a balanced flight of the others" {
-  var flight = flight_of([1, 1, 1, 1], 6)
+  var flight = dry_flight([1, 1, 1, 1], 6)
   flight.spoil(1, 0, :corked)
   expect flight.tally() == [[2, 2, 2], [0, 0, 0], [2, 2, 2], [2, 2, 2]]
   for guest, seat in flight.seats { expect seat.to_come == orders.order_for(guest, [0, 2, 3]) }
 }
 
 test "a corked glass is replaced from the spare, and the wine keeps its turn at being first" {
-  var flight = flight_of([2, 1, 1], 3)
+  var flight = dry_flight([2, 1, 1], 3)
   _ = next(edit flight)
   flight.spoil(0, 0, :corked)
   expect flight.seats.map(seat => seat.to_come) == [[0, 1, 2], [2, 0], [0, 1]]
@@ -54,7 +54,7 @@ test "a corked glass is replaced from the spare, and the wine keeps its turn at 
 }
 
 test "a spilled bottle that has a spare changes nobody's order" {
-  var flight = flight_of([2, 1, 1], 7)
+  var flight = dry_flight([2, 1, 1], 7)
   _ = next(edit flight)
   before = copy flight.seats
   flight.spoil(0, 0, :spilled)
@@ -62,7 +62,7 @@ test "a spilled bottle that has a spare changes nobody's order" {
 }
 
 test "a wine that's lost during the first round still leaves the first glasses shared evenly" {
-  var flight = flight_of(List.filled(each(3..7), Size(1)), each(4..16))
+  var flight = dry_flight(List.filled(each(3..7), Size(1)), each(4..16))
   _ = next(edit flight, tray_size: each(2, 5))
   flight.spoil(each(0..3), 0, :corked)
   tally = flight.tally()
@@ -71,7 +71,7 @@ test "a wine that's lost during the first round still leaves the first glasses s
 }
 
 test "the places after a withdrawal are evened out" {
-  var flight = flight_of([1, 1, 1, 1], 12)
+  var flight = dry_flight([1, 1, 1, 1], 12)
   _ = next(edit flight)
   flight.spoil(3, 0, :corked)
   expect flight.tally() == [[4, 4, 4], [4, 4, 4], [4, 4, 4], [0, 0, 0]]
