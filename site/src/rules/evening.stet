@@ -2,6 +2,7 @@
 import ./bottle { Fault, PourMl }
 import ./codes
 import ./flight { Entry, Flight, times_given }
+import ./indexes
 import ./lineup { Lineup }
 import ./names
 import ./seat { Pour }
@@ -152,8 +153,7 @@ pub fn begin(setup: Setup, seed: Int) -> Evening? {
 
 // The guests who haven't gone.
 pub fn Evening.present(self) -> List<Size> {
-  all: List<Size> = List.filled_by(@is_here.size, guest => guest)
-  all.filter(guest => @is_here[guest])
+  indexes.matching(@is_here.size, guest => @is_here[guest])
 }
 
 pub fn Evening.head_count(self) -> Int { @is_here.count(it => it) }

@@ -1,5 +1,6 @@
 // A flight's wines and each guest's order of them, with the rules that every step has to keep.
 import ./bottle { Fault, Glass }
+import ./indexes
 import ./orders
 import ./rebalance { Tally }
 import ./seat { Pour, Seat }
@@ -82,8 +83,7 @@ fn available_in(entries: [Entry]) -> List<Size> {
     result.has(wine) == (wine < entries.size and entries[wine].stock.is_available())
   }
 
-  all: List<Size> = List.filled_by(entries.size, wine => wine)
-  all.filter(wine => entries[wine].stock.is_available())
+  indexes.matching(entries.size, wine => entries[wine].stock.is_available())
 }
 
 // Pouring and opening change a wine's stock, but not which wines are available.
@@ -179,6 +179,5 @@ pub fn Flight.can_vote(self, guest: Size) -> Bool {
 }
 
 pub fn Flight.voters(self) -> List<Size> {
-  all: List<Size> = List.filled_by(@seats.size, guest => guest)
-  all.filter(guest => @can_vote(guest))
+  indexes.matching(@seats.size, guest => @can_vote(guest))
 }

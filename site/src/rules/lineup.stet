@@ -1,4 +1,5 @@
 // The wines, in their flights, as the merchant arranges them.
+import ./indexes
 import ./wine { Wine }
 
 pub type Lineup { pub readonly flights: List<List<Wine>> }
@@ -80,8 +81,7 @@ pub fn Lineup.clash_since(self, seen: Lineup, id: Int, flight: Size?) -> Clash? 
 
 // The flights that a dry wine may join, or else those that a sweet one may.
 pub fn Lineup.flights_for(self, sweet: Bool) -> List<Size> {
-  all: List<Size> = List.filled_by(@flights.size, index => index)
-  all.filter(index => is_sweet(@flights[index]) == sweet)
+  indexes.matching(@flights.size, index => is_sweet(@flights[index]) == sweet)
 }
 
 fn Lineup.flights_without(self, id: Int) -> List<List<Wine>> {

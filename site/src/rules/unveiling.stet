@@ -1,5 +1,6 @@
 // A flight's reveal. The guests name their favorites, and then the bags come off one at a time.
 import ./flight { Flight }
+import ./indexes
 
 pub data Unveiling { favorites: List<Size?>, unveiled: List<Size> = [] }
 
@@ -15,8 +16,7 @@ pub fn Unveiling.is_winner(self, wine: Size) -> Bool {
 
 // Withdrawn wines go first, and the favorite is kept for last.
 pub fn Unveiling.next(self, flight: Flight) -> Size? {
-  all: List<Size> = List.filled_by(flight.entries.size, wine => wine)
-  hidden = all.filter(wine => not @unveiled.has(wine))
+  hidden = indexes.matching(flight.entries.size, wine => not @unveiled.has(wine))
   hidden.min_by(wine => (flight.entries[wine].stock.is_available(), @votes(wine)))
 }
 

@@ -4,8 +4,7 @@ part of flight
 pub fn Flight.is_catching_up(self) -> Bool { @seats.any(seat => seat.is_catching_up()) }
 
 fn newcomers(before: [Bool], after: [Bool]) -> List<Size> {
-  all: List<Size> = List.filled_by(after.size, guest => guest)
-  all.filter(guest => after[guest] and before.get(guest) != true)
+  indexes.matching(after.size, guest => after[guest] and before.get(guest) != true)
 }
 
 // They catch up to the room's round. If the room has finished, all their glasses come that way.
