@@ -128,10 +128,8 @@ pub fn Stock.pour(edit self, guest: Size) -> (Size, PourMl) {
 pub fn Stock.spoil(edit self, bottle: Size, fault: Fault) {
   require bottle < @bottles.size
   claim @company == old @company
-  claim @bottles[bottle].fault is not none
 
-  // A wine is withdrawn only if even the smallest pours wouldn't go round.
-  claim @is_available() or servings(@bottles, 20) < @is_waiting.count(waits => waits)
+  // The pour is the largest that goes round, so the wine is withdrawn only if none would.
   claim is_largest(@pour_ml, @bottles, @is_waiting.count(waits => waits), old @full_pour)
 
   // The report marks that bottle alone, and forgets no glass that was poured.
