@@ -33,7 +33,7 @@ pub type Evening {
   pub readonly trays_served: Int = 0,
   // A tray for those who are catching up doesn't count here, so it doesn't set the pace.
   pub readonly last_tray_at: Moment? = none,
-  // The filled glasses that stayed when the pours were reworked, and haven't been served yet.
+  // The filled glasses that stayed when the pours were last reworked, and haven't been served yet.
   kept_glasses: List<Pour> = [],
 }
   claim @revealed <= @closed <= @flights.size and @unveilings.size == @flights.size

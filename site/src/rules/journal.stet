@@ -1,5 +1,6 @@
-// What's saved is the setup and a list of what has happened. The evening is rebuilt from those by
-// its own rules, so saved data can't break them, and Undo still works after a reload.
+// What's saved is the setup, the seed of the codes, a list of what has happened, and the glasses
+// that were filled when the plan's guests last changed. The evening is rebuilt from those by its
+// own rules, so saved data can't break them, and Undo still works after a reload.
 import json { Json }
 import ./bottle { Fault }
 import ./evening { BottleId, Change, Evening, LabeledGlass }

@@ -61,8 +61,8 @@ test "a journal is read back just as it was saved" (starts_at: Moment?, events: 
   expect json.decode<Journal>(json.encode(journal)) == journal
 }
 
-// A save has only events, so if this fails, the release would change the codes on the bags or the
-// glasses on the record, in a tasting that's under way.
+// A save doesn't have the codes or the served glasses, which are worked out again. So if this
+// fails, the release would change them in a tasting that's under way.
 test "a journal from the first release still replays to the same codes and glasses" {
   var events: List<Event> = [:bagged]
   for wine in 0..3 {

@@ -1,4 +1,5 @@
-// Evens out the remaining orders, after a spoiled bottle has upset them partway through a flight.
+// Evens out the remaining orders when a flight is reworked partway through, whether for a spoiled
+// bottle, a wine that goes or returns, or a guest who does.
 import ./seat { Seat }
 
 // For each wine, how many guests get it first, second and so on.
