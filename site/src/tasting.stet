@@ -24,17 +24,12 @@ pub live last_event: Event? = @saved.value.events.last()
 
 // A change is about what this window shows. If another window has moved on, "served" would count
 // for a tray that nobody has poured, and a new plan would erase that window's wines. So this one
-// only catches up, and returns false.
-fn change_if_current(change: pure fn(edit Journal)) -> ignorable Bool {
+// only catches up, and returns none.
+fn change_if_current<R: Owned>(change: pure fn(edit Journal) -> R) -> ignorable R? {
   shown = copy @saved.value
-  was_current = @saved.change(it => {
-    if it != shown { return false }
-    change(edit it)
-    true
-  })
-
-  if not was_current { say_overtaken() }
-  was_current
+  answer: R? = @saved.change(it => if it == shown { some(change(edit it)) } else { none })
+  if answer is none { say_overtaken() }
+  answer
 }
 
 pub fn say_overtaken() {
@@ -72,7 +67,7 @@ pub fn say_tray_missed() {
 pub fn change_plan(change: fn(edit Setup)) -> ignorable Bool {
   var changed = copy @plan
   change(edit changed)
-  change_if_current(it => it.change_setup(changed))
+  change_if_current(it => it.change_setup(changed)) is not none
 }
 
 pub fn change_lineup(change: fn(edit Lineup)) -> ignorable Bool {
@@ -100,10 +95,10 @@ pub fn begin() {
 
 pub fn return_to_plan() { change_if_current(it => it.return_to_setup()) }
 
-pub fn record(event: Event) { change_if_current(it => _ = it.record(event)) }
+pub fn record(event: Event) { change_if_current(it => it.record(event)) }
 
 pub fn record_change(change: evening.Change, given_up: [Wine]) {
-  change_if_current(it => _ = it.record(:changed(change), given_up: given_up))
+  change_if_current(it => it.record(:changed(change), given_up: given_up))
 }
 
 // The next step's button appears where this one was, so a double tap would skip a whole tray.
@@ -111,7 +106,7 @@ pub action advance(event: Event, seen: List<LabeledGlass> = []) {
   skip if running
 
   steps = @saved.value.events.size
-  was_current = change_if_current(it => _ = it.record(event, seen: seen))
+  was_current = change_if_current(it => it.record(event, seen: seen)) is not none
   if was_current and event is :served(_) and @saved.value.events.size == steps { say_tray_missed() }
   await sleep(double_tap_time)
 }
@@ -120,7 +115,7 @@ pub action advance(event: Event, seen: List<LabeledGlass> = []) {
 pub action undo() {
   skip if running
 
-  upsets_tray = @saved.value.undo_upsets_tray()
-  if change_if_current(it => it.undo()) and upsets_tray { say_tray_changed() }
+  upset_the_tray = change_if_current(it => it.undo())
+  if upset_the_tray == true { say_tray_changed() }
   await sleep(double_tap_time)
 }

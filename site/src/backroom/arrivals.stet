@@ -51,7 +51,7 @@ pub view Arrivals(night: Evening) {
     if edit @proposed_list is some(list) {
       list.append(guests.filter(name => not night.guests.has(name)))
     } else if tasting.evening_with(guests) is some(after)
-        and not rework.leftovers(night, after).listed().is_empty() {
+        and not rework.rehearsal(:rework, night, after).leftovers.listed().is_empty() {
       @proposed_list = guests
     } else {
       change_guests(night, guests)

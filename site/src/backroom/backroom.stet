@@ -17,11 +17,11 @@ import ./tray { Pouring }
 pub view Backroom(night: Evening) {
   live times = schedule.timetable(night, clock.now)
   live step = night.step()
-  live flight_in_hand: Size? = night.planned_places.get(night.closed)
+  live first_open_flight: Size? = night.planned_places.get(night.closed)
 
   // A step's button is at its foot, so on a small screen the next step would begin out of sight.
   task show_new_step {
-    restart on @step, night.trays_served, night.revealed, @flight_in_hand
+    restart on @step, night.trays_served, night.revealed, @first_open_flight
 
     Window.scroll_into_view("toolbar")
   }

@@ -4,7 +4,7 @@ import widgets/dialog
 import widgets/toasts
 import ../parts/words
 import ../rules/evening { Change, Evening }
-import ../rules/rework { Shift }
+import ../rules/rework { Rehearsal, Shift }
 import ../rules/seat { Pour }
 import ../rules/wine { Wine }
 import ../tasting
@@ -103,16 +103,16 @@ data Terms { given_up: List<Wine>, cleared: List<Pour> }
 view ChangeDialog(
   said: Wording,
   before: Evening,
-  after: Evening,
+  rehearsal: Rehearsal,
   children: view(),
   on.agree: Terms,
   on.close,
 ) {
-  live shifts = rework.shifts(before, after)
+  live shifts = rework.shifts(before, rehearsal.after)
 
   fn agree() {
     given_up = @shifts.filter(shift => shift.withdraws()).map(shift => shift.before.wine)
-    leftovers = rework.leftovers(before, after)
+    leftovers = rehearsal.leftovers
     preview.warn_of(leftovers)
     on.agree(Terms { given_up, cleared: leftovers.listed() })
     on.close()
@@ -125,7 +125,7 @@ view ChangeDialog(
       children()
       <div class="stack" aria-live="polite">
         <p class="detail">{said.detail}</p>
-        <Preview before={before} after={after} lines={consequences(@shifts)}/>
+        <Preview before={before} rehearsal={rehearsal} lines={consequences(@shifts)}/>
       </div>
       <footer>
         <button type="button" class="end" on.click={on.close()}>"Cancel"</button>
@@ -148,12 +148,12 @@ pub view ChangeForm(night: Evening, proposed: Change, on.close) {
     on.close()
   }
 
-  after = @changed else return
+  rehearsal = @changed else return
 
   <ChangeDialog
-    said={wording(@change, after)}
+    said={wording(@change, rehearsal.after)}
     before={night}
-    after={after}
+    rehearsal={rehearsal}
     on.agree={tasting.record_change(@change, value.given_up)}
     on.close={on.close()}
   >
@@ -187,8 +187,8 @@ fn guests_wording(before: Evening, after: Evening) -> Wording {
 pub view GuestsForm(night: Evening, guests: [Text], on.close) {
   // If another window changes the list, this one would undo that.
   var replaced = copy night.guests
-  live changed: Evening? = if night.guests == @replaced {
-    tasting.evening_with(guests)
+  live changed: Rehearsal? = if night.guests == @replaced {
+    tasting.evening_with(guests).map(after => rework.rehearsal(:rework, night, after))
   } else {
     none
   }
@@ -204,12 +204,12 @@ pub view GuestsForm(night: Evening, guests: [Text], on.close) {
     on.close()
   }
 
-  after = @changed else return
+  rehearsal = @changed else return
 
   <ChangeDialog
-    said={guests_wording(night, after)}
+    said={guests_wording(night, rehearsal.after)}
     before={night}
-    after={after}
+    rehearsal={rehearsal}
     on.agree={tasting.change_guests_and_tray(guests, value.given_up, value.cleared)}
     on.close={on.close()}
   />

@@ -5,11 +5,10 @@ import ../parts/words
 import ../rules/evening { Evening }
 import ../rules/rework
 import ../tasting
-import ./preview { FilledGlasses }
+import ./preview { TrayChores }
 
 pub view MoveForm(night: Evening, chosen: Size, on.close) {
   live moved = rework.moved(night, chosen)
-  live leftovers = rework.leftovers_of_move(night)
 
   task refuse {
     run while @moved is none
@@ -18,30 +17,26 @@ pub view MoveForm(night: Evening, chosen: Size, on.close) {
     on.close()
   }
 
-  fn agree() {
-    preview.warn_of(@leftovers)
+  fn agree(leftovers: rework.Leftovers) {
+    preview.warn_of(leftovers)
     tasting.record(:moved(chosen))
     on.close()
   }
 
-  after = @moved else return
+  rehearsal = @moved else return
   next = night.next_to_begin()
   title = "Serve flight {chosen + 1} next"
 
   <dialog.Dialog aria-label={title} on.close={on.close()}>
     <h2 tabindex="-1" autofocus>{title}</h2>
-    <form on.submit={agree()}>
+    <form on.submit={agree(rehearsal.leftovers)}>
       <div class="stack">
         <p class="detail">
           "It becomes flight {next + 1}, and the codes stay the same."
           if next > night.closed { " Flight {night.closed + 1} is finished first." }
         </p>
-        <NewOrder after={after}/>
-        <FilledGlasses
-          before={night}
-          leftovers={@leftovers}
-          entries={night.flights[night.closed].entries}
-        />
+        <NewOrder after={rehearsal.after}/>
+        <TrayChores before={night} rehearsal={rehearsal}/>
       </div>
       <footer>
         <button type="button" class="end" on.click={on.close()}>"Cancel"</button>

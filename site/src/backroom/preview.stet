@@ -3,7 +3,7 @@ import locale
 import ../parts/words
 import ../rules/evening { Evening }
 import ../rules/flight { Entry }
-import ../rules/rework { Leftovers }
+import ../rules/rework { Leftovers, Rehearsal }
 import ../tasting
 
 // The glasses are grouped so that each bottle is picked up only once.
@@ -25,32 +25,28 @@ pub fn fetch_advice(names: [Text]) -> Text {
 }
 
 pub fn warn_of(leftovers: Leftovers) {
-  if leftovers != Leftovers {} { tasting.say_tray_changed() }
+  if not leftovers.listed().is_empty() { tasting.say_tray_changed() }
 }
 
-pub view Preview(before: Evening, after: Evening, lines: [Text]) {
-  live leftovers = rework.leftovers(before, after)
-  live short = rework.shifts(before, after).filter(shift => shift.wants_a_bottle())
+pub view Preview(before: Evening, rehearsal: Rehearsal, lines: [Text]) {
+  live short = rework.shifts(before, rehearsal.after).filter(shift => shift.wants_a_bottle())
 
   <ul class="consequences">
     for index, line in lines key index { <li>{line}</li> }
   </ul>
-  <FilledGlasses
-    before={before}
-    leftovers={@leftovers}
-    entries={after.flights[after.closed].entries}
-  />
+  <TrayChores before={before} rehearsal={rehearsal}/>
   if not @short.is_empty() {
     <p class="fetch-first">{fetch_advice(@short.map(shift => shift.before.wine.name))}</p>
   }
 }
 
-// `entries` are the wines of the flight that the glasses were filled for.
-pub view FilledGlasses(before: Evening, leftovers: Leftovers, entries: [Entry]) {
+pub view TrayChores(before: Evening, rehearsal: Rehearsal) {
+  Rehearsal { after, leftovers } = rehearsal
   listed = leftovers.listed()
 
   if listed.is_empty() { return }
 
+  flight = after.planned_places.find(leftovers.flight else return) else return
   tray = before.next_tray()
 
   <section class="filled">
@@ -59,7 +55,9 @@ pub view FilledGlasses(before: Evening, leftovers: Leftovers, entries: [Entry]) 
       if listed.all(pour => tray.has(pour)) { " for tray {before.trays_served + 1}" }
     </h3>
     <ul>
-      for line in tray_chores(leftovers, entries, before.guests) { <li>{line}</li> }
+      for line in tray_chores(leftovers, after.flights[flight].entries, before.guests) {
+        <li>{line}</li>
+      }
     </ul>
   </section>
 }

@@ -37,10 +37,10 @@ fn consequences(outcome: Outcome, entry: Entry, guests: [Text]) -> List<Text> {
 pub view SpoiledForm(night: Evening, id: BottleId, on.close) {
   var fault = Fault.corked
   live outcome = rework.preview(night.flights[id.flight], id.wine, id.bottle, @fault)
-  live after = rework.reported(night, id, @fault)
+  live rehearsal = rework.reported(night, id, @fault)
 
   fn report() {
-    preview.warn_of(rework.leftovers(night, @after))
+    preview.warn_of(@rehearsal.leftovers)
     tasting.record(:reported(id, @fault))
     on.close()
   }
@@ -73,7 +73,11 @@ pub view SpoiledForm(night: Evening, id: BottleId, on.close) {
         </label>
       </fieldset>
       <div class="stack" aria-live="polite">
-        <Preview before={night} after={@after} lines={consequences(@outcome, entry, night.guests)}/>
+        <Preview
+          before={night}
+          rehearsal={@rehearsal}
+          lines={consequences(@outcome, entry, night.guests)}
+        />
         if @fault == :spilled and rework.is_on_the_tray(night, id) {
           <p class="serve-first">
             "If this bottle's glasses for tray {tray} are all filled, you can cancel, serve the tray, and report it afterwards."

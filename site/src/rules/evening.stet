@@ -56,6 +56,8 @@ pub type Evening {
   // A flight doesn't begin until those before it have been poured in full.
   claim every index in 0..@closed { @flights[index].is_poured() }
   claim every index in @closed + 1..@flights.size { not @flights[index].has_begun() }
+  // No glass is filled until the bottles are bagged.
+  claim @is_bagged or @kept_glasses.is_empty()
   // Only a closed flight has votes, so a move can't pass one to another wine.
   claim every index in @closed..@flights.size {
     every favorite in @unveilings[index].favorites { favorite is none }

@@ -109,7 +109,7 @@ pub fn Journal.replay(self) -> Evening? {
 
   var night = try evening.begin(@setup, try @seed)
   apply_all(edit night, @events[..@filled.after])
-  if @filled != Filled {} { night.keep(@filled.glasses) }
+  if @filled != Filled {} { night.keep(night.as_filled(@filled.glasses), :rework) }
   apply_all(edit night, @events[@filled.after..])
   night
 }
@@ -143,7 +143,7 @@ fn Journal.wines_lost_in(self, other: Journal) -> List<Wine> {
 }
 
 fn Journal.with_guests(self, guests: [Text]) -> Journal {
-  filled: List<Pour> = @replay().map(night => night.filled_glasses()) else []
+  filled: List<Pour> = @replay().map(night => night.filled_glasses().pours) else []
   glasses = filled.filter_map(pour => pour.reseated(@setup.guests, guests))
   Journal {
     ..self,
@@ -192,14 +192,19 @@ pub fn Journal.change_guests(
       and @replay() returns some(after)
       and before.filled_glasses() returns filled
       and after.next_glasses() returns next {
-    every pour in filled {
-      cleared.has(pour) or rework.is_among(pour, next, before, after)
+    every pour in filled.pours {
+      cleared.has(pour) or filled.is_among(pour, next, after.guests)
     }
   }
 
   after = @evening_with(guests) else return
   before = @replay() else return
-  if not rework.leftovers(before, after).listed().all(pour => cleared.has(pour)) { return }
+  if not rework.rehearsal(:rework, before, after).leftovers
+      .listed()
+      .all(pour => cleared.has(pour)) {
+    return
+  }
+
   if @wines_lost_with(guests).all(wine => given_up.has(wine)) {
     @filled = @with_guests(guests).filled
     @setup.guests = guests
@@ -255,31 +260,31 @@ pub fn Journal.record(
   true
 }
 
-pub fn Journal.undo(edit self) {
-  last = @events.last() else return
+// Returns whether it took back a report, a change or a move, and so left a filled glass that can't
+// stay.
+pub fn Journal.undo(edit self) -> ignorable Bool {
+  last = @events.last() else return false
+  may_upset = last is :reported(_, _) | :spoiled(_, _) | :changed(_) | :moved(_)
+  has_saved_glasses = @filled.after == @events.size and not @filled.glasses.is_empty()
 
-  // A change of guests isn't undone, so its glasses stay too, unless their flight is no longer in
-  // hand.
-  if @filled.after == @events.size {
-    if last is :moved(_) | :bagged { @filled.glasses.clear() }
-    @filled.after -= 1
+  // A replay takes time, so it's left out where there's nothing to find.
+  earlier: Evening? = if may_upset or (has_saved_glasses and last == :bagged) {
+    @replay()
+  } else {
+    none
   }
 
+  @filled.after = min(@filled.after, @events.size - 1)
   @events.pop()
-}
+  before = earlier else return false
+  after = @replay() else return false
 
-// Whether Undo would take back a rework, and so leave a filled glass that isn't its guest's next.
-pub fn Journal.undo_upsets_tray(self) -> Bool {
-  if @events.last() is not some(:reported(_, _) | :spoiled(_, _) | :changed(_) | :moved(_)) {
-    return false
+  // A change of guests isn't undone, so its glasses are now saved as of an earlier event. Each
+  // replay checks them against the pours, but can't tell that their flight has gone out of hand.
+  if has_saved_glasses {
+    @filled.glasses = before.as_filled(@filled.glasses).staying(:move, after)
   }
 
-  var undone = copy self
-  undone.undo()
-  (some(before), some(after)) = (@replay(), undone.replay()) else return false
-  is_same_flight =
-    before.planned_places.get(before.closed) == after.planned_places.get(after.closed)
-  next = after.next_glasses()
-  before.filled_glasses()
-    .any(pour => not (is_same_flight and rework.is_among(pour, next, before, after)))
+  filled = before.filled_glasses()
+  may_upset and filled.staying(:rework, after) != filled.pours
 }

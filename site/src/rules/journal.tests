@@ -18,7 +18,7 @@ fn ready_to_pour() -> Journal {
 
 // Does as the dialog says with any filled glasses.
 fn reseat(edit journal: Journal, guests: [Text], given_up: [Wine] = []) {
-  filled = night_of(journal).filled_glasses()
+  filled = night_of(journal).filled_glasses().pours
   journal.change_guests(guests, given_up: given_up, cleared: filled)
 }
 
@@ -208,7 +208,7 @@ test "a tasting that was saved before there were moves carries on, and can have 
 
 test "a filled glass stays through a change of guests and an Undo, unless its flight is put off" {
   var journal = ready_to_pour()
-  filled = night_of(journal).filled_glasses()
+  filled = night_of(journal).filled_glasses().pours
   without_amelie = copy journal.setup.guests[1..]
   journal.change_guests(without_amelie)
   expect journal == ready_to_pour()
@@ -216,7 +216,7 @@ test "a filled glass stays through a change of guests and an Undo, unless its fl
   journal.change_guests(journal.setup.guests + ["Jules"])
   journal.undo()
   var loaded = json.decode<Journal>(json.encode(journal))
-  expect night_of(loaded).step() == :open and night_of(loaded).filled_glasses() == filled
+  expect night_of(loaded).step() == :open and night_of(loaded).filled_glasses().pours == filled
 
   expect loaded.record(:moved(1))
   for name in ["Morgon", "Chinon", "Saint-Joseph"] {
@@ -225,7 +225,7 @@ test "a filled glass stays through a change of guests and an Undo, unless its fl
 
   loaded.change_guests(sample.tasting().guests)
   for _ in 0..3 { loaded.undo() }
-  expect night_of(loaded).filled_glasses().size == 5
+  expect night_of(loaded).filled_glasses().pours.size == 5
   loaded.undo()
-  expect night_of(loaded).filled_glasses().is_empty()
+  expect night_of(loaded).filled_glasses().pours.is_empty()
 }

@@ -1,6 +1,6 @@
 // What a report, a change or a move would lead to, so that the pourer sees it before she agrees.
 import ./bottle { Fault, PourMl }
-import ./evening { BottleId, Change, Evening }
+import ./evening { BottleId, Change, Evening, Upset }
 import ./flight { Entry, Flight }
 import ./seat { Pour }
 
@@ -33,18 +33,103 @@ pub fn preview(flight: Flight, wine: Size, bottle: Size, fault: Fault) -> Outcom
   }
 }
 
+// The evening as it would be, and what would become of the filled glasses.
+pub data Rehearsal { after: Evening, leftovers: Leftovers }
+
+pub fn reported(night: Evening, id: BottleId, fault: Fault) -> Rehearsal {
+  claim result.after.closed == night.closed
+    and result.after.flight_in_hand() == night.flight_in_hand()
+    and result.after.entry(id).stock.bottles[id.bottle].fault is not none
+
+  var after = copy night
+  after.spoil(id, fault) catch _ { panic("the bottle isn't in play") }
+  rehearsal(:rework, night, after)
+}
+
 // Returns none if the change would be refused.
-pub fn changed(night: Evening, change: Change) -> Evening? {
+pub fn changed(night: Evening, change: Change) -> Rehearsal? {
+  claim if result is some(it) { it.after.flight_in_hand() == night.flight_in_hand() }
+
   var after = copy night
   after.change(change) catch _ { return none }
-  after
+  rehearsal(:rework, night, after)
 }
 
 // Returns none if the flight can't be served next.
-pub fn moved(night: Evening, flight: Size) -> Evening? {
+pub fn moved(night: Evening, flight: Size) -> Rehearsal? {
+  // A move puts off the flight in hand, unless that's under way, and all its glasses then go back.
+  claim if result is some(it) { it.leftovers.to_empty.is_empty() }
+  claim if result is some(it) and night.filled_glasses() returns filled {
+    if night.flights[night.closed].has_begun() {
+      it.leftovers.to_pour_back.is_empty()
+    } else {
+      it.leftovers.to_pour_back == filled.pours
+    }
+  }
+
   var after = copy night
   after.serve_next(flight) catch _ { return none }
-  after
+  rehearsal(:move, night, after)
+}
+
+pub fn rehearsal(upset: Upset, before: Evening, take after: Evening) -> Rehearsal {
+  told = leftovers(upset, before, after)
+  Rehearsal { after, leftovers: told }
+}
+
+// What to do with the glasses that are filled and not yet served. Any that isn't listed stays.
+pub data Leftovers {
+  // The place in the plan of the flight that they were filled for.
+  flight: Size?,
+  to_empty: List<Pour> = [],
+  to_pour_back: List<Pour> = [],
+}
+
+pub fn Leftovers.listed(self) -> List<Pour> { @to_empty + @to_pour_back }
+
+// The glass's bottle has been reported.
+spec fn is_source_spoiled(night: Evening, pour: Pour) -> Bool {
+  if night.closed >= night.flights.size { return false }
+  entry = night.flights[night.closed].entries.get(pour.wine) else return false
+  entry.stock.bottles.get(pour.bottle) is some(source) and source.fault is not none
+}
+
+fn leftovers(upset: Upset, before: Evening, after: Evening) -> Leftovers {
+  // After a rework, a filled glass is listed, once, just if it's no longer its guest's next. No
+  // other is listed.
+  claim if upset == :rework
+      and before.filled_glasses() returns filled
+      and after.next_glasses() returns next {
+    every pour: Pour {
+      spec stays = after.flight_in_hand() == before.flight_in_hand()
+        and filled.is_among(pour, next, after.guests)
+      result.to_empty.count_of(pour) + result.to_pour_back.count_of(pour)
+        == if stays { 0 } else { filled.pours.count_of(pour) }
+    }
+  }
+
+  // No good wine is thrown away, and none goes back into a reported bottle.
+  claim every pour in result.to_empty { is_source_spoiled(after, pour) }
+  claim if upset == :rework {
+    every pour in result.to_pour_back { not is_source_spoiled(after, pour) }
+  }
+
+  filled = before.filled_glasses()
+  staying = filled.staying(upset, after)
+  listed = filled.pours.filter(pour => not staying.has(pour))
+  if upset == :move {
+    return Leftovers { flight: filled.flight, to_pour_back: listed }
+  }
+
+  Leftovers {
+    flight: filled.flight,
+    to_empty: listed.filter(pour => is_reported(after, pour)),
+    to_pour_back: listed.filter(pour => not is_reported(after, pour)),
+  }
+}
+
+fn is_reported(night: Evening, pour: Pour) -> Bool {
+  night.flights[night.closed].entries[pour.wine].stock.bottles[pour.bottle].fault is not none
 }
 
 // One wine, on either side of a report or a change.
@@ -76,87 +161,6 @@ pub fn Shift.wants_a_bottle(self) -> Bool {
 pub fn Shift.spares(self) -> List<Size> {
   needed = @before.stock.needed_bottles()
   @after.stock.needed_bottles().filter(index => not needed.has(index))
-}
-
-// What to do with the glasses that are filled and not yet served. Any that isn't listed stays.
-pub data Leftovers { to_empty: List<Pour> = [], to_pour_back: List<Pour> = [] }
-
-pub fn Leftovers.listed(self) -> List<Pour> { @to_empty + @to_pour_back }
-
-pub fn reported(night: Evening, id: BottleId, fault: Fault) -> Evening {
-  claim result.closed == night.closed
-    and result.entry(id).stock.bottles[id.bottle].fault is not none
-
-  var after = copy night
-  after.spoil(id, fault) catch _ { panic("the bottle isn't in play") }
-  after
-}
-
-// The glass's bottle has been reported.
-spec fn is_source_spoiled(night: Evening, pour: Pour) -> Bool {
-  if night.closed >= night.flights.size { return false }
-  entry = night.flights[night.closed].entries.get(pour.wine) else return false
-  entry.stock.bottles.get(pour.bottle) is some(source) and source.fault is not none
-}
-
-// The glass is among these, though its guest may have another place in the list by then.
-pub fn is_among(pour: Pour, glasses: [Pour], before: Evening, after: Evening) -> Bool {
-  claim if before.guests.get(pour.guest) is some(name) and after.guests.get(pour.guest) == name {
-    result == glasses.has(pour)
-  }
-
-  // It never passes for a glass of another wine, bottle or amount, or for another guest's who was
-  // on the list.
-  claim if result {
-    any glass in glasses {
-      identical(glass, Pour { ..pour, guest: glass.guest })
-        and after.guests.get(glass.guest) is some(owner)
-        and (before.guests.get(pour.guest) == owner or not before.guests.has(owner))
-    }
-  }
-
-  pour.reseated(before.guests, after.guests) is some(same) and glasses.has(same)
-}
-
-pub fn leftovers(before: Evening, after: Evening) -> Leftovers {
-  // A filled glass is listed, once, just if it's no longer its guest's next. No other is listed.
-  claim if before.filled_glasses() returns filled and after.next_glasses() returns next {
-    every pour: Pour {
-      result.to_empty.count_of(pour) + result.to_pour_back.count_of(pour)
-        == if is_among(pour, next, before, after) { 0 } else { filled.count_of(pour) }
-    }
-  }
-
-  // No good wine is thrown away, and none goes back into a reported bottle.
-  claim every pour in result.to_empty { is_source_spoiled(after, pour) }
-  claim every pour in result.to_pour_back { not is_source_spoiled(after, pour) }
-
-  wanted = after.next_glasses()
-  var told = Leftovers {}
-  for pour in before.filled_glasses() {
-    if is_among(pour, wanted, before, after) { continue }
-    source = after.flights[after.closed].entries[pour.wine].stock.bottles[pour.bottle]
-    if source.fault is none { told.to_pour_back.push(pour) } else { told.to_empty.push(pour) }
-  }
-
-  told
-}
-
-// A move puts off the flight that's in hand, unless that's under way, and none of its glasses can
-// stay. A Pour doesn't say which flight it's of, so `leftovers` could take one for the new
-// flight's.
-pub fn leftovers_of_move(before: Evening) -> Leftovers {
-  claim result.to_empty.is_empty()
-  claim if before.closed < before.flights.size and before.filled_glasses() returns filled {
-    if before.flights[before.closed].has_begun() {
-      result.to_pour_back.is_empty()
-    } else {
-      result.to_pour_back == filled
-    }
-  }
-
-  if before.next_to_begin() > before.closed { return Leftovers {} }
-  Leftovers { to_pour_back: before.filled_glasses() }
 }
 
 // Whether there's a tray to pour, with a glass from this bottle.

@@ -46,9 +46,9 @@ fn served_next(take night: Evening) -> List<Pour> {
   glasses
 }
 
-// Does as the dialog says, on the way from one evening to the other.
-fn Bench.clear(edit self, before: Evening, after: Evening) {
-  told = leftovers(before, after)
+// Does as the dialog says for a report or a change.
+fn Bench.clear(edit self, rehearsal: Rehearsal) {
+  (after, told) = (rehearsal.after, rehearsal.leftovers)
   for pour in told.to_pour_back {
     if @filled.has(pour) { @left_ml[pour.wine][pour.bottle] += pour.ml }
   }
@@ -71,10 +71,10 @@ fn Bench.clear(edit self, before: Evening, after: Evening) {
 }
 
 // Does as the dialog for a move says. A flight that's put off has to leave with all its wine.
-fn Bench.make_way(edit self, before: Evening, after: Evening) {
-  told = leftovers_of_move(before)
+fn Bench.make_way(edit self, before: Evening, rehearsal: Rehearsal) {
+  (after, told) = (rehearsal.after, rehearsal.leftovers)
   if after.flights[0] == before.flights[0] {
-    expect told == Leftovers {} and after.filled_glasses() == before.filled_glasses()
+    expect told.listed().is_empty() and after.filled_glasses() == before.filled_glasses()
     return
   }
 
@@ -90,7 +90,7 @@ fn Bench.make_way(edit self, before: Evening, after: Evening) {
     }
   }
 
-  expect after.filled_glasses() == if after.step() == :pour { after.next_tray() } else { [] }
+  expect after.filled_glasses().pours == if after.step() == :pour { after.next_tray() } else { [] }
   self = Bench { left_ml: List.filled(3, List.filled(12, 375)) }
 }
 
@@ -104,7 +104,7 @@ type Surprise =
 data Mishap { after_steps: Few, glasses_filled: Crowd, surprise: Surprise }
 
 // Returns none if the evening doesn't allow it.
-fn after_surprise(night: Evening, surprise: Surprise) -> Evening? {
+fn after_surprise(night: Evening, surprise: Surprise) -> Rehearsal? {
   seated = night.guests.size
   match surprise {
     :report(wine, bottle, fault) => {
@@ -146,9 +146,9 @@ test "a pourer who does as she's told has the right glasses, and the wine that t
   for mishap in mishaps {
     for _ in 0..mishap.after_steps { bench.take_step(edit night) }
     bench.fill(night, mishap.glasses_filled)
-    after = after_surprise(night, mishap.surprise) else continue
-    bench.clear(night, after)
-    night = after
+    rehearsal = after_surprise(night, mishap.surprise) else continue
+    bench.clear(rehearsal)
+    night = rehearsal.after
   }
 
   while night.closed == 0 { bench.take_step(edit night) }
@@ -176,14 +176,14 @@ test "a flight that's put off gets back every glass, and one that's under way ke
     }
 
     bench.fill(night, mishap.glasses_filled)
-    if after_surprise(night, mishap.surprise) is some(after) {
-      bench.clear(night, after)
-      night = after
+    if after_surprise(night, mishap.surprise) is some(rehearsal) {
+      bench.clear(rehearsal)
+      night = rehearsal.after
     }
 
     reordered = moved(night, chosen) else continue
     bench.make_way(night, reordered)
-    night = reordered
+    night = reordered.after
   }
 
   while night.closed == 0 { bench.take_step(edit night) }

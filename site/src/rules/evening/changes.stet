@@ -16,7 +16,7 @@ pub fn Evening.spoil(edit self, id: BottleId, fault: Fault) {
   if not @is_in_play(id) { fail OutOfTurn {} }
   filled = @filled_glasses()
   @flights[id.flight].spoil(id.wine, id.bottle, fault)
-  @keep(filled)
+  @keep(filled, :rework)
 }
 
 // How the evening can depart from its plan, until the last flight is closed.
@@ -155,7 +155,7 @@ pub fn Evening.change(edit self, change: Change) {
     @flights[index].share(company)
   }
 
-  @keep(filled)
+  @keep(filled, :rework)
 }
 
 // A flight that's under way loses those who go, and gains those who come only if they join it.

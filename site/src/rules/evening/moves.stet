@@ -57,9 +57,10 @@ pub fn Evening.serve_next(edit self, flight: Size) {
 
   if not @can_serve_next(flight) { fail OutOfTurn {} }
   next = @next_to_begin()
-  if next == @closed { @kept_glasses.clear() }
+  kept = @as_filled(@kept_glasses)
   bring_forward(edit @flights, flight, next)
   bring_forward(edit @planned_places, flight, next)
+  @keep(kept, :move)
 }
 
 fn bring_forward<T>(edit items: List<T>, from: Size, to: Size) {
