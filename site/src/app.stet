@@ -5,6 +5,7 @@ import widgets/dialog
 import widgets/toasts
 import ./backroom/backroom { Backroom }
 import ./backroom/changes
+import ./backroom/new_list
 import ./guests/room { Room }
 import ./prepare/prepare { Prepare }
 import ./rules/board
@@ -16,13 +17,13 @@ claim before tasting.return_to_plan() { dialog.confirm returned true }
 claim never uses journal.Journal.return_to_setup except [tasting.return_to_plan]
 
 // Nor is a wine given up for a latecomer.
-claim before tasting.change_guests(_, given_up) {
+claim before tasting.change_guests_without_dialog(_, given_up) {
   given_up.is_empty() or dialog.confirm returned true
 }
 
 // Otherwise only the dialog that names the wine can give it up, or clear a glass that's filled.
 claim never uses tasting.record_change except [changes.ChangeForm]
-claim never uses tasting.change_guests_and_tray except [changes.GuestsForm]
+claim never uses tasting.change_guests_from_dialog except [new_list.NewListForm]
 
 // Every question is asked with the check that no other window acts while it's open.
 claim never uses dialog.confirm except [tasting.confirm]

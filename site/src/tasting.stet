@@ -2,12 +2,12 @@
 import storage
 import widgets/dialog
 import widgets/toasts
-import ./rules/evening { Evening, LabeledGlass }
-import ./rules/journal { Event, Journal }
+import ./rules/evening { LabeledGlass }
+import ./rules/journal { Event, Journal, Verdict }
 import ./rules/lineup { Lineup }
+import ./rules/rework { Rehearsal }
 import ./rules/sample
-import ./rules/seat { Pour }
-import ./rules/setup { Problem, Setup }
+import ./rules/setup { Setup }
 import ./rules/wine { Wine }
 
 const double_tap_time = 400ms
@@ -19,7 +19,6 @@ pub live plan = @saved.value.setup
 
 // It's none while the tasting is being planned.
 pub live under_way = @saved.value.replay()
-pub live can_change_guests = @saved.value.can_change_guests()
 pub live last_event: Event? = @saved.value.events.last()
 
 // A change is about what this window shows. If another window has moved on, "served" would count
@@ -74,18 +73,17 @@ pub fn change_lineup(change: fn(edit Lineup)) -> ignorable Bool {
   change_plan(it => change(edit it.lineup))
 }
 
-pub fn problem_with(guests: [Text]) -> Problem? { @saved.value.problem_with(guests) }
+pub fn rehearse_guests(guests: [Text]) -> Verdict { @saved.value.rehearse_guests(guests) }
 
-pub fn wines_lost_with(guests: [Text]) -> List<Wine> { @saved.value.wines_lost_with(guests) }
-
-pub fn evening_with(guests: [Text]) -> Evening? { @saved.value.evening_with(guests) }
-
-pub fn change_guests(guests: [Text], given_up: [Wine]) {
+// These two are apart so that app.stet can hold each to its own claim. Only the dialog names the
+// filled glasses, so a change that's made without it can't clear any.
+pub fn change_guests_without_dialog(guests: [Text], given_up: [Wine]) {
   change_if_current(it => it.change_guests(guests, given_up: given_up))
 }
 
-pub fn change_guests_and_tray(guests: [Text], given_up: [Wine], cleared: [Pour]) {
-  change_if_current(it => it.change_guests(guests, given_up: given_up, cleared: cleared))
+pub fn change_guests_from_dialog(guests: [Text], shown: Rehearsal) {
+  cleared = shown.leftovers.listed()
+  change_if_current(it => it.change_guests(guests, given_up: shown.lost, cleared: cleared))
 }
 
 pub fn begin() {

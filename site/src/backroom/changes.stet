@@ -5,8 +5,6 @@ import widgets/toasts
 import ../parts/words
 import ../rules/evening { Change, Evening }
 import ../rules/rework { Rehearsal, Shift }
-import ../rules/seat { Pour }
-import ../rules/wine { Wine }
 import ../tasting
 import ./preview { Preview }
 
@@ -39,7 +37,7 @@ fn consequences(shifts: [Shift]) -> List<Text> {
   lines
 }
 
-data Wording { title: Text, detail: Text, accept: Text }
+pub data Wording { title: Text, detail: Text, accept: Text }
 
 // What those who come will get.
 fn prospects(after: Evening, waits: Bool) -> Text {
@@ -50,7 +48,7 @@ fn prospects(after: Evening, waits: Bool) -> Text {
   "They join flight {number}" + if flight.is_catching_up() { ", and catch up first." } else { "." }
 }
 
-fn wording(change: Change, after: Evening) -> Wording {
+pub fn wording(change: Change, after: Evening) -> Wording {
   match change {
     :another_bottle(flight, wine) => {
       entry = after.flights[flight].entries[wine]
@@ -97,24 +95,18 @@ fn say_refused(night: Evening, change: Change) {
   )
 }
 
-data Terms { given_up: List<Wine>, cleared: List<Pour> }
-
 // `children` are any choices that come with the change.
-view ChangeDialog(
+pub view ChangeDialog(
   said: Wording,
   before: Evening,
   rehearsal: Rehearsal,
   children: view(),
-  on.agree: Terms,
+  on.agree,
   on.close,
 ) {
-  live shifts = rework.shifts(before, rehearsal.after)
-
   fn agree() {
-    given_up = @shifts.filter(shift => shift.withdraws()).map(shift => shift.before.wine)
-    leftovers = rehearsal.leftovers
-    preview.warn_of(leftovers)
-    on.agree(Terms { given_up, cleared: leftovers.listed() })
+    preview.warn_of(rehearsal.leftovers)
+    on.agree()
     on.close()
   }
 
@@ -125,7 +117,11 @@ view ChangeDialog(
       children()
       <div class="stack" aria-live="polite">
         <p class="detail">{said.detail}</p>
-        <Preview before={before} rehearsal={rehearsal} lines={consequences(@shifts)}/>
+        <Preview
+          before={before}
+          rehearsal={rehearsal}
+          lines={consequences(rework.shifts(before, rehearsal.after))}
+        />
       </div>
       <footer>
         <button type="button" class="end" on.click={on.close()}>"Cancel"</button>
@@ -154,7 +150,7 @@ pub view ChangeForm(night: Evening, proposed: Change, on.close) {
     said={wording(@change, rehearsal.after)}
     before={night}
     rehearsal={rehearsal}
-    on.agree={tasting.record_change(@change, value.given_up)}
+    on.agree={tasting.record_change(@change, rehearsal.lost)}
     on.close={on.close()}
   >
     if @has_choice {
@@ -171,46 +167,4 @@ pub view ChangeForm(night: Evening, proposed: Change, on.close) {
       </fieldset>
     }
   </ChangeDialog>
-}
-
-fn guests_wording(before: Evening, after: Evening) -> Wording {
-  added = after.guests.filter(name => not before.guests.has(name))
-  if not added.is_empty() { return wording(:arrival(added, false), after) }
-  Wording {
-    title: "Remove {locale.list(before.guests.filter(name => not after.guests.has(name)))}",
-    detail: "They're taken out of the plan, and the orders are worked out again.",
-    accept: "Remove them",
-  }
-}
-
-// Before the first tray, the change is a new list for the plan.
-pub view GuestsForm(night: Evening, guests: [Text], on.close) {
-  // If another window changes the list, this one would undo that.
-  var replaced = copy night.guests
-  live changed: Rehearsal? = if night.guests == @replaced {
-    tasting.evening_with(guests).map(after => rework.rehearsal(:rework, night, after))
-  } else {
-    none
-  }
-
-  task refuse {
-    run while @changed is none
-
-    match tasting.problem_with(guests) {
-      some(problem) => toasts.show(problem.advice(), kind: :warning)
-      none => tasting.say_overtaken()
-    }
-
-    on.close()
-  }
-
-  rehearsal = @changed else return
-
-  <ChangeDialog
-    said={guests_wording(night, rehearsal.after)}
-    before={night}
-    rehearsal={rehearsal}
-    on.agree={tasting.change_guests_and_tray(guests, value.given_up, value.cleared)}
-    on.close={on.close()}
-  />
 }

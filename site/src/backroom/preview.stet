@@ -41,7 +41,7 @@ pub view Preview(before: Evening, rehearsal: Rehearsal, lines: [Text]) {
 }
 
 pub view TrayChores(before: Evening, rehearsal: Rehearsal) {
-  Rehearsal { after, leftovers } = rehearsal
+  (after, leftovers) = (rehearsal.after, rehearsal.leftovers)
   listed = leftovers.listed()
 
   if listed.is_empty() { return }

@@ -39,7 +39,7 @@ pub view Pouring(night: Evening, hold: Hold?) {
 
     // That name may have raised a question about the plan's list, which tray 1 would close. The
     // warning comes after the answer, since on a phone it would cover the buttons.
-    if tasting.can_change_guests and page.exists("dialog") {
+    if night.is_list_open() and page.exists("dialog") {
       await Window.wait_for_match("dialog")
       return tasting.say_tray_missed()
     }

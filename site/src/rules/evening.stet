@@ -56,6 +56,9 @@ pub type Evening {
   // A flight doesn't begin until those before it have been poured in full.
   claim every index in 0..@closed { @flights[index].is_poured() }
   claim every index in @closed + 1..@flights.size { not @flights[index].has_begun() }
+  // Nobody has had a glass until a tray has gone out.
+  claim @trays_served > 0
+    or (@trays_served == 0 and every flight in @flights { not flight.has_begun() })
   // No glass is filled until the bottles are bagged.
   claim @is_bagged or @kept_glasses.is_empty()
   // Only a closed flight has votes, so a move can't pass one to another wine.
@@ -170,10 +173,7 @@ pub spec fn Evening.offers(self, wine: Wine) -> Bool {
 pub fn Evening.wines_on_offer(self) -> List<Wine> {
   claim every wine: Wine { result.has(wine) == @offers(wine) }
 
-  @flights
-    .flat_map(flight => flight.entries)
-    .filter(entry => entry.stock.is_available())
-    .map(entry => entry.wine)
+  @flights.flat_map(flight => flight.available().map(wine => flight.entries[wine].wine))
 }
 
 // The planned wines in their planned order, with any bottles that were added.

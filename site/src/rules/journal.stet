@@ -4,7 +4,7 @@
 import json { Json }
 import ./bottle { Fault }
 import ./evening { BottleId, Change, Evening, LabeledGlass }
-import ./rework
+import ./rework { Rehearsal }
 import ./seat { Pour }
 import ./setup { Problem, Setup }
 import ./wine { Wine }
@@ -121,49 +121,36 @@ pub fn Journal.change_setup(edit self, setup: Setup) {
   if @replay() is none { self = Journal(setup) }
 }
 
-// No bottle or code depends on who comes, so the list can change until the first tray goes out.
-pub fn Journal.can_change_guests(self) -> Bool {
-  not @events.any(event => event is :served(_) | :closed_flight)
-}
+// What would come of a new list of guests for the plan, once the tasting has begun.
+pub type Verdict = allowed(changed: Journal, rehearsal: Rehearsal) | unworkable(Problem) | too_late
 
-// Why the plan can't have these guests, counting any bottles that were added. A shortage of wine
-// only stands in the way of more guests.
-pub fn Journal.problem_with(self, guests: [Text]) -> Problem? {
-  lineup = @replay().map(night => night.stocked_lineup()) else @setup.lineup
-  problems = Setup { ..@setup, lineup, guests }.problems()
-  problems.first_where(problem => problem is not :too_little(_) or guests.size > @setup.guests.size)
-}
-
-// The wines that are on offer now, and aren't in the other journal.
-fn Journal.wines_lost_in(self, other: Journal) -> List<Wine> {
-  before = @replay() else return []
-  after = other.replay() else return []
-  kept = after.wines_on_offer()
-  before.wines_on_offer().filter(wine => not kept.has(wine))
-}
-
-fn Journal.with_guests(self, guests: [Text]) -> Journal {
-  filled: List<Pour> = @replay().map(night => night.filled_glasses().pours) else []
-  glasses = filled.filter_map(pour => pour.reseated(@setup.guests, guests))
-  Journal {
+// The same events are replayed for the new guests.
+pub fn Journal.rehearse_guests(self, guests: [Text]) -> Verdict {
+  before = @replay() else return :too_late
+  if problem_with(before, guests) is some(problem) { return :unworkable(problem) }
+  if not before.is_list_open() { return :too_late }
+  glasses = before.filled_glasses().pours.filter_map(pour => pour.reseated(before.guests, guests))
+  changed = Journal {
     ..self,
     setup: Setup { ..@setup, guests },
     filled: Filled { after: @events.size, glasses },
   }
+
+  after = changed.replay() else panic("a plan with no problem couldn't begin")
+  :allowed(changed, rework.rehearsal(:rework, before, after))
 }
 
-// The evening as it would be if the plan had these guests, or none if it can't have them.
-pub fn Journal.evening_with(self, guests: [Text]) -> Evening? {
-  if not @can_change_guests() or @problem_with(guests) is not none { return none }
-  @with_guests(guests).replay()
+// Why the plan can't have these guests, counting any bottles that were added. A shortage of wine
+// only stands in the way of more guests.
+fn problem_with(night: Evening, guests: [Text]) -> Problem? {
+  problems = Setup { ..night.setup, lineup: night.stocked_lineup(), guests }.problems()
+  problems.first_where(
+    problem => problem is not :too_little(_) or guests.size > night.setup.guests.size
+  )
 }
 
-// The wines that would have to be withdrawn for these guests, since a bottle has been reported.
-pub fn Journal.wines_lost_with(self, guests: [Text]) -> List<Wine> {
-  @wines_lost_in(@with_guests(guests))
-}
-
-// `cleared` has the filled glasses that the pourer has been told to pour back.
+// Does nothing unless the pourer has `given_up` each wine that it would cost, and has `cleared`
+// each filled glass that can't stay.
 pub fn Journal.change_guests(
   edit self,
   guests: [Text],
@@ -177,7 +164,9 @@ pub fn Journal.change_guests(
   })
 
   // A glass that's been served can't pass to another name.
-  claim if any event in old @events { event is :served(_) } { identical(self, old self) }
+  claim if (old self).replay() returns some(before) and before.flights.any(it => it.has_begun()) {
+    identical(self, old self)
+  }
 
   // A latecomer costs the guests no wine but those that the pourer has agreed to give up.
   claim if (old self).replay() returns some(before) and @replay() returns some(after) {
@@ -197,18 +186,10 @@ pub fn Journal.change_guests(
     }
   }
 
-  after = @evening_with(guests) else return
-  before = @replay() else return
-  if not rework.rehearsal(:rework, before, after).leftovers
-      .listed()
-      .all(pour => cleared.has(pour)) {
-    return
-  }
-
-  if @wines_lost_with(guests).all(wine => given_up.has(wine)) {
-    @filled = @with_guests(guests).filled
-    @setup.guests = guests
-  }
+  :allowed(changed, rehearsal) = take @rehearse_guests(guests) else return
+  if not rehearsal.lost.all(wine => given_up.has(wine)) { return }
+  if not rehearsal.leftovers.listed().all(pour => cleared.has(pour)) { return }
+  self = changed
 }
 
 pub fn Journal.begin(edit self, seed: Int) {
@@ -250,12 +231,12 @@ pub fn Journal.record(
 
   var night = @replay() else return false
   if event is :served(_) and night.labeled_tray() != seen { return false }
-  apply(edit night, event) catch _ { return false }
   longer = Journal { ..self, events: @events + [event] }
-  if event is :changed(_) and not @wines_lost_in(longer).all(wine => given_up.has(wine)) {
-    return false
+  if event is :changed(_) and longer.replay() is some(after) {
+    if not rework.wines_lost(night, after).all(wine => given_up.has(wine)) { return false }
   }
 
+  apply(edit night, event) catch _ { return false }
   self = longer
   true
 }

@@ -132,7 +132,7 @@ test "a reported bottle stays reported when the guests change, and what's left i
   id = bottle_of(night_of(journal), "Sauternes")
   expect journal.record(:spoiled(id, :corked))
   sauternes = night_of(journal).entry(id).wine
-  expect journal.wines_lost_with(crowd(19)) == [sauternes]
+  expect journal.rehearse_guests(crowd(19)) is :allowed(_, it) and it.lost == [sauternes]
   reseat(edit journal, crowd(19))
   expect journal.setup.guests.size == 9
   reseat(edit journal, crowd(19), given_up: [sauternes])

@@ -3,6 +3,7 @@ import ./bottle { Fault, PourMl }
 import ./evening { BottleId, Change, Evening, Upset }
 import ./flight { Entry, Flight }
 import ./seat { Pour }
+import ./wine { Wine }
 
 pub data Outcome {
   // The size of the remaining pours, or none if the wine would be withdrawn.
@@ -33,8 +34,8 @@ pub fn preview(flight: Flight, wine: Size, bottle: Size, fault: Fault) -> Outcom
   }
 }
 
-// The evening as it would be, and what would become of the filled glasses.
-pub data Rehearsal { after: Evening, leftovers: Leftovers }
+// The evening as it would be, with the filled glasses and the wines that it would cost.
+pub data Rehearsal { after: Evening, leftovers: Leftovers, lost: List<Wine> }
 
 pub fn reported(night: Evening, id: BottleId, fault: Fault) -> Rehearsal {
   claim result.after.closed == night.closed
@@ -73,8 +74,17 @@ pub fn moved(night: Evening, flight: Size) -> Rehearsal? {
 }
 
 pub fn rehearsal(upset: Upset, before: Evening, take after: Evening) -> Rehearsal {
-  told = leftovers(upset, before, after)
-  Rehearsal { after, leftovers: told }
+  Rehearsal { leftovers: leftovers(upset, before, after), lost: wines_lost(before, after), after }
+}
+
+// The wines that were on offer, and no longer are.
+pub fn wines_lost(before: Evening, after: Evening) -> List<Wine> {
+  claim every wine: Wine {
+    result.has(wine) == (before.offers(wine) and not after.offers(wine))
+  }
+
+  kept = after.wines_on_offer()
+  before.wines_on_offer().filter(wine => not kept.has(wine))
 }
 
 // What to do with the glasses that are filled and not yet served. Any that isn't listed stays.
@@ -101,7 +111,8 @@ fn leftovers(upset: Upset, before: Evening, after: Evening) -> Leftovers {
       and before.filled_glasses() returns filled
       and after.next_glasses() returns next {
     every pour: Pour {
-      spec stays = after.flight_in_hand() == before.flight_in_hand()
+      spec stays = before.flight_in_hand() is some(flight)
+        and after.flight_in_hand() == flight
         and filled.is_among(pour, next, after.guests)
       result.to_empty.count_of(pour) + result.to_pour_back.count_of(pour)
         == if stays { 0 } else { filled.pours.count_of(pour) }
@@ -116,16 +127,17 @@ fn leftovers(upset: Upset, before: Evening, after: Evening) -> Leftovers {
 
   filled = before.filled_glasses()
   staying = filled.staying(upset, after)
-  listed = filled.pours.filter(pour => not staying.has(pour))
-  if upset == :move {
-    return Leftovers { flight: filled.flight, to_pour_back: listed }
+  var told = Leftovers { flight: filled.flight }
+  for pour in filled.pours {
+    if staying.has(pour) { continue }
+    if upset == :rework and is_reported(after, pour) {
+      told.to_empty.push(pour)
+    } else {
+      told.to_pour_back.push(pour)
+    }
   }
 
-  Leftovers {
-    flight: filled.flight,
-    to_empty: listed.filter(pour => is_reported(after, pour)),
-    to_pour_back: listed.filter(pour => not is_reported(after, pour)),
-  }
+  told
 }
 
 fn is_reported(night: Evening, pour: Pour) -> Bool {
@@ -147,14 +159,10 @@ pub fn shifts(before: Evening, after: Evening) -> List<Shift> {
   found
 }
 
-pub fn Shift.withdraws(self) -> Bool {
-  @before.stock.is_available() and not @after.stock.is_available()
-}
-
-// Whether the wine is withdrawn or its pours shrink, and it has room for another bottle.
+// Whether its pours shrink, even to nothing, and it has room for another bottle.
 pub fn Shift.wants_a_bottle(self) -> Bool {
-  shrinks = (@before.stock.pour_ml, @after.stock.pour_ml) is (some(from), some(to)) and to < from
-  (shrinks or @withdraws()) and @before.has_room()
+  (from, to): (Int, Int) = (@before.stock.pour_ml else 0, @after.stock.pour_ml else 0)
+  to < from and @before.has_room()
 }
 
 // The bottles that weren't needed before, and are now.

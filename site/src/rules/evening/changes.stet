@@ -38,8 +38,9 @@ pub fn Change.entering(self) -> Size {
 // Whether those who come wait for the next flight.
 fn Change.waits(self) -> Bool { self is :arrival(_, true) | :comeback(_, true) }
 
-// Until then, the guests are changed in the plan itself.
-fn Evening.is_plan_fixed(self) -> Bool { @trays_served > 0 or @closed > 0 }
+// No bottle or code depends on who comes, so until the first tray goes out or a flight is closed,
+// the guests are changed in the plan's own list. After that, it takes a Change.
+pub fn Evening.is_list_open(self) -> Bool { @trays_served == 0 and @closed == 0 }
 
 // A flight is under way, and there's another after it.
 pub fn Evening.can_wait(self) -> Bool {
@@ -58,10 +59,10 @@ pub fn Evening.allows(self, change: Change) -> Bool {
       id = BottleId { flight, wine, bottle: 0 }
       @is_in_play(id) and @entry(id).has_room()
     }
-    :arrival(guests, _) => @is_plan_fixed()
+    :arrival(guests, _) => not @is_list_open()
       and not guests.is_empty()
       and names.admit(@guests, guests).repeated.is_empty()
-    :departure(guest) => @is_plan_fixed() and @is_here.get(guest) == true and @head_count() > 1
+    :departure(guest) => not @is_list_open() and @is_here.get(guest) == true and @head_count() > 1
     :comeback(guest, _) => @is_here.get(guest) == false
   }
 }
