@@ -12,6 +12,8 @@ import ./rules/wine { Wine }
 
 const double_tap_time = 400ms
 
+pub const overtaken = "Another window had moved on, so that wasn't recorded."
+
 live saved = storage.slot("tasting", Journal(sample.tasting()), area: :unsent)
 
 pub live is_unreadable = @saved.is_unreadable
@@ -31,9 +33,7 @@ fn change_if_current<R: Owned>(change: pure fn(edit Journal) -> R) -> ignorable 
   answer
 }
 
-pub fn say_overtaken() {
-  toasts.show("Another window had moved on, so that wasn't recorded.", kind: :warning)
-}
+fn say_overtaken() { toasts.show(overtaken, kind: :warning) }
 
 // Asks before something is erased. A yes doesn't count if another window has made a change since,
 // which would be erased unseen.

@@ -1,12 +1,11 @@
 // The dialog in which the pourer agrees to a change.
 import locale
-import widgets/dialog
-import widgets/toasts
 import ../parts/words
 import ../rules/evening { Change, Evening }
 import ../rules/rework { Rehearsal, Shift }
 import ../tasting
 import ./preview { Preview }
+import ./rework_dialog { Refusal, ReworkDialog }
 
 // Returns none if the guests would notice no difference.
 fn pour_news(shift: Shift) -> Text? {
@@ -86,13 +85,10 @@ fn with_choice(change: Change, waits: Bool) -> Change {
   }
 }
 
-fn say_refused(night: Evening, change: Change) {
-  if night.has_glasses_for(change) { return tasting.say_overtaken() }
+fn why_refused(night: Evening, change: Change) -> Text {
+  if night.has_glasses_for(change) { return tasting.overtaken }
   guests = night.head_count() + change.entering()
-  toasts.show(
-    "That would make {guests} guests, and you have only {words.glasses(night.setup.glasses)}. Each guest needs one.",
-    kind: :warning,
-  )
+  "That would make {guests} guests, and you have only {words.glasses(night.setup.glasses)}. Each guest needs one."
 }
 
 // `children` are any choices that come with the change.
@@ -104,31 +100,21 @@ pub view ChangeDialog(
   on.agree,
   on.close,
 ) {
-  fn agree() {
-    preview.warn_of(rehearsal.leftovers)
-    on.agree()
-    on.close()
-  }
+  live lines = consequences(rework.shifts(before, rehearsal.after))
 
-  <dialog.Dialog aria-label={said.title} on.close={on.close()}>
-    // A comma opens this while she may still be typing, and her next keys mustn't press a button.
-    <h2 tabindex="-1" autofocus>{said.title}</h2>
-    <form on.submit={agree()}>
-      children()
-      <div class="stack" aria-live="polite">
-        <p class="detail">{said.detail}</p>
-        <Preview
-          before={before}
-          rehearsal={rehearsal}
-          lines={consequences(rework.shifts(before, rehearsal.after))}
-        />
-      </div>
-      <footer>
-        <button type="button" class="end" on.click={on.close()}>"Cancel"</button>
-        <button class="primary">{said.accept}</button>
-      </footer>
-    </form>
-  </dialog.Dialog>
+  <ReworkDialog
+    title={said.title}
+    accept={said.accept}
+    leftovers={rehearsal.leftovers}
+    on.agree={on.agree()}
+    on.close={on.close()}
+  >
+    children()
+    <div class="stack" aria-live="polite">
+      <p class="detail">{said.detail}</p>
+      <Preview before={before} rehearsal={rehearsal} lines={@lines}/>
+    </div>
+  </ReworkDialog>
 }
 
 pub view ChangeForm(night: Evening, proposed: Change, on.close) {
@@ -137,34 +123,32 @@ pub view ChangeForm(night: Evening, proposed: Change, on.close) {
   live change = with_choice(proposed, @has_choice and @waits)
   live changed = rework.changed(night, @change)
 
-  task refuse {
-    run while @changed is none
-
-    say_refused(night, @change)
-    on.close()
+  match @changed {
+    none => <Refusal reason={why_refused(night, @change)} on.close={on.close()}/>
+    some(rehearsal) => <ChangeDialog
+      said={wording(@change, rehearsal.after)}
+      before={night}
+      rehearsal={rehearsal}
+      on.agree={tasting.record_change(@change, rehearsal.lost)}
+      on.close={on.close()}
+    >
+      if @has_choice {
+        <JoinOrWait number={night.closed + 1} waits={edit @waits}/>
+      }
+    </ChangeDialog>
   }
+}
 
-  rehearsal = @changed else return
-
-  <ChangeDialog
-    said={wording(@change, rehearsal.after)}
-    before={night}
-    rehearsal={rehearsal}
-    on.agree={tasting.record_change(@change, rehearsal.lost)}
-    on.close={on.close()}
-  >
-    if @has_choice {
-      <fieldset>
-        <legend>"Flight {night.closed + 1} is under way"</legend>
-        <label>
-          <input type="radio" name="start" checked={not @waits} on.change={@waits = false}/>
-          "Join flight {night.closed + 1}"
-        </label>
-        <label>
-          <input type="radio" name="start" checked={@waits} on.change={@waits = true}/>
-          "Wait for flight {night.closed + 2}"
-        </label>
-      </fieldset>
-    }
-  </ChangeDialog>
+view JoinOrWait(number: Int, edit waits: Bool) {
+  <fieldset>
+    <legend>"Flight {number} is under way"</legend>
+    <label>
+      <input type="radio" name="start" checked={not @waits} on.change={@waits = false}/>
+      "Join flight {number}"
+    </label>
+    <label>
+      <input type="radio" name="start" checked={@waits} on.change={@waits = true}/>
+      "Wait for flight {number + 1}"
+    </label>
+  </fieldset>
 }

@@ -1,35 +1,26 @@
 // The dialog in which the pourer agrees to serve another flight next.
 import locale
-import widgets/dialog
 import ../parts/words
 import ../rules/evening { Evening }
 import ../rules/rework
 import ../tasting
 import ./preview { TrayChores }
+import ./rework_dialog { Refusal, ReworkDialog }
 
 pub view MoveForm(night: Evening, chosen: Size, on.close) {
   live moved = rework.moved(night, chosen)
 
-  task refuse {
-    run while @moved is none
-
-    tasting.say_overtaken()
-    on.close()
-  }
-
-  fn agree(leftovers: rework.Leftovers) {
-    preview.warn_of(leftovers)
-    tasting.record(:moved(chosen))
-    on.close()
-  }
-
-  rehearsal = @moved else return
   next = night.next_to_begin()
-  title = "Serve flight {chosen + 1} next"
 
-  <dialog.Dialog aria-label={title} on.close={on.close()}>
-    <h2 tabindex="-1" autofocus>{title}</h2>
-    <form on.submit={agree(rehearsal.leftovers)}>
+  match @moved {
+    none => <Refusal reason={tasting.overtaken} on.close={on.close()}/>
+    some(rehearsal) => <ReworkDialog
+      title="Serve flight {chosen + 1} next"
+      accept="Change the order"
+      leftovers={rehearsal.leftovers}
+      on.agree={tasting.record(:moved(chosen))}
+      on.close={on.close()}
+    >
       <div class="stack">
         <p class="detail">
           "It becomes flight {next + 1}, and the codes stay the same."
@@ -38,12 +29,8 @@ pub view MoveForm(night: Evening, chosen: Size, on.close) {
         <NewOrder after={rehearsal.after}/>
         <TrayChores before={night} rehearsal={rehearsal}/>
       </div>
-      <footer>
-        <button type="button" class="end" on.click={on.close()}>"Cancel"</button>
-        <button class="primary">"Change the order"</button>
-      </footer>
-    </form>
-  </dialog.Dialog>
+    </ReworkDialog>
+  }
 }
 
 view NewOrder(after: Evening) {

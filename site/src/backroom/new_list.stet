@@ -9,6 +9,7 @@ import ../rules/wine { Wine }
 import ../tasting
 import ./changes { ChangeDialog, Wording }
 import ./preview
+import ./rework_dialog { Refusal }
 
 // The list that the dialog is about.
 var proposed: List<Text>? = none
@@ -23,16 +24,15 @@ fn newcomers(night: Evening, guests: [Text]) -> List<Text> {
   guests.filter(name => not night.guests.has(name))
 }
 
-fn say_refused(verdict: Verdict) {
-  :unworkable(problem) = verdict else return tasting.say_overtaken()
-  toasts.show(problem.advice(), kind: :warning)
+fn why_refused(verdict: Verdict) -> Text {
+  if verdict is :unworkable(problem) { problem.advice() } else { tasting.overtaken }
 }
 
 fn propose(night: Evening, guests: [Text]) {
   // As the dialog opens, the field is left, and that may enter one more name.
   if edit @proposed is some(list) { return list.append(newcomers(night, guests)) }
   verdict = tasting.rehearse_guests(guests)
-  :allowed(_, rehearsal) = verdict else return say_refused(verdict)
+  :allowed(_, rehearsal) = verdict else return toasts.show(why_refused(verdict), kind: :warning)
   if rehearsal.leftovers.listed().is_empty() {
     ask_and_change(night, guests, rehearsal.lost)
   } else {
@@ -89,16 +89,8 @@ pub view NewListForm(night: Evening, guests: [Text], on.close) {
   // If another window changes the list, this one would undo that.
   var replaced = copy night.guests
   live verdict = tasting.rehearse_guests(guests)
-  live is_current = night.guests == @replaced
 
-  task refuse {
-    run while not @is_current or @verdict is not :allowed(_, _)
-
-    say_refused(@verdict)
-    on.close()
-  }
-
-  if @is_current and @verdict is :allowed(_, rehearsal) {
+  if night.guests == @replaced and @verdict is :allowed(_, rehearsal) {
     <ChangeDialog
       said={wording(night, rehearsal.after)}
       before={night}
@@ -106,5 +98,7 @@ pub view NewListForm(night: Evening, guests: [Text], on.close) {
       on.agree={tasting.change_guests_from_dialog(guests, rehearsal)}
       on.close={on.close()}
     />
+  } else {
+    <Refusal reason={why_refused(@verdict)} on.close={on.close()}/>
   }
 }

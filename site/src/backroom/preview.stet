@@ -4,7 +4,6 @@ import ../parts/words
 import ../rules/evening { Evening }
 import ../rules/flight { Entry }
 import ../rules/rework { Leftovers, Rehearsal }
-import ../tasting
 
 // The glasses are grouped so that each bottle is picked up only once.
 fn tray_chores(leftovers: Leftovers, entries: [Entry], guests: [Text]) -> List<Text> {
@@ -22,10 +21,6 @@ fn tray_chores(leftovers: Leftovers, entries: [Entry], guests: [Text]) -> List<T
 
 pub fn fetch_advice(names: [Text]) -> Text {
   "You can cancel, and first fetch another bottle of {locale.list(names)}."
-}
-
-pub fn warn_of(leftovers: Leftovers) {
-  if not leftovers.listed().is_empty() { tasting.say_tray_changed() }
 }
 
 pub view Preview(before: Evening, rehearsal: Rehearsal, lines: [Text]) {

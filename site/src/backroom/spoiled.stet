@@ -1,6 +1,5 @@
 // The dialog in which a bottle is reported as spoiled.
 import locale
-import widgets/dialog
 import ../parts/words
 import ../rules/bottle { Fault }
 import ../rules/evening { BottleId, Evening }
@@ -8,6 +7,7 @@ import ../rules/flight { Entry }
 import ../rules/rework { Outcome }
 import ../tasting
 import ./preview { Preview }
+import ./rework_dialog { ReworkDialog }
 
 fn consequences(outcome: Outcome, entry: Entry, guests: [Text]) -> List<Text> {
   var lines = List<Text>()
@@ -39,55 +39,45 @@ pub view SpoiledForm(night: Evening, id: BottleId, on.close) {
   live outcome = rework.preview(night.flights[id.flight], id.wine, id.bottle, @fault)
   live rehearsal = rework.reported(night, id, @fault)
 
-  fn report() {
-    preview.warn_of(@rehearsal.leftovers)
-    tasting.record(:reported(id, @fault))
-    on.close()
-  }
-
   entry = night.entry(id)
   tray = night.trays_served + 1
 
-  <dialog.Dialog aria-label="A spoiled bottle" on.close={on.close()}>
-    <h2>"What's wrong with {entry.code}?"</h2>
-    <form on.submit={report()}>
-      <fieldset>
-        <legend>{words.bottle_name(entry.stocked(), id.bottle)}</legend>
-        <label>
-          <input
-            type="radio"
-            name="fault"
-            checked={@fault == :corked}
-            on.change={@fault = :corked}
-          />
-          "It's corked or off"
-        </label>
-        <label>
-          <input
-            type="radio"
-            name="fault"
-            checked={@fault == :spilled}
-            on.change={@fault = :spilled}
-          />
-          "It was good, but got spilled"
-        </label>
-      </fieldset>
-      <div class="stack" aria-live="polite">
-        <Preview
-          before={night}
-          rehearsal={@rehearsal}
-          lines={consequences(@outcome, entry, night.guests)}
+  <ReworkDialog
+    title="What's wrong with {entry.code}?"
+    label="A spoiled bottle"
+    focuses_title={false}
+    accept="Rework the pours"
+    leftovers={@rehearsal.leftovers}
+    on.agree={tasting.record(:reported(id, @fault))}
+    on.close={on.close()}
+  >
+    <fieldset>
+      <legend>{words.bottle_name(entry.stocked(), id.bottle)}</legend>
+      <label>
+        <input type="radio" name="fault" checked={@fault == :corked} on.change={@fault = :corked}/>
+        "It's corked or off"
+      </label>
+      <label>
+        <input
+          type="radio"
+          name="fault"
+          checked={@fault == :spilled}
+          on.change={@fault = :spilled}
         />
-        if @fault == :spilled and rework.is_on_the_tray(night, id) {
-          <p class="serve-first">
-            "If this bottle's glasses for tray {tray} are all filled, you can cancel, serve the tray, and report it afterwards."
-          </p>
-        }
-      </div>
-      <footer>
-        <button type="button" class="end" on.click={on.close()}>"Cancel"</button>
-        <button class="primary">"Rework the pours"</button>
-      </footer>
-    </form>
-  </dialog.Dialog>
+        "It was good, but got spilled"
+      </label>
+    </fieldset>
+    <div class="stack" aria-live="polite">
+      <Preview
+        before={night}
+        rehearsal={@rehearsal}
+        lines={consequences(@outcome, entry, night.guests)}
+      />
+      if @fault == :spilled and rework.is_on_the_tray(night, id) {
+        <p class="serve-first">
+          "If this bottle's glasses for tray {tray} are all filled, you can cancel, serve the tray, and report it afterwards."
+        </p>
+      }
+    </div>
+  </ReworkDialog>
 }
