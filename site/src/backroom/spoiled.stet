@@ -3,31 +3,33 @@ import locale
 import ../parts/words
 import ../rules/bottle { Fault }
 import ../rules/evening { BottleId, Evening }
-import ../rules/flight { Entry }
-import ../rules/rework { Outcome }
+import ../rules/rework { Shift }
 import ../tasting
 import ./preview { Preview }
 import ./rework_dialog { ReworkDialog }
 
-fn consequences(outcome: Outcome, entry: Entry, guests: [Text]) -> List<Text> {
+fn consequences(shift: Shift, bottle: Size, guests: [Text]) -> List<Text> {
+  (code, stock) = (shift.after.code, shift.after.stock)
+  (tainted, missed, waiting) = (shift.tainted(bottle), shift.missed(bottle), stock.waiting())
   var lines = List<Text>()
-  if not outcome.tainted.is_empty() {
-    names = locale.list(outcome.tainted.map(guest => guests[guest]))
-    replacement = if outcome.pour_ml is none { "" } else { " They'll get a fresh glass." }
-    lines.push("Take back {entry.code} from {names}.{replacement}")
+  if not tainted.is_empty() {
+    names = locale.list(tainted.map(guest => guests[guest]))
+    replacement = if stock.is_available() { " They'll get a fresh glass." } else { "" }
+    lines.push("Take back {code} from {names}.{replacement}")
   }
 
-  if not outcome.missed.is_empty() and outcome.pour_ml is not none {
-    names = locale.list(outcome.missed.map(guest => guests[guest]))
+  if not missed.is_empty() and stock.is_available() {
+    names = locale.list(missed.map(guest => guests[guest]))
     lines.push("{names} left this flight, so won't get a fresh glass, and can't vote in it.")
   }
 
-  for spare in outcome.spares { lines.push("Bottle {spare + 1} takes over.") }
-  lines.push(match outcome.pour_ml {
-    none => "There isn't enough left to go round, so {entry.code} is withdrawn. The rest of the flight is rebalanced."
-    some(_) if outcome.waiting == 0 and not outcome.missed.is_empty() => "Nothing else changes."
-    some(_) if outcome.waiting == 0 => "Everyone has had a good glass, so nothing else changes."
-    some(ml) if entry.stock.pour_ml != ml => "The {words.glasses(outcome.waiting)} still to pour will be {ml} ml, so that nobody misses out."
+  for spare in shift.spares() { lines.push("Bottle {spare + 1} takes over.") }
+  lines.push(match stock.pour_ml {
+    none => "There isn't enough left to go round, so {code} is withdrawn. The rest of the flight is rebalanced."
+    some(_) if waiting == 0 and not missed.is_empty() => "Nothing else changes."
+    some(_) if waiting == 0 => "Everyone has had a good glass, so nothing else changes."
+    some(ml) if shift.before.stock.pour_ml != ml =>
+      "The {words.glasses(waiting)} still to pour will be {ml} ml, so that nobody misses out."
     some(ml) => "Pours stay at {ml} ml."
   })
 
@@ -36,8 +38,8 @@ fn consequences(outcome: Outcome, entry: Entry, guests: [Text]) -> List<Text> {
 
 pub view SpoiledForm(night: Evening, id: BottleId, on.close) {
   var fault = Fault.corked
-  live outcome = rework.preview(night.flights[id.flight], id.wine, id.bottle, @fault)
   live rehearsal = rework.reported(night, id, @fault)
+  live shift = Shift { before: night.entry(id), after: @rehearsal.after.entry(id) }
 
   entry = night.entry(id)
   tray = night.trays_served + 1
@@ -71,7 +73,7 @@ pub view SpoiledForm(night: Evening, id: BottleId, on.close) {
       <Preview
         before={night}
         rehearsal={@rehearsal}
-        lines={consequences(@outcome, entry, night.guests)}
+        lines={consequences(@shift, id.bottle, night.guests)}
       />
       if @fault == :spilled and rework.is_on_the_tray(night, id) {
         <p class="serve-first">

@@ -1,38 +1,9 @@
 // What a report, a change or a move would lead to, so that the pourer sees it before she agrees.
-import ./bottle { Fault, PourMl }
+import ./bottle { Fault }
 import ./evening { BottleId, Change, Evening, Upset }
-import ./flight { Entry, Flight }
+import ./flight { Entry }
 import ./seat { Pour }
 import ./wine { Wine }
-
-pub data Outcome {
-  // The size of the remaining pours, or none if the wine would be withdrawn.
-  pour_ml: PourMl?,
-  // The bottles that weren't needed before, and would be.
-  spares: List<Size>,
-  // The guests whose glasses would no longer count.
-  tainted: List<Size>,
-  // Those whose glasses wouldn't count either, but who are no longer there for the flight.
-  missed: List<Size>,
-  // How many guests would then be without a good glass.
-  waiting: Int,
-}
-
-pub fn preview(flight: Flight, wine: Size, bottle: Size, fault: Fault) -> Outcome {
-  before = flight.entries[wine]
-  var after = copy before
-  after.stock.spoil(bottle, fault)
-  drinkers = before.stock.bottles[bottle].glasses.map(glass => glass.guest)
-  Outcome {
-    pour_ml: after.stock.pour_ml,
-    spares: Shift { before, after }.spares(),
-    tainted: drinkers.filter(guest => after.stock.is_waiting[guest]).sorted(),
-    missed: drinkers
-      .filter(guest => not flight.company[guest] and not after.stock.was_tasted_by(guest))
-      .sorted(),
-    waiting: after.stock.waiting(),
-  }
-}
 
 // The evening as it would be, with the filled glasses and the wines that it would cost.
 pub data Rehearsal { after: Evening, leftovers: Leftovers, lost: List<Wine> }
@@ -169,6 +140,21 @@ pub fn Shift.wants_a_bottle(self) -> Bool {
 pub fn Shift.spares(self) -> List<Size> {
   needed = @before.stock.needed_bottles()
   @after.stock.needed_bottles().filter(index => not needed.has(index))
+}
+
+// The guests whose glasses from this bottle no longer count, and who are now waiting for another.
+pub fn Shift.tainted(self, bottle: Size) -> List<Size> {
+  @drinkers(bottle).filter(guest => @after.stock.is_waiting[guest])
+}
+
+// Those whose glasses don't count either, but who are no longer there for the flight.
+pub fn Shift.missed(self, bottle: Size) -> List<Size> {
+  stock = @after.stock
+  @drinkers(bottle).filter(guest => not stock.company[guest] and not stock.was_tasted_by(guest))
+}
+
+fn Shift.drinkers(self, bottle: Size) -> List<Size> {
+  @before.stock.bottles[bottle].glasses.map(glass => glass.guest).sorted()
 }
 
 // Whether there's a tray to pour, with a glass from this bottle.

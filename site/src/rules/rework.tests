@@ -123,7 +123,7 @@ test "a pourer who does as she's told has the right glasses, and the wine that t
   guests: Crowd,
   extra_glasses: Crowd,
   tray_size: Crowd,
-  pour_ml: PourMl,
+  pour_ml: bottle.PourMl,
   mishaps: List<Mishap>,
 ) {
   wines = List.filled_by(3, id => Wine {
@@ -158,7 +158,7 @@ test "a pourer who does as she's told has the right glasses, and the wine that t
 test "a flight that's put off gets back every glass, and one that's under way keeps them" (
   guests: Crowd,
   tray_size: Crowd,
-  pour_ml: PourMl,
+  pour_ml: bottle.PourMl,
   turns: List<(Mishap, Few)>,
 ) {
   wines = List.filled_by(9, id => Wine { id, name: "{id}", style: :red, bottles: 2, format: :half })
