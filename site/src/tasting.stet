@@ -103,9 +103,8 @@ pub fn record_change(change: evening.Change, given_up: [Wine]) {
 pub action advance(event: Event, seen: List<LabeledGlass> = []) {
   skip if running
 
-  steps = @saved.value.events.size
-  was_current = change_if_current(it => it.record(event, seen: seen)) is not none
-  if was_current and event is :served(_) and @saved.value.events.size == steps { say_tray_missed() }
+  was_recorded = change_if_current(it => it.record(event, seen: seen))
+  if was_recorded == false and event is :served(_) { say_tray_missed() }
   await sleep(double_tap_time)
 }
 

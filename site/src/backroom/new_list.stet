@@ -14,6 +14,9 @@ import ./rework_dialog { Refusal }
 // The list that the dialog is about.
 var proposed: List<Text>? = none
 
+// Whether the dialog or the question is open.
+pub live is_asking = @proposed is not none or ask_and_change.running
+
 task forget_with_the_tasting {
   run while tasting.under_way is none
 

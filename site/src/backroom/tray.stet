@@ -1,16 +1,15 @@
 // The tray to pour next.
 import icons { Icon }
-import page
 import ../clock
 import ../parts/code { Code }
 import ../parts/drawings { WineGlass }
 import ../parts/words
-import ../rules/evening { Evening, LabeledGlass }
+import ../rules/evening { Evening }
 import ../rules/flight { Flight }
 import ../rules/schedule { Hold, Reason }
 import ../rules/seat { Pour }
-import ../tasting
 import ./prompt { Prompt }
+import ./serve_button { ServeButton }
 
 table advice(reason: Reason) -> Str {
   :breathing     => "Let the wine breathe."
@@ -19,33 +18,7 @@ table advice(reason: Reason) -> Str {
 }
 
 pub view Pouring(night: Evening, hold: Hold?) {
-  // The tray as it was when the press began. A press leaves the guests' field, which enters any
-  // name that's in it, so the tray may have changed by the time that the press ends.
-  var seen: List<LabeledGlass>? = none
   live pours = night.next_tray()
-
-  // If that name calls for another cork, the button goes before it's clicked.
-  task tell_of_lost_press {
-    run while @seen is not none
-
-    on_exit(() => if @seen is not none { tasting.say_tray_missed() })
-    await until false
-  }
-
-  action serve() {
-    skip if running
-
-    glasses = @seen.take() else night.labeled_tray()
-
-    // That name may have raised a question about the plan's list, which tray 1 would close. The
-    // warning comes after the answer, since on a phone it would cover the buttons.
-    if night.is_list_open() and page.exists("dialog") {
-      await Window.wait_for_match("dialog")
-      return tasting.say_tray_missed()
-    }
-
-    tasting.advance(:served(clock.stamp()), seen: glasses)
-  }
 
   current = night.flights[night.closed]
   number = night.trays_served + 1
@@ -70,17 +43,7 @@ pub view Pouring(night: Evening, hold: Hold?) {
     </p>
     <Tray key={number} current={current} guests={night.guests} pours={@pours}/>
     <ByBottle current={current} guests={night.guests} pours={@pours}/>
-    <button
-      class="large next"
-      class.primary={hold is none}
-      on.pointerdown={@seen = night.labeled_tray()}
-      on.keydown.space={if not event.repeat { @seen = night.labeled_tray() }}
-      on.pointercancel={@seen = none}
-      on.mouseleave={@seen = none}
-      on.click={serve()}
-    >
-      if hold is none { "Tray {number} is served" } else { "Serve tray {number} early" }
-    </button>
+    <ServeButton night={night} is_early={hold is not none}/>
   </Prompt>
 }
 

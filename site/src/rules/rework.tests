@@ -1,3 +1,4 @@
+import ./bottle { PourMl }
 import ./helpers { Crowd, Few, crowd, follow, started }
 import ./lineup { Lineup }
 import ./setup { Setup }
@@ -123,7 +124,7 @@ test "a pourer who does as she's told has the right glasses, and the wine that t
   guests: Crowd,
   extra_glasses: Crowd,
   tray_size: Crowd,
-  pour_ml: bottle.PourMl,
+  pour_ml: PourMl,
   mishaps: List<Mishap>,
 ) {
   wines = List.filled_by(3, id => Wine {
@@ -158,7 +159,7 @@ test "a pourer who does as she's told has the right glasses, and the wine that t
 test "a flight that's put off gets back every glass, and one that's under way keeps them" (
   guests: Crowd,
   tray_size: Crowd,
-  pour_ml: bottle.PourMl,
+  pour_ml: PourMl,
   turns: List<(Mishap, Few)>,
 ) {
   wines = List.filled_by(9, id => Wine { id, name: "{id}", style: :red, bottles: 2, format: :half })

@@ -9,6 +9,7 @@ import ./pourer {
   bag_codes, begin_plan, carry_until, chores, codes_for, enter, glasses, obey, obey_until, press,
   save, saved, title, tray, two_whites,
 }
+import ../parts/words
 
 with test_tabs
 
