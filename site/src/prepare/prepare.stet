@@ -1,12 +1,13 @@
 // The screen on which the merchant plans a tasting.
-import widgets/toasts
 import ../parts/guest_list { GuestList }
 import ../rules/lineup { Lineup }
 import ../rules/sample
 import ../rules/setup { Setup }
 import ../tasting
+import ./begin_button { BeginButton }
 import ./flights { Flights }
 import ./forecast { Forecast }
+import ./refusal { Refusal }
 import ./service { Service }
 
 action clear_plan() {
@@ -19,19 +20,7 @@ action clear_plan() {
 }
 
 pub view Prepare() {
-  // Why the field that this press left was refused. A double click counts as one press.
-  var refusal: Text? = none
-
-  fn begin(press: PointerEvent) {
-    // A key can't leave a field and press the button too.
-    if press.click_count > 0 and @refusal is some(reason) {
-      if press.click_count == 1 {
-        toasts.show("The tasting hasn't begun. {reason}", kind: :warning, duration: 8s)
-      }
-    } else {
-      tasting.begin()
-    }
-  }
+  var refusal: Refusal? = none
 
   guests = tasting.plan.guests
 
@@ -57,14 +46,7 @@ pub view Prepare() {
     <section class="panel" aria-label="Forecast">
       <div class="row">
         <Forecast/>
-        <button
-          class="primary large"
-          disabled={not tasting.plan.problems().is_empty()}
-          on.mousedown={if event.click_count < 2 { @refusal = none }}
-          on.click={begin(event)}
-        >
-          "Begin the tasting"
-        </button>
+        <BeginButton refusal={edit @refusal}/>
       </div>
     </section>
     <div class="with-sidebar">
@@ -74,7 +56,7 @@ pub view Prepare() {
           <h2>{guests.size.with_noun("guest", "guests")}</h2>
           <GuestList guests={guests} on.change={tasting.change_plan(it => it.guests = value)}/>
         </section>
-        <Service on.refuse={@refusal = value}/>
+        <Service refusal={edit @refusal}/>
       </div>
     </div>
   </main>

@@ -3,39 +3,34 @@ import notices
 import page
 import ../rules/setup { RevealTime, Setup }
 import ../tasting
+import ./refusal { Cause, Field, Refusal }
 
-table Field | label: Str                 | advice: Str {
-  glasses   | "Glasses you have"         | "You can have from 1 to 9999 glasses."
-  tray      | "Glasses to a tray"        | "A tray takes from 1 to 24 glasses."
-  pour      | "Pour, in ml"              | "A pour is from 20 to 150 ml."
-  pace      | "Minutes a glass"          | "A glass takes from 1 to 60 minutes."
-  start     | "First tray at (optional)" | "The first tray takes both a date and a time, or neither."
-}
-
-// `on.refuse` is told why, when what was typed in a field doesn't go into the plan.
-pub view Service(on.refuse: Text) {
-  var refused: Field? = none
+pub view Service(edit refusal: Refusal?) {
+  live cause: Cause? = @refusal?.cause
 
   // Stet's own notice says only that the entry isn't valid.
   task replace_notice {
     restart on notices.all
 
     for notice in copy notices.all {
-      @refused = Field.all.first_where(field => notice.text.starts_with(field.label)) else continue
+      field = Field.all.first_where(it => notice.text.starts_with(it.label)) else continue
+      if @cause != :bad_entry(field) {
+        @refusal = Refusal { cause: :bad_entry(field), is_fresh: false }
+      }
+
       notice.choose(:dismiss)
     }
   }
 
   // A field's own handler never hears of text that it can't take.
   fn leave(field: Field) {
-    if not page.exists("#service-{field.name} :invalid") { return }
-    @refused = field
-    on.refuse(field.advice)
+    if page.exists("#service-{field.name} :invalid") {
+      @refusal = Refusal { cause: :bad_entry(field) }
+    }
   }
 
   fn change_plan(change: fn(edit Setup)) {
-    @refused = none
-    if not tasting.change_plan(change) { on.refuse("Check the plan, and press again.") }
+    @refusal = if tasting.change_plan(change) { none } else { Refusal { cause: :other_window } }
   }
 
   plan = tasting.plan
@@ -43,28 +38,28 @@ pub view Service(on.refuse: Text) {
   <section class="panel">
     <h2>"Service"</h2>
     <div class="field-pairs">
-      <Labeled field={:glasses} refused={@refused} on.focusout={leave(:glasses)}>
+      <Labeled field={:glasses} cause={@cause} on.focusout={leave(:glasses)}>
         <input
           inputmode="numeric"
           value={plan.glasses}
           on.change={change_plan(it => it.glasses = value)}
         />
       </Labeled>
-      <Labeled field={:tray} refused={@refused} on.focusout={leave(:tray)}>
+      <Labeled field={:tray} cause={@cause} on.focusout={leave(:tray)}>
         <input
           inputmode="numeric"
           value={plan.tray_size}
           on.change={change_plan(it => it.tray_size = value)}
         />
       </Labeled>
-      <Labeled field={:pour} refused={@refused} on.focusout={leave(:pour)}>
+      <Labeled field={:pour} cause={@cause} on.focusout={leave(:pour)}>
         <input
           inputmode="numeric"
           value={plan.pour_ml}
           on.change={change_plan(it => it.pour_ml = value)}
         />
       </Labeled>
-      <Labeled field={:pace} refused={@refused} on.focusout={leave(:pace)}>
+      <Labeled field={:pace} cause={@cause} on.focusout={leave(:pace)}>
         <input
           inputmode="numeric"
           value={plan.round_minutes}
@@ -77,7 +72,7 @@ pub view Service(on.refuse: Text) {
           for choice in RevealTime.all { <option value={choice.name}>{choice.label}</option> }
         </select>
       </label>
-      <Labeled field={:start} refused={@refused} class="whole" on.focusout={leave(:start)}>
+      <Labeled field={:start} cause={@cause} class="whole" on.focusout={leave(:start)}>
         <input
           type="datetime-local"
           value={plan.starts_at}
@@ -88,11 +83,11 @@ pub view Service(on.refuse: Text) {
   </section>
 }
 
-view Labeled(field: Field, refused: Field?, children: view(), ...div) {
+view Labeled(field: Field, cause: Cause?, children: view(), ...div) {
   <div id="service-{field.name}" ...>
     <label>{field.label} children()</label>
-    if refused == field {
-      <small class="field-error refusal" role="alert">{field.advice}</small>
+    if cause is some(why) and why == :bad_entry(field) {
+      <small class="field-error refusal" role="alert">{why.advice()}</small>
     }
   </div>
 }

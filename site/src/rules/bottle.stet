@@ -5,8 +5,9 @@ pub type Ml = Int where 0 <= it <= 1500
 
 // Less than this is too little to judge a wine by.
 pub const smallest_pour = 20
+pub const largest_pour = 150
 
-pub type PourMl = Int where smallest_pour <= it <= 150, "Pour from 20 to 150 ml."
+pub type PourMl = Int where smallest_pour <= it <= largest_pour
 
 // A corked bottle was bad all along, so its glasses don't count. A spilled one's glasses were good.
 pub type Fault = corked | spilled

@@ -7,9 +7,13 @@ import ./wine { Wine }
 // There are this many codes of which no two have the same three digits.
 pub const max_wines = 84
 
-pub type GlassCount = Int where 1 <= it <= 9999, "Enter from 1 to 9999 glasses."
-pub type TraySize = Int where 1 <= it <= 24, "A tray takes from 1 to 24 glasses."
-pub type RoundMinutes = Int where 1 <= it <= 60, "Enter from 1 to 60 minutes."
+pub const max_glasses = 9999
+pub const max_tray_size = 24
+pub const max_round_minutes = 60
+
+pub type GlassCount = Int where 1 <= it <= max_glasses
+pub type TraySize = Int where 1 <= it <= max_tray_size
+pub type RoundMinutes = Int where 1 <= it <= max_round_minutes
 
 pub table RevealTime | label: Str {
   at_the_end         | "At the end"
