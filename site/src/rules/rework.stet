@@ -12,6 +12,7 @@ pub fn reported(night: Evening, id: BottleId, fault: Fault) -> Rehearsal {
   claim result.after.closed == night.closed
     and result.after.flight_in_hand() == night.flight_in_hand()
     and result.after.entry(id).stock.bottles[id.bottle].fault is not none
+  claim if leftovers(:rework, night, result.after) returns told { result.leftovers == told }
 
   var after = copy night
   after.spoil(id, fault) catch _ { panic("the bottle isn't in play") }
@@ -21,6 +22,9 @@ pub fn reported(night: Evening, id: BottleId, fault: Fault) -> Rehearsal {
 // Returns none if the change would be refused.
 pub fn changed(night: Evening, change: Change) -> Rehearsal? {
   claim if result is some(it) { it.after.flight_in_hand() == night.flight_in_hand() }
+  claim if result is some(it) and leftovers(:rework, night, it.after) returns told {
+    it.leftovers == told
+  }
 
   var after = copy night
   after.change(change) catch _ { return none }
