@@ -1,120 +1,163 @@
 # Blind Tasting Pourer
 
-A backroom guide for a blind wine tasting. It gives each guest a balanced serving order, prompts the opening and pouring tray by tray, reworks the pours if a bottle is spoiled or a guest comes or goes, and leads the reveal.
+This page guides a wine merchant through a blind tasting from the backroom. It varies each guest's order, so that no wine always has the advantage of being first. It says what to open and pour, reworks the pours if a bottle is spoiled or a guest comes or goes, and leads the reveal.
 
-It's a web page with no server, written in Stet. Stet's pages are experimental, and this one has only been tried in Chromium.
+- A **flight** is a group of wines that are served and compared together.
+- A **round** gives each guest one glass from the flight, so a flight of three wines takes three rounds.
+- A **tray** is the glasses that you carry out at one time. A round may take several trays.
 
-    stet run --watch    # serves it at http://127.0.0.1:8080, with Node 22.15 or later
-    stet test
-    stet prove
-    stet release        # writes the site to site/dist
+## Running a tasting
 
-## Using it
+The page is written in Stet, and needs Node 22.15 or later to serve it. Run this in the project's folder, and open http://127.0.0.1:8080.
 
-1. **Plan.** Enter the wines, guests and glasses, or try the example that's there. The page says whether each wine will go round, and what the tasting will take.
-2. **Pour.** Press *Begin the tasting* and follow the prompts to bag, open, pour and wash. *Undo* takes back a step, even after a reload.
-3. **If a bottle is bad,** press *Spoiled?* beside it. Before you agree, you see what will change, and what to do with any glasses that you've filled.
-4. **If someone comes or goes,** enter their name under *Who's here?*, or press *Gone?* or *Back?*. *Another bottle* adds one from the shop. These show what will change too. Before tray 1, a change of guests asks only if it would affect a filled glass or withdraw a wine.
-5. **If a later flight should come first,** press *Serve next* beside it. You see the new order, and any glasses to pour back.
-6. **Reveal.** Take each guest's favorite, and unveil the wines from the least liked to the best. The results say who chose what.
+    stet run --watch
 
-*Guests' view* opens a second window to put on a screen in the tasting room. Everything is saved in the browser, so that window has to be in the same browser on the same device.
+It opens on an example with eight wines and nine guests, and forecasts 72 glasses on 16 trays.
 
-## Its rules
+1. Press *Begin the tasting*. Each wine gets a code for its bag and its glasses. Press *The bottles are bagged*.
+2. Press *Opened* beside each of the three whites.
+3. Tray 1 has 50 ml each for Amélie, Bastien, Camille, Didier and Élodie. Press *Tray 1 is served*, and then *Tray 2 is served*.
+4. Suppose that the Sancerre is corked, and press *Spoiled?* beside its first bottle. The dialog says whose glasses to take back, and that bottle 2 takes over. Press *Rework the pours*, and then *Opened* beside that bottle.
+5. Follow the prompts. You needn't wait for the countdowns, so press *Serve tray 3 early*.
+6. After the last flight, enter the guests' favorites and unveil the wines. The results say "75 glasses on 17 trays".
 
-These are proved in site/src/rules, about the page's record of the tasting. They share two gaps:
+For your own tasting, go *Back to the plan* and press *Clear and enter my own*. *Guests' view* opens a second window for a screen in the tasting room. There's no server and everything is saved in the browser, so that window has to be in the same browser on the same device.
 
-- **The proofs say what each step does to the record.** It's only tested that a press records the right step, that the saved steps are all replayed, and that the screen shows the result. No proof covers a step that crashes or never ends.
-- **A *change* below is an added bottle, or a guest who comes or goes after tray 1.** Before tray 1, a change of guests alters the plan, and the tasting is worked out again. It's only tested that this seats the right guests, and keeps the codes, the bottles and the moves.
+## What is proved, and what is only tested
 
-| Proved | Only tested |
-|-|-|
-| **A tasting has just the planned flights and wines.** Each flight is there once. The flights start in their planned order, and only a move alters that. Each wine starts with its planned bottles and gains just those that are added, all of one size and 12 at most. Only the guests that you name come or go. Somebody is always here, and there's a glass for each. Arranging the flights loses no wine and adds none. A plan is accepted exactly when it has 1 to 84 wines, at least one guest, and a glass and 20 ml of every wine for each guest. | That the forms put what's typed into the plan, and that a bottle size holds what its label says. |
-| **A name that's entered is either admitted or pointed out as a repeat.** A new name is admitted once. Each name that's left out is pointed out once, and no other is. | Which spellings count as one name. That the field passes on all that's typed or pasted, that those who are admitted are seated, and what the message says, on the screen and to a screen reader. |
-| **Each guest gets each available wine exactly once, in a flight that they join and stay for.** A flight that hasn't begun is for just those who are here. One that's under way keeps those who stay, and gains those who come unless they wait. Nobody has two good glasses of a wine, or any glass while away, and a flight can't be closed until everyone in it has had one of each wine that isn't withdrawn. Serving records just the glasses of the next tray, both for their guests and against their bottles. | That those who join catch up first, and that the prompts reach the end. |
-| **A tray is recorded only if it has just the glasses that the press names,** by guest, code, amount and bottle. That's checked at each press. | That those are the glasses that were on screen as the press began, that such a tray is recorded, and that you're told when one isn't. |
-| **No change alters a closed flight, a code or a served glass.** A change alters a flight's orders only if that flight gains or loses a guest or a wine, so adding a spare alters none. | Which changes are refused, and that the dialog says truly which pours change and which wines go or return. |
-| **A move makes the chosen flight the next to begin, and the others keep their order.** Any flight that's still to begin can be chosen, unless it's next already, or is sweet and would pass a dry one. Each flight goes whole, with its codes, pours, bottles, orders and guests. One that's closed or under way keeps its number, and no vote changes. The glasses to pour back are all the filled ones if the flight in hand is put off, and otherwise none. | Which flights have the button, and what the dialog says. Finding the glasses that may be filled. That the screens number the flights in that order, that the opening, washing and timetable follow it, and that a dialog stays with its flight if another window moves that. |
-| **While voting is open, a guest can vote exactly when they've had a good glass of each of the flight's available wines,** whether or not they're still here. | That the ballot lists those guests, and that each vote is recorded and counted as it was cast. That a withdrawn wine gets none, and that voting ends at the first bag. |
-| **Pours never exceed what the bottles hold.** A report marks its bottle, nothing is then poured from that bottle, and an available wine always has enough for those still waiting. A wine's pour is set at the start, when it's reported, and after each change until its flight is closed. It's the full pour if that goes round, and otherwise the largest multiple of 5 ml that does. A wine is withdrawn only if 20 ml wouldn't. | That the dialog reports the bottle that was chosen, that the screen names the right one to pour from, and that it's been opened first. |
-| **A report, a change, or a change of guests before tray 1 lists just the filled glasses that are no longer their guests' next.** A listed glass is to be emptied if its bottle is reported, and poured back if not. Before tray 1, a change of guests is checked as it's recorded, and refused if it would alter a filled glass that its dialog didn't list. | Finding the glasses that may be filled and each guest's next glass, remembering those that stayed, and what the dialog says. That a pourer who does as it says has the right glasses, and as much wine as the page thinks. |
-| **Dry flights stay ahead of sweet ones.** No flight mixes the two, and once a sweet one has begun, no dry glass is still to come. | That each style counts as dry or sweet as its label says. |
-| **The guests' view is given a wine's name only once it's unveiled.** That can't happen until its flight is fully poured and closed, or until every flight is, if the plan keeps the reveals for the end. | That the guests' view draws only what it's given, and drops those who have gone. It's watched through a whole evening, with either time of reveal. |
-| **The guests' shelf is in the order of the codes,** whatever order the wines were entered in. | That the codes all differ, that each tasting draws new ones, and that they don't follow the order of entry. |
-| **A flight starts with balanced orders, and its trays follow them.** Among the guests who are there for it, each wine comes first as often as any other, give or take one, and the same goes for each later place. That holds to the end, unless one of its bottles is reported, its guests change, or a wine goes or returns while it's under way. | That wines follow each other equally often when the guests divide evenly, and that a rework shares the first glasses as evenly as they still can be. The later places after a rework have only examples. |
+These five promises are proved, and so is each sentence in bold under [The rules](#the-rules).
 
-It's also proved that *Back to the plan* never erases a tasting without asking, that a new plan can't replace a tasting that's under way, and that a step that's refused changes nothing. Only a question or the dialog for a change can agree to withdraw a wine for a change of guests or a bottle, and each such change is checked as it's recorded to withdraw no other. What those questions say, and which steps are refused, are only tested.
+- **Each guest gets each available wine exactly once, in a flight that they join and stay for.** Nobody has two good glasses of a wine, or any glass while away. A flight can't be closed until everyone in it has had each wine that isn't withdrawn.
+- **Pours never exceed what the bottles hold.** Nothing is poured from a bottle once it's reported, and an available wine always has enough for those who are waiting.
+- **Dry flights stay ahead of sweet ones.** No flight mixes the two, and once a sweet one has begun, no dry glass is still to come.
+- **A flight starts with balanced orders, and its trays follow them.** Each wine comes first as often as any other, give or take one, and the same goes for each later place. That holds to the end, unless one of its bottles is reported, its guests change, or a wine goes or returns while it's under way.
+- **The guests' view is given a wine's name only once it's unveiled.** That can't happen until its flight is poured and closed, or until every flight is, if the plan keeps the reveals for the end.
 
-The compiler refuses any use of the saved plan or tasting from guests/ or parts/, by the limits in package.stet. They don't cover app.stet, which gives the guests' view what it shows. The compiler also refuses any save that skips the check for another window's newer changes, and any yes-or-no question that doesn't go through the same kind of check.
+The proofs are about the page's record of the tasting, and none covers a step that crashes or never ends. It's only tested that a form or a press records the right thing, that a save is replayed in full, that the prompts reach the end, and that the screens and dialogs show the record truly. The same goes for the labels of the styles and bottle sizes, and for the guests' view drawing only what it's given.
 
-The timetable, the washing, the count of first glasses, saving, Undo and its warning, double taps, the messages under *Service*, what the printed tags say and sharing a tasting between windows, with any forms left open, are only tested. So is that the guests' view fits a 4:3 or 16:9 screen, with names of a usual length. A few things are checked at run time: the ranges of numbers that are typed or read from a save, that each step is in turn, and that a window isn't behind. The chime, the announcements and the printouts haven't been checked by ear or on paper.
+The rest of the rules are only tested. A few are checked each time, as they say, and so are the ranges of numbers that are typed or read from a save. The page has been tried only in Chromium. The chime, the announcements for screen readers and the printouts haven't been checked by ear or on paper.
 
-## Guests and bottles that come later
+## The rules
 
-These can be recorded until the last flight is closed. Each is one step for Undo.
+A *change* below is an added bottle, or a guest who comes or goes after tray 1.
 
-- **After tray 1, a latecomer misses the closed flights and gets the rest.** If a flight has had a tray and isn't the last, you choose whether they join it or wait for the next. One choice covers a whole paste.
-- **Those who join catch up first,** one glass each to a tray, until they've had as many as the room had before its current round. If the room has finished, all their glasses come that way. These trays wait for a bottle to breathe, but not for the pace, and they don't delay the next round.
-- **Any guest but the last can be marked as gone.** What they've had stays on record, and counts when the places are evened out. They get nothing more, not even for a corked glass, and the guests' view drops them. They can be marked as back, with a latecomer's choice, and then get only the wines that they lack. Entering their name is a repeat.
-- An arrival or a return is refused if those present would outnumber the glasses. Someone who waits for the next flight is present.
-- **A guest can vote in a flight just if they've had a good glass of each of its available wines,** even if they've since left.
-- **Another bottle** can be added from the bagging on, up to 12 of a wine. It has the same size and code, and stays sealed until it's needed. A dialog that would shrink or withdraw a wine says that you can fetch one first, unless the wine has 12.
-- **After each change, every wine that isn't closed is shared afresh,** so a pour may shrink or grow, and a wine may be withdrawn or return. A flight that hasn't begun is balanced afresh, and one that's under way is reworked as after a report. A bottle that's merely a spare changes no order.
-- The tags are for the glasses that are still to come.
-- *Back to the plan* keeps neither the bottles that were added, nor the guests who came after tray 1.
+### Planning
 
-## Serving another flight next
+- **A tasting can begin just if it has 1 to 84 wines, at least one guest, and a glass and 20 ml of every wine for each guest.** The plan says whether each wine will go round.
+- **Arranging the flights loses no wine and adds none.** Two wines may share a name, so the bagging shows all that was entered for each.
+- If a field under *Service* can't take what's typed, the plan keeps what it had, and a message says what the field takes. The press that left that field doesn't begin the tasting, even as a double click, but a later one does. A good value that's still in its field is used.
 
-- **From the bagging on, a flight that hasn't begun can become the next to begin.** A flight begins with its first tray. The others keep their order behind it, and one that's under way is finished first.
-- **A sweet flight can't pass a dry one,** even a dry one that has no wine left, since another bottle could bring that back. A note says so in place of the button.
-- Flights are numbered and revealed in the order that they're served. Opening, washing and the timetable follow that order too, and an open bottle keeps the time that it has breathed. Tray 1 is still timed so that no later flight has to wait for its wine, though it can be served early.
-- **A move changes no code, pour size, served glass or vote, and no guest's order within a flight.** A reported or added bottle stays with its wine.
-- If the flight that's put off has filled glasses, they're all poured back, including any that had stayed after a report or a change.
-- Someone who's waiting for the next flight starts with the one that's now next.
-- A flight that has no wine left can be put off like any other, to give time to fetch a bottle.
-- A move is one step for Undo. *Back to the plan* has the flights as they were planned.
+### Entering names
 
-## Where the brief was silent
+- **A new name is admitted once. Each name that's left out as a repeat is pointed out once, and no other is.** Case is ignored, a run of spaces counts as one, and accents count. The name of a guest who has gone is a repeat too.
+- The message about repeats stays until a name is next entered or removed in that window, or the page is reloaded.
+- Leaving the field enters what's in it, and a repeat then gets a toast too.
 
-- **A corked glass doesn't count as the guest's one glass,** so they get another, with the same code. Glasses from a bottle that was spilled do count.
-- **A spoiled bottle is replaced by a spare.** Failing that, the remaining pours shrink in steps of 5 ml. Only below 20 ml is the wine withdrawn, and then for everyone. It gets no votes, however many guests had it, but is still revealed.
-- **The results count the votes for a guest's first glass,** which is their first good one of a wine on the ballot. Both numbers leave out any flight that has fewer than two wines on its ballot, whether it was planned so or lost a wine. The results say if that leaves out a vote, and give no figure if it leaves out them all. The table shows every vote.
-- A rework evens out the places among the glasses that still count, and the first place is what matters. It can't take back what's been drunk, and doesn't try every order, so the later places may be less even than they could be.
-- A bottle can be reported until its flight is closed. A report is corrected only by Undo.
-- **A glass counts only once its tray is served.** So the dialog for a report or a change says what to do with the tray's glasses, in case they're filled. One stays, and isn't mentioned, if it's still that guest's next glass in wine, amount and bottle, even on a later tray. Otherwise it's emptied if it's from the reported bottle, and poured back into its bottle if not, even if its wine is withdrawn. A warning follows only if a glass was listed. Each glass comes from the first bottle that has enough, in the order of the trays, so a tray for catching up can move a filled glass on to the next bottle.
-- If the tray changes during the press that serves it, no tray is recorded, and you're told to check it. A name that's still in the field can do that at tray 1, and is entered all the same. Tray 1 also waits if that name raises a question.
-- Glasses that stayed are remembered until they're served or listed, so a later dialog lists them too if it has to, though they aren't on screen. They can't be used for another tray, so washing may come sooner.
-- If a spilled bottle has glasses on the tray that's on screen, the dialog adds that the tray can be served first.
-- Breathing times and the pace are advice, and a tray can be served early. A bottle does have to be marked as opened. A reveal between flights is allowed the time of one glass.
-- If a field under *Service* can't take what's typed, the plan keeps what it had, and a message says what it takes. The press that left that field doesn't begin the tasting, even as a double click, but a later one does. A good value that's still in its field is used.
-- There has to be a glass for each guest. Washing comes between flights if there are enough glasses, and otherwise between rounds.
-- Until the first tray, adding or removing a guest changes the plan, and isn't a step for Undo. More guests are refused if a wine's bottles, with any that were added, can't give each 20 ml. If a bottle has been reported by then, what's left is shared afresh, and you're asked first if a latecomer would mean withdrawing that wine.
-- If such a change would leave a filled glass that's no longer its guest's next, the same dialog as after tray 1 comes first, with the glasses, any pour that changes size and any wine that goes. Correcting a name keeps that guest's glass.
-- Two guests can't have the same name. Case is ignored, a run of spaces counts as one, and accents count. A message beside the field gives each name that was left out as a repeat, once, and the rest of a paste is still added. It stays until a name is next entered or removed in that window, or the page is reloaded. Leaving the field enters what's in it, and a repeat then gets a toast too.
-- If a window has missed another's change to the plan or the tasting, its own next change isn't recorded. It catches up and says so.
-- **A form or a question that's left open never undoes another window's change without saying so.** A wine's form won't save or remove a wine that has since been changed, removed or moved, nor put one in a flight whose number has passed to other wines. It says why, and then shows the wine as it is, or closes if the wine has gone. What's been typed stays unless the wine itself was changed. A yes to ending the tasting, clearing the plan or withdrawing a wine doesn't count if another window did anything meanwhile. The dialog for a change of guests before tray 1 closes if another window changes the list.
-- A wine has one code for all its glasses, and a tasting has at most 84 wines. Two wines may share a name, so the bagging shows all that was entered for each.
-- Undoing a bottle before the first tray keeps any guests who were let in after it, so the wine may be withdrawn.
-- Undo corrects the record. It can't empty a glass, bring back one that was emptied, or make guests forget a name. If it takes back a report, a change or a move, and a filled glass is then no longer its guest's next, it warns you to check the tray.
+### Bagging, opening and pouring
+
+- **A tasting has just the planned flights and wines, and each wine starts with its planned bottles. The flights keep their planned order unless you move one.**
+- Each wine has its own code for all its glasses. Each tasting draws new codes, which don't follow the order of entry. The printed tags are for the glasses that are still to come.
+- **A wine gets the full pour if that goes round, and otherwise the largest multiple of 5 ml that does. It's withdrawn only if 20 ml wouldn't go round. That's worked out at the start, when the wine is reported, and after each change until its flight is closed.**
+- Each glass comes from the first bottle that has enough, in the order of the trays. That bottle has to be marked as opened.
+- When the guests divide evenly, each wine follows each other wine equally often.
+- Breathing times and the pace are advice, so a tray can be served early. A reveal between flights is allowed the time of one glass.
+- Washing comes between flights if there are enough glasses, and otherwise between rounds.
+- **Serving a tray records just its glasses, both for their guests and against their bottles. A step that's refused changes nothing.**
+- Each press is checked, and records no tray if the glasses on screen have changed since it began. You're then told to check the tray. A name that's still in the field can cause that at tray 1, and is entered all the same. Tray 1 also waits if that name raises a question.
+- **The guests' shelf is in the order of the codes.** Their view fits a 4:3 or 16:9 screen, with names of a usual length.
+
+### Reporting a spoiled bottle
+
+- A bottle can be reported until its flight is closed, and only Undo corrects a report.
+- A corked glass doesn't count, so its guest gets another with the same code. Glasses from a bottle that was spilled do count. If a spilled bottle has glasses on the tray, the dialog says that you can serve the tray first.
+- A spare takes over if there is one, and otherwise the pours shrink or the wine is withdrawn for everyone.
+- A flight that's under way is reworked to share the first glasses as evenly as they still can be. The later places may be less even than they could be, and have only been tested on examples.
+
+### Adding a bottle, or making any other change
+
+- A change can be made from the bagging until the last flight is closed, and a dialog first shows what it will do. A pour may shrink or grow, and a wine may be withdrawn or return.
+- **A wine gains just the bottles that you add, all of one size, up to 12 in all.** An added bottle has the same code, and stays sealed until it's needed. A dialog that would shrink or withdraw a wine says that you can fetch a bottle first, unless the wine has 12.
+- **No change alters a closed flight, a code or a served glass. It alters a flight's orders only if that flight gains or loses a guest or a wine.** One that's under way is then reworked as after a report.
+- **Only the dialog or a question can agree to withdraw a wine for a change or a new list of guests.** Each of those is checked as it's recorded, and refused if it would withdraw another.
+
+### Changing the guests before tray 1
+
+- Adding or removing a guest changes the plan, and isn't a step for Undo. The tasting is worked out again with the same codes, bottles and moves.
+- More guests are refused if a wine's bottles, with any that were added, can't give each of them 20 ml. If a reported bottle means that a latecomer would cost a wine, you're asked first.
+- The dialog for a change comes first if a filled glass couldn't stay. The new list is checked as it's recorded, and refused if it would alter a filled glass that the dialog didn't list. Correcting a name keeps that guest's glass.
+
+### Letting guests come and go after tray 1
+
+- Enter a latecomer under *Who's here?*, or press *Gone?* or *Back?* beside a name. **Only the guests that you name come or go. Somebody is always here, and there's a glass for each.** So the last guest can't go, and nobody is let in once each glass has a guest. Someone who waits for the next flight counts as here.
+- **A flight that hasn't begun is for just those who are here. One that's under way keeps those who stay, and gains those who come unless they wait.** You choose whether they wait if the flight has had a tray and isn't the last, and one choice covers a whole paste.
+- Those who join catch up first, one glass each to a tray, until they've had as many as the room had before its current round. If the room has finished, all their glasses come that way. These trays wait for a bottle to breathe, but not for the pace, and they don't delay the next round.
+- A guest who has gone gets nothing more, not even for a corked glass, and leaves the guests' view. What they've had stays on record, and counts when the places are evened out. If they come back, they get only the wines that they lack.
+
+### Serving another flight next
+
+- *Serve next* is offered from the bagging on, and a flight begins with its first tray. **Any flight that hasn't begun can be moved, unless it's next already, or is sweet and would pass a dry one. It becomes the next to begin, and the others keep their order.**
+- A flight that has no wine left counts like any other, since another bottle could bring it back. A sweet flight that has to wait has a note in place of its button.
+- **Each flight goes whole, with its codes, pours, bottles, orders and guests. One that's closed or under way keeps its number, and no vote changes.**
+- Flights are numbered and revealed in the order that they're served. The opening, the washing and the timetable follow that order, and an open bottle keeps the time that it has breathed. A guest who's waiting starts with the flight that's now next.
+
+### Dealing with glasses that you've already filled
+
+- A glass counts only once its tray is served. So each dialog says what to do with any that may be filled, and a warning follows if it listed one. Finding those glasses, and each guest's next, is only tested.
+- **A report, a change or a new list of guests lists just the filled glasses that are no longer their guests' next, in wine, amount and bottle. A listed glass is emptied if its bottle is reported, and otherwise poured back.** A tray for catching up can move a glass on to the next bottle.
+- **A move has all the filled glasses poured back if their flight is put off, and otherwise none.**
+- A glass that stays for a later tray is remembered until it's served or listed, though it isn't on screen. It can't be used for another tray, so washing may come sooner.
+
+### Taking votes and revealing the wines
+
+- **While voting is open, a guest can vote just if they've had a good glass of each of the flight's available wines, even if they've since left.** Voting ends at the first bag.
+- The wines are unveiled from the least liked to the best. A withdrawn wine gets no votes, but is still revealed.
+- The results show every vote, and count those for a guest's first glass, which is their first good one of a wine on the ballot. That count leaves out any flight with fewer than two wines on its ballot. The results say if that leaves out a vote, and give no figure if it leaves out them all.
+
+### Undoing a step, or ending the tasting
+
+- *Undo* takes back one step, report, change or move, even after a reload. It corrects only the record, so it can't empty or refill a glass, or make guests forget a name.
+- If undoing a report, a change or a move leaves a filled glass that can't stay, you're warned to check the tray.
+- Undoing a bottle before tray 1 keeps any guests who were let in after it, so the wine may be withdrawn.
+- ***Back to the plan* never erases a tasting without asking, and a new plan can't replace one that's under way.** The plan has the flights as they were planned, with no added bottles and no guests who came after tray 1.
+
+### Working in two windows
+
+- Every save is checked against the latest. If a window has missed what another did, its own next step or edit isn't recorded. It catches up and says so.
+- A wine's form won't save or remove a wine that has since been changed, removed or moved, nor put one in a flight whose number has passed to other wines. It says why, and then shows the wine as it is, or closes if the wine has gone. What you've typed stays unless the wine itself was changed.
+- A yes to ending the tasting, clearing the plan or withdrawing a wine doesn't count if another window did anything meanwhile.
+- A dialog stays with its flight if another window moves that. The one for a new list of guests closes if another window changes the list.
+
+## Known limits
+
+- Tray 1 is timed so that no later flight waits for its wine, so a flight that's moved ahead of a slow red isn't due at once.
+- With few glasses, a latecomer can bring on the washing in the middle of a round, and you're asked to collect glasses that have just gone out.
+- *Another bottle* and the results don't give a wine's note, so only the code tells two wines of one name apart.
+- If another window has already reported a bottle, a second report of it changes nothing and says nothing.
+- A name that's still in the field as the last flight is closed is refused with "Another window had moved on", though there's no other window.
+- If a guest's first wine is withdrawn, the results count their second glass as their first.
+- A double tap on a vote casts it and takes it back.
+- The steps and Undo ignore a second tap for only 0.4 s, so a slower double tap can serve two trays.
+- With 84 wines and 890 guests, a tray or a departure late in the evening takes several seconds.
 
 ## The code
 
-site/src/rules has no vars or views. Read it from the bottom up: bottle, stock, flight, evening and journal. The state is in tasting.stet, and the screens are in prepare/, backroom/ and guests/.
+`stet test` runs the tests, `stet prove` proves the claims, and `stet release` writes the site to site/dist. The code is in site/src.
 
-What's saved is the plan and a list of events, which are replayed. So a release that changes the codes, the orders or the steps would change a tasting that's under way. Tests in journal.tests replay such lists, to give warning of that. It's why there are two events for a report: an older save's had any glass for a later tray poured back.
+- rules/ has no vars or views, and has nearly all the claims. Read it from the bottom up: bottle, stock, flight, evening, rework and journal. The folders flight/ and evening/ hold those modules' parts, one to a job.
+- rules/evening/filled.stet decides whether a filled glass stays. rules/rework.stet rehearses a report, a change or a move for its dialog.
+- tasting.stet holds the state. The claims in app.stet make every save and every question go through its check for another window.
+- prepare/ is the plan's screen, backroom/ is the pourer's, guests/ is the guests' view, and parts/ is what they share. The limits in package.stet keep guests/ and parts/ from the saved plan and tasting, but don't cover app.stet, which gives the guests' view what it shows.
+- In backroom/, rework_dialog.stet is the frame of those dialogs, new_list.stet changes the guests before tray 1, and serve_button.stet watches the press that serves a tray.
+- The tests share rules/helpers.tests and backroom/pourer.tests. Their slow models, such as `Notebook` and `Bench`, stay apart from the code that they check.
 
-A change of guests before tray 1 replays those events for other guests, so the glasses that were filled by then are saved beside them.
+A save has the plan, the seed of the codes and a list of events, which are replayed. So a release that changes the codes, the orders or the steps would change a tasting that's under way, and journal.tests replays old saves to warn of that. It's why there are two events for a report. A new list of guests replays the events for other guests, so the glasses that were filled by then are saved too.
 
-A move reorders the evening's own list of flights, so a flight's position is its number, and an event names it by its position at the time. Whatever has to outlast a move, as an open dialog does, goes by the flight's place in the plan.
+A move reorders the evening's flights, and an event names a flight by its position at the time. Whatever has to outlast a move, such as an open dialog or a filled glass, goes by the flight's place in the plan.
 
-Stet's own notice for a field that can't take its text doesn't give the range. So prepare/service.stet dismisses it, and shows its own.
+The page uses Stet's look, data table, sortable lists, multi-select, dialogs, tabs, toasts and icons. The multi-select drops repeats without a word, so parts/guest_list.stet splits a pasted list again and makes its own announcements. A list that a phone's keyboard puts in was only checked by hand. Stet's notice for a bad entry doesn't give the range, so prepare/service.stet shows its own. These parts are left out:
 
-Stet's multi-select drops repeats without a word, and announces any name as added. So parts/guest_list.stet splits a pasted list again, and makes its own announcements. Its tests would notice a change in the multi-select, except for a list that a phone's keyboard puts in, which was only checked by hand.
-
-The page uses Stet's look, data table, sortable lists, multi-select, dialogs, tabs, toasts and icons. It leaves these parts:
-
-- extra/undo keeps its history in memory. Here Undo drops the last saved event, so it outlasts a reload and agrees between windows.
+- extra/undo keeps its history in memory, and Undo here has to outlast a reload and agree between windows.
 - widgets/relative_time writes "in 3 minutes", and a pourer wants a countdown in seconds.
-- extra/sortable arranges the plan, but a move during the tasting is one button and a dialog, since a flight can only become the next.
-- editing's drafts would merge two windows' changes to a form, but a flight is known only by its number, which they can't follow. So a wine's form makes its own check.
+- extra/sortable arranges the plan but not a move during the tasting, since a flight can then only become the next.
+- editing's drafts would merge two windows' changes to a form, but can't follow a flight that's known only by its number.
 - Menus, tooltips and shortcuts would hide the few controls from someone with a tablet and a bottle in hand.

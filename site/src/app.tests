@@ -1,7 +1,32 @@
 import test_tabs { css, open_tab }
-import ./backroom/pourer { bag_codes, begin, enter_in, obey, obey_until, title }
+import ./backroom/pourer {
+  bag_codes, begin, enter_in, glasses, obey, obey_until, on_the_tray, press, title, warnings,
+}
 
 with test_tabs
+
+test "the example in README.md runs as it's shown there" {
+  set_time_limit(120s)
+  tab = open_tab("/")
+  expect tab.texts(css(".figures dd"))[..2] == ["72", "16"] and tab.is_visible("9 guests")
+  for button in [
+    "Begin the tasting", "The bottles are bagged", "Opened Sancerre 2023, bottle 1",
+    "Opened Chablis 2022", "Opened Savennières 2021",
+  ] {
+    press(tab, button)
+  }
+
+  expect title(tab) == "Pour tray 1" and glasses(tab).all(it => it.ml == 50)
+  expect on_the_tray(tab) == ["Amélie", "Bastien", "Camille", "Didier", "Élodie"]
+  for number in [1, 2] { press(tab, "Tray {number} is served") }
+  tab.click("Spoiled? Sancerre 2023, bottle 1")
+  expect warnings(tab)[0].starts_with("Take back") and warnings(tab)[1] == "Bottle 2 takes over."
+  press(tab, "Rework the pours")
+  press(tab, "Opened Sancerre 2023, bottle 2")
+  expect tab.is_visible("Serve tray 3 early")
+  obey_until(tab, "The results")
+  expect tab.is_visible("75 glasses on 17 trays")
+}
 
 test "each step fits a phone, and its heading is brought into sight" {
   set_time_limit(180s)

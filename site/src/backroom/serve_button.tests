@@ -5,11 +5,11 @@ import ../rules/lineup { Lineup }
 import ../rules/sample
 import ../rules/setup { Setup, TraySize }
 import ../rules/wine { Wine }
+import ../parts/words
 import ./pourer {
   bag_codes, begin_plan, carry_until, chores, codes_for, enter, glasses, obey, obey_until, press,
   save, saved, title, tray, two_whites,
 }
-import ../parts/words
 
 with test_tabs
 
